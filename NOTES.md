@@ -1,0 +1,33 @@
+# Notes
+
+## Open questions
+The brief is silent on these. Each says what the program does today.
+
+- **Can a change on a helper's leaving date shut them out?** No. The date is their last day, on which they still need the password. "Within 3 days" means on one of the three days after it, so the least that an owner can set is 1.
+- **What is planned for a deadline that can't be met?** It's reported, and that helper is shut out on the first day that a change is allowed. The plan has the fewest changes that do that and meet every other deadline.
+- **What about an emergency change on a broadcast day?** It can't be confirmed with that date, since nothing may change then. A coordinator has to take the day off the list first.
+- **Can an owner take back "I told them" if it was a slip?** No. The brief lets only a confirmed change end it, and the slip costs at most one change.
+- **What if a login's owner leaves?** The login is handed to someone else. Owners aren't counted as knowing a password, so the new owner has to add the old one as a helper and record that they were told.
+
+## Rules that must always hold
+1. No shared password is ever asked for or stored.
+2. Someone who was told a password counts as knowing it until that login's owner confirms a later change. Nothing else ends it: not leaving, not a planned day going by, not a handover, and not removing the helper or the login.
+3. No change is planned on a broadcast day or in the past.
+4. Every deadline that can be met is met by the plan.
+5. Every deadline that can't be met is reported, and no other is.
+6. No plan with fewer changes would do.
+7. No change is confirmed for a broadcast day, or for a day that hasn't come.
+8. Only a login's owner records who was told, sets how soon it must change, confirms a change or removes it.
+9. Only a login's owner or a coordinator hands it over, and every login has an owner who is on the team.
+10. Only a coordinator sets leaving dates, broadcast days and the time zone.
+11. A login, and who knows its password, is seen only by its owner and the coordinators.
+12. A login's history is never rewritten.
+
+## Who may do what
+| Person | Sees | Does |
+|-|-|-|
+| Visitor | The sign-in form | Nothing. People join by invitation |
+| Helper | Nothing. Helpers have no account, so they can't find out what's still open to them | Nothing |
+| Login owner | Their own logins, the helpers, the broadcast days and the team's names | Adds logins and looks after them. Adds a helper who is missing, with no leaving date |
+| Coordinator | Every login too, and the team's email addresses | Also keeps the helpers, leaving dates, broadcast days and time zone, hands any login over, and invites and disables login owners |
+| Admin | The same | Also gives roles |
