@@ -1,0 +1,37 @@
+// The telethon's helpers, and their leaving dates. Helpers have no accounts.
+import calls
+import unicode
+import server/backend { Tx, User }
+import ./access
+import ./state { Day, Helper, Job, Name, State }
+
+pub data Details { name: Name, job: Job = "", last_day: Day? = none }
+pub data ListedHelper { key id: Text, details: Details }
+
+fn Details.new(helper: Helper) -> Details {
+  Details { name: helper.name, job: helper.job, last_day: helper.last_day }
+}
+
+fn Details.to_helper(self) -> Helper { Helper { name: @name, job: @job, last_day: @last_day } }
+
+export query list(_: User, db: State) -> List<ListedHelper> {
+  db.helpers
+    .all_by(it => it.name)
+    .map(row => ListedHelper { id: row.key(), details: Details(row.value()) })
+}
+
+export mutation add(user: User, edit db: State, edit tx: Tx, details: Details) -> Text {
+  helper = details.to_helper()
+  access.check_may_add(user, helper)
+  id = tx.new_id()
+  check_name_is_free(db, id, helper.name)
+  db.helpers.insert(id, helper)
+  id
+}
+
+fn check_name_is_free(db: State, id: Str, name: Str) {
+  (other_id, _) = db.helpers.find(it => it.name, unicode.name_key(name)) else return
+  if other_id != id {
+    fail calls.invalid("Another helper has that name. Add an initial or a nickname.", field: "name")
+  }
+}
