@@ -3,6 +3,7 @@
 @palette { color: #5b3fc4 }
 
 .account { color: inherit; text-decoration: none }
+.start { margin-inline-end: auto }
 .short { max-width: 28rem }
 
 /* Signing in */

@@ -1,7 +1,7 @@
 // The telethon's helpers, and their leaving dates. Helpers have no accounts.
-import calls
+import calls { Edit, Seen }
 import unicode
-import server/backend { Tx, User }
+import server/backend { Staff, Tx, User }
 import ./access
 import ./state { Day, Helper, Job, Name, State }
 
@@ -27,6 +27,23 @@ export mutation add(user: User, edit db: State, edit tx: Tx, details: Details) -
   check_name_is_free(db, id, helper.name)
   db.helpers.insert(id, helper)
   id
+}
+
+export mutation update(_: Staff, edit db: State, id: Text, change: Edit<Details>) -> Details {
+  details = change.over(Details(find(db, id)))
+  check_name_is_free(db, id, details.name)
+  db.helpers.put(id, details.to_helper())
+  details
+}
+
+export mutation remove(_: Staff, edit db: State, seen: Seen<ListedHelper>) {
+  id = seen.value.id
+  seen.check_unchanged(ListedHelper { id, details: Details(find(db, id)) })
+  db.helpers.remove(id)
+}
+
+fn find(db: State, id: Str) -> Helper {
+  db.helpers.get(id) else fail calls.not_found("That helper has been removed.")
 }
 
 fn check_name_is_free(db: State, id: Str, name: Str) {

@@ -31,7 +31,7 @@ test "a coordinator adds helpers, and the first to leave is listed first"
     tab.type("Last day", "2027-03-09")
     tab.click("Add")
     expect tab.texts(css("tbody td:first-child")) == ["Cal", "Bea", "Abe"]
-    expect tab.texts(css("tbody tr:first-child td")) == ["Cal", "Phones", "Mar 9, 2027"]
+    expect tab.texts(css("tbody tr:first-child td")) == ["Cal", "Phones", "Tue, Mar 9", ""]
   })
 }
 
@@ -55,5 +55,56 @@ test "two helpers can't have the same name" with scenarios {
     admin = signed_in("admin")
     _ = add_helper(admin, "Zoë", none)
     expect add_helper(admin, " ZOË ", none) fails e and e.message.contains("has that name")
+  })
+}
+
+pub fn set_last_day(coordinator: TestClient, id: Str, last_day: Day?) {
+  seen = listed(coordinator, id).details
+  _ = coordinator.send(Server.helpers.update(id, Edit.of(seen, Details { ..seen, last_day })))
+}
+
+pub fn listed(user: TestClient, id: Str) -> ListedHelper {
+  everyone = user.send(Server.helpers.list())
+  copy (everyone.first_where(helper => helper.id == id) else panic("not listed"))
+}
+
+test "a coordinator moves a leaving date, and removes a helper" with scenarios, test_tabs {
+  play(() => {
+    admin = signed_in("admin")
+    _ = add_helper(admin, "Hal", march(5))
+    tab = admin.open_tab("/")
+    tab.click("Edit Hal")
+    tab.type("Last day", "2028-03-09")
+    tab.click("Save")
+    expect tab.texts(css("tbody td:nth-child(3)")) == ["Thu, Mar 9, 2028"]
+
+    tab.click("Edit Hal")
+    tab.click("Remove helper")
+    tab.click("Remove")
+    expect tab.is_visible("No helpers have been added yet.") and not tab.is_visible("Save")
+  })
+}
+
+test "an owner can't edit or remove a helper" with scenarios, test_tabs {
+  play(() => {
+    (ann, hal) = (joined("ann"), add_helper(signed_in("admin"), "Hal", march(5)))
+    expect not ann.open_tab("/").is_visible("Edit Hal")
+    expect set_last_day(ann, hal, none) fails e and e.kind is :forbidden
+    expect ann.send(Server.helpers.remove(Seen.of(listed(ann, hal)))) fails e
+      and e.kind is :forbidden
+  })
+}
+
+test "one coordinator's date doesn't silently replace another's" with scenarios, test_tabs {
+  play(() => {
+    admin = signed_in("admin")
+    hal = add_helper(admin, "Hal", march(5))
+    tab = admin.open_tab("/")
+    tab.click("Edit Hal")
+    tab.type("Last day", "2027-03-20")
+    set_last_day(admin, hal, march(2))
+    tab.click("Save")
+    expect tab.has_text(css("dialog"), "while you were editing")
+    expect listed(admin, hal).details.last_day == march(2)
   })
 }

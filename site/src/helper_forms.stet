@@ -1,7 +1,8 @@
-// The dialog that adds a helper.
+// The dialogs that add a helper and edit one.
+import calls
 import editing { Draft }
 import widgets/dialog
-import ../../src/helpers { Details }
+import ../../src/helpers { Details, ListedHelper }
 import ./layout { Field }
 
 pub view NewHelperDialog(may_set_date: Bool, on.close) {
@@ -22,6 +23,38 @@ pub view NewHelperDialog(may_set_date: Bool, on.close) {
       <footer>
         <button type="button" on.click={on.close()}>"Cancel"</button>
         <button class="primary">"Add"</button>
+      </footer>
+    </form>
+  </dialog.Dialog>
+}
+
+pub view EditHelperDialog(helper: ListedHelper, on.close) {
+  live decision = calls.deciding_on(helper)
+  var draft = Draft.of(helper.details)
+
+  fn remove() {
+    question = "Remove {helper.details.name}?"
+    detail = "For someone who is leaving, set their last day instead."
+    if await dialog.confirm(question, detail: detail, accept: "Remove", is_destructive: true) {
+      await Server.helpers.remove(@decision.seen)
+    }
+  }
+
+  <dialog.Dialog aria-label="Edit a helper" on.close={on.close()}>
+    <h2>"Edit {helper.details.name}"</h2>
+    <form
+      edits={edit @draft}
+      key={helper.id}
+      on.submit={
+        await Server.helpers.update(helper.id, form)
+        await on.close()
+      }
+    >
+      <HelperFields helper={edit @draft} may_set_date={true}/>
+      <footer>
+        <button type="button" class="ghost start" on.click={await remove()}>"Remove helper"</button>
+        <button type="button" on.click={on.close()}>"Cancel"</button>
+        <button class="primary">"Save"</button>
       </footer>
     </form>
   </dialog.Dialog>

@@ -1,13 +1,13 @@
 // The list of helpers.
 import fields
 import icons { Icon }
-import locale
 import time
 import extra/data_table { DataTable }
 import ../../src/account
 import ../../src/helpers
-import ./helper_forms { NewHelperDialog }
+import ./helper_forms { EditHelperDialog, NewHelperDialog }
 import ./layout { Shell }
+import ./words { day_text }
 
 data Row { id: Text, name: Text, job: Text, last_day: time.Date? }
 
@@ -27,9 +27,11 @@ view HelpersScreen() at "/" in Shell {
     data_table.column("name", "Helper"),
     data_table.column("job", "Job"),
     data_table.column("last_day", "Last day"),
+    data_table.actions_column("Edit"),
   ]
   live table = data_table.table(@rows, row => row.id, @columns, default_sort: "last_day")
   var is_adding = false
+  var edited_id: Text? = none
 
   <title>"Helpers"</title>
   <header>
@@ -45,11 +47,19 @@ view HelpersScreen() at "/" in Shell {
   <DataTable table={@table} label="Helpers" empty="No helpers have been added yet.">
     view cell(row, field) {
       match field {
-        "last_day" => if row.last_day is some(day) { {locale.date(day)} }
+        "last_day" => if row.last_day is some(day) { {day_text(day)} }
+        "actions" => if @me.is_coordinator {
+          <button class="ghost icon" aria-label="Edit {row.name}" on.click={@edited_id = row.id}>
+            <Icon name={icons.pencil}/>
+          </button>
+        }
         else => "{@table.cell_text(row, field)}"
       }
     }
   </DataTable>
+  if @everyone.first_where(helper => helper.id == @edited_id) is some(edited) {
+    <EditHelperDialog helper={edited} on.close={@edited_id = none}/>
+  }
   if @is_adding {
     <NewHelperDialog may_set_date={@me.is_coordinator} on.close={@is_adding = false}/>
   }

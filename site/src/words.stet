@@ -1,0 +1,11 @@
+// How days are written.
+import locale
+import time
+
+var this_year = time.date(Clock.now()).year
+
+// Gives "Tue, Mar 9". The year is added if it isn't this one, so that a mistyped year stands out.
+pub fn day_text(day: time.Date) -> Text {
+  date = locale.date(day, if day.year == @this_year { :month_and_day } else { :medium })
+  "{locale.date(day, :short_weekday)}, {date}"
+}
