@@ -8,7 +8,7 @@ pub State is saved_state.Stored {
   staff_role = Role.coordinator.rank()  // The lowest rank for an export that takes `Staff`.
 
   fn rules(before: State, after: State, edit tx: saved_state.Tx) {
-    State { names, helpers } = after
+    State { names, helpers, broadcasts, time_zone } = after
     is_coordinator = roles.is_coordinator(tx.role)
 
     only_own_name = names.all_changes(before.names, (id, _, _) => id == tx.user_id)
@@ -23,5 +23,13 @@ pub State is saved_state.Stored {
       is_coordinator or only_adds_names,
     )
     proved require kept_leaving_dates
+
+    same_schedule = time_zone == before.time_zone
+      and broadcasts.all_changes(before.broadcasts, (_, _, _) => false)
+    kept_schedule = tx.keeps_rule(
+      "only a coordinator sets the broadcast days and the time zone",
+      is_coordinator or same_schedule,
+    )
+    proved require kept_schedule
   }
 }

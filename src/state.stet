@@ -2,6 +2,7 @@
 part rules
 
 import time
+import tzdata
 import unicode
 import server/members
 import server/saved_state
@@ -33,9 +34,18 @@ pub HelperIndexes is store.Indexes<Text, Helper> {
 pub type State {
   pub names: store.Table<Text, Name> = store.Table(),  // by account id
   pub helpers: store.Table<Text, Helper, store.InMemory, HelperIndexes> = store.Table(),  // by id
+  pub broadcasts: store.Table<time.Date, Name> = store.Table(),  // what's on air that day
+  pub time_zone: Text = "UTC",
 }
 
 pub State is store.Tables
+
+// The telethon has one calendar, wherever its people are.
+pub fn State.today(self, now: Moment) -> time.Date { date_in(@time_zone, now) }
+
+fn date_in(time_zone: Str, now: Moment) -> time.Date {
+  tzdata.load(time_zone)?.to_local(now).date else panic("a time zone is checked before it's saved")
+}
 
 pub const database = saved_state.Database<State>.new()
 

@@ -8,6 +8,7 @@ fn march(day: Int) -> Day { time.Date.of(2027, 3, day) else panic("March has tha
 fn sample_state() -> State {
   var sample = State {}
   sample.helpers.insert("hal", Helper { name: "Hal", last_day: march(5) })
+  sample.broadcasts.insert(march(8), "Live show")
   sample
 }
 
@@ -33,4 +34,12 @@ test "only a coordinator sets a leaving date, or changes a helper" {
   expect not is_allowed("ann", db => db.helpers.put("ida", leaver))
   expect not is_allowed("ann", db => db.helpers.put("hal", Helper { name: "Hal" }))
   expect not is_allowed("ann", db => db.helpers.remove("hal"))
+}
+
+test "only a coordinator sets the broadcast days and the time zone" {
+  role = each(0, coordinator)
+  may = role == coordinator
+  expect is_allowed("cy", role, db => db.broadcasts.put(march(12), "Finale")) == may
+  expect is_allowed("cy", role, db => db.broadcasts.remove(march(8))) == may
+  expect is_allowed("cy", role, db => { db.time_zone = "Asia/Tokyo" }) == may
 }
