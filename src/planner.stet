@@ -1,0 +1,117 @@
+// Plans one login's password changes. Days are numbers here, as `time.Date.day_number` gives them.
+import ./windows { Window }
+
+pub data Calendar { today: Int, broadcast_days: Set<Int> }
+
+// Someone who knows the password, and is leaving. A change shuts them out if it's after their last
+// day, and is on time if it's no later than the deadline.
+pub data Departure { last_day: Int, deadline: Int }
+
+// ## What a good plan is
+
+spec fn allows_change(calendar: Calendar, day: Int) -> Bool {
+  day >= calendar.today and not calendar.broadcast_days.has(day)
+}
+
+spec fn is_on_time(day: Int, departure: Departure) -> Bool {
+  departure.last_day < day <= departure.deadline
+}
+
+spec fn can_be_met(calendar: Calendar, departure: Departure) -> Bool {
+  any day: Int { allows_change(calendar, day) and is_on_time(day, departure) }
+}
+
+// Whether a change on this day shuts them out on time, or else as early as any could.
+spec fn serves(calendar: Calendar, day: Int, departure: Departure) -> Bool {
+  is_earliest = day > departure.last_day
+    and every earlier in departure.last_day + 1..day { not allows_change(calendar, earlier) }
+  allows_change(calendar, day) and (is_on_time(day, departure) or is_earliest)
+}
+
+spec fn serves_all(calendar: Calendar, days: [Int], departures: [Departure]) -> Bool {
+  every departure in departures {
+    any day in days { serves(calendar, day, departure) }
+  }
+}
+
+// ## Making one
+
+// Returns a window for each change, in order. A change is planned for its window's first day, which
+// leaves people able to get in for the least time. It can slip to the last day at no cost.
+pub fn plan(calendar: Calendar, departures: [Departure]) -> List<Window> {
+  // No change is on a broadcast day, or in the past.
+  claim every change in result {
+    allows_change(calendar, change.first) and allows_change(calendar, change.last)
+  }
+
+  // Everyone is shut out, on time if that can be done.
+  claim every departure in departures {
+    change_for(result, departure) is some(change)
+      and serves(calendar, change.first, departure)
+      and serves(calendar, change.last, departure)
+  }
+
+  // No plan with fewer changes does that.
+  claim every days: List<Int> {
+    if serves_all(calendar, days, departures) { result.size <= days.size }
+  }
+
+  // Nobody can get in past their deadline, if any plan could have prevented it.
+  claim every departure in departures {
+    if can_be_met(calendar, departure) {
+      any change in result {
+        is_on_time(change.first, departure) and is_on_time(change.last, departure)
+      }
+    }
+  }
+
+  claim windows.are_in_order(result)
+
+  windows.overlaps(departures.map(departure => window_for(calendar, departure)))
+}
+
+// The change that shuts someone out is the first one after their last day.
+pub fn change_for(changes: [Window], departure: Departure) -> Window? {
+  changes.first_where(change => change.first > departure.last_day)
+}
+
+pub fn is_impossible(calendar: Calendar, departure: Departure) -> Bool {
+  claim result == not can_be_met(calendar, departure)
+
+  first_chance(calendar, departure) > departure.deadline
+}
+
+// From the first day that serves this departure to the last.
+fn window_for(calendar: Calendar, departure: Departure) -> Window {
+  claim serves(calendar, result.first, departure) and serves(calendar, result.last, departure)
+  claim every day: Int {
+    serves(calendar, day, departure)
+      == (allows_change(calendar, day) and result.first <= day <= result.last)
+  }
+
+  first = first_chance(calendar, departure)
+  var last = max(first, departure.deadline)
+  while calendar.broadcast_days.has(last) {
+    invariant first <= last <= max(first, departure.deadline)
+    invariant every day in last + 1..=departure.deadline { not allows_change(calendar, day) }
+
+    last -= 1
+  }
+
+  Window { first, last }
+}
+
+fn first_chance(calendar: Calendar, departure: Departure) -> Int {
+  claim result > departure.last_day and allows_change(calendar, result)
+  claim every earlier in departure.last_day + 1..result { not allows_change(calendar, earlier) }
+
+  var day = max(calendar.today, departure.last_day + 1)
+  while calendar.broadcast_days.has(day) {
+    invariant day > departure.last_day and day >= calendar.today
+    invariant every earlier in departure.last_day + 1..day { not allows_change(calendar, earlier) }
+
+    day += 1
+  }
+
+  day
+}
