@@ -2,12 +2,46 @@
 // themselves. An export that's only for coordinators takes `Staff`.
 import calls
 import server/backend { User }
+import server/private_rows { Private }
 import ./roles
-import ./state { Helper }
+import ./state { Helper, Login, State }
 
 // An owner may add a helper who's missing, or they couldn't record having told them.
 pub fn check_may_add(user: User, helper: Helper) {
   if helper.last_day is not none and not roles.is_coordinator(user.role) {
     fail calls.forbidden("Only a coordinator can set a leaving date.")
   }
+}
+
+pub data VisibleLogin { id: Text, owner_id: Text, login: Login }
+
+// Every export reads a login through this. Returns none if the user may not see it.
+pub fn open(user: User, id: Str, stored: Private<Login>) -> VisibleLogin? {
+  claim (result is not none) == (stored.owner == user.id or user.role >= 1)
+
+  if stored.owner != user.id and not roles.is_coordinator(user.role) { return none }
+  login = try stored.read(private_rows.read_as(stored.owner))
+  VisibleLogin { id, owner_id: stored.owner, login }
+}
+
+pub fn logins(db: State, user: User) -> List<VisibleLogin> {
+  db.logins.all().to_list().filter_map(((id, stored)) => open(user, id, stored))
+}
+
+// Someone else's login is refused in the same words as one that doesn't exist.
+pub fn login(db: State, user: User, id: Str) -> VisibleLogin {
+  if db.logins.get(id) is some(stored) and open(user, id, stored) is some(visible) {
+    return visible
+  }
+
+  fail calls.not_found("That login has been removed, or isn't yours.")
+}
+
+pub fn owns(user: User, visible: VisibleLogin) -> Bool { visible.owner_id == user.id }
+
+// Returns a login that the user is about to change.
+pub fn own_login(db: State, user: User, id: Str) -> Login {
+  visible = login(db, user, id)
+  if not owns(user, visible) { fail calls.forbidden("Only this login's owner can do that.") }
+  visible.login
 }

@@ -2,6 +2,7 @@ import server/access_test { Customer }
 import server/scenarios { anonymous }
 import server/two_worlds
 import ./account { joined, signed_in }
+import ./logins { add_login, remove_login }
 import ./main { play }
 import ./people { invited }
 
@@ -46,6 +47,7 @@ fn set_up_users(name: Str) -> Customer {
   expect signed_out.post("/_calls/sign_out", "").status() == 204
   ((clerk, _), (leaver, leaver_id)) =
     (invited("clerk-{name}", :coordinator), invited("left-{name}", :coordinator))
+  remove_login(user, add_login(user, "{name}'s old login"))
   Customer {
     people: [user],
     staff: [copy admin, copy clerk],  // They may see every user's data.

@@ -8,7 +8,7 @@ pub State is saved_state.Stored {
   staff_role = Role.coordinator.rank()  // The lowest rank for an export that takes `Staff`.
 
   fn rules(before: State, after: State, edit tx: saved_state.Tx) {
-    State { names, helpers, broadcasts, time_zone } = after
+    State { names, helpers, broadcasts, time_zone, logins } = after
     is_coordinator = roles.is_coordinator(tx.role)
 
     only_own_name = names.all_changes(before.names, (id, _, _) => id == tx.user_id)
@@ -31,5 +31,13 @@ pub State is saved_state.Stored {
       is_coordinator or same_schedule,
     )
     proved require kept_schedule
+
+    only_by_owner = logins.all_changes(before.logins, (_, old_row, new_row) => {
+      (old_row?.owner else tx.user_id) == tx.user_id
+        and (new_row?.owner else tx.user_id) == tx.user_id
+    })
+
+    kept_owners = tx.keeps_rule("only its owner changes a login", only_by_owner)
+    proved require kept_owners
   }
 }

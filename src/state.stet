@@ -5,6 +5,7 @@ import time
 import tzdata
 import unicode
 import server/members
+import server/private_rows { Private }
 import server/saved_state
 import server/store
 import ./roles
@@ -31,11 +32,22 @@ pub HelperIndexes is store.Indexes<Text, Helper> {
   }
 }
 
+pub type Kind = social | donations | other
+
+// How many days after someone's last day the password has to have changed.
+pub type DaysAllowed = Int where 1 <= it <= 365, "Choose from 1 to 365 days."
+
+pub data Login { name: Name, kind: Kind, days_allowed: DaysAllowed }
+
 pub type State {
   pub names: store.Table<Text, Name> = store.Table(),  // by account id
   pub helpers: store.Table<Text, Helper, store.InMemory, HelperIndexes> = store.Table(),  // by id
   pub broadcasts: store.Table<time.Date, Name> = store.Table(),  // what's on air that day
   pub time_zone: Text = "UTC",
+
+  // By id. These say who could get in where, so each is private to its owner. access.stet also lets
+  // coordinators look.
+  pub logins: store.Table<Text, Private<Login>> = store.Table(),
 }
 
 pub State is store.Tables

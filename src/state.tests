@@ -5,10 +5,13 @@ const coordinator = Role.coordinator.rank()
 
 fn march(day: Int) -> Day { time.Date.of(2027, 3, day) else panic("March has that day") }
 
+fn tiktok() -> Login { Login { name: "TikTok", kind: :social, days_allowed: 3 } }
+
 fn sample_state() -> State {
   var sample = State {}
   sample.helpers.insert("hal", Helper { name: "Hal", last_day: march(5) })
   sample.broadcasts.insert(march(8), "Live show")
+  sample.logins.insert("tiktok", Private("ann", tiktok()))
   sample
 }
 
@@ -42,4 +45,13 @@ test "only a coordinator sets the broadcast days and the time zone" {
   expect is_allowed("cy", role, db => db.broadcasts.put(march(12), "Finale")) == may
   expect is_allowed("cy", role, db => db.broadcasts.remove(march(8))) == may
   expect is_allowed("cy", role, db => { db.time_zone = "Asia/Tokyo" }) == may
+}
+
+test "only its owner changes a login" {
+  user = each("ann", "cy")
+  may = user == "ann"
+  relaxed = Private("ann", Login { ..tiktok(), days_allowed: 99 })
+  expect is_allowed(user, coordinator, db => db.logins.put("tiktok", relaxed)) == may
+  expect is_allowed(user, coordinator, db => db.logins.put("another", relaxed)) == may
+  expect is_allowed(user, coordinator, db => db.logins.remove("tiktok")) == may
 }

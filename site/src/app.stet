@@ -6,6 +6,8 @@ import ./layout { Layout }
 import ./account_screen
 import ./broadcasts_screen
 import ./helpers_screen
+import ./login_screen
+import ./logins_screen
 import ./people_screen
 import ./reset_screens
 import ./sign_in { Welcome }

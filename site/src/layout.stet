@@ -37,6 +37,7 @@ pub view Shell(children: view()) in Layout {
     <header>
       <a class="brand" href="/"><Icon name={icons.rotate_ccw_key}/>"Changeover"</a>
       <nav>
+        <NavLink section="logins" icon={icons.key_round} label="Logins"/>
         <NavLink section="" icon={icons.users} label="Helpers"/>
         <NavLink section="broadcasts" icon={icons.radio_tower} label="On air"/>
         if @me.is_coordinator {

@@ -1,6 +1,7 @@
-// How days are written.
+// How days and other values are written.
 import locale
 import time
+import ../../src/state { Kind }
 
 var this_year = time.date(Clock.now()).year
 
@@ -8,4 +9,10 @@ var this_year = time.date(Clock.now()).year
 pub fn day_text(day: time.Date) -> Text {
   date = locale.date(day, if day.year == @this_year { :month_and_day } else { :medium })
   "{locale.date(day, :short_weekday)}, {date}"
+}
+
+pub table kind_text(kind: Kind) -> Str {
+  :social    => "Social account"
+  :donations => "Donation page"
+  :other     => "Other account"
 }

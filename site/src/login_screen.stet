@@ -1,0 +1,28 @@
+// One login.
+import ../../src/reports
+import ./layout { Shell }
+import ./login_forms { EditLoginDialog }
+import ./words
+
+view LoginScreen(id: Text) at "/logins/{id}" in Shell {
+  live report = await Server.reports.one(id)
+  live details = @report.details
+  var is_editing = false
+
+  <title>{@details.name}</title>
+  <header>
+    <hgroup>
+      <h1>{@details.name}</h1>
+      <p>
+        "{words.kind_text(@details.kind)} · Owned by {@report.owner} · "
+        "Must change within {@details.days_allowed.with_noun("day", "days")} of a departure"
+      </p>
+    </hgroup>
+    if @report.is_mine {
+      <button class="ghost" on.click={@is_editing = true}>"Edit"</button>
+    }
+  </header>
+  if @is_editing {
+    <EditLoginDialog report={@report} on.close={@is_editing = false}/>
+  }
+}

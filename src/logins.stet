@@ -1,0 +1,35 @@
+// Adding, editing and removing the shared logins.
+import calls { Edit, Seen }
+import server/backend { Tx, User }
+import server/private_rows { Private }
+import ./access
+import ./state { DaysAllowed, Kind, Login, Name, State }
+
+// There's no field for notes, where someone might be tempted to put the password.
+pub data Details { name: Name, kind: Kind = :social, days_allowed: DaysAllowed = 3 }
+
+pub fn Details.new(login: Login) -> Details {
+  Details { name: login.name, kind: login.kind, days_allowed: login.days_allowed }
+}
+
+// Whoever adds a login owns it. Returns its id.
+export mutation add(user: User, edit db: State, edit tx: Tx, details: Details) -> Text {
+  Details { name, kind, days_allowed } = details
+  id = tx.new_id()
+  db.logins.insert(id, Private(user.id, Login { name, kind, days_allowed }))
+  id
+}
+
+export mutation update(user: User, edit db: State, id: Text, change: Edit<Details>) -> Details {
+  saved = access.own_login(db, user, id)
+  details = change.over(Details(saved))
+  Details { name, kind, days_allowed } = details
+  db.logins.put(id, Private(user.id, Login { ..saved, name, kind, days_allowed }))
+  details
+}
+
+export mutation remove(user: User, edit db: State, id: Text, seen: Seen<Details>) {
+  saved = access.own_login(db, user, id)
+  seen.check_unchanged(Details(saved))
+  db.logins.remove(id)
+}
