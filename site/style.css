@@ -4,6 +4,7 @@
 
 .account { color: inherit; text-decoration: none }
 .start { margin-inline-end: auto }
+.tight { --gap: 0.375rem }
 .short { max-width: 28rem }
 
 /* Signing in */

@@ -4,6 +4,8 @@ import server/two_worlds
 import ./account { joined, signed_in }
 import ./logins { add_login, remove_login }
 import ./main { play }
+import ./passwords { tell }
+import ./helpers { add_helper, march }
 import ./people { invited }
 
 // This fails if a user can see or change what's another's, or use what's only for staff. It finds
@@ -16,6 +18,7 @@ test "each route keeps users apart" with scenarios {
     :shared("/_calls/broadcasts/schedule"),
     :shared("/_calls/helpers/list"),
     :shared("/_calls/helpers/add"),
+    :shared_input("POST /_calls/passwords/record_told", "helper_ids"),
   ])
 }
 
@@ -48,6 +51,9 @@ fn set_up_users(name: Str) -> Customer {
   ((clerk, _), (leaver, leaver_id)) =
     (invited("clerk-{name}", :coordinator), invited("left-{name}", :coordinator))
   remove_login(user, add_login(user, "{name}'s old login"))
+  tell(user, add_login(user, "{name}'s login"), [
+    add_helper(admin, "Helper {name.size}{name[0]}", march(5)),
+  ])
   Customer {
     people: [user],
     staff: [copy admin, copy clerk],  // They may see every user's data.

@@ -36,10 +36,24 @@ export mutation update(_: Staff, edit db: State, id: Text, change: Edit<Details>
   details
 }
 
-export mutation remove(_: Staff, edit db: State, seen: Seen<ListedHelper>) {
+export mutation remove(staff: Staff, edit db: State, seen: Seen<ListedHelper>) {
   id = seen.value.id
   seen.check_unchanged(ListedHelper { id, details: Details(find(db, id)) })
+  if access.logins(db, User.of_staff(staff)).first_where(it => it.login.told.has(id))
+      is some(known) {
+    name = seen.value.details.name
+    fail calls.invalid(
+      "{name} still knows the password for {known.login.name}. Set their last day instead."
+    )
+  }
+
   db.helpers.remove(id)
+}
+
+pub fn check_exist(db: State, ids: [Text]) {
+  if not ids.all(id => db.helpers.has(id)) {
+    fail calls.invalid("One of those helpers has been removed. Please choose again.")
+  }
 }
 
 fn find(db: State, id: Str) -> Helper {

@@ -31,5 +31,11 @@ export mutation update(user: User, edit db: State, id: Text, change: Edit<Detail
 export mutation remove(user: User, edit db: State, id: Text, seen: Seen<Details>) {
   saved = access.own_login(db, user, id)
   seen.check_unchanged(Details(saved))
+  if not saved.told.is_empty() {
+    fail calls.invalid(
+      "Helpers still know this password. Confirm a change that shuts them out first."
+    )
+  }
+
   db.logins.remove(id)
 }

@@ -39,5 +39,32 @@ pub State is saved_state.Stored {
 
     kept_owners = tx.keeps_rule("only its owner changes a login", only_by_owner)
     proved require kept_owners
+
+    nobody_is_forgotten = logins.all_changes(before.logins, (_, old_row, new_row) => {
+      previous = inside(old_row else return true)
+      current = inside(new_row else return previous.told.is_empty())
+      previous.told.all((id, told_on) => current.told.get(id) is some(day) and day >= told_on)
+    })
+
+    kept_knowledge = tx.keeps_rule("someone who was told counts as knowing", nobody_is_forgotten)
+    proved require kept_knowledge
+
+    told_helpers_exist = logins.all_new_values(
+      before.logins,
+      row => inside(row).told.keys(),
+      ids => ids.all(id => helpers.has(id)),
+    )
+    tx.guard_rule("only a listed helper is told a password", told_helpers_exist)
+
+    told_helpers_stay = helpers.all_changes(before.helpers, (id, _, helper) => {
+      helper is not none or logins.all().values().all(row => not inside(row).told.has(id))
+    })
+
+    tx.guard_rule("a helper who knows a password isn't removed", told_helpers_stay)
   }
+}
+
+// The rules may look inside any login, since they show nothing to anyone.
+fn inside(row: Private<Login>) -> Login {
+  row.read(private_rows.read_as(row.owner)) else panic("its owner can read it")
 }

@@ -37,7 +37,22 @@ pub type Kind = social | donations | other
 // How many days after someone's last day the password has to have changed.
 pub type DaysAllowed = Int where 1 <= it <= 365, "Choose from 1 to 365 days."
 
-pub data Login { name: Name, kind: Kind, days_allowed: DaysAllowed }
+pub data Login {
+  name: Name,
+  kind: Kind,
+  days_allowed: DaysAllowed,
+
+  // Everyone who counts as knowing the password, by helper id, and when they were last told it.
+  told: Map<Text, time.Date> = Map(),
+}
+
+pub fn Login.tell(edit self, helper_ids: [Text], today: time.Date) {
+  claim every id in helper_ids { @told.has(id) }
+  claim every id, told_on in old @told { @told.get(id) is some(day) and day >= told_on }
+
+  // Today can go back a day if the time zone is changed, but a date that's recorded mustn't.
+  for id in helper_ids { @told[id] = max(today, @told.get(id) else today) }
+}
 
 pub type State {
   pub names: store.Table<Text, Name> = store.Table(),  // by account id

@@ -5,13 +5,26 @@ const coordinator = Role.coordinator.rank()
 
 fn march(day: Int) -> Day { time.Date.of(2027, 3, day) else panic("March has that day") }
 
-fn tiktok() -> Login { Login { name: "TikTok", kind: :social, days_allowed: 3 } }
+// Ann owns this login, and told Hal its password on March 4.
+fn tiktok() -> Login {
+  var login = Login { name: "TikTok", kind: :social, days_allowed: 3 }
+  login.told["hal"] = march(4)
+  login
+}
+
+fn ann_may_edit(make_edit: fn(edit Login)) -> Bool {
+  var login = tiktok()
+  make_edit(edit login)
+  is_allowed("ann", db => db.logins.put("tiktok", Private("ann", login)))
+}
 
 fn sample_state() -> State {
   var sample = State {}
   sample.helpers.insert("hal", Helper { name: "Hal", last_day: march(5) })
+  sample.helpers.insert("jo", Helper { name: "Jo" })
   sample.broadcasts.insert(march(8), "Live show")
   sample.logins.insert("tiktok", Private("ann", tiktok()))
+  sample.logins.insert("unused", Private("ann", Login { ..tiktok(), told: Map() }))
   sample
 }
 
@@ -36,7 +49,7 @@ test "only a coordinator sets a leaving date, or changes a helper" {
   expect is_allowed("cy", coordinator, db => db.helpers.put("ida", leaver))
   expect not is_allowed("ann", db => db.helpers.put("ida", leaver))
   expect not is_allowed("ann", db => db.helpers.put("hal", Helper { name: "Hal" }))
-  expect not is_allowed("ann", db => db.helpers.remove("hal"))
+  expect not is_allowed("ann", db => db.helpers.remove("jo"))
 }
 
 test "only a coordinator sets the broadcast days and the time zone" {
@@ -53,5 +66,19 @@ test "only its owner changes a login" {
   relaxed = Private("ann", Login { ..tiktok(), days_allowed: 99 })
   expect is_allowed(user, coordinator, db => db.logins.put("tiktok", relaxed)) == may
   expect is_allowed(user, coordinator, db => db.logins.put("another", relaxed)) == may
-  expect is_allowed(user, coordinator, db => db.logins.remove("tiktok")) == may
+  expect is_allowed(user, coordinator, db => db.logins.remove("unused")) == may
+}
+
+test "someone who was told counts as knowing" {
+  expect ann_may_edit(login => { login.told["hal"] = march(10) })
+  expect not ann_may_edit(login => { login.told["hal"] = march(3) })
+  expect not ann_may_edit(login => { login.told = Map() })
+  expect not is_allowed("ann", db => db.logins.remove("tiktok"))
+}
+
+test "only a listed helper is told a password, and they stay listed" {
+  expect ann_may_edit(login => { login.told["jo"] = march(10) })
+  expect not ann_may_edit(login => { login.told["nobody"] = march(10) })
+  expect is_allowed("cy", coordinator, db => db.helpers.remove("jo"))
+  expect not is_allowed("cy", coordinator, db => db.helpers.remove("hal"))
 }

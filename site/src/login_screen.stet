@@ -1,5 +1,6 @@
 // One login.
 import ../../src/reports
+import ./holders { Holders }
 import ./layout { Shell }
 import ./login_forms { EditLoginDialog }
 import ./words
@@ -22,6 +23,7 @@ view LoginScreen(id: Text) at "/logins/{id}" in Shell {
       <button class="ghost" on.click={@is_editing = true}>"Edit"</button>
     }
   </header>
+  <section><Holders report={@report}/></section>
   if @is_editing {
     <EditLoginDialog report={@report} on.close={@is_editing = false}/>
   }

@@ -1,0 +1,65 @@
+// Who knows one login's password, and the form that records telling someone.
+import avatar { Avatar }
+import text_search
+import widgets/combobox { MultiSelect, Option }
+import ../../src/helpers
+import ../../src/passwords { Holder }
+import ../../src/reports { Report }
+import ./words { day_text }
+
+pub view Holders(report: Report) {
+  <h2>"Who knows the password"</h2>
+  if report.holders.is_empty() { <p class="empty">"No helper knows this password."</p> }
+  <ul class="list holders">
+    for holder in report.holders { <HolderRow holder={holder}/> }
+  </ul>
+  if report.is_mine { <ToldForm login_id={report.id}/> }
+}
+
+view HolderRow(holder: Holder) {
+  <li>
+    <Avatar name={holder.name}/>
+    <div>
+      <span class="name">{holder.name}</span>
+      <small>
+        "Told {day_text(holder.told_on)} · "
+        if holder.last_day is some(day) { "Last day {day_text(day)}" } else { "No leaving date" }
+      </small>
+    </div>
+  </li>
+}
+
+view ToldForm(login_id: Text) {
+  live everyone = Server.helpers.list()
+  var typed = ""
+  var chosen: List<Option> = []
+  live options = @everyone.map(
+    listed => listed
+      .filter(helper => text_search.contains(helper.details.name, @typed))
+      .map(helper => Option { value: helper.id, label: helper.details.name })
+  )
+
+  <form
+    on.submit={
+      // allow(unchecked-edit): This only adds to the record, and replaces nothing.
+      await Server.passwords.record_told(login_id, form)
+      @chosen = []
+    }
+  >
+    <div class="stack tight">
+      <label for="told">"Who have you told?"</label>
+      <MultiSelect
+        id="told"
+        name="helper_ids"
+        placeholder="Type a helper's name"
+        no_options="No match. Add them under Helpers first."
+        chosen={@chosen}
+        options={@options}
+        on.search={@typed = value}
+        on.change={@chosen = value}
+      />
+      <small class="muted">"They'll count as knowing it until you confirm a later change."</small>
+    </div>
+    <button>"Record"</button>
+  </form>
+}
