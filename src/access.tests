@@ -4,7 +4,7 @@ import server/two_worlds
 import ./account { joined, signed_in }
 import ./logins { add_login, remove_login }
 import ./main { play }
-import ./passwords { tell }
+import ./passwords { confirm, tell }
 import ./helpers { add_helper, march }
 import ./people { invited }
 
@@ -19,6 +19,7 @@ test "each route keeps users apart" with scenarios {
     :shared("/_calls/helpers/list"),
     :shared("/_calls/helpers/add"),
     :shared_input("POST /_calls/passwords/record_told", "helper_ids"),
+    :shared_input("POST /_calls/passwords/confirm_change", "helper_ids"),
   ])
 }
 
@@ -51,9 +52,10 @@ fn set_up_users(name: Str) -> Customer {
   ((clerk, _), (leaver, leaver_id)) =
     (invited("clerk-{name}", :coordinator), invited("left-{name}", :coordinator))
   remove_login(user, add_login(user, "{name}'s old login"))
-  tell(user, add_login(user, "{name}'s login"), [
-    add_helper(admin, "Helper {name.size}{name[0]}", march(5)),
-  ])
+  helpers = [1, 2].map(number => add_helper(admin, "Helper {name[0]}-{number}", march(5)))
+  login = add_login(user, "{name}'s login")
+  tell(user, login, helpers)
+  confirm(user, login, march(1), helpers)
   Customer {
     people: [user],
     staff: [copy admin, copy clerk],  // They may see every user's data.

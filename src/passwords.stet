@@ -1,17 +1,25 @@
 // Who knows each login's password. The password itself never comes here.
-import calls
+import calls { Seen }
 import time
 import server/backend { Now, User }
 import server/private_rows { Private }
 import ./access
 import ./helpers
-import ./state { Login, State }
+import ./state { Day, Login, State }
 
 // A helper who counts as knowing the password.
 pub data Holder { key id: Text, name: Text, told_on: time.Date, last_day: time.Date? }
 
+// All that confirming a change depends on. If any of it has moved on since the owner looked,
+// they're asked to look again.
+pub data Knowledge { login_id: Text, holders: List<Holder>, changed_on: List<time.Date> }
+
+pub fn Knowledge.new(db: State, login_id: Str, login: Login) -> Knowledge {
+  Knowledge { login_id, holders: holders(db, login), changed_on: login.changed_on }
+}
+
 // They're in the order that they leave, and those with no date come last.
-pub fn holders(db: State, login: Login) -> List<Holder> {
+fn holders(db: State, login: Login) -> List<Holder> {
   everyone = login.told.map((id, told_on) => {
     helper = db.helpers.get(id) else panic("a helper who knows a password isn't removed")
     Holder { id, name: helper.name, told_on, last_day: helper.last_day }
@@ -36,4 +44,38 @@ export mutation record_told(
   helpers.check_exist(db, helper_ids)
   login.tell(helper_ids, db.today(now))
   db.logins.put(id, Private(user.id, login))
+}
+
+// `helper_ids` are those who have been given the new password.
+export mutation confirm_change(
+  user: User,
+  now: Now,
+  edit db: State,
+  seen: Seen<Knowledge>,
+  day: Day,
+  helper_ids: List<Text>,
+) {
+  id = seen.value.login_id
+  var login = access.own_login(db, user, id)
+  seen.check_unchanged(Knowledge(db, id, login))
+  today = db.today(now)
+  check_change_day(db, login, day, today)
+  helpers.check_exist(db, helper_ids)
+  login.change_password(day, today)
+  login.tell(helper_ids, today)
+  db.logins.put(id, Private(user.id, login))
+}
+
+fn check_change_day(db: State, login: Login, day: time.Date, today: time.Date) {
+  if day > today {
+    fail calls.invalid("Confirm a change once you've made it.", field: "day")
+  }
+
+  if db.broadcasts.has(day) {
+    fail calls.invalid("That's a broadcast day, when nothing may change.", field: "day")
+  }
+
+  if day < today and login.changed_on.any(confirmed => confirmed > day) {
+    fail calls.invalid("A later change has already been confirmed.", field: "day")
+  }
 }

@@ -1,7 +1,8 @@
-import calls { Seen }
+import tasks
 import test_tabs { css, role }
 import server/scenarios { TestClient, kill, start, wait }
 import ./account { joined, signed_in }
+import ./broadcasts { add_broadcast }
 import ./helpers { add_helper, listed, march }
 import ./logins { add_login, remove_login }
 import ./main { play }
@@ -12,7 +13,7 @@ pub fn tell(owner: TestClient, login_id: Str, helper_ids: List<Text>) {
 }
 
 pub fn who_knows(user: TestClient, login_id: Str) -> List<Text> {
-  user.send(Server.reports.one(login_id)).holders.map(holder => holder.name)
+  user.send(Server.reports.one(login_id)).knowledge.holders.map(holder => holder.name)
 }
 
 test "an owner records who was told" with scenarios, test_tabs {
@@ -65,5 +66,155 @@ test "someone who was told still knows after leaving, a restart and attempts at 
       and e.message == "Hal still knows the password for TikTok. Set their last day instead."
     expect remove_login(ann, tiktok) fails e and e.message.contains("Confirm a change")
     expect who_knows(ann, tiktok) == ["Hal"]
+  })
+}
+
+// ## Confirming a change
+
+pub fn confirming(
+  user: TestClient,
+  login_id: Str,
+  day: Day,
+  helper_ids: List<Text> = [],
+) -> calls.ExportCall<()> {
+  seen = Seen.of(user.send(Server.reports.one(login_id)).knowledge)
+  Server.passwords.confirm_change(seen, day, helper_ids)
+}
+
+pub fn confirm(user: TestClient, login_id: Str, day: Day, helper_ids: List<Text> = []) {
+  user.send(confirming(user, login_id, day, helper_ids))
+}
+
+// Ann has told TikTok's password to Hal, whose last day is today, and to Ida and Jo, who are
+// staying.
+data Office { admin: TestClient, ann: TestClient, tiktok: Text, hal: Text, ida: Text, jo: Text }
+
+fn office() -> Office {
+  (admin, ann) = (signed_in("admin"), joined("ann"))
+  hal = add_helper(admin, "Hal", march(1))
+  (ida, jo) = (add_helper(admin, "Ida", march(2)), add_helper(admin, "Jo", none))
+  tiktok = add_login(ann, "TikTok")
+  tell(ann, tiktok, [hal, ida, jo])
+  Office { admin, ann, tiktok, hal, ida, jo }
+}
+
+test "a change shuts out whoever has left, and leaves just those who are given the new password"
+    with scenarios, test_tabs {
+  play(() => {
+    Office { ann, tiktok, .. } = office()
+    wait(24h)
+    tab = ann.open_tab("/logins/{tiktok}")
+    tab.click("Confirm a change")
+    expect tab.texts(css("dialog .alert")) == ["This shuts out Hal."]
+    expect tab.texts(css("dialog fieldset label")) == ["Ida", "Jo"]
+    tab.click(role(:checkbox, "Jo"))
+    tab.click("Confirm")
+    expect tab.texts(css(".holders .name")) == ["Ida"]
+  })
+}
+
+test "a change that's confirmed late doesn't clear anyone who was told since"
+    with scenarios, test_tabs {
+  play(() => {
+    Office { ann, tiktok, hal, .. } = office()
+    wait(24h)
+    tell(ann, tiktok, [hal])
+    wait(48h)
+    tab = ann.open_tab("/logins/{tiktok}")
+    tab.click("Confirm a change")
+    expect tab.texts(css("dialog .alert")) == ["This shuts out Hal and Ida."]
+    tab.type("Changed on", "2027-03-02")
+    expect tab.texts(css("dialog .alert"))
+      == ["Hal will still count as knowing it, having been told on or after that day."]
+    tab.click("Confirm")
+    expect who_knows(ann, tiktok) == ["Hal", "Ida", "Jo"]
+  })
+}
+
+test "a change today clears those told earlier today, but not those told afterward" with scenarios {
+  play(() => {
+    Office { ann, tiktok, ida, .. } = office()
+    confirm(ann, tiktok, march(1))
+    tell(ann, tiktok, [ida])
+    expect who_knows(ann, tiktok) == ["Ida"]
+  })
+}
+
+test "a change is refused on the wrong day, or from anyone but the owner"
+    with scenarios, test_tabs {
+  play(() => {
+    Office { admin, ann, tiktok, hal, .. } = office()
+    add_broadcast(admin, march(1))
+    expect confirm(ann, tiktok, march(1)) fails e and e.message.contains("broadcast day")
+    expect confirm(ann, tiktok, march(2)) fails e and e.message.contains("once you've made it")
+    expect confirm(admin, tiktok, march(0)) fails e and e.kind is :forbidden
+    expect joined("bo").send(confirming(ann, tiktok, march(0))) fails e and e.kind is :not_found
+    expect not admin.open_tab("/logins/{tiktok}").is_visible("Confirm a change")
+    expect who_knows(ann, tiktok).size == 3
+
+    wait(48h)
+    confirm(ann, tiktok, march(3), [hal])
+    expect confirm(ann, tiktok, march(2)) fails e and e.message.contains("A later change")
+  })
+}
+
+test "a confirmation that arrives late doesn't clear someone who was told meanwhile"
+    with scenarios, test_tabs {
+  play(() => {
+    Office { admin, ann, tiktok, .. } = office()
+    tab = ann.open_tab("/logins/{tiktok}")
+    tab.click("Confirm a change")
+    tab.set_network(:late_request(5s))
+    tab.click("Confirm")
+    tell(ann, tiktok, [add_helper(admin, "Kit", none)])
+    wait(20s)
+    expect tab.has_text(css("dialog"), "changed since")
+    expect who_knows(ann, tiktok) == ["Hal", "Ida", "Jo", "Kit"]
+  })
+}
+
+test "a change is confirmed once, whatever the network does" with scenarios, test_tabs {
+  play(() => {
+    Office { ann, tiktok, .. } = office()
+    tab = ann.open_tab("/logins/{tiktok}")
+    tab.click("Confirm a change")
+    tab.set_network(each(:lost_request(1), :lost_reply(1), :repeat(5s)))
+    tab.click("Confirm")
+    wait(45s)
+    expect ann.send(Server.reports.one(tiktok)).knowledge.changed_on == [march(1)]
+    expect not tab.is_visible(css("dialog"))
+  })
+}
+
+test "a helper who is removed just as they're told is either kept or never told" with scenarios {
+  play(() => {
+    Office { admin, ann, tiktok, .. } = office()
+    kit = add_helper(admin, "Kit", none)
+    removing = Server.helpers.remove(Seen.of(listed(admin, kit)))
+    telling = Server.passwords.record_told(tiktok, [kit])
+    simulate(only: [], () => {
+      replies = tasks.map_index(2, i => if i == 0 {
+        admin.post_call(removing)
+      } else {
+        ann.post_call(telling)
+      })
+
+      statuses = replies.map(reply => reply.status())
+      expect statuses.sorted() == [200, 400]
+      expect who_knows(ann, tiktok).has("Kit") == (statuses[1] == 200)
+    })
+  })
+}
+
+test "a change is saved whole and once, even if the server crashes or its disk fails"
+    with scenarios {
+  play(() => {
+    Office { ann, tiktok, jo, .. } = office()
+    call = confirming(ann, tiktok, march(1), [jo])
+    same_call = ann.with_header("idempotency-key", "first-change")
+    _ = simulate(() => same_call.post_call(call))
+    same_call.send(call)
+    expect who_knows(ann, tiktok) == ["Jo"]
+    expect ann.send(Server.reports.one(tiktok)).knowledge.changed_on == [march(1)]
   })
 }

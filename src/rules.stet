@@ -43,11 +43,26 @@ pub State is saved_state.Stored {
     nobody_is_forgotten = logins.all_changes(before.logins, (_, old_row, new_row) => {
       previous = inside(old_row else return true)
       current = inside(new_row else return previous.told.is_empty())
-      previous.told.all((id, told_on) => current.told.get(id) is some(day) and day >= told_on)
+      only_a_later_change_clears(previous, current, before.today(tx.now))
     })
 
-    kept_knowledge = tx.keeps_rule("someone who was told counts as knowing", nobody_is_forgotten)
+    kept_knowledge =
+      tx.keeps_rule("someone who was told knows until a later change", nobody_is_forgotten)
     proved require kept_knowledge
+
+    changes_are_allowed = logins.all_changes(before.logins, (_, old_row, new_row) => {
+      earlier: List<time.Date> = if old_row is some(row) { inside(row).changed_on } else { [] }
+      days = inside(new_row else return true).changed_on
+      if days == earlier { return true }
+      day = days.last() else return false
+      days == earlier + [day] and day <= before.today(tx.now) and not before.broadcasts.has(day)
+    })
+
+    kept_change_days = tx.keeps_rule(
+      "a change is only added, for a day that has come and has no broadcast",
+      changes_are_allowed,
+    )
+    proved require kept_change_days
 
     told_helpers_exist = logins.all_new_values(
       before.logins,
@@ -62,6 +77,19 @@ pub State is saved_state.Stored {
 
     tx.guard_rule("a helper who knows a password isn't removed", told_helpers_stay)
   }
+}
+
+// The day of the change that's being confirmed, if there is one.
+fn new_change(previous: Login, current: Login) -> time.Date? {
+  if current.changed_on.size > previous.changed_on.size { current.changed_on.last() } else { none }
+}
+
+fn only_a_later_change_clears(previous: Login, current: Login, today: time.Date) -> Bool {
+  previous.told.all((id, told_on) => {
+    if current.told.get(id) is some(latest) and latest >= told_on { return true }
+    day = new_change(previous, current) else return false
+    day > told_on or (day == told_on and day == today)
+  })
 }
 
 // The rules may look inside any login, since they show nothing to anyone.

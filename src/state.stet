@@ -8,6 +8,7 @@ import server/members
 import server/private_rows { Private }
 import server/saved_state
 import server/store
+import ../share/timing { is_later_change }
 import ./roles
 import ./roles { Role }
 
@@ -44,6 +45,7 @@ pub data Login {
 
   // Everyone who counts as knowing the password, by helper id, and when they were last told it.
   told: Map<Text, time.Date> = Map(),
+  changed_on: List<time.Date> = [],  // a day for each change that has been confirmed
 }
 
 pub fn Login.tell(edit self, helper_ids: [Text], today: time.Date) {
@@ -52,6 +54,22 @@ pub fn Login.tell(edit self, helper_ids: [Text], today: time.Date) {
 
   // Today can go back a day if the time zone is changed, but a date that's recorded mustn't.
   for id in helper_ids { @told[id] = max(today, @told.get(id) else today) }
+}
+
+pub fn Login.change_password(edit self, day: time.Date, today: time.Date) {
+  // Whoever was told before the change stops knowing, and whoever may have been told after doesn't.
+  claim every id, told_on in old @told {
+    if told_on < day or (told_on == day and day == today) {
+      not @told.has(id)
+    } else {
+      @told.get(id) == told_on
+    }
+  }
+
+  claim @changed_on == old @changed_on + [day]
+
+  @told.retain((_, told_on) => not is_later_change(day, told_on, today))
+  @changed_on.push(day)
 }
 
 pub type State {

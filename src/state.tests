@@ -69,11 +69,26 @@ test "only its owner changes a login" {
   expect is_allowed(user, coordinator, db => db.logins.remove("unused")) == may
 }
 
-test "someone who was told counts as knowing" {
+test "someone who was told knows until a later change" {
   expect ann_may_edit(login => { login.told["hal"] = march(10) })
   expect not ann_may_edit(login => { login.told["hal"] = march(3) })
   expect not ann_may_edit(login => { login.told = Map() })
   expect not is_allowed("ann", db => db.logins.remove("tiktok"))
+  expect may_clear_with_change_on(march(5))
+  expect not may_clear_with_change_on(march(each(3, 4)))
+}
+
+fn may_clear_with_change_on(day: time.Date) -> Bool {
+  ann_may_edit(login => {
+    login.told = Map()
+    login.changed_on.push(day)
+  })
+}
+
+test "a change is only added, for a day that has come and has no broadcast" {
+  expect not ann_may_edit(login => { login.changed_on = [march(8), march(9)] })
+  expect may_clear_with_change_on(march(10))
+  expect not may_clear_with_change_on(march(each(8, 11)))
 }
 
 test "only a listed helper is told a password, and they stay listed" {

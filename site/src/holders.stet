@@ -9,9 +9,9 @@ import ./words { day_text }
 
 pub view Holders(report: Report) {
   <h2>"Who knows the password"</h2>
-  if report.holders.is_empty() { <p class="empty">"No helper knows this password."</p> }
+  if report.knowledge.holders.is_empty() { <p class="empty">"No helper knows this password."</p> }
   <ul class="list holders">
-    for holder in report.holders { <HolderRow holder={holder}/> }
+    for holder in report.knowledge.holders { <HolderRow holder={holder}/> }
   </ul>
   if report.is_mine { <ToldForm login_id={report.id}/> }
 }

@@ -1,0 +1,66 @@
+// The dialog in which an owner confirms that they've changed a password.
+import calls
+import locale
+import time
+import widgets/dialog
+import widgets/toasts
+import ../../share/timing { is_later_change }
+import ../../src/passwords { Holder, Knowledge }
+import ./layout { Field }
+
+pub view ConfirmChangeDialog(name: Str, knowledge: Knowledge, today: time.Date, on.close) {
+  live decision = calls.deciding_on(knowledge)
+  var typed_day: time.Date? = today
+  live day = @typed_day else today
+  live cleared = knowledge.holders.filter(it => is_later_change(@day, it.told_on, today))
+  live told_since = knowledge.holders.filter(it => not is_later_change(@day, it.told_on, today))
+  live shut_out = @cleared.filter(holder => had_left(holder, @day))
+  live staying = @cleared.filter(holder => not had_left(holder, @day))
+
+  <dialog.Dialog aria-label="Confirm a change" on.close={on.close()}>
+    <h2>"Confirm a change to {name}"</h2>
+    <form
+      data-never-store=""
+      on.submit={
+        await Server.passwords.confirm_change(@decision.seen, form)
+        toasts.show("The change is confirmed.", kind: :success)
+        await on.close()
+      }
+    >
+      <p class="muted">"Change the password first, and sign out the account's other sessions."</p>
+      <Field label="Changed on" name="day" type="date" value={edit @typed_day} required/>
+      if not @shut_out.is_empty() {
+        <p class="alert success">"This shuts out {names(@shut_out)}."</p>
+      }
+      if not @told_since.is_empty() {
+        <p class="alert warning">
+          "{names(@told_since)} will still count as knowing it, having been told on or after that day."
+        </p>
+      }
+      if not @staying.is_empty() { <NewPasswordChoices staying={@staying}/> }
+      <footer>
+        <button type="button" on.click={on.close()}>"Cancel"</button>
+        <button class="primary">"Confirm"</button>
+      </footer>
+    </form>
+  </dialog.Dialog>
+}
+
+// The boxes start ticked, since counting someone who doesn't know is safer than missing one who
+// does.
+view NewPasswordChoices(staying: [Holder]) {
+  <fieldset name="helper_ids">
+    <legend>"Who have you given the new password?"</legend>
+    for holder in staying {
+      <label>
+        <input type="checkbox" name="helper_ids" value={holder.id} checked/>{holder.name}
+      </label>
+    }
+  </fieldset>
+}
+
+fn had_left(holder: Holder, day: time.Date) -> Bool {
+  holder.last_day is some(last_day) and last_day < day
+}
+
+fn names(holders: [Holder]) -> Text { locale.list(holders.map(holder => holder.name)) }
