@@ -7,3 +7,8 @@ import time
 pub fn is_later_change(changed_on: time.Date, told_on: time.Date, today: time.Date) -> Bool {
   told_on < changed_on or told_on == changed_on == today
 }
+
+// A helper is still here on their last day.
+pub fn has_left(last_day: time.Date?, day: time.Date) -> Bool {
+  last_day is some(last) and last < day
+}

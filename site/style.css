@@ -7,6 +7,34 @@
 .tight { --gap: 0.375rem }
 .short { max-width: 28rem }
 
+/* Plans */
+
+.problems, .changes { display: grid; gap: 0.5rem; margin-inline: 0; padding: 0; list-style: none }
+.problems {
+  padding: 0.875rem 1rem;
+  border-radius: var(--radius);
+  background: color-mix(in oklab, var(--destructive) 9%, var(--background));
+}
+.problems li { display: flex; gap: 0.625rem; margin: 0 }
+.problems p { margin: 0 }
+.problems svg { flex: none; width: 1.125rem; height: 1.125rem; color: var(--destructive) }
+.problems a { color: inherit; font-weight: 600 }
+
+.changes > li {
+  display: grid;
+  gap: 0.5rem;
+  margin: 0;
+  padding: 0.75rem 1rem;
+  border: 1px solid var(--border);
+  border-inline-start: 3px solid var(--primary);
+  border-radius: var(--radius);
+}
+.changes > .late { border-inline-start-color: var(--destructive) }
+.changes h3 { margin: 0 auto 0 0; font-size: 1rem }
+.effects { display: grid; grid-template-columns: auto 1fr; gap: 0.125rem 0.75rem; margin: 0 }
+.effects dt { color: var(--muted-foreground); font-weight: 400 }
+.effects dd { margin: 0; overflow-wrap: anywhere }
+
 /* Signing in */
 
 .welcome {

@@ -1,6 +1,6 @@
 // Scenes run the real main on a simulated network, disk and clock.
 import server/scenarios
-import ./account { joined }  // so that stet eval has it
+import ./plans { telethon }  // so that stet eval has it
 
 // Starts the server and runs a scene. It starts on Monday, March 1, 2027, just after 09:00 UTC.
 pub fn play(scene: fn()) {

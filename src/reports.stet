@@ -1,11 +1,14 @@
-// What the screens show of each login.
+// What the screens show of each login. Plans aren't saved, but are made afresh for each day.
 import time
+import unicode
 import server/backend { Now, User }
 import ./access
 import ./access { VisibleLogin }
 import ./account
 import ./logins { Details }
 import ./passwords { Knowledge }
+import ./planner { Calendar }
+import ./plans { Plan }
 import ./state { State }
 
 pub data Report {
@@ -15,24 +18,28 @@ pub data Report {
   is_mine: Bool,
   today: time.Date,
   knowledge: Knowledge,
+  plan: Plan,
 }
 
 export query all(user: User, now: Now, db: State) -> List<Report> {
-  today = db.today(now)
-  access.logins(db, user).map(visible => report(db, user, visible, today))
+  calendar = plans.calendar(db, now)
+  reports = access.logins(db, user).map(visible => report(db, user, visible, calendar))
+  reports.sorted_by(it => unicode.name_key(it.details.name))
 }
 
 export query one(user: User, now: Now, db: State, id: Text) -> Report {
-  report(db, user, access.login(db, user, id), db.today(now))
+  report(db, user, access.login(db, user, id), plans.calendar(db, now))
 }
 
-fn report(db: State, user: User, visible: VisibleLogin, today: time.Date) -> Report {
+fn report(db: State, user: User, visible: VisibleLogin, calendar: Calendar) -> Report {
+  knowledge = Knowledge(db, visible.id, visible.login)
   Report {
     id: visible.id,
     details: Details(visible.login),
     owner: account.name_of(db, visible.owner_id),
     is_mine: access.owns(user, visible),
-    today,
-    knowledge: Knowledge(db, visible.id, visible.login),
+    today: time.Date.from_day_number(calendar.today),
+    plan: Plan(calendar, visible.login.days_allowed, knowledge.holders),
+    knowledge,
   }
 }

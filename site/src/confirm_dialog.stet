@@ -4,7 +4,7 @@ import locale
 import time
 import widgets/dialog
 import widgets/toasts
-import ../../share/timing { is_later_change }
+import ../../share/timing { has_left, is_later_change }
 import ../../src/passwords { Holder, Knowledge }
 import ./layout { Field }
 
@@ -14,8 +14,8 @@ pub view ConfirmChangeDialog(name: Str, knowledge: Knowledge, today: time.Date, 
   live day = @typed_day else today
   live cleared = knowledge.holders.filter(it => is_later_change(@day, it.told_on, today))
   live told_since = knowledge.holders.filter(it => not is_later_change(@day, it.told_on, today))
-  live shut_out = @cleared.filter(holder => had_left(holder, @day))
-  live staying = @cleared.filter(holder => not had_left(holder, @day))
+  live shut_out = @cleared.filter(holder => has_left(holder.last_day, @day))
+  live staying = @cleared.filter(holder => not has_left(holder.last_day, @day))
 
   <dialog.Dialog aria-label="Confirm a change" on.close={on.close()}>
     <h2>"Confirm a change to {name}"</h2>
@@ -57,10 +57,6 @@ view NewPasswordChoices(staying: [Holder]) {
       </label>
     }
   </fieldset>
-}
-
-fn had_left(holder: Holder, day: time.Date) -> Bool {
-  holder.last_day is some(last_day) and last_day < day
 }
 
 fn names(holders: [Holder]) -> Text { locale.list(holders.map(holder => holder.name)) }

@@ -1,7 +1,9 @@
 // Who knows one login's password, and the form that records telling someone.
 import avatar { Avatar }
 import text_search
+import time
 import widgets/combobox { MultiSelect, Option }
+import ../../share/timing { has_left }
 import ../../src/helpers
 import ../../src/passwords { Holder }
 import ../../src/reports { Report }
@@ -11,12 +13,12 @@ pub view Holders(report: Report) {
   <h2>"Who knows the password"</h2>
   if report.knowledge.holders.is_empty() { <p class="empty">"No helper knows this password."</p> }
   <ul class="list holders">
-    for holder in report.knowledge.holders { <HolderRow holder={holder}/> }
+    for holder in report.knowledge.holders { <HolderRow holder={holder} today={report.today}/> }
   </ul>
   if report.is_mine { <ToldForm login_id={report.id}/> }
 }
 
-view HolderRow(holder: Holder) {
+view HolderRow(holder: Holder, today: time.Date) {
   <li>
     <Avatar name={holder.name}/>
     <div>
@@ -26,6 +28,9 @@ view HolderRow(holder: Holder) {
         if holder.last_day is some(day) { "Last day {day_text(day)}" } else { "No leaving date" }
       </small>
     </div>
+    if has_left(holder.last_day, today) {
+      <span class="badge danger">"Left, can still get in"</span>
+    }
   </li>
 }
 

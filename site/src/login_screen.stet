@@ -1,9 +1,10 @@
 // One login.
-import ../../src/reports
+import ../../src/reports { Report }
 import ./confirm_dialog { ConfirmChangeDialog }
 import ./holders { Holders }
 import ./layout { Shell }
 import ./login_forms { EditLoginDialog }
+import ./plan_parts { ChangeBadge, ChangeEffects, Problems }
 import ./words
 
 view LoginScreen(id: Text) at "/logins/{id}" in Shell {
@@ -26,7 +27,13 @@ view LoginScreen(id: Text) at "/logins/{id}" in Shell {
       <button class="primary" on.click={@is_confirming = true}>"Confirm a change"</button>
     }
   </header>
-  <section><Holders report={@report}/></section>
+  if @report.plan.leavers.any(leaver => leaver.problem is not none) {
+    <ul class="problems"><Problems report={@report}/></ul>
+  }
+  <div class="columns">
+    <section><PlannedChanges report={@report}/></section>
+    <section><Holders report={@report}/></section>
+  </div>
   if @is_confirming {
     <ConfirmChangeDialog
       name={@details.name}
@@ -38,4 +45,24 @@ view LoginScreen(id: Text) at "/logins/{id}" in Shell {
   if @is_editing {
     <EditLoginDialog report={@report} on.close={@is_editing = false}/>
   }
+}
+
+view PlannedChanges(report: Report) {
+  <h2>"Planned changes"</h2>
+  if report.plan.changes.is_empty() {
+    <p class="empty">"No changes are needed, since nobody who knows it has a leaving date."</p>
+  }
+  <ol class="changes">
+    for change in report.plan.changes {
+      <li class.late={change.is_late}>
+        <div class="row">
+          <h3>
+            if change.day == report.today { "Today" } else { {words.day_text(change.day)} }
+          </h3>
+          <ChangeBadge change={change} today={report.today}/>
+        </div>
+        <ChangeEffects change={change}/>
+      </li>
+    }
+  </ol>
 }

@@ -16,3 +16,12 @@ pub table kind_text(kind: Kind) -> Str {
   :donations => "Donation page"
   :other     => "Other account"
 }
+
+// For the middle of a sentence.
+pub fn when(day: time.Date, today: time.Date) -> Text {
+  match time.days_between(today, day) {
+    0 => "today"
+    1 => "tomorrow"
+    else => day_text(day)
+  }
+}

@@ -1,0 +1,47 @@
+// The parts of a plan that the calendar and a login's screen both show.
+import icons { Icon }
+import locale
+import time
+import ../../src/plans { Change }
+import ../../src/reports { Report }
+import ./words
+import ./words { day_text }
+
+// Reports each of this login's deadlines that can't be met.
+pub view Problems(report: Report) {
+  for leaver in report.plan.leavers {
+    problem = leaver.problem else continue
+    <li>
+      <Icon name={icons.triangle_alert}/>
+      <p>
+        <a href="/logins/{report.id}">{report.details.name}</a>
+        match problem {
+          :overdue => " had to shut out {leaver.name} by {day_text(leaver.deadline)}, and no change was confirmed."
+          :blocked => " can't shut out {leaver.name} by {day_text(leaver.deadline)}, as broadcasts take every day that's left."
+        }
+        " The first chance is {words.when(leaver.shut_out_on, report.today)}."
+      </p>
+    </li>
+  }
+}
+
+pub view ChangeBadge(change: Change, today: time.Date) {
+  if change.is_late {
+    <span class="badge danger">"Catching up"</span>
+  } else if change.latest_day == change.day {
+    <span class="badge" class.primary={change.day == today}>"This day only"</span>
+  } else {
+    <span class="badge">"{day_text(change.latest_day)} at the latest"</span>
+  }
+}
+
+pub view ChangeEffects(change: Change) {
+  <dl class="effects">
+    <dt>"Shuts out"</dt>
+    <dd>{locale.list(change.shuts_out)}</dd>
+    <dt>"New password for"</dt>
+    <dd>
+      if change.needs_new.is_empty() { "Nobody" } else { {locale.list(change.needs_new)} }
+    </dd>
+  </dl>
+}

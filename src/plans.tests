@@ -1,0 +1,136 @@
+import test_tabs { css }
+import server/scenarios { TestClient, wait }
+import ./account { joined, signed_in }
+import ./broadcasts { add_broadcast }
+import ./helpers { add_helper, march, set_last_day }
+import ./logins { add_login }
+import ./main { play }
+import ./passwords { confirm, tell }
+import ./reports
+
+// A telethon on Monday, March 1, which is on air from the 12th to the 14th.
+//
+// | Login | Owner | Days | Known to, with their last days |
+// |-|-|-|-|
+// | Instagram | ann | 3 | Hal (3rd), Ida (5th), Jo (6th), Kit (11th), Lee (14th), Max (none) |
+// | JustGiving | bo | 2 | Gus (Feb 20), Ida (5th), Max (none) |
+// | TikTok | ann | 7 | Max (none) |
+pub data Telethon {
+  admin: TestClient,
+  ann: TestClient,
+  bo: TestClient,
+  ids: Map<Text, Text>,  // of the helpers and the logins, by name
+}
+
+pub fn Telethon.id(self, name: Str) -> Text { @ids.get(name) else panic("there's no such name") }
+
+pub fn telethon() -> Telethon {
+  var team = Telethon {
+    admin: signed_in("admin"),
+    ann: joined("ann"),
+    bo: joined("bo"),
+    ids: Map(),
+  }
+
+  add_broadcast(team.admin, march(12), march(14))
+  for (name, day) in [("Gus", -8), ("Hal", 3), ("Ida", 5), ("Jo", 6), ("Kit", 11), ("Lee", 14)] {
+    team.ids[name] = add_helper(team.admin, name, march(day))
+  }
+
+  team.ids["Max"] = add_helper(team.admin, "Max", none)
+  team.ids["Instagram"] = add_login(team.ann, "Instagram", 3)
+  team.ids["JustGiving"] = add_login(team.bo, "JustGiving", 2)
+  team.ids["TikTok"] = add_login(team.ann, "TikTok", 7)
+  tell(
+    team.ann,
+    team.id("Instagram"),
+    ["Max", "Lee", "Kit", "Jo", "Ida", "Hal"].map(it => team.id(it)),
+  )
+  tell(team.bo, team.id("JustGiving"), ["Gus", "Ida", "Max"].map(it => team.id(it)))
+  tell(team.ann, team.id("TikTok"), [team.id("Max")])
+  team
+}
+
+fn planned_days(team: Telethon, login: Str) -> List<time.Date> {
+  team.admin.send(Server.reports.one(team.id(login))).plan.changes.map(change => change.day)
+}
+
+test "a login's screen shows each change, whom it shuts out and who needs the new password"
+    with scenarios, test_tabs {
+  play(() => {
+    team = telethon()
+    tab = team.ann.open_tab("/logins/{team.id("Instagram")}")
+    expect tab.texts(css(".changes h3")) == ["Sat, Mar 6", "Sun, Mar 7", "Mon, Mar 15"]
+    expect tab.texts(css(".changes .badge"))
+      == ["This day only", "Tue, Mar 9 at the latest", "Catching up"]
+    expect tab.texts(css(".changes dd:first-of-type")) == ["Hal and Ida", "Jo", "Kit and Lee"]
+    expect tab.texts(css(".changes dd:last-of-type"))
+      == ["Jo, Kit, Lee, and Max", "Kit, Lee, and Max", "Max"]
+    expect tab.texts(css(".problems li")) == [
+      "Instagram can't shut out Kit by Sun, Mar 14, as broadcasts take every day that's left. The first chance is Mon, Mar 15.",
+    ]
+
+    tab.visit("/logins/{team.id("TikTok")}")
+    expect tab.is_visible("No changes are needed, since nobody who knows it has a leaving date.")
+    expect not tab.is_visible(css(".problems"))
+  })
+}
+
+test "a deadline that has passed is reported until a change is confirmed"
+    with scenarios, test_tabs {
+  play(() => {
+    team = telethon()
+    tab = team.bo.open_tab("/logins/{team.id("JustGiving")}")
+    expect tab.texts(css(".problems li")) == [
+      "JustGiving had to shut out Gus by Mon, Feb 22, and no change was confirmed. The first chance is today.",
+    ]
+    expect tab.texts(css(".holders .badge")) == ["Left, can still get in"]
+
+    tab.click("Confirm a change")
+    tab.click("Confirm")
+    expect not tab.is_visible(css(".problems")) and not tab.is_visible(css(".holders .badge"))
+    expect tab.texts(css(".changes h3")) == ["Sat, Mar 6"]
+  })
+}
+
+test "a planned day that goes by unconfirmed shuts nobody out" with scenarios {
+  play(() => {
+    team = telethon()
+    wait(24h * 6)
+    plan = team.ann.send(Server.reports.one(team.id("Instagram"))).plan
+    expect plan.changes[0].day == march(7) and plan.changes[0].shuts_out == ["Hal", "Ida", "Jo"]
+    expect plan.leavers.map(leaver => leaver.problem)
+      == [some(:overdue), none, none, some(:blocked), none]
+  })
+}
+
+test "a deadline that falls on today's broadcast is blocked, and not yet overdue" with scenarios {
+  play(() => {
+    team = telethon()
+    set_last_day(team.admin, team.id("Gus"), march(-1))
+    first_leaver = Server.reports.one(team.id("JustGiving"))
+    expect team.bo.send(first_leaver).plan.leavers[0].problem is none
+    add_broadcast(team.admin, march(1))
+    expect team.bo.send(first_leaver).plan.leavers[0].problem is some(:blocked)
+    expect planned_days(team, "JustGiving") == [march(2), march(6)]
+  })
+}
+
+test "the plan follows the coordinator's dates" with scenarios {
+  play(() => {
+    team = telethon()
+    set_last_day(team.admin, team.id("Hal"), march(4))
+    expect planned_days(team, "Instagram") == [march(7), march(15)]
+    add_broadcast(team.admin, march(7))
+    expect planned_days(team, "Instagram") == [march(6), march(8), march(15)]
+  })
+}
+
+test "someone who is given the new password and then leaves needs another change" with scenarios {
+  play(() => {
+    team = telethon()
+    wait(24h * 5)
+    confirm(team.ann, team.id("Instagram"), march(6), [team.id("Jo")])
+    expect planned_days(team, "Instagram") == [march(7)]
+  })
+}
