@@ -30,10 +30,20 @@
   border-radius: var(--radius);
 }
 .changes > .late { border-inline-start-color: var(--destructive) }
-.changes h3 { margin: 0 auto 0 0; font-size: 1rem }
+.changes :is(h3, h4) { margin: 0 auto 0 0; font-size: 1rem; overflow-wrap: anywhere }
+.changes h4 a { color: inherit }
+.changes h4 small { font-weight: 400 }
 .effects { display: grid; grid-template-columns: auto 1fr; gap: 0.125rem 0.75rem; margin: 0 }
 .effects dt { color: var(--muted-foreground); font-weight: 400 }
 .effects dd { margin: 0; overflow-wrap: anywhere }
+
+/* The calendar */
+
+.overview { display: grid; gap: 2rem; align-items: start; grid-template-columns: minmax(0, 1fr) }
+@media (min-width: 64rem) { .overview { grid-template-columns: minmax(0, 1fr) 23rem } }
+.agenda-day { color: var(--muted-foreground); font-size: 0.875rem }
+.still-in .row { flex: 2 1 0; justify-content: end }
+.still-in a { text-decoration: none }
 
 /* Signing in */
 

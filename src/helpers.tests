@@ -18,7 +18,7 @@ test "a coordinator adds helpers, and the first to leave is listed first"
     with scenarios, test_tabs {
   play(() => {
     admin = signed_in("admin")
-    tab = admin.open_tab("/")
+    tab = admin.open_tab("/helpers")
     expect tab.is_visible("No helpers have been added yet.")
     _ = (add_helper(admin, "Abe", none), add_helper(admin, "Bea", march(20)))
 
@@ -38,7 +38,7 @@ test "a coordinator adds helpers, and the first to leave is listed first"
 test "an owner can add a helper, but not a leaving date" with scenarios, test_tabs {
   play(() => {
     ann = joined("ann")
-    tab = ann.open_tab("/")
+    tab = ann.open_tab("/helpers")
     tab.click("Add a helper")
     expect not tab.is_visible(css("input[type=date]"))
     tab.type("Name", "Hal")
@@ -72,7 +72,7 @@ test "a coordinator moves a leaving date, and removes a helper" with scenarios, 
   play(() => {
     admin = signed_in("admin")
     _ = add_helper(admin, "Hal", march(5))
-    tab = admin.open_tab("/")
+    tab = admin.open_tab("/helpers")
     tab.click("Edit Hal")
     tab.type("Last day", "2028-03-09")
     tab.click("Save")
@@ -88,7 +88,7 @@ test "a coordinator moves a leaving date, and removes a helper" with scenarios, 
 test "an owner can't edit or remove a helper" with scenarios, test_tabs {
   play(() => {
     (ann, hal) = (joined("ann"), add_helper(signed_in("admin"), "Hal", march(5)))
-    expect not ann.open_tab("/").is_visible("Edit Hal")
+    expect not ann.open_tab("/helpers").is_visible("Edit Hal")
     expect set_last_day(ann, hal, none) fails e and e.kind is :forbidden
     expect ann.send(Server.helpers.remove(Seen.of(listed(ann, hal)))) fails e
       and e.kind is :forbidden
@@ -99,7 +99,7 @@ test "one coordinator's date doesn't silently replace another's" with scenarios,
   play(() => {
     admin = signed_in("admin")
     hal = add_helper(admin, "Hal", march(5))
-    tab = admin.open_tab("/")
+    tab = admin.open_tab("/helpers")
     tab.click("Edit Hal")
     tab.type("Last day", "2027-03-20")
     set_last_day(admin, hal, march(2))

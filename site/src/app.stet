@@ -5,6 +5,7 @@ import site
 import ./layout { Layout }
 import ./account_screen
 import ./broadcasts_screen
+import ./calendar_screen
 import ./helpers_screen
 import ./login_screen
 import ./logins_screen
@@ -23,7 +24,7 @@ view ErrorPage(error: CallError) at else in Layout {
   } else {
     <main class="flow narrow">
       <h1>{error.message}</h1>
-      <a href="/">"Back to the start"</a>
+      <a href="/">"Back to the calendar"</a>
     </main>
   }
 }

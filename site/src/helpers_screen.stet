@@ -13,7 +13,7 @@ data Row { id: Text, name: Text, job: Text, last_day: time.Date? }
 
 Row is fields.Fields
 
-view HelpersScreen() at "/" in Shell {
+view HelpersScreen() at "/helpers" in Shell {
   live me = await Server.account.me()
   live everyone = await Server.helpers.list()
   live rows = @everyone.map(helper => Row {

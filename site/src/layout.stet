@@ -37,8 +37,9 @@ pub view Shell(children: view()) in Layout {
     <header>
       <a class="brand" href="/"><Icon name={icons.rotate_ccw_key}/>"Changeover"</a>
       <nav>
+        <NavLink section="" icon={icons.calendar_days} label="Calendar"/>
         <NavLink section="logins" icon={icons.key_round} label="Logins"/>
-        <NavLink section="" icon={icons.users} label="Helpers"/>
+        <NavLink section="helpers" icon={icons.users} label="Helpers"/>
         <NavLink section="broadcasts" icon={icons.radio_tower} label="On air"/>
         if @me.is_coordinator {
           <NavLink section="team" icon={icons.shield_user} label="Team"/>

@@ -1,0 +1,73 @@
+// The screens that bring several logins together. plans.tests describes the telethon that they
+// show.
+import test_tabs { css }
+import server/scenarios { wait }
+import ./account { signed_in }
+import ./helpers { march }
+import ./main { play }
+import ./passwords { confirm }
+import ./plans { telethon }
+
+test "a coordinator's calendar has every login's changes and problems" with scenarios, test_tabs {
+  play(() => {
+    tab = telethon().admin.open_tab("/")
+    expect tab.texts(css(".stats dd")) == ["1", "5", "for 7 deadlines", "1", "2"]
+    expect tab.texts(css(".agenda-day")) == ["Today", "Sat, Mar 6", "Sun, Mar 7", "Mon, Mar 15"]
+    expect tab.texts(css(".changes h4")) == [
+      "JustGiving · bo", "Instagram · ann", "JustGiving · bo", "Instagram · ann", "Instagram · ann",
+    ]
+    expect tab.texts(css(".changes dd:first-of-type"))
+      == ["Gus", "Hal and Ida", "Ida", "Jo", "Kit and Lee"]
+    expect tab.texts(css(".problems a")) == ["Instagram", "JustGiving"]
+  })
+}
+
+test "an owner's calendar has only their own logins" with scenarios, test_tabs {
+  play(() => {
+    tab = telethon().ann.open_tab("/")
+    expect tab.texts(css(".stats dd")) == ["0", "3", "for 5 deadlines", "0", "1"]
+    expect tab.is_visible("Nobody who has left knows any of these passwords.")
+    expect not tab.received_text().contains("JustGiving")
+  })
+}
+
+test "someone could still get in from the day after their last, until each change is confirmed"
+    with scenarios, test_tabs {
+  play(() => {
+    team = telethon()
+    wait(24h * 5)
+    tab = team.admin.open_tab("/")
+
+    // It's Jo's last day, so they aren't listed. Ida is listed once, with both logins.
+    expect tab.texts(css(".still-in small"))
+      == ["Left Sat, Feb 20", "Left Wed, Mar 3", "Left Fri, Mar 5"]
+    expect tab.texts(css(".still-in li:last-child a"))
+      == ["Instagram: change today", "JustGiving: change today"]
+    expect tab.texts(css(".stats dd")) == ["2", "4", "for 7 deadlines", "3", "2"]
+
+    confirm(team.ann, team.id("Instagram"), march(6))
+    wait(5s)
+    expect tab.texts(css(".still-in a")) == ["JustGiving: change today", "JustGiving: change today"]
+  })
+}
+
+test "a calendar that's left open moves on at midnight" with scenarios, test_tabs {
+  play(() => {
+    team = telethon()
+    wait(24h * 10 + 14h + 59m)
+    tab = team.ann.open_tab("/")
+    expect not tab.has_text(css("main"), "On air today")
+    wait(2m)
+    expect tab.is_visible("On air today: Live show. No password may change.")
+    expect tab.texts(css(".agenda-day")) == ["Mon, Mar 15"]
+  })
+}
+
+test "a new telethon is told where to begin" with scenarios, test_tabs {
+  play(() => {
+    tab = signed_in("admin").open_tab("/")
+    expect tab.is_visible("Nothing to plan yet") and tab.is_visible("No changes are needed.")
+    tab.click("Add the helpers")
+    expect tab.address() == "/helpers"
+  })
+}
