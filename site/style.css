@@ -2,6 +2,15 @@
 
 @palette { color: #5b3fc4 }
 
+:root {
+  --late: #c2261f;
+  --on-air: repeating-linear-gradient(
+    135deg,
+    light-dark(#fff3d6, #382a0c) 0 6px,
+    light-dark(#ffe9b8, #45330e) 6px 12px
+  );
+}
+
 .account { color: inherit; text-decoration: none }
 .start { margin-inline-end: auto }
 .tight { --gap: 0.375rem }
@@ -16,7 +25,7 @@
   background: color-mix(in oklab, var(--destructive) 9%, var(--background));
 }
 .problems li { display: flex; gap: 0.625rem; margin: 0 }
-.problems p { margin: 0 }
+.problems p { max-width: none; margin: 0 }
 .problems svg { flex: none; width: 1.125rem; height: 1.125rem; color: var(--destructive) }
 .problems a { color: inherit; font-weight: 600 }
 
@@ -32,18 +41,64 @@
 .changes > .late { border-inline-start-color: var(--destructive) }
 .changes :is(h3, h4) { margin: 0 auto 0 0; font-size: 1rem; overflow-wrap: anywhere }
 .changes h4 a { color: inherit }
-.changes h4 small { font-weight: 400 }
-.effects { display: grid; grid-template-columns: auto 1fr; gap: 0.125rem 0.75rem; margin: 0 }
+.changes h4 small { display: inline; font-weight: 400 }
+.effects { display: grid; grid-template-columns: auto 1fr; gap: 0.125rem 0.75rem; align-items: baseline; margin: 0 }
 .effects dt { color: var(--muted-foreground); font-weight: 400 }
 .effects dd { margin: 0; overflow-wrap: anywhere }
 
 /* The calendar */
 
-.overview { display: grid; gap: 2rem; align-items: start; grid-template-columns: minmax(0, 1fr) }
+.overview { display: grid; gap: 2rem; align-items: start; margin-top: 2rem; grid-template-columns: minmax(0, 1fr) }
+.overview > .stack { gap: 2rem }
+.overview > section > h2 { line-height: 2rem }
 @media (min-width: 64rem) { .overview { grid-template-columns: minmax(0, 1fr) 23rem } }
 .agenda-day { color: var(--muted-foreground); font-size: 0.875rem }
 .still-in .row { flex: 2 1 0; justify-content: end }
 .still-in a { text-decoration: none }
+
+.weeks { display: grid; grid-template-columns: repeat(7, minmax(0, 1fr)); gap: 3px }
+.weekday { padding: 0.25rem 0.375rem; color: var(--muted-foreground); font-size: 0.75rem }
+.day {
+  display: flex;
+  flex-direction: column;
+  gap: 2px;
+  min-height: 5.25rem;
+  padding: 0.25rem;
+  border: 1px solid var(--border);
+  border-radius: 6px;
+}
+.day.past { border-color: transparent; background: var(--muted) }
+.day.on-air { border-color: transparent; background: var(--on-air) }
+.day[aria-current] { border-color: var(--primary); box-shadow: 0 0 0 1px var(--primary) }
+.date { padding-inline: 0.125rem; color: var(--muted-foreground); font-size: 0.75rem }
+.day[aria-current] .date { color: var(--primary-text); font-weight: 700 }
+
+.entry {
+  position: relative;
+  display: flex;
+  gap: 3px;
+  padding: 2px 3px;
+  border-radius: 4px;
+  font-size: 0.72rem;
+  line-height: 1.25;
+  text-decoration: none;
+}
+.entry svg { flex: none; width: 0.75rem; height: 0.75rem; margin-top: 1px }
+.entry .text { min-width: 0; overflow-wrap: anywhere }
+.entry.planned { background: var(--primary); color: var(--primary-foreground) }
+.entry.late { background: var(--late); color: white }
+.entry.done { background: light-dark(#d9f2e1, #173d27); color: light-dark(#14582f, #9fe3b7) }
+.entry.leaving { color: var(--muted-foreground) }
+.entry.broadcast { color: light-dark(#7a4a00, #f5c877); font-weight: 600 }
+.key { display: flex; flex-wrap: wrap; gap: 0.5rem }
+
+/* A phone has room only for the icons. The list below the grid has the words. */
+@media (max-width: 40rem) {
+  .day { flex-flow: row wrap; align-content: start; min-height: 3.5rem; padding: 2px }
+  .day .date { width: 100% }
+  .day .entry { gap: 0 }
+  .day .text { position: absolute; width: 1px; height: 1px; overflow: hidden; clip-path: inset(50%) }
+}
 
 /* Signing in */
 

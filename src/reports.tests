@@ -1,6 +1,6 @@
 // The screens that bring several logins together. plans.tests describes the telethon that they
 // show.
-import test_tabs { css }
+import test_tabs { BrowserTab, css }
 import server/scenarios { wait }
 import ./account { signed_in }
 import ./helpers { march }
@@ -69,5 +69,30 @@ test "a new telethon is told where to begin" with scenarios, test_tabs {
     expect tab.is_visible("Nothing to plan yet") and tab.is_visible("No changes are needed.")
     tab.click("Add the helpers")
     expect tab.address() == "/helpers"
+  })
+}
+
+fn entries_on(tab: BrowserTab, day: Str) -> List<Text> {
+  tab.texts(css(".day[aria-label*='{day},'] .text"))
+}
+
+test "the grid has each broadcast, last day and change on its own day" with scenarios, test_tabs {
+  play(() => {
+    team = telethon()
+    confirm(team.bo, team.id("JustGiving"), march(1), [team.id("Ida")])
+    tab = team.admin.open_tab("/")
+    expect tab.is_visible("Mar 1 to Apr 4, 2027") and tab.count(css(".day")) == 35
+    expect tab.attribute(css(".day[aria-current]"), "aria-label") == "Monday, March 1, 2027"
+    expect entries_on(tab, "March 1") == ["Changed: JustGiving"]
+    expect entries_on(tab, "March 6") == ["Change: Instagram", "Change: JustGiving", "Last day: Jo"]
+    expect entries_on(tab, "March 14") == ["On air: Live show", "Last day: Lee"]
+    expect entries_on(tab, "March 15") == ["Catch up: Instagram"]
+    expect tab.count(css(".day .entry")) == 13
+
+    tab.click("Earlier weeks")
+    expect tab.is_visible("Jan 25 to Feb 28, 2027")
+    expect entries_on(tab, "February 20") == ["Last day: Gus"]
+    tab.click("Back to today")
+    expect tab.is_visible("Mar 1 to Apr 4, 2027")
   })
 }

@@ -5,16 +5,19 @@ import time
 import ../../share/timing { has_left }
 import ../../src/account
 import ../../src/broadcasts
+import ../../src/helpers
 import ../../src/plans { Change, Leaver }
 import ../../src/reports { Report }
 import ./layout { Shell }
 import ./plan_parts { ChangeBadge, ChangeEffects, Problems }
+import ./weeks { Weeks }
 import ./words
 
 view CalendarScreen() at "/" in Shell {
   live me = await Server.account.me()
   live schedule = await Server.broadcasts.schedule()
   live reports = await Server.reports.all()
+  live helpers = await Server.helpers.list()
   live today = @schedule.today
 
   <title>"Calendar"</title>
@@ -41,7 +44,10 @@ view CalendarScreen() at "/" in Shell {
     </ul>
   }
   <div class="overview">
-    <section><StillIn reports={@reports} today={@today}/></section>
+    <div class="stack">
+      <section><Weeks schedule={@schedule} reports={@reports} helpers={@helpers}/></section>
+      <section><StillIn reports={@reports} today={@today}/></section>
+    </div>
     <section><Agenda reports={@reports} today={@today}/></section>
   </div>
 }
