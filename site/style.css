@@ -46,6 +46,26 @@
 .effects dt { color: var(--muted-foreground); font-weight: 400 }
 .effects dd { margin: 0; overflow-wrap: anywhere }
 
+/* A login's timeline */
+
+.timeline { display: grid; grid-template-columns: fit-content(25%) minmax(0, 1fr); column-gap: 1rem; align-items: center }
+.who { overflow: hidden; text-overflow: ellipsis; white-space: nowrap }
+.axis, .track { position: relative; height: 1.875rem }
+.axis { border-bottom: 1px solid var(--border); color: var(--muted-foreground); font-size: 0.75rem }
+.axis span { position: absolute; inset-block: 0.5rem 0; padding-left: 0.25rem; border-left: 1px solid var(--border); white-space: nowrap }
+.track i { position: absolute; top: 50%; translate: 0 -50% }
+.track .stripe { height: 100% }
+.track .marker { translate: -50% -50% }
+.here { height: 3px; background: color-mix(in oklab, var(--muted-foreground) 45%, transparent) }
+.in-time, .too-late { height: 0.875rem; border-radius: 3px }
+.in-time { background: color-mix(in oklab, var(--primary) 35%, transparent) }
+.too-late { background: color-mix(in oklab, var(--late) 55%, transparent) }
+.stripe { height: 0.875rem; background: var(--on-air) }
+.marker { width: 0.875rem; height: 0.875rem; border-radius: 50%; background: var(--primary); box-shadow: 0 0 0 2px var(--background) }
+.key.timeline-key { max-width: none; gap: 0.25rem 1.25rem; color: var(--muted-foreground); font-size: 0.75rem }
+.timeline-key span { display: flex; gap: 0.375rem; align-items: center }
+.timeline-key i:not(.marker) { width: 1.25rem }
+
 /* The calendar */
 
 .overview { display: grid; gap: 2rem; align-items: start; margin-top: 2rem; grid-template-columns: minmax(0, 1fr) }

@@ -1,4 +1,4 @@
-import test_tabs { css }
+import test_tabs { BrowserTab, css }
 import server/scenarios { TestClient, wait }
 import ./account { joined, signed_in }
 import ./broadcasts { add_broadcast }
@@ -132,5 +132,33 @@ test "someone who is given the new password and then leaves needs another change
     wait(24h * 5)
     confirm(team.ann, team.id("Instagram"), march(6), [team.id("Jo")])
     expect planned_days(team, "Instagram") == [march(7)]
+  })
+}
+
+// Reads a mark's place or width, on a timeline that covers this many days.
+fn half_days(tab: BrowserTab, row: Int, kind: Str, property: Str, days: Int) -> Int {
+  style =
+    tab.attribute(css(".track:nth-of-type({row + 1}) .{kind}"), "style") else panic("not drawn")
+  percent = style.cut_text("{property}:").1?.cut('%').0.trim().to_float() else panic("not placed")
+  (percent * F64(days) / 50.0).round().to_int() else panic("not a number")
+}
+
+test "the timeline draws each deadline and change where it falls" with scenarios, test_tabs {
+  play(() => {
+    team = telethon()
+    tab = team.ann.open_tab("/logins/{team.id("Instagram")}")
+    expect tab.texts(css(".who")) == ["Hal", "Ida", "Jo", "Kit", "Lee"]
+    expect tab.texts(css(".axis span")) == ["Mar 1", "Mar 4", "Mar 7", "Mar 10", "Mar 13", "Mar 16"]
+    expect tab.count(css(".track .stripe")) == 5 * 3 and tab.count(css(".track .too-late")) == 1
+
+    // It covers March 1 to 18. Hal's time is the 4th to the 6th, and Kit's runs out on the 14th.
+    expect (half_days(tab, 1, "in-time", "left", 18), half_days(tab, 1, "in-time", "width", 18))
+      == (6, 6)
+    expect [1, 2, 3, 4, 5].map(row => half_days(tab, row, "marker", "left", 18))
+      == [11, 11, 13, 29, 29]
+    expect (half_days(tab, 4, "too-late", "left", 18), half_days(tab, 4, "too-late", "width", 18))
+      == (28, 2)
+    expect tab.attribute(css(".track:last-child"), "aria-label")
+      == "Last day Sun, Mar 14. Deadline Wed, Mar 17. Change Mon, Mar 15."
   })
 }

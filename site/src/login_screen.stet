@@ -1,14 +1,17 @@
 // One login.
+import ../../src/broadcasts
 import ../../src/reports { Report }
 import ./confirm_dialog { ConfirmChangeDialog }
 import ./holders { Holders }
 import ./layout { Shell }
 import ./login_forms { EditLoginDialog }
 import ./plan_parts { ChangeBadge, ChangeEffects, Problems }
+import ./timeline { Timeline }
 import ./words
 
 view LoginScreen(id: Text) at "/logins/{id}" in Shell {
   live report = await Server.reports.one(id)
+  live schedule = await Server.broadcasts.schedule()
   live details = @report.details
   var is_editing = false
   var is_confirming = false
@@ -29,6 +32,16 @@ view LoginScreen(id: Text) at "/logins/{id}" in Shell {
   </header>
   if @report.plan.leavers.any(leaver => leaver.problem is not none) {
     <ul class="problems"><Problems report={@report}/></ul>
+  }
+  if not @report.plan.leavers.is_empty() {
+    <section>
+      <h2>"Deadlines"</h2>
+      <Timeline
+        plan={@report.plan}
+        broadcast_days={@schedule.broadcasts.map(broadcast => broadcast.day)}
+        today={@report.today}
+      />
+    </section>
   }
   <div class="columns">
     <section><PlannedChanges report={@report}/></section>
