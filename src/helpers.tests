@@ -31,7 +31,8 @@ test "a coordinator adds helpers, and the first to leave is listed first"
     tab.type("Last day", "2027-03-09")
     tab.click("Add")
     expect tab.texts(css("tbody td:first-child")) == ["Cal", "Bea", "Abe"]
-    expect tab.texts(css("tbody tr:first-child td")) == ["Cal", "Phones", "Tue, Mar 9", ""]
+    expect tab.texts(css("tbody tr:first-child td"))
+      == ["Cal", "Phones", "Tue, Mar 9", "Helping", "", "", ""]
   })
 }
 

@@ -5,7 +5,7 @@ import server/scenarios { wait }
 import ./account { signed_in }
 import ./helpers { march }
 import ./main { play }
-import ./passwords { confirm }
+import ./passwords { confirm, tell }
 import ./plans { telethon }
 
 test "a coordinator's calendar has every login's changes and problems" with scenarios, test_tabs {
@@ -94,5 +94,38 @@ test "the grid has each broadcast, last day and change on its own day" with scen
     expect entries_on(tab, "February 20") == ["Last day: Gus"]
     tab.click("Back to today")
     expect tab.is_visible("Mar 1 to Apr 4, 2027")
+  })
+}
+
+fn column(tab: BrowserTab, number: Int) -> List<Text> {
+  tab.texts(css("tbody td:nth-child({number})"))
+}
+
+test "the list of logins sums each one up" with scenarios, test_tabs {
+  play(() => {
+    tab = telethon().admin.open_tab("/logins")
+    expect column(tab, 1) == ["Instagram", "JustGiving", "TikTok"]
+    expect column(tab, 3) == ["ann", "bo", "ann"] and column(tab, 4) == ["3", "2", "7"]
+    expect column(tab, 5) == ["6", "3", "1"] and column(tab, 6) == ["0", "1", "0"]
+    expect column(tab, 7) == ["Sat, Mar 6", "Mon, Mar 1", ""]
+    expect column(tab, 8) == ["1 can't be met", "1 can't be met", "On track"]
+  })
+}
+
+test "the list of helpers says what each knows, and when the last of it changes"
+    with scenarios, test_tabs {
+  play(() => {
+    team = telethon()
+    tell(team.ann, team.id("TikTok"), [team.id("Hal"), team.id("Jo"), team.id("Ida")])
+    tab = team.admin.open_tab("/helpers")
+    expect column(tab, 1) == ["Gus", "Hal", "Ida", "Jo", "Kit", "Lee", "Max"]
+    expect column(tab, 4)[..2] == ["Left, can still get in", "Helping"]
+    expect column(tab, 5)[..3]
+      == ["JustGiving", "Instagram, TikTok", "Instagram, JustGiving, TikTok"]
+    expect column(tab, 6)
+      == ["Mon, Mar 1", "Sun, Mar 7", "Sun, Mar 7", "Sun, Mar 7", "Mon, Mar 15", "Mon, Mar 15", ""]
+
+    anns = team.ann.open_tab("/helpers")
+    expect column(anns, 4)[0] == "Left" and column(anns, 5)[0] == ""
   })
 }

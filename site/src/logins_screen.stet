@@ -1,13 +1,25 @@
 // The list of logins: an owner's own, or everyone's for a coordinator.
 import fields
 import icons { Icon }
+import time
 import extra/data_table { DataTable }
+import ../../share/timing { has_left }
 import ../../src/reports { Report }
 import ./layout { Shell }
 import ./login_forms { NewLoginDialog }
 import ./words
 
-data Row { id: Text, name: Text, kind: Text, owner: Text, days_allowed: Int }
+data Row {
+  id: Text,
+  name: Text,
+  kind: Text,
+  owner: Text,
+  days_allowed: Int,
+  holders: Int,
+  still_in: Int,
+  next_change: time.Date?,
+  problems: Int,
+}
 
 Row is fields.Fields
 
@@ -18,6 +30,10 @@ fn Row.new(report: Report) -> Row {
     kind: words.kind_text(report.details.kind),
     owner: report.owner,
     days_allowed: report.details.days_allowed,
+    holders: report.knowledge.holders.size,
+    still_in: report.plan.leavers.count(leaver => has_left(leaver.last_day, report.today)),
+    next_change: report.plan.changes.first()?.day,
+    problems: report.plan.leavers.count(leaver => leaver.problem is not none),
   }
 }
 
@@ -28,6 +44,10 @@ view LoginsScreen() at "/logins" in Shell {
     data_table.column("kind", "Kind", filter: true),
     data_table.column("owner", "Owner", filter: true),
     data_table.column("days_allowed", "Days allowed"),
+    data_table.column("holders", "Know it"),
+    data_table.column("still_in", "Have left"),
+    data_table.column("next_change", "Next change"),
+    data_table.column("problems", "Deadlines"),
   ]
   live rows = @reports.map(report => Row(report))
   live table = data_table.table(@rows, row => row.id, @columns, default_sort: "name")
@@ -47,6 +67,12 @@ view LoginsScreen() at "/logins" in Shell {
     view cell(row, field) {
       match field {
         "name" => <a class="row-link" href="/logins/{row.id}">{row.name}</a>
+        "next_change" => if row.next_change is some(day) { {words.day_text(day)} }
+        "problems" => if row.problems > 0 {
+          <span class="badge danger">"{row.problems} can't be met"</span>
+        } else {
+          <span class="badge success">"On track"</span>
+        }
         else => "{@table.cell_text(row, field)}"
       }
     }
