@@ -20,6 +20,7 @@ test "each route keeps users apart" with scenarios {
     :shared("/_calls/helpers/add"),
     :shared_input("POST /_calls/passwords/record_told", "helper_ids"),
     :shared_input("POST /_calls/passwords/confirm_change", "helper_ids"),
+    :shared_input("POST /_calls/passwords/stop_waiting", "helper_id"),
   ])
 }
 

@@ -3,6 +3,7 @@ import calls { Seen }
 import time
 import server/backend { Now, User }
 import server/private_rows { Private }
+import ../share/timing { has_left }
 import ./access
 import ./helpers
 import ./state { Day, Login, State }
@@ -28,6 +29,26 @@ fn holders(db: State, login: Login) -> List<Holder> {
   everyone.sorted_by(
     holder => (holder.last_day is none, holder.last_day else holder.told_on, holder.name[..])
   )
+}
+
+pub data Waiter { key id: Text, name: Text }
+
+// Those who are still here, and are locked out until they're told the new password.
+pub fn waiting(db: State, login: Login, today: time.Date) -> List<Waiter> {
+  var waiters = List<Waiter>()
+  for id in login.waiting {
+    helper = db.helpers.get(id) else continue
+    if not has_left(helper.last_day, today) { waiters.push(Waiter { id, name: helper.name }) }
+  }
+
+  waiters.sorted_by(waiter => waiter.name[..])
+}
+
+// For a helper who doesn't need the new password after all.
+export mutation stop_waiting(user: User, edit db: State, id: Text, helper_id: Text) {
+  var login = access.own_login(db, user, id)
+  _ = login.waiting.swap_remove(helper_id)
+  db.logins.put(id, Private(user.id, login))
 }
 
 // Someone who has left can be recorded too, since an owner may only find out afterward.

@@ -113,6 +113,26 @@ test "a change shuts out whoever has left, and leaves just those who are given t
   })
 }
 
+test "those who are staying wait for the new password, until they're told or don't need it"
+    with scenarios, test_tabs {
+  play(() => {
+    Office { admin, ann, tiktok, jo, .. } = office()
+    wait(24h)
+    confirm(ann, tiktok, march(2))
+    expect admin.open_tab("/").texts(css(".to-tell"))
+      == ["TikTok has a new password, which hasn't reached Ida and Jo."]
+    expect not admin.open_tab("/logins/{tiktok}").is_visible("I've told Ida")
+    expect admin.send(Server.passwords.stop_waiting(tiktok, jo)) fails e and e.kind is :forbidden
+
+    tab = ann.open_tab("/logins/{tiktok}")
+    expect tab.texts(css(".waiting .name")) == ["Ida", "Jo"]
+    tab.click("I've told Ida")
+    expect tab.texts(css(".waiting .name")) == ["Jo"]
+    tab.click("Jo doesn't need it")
+    expect not tab.is_visible(css(".waiting")) and who_knows(ann, tiktok) == ["Ida"]
+  })
+}
+
 test "a change that's confirmed late doesn't clear anyone who was told since"
     with scenarios, test_tabs {
   play(() => {

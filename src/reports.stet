@@ -6,7 +6,7 @@ import ./access
 import ./access { VisibleLogin }
 import ./account
 import ./logins { Details }
-import ./passwords { Knowledge }
+import ./passwords { Knowledge, Waiter }
 import ./planner { Calendar }
 import ./plans { Plan }
 import ./state { State }
@@ -18,6 +18,7 @@ pub data Report {
   is_mine: Bool,
   today: time.Date,
   knowledge: Knowledge,
+  waiting: List<Waiter>,
   plan: Plan,
 }
 
@@ -32,13 +33,15 @@ export query one(user: User, now: Now, db: State, id: Text) -> Report {
 }
 
 fn report(db: State, user: User, visible: VisibleLogin, calendar: Calendar) -> Report {
+  today = time.Date.from_day_number(calendar.today)
   knowledge = Knowledge(db, visible.id, visible.login)
   Report {
     id: visible.id,
     details: Details(visible.login),
     owner: account.name_of(db, visible.owner_id),
     is_mine: access.owns(user, visible),
-    today: time.Date.from_day_number(calendar.today),
+    today,
+    waiting: passwords.waiting(db, visible.login, today),
     plan: Plan(calendar, visible.login.days_allowed, knowledge.holders),
     knowledge,
   }

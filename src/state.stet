@@ -46,6 +46,9 @@ pub data Login {
   // Everyone who counts as knowing the password, by helper id, and when they were last told it.
   told: Map<Text, time.Date> = Map(),
   changed_on: List<time.Date> = [],  // a day for each change that has been confirmed
+
+  // The helpers who lost the password at a change, and haven't been given it again.
+  waiting: Set<Text> = Set(),
 }
 
 pub fn Login.tell(edit self, helper_ids: [Text], today: time.Date) {
@@ -54,6 +57,7 @@ pub fn Login.tell(edit self, helper_ids: [Text], today: time.Date) {
 
   // Today can go back a day if the time zone is changed, but a date that's recorded mustn't.
   for id in helper_ids { @told[id] = max(today, @told.get(id) else today) }
+  for id in helper_ids { _ = @waiting.swap_remove(id) }
 }
 
 pub fn Login.change_password(edit self, day: time.Date, today: time.Date) {
@@ -67,6 +71,10 @@ pub fn Login.change_password(edit self, day: time.Date, today: time.Date) {
   }
 
   claim @changed_on == old @changed_on + [day]
+
+  for id, told_on in @told {
+    if is_later_change(day, told_on, today) { _ = @waiting.add(id) }
+  }
 
   @told.retain((_, told_on) => not is_later_change(day, told_on, today))
   @changed_on.push(day)

@@ -124,6 +124,14 @@ view Agenda(reports: [Report], today: time.Date) {
   days = Map.of(changes_of(reports), change => (change.day, true)).keys().sorted()
 
   <h2>"Coming up"</h2>
+  for report in reports if not report.waiting.is_empty() {
+    <p class="alert to-tell">
+      <span>
+        <a href="/logins/{report.id}">{report.details.name}</a>
+        " has a new password, which hasn't reached {locale.list(report.waiting.map(it => it.name))}."
+      </span>
+    </p>
+  }
   if days.is_empty() { <p class="empty">"No changes are needed."</p> }
   for day in days key day {
     <h3 class="agenda-day">

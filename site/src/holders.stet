@@ -18,6 +18,34 @@ pub view Holders(report: Report) {
   if report.is_mine { <ToldForm login_id={report.id}/> }
 }
 
+pub view Waiting(report: Report) {
+  <h2>"Still need the new password"</h2>
+  <ul class="list waiting">
+    for waiter in report.waiting {
+      <li>
+        <Avatar name={waiter.name}/>
+        <div class="name">{waiter.name}</div>
+        if report.is_mine {
+          <button
+            class="small"
+            aria-label="I've told {waiter.name}"
+            on.click={await Server.passwords.record_told(report.id, [waiter.id])}
+          >
+            "I've told them"
+          </button>
+          <button
+            class="ghost small"
+            aria-label="{waiter.name} doesn't need it"
+            on.click={await Server.passwords.stop_waiting(report.id, waiter.id)}
+          >
+            "Not needed"
+          </button>
+        }
+      </li>
+    }
+  </ul>
+}
+
 view HolderRow(holder: Holder, today: time.Date) {
   <li>
     <Avatar name={holder.name}/>

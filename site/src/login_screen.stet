@@ -2,7 +2,7 @@
 import ../../src/broadcasts
 import ../../src/reports { Report }
 import ./confirm_dialog { ConfirmChangeDialog }
-import ./holders { Holders }
+import ./holders { Holders, Waiting }
 import ./layout { Shell }
 import ./login_forms { EditLoginDialog }
 import ./plan_parts { ChangeBadge, ChangeEffects, Problems }
@@ -33,6 +33,7 @@ view LoginScreen(id: Text) at "/logins/{id}" in Shell {
   if @report.plan.leavers.any(leaver => leaver.problem is not none) {
     <ul class="problems"><Problems report={@report}/></ul>
   }
+  if not @report.waiting.is_empty() { <section><Waiting report={@report}/></section> }
   if not @report.plan.leavers.is_empty() {
     <section>
       <h2>"Deadlines"</h2>
