@@ -45,3 +45,6 @@ pub fn own_login(db: State, user: User, id: Str) -> Login {
   if not owns(user, visible) { fail calls.forbidden("Only this login's owner can do that.") }
   visible.login
 }
+
+// Whoever may see a login may hand it over: its owner, or a coordinator.
+pub fn login_to_hand_over(db: State, user: User, id: Str) -> VisibleLogin { login(db, user, id) }

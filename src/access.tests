@@ -4,6 +4,7 @@ import server/two_worlds
 import ./account { joined, signed_in }
 import ./logins { add_login, remove_login }
 import ./main { play }
+import ./owners { handing_over }
 import ./passwords { confirm, tell }
 import ./helpers { add_helper, march }
 import ./people { invited }
@@ -16,6 +17,9 @@ test "each route keeps users apart" with scenarios {
     :shared("/_calls/account/join"),
     :shared("/_calls/reset/*"),
     :shared("/_calls/broadcasts/schedule"),
+    :shared("/_calls/owners/list"),
+    :shared_input("POST /_calls/owners/hand_over", "owner_id"),
+    :grants_access("POST /_calls/owners/hand_over"),
     :shared("/_calls/helpers/list"),
     :shared("/_calls/helpers/add"),
     :shared_input("POST /_calls/passwords/record_told", "helper_ids"),
@@ -57,6 +61,7 @@ fn set_up_users(name: Str) -> Customer {
   login = add_login(user, "{name}'s login")
   tell(user, login, helpers)
   confirm(user, login, march(1), helpers)
+  user.send(handing_over(user, add_login(user, "A spare login"), leaver_id))
   Customer {
     people: [user],
     staff: [copy admin, copy clerk],  // They may see every user's data.

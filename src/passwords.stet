@@ -82,8 +82,12 @@ export mutation confirm_change(
   today = db.today(now)
   check_change_day(db, login, day, today)
   helpers.check_exist(db, helper_ids)
+  spec previous = login
   login.change_password(day, today)
   login.tell(helper_ids, today)
+
+  // This is the step that the proof of `State.rules` needs.
+  prove state.only_a_later_change_clears(previous, login, today)
   db.logins.put(id, Private(user.id, login))
 }
 

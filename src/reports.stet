@@ -6,6 +6,7 @@ import ./access
 import ./access { VisibleLogin }
 import ./account
 import ./logins { Details }
+import ./owners { Ownership }
 import ./passwords { Knowledge, Waiter }
 import ./planner { Calendar }
 import ./plans { Plan }
@@ -15,6 +16,8 @@ pub data Report {
   key id: Text,
   details: Details,
   owner: Text,
+  ownership: Ownership,
+  is_owner_disabled: Bool,
   is_mine: Bool,
   today: time.Date,
   knowledge: Knowledge,
@@ -39,6 +42,8 @@ fn report(db: State, user: User, visible: VisibleLogin, calendar: Calendar) -> R
     id: visible.id,
     details: Details(visible.login),
     owner: account.name_of(db, visible.owner_id),
+    ownership: Ownership { login_id: visible.id, owner_id: visible.owner_id },
+    is_owner_disabled: db.disabled.has(visible.owner_id),
     is_mine: access.owns(user, visible),
     today,
     waiting: passwords.waiting(db, visible.login, today),

@@ -6,6 +6,7 @@ import ./account_mail
 import ./broadcasts
 import ./helpers
 import ./logins
+import ./owners
 import ./passwords
 import ./people
 import ./reports
@@ -25,6 +26,7 @@ pub fn add(edit router: backend.Router) {
   broadcasts.add_routes(edit router)
   helpers.add_routes(edit router)
   logins.add_routes(edit router)
+  owners.add_routes(edit router)
   passwords.add_routes(edit router)
   people.add_routes(edit router)
   reports.add_routes(edit router)

@@ -8,11 +8,14 @@ pub State is saved_state.Stored {
   staff_role = Role.coordinator.rank()  // The lowest rank for an export that takes `Staff`.
 
   fn rules(before: State, after: State, edit tx: saved_state.Tx) {
-    State { names, helpers, broadcasts, time_zone, logins } = after
+    State { names, disabled, helpers, broadcasts, time_zone, logins } = after
     is_coordinator = roles.is_coordinator(tx.role)
 
     only_own_name = names.all_changes(before.names, (id, _, _) => id == tx.user_id)
     tx.guard_rule("only a coordinator names someone else", is_coordinator or only_own_name)
+
+    nobody_disabled = disabled.all_changes(before.disabled, (_, _, _) => false)
+    tx.guard_rule("only a coordinator disables an account", is_coordinator or nobody_disabled)
 
     only_adds_names = helpers.all_changes(before.helpers, (_, old_helper, new_helper) => {
       old_helper is none and new_helper?.last_day is none
@@ -33,11 +36,15 @@ pub State is saved_state.Stored {
     proved require kept_schedule
 
     only_by_owner = logins.all_changes(before.logins, (_, old_row, new_row) => {
-      (old_row?.owner else tx.user_id) == tx.user_id
-        and (new_row?.owner else tx.user_id) == tx.user_id
+      previous = old_row else return new_row?.owner == tx.user_id
+      if previous.owner == tx.user_id { return true }
+      is_coordinator and new_row is some(current) and inside(current) == inside(previous)
     })
 
-    kept_owners = tx.keeps_rule("only its owner changes a login", only_by_owner)
+    kept_owners = tx.keeps_rule(
+      "only its owner changes a login, but a coordinator may hand it over",
+      only_by_owner,
+    )
     proved require kept_owners
 
     nobody_is_forgotten = logins.all_changes(before.logins, (_, old_row, new_row) => {
@@ -76,6 +83,13 @@ pub State is saved_state.Stored {
     })
 
     tx.guard_rule("a helper who knows a password isn't removed", told_helpers_stay)
+
+    owners_exist = logins.all_new_values(before.logins, row => row.owner, id => names.has(id))
+    owners_stay = names.all_changes(before.names, (id, _, name) => {
+      name is not none or not after.has_logins_of(id)
+    })
+
+    tx.guard_rule("every login has an owner on the team", owners_exist and owners_stay)
   }
 }
 
@@ -84,7 +98,7 @@ fn new_change(previous: Login, current: Login) -> time.Date? {
   if current.changed_on.size > previous.changed_on.size { current.changed_on.last() } else { none }
 }
 
-fn only_a_later_change_clears(previous: Login, current: Login, today: time.Date) -> Bool {
+pub fn only_a_later_change_clears(previous: Login, current: Login, today: time.Date) -> Bool {
   previous.told.all((id, told_on) => {
     if current.told.get(id) is some(latest) and latest >= told_on { return true }
     day = new_change(previous, current) else return false

@@ -54,6 +54,7 @@ pub data Login {
 pub fn Login.tell(edit self, helper_ids: [Text], today: time.Date) {
   claim every id in helper_ids { @told.has(id) }
   claim every id, told_on in old @told { @told.get(id) is some(day) and day >= told_on }
+  claim identical(@changed_on, old @changed_on)
 
   // Today can go back a day if the time zone is changed, but a date that's recorded mustn't.
   for id in helper_ids { @told[id] = max(today, @told.get(id) else today) }
@@ -82,6 +83,7 @@ pub fn Login.change_password(edit self, day: time.Date, today: time.Date) {
 
 pub type State {
   pub names: store.Table<Text, Name> = store.Table(),  // by account id
+  pub disabled: store.Table<Text, Moment> = store.Table(),  // when each such account was disabled
   pub helpers: store.Table<Text, Helper, store.InMemory, HelperIndexes> = store.Table(),  // by id
   pub broadcasts: store.Table<time.Date, Name> = store.Table(),  // what's on air that day
   pub time_zone: Text = "UTC",
@@ -92,6 +94,10 @@ pub type State {
 }
 
 pub State is store.Tables
+
+pub fn State.has_logins_of(self, account_id: Str) -> Bool {
+  @logins.all().values().any(row => row.owner == account_id)
+}
 
 // The telethon has one calendar, wherever its people are.
 pub fn State.today(self, now: Moment) -> time.Date { date_in(@time_zone, now) }

@@ -20,6 +20,7 @@ fn ann_may_edit(make_edit: fn(edit Login)) -> Bool {
 
 fn sample_state() -> State {
   var sample = State {}
+  for id in ["ann", "bo", "cy"] { sample.names.insert(id, "Someone") }
   sample.helpers.insert("hal", Helper { name: "Hal", last_day: march(5) })
   sample.helpers.insert("jo", Helper { name: "Jo" })
   sample.broadcasts.insert(march(8), "Live show")
@@ -96,4 +97,25 @@ test "only a listed helper is told a password, and they stay listed" {
   expect not ann_may_edit(login => { login.told["nobody"] = march(10) })
   expect is_allowed("cy", coordinator, db => db.helpers.remove("jo"))
   expect not is_allowed("cy", coordinator, db => db.helpers.remove("hal"))
+}
+
+test "a coordinator may hand a login over, but not edit it on the way" {
+  handed = Private("bo", tiktok())
+  edited = Private("bo", Login { ..tiktok(), days_allowed: 99 })
+  expect is_allowed("ann", db => db.logins.put("tiktok", handed))
+  expect is_allowed("cy", coordinator, db => db.logins.put("tiktok", handed))
+  expect not is_allowed("bo", db => db.logins.put("tiktok", handed))
+  expect not is_allowed("cy", coordinator, db => db.logins.put("tiktok", edited))
+}
+
+test "every login has an owner on the team" {
+  expect not is_allowed("ann", db => db.logins.put("tiktok", Private("nobody", tiktok())))
+  expect not is_allowed("cy", coordinator, db => db.names.remove("ann"))
+  expect is_allowed("cy", coordinator, db => db.names.remove("bo"))
+}
+
+test "only a coordinator disables an account" {
+  role = each(0, coordinator)
+  expect is_allowed("cy", role, db => db.disabled.put("bo", Moment.epoch()))
+    == (role == coordinator)
 }

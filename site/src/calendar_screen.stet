@@ -9,7 +9,7 @@ import ../../src/helpers
 import ../../src/plans { Change, Leaver }
 import ../../src/reports { Report }
 import ./layout { Shell }
-import ./plan_parts { ChangeBadge, ChangeEffects, Problems }
+import ./plan_parts { ChangeBadge, ChangeEffects, OnAirNotice, OwnerNotice, Problems }
 import ./weeks { Weeks }
 import ./words
 
@@ -30,9 +30,8 @@ view CalendarScreen() at "/" in Shell {
       </p>
     </hgroup>
   </header>
-  if @schedule.broadcasts.first_where(broadcast => broadcast.day == @today) is some(on_air) {
-    <p class="alert warning">"On air today: {on_air.title}. No password may change."</p>
-  }
+  <OnAirNotice schedule={@schedule}/>
+  for report in @reports { <OwnerNotice report={report}/> }
   if @reports.is_empty() {
     <FirstSteps is_coordinator={@me.is_coordinator}/>
   } else {

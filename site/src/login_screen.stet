@@ -2,10 +2,11 @@
 import ../../src/broadcasts
 import ../../src/reports { Report }
 import ./confirm_dialog { ConfirmChangeDialog }
+import ./hand_over_dialog { HandOverDialog }
 import ./holders { Holders, Waiting }
 import ./layout { Shell }
 import ./login_forms { EditLoginDialog }
-import ./plan_parts { ChangeBadge, ChangeEffects, Problems }
+import ./plan_parts { ChangeBadge, ChangeEffects, OnAirNotice, OwnerNotice, Problems }
 import ./timeline { Timeline }
 import ./words
 
@@ -15,6 +16,7 @@ view LoginScreen(id: Text) at "/logins/{id}" in Shell {
   live details = @report.details
   var is_editing = false
   var is_confirming = false
+  var is_handing_over = false
 
   <title>{@details.name}</title>
   <header>
@@ -25,11 +27,14 @@ view LoginScreen(id: Text) at "/logins/{id}" in Shell {
         "Must change within {@details.days_allowed.with_noun("day", "days")} of a departure"
       </p>
     </hgroup>
+    <button class="ghost" on.click={@is_handing_over = true}>"Hand over"</button>
     if @report.is_mine {
       <button class="ghost" on.click={@is_editing = true}>"Edit"</button>
       <button class="primary" on.click={@is_confirming = true}>"Confirm a change"</button>
     }
   </header>
+  <OnAirNotice schedule={@schedule}/>
+  <OwnerNotice report={@report}/>
   if @report.plan.leavers.any(leaver => leaver.problem is not none) {
     <ul class="problems"><Problems report={@report}/></ul>
   }
@@ -55,6 +60,9 @@ view LoginScreen(id: Text) at "/logins/{id}" in Shell {
       today={@report.today}
       on.close={@is_confirming = false}
     />
+  }
+  if @is_handing_over {
+    <HandOverDialog report={@report} on.close={@is_handing_over = false}/>
   }
   if @is_editing {
     <EditLoginDialog report={@report} on.close={@is_editing = false}/>

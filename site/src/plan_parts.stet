@@ -2,10 +2,27 @@
 import icons { Icon }
 import locale
 import time
+import ../../src/broadcasts { Schedule }
 import ../../src/plans { Change }
 import ../../src/reports { Report }
 import ./words
 import ./words { day_text }
+
+pub view OnAirNotice(schedule: Schedule) {
+  broadcast = schedule.broadcasts.first_where(it => it.day == schedule.today) else return
+
+  <p class="alert warning">"On air today: {broadcast.title}. No password may change."</p>
+}
+
+pub view OwnerNotice(report: Report) {
+  if not report.is_owner_disabled { return }
+  <p class="alert warning ownerless">
+    <span>
+      <a href="/logins/{report.id}">{report.details.name}</a>
+      " needs a new owner, since {report.owner} can no longer sign in."
+    </span>
+  </p>
+}
 
 // Reports each of this login's deadlines that can't be met.
 pub view Problems(report: Report) {

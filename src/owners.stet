@@ -1,0 +1,33 @@
+// Handing a login from one owner to another.
+import calls { Seen }
+import unicode
+import server/backend { User }
+import server/private_rows { Private }
+import ./access
+import ./account
+import ./state { State }
+
+pub data Owner { key id: Text, name: Text }
+pub data Ownership { login_id: Text, owner_id: Text }
+
+// Everyone who could take a login over.
+export query list(_: User, db: State) -> List<Owner> {
+  ids = db.names.all().keys().filter(id => not db.disabled.has(id))
+  owners = ids.map(id => Owner { id, name: account.name_of(db, id) })
+  owners.sorted_by(owner => unicode.name_key(owner.name))
+}
+
+export mutation hand_over(user: User, edit db: State, seen: Seen<Ownership>, owner_id: Text) {
+  login_id = seen.value.login_id
+  visible = access.login_to_hand_over(db, user, login_id)
+  seen.check_unchanged(Ownership { login_id, owner_id: visible.owner_id })
+  if not db.names.has(owner_id) or db.disabled.has(owner_id) {
+    fail calls.invalid("Choose someone who is on the team.", field: "owner_id")
+  }
+
+  if owner_id == visible.owner_id {
+    fail calls.invalid("They own it already.", field: "owner_id")
+  }
+
+  db.logins.put(login_id, Private(owner_id, visible.login))
+}
