@@ -4,7 +4,7 @@ import calls
 import server/backend { User }
 import server/private_rows { Private }
 import ./roles
-import ./state { Helper, Login, State }
+import ./state { Entry, Helper, Login, State }
 
 // An owner may add a helper who's missing, or they couldn't record having told them.
 pub fn check_may_add(user: User, helper: Helper) {
@@ -13,7 +13,12 @@ pub fn check_may_add(user: User, helper: Helper) {
   }
 }
 
-pub data VisibleLogin { id: Text, owner_id: Text, login: Login }
+// Only `open` makes one of these, so holding one shows that the user may see that login.
+pub check VisibleLogin {
+  pub readonly id: Text,
+  pub readonly owner_id: Text,
+  pub readonly login: Login,
+}
 
 // Every export reads a login through this. Returns none if the user may not see it.
 pub fn open(user: User, id: Str, stored: Private<Login>) -> VisibleLogin? {
@@ -35,6 +40,13 @@ pub fn login(db: State, user: User, id: Str) -> VisibleLogin {
   }
 
   fail calls.not_found("That login has been removed, or isn't yours.")
+}
+
+// A login's entries and their ids, oldest first.
+pub fn history(db: State, visible: VisibleLogin) -> List<(Text, Entry)> {
+  reader = private_rows.read_as(visible.id)
+  rows = db.history.all().under(visible.id).to_list()
+  rows.filter_map((((_, id), stored)) => (id, copy (try stored.read(reader))))
 }
 
 pub fn owns(user: User, visible: VisibleLogin) -> Bool { visible.owner_id == user.id }

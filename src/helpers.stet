@@ -50,10 +50,16 @@ export mutation remove(staff: Staff, edit db: State, seen: Seen<ListedHelper>) {
   db.helpers.remove(id)
 }
 
-pub fn check_exist(db: State, ids: [Text]) {
-  if not ids.all(id => db.helpers.has(id)) {
-    fail calls.invalid("One of those helpers has been removed. Please choose again.")
+// Names each of these helpers once, and refuses if any of them isn't on the list.
+pub fn names(db: State, ids: [Text]) -> List<Text> {
+  var found = List<Text>()
+  for id in Set.of(ids) {
+    helper = db.helpers.get(id)
+      else fail calls.invalid("One of those helpers has been removed. Please choose again.")
+    found.push(helper.name)
   }
+
+  found
 }
 
 fn find(db: State, id: Str) -> Helper {

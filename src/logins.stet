@@ -3,6 +3,7 @@ import calls { Edit, Seen }
 import server/backend { Tx, User }
 import server/private_rows { Private }
 import ./access
+import ./history
 import ./state { DaysAllowed, Kind, Login, Name, State }
 
 // There's no field for notes, where someone might be tempted to put the password.
@@ -17,14 +18,25 @@ export mutation add(user: User, edit db: State, edit tx: Tx, details: Details) -
   Details { name, kind, days_allowed } = details
   id = tx.new_id()
   db.logins.insert(id, Private(user.id, Login { name, kind, days_allowed }))
+  history.record(edit db, edit tx, id, :added)
   id
 }
 
-export mutation update(user: User, edit db: State, id: Text, change: Edit<Details>) -> Details {
+export mutation update(
+  user: User,
+  edit db: State,
+  edit tx: Tx,
+  id: Text,
+  change: Edit<Details>,
+) -> Details {
   saved = access.own_login(db, user, id)
   details = change.over(Details(saved))
   Details { name, kind, days_allowed } = details
   db.logins.put(id, Private(user.id, Login { ..saved, name, kind, days_allowed }))
+  if days_allowed != saved.days_allowed {
+    history.record(edit db, edit tx, id, :allowed(days_allowed))
+  }
+
   details
 }
 
@@ -38,4 +50,5 @@ export mutation remove(user: User, edit db: State, id: Text, seen: Seen<Details>
   }
 
   db.logins.remove(id)
+  _ = db.history.remove_range(:under(id))
 }

@@ -1,10 +1,11 @@
 // Handing a login from one owner to another.
 import calls { Seen }
 import unicode
-import server/backend { User }
+import server/backend { Tx, User }
 import server/private_rows { Private }
 import ./access
 import ./account
+import ./history
 import ./state { State }
 
 pub data Owner { key id: Text, name: Text }
@@ -17,7 +18,13 @@ export query list(_: User, db: State) -> List<Owner> {
   owners.sorted_by(owner => unicode.name_key(owner.name))
 }
 
-export mutation hand_over(user: User, edit db: State, seen: Seen<Ownership>, owner_id: Text) {
+export mutation hand_over(
+  user: User,
+  edit db: State,
+  edit tx: Tx,
+  seen: Seen<Ownership>,
+  owner_id: Text,
+) {
   login_id = seen.value.login_id
   visible = access.login_to_hand_over(db, user, login_id)
   seen.check_unchanged(Ownership { login_id, owner_id: visible.owner_id })
@@ -30,4 +37,5 @@ export mutation hand_over(user: User, edit db: State, seen: Seen<Ownership>, own
   }
 
   db.logins.put(login_id, Private(owner_id, visible.login))
+  history.record(edit db, edit tx, login_id, :handed_to(account.name_of(db, owner_id)))
 }

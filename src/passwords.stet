@@ -1,11 +1,12 @@
 // Who knows each login's password. The password itself never comes here.
 import calls { Seen }
 import time
-import server/backend { Now, User }
+import server/backend { Tx, User }
 import server/private_rows { Private }
 import ../share/timing { has_left }
 import ./access
 import ./helpers
+import ./history
 import ./state { Day, Login, State }
 
 // A helper who counts as knowing the password.
@@ -54,24 +55,25 @@ export mutation stop_waiting(user: User, edit db: State, id: Text, helper_id: Te
 // Someone who has left can be recorded too, since an owner may only find out afterward.
 export mutation record_told(
   user: User,
-  now: Now,
   edit db: State,
+  edit tx: Tx,
   id: Text,
   helper_ids: List<Text>,
 ) {
   var login = access.own_login(db, user, id)
   if helper_ids.is_empty() { fail calls.invalid("Choose who was told.") }
 
-  helpers.check_exist(db, helper_ids)
-  login.tell(helper_ids, db.today(now))
+  names = helpers.names(db, helper_ids)
+  login.tell(helper_ids, db.today(tx.now))
   db.logins.put(id, Private(user.id, login))
+  history.record(edit db, edit tx, id, :told(names))
 }
 
 // `helper_ids` are those who have been given the new password.
 export mutation confirm_change(
   user: User,
-  now: Now,
   edit db: State,
+  edit tx: Tx,
   seen: Seen<Knowledge>,
   day: Day,
   helper_ids: List<Text>,
@@ -79,9 +81,9 @@ export mutation confirm_change(
   id = seen.value.login_id
   var login = access.own_login(db, user, id)
   seen.check_unchanged(Knowledge(db, id, login))
-  today = db.today(now)
+  today = db.today(tx.now)
   check_change_day(db, login, day, today)
-  helpers.check_exist(db, helper_ids)
+  names = helpers.names(db, helper_ids)
   spec previous = login
   login.change_password(day, today)
   login.tell(helper_ids, today)
@@ -89,6 +91,8 @@ export mutation confirm_change(
   // This is the step that the proof of `State.rules` needs.
   prove state.only_a_later_change_clears(previous, login, today)
   db.logins.put(id, Private(user.id, login))
+  history.record(edit db, edit tx, id, :changed(day))
+  if not names.is_empty() { history.record(edit db, edit tx, id, :told(names)) }
 }
 
 fn check_change_day(db: State, login: Login, day: time.Date, today: time.Date) {

@@ -5,6 +5,7 @@ import ./account
 import ./account_mail
 import ./broadcasts
 import ./helpers
+import ./history
 import ./logins
 import ./owners
 import ./passwords
@@ -25,6 +26,7 @@ pub fn add(edit router: backend.Router) {
   account.add_routes(edit router)
   broadcasts.add_routes(edit router)
   helpers.add_routes(edit router)
+  history.add_routes(edit router)
   logins.add_routes(edit router)
   owners.add_routes(edit router)
   passwords.add_routes(edit router)

@@ -8,7 +8,7 @@ pub State is saved_state.Stored {
   staff_role = Role.coordinator.rank()  // The lowest rank for an export that takes `Staff`.
 
   fn rules(before: State, after: State, edit tx: saved_state.Tx) {
-    State { names, disabled, helpers, broadcasts, time_zone, logins } = after
+    State { names, disabled, helpers, broadcasts, time_zone, logins, history } = after
     is_coordinator = roles.is_coordinator(tx.role)
 
     only_own_name = names.all_changes(before.names, (id, _, _) => id == tx.user_id)
@@ -90,6 +90,9 @@ pub State is saved_state.Stored {
     })
 
     tx.guard_rule("every login has an owner on the team", owners_exist and owners_stay)
+
+    history_stays = history.all_old_rows(before.history, row => not logins.has(row.owner))
+    tx.guard_rule("a login's history isn't rewritten", history_stays)
   }
 }
 

@@ -81,6 +81,11 @@ pub fn Login.change_password(edit self, day: time.Date, today: time.Date) {
   @changed_on.push(day)
 }
 
+// People are named as they were at the time, so an entry still reads well once they're removed.
+pub type Event = added | told(List<Text>) | changed(time.Date) | allowed(Int) | handed_to(Text)
+
+pub data Entry { day: time.Date, by: Text, event: Event }
+
 pub type State {
   pub names: store.Table<Text, Name> = store.Table(),  // by account id
   pub disabled: store.Table<Text, Moment> = store.Table(),  // when each such account was disabled
@@ -91,6 +96,9 @@ pub type State {
   // By id. These say who could get in where, so each is private to its owner. access.stet also lets
   // coordinators look.
   pub logins: store.Table<Text, Private<Login>> = store.Table(),
+
+  // By the login's id and then the entry's. Each is private to its login.
+  pub history: store.Table<(Text, Text), Private<Entry>> = store.Table(),
 }
 
 pub State is store.Tables

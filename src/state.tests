@@ -18,6 +18,10 @@ fn ann_may_edit(make_edit: fn(edit Login)) -> Bool {
   is_allowed("ann", db => db.logins.put("tiktok", Private("ann", login)))
 }
 
+fn entry_by(name: Str) -> Private<Entry> {
+  Private("tiktok", Entry { day: march(1), by: name, event: :added })
+}
+
 fn sample_state() -> State {
   var sample = State {}
   for id in ["ann", "bo", "cy"] { sample.names.insert(id, "Someone") }
@@ -26,6 +30,7 @@ fn sample_state() -> State {
   sample.broadcasts.insert(march(8), "Live show")
   sample.logins.insert("tiktok", Private("ann", tiktok()))
   sample.logins.insert("unused", Private("ann", Login { ..tiktok(), told: Map() }))
+  sample.history.insert(("tiktok", "1"), entry_by("ann"))
   sample
 }
 
@@ -118,4 +123,10 @@ test "only a coordinator disables an account" {
   role = each(0, coordinator)
   expect is_allowed("cy", role, db => db.disabled.put("bo", Moment.epoch()))
     == (role == coordinator)
+}
+
+test "a login's history isn't rewritten" {
+  expect is_allowed("ann", db => db.history.put(("tiktok", "2"), entry_by("ann")))
+  expect not is_allowed("ann", db => db.history.put(("tiktok", "1"), entry_by("bo")))
+  expect not is_allowed("ann", db => db.history.remove(("tiktok", "1")))
 }

@@ -38,7 +38,8 @@ pub view EditLoginDialog(report: Report, on.close) {
 
   fn remove() {
     question = "Remove {report.details.name}?"
-    if await dialog.confirm(question, accept: "Remove", is_destructive: true) {
+    detail = "Its history goes with it."
+    if await dialog.confirm(question, detail: detail, accept: "Remove", is_destructive: true) {
       await Server.logins.remove(report.id, @decision.seen)
       router.replace("/logins")
     }

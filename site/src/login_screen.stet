@@ -1,8 +1,10 @@
 // One login.
 import ../../src/broadcasts
+import ../../src/history
 import ../../src/reports { Report }
 import ./confirm_dialog { ConfirmChangeDialog }
 import ./hand_over_dialog { HandOverDialog }
+import ./history_list { History }
 import ./holders { Holders, Waiting }
 import ./layout { Shell }
 import ./login_forms { EditLoginDialog }
@@ -13,6 +15,7 @@ import ./words
 view LoginScreen(id: Text) at "/logins/{id}" in Shell {
   live report = await Server.reports.one(id)
   live schedule = await Server.broadcasts.schedule()
+  live entries = await Server.history.of_login(id)
   live details = @report.details
   var is_editing = false
   var is_confirming = false
@@ -53,6 +56,7 @@ view LoginScreen(id: Text) at "/logins/{id}" in Shell {
     <section><PlannedChanges report={@report}/></section>
     <section><Holders report={@report}/></section>
   </div>
+  <section><History entries={@entries}/></section>
   if @is_confirming {
     <ConfirmChangeDialog
       name={@details.name}

@@ -1,0 +1,34 @@
+import calls { Edit }
+import test_tabs { css }
+import server/scenarios { wait }
+import ./helpers { march }
+import ./logins { Details }
+import ./main { play }
+import ./owners { account_id, handing_over }
+import ./passwords { confirm }
+import ./plans { telethon }
+
+test "a login's history says who did what, and goes with it to a new owner"
+    with scenarios, test_tabs {
+  play(() => {
+    team = telethon()
+    login = team.id("JustGiving")
+    wait(48h)
+    confirm(team.bo, login, march(2), [team.id("Max"), team.id("Max")])
+    was = Details { name: "JustGiving", days_allowed: 2 }
+    _ = team.bo.send(Server.logins.update(login, Edit.of(was, Details { ..was, days_allowed: 9 })))
+    team.admin.send(handing_over(team.admin, login, account_id(team.admin, "ann")))
+
+    tab = team.ann.open_tab("/logins/{login}")
+    expect tab.texts(css(".history .what")) == [
+      "Admin handed it to ann.",
+      "bo set it to change within 9 days.",
+      "bo told Max the password.",
+      "bo confirmed that it changed on Tue, Mar 2.",
+      "bo told Gus, Ida, and Max the password.",
+      "bo added this login.",
+    ]
+    expect tab.texts(css(".history small"))[3..] == ["Wed, Mar 3", "Mon, Mar 1", "Mon, Mar 1"]
+    expect team.bo.send(Server.history.of_login(login)) fails e and e.kind is :not_found
+  })
+}
