@@ -2,6 +2,7 @@
 // themselves. An export that's only for coordinators takes `Staff`.
 import calls
 import server/backend { User }
+import server/jobs
 import server/private_rows { Private }
 import ./roles
 import ./state { Entry, Helper, Login, State }
@@ -13,7 +14,7 @@ pub fn check_may_add(user: User, helper: Helper) {
   }
 }
 
-// Only `open` makes one of these, so holding one shows that the user may see that login.
+// Only this module makes one of these, so holding one shows that the user may see that login.
 pub check VisibleLogin {
   pub readonly id: Text,
   pub readonly owner_id: Text,
@@ -60,3 +61,13 @@ pub fn own_login(db: State, user: User, id: Str) -> Login {
 
 // Whoever may see a login may hand it over: its owner, or a coordinator.
 pub fn login_to_hand_over(db: State, user: User, id: Str) -> VisibleLogin { login(db, user, id) }
+
+// A reminder has no user, and reads just the logins of the owner that it's for.
+pub fn logins_to_remind_of(db: State, job: jobs.Job<Text>) -> List<VisibleLogin> {
+  claim every visible in result { visible.owner_id == job.value }
+
+  reader = private_rows.read_as(job.value)
+  db.logins.all().to_list().filter_map(((id, stored)) => {
+    VisibleLogin { id, owner_id: stored.owner, login: try stored.read(reader) }
+  })
+}

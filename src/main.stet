@@ -18,7 +18,12 @@ import ./routes
 import ./state { database }
 
 // No other code can look inside a saved login or its history.
-claim never uses private_rows.read_as except [access.open, access.history, state.State.rules]
+claim never uses private_rows.read_as except [
+  access.open,
+  access.history,
+  access.logins_to_remind_of,
+  state.State.rules,
+]
 
 fn main() {
   system.private_file_modes()  // so that this machine's other users can't read what it saves

@@ -10,6 +10,7 @@ import ./logins
 import ./owners
 import ./passwords
 import ./people
+import ./reminders
 import ./reports
 import ./reset
 import ./state { database }
@@ -34,6 +35,7 @@ pub fn add(edit router: backend.Router) {
   reports.add_routes(edit router)
   reset.add_routes(edit router)
   backend.add_sign_out(edit router, database)
+  reminders.add_jobs(edit router)
   router.background(() => account_mail.send_codes(database))
   router.background(() => account_mail.send_links(database))
 }

@@ -8,7 +8,8 @@ pub State is saved_state.Stored {
   staff_role = Role.coordinator.rank()  // The lowest rank for an export that takes `Staff`.
 
   fn rules(before: State, after: State, edit tx: saved_state.Tx) {
-    State { names, disabled, helpers, broadcasts, time_zone, logins, history } = after
+    State { names, disabled, helpers, broadcasts, time_zone, reminded_on: _, logins, history } =
+      after
     is_coordinator = roles.is_coordinator(tx.role)
 
     only_own_name = names.all_changes(before.names, (id, _, _) => id == tx.user_id)

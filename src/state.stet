@@ -4,6 +4,7 @@ part rules
 import time
 import tzdata
 import unicode
+import zone
 import server/members
 import server/private_rows { Private }
 import server/saved_state
@@ -92,6 +93,7 @@ pub type State {
   pub helpers: store.Table<Text, Helper, store.InMemory, HelperIndexes> = store.Table(),  // by id
   pub broadcasts: store.Table<time.Date, Name> = store.Table(),  // what's on air that day
   pub time_zone: Text = "UTC",
+  pub reminded_on: time.Date? = none,  // the last day whose reminders were queued
 
   // By id. These say who could get in where, so each is private to its owner. access.stet also lets
   // coordinators look.
@@ -108,10 +110,11 @@ pub fn State.has_logins_of(self, account_id: Str) -> Bool {
 }
 
 // The telethon has one calendar, wherever its people are.
-pub fn State.today(self, now: Moment) -> time.Date { date_in(@time_zone, now) }
+pub fn State.today(self, now: Moment) -> time.Date { @local_time(now).date }
+pub fn State.local_time(self, now: Moment) -> zone.LocalTime { time_in(@time_zone, now) }
 
-fn date_in(time_zone: Str, now: Moment) -> time.Date {
-  tzdata.load(time_zone)?.to_local(now).date else panic("a time zone is checked before it's saved")
+fn time_in(time_zone: Str, now: Moment) -> zone.LocalTime {
+  tzdata.load(time_zone)?.to_local(now) else panic("a time zone is checked before it's saved")
 }
 
 pub const database = saved_state.Database<State>.new()
