@@ -14,7 +14,6 @@
 .account { color: inherit; text-decoration: none }
 .start { margin-inline-end: auto }
 .tight { --gap: 0.375rem }
-.short { max-width: 28rem }
 
 /* Plans */
 

@@ -1,14 +1,32 @@
 // A user's own account.
+import editing { Draft }
 import ../../src/account
 import ./layout { Field, Shell }
 
 view AccountScreen() at "/account" in Shell {
-  var is_changed = false
+  live me = await Server.account.me()
 
   <title>"Your account"</title>
   <h1>"Your account"</h1>
+  <div class="columns">
+    <section><h2>"Your name"</h2><NameForm saved={@me.name}/></section>
+    <section><h2>"Your password for Changeover"</h2><PasswordForm/></section>
+  </div>
+}
+
+view NameForm(saved: account.UserName) {
+  var draft = Draft.of(saved)
+
+  <form edits={edit @draft} key={1} on.submit={await Server.account.rename(form)}>
+    <Field label="Name" value={edit @draft} required autocomplete="name"/>
+    <button>"Save name"</button>
+  </form>
+}
+
+view PasswordForm() {
+  var is_changed = false
+
   <form
-    class="card short"
     on.submit={
       @is_changed = false
       await Server.account.change_password(form)
