@@ -69,7 +69,6 @@ export mutation record_told(
   history.record(edit db, edit tx, id, :told(names))
 }
 
-// `helper_ids` are those who have been given the new password.
 export mutation confirm_change(
   user: User,
   edit db: State,
@@ -84,12 +83,7 @@ export mutation confirm_change(
   today = db.today(tx.now)
   check_change_day(db, login, day, today)
   names = helpers.names(db, helper_ids)
-  spec previous = login
-  login.change_password(day, today)
-  login.tell(helper_ids, today)
-
-  // This is the step that the proof of `State.rules` needs.
-  prove state.only_a_later_change_clears(previous, login, today)
+  login.confirm_change(day, helper_ids, today)
   db.logins.put(id, Private(user.id, login))
   history.record(edit db, edit tx, id, :changed(day))
   if not names.is_empty() { history.record(edit db, edit tx, id, :told(names)) }

@@ -8,93 +8,109 @@ pub State is saved_state.Stored {
   staff_role = Role.coordinator.rank()  // The lowest rank for an export that takes `Staff`.
 
   fn rules(before: State, after: State, edit tx: saved_state.Tx) {
-    State { names, disabled, helpers, broadcasts, time_zone, reminded_on: _, logins, history } =
-      after
+    // A new table won't compile until it's listed here.
+    State {
+      names: _,
+      disabled: _,
+      helpers: _,
+      broadcasts: _,
+      time_zone: _,
+      reminded_on: _,
+      logins,
+      history,
+    } = after
+
     is_coordinator = roles.is_coordinator(tx.role)
-
-    only_own_name = names.all_changes(before.names, (id, _, _) => id == tx.user_id)
-    tx.guard_rule("only a coordinator names someone else", is_coordinator or only_own_name)
-
-    nobody_disabled = disabled.all_changes(before.disabled, (_, _, _) => false)
-    tx.guard_rule("only a coordinator disables an account", is_coordinator or nobody_disabled)
-
-    only_adds_names = helpers.all_changes(before.helpers, (_, old_helper, new_helper) => {
-      old_helper is none and new_helper?.last_day is none
-    })
+    today = before.today(tx.now)
 
     kept_leaving_dates = tx.keeps_rule(
       "only a coordinator sets a leaving date, or changes a helper",
-      is_coordinator or only_adds_names,
+      is_coordinator or only_adds_undated_helpers(before, after),
     )
     proved require kept_leaving_dates
 
-    same_schedule = time_zone == before.time_zone
-      and broadcasts.all_changes(before.broadcasts, (_, _, _) => false)
     kept_schedule = tx.keeps_rule(
       "only a coordinator sets the broadcast days and the time zone",
-      is_coordinator or same_schedule,
+      is_coordinator or has_same_schedule(before, after),
     )
     proved require kept_schedule
 
-    only_by_owner = logins.all_changes(before.logins, (_, old_row, new_row) => {
-      previous = old_row else return new_row?.owner == tx.user_id
-      if previous.owner == tx.user_id { return true }
-      is_coordinator and new_row is some(current) and inside(current) == inside(previous)
-    })
-
     kept_owners = tx.keeps_rule(
       "only its owner changes a login, but a coordinator may hand it over",
-      only_by_owner,
+      only_changes_own_logins(before, after, tx.user_id, is_coordinator),
     )
     proved require kept_owners
 
-    nobody_is_forgotten = logins.all_changes(before.logins, (_, old_row, new_row) => {
-      previous = inside(old_row else return true)
-      current = inside(new_row else return previous.told.is_empty())
-      only_a_later_change_clears(previous, current, before.today(tx.now))
-    })
-
-    kept_knowledge =
-      tx.keeps_rule("someone who was told knows until a later change", nobody_is_forgotten)
+    kept_knowledge = tx.keeps_rule(
+      "someone who was told knows until a later change",
+      forgets_nobody(before, after, today),
+    )
     proved require kept_knowledge
-
-    changes_are_allowed = logins.all_changes(before.logins, (_, old_row, new_row) => {
-      earlier: List<time.Date> = if old_row is some(row) { inside(row).changed_on } else { [] }
-      days = inside(new_row else return true).changed_on
-      if days == earlier { return true }
-      day = days.last() else return false
-      days == earlier + [day] and day <= before.today(tx.now) and not before.broadcasts.has(day)
-    })
 
     kept_change_days = tx.keeps_rule(
       "a change is only added, for a day that has come and has no broadcast",
-      changes_are_allowed,
+      confirms_on_allowed_days(before, after, today),
     )
     proved require kept_change_days
 
-    told_helpers_exist = logins.all_new_values(
-      before.logins,
-      row => inside(row).told.keys(),
-      ids => ids.all(id => helpers.has(id)),
+    tx.guard_rule(
+      "only a coordinator changes someone else's account",
+      is_coordinator or only_renames(before, after, tx.user_id),
     )
-    tx.guard_rule("only a listed helper is told a password", told_helpers_exist)
-
-    told_helpers_stay = helpers.all_changes(before.helpers, (id, _, helper) => {
-      helper is not none or logins.all().values().all(row => not inside(row).told.has(id))
-    })
-
-    tx.guard_rule("a helper who knows a password isn't removed", told_helpers_stay)
-
-    owners_exist = logins.all_new_values(before.logins, row => row.owner, id => names.has(id))
-    owners_stay = names.all_changes(before.names, (id, _, name) => {
-      name is not none or not after.has_logins_of(id)
-    })
-
-    tx.guard_rule("every login has an owner on the team", owners_exist and owners_stay)
+    tx.guard_rule(
+      "everyone who knows a password is a listed helper",
+      told_helpers_exist(before, after),
+    )
+    tx.guard_rule("every login has an owner on the team", owners_exist(before, after))
 
     history_stays = history.all_old_rows(before.history, row => not logins.has(row.owner))
     tx.guard_rule("a login's history isn't rewritten", history_stays)
   }
+}
+
+// ## Who may change what
+
+fn only_adds_undated_helpers(before: State, after: State) -> Bool {
+  after.helpers.all_changes(before.helpers, (_, old_helper, new_helper) => {
+    old_helper is none and new_helper?.last_day is none
+  })
+}
+
+fn has_same_schedule(before: State, after: State) -> Bool {
+  after.time_zone == before.time_zone
+    and after.broadcasts.all_changes(before.broadcasts, (_, _, _) => false)
+}
+
+fn only_changes_own_logins(before: State, after: State, user_id: Str, may_hand_over: Bool) -> Bool {
+  after.logins.all_changes(before.logins, (_, old_row, new_row) => {
+    previous = old_row else return new_row?.owner == user_id
+    if previous.owner == user_id { return true }
+    may_hand_over and new_row is some(current) and inside(current) == inside(previous)
+  })
+}
+
+fn only_renames(before: State, after: State, user_id: Str) -> Bool {
+  after.names.all_changes(before.names, (id, _, _) => id == user_id)
+    and after.disabled.all_changes(before.disabled, (_, _, _) => false)
+}
+
+// ## Who knows a password
+
+fn forgets_nobody(before: State, after: State, today: time.Date) -> Bool {
+  after.logins.all_changes(before.logins, (_, old_row, new_row) => {
+    previous = inside(old_row else return true)
+    current = inside(new_row else return previous.told.is_empty())
+    only_a_later_change_clears(previous, current, today)
+  })
+}
+
+// This doesn't call `is_later_change`, so that a slip there can't get past it.
+fn only_a_later_change_clears(previous: Login, current: Login, today: time.Date) -> Bool {
+  previous.told.all((id, told_on) => {
+    if current.told.get(id) is some(latest) and latest >= told_on { return true }
+    day = new_change(previous, current) else return false
+    day > told_on or (day == told_on and day == today)
+  })
 }
 
 // The day of the change that's being confirmed, if there is one.
@@ -102,12 +118,36 @@ fn new_change(previous: Login, current: Login) -> time.Date? {
   if current.changed_on.size > previous.changed_on.size { current.changed_on.last() } else { none }
 }
 
-pub fn only_a_later_change_clears(previous: Login, current: Login, today: time.Date) -> Bool {
-  previous.told.all((id, told_on) => {
-    if current.told.get(id) is some(latest) and latest >= told_on { return true }
-    day = new_change(previous, current) else return false
-    day > told_on or (day == told_on and day == today)
+fn confirms_on_allowed_days(before: State, after: State, today: time.Date) -> Bool {
+  after.logins.all_changes(before.logins, (_, old_row, new_row) => {
+    earlier: List<time.Date> = if old_row is some(row) { inside(row).changed_on } else { [] }
+    days = inside(new_row else return true).changed_on
+    if days == earlier { return true }
+    day = days.last() else return false
+    days == earlier + [day] and day <= today and not before.broadcasts.has(day)
   })
+}
+
+// ## References
+// Each can be broken by saving a login, or by removing the row that it refers to.
+
+fn told_helpers_exist(before: State, after: State) -> Bool {
+  are_listed = after.logins.all_new_values(
+    before.logins,
+    row => inside(row).told.keys(),
+    ids => ids.all(id => after.helpers.has(id)),
+  )
+
+  are_listed and after.helpers.all_changes(before.helpers, (id, _, helper) => {
+    helper is not none or after.logins.all().values().all(row => not inside(row).told.has(id))
+  })
+}
+
+fn owners_exist(before: State, after: State) -> Bool {
+  after.logins.all_new_values(before.logins, row => row.owner, id => after.names.has(id))
+    and after.names.all_changes(before.names, (id, _, name) => {
+      name is not none or not after.has_logins_of(id)
+    })
 }
 
 // The rules may look inside any login, since they show nothing to anyone.

@@ -62,7 +62,16 @@ pub fn Login.tell(edit self, helper_ids: [Text], today: time.Date) {
   for id in helper_ids { _ = @waiting.swap_remove(id) }
 }
 
-pub fn Login.change_password(edit self, day: time.Date, today: time.Date) {
+// `helper_ids` are those who have been given the new password.
+pub fn Login.confirm_change(edit self, day: time.Date, helper_ids: [Text], today: time.Date) {
+  claim only_a_later_change_clears(old self, self, today)
+  claim @changed_on == old @changed_on + [day]
+
+  @change_password(day, today)
+  @tell(helper_ids, today)
+}
+
+fn Login.change_password(edit self, day: time.Date, today: time.Date) {
   // Whoever was told before the change stops knowing, and whoever may have been told after doesn't.
   claim every id, told_on in old @told {
     if told_on < day or (told_on == day and day == today) {
