@@ -1,12 +1,14 @@
+import calls { Seen }
 import server/access_test { Customer }
+import server/request_search
 import server/scenarios { anonymous }
 import server/two_worlds
 import ./account { joined, signed_in }
+import ./helpers { add_helper, listed, march }
 import ./logins { add_login, remove_login }
 import ./main { play }
 import ./owners { handing_over }
 import ./passwords { confirm, tell }
-import ./helpers { add_helper, march }
 import ./people { invited }
 
 // This fails if a user can see or change what's another's, or use what's only for staff. It finds
@@ -43,6 +45,30 @@ test "only staff can tell what a member's email address is" with scenarios {
   })
 }
 
+test "an owner can't tell who knows the password of someone else's login" with scenarios {
+  set_time_limit(5m)
+  two_worlds.run(play, worlds => {
+    (admin, ann, bo) = (signed_in("admin"), joined("ann"), joined("bo"))
+    (hal, ida) = (add_helper(admin, "Hal", march(5)), add_helper(admin, "Ida", march(9)))
+    justgiving = add_login(bo, "JustGiving")
+    tell(bo, justgiving, [hal])
+    tiktok = add_login(ann, "TikTok")
+    _ = worlds.secretly_either(
+      owner: ann,
+      outsiders: [bo, anonymous()],
+      () => ann.post_call(Server.passwords.record_told(tiktok, [hal])),
+      () => ann.post_call(Server.passwords.record_told(tiktok, [ida])),
+    )
+    confirm(bo, justgiving, march(1), [hal, ida])
+  })
+}
+
+// A route that lacks a refusal would break a rule, and the person would be told only of a fault.
+test "no request breaks a rule or panics" (seed: request_search.Seed) with scenarios {
+  set_time_limit(10m)
+  request_search.run(play, seed, set_up_users)
+}
+
 // List what a lower role may use after `except`, so that a route that's added later is refused too.
 const only_for_admins = """
   /_calls/people/* except /_calls/people/list /_calls/people/invite /_calls/people/withdraw
@@ -58,6 +84,8 @@ fn set_up_users(name: Str) -> Customer {
     (invited("clerk-{name}", :coordinator), invited("left-{name}", :coordinator))
   remove_login(user, add_login(user, "{name}'s old login"))
   helpers = [1, 2].map(number => add_helper(admin, "Helper {name[0]}-{number}", march(5)))
+  mistake = add_helper(admin, "Mistake", none)
+  admin.send(Server.helpers.remove(Seen.of(listed(admin, mistake))))
   login = add_login(user, "{name}'s login")
   tell(user, login, helpers)
   confirm(user, login, march(1), helpers)
