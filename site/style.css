@@ -30,6 +30,7 @@
 
 .changes > li {
   display: grid;
+  align-content: start;
   gap: 0.5rem;
   margin: 0;
   padding: 0.75rem 1rem;
@@ -40,7 +41,9 @@
 .changes > .late { border-inline-start-color: var(--destructive) }
 .changes :is(h3, h4) { margin: 0 auto 0 0; font-size: 1rem; overflow-wrap: anywhere }
 .changes h4 a { color: inherit }
-.changes h4 small { display: inline; font-weight: 400 }
+.changes h4 small { font-weight: 400 }
+.changes .row { flex-wrap: nowrap; align-items: start }
+.changes .badge { flex: none }
 .effects { display: grid; grid-template-columns: auto 1fr; gap: 0.125rem 0.75rem; align-items: baseline; margin: 0 }
 .effects dt { color: var(--muted-foreground); font-weight: 400 }
 .effects dd { margin: 0; overflow-wrap: anywhere }
@@ -68,12 +71,19 @@
 /* The calendar */
 
 .overview { display: grid; gap: 2rem; align-items: start; margin-top: 2rem; grid-template-columns: minmax(0, 1fr) }
-.overview > .stack { gap: 2rem }
 .overview > section > h2 { line-height: 2rem }
-@media (min-width: 64rem) { .overview { grid-template-columns: minmax(0, 1fr) 23rem } }
-.agenda-day { color: var(--muted-foreground); font-size: 0.875rem }
-.still-in .row { flex: 2 1 0; justify-content: end }
-.still-in a { text-decoration: none }
+@media (min-width: 64rem) { .overview { grid-template-columns: minmax(0, 1fr) 19rem } }
+.still-in > li { display: grid; gap: 0.375rem; grid-template-columns: minmax(0, 1fr) }
+.still-in .row { flex-wrap: wrap; gap: 0.25rem }
+.still-in a { height: auto; white-space: normal; text-decoration: none }
+
+.agenda { display: grid; gap: 0.5rem 1rem; margin-top: 1.25rem }
+.agenda .changes { margin: 0; grid-template-columns: repeat(auto-fill, minmax(min(24rem, 100%), 1fr)) }
+.agenda-day { margin: 0; font-size: 0.875rem }
+@media (min-width: 40rem) {
+  .agenda { grid-template-columns: 7rem minmax(0, 1fr) }
+  .agenda-day { padding-top: 0.875rem }
+}
 
 .weeks { display: grid; grid-template-columns: repeat(7, minmax(0, 1fr)); gap: 3px }
 .weekday { padding: 0.25rem 0.375rem; color: var(--muted-foreground); font-size: 0.75rem }

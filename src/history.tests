@@ -23,9 +23,9 @@ test "a login's history says who did what, and goes with it to a new owner"
     expect tab.texts(css(".history .what")) == [
       "Admin handed it to ann.",
       "bo set it to change within 9 days.",
-      "bo told Max the password.",
+      "bo gave the password to Max.",
       "bo confirmed that it changed on Tue, Mar 2.",
-      "bo told Gus, Ida, and Max the password.",
+      "bo gave the password to Gus, Ida, and Max.",
       "bo added this login.",
     ]
     expect tab.texts(css(".history small"))[3..] == ["Wed, Mar 3", "Mon, Mar 1", "Mon, Mar 1"]

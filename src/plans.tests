@@ -81,9 +81,8 @@ test "a deadline that has passed is reported until a change is confirmed"
   play(() => {
     team = telethon()
     tab = team.bo.open_tab("/logins/{team.id("JustGiving")}")
-    expect tab.texts(css(".problems li")) == [
-      "JustGiving had to shut out Gus by Mon, Feb 22, and no change was confirmed. The first chance is today.",
-    ]
+    expect tab.texts(css(".problems li"))
+      == ["JustGiving should have shut out Gus by Mon, Feb 22. The first chance is today."]
     expect tab.texts(css(".holders .badge")) == ["Left, can still get in"]
 
     tab.click("Confirm a change")
@@ -148,7 +147,7 @@ test "the timeline draws each deadline and change where it falls" with scenarios
     team = telethon()
     tab = team.ann.open_tab("/logins/{team.id("Instagram")}")
     expect tab.texts(css(".who")) == ["Hal", "Ida", "Jo", "Kit", "Lee"]
-    expect tab.texts(css(".axis span")) == ["Mar 1", "Mar 4", "Mar 7", "Mar 10", "Mar 13", "Mar 16"]
+    expect tab.texts(css(".axis span")) == ["Mar 1", "Mar 5", "Mar 9", "Mar 13"]
     expect tab.count(css(".track .stripe")) == 5 * 3 and tab.count(css(".track .too-late")) == 1
 
     // It covers March 1 to 18. Hal's time is the 4th to the 6th, and Kit's runs out on the 14th.

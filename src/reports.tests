@@ -13,9 +13,9 @@ test "a coordinator's calendar has every login's changes and problems" with scen
     tab = telethon().admin.open_tab("/")
     expect tab.texts(css(".stats dd")) == ["1", "5", "for 7 deadlines", "1", "2"]
     expect tab.texts(css(".agenda-day")) == ["Today", "Sat, Mar 6", "Sun, Mar 7", "Mon, Mar 15"]
-    expect tab.texts(css(".changes h4")) == [
-      "JustGiving · bo", "Instagram · ann", "JustGiving · bo", "Instagram · ann", "Instagram · ann",
-    ]
+    expect tab.texts(css(".changes h4 a"))
+      == ["JustGiving", "Instagram", "JustGiving", "Instagram", "Instagram"]
+    expect tab.texts(css(".changes h4 small")) == ["bo", "ann", "bo", "ann", "ann"]
     expect tab.texts(css(".changes dd:first-of-type"))
       == ["Gus", "Hal and Ida", "Ida", "Jo", "Kit and Lee"]
     expect tab.texts(css(".problems a")) == ["Instagram", "JustGiving"]

@@ -43,12 +43,10 @@ view CalendarScreen() at "/" in Shell {
     </ul>
   }
   <div class="overview">
-    <div class="stack">
-      <section><Weeks schedule={@schedule} reports={@reports} helpers={@helpers}/></section>
-      <section><StillIn reports={@reports} today={@today}/></section>
-    </div>
-    <section><Agenda reports={@reports} today={@today}/></section>
+    <section><Weeks schedule={@schedule} reports={@reports} helpers={@helpers}/></section>
+    <section><StillIn reports={@reports} today={@today}/></section>
   </div>
+  <section><Agenda reports={@reports} today={@today}/></section>
 }
 
 fn leavers_of(reports: [Report]) -> List<Leaver> { reports.flat_map(report => report.plan.leavers) }
@@ -89,7 +87,7 @@ view Figures(reports: [Report], today: time.Date) {
     </div>
     <div><dt>"Left, but could get in"</dt><dd>"{still_in(reports, today).size}"</dd></div>
     <div>
-      <dt>"Deadlines that can't be met"</dt><dd class.danger={impossible > 0}>"{impossible}"</dd>
+      <dt>"Impossible deadlines"</dt><dd class.danger={impossible > 0}>"{impossible}"</dd>
     </div>
   </dl>
 }
@@ -133,15 +131,17 @@ view Agenda(reports: [Report], today: time.Date) {
   }
   if days.is_empty() { <p class="empty">"No changes are needed."</p> }
   for day in days key day {
-    <h3 class="agenda-day">
-      if day == today { "Today" } else { {words.day_text(day)} }
-    </h3>
-    <ul class="changes">
-      for report in reports {
-        change = report.plan.changes.first_where(it => it.day == day) else continue
-        <AgendaItem report={report} change={change}/>
-      }
-    </ul>
+    <div class="agenda">
+      <h3 class="agenda-day">
+        if day == today { "Today" } else { {words.day_text(day)} }
+      </h3>
+      <ul class="changes">
+        for report in reports {
+          change = report.plan.changes.first_where(it => it.day == day) else continue
+          <AgendaItem report={report} change={change}/>
+        }
+      </ul>
+    </div>
   }
 }
 
@@ -150,7 +150,7 @@ view AgendaItem(report: Report, change: Change) {
     <div class="row">
       <h4>
         <a href="/logins/{report.id}">{report.details.name}</a>
-        if not report.is_mine { <small class="muted">" · {report.owner}"</small> }
+        if not report.is_mine { <small class="muted">{report.owner}</small> }
       </h4>
       <ChangeBadge change={change} today={report.today}/>
     </div>

@@ -21,7 +21,7 @@ pub view History(entries: [ListedEntry]) {
 fn describe(event: Event) -> Text {
   match event {
     :added => "added this login"
-    :told(names) => "told {locale.list(names)} the password"
+    :told(names) => "gave the password to {locale.list(names)}"
     :changed(day) => "confirmed that it changed on {day_text(day)}"
     :allowed(days) => "set it to change within {days.with_noun("day", "days")}"
     :handed_to(name) => "handed it to {name}"

@@ -45,7 +45,7 @@ view LoginsScreen() at "/logins" in Shell {
     data_table.column("owner", "Owner", filter: true),
     data_table.column("days_allowed", "Days allowed"),
     data_table.column("holders", "Know it"),
-    data_table.column("still_in", "Have left"),
+    data_table.column("still_in", "Left, can get in"),
     data_table.column("next_change", "Next change"),
     data_table.column("problems", "Deadlines"),
   ]

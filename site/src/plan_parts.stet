@@ -33,7 +33,7 @@ pub view Problems(report: Report) {
       <p>
         <a href="/logins/{report.id}">{report.details.name}</a>
         match problem {
-          :overdue => " had to shut out {leaver.name} by {day_text(leaver.deadline)}, and no change was confirmed."
+          :overdue => " should have shut out {leaver.name} by {day_text(leaver.deadline)}."
           :blocked => " can't shut out {leaver.name} by {day_text(leaver.deadline)}, as broadcasts take every day that's left."
         }
         " The first chance is {words.when(leaver.shut_out_on, report.today)}."

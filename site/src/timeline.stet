@@ -18,7 +18,7 @@ fn Scale.end_of(self, day: time.Date) -> F64 { @percent(time.days_between(@first
 fn Scale.percent(self, days: Int) -> F64 { 100.0 * F64(days.clamp(0, @days)) / F64(@days) }
 
 fn Scale.labeled_days(self) -> List<time.Date> {
-  step = @days.ceil_div(6)
+  step = @days.ceil_div(5)
   List.filled_by(@days / step, i => @first.plus_days(i * step) else @first)
 }
 
