@@ -13,6 +13,7 @@
 
 .account { color: inherit; text-decoration: none }
 .start { margin-inline-end: auto }
+.team > li { flex-wrap: nowrap; gap: 0.75rem }
 .tight { --gap: 0.375rem }
 
 /* Plans */

@@ -1,10 +1,10 @@
-import calls { Seen }
 import server/access_test { Customer }
 import server/request_search
 import server/scenarios { anonymous }
 import server/two_worlds
 import ./account { joined, signed_in }
-import ./helpers { add_helper, listed, march }
+import ./broadcasts { add_broadcast, set_zone }
+import ./helpers { add_helper, march }
 import ./logins { add_login, remove_login }
 import ./main { play }
 import ./owners { handing_over }
@@ -84,12 +84,12 @@ fn set_up_users(name: Str) -> Customer {
     (invited("clerk-{name}", :coordinator), invited("left-{name}", :coordinator))
   remove_login(user, add_login(user, "{name}'s old login"))
   helpers = [1, 2].map(number => add_helper(admin, "Helper {name[0]}-{number}", march(5)))
-  mistake = add_helper(admin, "Mistake", none)
-  admin.send(Server.helpers.remove(Seen.of(listed(admin, mistake))))
+  set_zone(admin, "Europe/London")
   login = add_login(user, "{name}'s login")
   tell(user, login, helpers)
   confirm(user, login, march(1), helpers)
   user.send(handing_over(user, add_login(user, "A spare login"), leaver_id))
+  add_broadcast(admin, march(Int(name[0])))  // Each user needs a day of their own.
   Customer {
     people: [user],
     staff: [copy admin, copy clerk],  // They may see every user's data.

@@ -51,8 +51,8 @@ export mutation remove(_: Staff, edit db: State, seen: Seen<Broadcast>) {
 
 export query time_zones(_: Staff) -> List<Text> { tzdata.names() }
 
-export mutation set_time_zone(_: Staff, edit db: State, change: Edit<Text>) -> Text {
-  name = change.over(db.time_zone)
+export mutation set_time_zone(_: Staff, edit db: State, change: Edit<Text?>) -> Text? {
+  name = change.over(some(db.time_zone)) else ""
   if tzdata.load(name) is none { fail calls.invalid("Choose a time zone from the list.") }
   db.time_zone = name
   name

@@ -1,4 +1,4 @@
-import test_tabs { css }
+import test_tabs { css, role }
 import server/scenarios { TestClient, wait }
 import ./account { joined, signed_in }
 import ./helpers { march }
@@ -10,7 +10,7 @@ pub fn add_broadcast(coordinator: TestClient, first: Day, last: Day? = none) {
 
 pub fn set_zone(coordinator: TestClient, name: Str) {
   seen = coordinator.send(Server.broadcasts.schedule()).time_zone
-  _ = coordinator.send(Server.broadcasts.set_time_zone(Edit.of(seen, Text(name))))
+  _ = coordinator.send(Server.broadcasts.set_time_zone(Edit.of(some(seen), some(Text(name)))))
 }
 
 test "a coordinator adds a run of broadcast days, and removes one" with scenarios, test_tabs {
@@ -65,7 +65,8 @@ test "the day turns at midnight in the telethon's time zone" with scenarios, tes
   play(() => {
     admin = signed_in("admin")
     tab = admin.open_tab("/broadcasts")
-    tab.type("Time zone", "Pacific/Auckland")
+    tab.type("Time zone", "auck")
+    tab.click(role(:option, "Pacific/Auckland"))
     tab.click("Set time zone")
     tab.close()
 

@@ -31,9 +31,11 @@ test "an admin invites a coordinator, demotes them, and disables them" with scen
 
     ann = signed_in("ann")
     expect ann.send(Server.people.list()).size == 2
-    office.click("Make ann@example.com owner")
+    office.click("Change ann@example.com")
+    office.click("Make owner")
     expect ann.send(Server.people.list()) fails e and e.kind is :forbidden
-    office.click("Disable ann@example.com")
+    office.click("Change ann@example.com")
+    office.click("Disable")
     expect ann.send(Server.people.list()) fails e and e.kind is :signed_out
   })
 }

@@ -1,7 +1,9 @@
 // The broadcast days, and the telethon's time zone.
 import calls
 import editing { Draft }
+import text_search
 import time
+import widgets/combobox { Option, SelectField }
 import widgets/dialog
 import widgets/toasts
 import ../../src/account
@@ -96,7 +98,9 @@ view NewBroadcastForm() {
 
 view TimeZoneForm(saved: Text) {
   live zones = Server.broadcasts.time_zones()
-  var draft = Draft.of(saved)
+  var draft = Draft.of(some(saved))
+  var typed = ""
+  live options = @zones.map(names => matching_zones(names, @typed))
 
   <form
     edits={edit @draft}
@@ -106,12 +110,26 @@ view TimeZoneForm(saved: Text) {
       toasts.show("The time zone is saved.", kind: :success)
     }
   >
-    <label>
-      "Time zone"
-      <select value={edit @draft}>
-        for zone in @zones else [saved] { <option value={zone}>{zone}</option> }
-      </select>
-    </label>
+    <div class="stack tight">
+      <label for="zone">"Time zone"</label>
+      <SelectField
+        id="zone"
+        value={edit @draft}
+        options={@options}
+        saved={zone_option(saved)}
+        placeholder="Type a city"
+        on.search={@typed = value}
+      />
+    </div>
     <button>"Set time zone"</button>
   </form>
+}
+
+fn zone_option(name: Str) -> Option { Option { value: name, label: name.replace("_", " ") } }
+
+fn matching_zones(names: [Text], typed: Str) -> List<Option> {
+  var found =
+    names.map(name => zone_option(name)).filter(it => text_search.contains(it.label, typed))
+  found.truncate(min(found.size, 50))
+  found
 }

@@ -1,6 +1,8 @@
 // The coordinators' list of accounts. For anyone else the query is refused, and they get the error
 // page.
 import avatar { Avatar }
+import icons { Icon }
+import widgets/menus { Menu, MenuItem }
 import ../../src/account
 import ../../src/people { Person }
 import ../../src/roles { Role }
@@ -20,7 +22,7 @@ view PeopleScreen() at "/team" in Shell {
   <div class="columns">
     <section class="wide">
       <h2>"Who can sign in"</h2>
-      <ul class="list">
+      <ul class="list team">
         for person in @everyone { <PersonRow person={person} is_admin={@me.is_admin}/> }
       </ul>
     </section>
@@ -66,37 +68,25 @@ view PersonRow(person: Person, is_admin: Bool) {
         if person.is_disabled { " · disabled" }
       </small>
     </div>
-    if person.may_change { <PersonButtons person={person} is_admin={is_admin}/> }
+    if person.may_change { <PersonMenu person={person} is_admin={is_admin}/> }
   </li>
 }
 
-view PersonButtons(person: Person, is_admin: Bool) {
-  for role in Role.all.filter(it => is_admin and it != person.role) key role {
-    <button
-      class="ghost small"
-      aria-label="Make {person.email} {role.name}"
-      on.click={await Server.people.set_role(person.id, role)}
-    >
-      "Make {role.name}"
-    </button>
-  }
-
-  verb = if person.is_disabled { "Enable" } else { "Disable" }
-
-  <button
-    class="ghost small"
-    aria-label="{verb} {person.email}"
-    on.click={await Server.people.set_disabled(person.id, not person.is_disabled)}
-  >
-    {verb}
-  </button>
-  if person.is_invited {
-    <button
-      class="ghost small"
-      aria-label="Delete {person.email}"
-      on.click={await Server.people.withdraw(person.id)}
-    >
-      "Delete"
-    </button>
-  }
+view PersonMenu(person: Person, is_admin: Bool) {
+  <Menu class="ghost icon" aria-label="Change {person.email}">
+    view label() { <Icon name={icons.ellipsis}/> }
+    for role in Role.all.filter(it => is_admin and it != person.role) key role {
+      <MenuItem on.click={await Server.people.set_role(person.id, role)}>
+        "Make {role.name}"
+      </MenuItem>
+    }
+    <MenuItem on.click={await Server.people.set_disabled(person.id, not person.is_disabled)}>
+      if person.is_disabled { "Enable" } else { "Disable" }
+    </MenuItem>
+    if person.is_invited {
+      <MenuItem on.click={await Server.people.withdraw(person.id)}>
+        "Withdraw the invitation"
+      </MenuItem>
+    }
+  </Menu>
 }
