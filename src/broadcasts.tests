@@ -77,3 +77,15 @@ test "the day turns at midnight in the telethon's time zone" with scenarios, tes
     expect admin.send(Server.broadcasts.schedule()).today == march(2)
   })
 }
+
+test "broadcasts that are over are listed apart" with scenarios, test_tabs {
+  play(() => {
+    admin = signed_in("admin")
+    add_broadcast(admin, march(1), march(4))
+    wait(24h)
+    tab = admin.open_tab("/broadcasts")
+    tab.click("Earlier broadcasts")
+    expect tab.count(css("section > .broadcasts li")) == 3
+    expect tab.count(css("details li")) == 1 and tab.has_text(css("details li"), "Mon, Mar 1")
+  })
+}

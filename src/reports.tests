@@ -44,9 +44,12 @@ test "someone could still get in from the day after their last, until each chang
     expect tab.texts(css(".still-in li:last-child a"))
       == ["Instagram: change today", "JustGiving: change today"]
     expect tab.texts(css(".stats dd")) == ["2", "4", "for 7 deadlines", "3", "2"]
+    expect tab.texts(css(".still-in a.danger")) == ["JustGiving: change today"]
+    expect tab.attribute(css(".day:nth-of-type(1)"), "aria-label") == "Monday, March 1, 2027"
 
     confirm(team.ann, team.id("Instagram"), march(6))
     wait(5s)
+    expect tab.texts(css(".stats dd")) == ["1", "1", "for 2 deadlines", "2", "1"]
     expect tab.texts(css(".still-in a")) == ["JustGiving: change today", "JustGiving: change today"]
   })
 }
@@ -127,5 +130,16 @@ test "the list of helpers says what each knows, and when the last of it changes"
 
     anns = team.ann.open_tab("/helpers")
     expect column(anns, 4)[0] == "Left" and column(anns, 5)[0] == ""
+  })
+}
+
+test "a change that could slip still counts as planned for today" with scenarios, test_tabs {
+  play(() => {
+    team = telethon()
+    confirm(team.bo, team.id("JustGiving"), march(1), [team.id("Ida")])
+    wait(24h * 5)
+    tab = team.bo.open_tab("/")
+    expect tab.texts(css(".stats dd")) == ["1", "1", "for 1 deadline", "1", "0"]
+    expect tab.texts(css(".changes .badge")) == ["Sun, Mar 7 at the latest"]
   })
 }
