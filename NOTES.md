@@ -21,7 +21,7 @@ The brief is silent on these. Each says what the program does today.
 9. Only a login's owner or a coordinator hands it over, and every login has an owner who is on the team.
 10. Only a coordinator sets leaving dates, broadcast days and the time zone.
 11. A login, and who knows its password, is seen only by its owner and the coordinators.
-12. A login's history is never rewritten.
+12. A login's history is never rewritten while the login exists.
 
 ## Who may do what
 | Person | Sees | Does |
@@ -31,3 +31,18 @@ The brief is silent on these. Each says what the program does today.
 | Login owner | Their own logins, the helpers, the broadcast days and the team's names | Adds logins and looks after them. Adds a helper who is missing, with no leaving date |
 | Coordinator | Every login too, and the team's email addresses | Also keeps the helpers, leaving dates, broadcast days and time zone, hands any login over, and invites and disables login owners |
 | Admin | The same | Also gives roles |
+
+## Other rules
+- A change is planned for the first day on which it shuts out its whole group. The plan also gives the last day to which it can slip at no cost.
+- Plans are made afresh from today, so a change that isn't confirmed moves on to the next day that's allowed.
+- A plan takes it that everyone who knows the password and is still here will be given each new one. Someone with no leaving date causes no change.
+- The whole telethon has one time zone, which is UTC until a coordinator sets it.
+- Being told is dated on the day that it's recorded. A helper who has left can still be recorded as told.
+- A change can be confirmed for an earlier day, but not for one before the last change. It doesn't clear anyone who was told on or after that day. One that's dated today clears everyone who has been recorded so far.
+- When confirming, everyone who is staying starts ticked as having the new password. Anyone who is unticked no longer counts as knowing it, and is listed as waiting until they're told, leave or are marked as not needing it.
+- A confirmation is refused if who knows the password, or their leaving dates, changed since the owner looked.
+- A login has from 1 to 365 days to change. Whoever adds it owns it. It can be removed, with its history, only once no helper knows its password.
+- A helper can be removed only if they know no password. No two helpers have the same name, whatever its case.
+- Broadcast days are added from today on, up to 31 at a time. Dates are in the years 2000 to 2099.
+- A login whose owner is disabled keeps its plan, and is flagged until it's handed over. An invitation can't be withdrawn from someone who owns a login.
+- An owner with a change planned for today is mailed at about 07:00 in the telethon's zone. The mail names logins, and never helpers.

@@ -23,6 +23,7 @@ pub check VisibleLogin {
 
 // Every export reads a login through this. Returns none if the user may not see it.
 pub fn open(user: User, id: Str, stored: Private<Login>) -> VisibleLogin? {
+  // A coordinator's rank is written out, so that a slip in roles.stet can't change this too.
   claim (result is not none) == (stored.owner == user.id or user.role >= 1)
 
   if stored.owner != user.id and not roles.is_coordinator(user.role) { return none }
