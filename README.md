@@ -8,7 +8,7 @@ A coordinator enters leaving dates and broadcast days. Each login's owner record
 
     ADMIN_EMAIL=you@example.com ADMIN_PASSWORD=choose-one stet run --watch
 
-Open http://127.0.0.1:8081 and sign in. Set the time zone under On air, and invite the others under Team. Until mail is set up, each invitation is printed in the terminal. The server also starts with no settings, but then nobody can sign in. `stet run --watch` and the tests need Node 22.15 or later, and the timeline's test needs Chromium.
+Open http://127.0.0.1:8081 and sign in. Set the time zone under On air, and invite the others under Team. `stet run` prints each invitation in the terminal, and a built server does that with SMTP=log. The server also starts with no settings, but then nobody can sign in. `stet run --watch` and the tests need Node 22.15 or later, and the timeline's test needs Chromium.
 
     stet prove --thorough && stet test --thorough --scripts    # what a change has to pass
     stet accept                                                # after changing a saved type
