@@ -1,15 +1,18 @@
+import calls { Edit }
 import server/access_test { Customer }
 import server/request_search
-import server/scenarios { anonymous }
+import server/scenarios { TestClient, anonymous, checkpoint }
 import server/two_worlds
-import ./account { joined, signed_in }
+import ../share/joining { anyone_may_join }
+import ./account { joined, mailed_code, signed_in }
 import ./broadcasts { add_broadcast, set_zone }
-import ./helpers { add_helper, march }
+import ./helpers { add_helper, march, remove_helper }
 import ./logins { add_login, remove_login }
 import ./main { play }
 import ./owners { handing_over }
 import ./passwords { confirm, tell }
-import ./people { invited }
+import ./people { invited, send_invitation }
+import ./reset
 
 // This fails if a user can see or change what's another's, or use what's only for staff. It finds
 // each export by itself, so only what the whole team is meant to share is listed here.
@@ -42,7 +45,14 @@ test "only staff can tell what a member's email address is" with scenarios {
       () => admin.post_call(Server.people.invite("Ann", "ann@example.com", :owner)),
       () => admin.post_call(Server.people.invite("Ann", "amy@example.com", :owner)),
     )
+    try_setting_zone([bo, anonymous()])
   })
+}
+
+// `two_worlds` can't make this call up, since its Edit has to begin from the saved zone.
+fn try_setting_zone(outsiders: [TestClient]) {
+  setting = Server.broadcasts.set_time_zone(Edit.of(some("UTC"), some("Asia/Tokyo")))
+  for outsider in outsiders { expect outsider.post_call(setting).status() is 401 | 403 }
 }
 
 test "an owner can't tell who knows the password of someone else's login" with scenarios {
@@ -60,13 +70,17 @@ test "an owner can't tell who knows the password of someone else's login" with s
       () => ann.post_call(Server.passwords.record_told(tiktok, [ida])),
     )
     confirm(bo, justgiving, march(1), [hal, ida])
+    try_setting_zone([bo, anonymous()])
   })
 }
 
 // A route that lacks a refusal would break a rule, and the person would be told only of a fault.
 test "no request breaks a rule or panics" (seed: request_search.Seed) with scenarios {
   set_time_limit(10m)
-  request_search.run(play, seed, set_up_users)
+
+  // Joining can't save while people need an invitation. account.tests has the refusal.
+  closed: List<Str> = if anyone_may_join { [] } else { ["POST /_calls/account/join"] }
+  request_search.run(play, seed, set_up_users, except: closed)
 }
 
 // List what a lower role may use after `except`, so that a route that's added later is refused too.
@@ -89,6 +103,7 @@ fn set_up_users(name: Str) -> Customer {
   tell(user, login, helpers)
   confirm(user, login, march(1), helpers)
   user.send(handing_over(user, add_login(user, "A spare login"), leaver_id))
+  set_up_spares(admin, name)
   add_broadcast(admin, march(Int(name[0])))  // Each user needs a day of their own.
   Customer {
     people: [user],
@@ -101,4 +116,19 @@ fn set_up_users(name: Str) -> Customer {
     refused: [(signed_out, "/_calls/account/me"), (clerk, only_for_admins)],
     leavers: [(leaver, admin.new_call(Server.people.set_disabled(leaver_id, true)))],
   }
+}
+
+// The search seldom gets these routes to save by chance. So each is sent once, and is left
+// something more to work on.
+fn set_up_spares(admin: TestClient, name: Str) {
+  spare_helpers = [1, 2].map(number => add_helper(admin, "Spare {name[0]}-{number}", none))
+  remove_helper(admin, spare_helpers[0])
+  since = checkpoint()
+  invitees = [1, 2].map(number => send_invitation(admin, "invitee{number}-{name}"))
+  admin.send(Server.people.set_role(invitees[0], :coordinator))
+  admin.send(Server.people.withdraw(invitees[0]))
+
+  // A link works once, so this shows the search one without using it up.
+  code = mailed_code("invitee2-{name}", since)
+  expect anonymous().send(Server.reset.set_password(code, "short")) fails e and e.kind is :invalid
 }

@@ -64,6 +64,10 @@ pub fn set_last_day(coordinator: TestClient, id: Str, last_day: Day?) {
   _ = coordinator.send(Server.helpers.update(id, Edit.of(seen, Details { ..seen, last_day })))
 }
 
+pub fn remove_helper(coordinator: TestClient, id: Str) {
+  coordinator.send(Server.helpers.remove(Seen.of(listed(coordinator, id))))
+}
+
 pub fn listed(user: TestClient, id: Str) -> ListedHelper {
   everyone = user.send(Server.helpers.list())
   copy (everyone.first_where(helper => helper.id == id) else panic("not listed"))

@@ -1,7 +1,8 @@
-import test_tabs { open_tab }
+import test_tabs { css, open_tab }
 import server/scenarios { TestClient, anonymous, checkpoint }
 import ./account { mailed_code, signed_in }
 import ./main { play }
+import ./owners
 import ./people
 import ./reset
 import ./roles { Role }
@@ -9,9 +10,15 @@ import ./roles { Role }
 // Returns someone whom the admin has invited, and their account's id.
 pub fn invited(name: Str, role: Role = :owner) -> (TestClient, Text) {
   (admin, since) = (signed_in("admin"), checkpoint())
-  admin.send(Server.people.invite(name, "{name}@example.com", role))
+  id = send_invitation(admin, name, role)
   anonymous().send(Server.reset.set_password(mailed_code(name, since), "a-password"))
-  (signed_in(name), id_of(admin, name))
+  (signed_in(name), id)
+}
+
+// Returns the id of their account, which they haven't accepted yet.
+pub fn send_invitation(staff: TestClient, name: Str, role: Role = :owner) -> Text {
+  staff.send(Server.people.invite(name, "{name}@example.com", role))
+  id_of(staff, name)
 }
 
 fn id_of(staff: TestClient, name: Str) -> Text {
@@ -57,5 +64,30 @@ test "an admin can disable another, even the first, but not themselves" with sce
     ann.send(Server.people.set_disabled(id_of(ann, "admin"), true))
     expect first.send(Server.people.list()) fails e and e.kind is :signed_out
     expect ann.send(Server.people.set_disabled(ann_id, true)) fails e and e.kind is :forbidden
+  })
+}
+
+test "withdrawing an invitation ends its link, and frees its address" with scenarios, test_tabs {
+  play(() => {
+    ((cy, _), since) = (invited("cy", :coordinator), checkpoint())
+    _ = send_invitation(cy, "ann")
+    accepting = Server.reset.set_password(mailed_code("ann", since), "a-password")
+    tab = cy.open_tab("/team")
+    expect tab.has_text(css(".team"), "ann@example.com · owner · invited")
+    tab.click("Change ann@example.com")
+    tab.click("Withdraw the invitation")
+
+    expect not tab.has_text(css(".team"), "ann@example.com")
+    expect cy.send(Server.owners.list()).map(owner => owner.name) == ["Admin", "cy"]
+    expect anonymous().send(accepting) fails e and e.kind is :invalid
+    expect invited("ann").0.send(Server.account.me()).name == "ann"
+  })
+}
+
+test "an invitation that has been accepted can't be withdrawn" with scenarios {
+  play(() => {
+    (ann, ann_id) = invited("ann")
+    expect signed_in("admin").send(Server.people.withdraw(ann_id)) fails e and e.kind is :invalid
+    expect ann.send(Server.account.me()).name == "ann"
   })
 }
