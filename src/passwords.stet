@@ -8,23 +8,36 @@ import ./access
 import ./helpers
 import ./history
 import ./state { Day, Login, State }
+import ./wall_clock { WallClock }
 
 // A helper who counts as knowing the password.
-pub data Holder { key id: Text, name: Text, told_on: time.Date, last_day: time.Date? }
+pub data Holder {
+  key id: Text,
+  name: Text,
+  told_at: Moment,     // so that being told again on the same day changes the Knowledge
+  told_on: time.Date,  // in the time zone that the telethon has now
+  last_day: time.Date?,
+}
 
 // All that confirming a change depends on. If any of it has moved on since the owner looked,
 // they're asked to look again.
 pub data Knowledge { login_id: Text, holders: List<Holder>, changed_on: List<time.Date> }
 
-pub fn Knowledge.new(db: State, login_id: Str, login: Login) -> Knowledge {
-  Knowledge { login_id, holders: holders(db, login), changed_on: login.changed_on }
+pub fn Knowledge.new(db: State, clock: WallClock, login_id: Str, login: Login) -> Knowledge {
+  Knowledge { login_id, holders: holders(db, clock, login), changed_on: login.changed_on }
 }
 
 // They're in the order that they leave, and those with no date come last.
-fn holders(db: State, login: Login) -> List<Holder> {
-  everyone = login.told.map((id, told_on) => {
+fn holders(db: State, clock: WallClock, login: Login) -> List<Holder> {
+  everyone = login.told.map((id, told_at) => {
     helper = db.helpers.get(id) else panic("a helper who knows a password isn't removed")
-    Holder { id, name: helper.name, told_on, last_day: helper.last_day }
+    Holder {
+      id,
+      name: helper.name,
+      told_at,
+      told_on: clock.date_of(told_at),
+      last_day: helper.last_day,
+    }
   })
 
   everyone.sorted_by(
@@ -64,7 +77,7 @@ export mutation record_told(
   if helper_ids.is_empty() { fail calls.invalid("Choose who was told.") }
 
   names = helpers.names(db, helper_ids)
-  login.tell(helper_ids, db.today(tx.now))
+  login.tell(helper_ids, tx.now)
   db.logins.put(id, Private(user.id, login))
   history.record(edit db, edit tx, id, :told(names))
 }
@@ -79,11 +92,11 @@ export mutation confirm_change(
 ) {
   id = seen.value.login_id
   var login = access.own_login(db, user, id)
-  seen.check_unchanged(Knowledge(db, id, login))
-  today = db.today(tx.now)
-  check_change_day(db, login, day, today)
+  clock = db.clock(tx.now)
+  seen.check_unchanged(Knowledge(db, clock, id, login))
+  check_change_day(db, login, day, clock.today)
   names = helpers.names(db, helper_ids)
-  login.confirm_change(day, helper_ids, today)
+  login.confirm_change(day, helper_ids, clock)
   db.logins.put(id, Private(user.id, login))
   history.record(edit db, edit tx, id, :changed(day))
   if not names.is_empty() { history.record(edit db, edit tx, id, :told(names)) }

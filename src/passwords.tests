@@ -2,7 +2,7 @@ import tasks
 import test_tabs { css, role }
 import server/scenarios { TestClient, kill, start, wait }
 import ./account { joined, signed_in }
-import ./broadcasts { add_broadcast }
+import ./broadcasts { add_broadcast, set_zone }
 import ./helpers { add_helper, listed, march }
 import ./logins { add_login, remove_login }
 import ./main { play }
@@ -193,6 +193,17 @@ test "a confirmation that arrives late doesn't clear someone who was told meanwh
   })
 }
 
+test "nor does it clear someone who knew already, and was told again meanwhile" with scenarios {
+  play(() => {
+    Office { ann, tiktok, hal, .. } = office()
+    late = confirming(ann, tiktok, march(1))
+    wait(1s)
+    tell(ann, tiktok, [hal])
+    expect ann.send(late) fails e and e.message.contains("changed since")
+    expect who_knows(ann, tiktok) == ["Hal", "Ida", "Jo"]
+  })
+}
+
 test "a change is confirmed once, whatever the network does" with scenarios, test_tabs {
   play(() => {
     Office { ann, tiktok, .. } = office()
@@ -236,5 +247,45 @@ test "a change is saved whole and once, even if the server crashes or its disk f
     same_call.send(call)
     expect who_knows(ann, tiktok) == ["Jo"]
     expect ann.send(Server.reports.one(tiktok)).knowledge.changed_on == [march(1)]
+  })
+}
+
+// ## When the time zone is changed
+
+test "a new time zone doesn't let an earlier change clear someone" with scenarios, test_tabs {
+  play(() => {
+    Office { admin, ann, tiktok, hal, .. } = office()
+
+    // On the morning of the 2nd in Auckland, Ann changes the password and gives it to Hal. The
+    // telethon is still on UTC, where it's the 1st.
+    wait(11h)
+    tell(ann, tiktok, [hal])
+    set_zone(admin, "Pacific/Auckland")
+    wait(24h)
+    confirm(ann, tiktok, march(2))
+    expect who_knows(ann, tiktok) == ["Hal"]
+    expect ann.open_tab("/logins/{tiktok}").texts(css(".holders small"))
+      == ["Told Tue, Mar 2 · Last day Mon, Mar 1"]
+  })
+}
+
+test "a change today clears everyone, even if today has just gone back a day" with scenarios {
+  play(() => {
+    Office { admin, ann, tiktok, .. } = office()
+    set_zone(admin, "Pacific/Pago_Pago")  // It's just after 22:00 on February 28 there.
+    expect confirm(ann, tiktok, march(1)) fails e and e.message.contains("once you've made it")
+    confirm(ann, tiktok, march(0))
+    expect who_knows(ann, tiktok) == []
+  })
+}
+
+test "a change can be confirmed today, even if the last one is now dated tomorrow" with scenarios {
+  play(() => {
+    Office { admin, ann, tiktok, ida, jo, .. } = office()
+    confirm(ann, tiktok, march(1), [ida, jo])
+    set_zone(admin, "Pacific/Pago_Pago")
+    expect confirm(ann, tiktok, march(-1)) fails e and e.message.contains("A later change")
+    confirm(ann, tiktok, march(0), [jo])
+    expect who_knows(ann, tiktok) == ["Jo"]
   })
 }

@@ -29,8 +29,7 @@ pub data Change {
 
 pub data Plan { changes: List<Change>, leavers: List<Leaver> }
 
-pub fn calendar(db: State, now: Moment) -> Calendar {
-  today = db.today(now)
+pub fn calendar(db: State, today: time.Date) -> Calendar {
   days = db.broadcasts.all().from(today).keys().map(day => Int(day.day_number()))
   Calendar { today: today.day_number(), broadcast_days: Set.of(days) }
 }

@@ -15,6 +15,7 @@ import ./passwords { Knowledge }
 import ./planner { Calendar }
 import ./plans { Plan }
 import ./state { database, State }
+import ./wall_clock { WallClock }
 
 const first_hour = 7
 
@@ -30,9 +31,9 @@ pub fn add_jobs(edit router: backend.Router) {
 }
 
 fn queue_if_due(edit db: State, edit tx: Tx) {
-  local = db.local_time(tx.now)
-  if local.time.hour < first_hour or db.reminded_on == local.date { return }
-  db.reminded_on = local.date
+  clock = db.clock(tx.now)
+  if clock.hour() < first_hour or db.reminded_on == clock.today { return }
+  db.reminded_on = clock.today
   for id in db.names.all().keys() {
     Reminders {}.remove_for(edit tx, id)  // Yesterday's may still be waiting for the mail relay.
     if db.has_logins_of(id) { Reminders {}.add(edit tx, id, id) }
@@ -48,8 +49,9 @@ fn send_queued() {
 fn remind(mailer: Mailer, site_url: Href, job: jobs.Job<Text>) {
   owner = database.members().get(job.value) else return
   db = database.state()
-  calendar = plans.calendar(db, Clock.now())
-  lines = access.logins_to_remind_of(db, job).filter_map(it => line_for(db, calendar, it))
+  clock = db.clock(Clock.now())
+  calendar = plans.calendar(db, clock.today)
+  lines = access.logins_to_remind_of(db, job).filter_map(it => line_for(db, clock, calendar, it))
   if owner.disabled or lines.is_empty() { return }
 
   address = smtp.Address.parse_international(owner.name)
@@ -65,9 +67,9 @@ fn remind(mailer: Mailer, site_url: Href, job: jobs.Job<Text>) {
 }
 
 // Mail gets forwarded, so this doesn't say who could get in.
-fn line_for(db: State, calendar: Calendar, visible: VisibleLogin) -> Text? {
+fn line_for(db: State, clock: WallClock, calendar: Calendar, visible: VisibleLogin) -> Text? {
   login = visible.login
-  plan = Plan(calendar, login.days_allowed, Knowledge(db, visible.id, login).holders)
+  plan = Plan(calendar, login.days_allowed, Knowledge(db, clock, visible.id, login).holders)
   change = try plan.changes.first()
   if change.day.day_number() != calendar.today { return none }
   if change.is_late {

@@ -11,6 +11,7 @@ import ./passwords { Knowledge, Waiter }
 import ./planner { Calendar }
 import ./plans { Plan }
 import ./state { State }
+import ./wall_clock { WallClock }
 
 pub data Report {
   key id: Text,
@@ -26,18 +27,26 @@ pub data Report {
 }
 
 export query all(user: User, now: Now, db: State) -> List<Report> {
-  calendar = plans.calendar(db, now)
-  reports = access.logins(db, user).map(visible => report(db, user, visible, calendar))
+  clock = db.clock(now)
+  calendar = plans.calendar(db, clock.today)
+  reports = access.logins(db, user).map(visible => report(db, user, visible, clock, calendar))
   reports.sorted_by(it => unicode.name_key(it.details.name))
 }
 
 export query one(user: User, now: Now, db: State, id: Text) -> Report {
-  report(db, user, access.login(db, user, id), plans.calendar(db, now))
+  clock = db.clock(now)
+  report(db, user, access.login(db, user, id), clock, plans.calendar(db, clock.today))
 }
 
-fn report(db: State, user: User, visible: VisibleLogin, calendar: Calendar) -> Report {
-  today = time.Date.from_day_number(calendar.today)
-  knowledge = Knowledge(db, visible.id, visible.login)
+fn report(
+  db: State,
+  user: User,
+  visible: VisibleLogin,
+  clock: WallClock,
+  calendar: Calendar,
+) -> Report {
+  today = clock.today
+  knowledge = Knowledge(db, clock, visible.id, visible.login)
   Report {
     id: visible.id,
     details: Details(visible.login),

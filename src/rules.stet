@@ -21,7 +21,7 @@ pub State is saved_state.Stored {
     } = after
 
     is_coordinator = roles.is_coordinator(tx.role)
-    today = before.today(tx.now)
+    clock = before.clock(tx.now)
 
     kept_leaving_dates = tx.keeps_rule(
       "only a coordinator sets a leaving date, or changes a helper",
@@ -43,13 +43,13 @@ pub State is saved_state.Stored {
 
     kept_knowledge = tx.keeps_rule(
       "someone who was told knows until a later change",
-      forgets_nobody(before, after, today),
+      forgets_nobody(before, after, clock),
     )
     proved require kept_knowledge
 
     kept_change_days = tx.keeps_rule(
       "a change is only added, for a day that has come and has no broadcast",
-      confirms_on_allowed_days(before, after, today),
+      confirms_on_allowed_days(before, after, clock.today),
     )
     proved require kept_change_days
 
@@ -96,20 +96,21 @@ fn only_renames(before: State, after: State, user_id: Str) -> Bool {
 
 // ## Who knows a password
 
-fn forgets_nobody(before: State, after: State, today: time.Date) -> Bool {
+fn forgets_nobody(before: State, after: State, clock: WallClock) -> Bool {
   after.logins.all_changes(before.logins, (_, old_row, new_row) => {
     previous = inside(old_row else return true)
     current = inside(new_row else return previous.told.is_empty())
-    only_a_later_change_clears(previous, current, today)
+    only_a_later_change_clears(previous, current, clock)
   })
 }
 
 // This doesn't call `is_later_change`, so that a slip there can't get past it.
-fn only_a_later_change_clears(previous: Login, current: Login, today: time.Date) -> Bool {
-  previous.told.all((id, told_on) => {
-    if current.told.get(id) is some(latest) and latest >= told_on { return true }
+fn only_a_later_change_clears(previous: Login, current: Login, clock: WallClock) -> Bool {
+  previous.told.all((id, told_at) => {
+    if current.told.get(id) is some(latest) and latest >= told_at { return true }
     day = new_change(previous, current) else return false
-    day > told_on or (day == told_on and day == today)
+    told_on = clock.date_of(told_at)
+    day > told_on or (day == told_on and day == clock.today)
   })
 }
 

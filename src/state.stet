@@ -2,15 +2,14 @@
 part rules
 
 import time
-import tzdata
 import unicode
-import zone
 import server/members
 import server/private_rows { Private }
 import server/saved_state
 import server/store
 import ../share/timing { is_later_change }
 import ./roles
+import ./wall_clock { WallClock }
 import ./roles { Role }
 
 // A form shows the message that follows each `where`.
@@ -45,49 +44,82 @@ pub data Login {
   days_allowed: DaysAllowed,
 
   // Everyone who counts as knowing the password, by helper id, and when they were last told it.
-  told: Map<Text, time.Date> = Map(),
+  // A date wouldn't do, since it would mean another time once the time zone is changed.
+  told: Map<Text, Moment> = Map(),
   changed_on: List<time.Date> = [],  // a day for each change that has been confirmed
 
   // The helpers who lost the password at a change, and haven't been given it again.
   waiting: Set<Text> = Set(),
 }
 
-pub fn Login.tell(edit self, helper_ids: [Text], today: time.Date) {
+pub Login is store.Row {
+  version = 2
+
+  // Noon in UTC is on the same date in nearly every zone, and on an earlier one in none.
+  fn upgrade(take old: LoginV1) -> Login {
+    Login {
+      name: old.name,
+      kind: old.kind,
+      days_allowed: old.days_allowed,
+      told: Map.of(
+        old.told.entry_list(),
+        (MapEntry { key: id, value: day }) => (id, day.start_of_day() + 12h),
+      ),
+      changed_on: old.changed_on,
+      waiting: old.waiting,
+    }
+  }
+}
+
+// The first release saved only the date on which each helper was told.
+data LoginV1 {
+  name: Name,
+  kind: Kind,
+  days_allowed: DaysAllowed,
+  told: Map<Text, time.Date> = Map(),
+  changed_on: List<time.Date> = [],
+  waiting: Set<Text> = Set(),
+}
+
+pub LoginV1 is store.Row
+
+pub fn Login.tell(edit self, helper_ids: [Text], now: Moment) {
   claim every id in helper_ids { @told.has(id) }
-  claim every id, told_on in old @told { @told.get(id) is some(day) and day >= told_on }
+  claim every id, told_at in old @told { @told.get(id) is some(latest) and latest >= told_at }
   claim identical(@changed_on, old @changed_on)
 
-  // Today can go back a day if the time zone is changed, but a date that's recorded mustn't.
-  for id in helper_ids { @told[id] = max(today, @told.get(id) else today) }
+  // The server's clock can be set back, but a time that's recorded mustn't go back with it.
+  for id in helper_ids { @told[id] = max(now, @told.get(id) else now) }
   for id in helper_ids { _ = @waiting.swap_remove(id) }
 }
 
 // `helper_ids` are those who have been given the new password.
-pub fn Login.confirm_change(edit self, day: time.Date, helper_ids: [Text], today: time.Date) {
-  claim only_a_later_change_clears(old self, self, today)
+pub fn Login.confirm_change(edit self, day: time.Date, helper_ids: [Text], clock: WallClock) {
+  claim only_a_later_change_clears(old self, self, clock)
   claim @changed_on == old @changed_on + [day]
 
-  @change_password(day, today)
-  @tell(helper_ids, today)
+  @change_password(day, clock)
+  @tell(helper_ids, clock.now)
 }
 
-fn Login.change_password(edit self, day: time.Date, today: time.Date) {
+fn Login.change_password(edit self, day: time.Date, clock: WallClock) {
   // Whoever was told before the change stops knowing, and whoever may have been told after doesn't.
-  claim every id, told_on in old @told {
-    if told_on < day or (told_on == day and day == today) {
+  claim every id, told_at in old @told {
+    told_on = clock.date_of(told_at)
+    if told_on < day or (told_on == day and day == clock.today) {
       not @told.has(id)
     } else {
-      @told.get(id) == told_on
+      @told.get(id) == told_at
     }
   }
 
   claim @changed_on == old @changed_on + [day]
 
-  for id, told_on in @told {
-    if is_later_change(day, told_on, today) { _ = @waiting.add(id) }
+  for id, told_at in @told {
+    if is_later_change(day, clock.date_of(told_at), clock.today) { _ = @waiting.add(id) }
   }
 
-  @told.retain((_, told_on) => not is_later_change(day, told_on, today))
+  @told.retain((_, told_at) => not is_later_change(day, clock.date_of(told_at), clock.today))
   @changed_on.push(day)
 }
 
@@ -119,12 +151,8 @@ pub fn State.has_logins_of(self, account_id: Str) -> Bool {
 }
 
 // The telethon has one calendar, wherever its people are.
-pub fn State.today(self, now: Moment) -> time.Date { @local_time(now).date }
-pub fn State.local_time(self, now: Moment) -> zone.LocalTime { time_in(@time_zone, now) }
-
-fn time_in(time_zone: Str, now: Moment) -> zone.LocalTime {
-  tzdata.load(time_zone)?.to_local(now) else panic("a time zone is checked before it's saved")
-}
+pub fn State.clock(self, now: Moment) -> WallClock { WallClock(@time_zone, now) }
+pub fn State.today(self, now: Moment) -> time.Date { @clock(now).today }
 
 pub const database = saved_state.Database<State>.new()
 

@@ -1,14 +1,18 @@
 // These tests break each rule on purpose. The mutations never do, so nothing else would notice if
 // one were weakened.
 
+import tzdata
+
 const coordinator = Role.coordinator.rank()
 
 fn march(day: Int) -> Day { time.Date.of(2027, 3, day) else panic("March has that day") }
 
+fn noon(day: Int) -> Moment { march(day).start_of_day() + 12h }
+
 // Ann owns this login, and told Hal its password on March 4.
 fn tiktok() -> Login {
   var login = Login { name: "TikTok", kind: :social, days_allowed: 3 }
-  login.told["hal"] = march(4)
+  login.told["hal"] = noon(4)
   login
 }
 
@@ -37,7 +41,7 @@ fn sample_state() -> State {
 // Whether the rules let `user_id` make this edit to the sample, at noon on March 10.
 fn is_allowed(user_id: Str, role: Int = 0, make_edit: fn(edit State)) -> Bool {
   before = sample_state()
-  var after = copy before, tx = saved_state.fake_tx(user_id, march(10).start_of_day() + 12h, role)
+  var after = copy before, tx = saved_state.fake_tx(user_id, noon(10), role)
   make_edit(edit after)
   saved_state.run_rules(before, after, edit tx)
   tx.broken_rule is none
@@ -76,8 +80,8 @@ test "only its owner changes a login" {
 }
 
 test "someone who was told knows until a later change" {
-  expect ann_may_edit(login => { login.told["hal"] = march(10) })
-  expect not ann_may_edit(login => { login.told["hal"] = march(3) })
+  expect ann_may_edit(login => { login.told["hal"] = noon(10) })
+  expect not ann_may_edit(login => { login.told["hal"] = noon(4) - each(1ms, 24h) })
   expect not ann_may_edit(login => { login.told = Map() })
   expect not is_allowed("ann", db => db.logins.remove("tiktok"))
   expect may_clear_with_change_on(march(5))
@@ -98,8 +102,8 @@ test "a change is only added, for a day that has come and has no broadcast" {
 }
 
 test "only a listed helper is told a password, and they stay listed" {
-  expect ann_may_edit(login => { login.told["jo"] = march(10) })
-  expect not ann_may_edit(login => { login.told["nobody"] = march(10) })
+  expect ann_may_edit(login => { login.told["jo"] = noon(10) })
+  expect not ann_may_edit(login => { login.told["nobody"] = noon(10) })
   expect is_allowed("cy", coordinator, db => db.helpers.remove("jo"))
   expect not is_allowed("cy", coordinator, db => db.helpers.remove("hal"))
 }
@@ -129,4 +133,22 @@ test "a login's history isn't rewritten" {
   expect is_allowed("ann", db => db.history.put(("tiktok", "2"), entry_by("ann")))
   expect not is_allowed("ann", db => db.history.put(("tiktok", "1"), entry_by("bo")))
   expect not is_allowed("ann", db => db.history.remove(("tiktok", "1")))
+}
+
+test "an old login keeps everyone who was told, and dates nobody earlier" {
+  var first = LoginV1 { name: "TikTok", kind: :other, days_allowed: 9, changed_on: [march(2)] }
+  first.told["hal"] = march(4)
+  _ = first.waiting.add("jo")
+  login = Login.upgrade(first)
+  expect login == Login {
+    ..tiktok(),
+    kind: :other,
+    days_allowed: 9,
+    changed_on: [march(2)],
+    waiting: Set.of(["jo"]),
+  }
+
+  for name in tzdata.names() {
+    expect WallClock(name, noon(10)).date_of(login.told["hal"]) >= march(4)
+  }
 }
