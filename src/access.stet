@@ -1,7 +1,7 @@
 // Who may see and do what. Queries and mutations ask these functions, and don't test the user
 // themselves. An export that's only for coordinators takes `Staff`.
 import calls
-import server/backend { User }
+import server/backend { Staff, User }
 import server/jobs
 import server/private_rows { Private }
 import ./roles
@@ -12,6 +12,17 @@ pub fn check_may_add(user: User, helper: Helper) {
   if helper.last_day is not none and not roles.is_coordinator(user.role) {
     fail calls.forbidden("Only a coordinator can set a leaving date.")
   }
+}
+
+// Every account is given a name as it's made, so this refuses nobody who can sign in today. It
+// keeps a later way of joining from leaving a login with no owner.
+pub fn check_is_on_team(db: State, user: User) {
+  if not db.names.has(user.id) { fail calls.forbidden("You aren't on the team.") }
+}
+
+// A coordinator's rank is written out, so that a slip in roles.stet can't change this too.
+pub spec fn may_see(db: State, user: User, login_id: Str) -> Bool {
+  db.logins.row(login_id) is some(stored) and (stored.owner == user.id or user.role >= 1)
 }
 
 // Only this module makes one of these, so holding one shows that the user may see that login.
@@ -32,7 +43,23 @@ pub fn open(user: User, id: Str, stored: Private<Login>) -> VisibleLogin? {
 }
 
 pub fn logins(db: State, user: User) -> List<VisibleLogin> {
+  claim every visible in result {
+    may_see(db, user, visible.id) and identical(db.saved_login(visible.id), some(visible.login))
+  }
+
+  claim every id: Text {
+    if may_see(db, user, id) {
+      any visible in result { visible.id == id }
+    }
+  }
+
   db.logins.all().to_list().filter_map(((id, stored)) => open(user, id, stored))
+}
+
+// This refuses anyone who would see only some of them, in case `Staff` is ever given a lower rank.
+pub fn every_login(db: State, staff: Staff) -> List<VisibleLogin> {
+  roles.check_at_least(staff.role, :coordinator)
+  logins(db, User.of_staff(staff))
 }
 
 // Someone else's login is refused in the same words as one that doesn't exist.

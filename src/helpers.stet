@@ -37,10 +37,15 @@ export mutation update(_: Staff, edit db: State, id: Text, change: Edit<Details>
 }
 
 export mutation remove(staff: Staff, edit db: State, seen: Seen<ListedHelper>) {
+  claim if succeeds {
+    every login_id: Text {
+      if db.saved_login(login_id) is some(login) { not login.told.has(seen.value.id) }
+    }
+  }
+
   id = seen.value.id
   seen.check_unchanged(ListedHelper { id, details: Details(find(db, id)) })
-  if access.logins(db, User.of_staff(staff)).first_where(it => it.login.told.has(id))
-      is some(known) {
+  if access.every_login(db, staff).first_where(it => it.login.told.has(id)) is some(known) {
     name = seen.value.details.name
     fail calls.invalid(
       "{name} still knows the password for {known.login.name}. Set their last day instead."
@@ -52,6 +57,8 @@ export mutation remove(staff: Staff, edit db: State, seen: Seen<ListedHelper>) {
 
 // Names each of these helpers once, and refuses if any of them isn't on the list.
 pub fn names(db: State, ids: [Text]) -> List<Text> {
+  claim succeeds == every id in ids { db.helpers.has(id) }
+
   var found = List<Text>()
   for id in Set.of(ids) {
     helper = db.helpers.get(id)

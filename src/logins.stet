@@ -15,6 +15,7 @@ pub fn Details.new(login: Login) -> Details {
 
 // Whoever adds a login owns it. Returns its id.
 export mutation add(user: User, edit db: State, edit tx: Tx, details: Details) -> Text {
+  access.check_is_on_team(db, user)
   Details { name, kind, days_allowed } = details
   id = tx.new_id()
   db.logins.insert(id, Private(user.id, Login { name, kind, days_allowed }))

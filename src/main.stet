@@ -23,6 +23,7 @@ claim never uses private_rows.read_as except [
   access.history,
   access.logins_to_remind_of,
   state.State.rules,
+  state.State.invariants,
 ]
 
 fn main() {

@@ -16,8 +16,8 @@ pub State is saved_state.Stored {
       broadcasts: _,
       time_zone: _,
       reminded_on: _,
-      logins,
-      history,
+      logins: _,
+      history: _,
     } = after
 
     is_coordinator = roles.is_coordinator(tx.role)
@@ -53,18 +53,32 @@ pub State is saved_state.Stored {
     )
     proved require kept_change_days
 
-    tx.guard_rule(
+    kept_accounts = tx.keeps_rule(
       "only a coordinator changes someone else's account",
       is_coordinator or only_renames(before, after, tx.user_id),
     )
-    tx.guard_rule(
+    proved require kept_accounts
+
+    kept_history = tx.keeps_rule("a login's history isn't rewritten", keeps_history(before, after))
+    proved require kept_history
+
+    // The invariants below look only at what has changed. This says the same of every login.
+    if not tx.skips_proof {
+      proved require if before.has_no_loose_ends() { after.has_no_loose_ends() }
+    }
+  }
+
+  // These are also tested on all the rows when a release starts, so they cover upgraded ones.
+  fn invariants(before: State, after: State, edit checks: saved_state.Checks) {
+    kept_helpers = checks.keeps_rule(
       "everyone who knows a password is a listed helper",
       told_helpers_exist(before, after),
     )
-    tx.guard_rule("every login has an owner on the team", owners_exist(before, after))
+    proved require kept_helpers
 
-    history_stays = history.all_old_rows(before.history, row => not logins.has(row.owner))
-    tx.guard_rule("a login's history isn't rewritten", history_stays)
+    kept_team =
+      checks.keeps_rule("every login has an owner on the team", owners_exist(before, after))
+    proved require kept_team
   }
 }
 
@@ -129,15 +143,35 @@ fn confirms_on_allowed_days(before: State, after: State, today: time.Date) -> Bo
   })
 }
 
+// ## History
+
+// An entry is private to the login that it's filed under, and only goes when that login does.
+fn keeps_history(before: State, after: State) -> Bool {
+  after.history.all_changes(before.history, ((login_id, _), old_row, new_row) => {
+    if old_row is none { return new_row?.owner == login_id }
+    new_row is none and not after.logins.has(login_id)
+  })
+}
+
 // ## References
 // Each can be broken by saving a login, or by removing the row that it refers to.
 
+spec fn State.has_no_loose_ends(self) -> Bool {
+  every login_id: Text {
+    if @logins.row(login_id) is some(row) {
+      @names.has(row.owner) and every id, _ in inside(row).told { @helpers.has(id) }
+    }
+  }
+}
+
+pub proof fn new_state_has_no_loose_ends() { claim State {}.has_no_loose_ends() }
+
 fn told_helpers_exist(before: State, after: State) -> Bool {
-  are_listed = after.logins.all_new_values(
-    before.logins,
-    row => inside(row).told.keys(),
-    ids => ids.all(id => after.helpers.has(id)),
-  )
+  are_listed = after.logins.all_changes(before.logins, (_, old_row, new_row) => {
+    current = inside(new_row else return true)
+    earlier: Map<Text, Moment> = if old_row is some(row) { inside(row).told } else { Map() }
+    current.told.all((id, _) => earlier.has(id) or after.helpers.has(id))
+  })
 
   are_listed and after.helpers.all_changes(before.helpers, (id, _, helper) => {
     helper is not none or after.logins.all().values().all(row => not inside(row).told.has(id))

@@ -84,7 +84,7 @@ data LoginV1 {
 pub LoginV1 is store.Row
 
 pub fn Login.tell(edit self, helper_ids: [Text], now: Moment) {
-  claim every id in helper_ids { @told.has(id) }
+  claim every id: Text { @told.has(id) == ((old @told).has(id) or helper_ids.has(id)) }
   claim every id, told_at in old @told { @told.get(id) is some(latest) and latest >= told_at }
   claim identical(@changed_on, old @changed_on)
 
@@ -96,6 +96,7 @@ pub fn Login.tell(edit self, helper_ids: [Text], now: Moment) {
 // `helper_ids` are those who have been given the new password.
 pub fn Login.confirm_change(edit self, day: time.Date, helper_ids: [Text], clock: WallClock) {
   claim only_a_later_change_clears(old self, self, clock)
+  claim every id, _ in @told { (old @told).has(id) or helper_ids.has(id) }
   claim @changed_on == old @changed_on + [day]
 
   @change_password(day, clock)
@@ -113,6 +114,7 @@ fn Login.change_password(edit self, day: time.Date, clock: WallClock) {
     }
   }
 
+  claim every id, _ in @told { (old @told).has(id) }
   claim @changed_on == old @changed_on + [day]
 
   for id, told_at in @told {
@@ -145,6 +147,12 @@ pub type State {
 }
 
 pub State is store.Tables
+
+// What's saved under this id, for claims to read.
+pub spec fn State.saved_login(self, id: Str) -> Login? {
+  row = try @logins.row(id)
+  row.read(private_rows.read_as(row.owner))
+}
 
 pub fn State.has_logins_of(self, account_id: Str) -> Bool {
   @logins.all().values().any(row => row.owner == account_id)

@@ -22,8 +22,8 @@ fn ann_may_edit(make_edit: fn(edit Login)) -> Bool {
   is_allowed("ann", db => db.logins.put("tiktok", Private("ann", login)))
 }
 
-fn entry_by(name: Str) -> Private<Entry> {
-  Private("tiktok", Entry { day: march(1), by: name, event: :added })
+fn entry_by(name: Str, login_id: Str = "tiktok") -> Private<Entry> {
+  Private(login_id, Entry { day: march(1), by: name, event: :added })
 }
 
 fn sample_state() -> State {
@@ -35,6 +35,7 @@ fn sample_state() -> State {
   sample.logins.insert("tiktok", Private("ann", tiktok()))
   sample.logins.insert("unused", Private("ann", Login { ..tiktok(), told: Map() }))
   sample.history.insert(("tiktok", "1"), entry_by("ann"))
+  sample.history.insert(("unused", "1"), entry_by("ann", login_id: "unused"))
   sample
 }
 
@@ -106,6 +107,8 @@ test "only a listed helper is told a password, and they stay listed" {
   expect not ann_may_edit(login => { login.told["nobody"] = noon(10) })
   expect is_allowed("cy", coordinator, db => db.helpers.remove("jo"))
   expect not is_allowed("cy", coordinator, db => db.helpers.remove("hal"))
+  stranger = Login { ..tiktok(), told: Map.of(["nobody"], id => (Text(id), noon(10))) }
+  expect not is_allowed("ann", db => db.logins.put("another", Private("ann", stranger)))
 }
 
 test "a coordinator may hand a login over, but not edit it on the way" {
@@ -133,6 +136,14 @@ test "a login's history isn't rewritten" {
   expect is_allowed("ann", db => db.history.put(("tiktok", "2"), entry_by("ann")))
   expect not is_allowed("ann", db => db.history.put(("tiktok", "1"), entry_by("bo")))
   expect not is_allowed("ann", db => db.history.remove(("tiktok", "1")))
+}
+
+test "an entry is private to its own login, and may go with it" {
+  expect not is_allowed("ann", db => db.history.put(("unused", "2"), entry_by("ann")))
+  expect is_allowed("ann", db => {
+    db.logins.remove("unused")
+    db.history.remove(("unused", "1"))
+  })
 }
 
 test "an old login keeps everyone who was told, and dates nobody earlier" {
