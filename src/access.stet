@@ -32,6 +32,11 @@ pub check VisibleLogin {
   pub readonly login: Login,
 }
 
+pub spec fn is_as_saved(db: State, visible: VisibleLogin) -> Bool {
+  db.logins.row(visible.id)?.owner == visible.owner_id
+    and identical(db.saved_login(visible.id), some(visible.login))
+}
+
 // Every export reads a login through this. Returns none if the user may not see it.
 pub fn open(user: User, id: Str, stored: Private<Login>) -> VisibleLogin? {
   // A coordinator's rank is written out, so that a slip in roles.stet can't change this too.
@@ -43,10 +48,7 @@ pub fn open(user: User, id: Str, stored: Private<Login>) -> VisibleLogin? {
 }
 
 pub fn logins(db: State, user: User) -> List<VisibleLogin> {
-  claim every visible in result {
-    may_see(db, user, visible.id) and identical(db.saved_login(visible.id), some(visible.login))
-  }
-
+  claim every visible in result { may_see(db, user, visible.id) and is_as_saved(db, visible) }
   claim every id: Text {
     if may_see(db, user, id) {
       any visible in result { visible.id == id }
@@ -64,6 +66,9 @@ pub fn every_login(db: State, staff: Staff) -> List<VisibleLogin> {
 
 // Someone else's login is refused in the same words as one that doesn't exist.
 pub fn login(db: State, user: User, id: Str) -> VisibleLogin {
+  claim succeeds == may_see(db, user, id)
+  claim if succeeds { is_as_saved(db, result) and result.id == id }
+
   if db.logins.get(id) is some(stored) and open(user, id, stored) is some(visible) {
     return visible
   }
@@ -82,6 +87,9 @@ pub fn owns(user: User, visible: VisibleLogin) -> Bool { visible.owner_id == use
 
 // Returns a login that the user is about to change.
 pub fn own_login(db: State, user: User, id: Str) -> Login {
+  claim succeeds == (db.logins.row(id)?.owner == user.id)
+  claim if succeeds { identical(db.saved_login(id), some(result)) }
+
   visible = login(db, user, id)
   if not owns(user, visible) { fail calls.forbidden("Only this login's owner can do that.") }
   visible.login

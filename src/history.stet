@@ -10,6 +10,9 @@ pub data ListedEntry { key id: Text, day: time.Date, by: Text, event: Event }
 
 // Call this in the change that it describes.
 pub fn record(edit db: State, edit tx: Tx, login_id: Str, take event: Event) {
+  claim identical(db, State { ..old db, history: db.history })
+  claim db.only_adds_history(old db, login_id)
+
   entry = Entry { day: db.today(tx.now), by: account.name_of(db, tx.user_id), event }
   db.history.insert((login_id, tx.new_id()), Private(login_id, entry))
 }

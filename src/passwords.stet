@@ -73,6 +73,18 @@ export mutation record_told(
   id: Text,
   helper_ids: List<Text>,
 ) {
+  spec is_owner = old db.logins.row(id)?.owner == user.id
+  spec are_listed = every helper_id in helper_ids { old db.helpers.has(helper_id) }
+  claim succeeds == (is_owner and helper_ids.size > 0 and are_listed)
+
+  claim if succeeds { db.differs_only_in_login(old db, id) }
+  claim if succeeds {
+    (old db).saved_login(id) is some(before)
+      and db.saved_login(id) is some(after)
+      and state.is_told(before, after, helper_ids, old tx.now)
+      and state.nobody_is_forgotten(before, after, (old db).clock(old tx.now))
+  }
+
   var login = access.own_login(db, user, id)
   if helper_ids.is_empty() { fail calls.invalid("Choose who was told.") }
 
@@ -90,6 +102,23 @@ export mutation confirm_change(
   day: Day,
   helper_ids: List<Text>,
 ) {
+  spec login_id = seen.value.login_id
+  spec then = (old db).clock(old tx.now)
+  claim if succeeds {
+    old db.logins.row(login_id)?.owner == user.id
+      and day <= then.today
+      and not db.broadcasts.has(day)
+      and every helper_id in helper_ids { db.helpers.has(helper_id) }
+  }
+
+  claim if succeeds { db.differs_only_in_login(old db, login_id) }
+  claim if succeeds {
+    (old db).saved_login(login_id) is some(before)
+      and db.saved_login(login_id) is some(after)
+      and state.is_confirmed(before, after, day, helper_ids, then)
+      and state.nobody_is_forgotten(before, after, then)
+  }
+
   id = seen.value.login_id
   var login = access.own_login(db, user, id)
   clock = db.clock(tx.now)
@@ -103,6 +132,9 @@ export mutation confirm_change(
 }
 
 fn check_change_day(db: State, login: Login, day: time.Date, today: time.Date) {
+  spec is_latest = day == today or every confirmed in login.changed_on { confirmed <= day }
+  claim succeeds == (day <= today and not db.broadcasts.has(day) and is_latest)
+
   if day > today {
     fail calls.invalid("Confirm a change once you've made it.", field: "day")
   }

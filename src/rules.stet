@@ -118,8 +118,24 @@ fn forgets_nobody(before: State, after: State, clock: WallClock) -> Bool {
   })
 }
 
+// Each mutation that edits `told` claims this of itself. The rule's proof then only has to match
+// that claim, and `opaque` keeps it from searching inside, where a harmless edit could lose it.
+pub spec fn nobody_is_forgotten(previous: Login, current: Login, clock: WallClock) -> Bool {
+  opaque
+
+  every id, told_at in previous.told {
+    told_on = clock.date_of(told_at)
+    (current.told.get(id) is some(latest) and latest >= told_at)
+      or (new_change(previous, current) is some(day)
+        and (day > told_on or day == told_on == clock.today))
+  }
+}
+
 // This doesn't call `is_later_change`, so that a slip there can't get past it.
 fn only_a_later_change_clears(previous: Login, current: Login, clock: WallClock) -> Bool {
+  claim result == nobody_is_forgotten(previous, current, clock)
+  claim if identical(current.told, previous.told) { result }
+
   previous.told.all((id, told_at) => {
     if current.told.get(id) is some(latest) and latest >= told_at { return true }
     day = new_change(previous, current) else return false

@@ -83,41 +83,82 @@ data LoginV1 {
 
 pub LoginV1 is store.Row
 
-pub fn Login.tell(edit self, helper_ids: [Text], now: Moment) {
-  claim every id: Text { @told.has(id) == ((old @told).has(id) or helper_ids.has(id)) }
-  claim every id, told_at in old @told { @told.get(id) is some(latest) and latest >= told_at }
-  claim identical(@changed_on, old @changed_on)
+// All that telling these helpers does to a login.
+pub spec fn is_told(before: Login, after: Login, helper_ids: [Text], now: Moment) -> Bool {
+  after.changed_on == before.changed_on and every id: Text {
+    if helper_ids.has(id) {
+      after.told.get(id) == max(now, before.told.get(id) else now) and not after.waiting.has(id)
+    } else {
+      after.told.get(id) == before.told.get(id) and after.waiting.has(id) == before.waiting.has(id)
+    }
+  }
+}
 
-  // The server's clock can be set back, but a time that's recorded mustn't go back with it.
-  for id in helper_ids { @told[id] = max(now, @told.get(id) else now) }
-  for id in helper_ids { _ = @waiting.swap_remove(id) }
+pub fn Login.tell(edit self, helper_ids: [Text], now: Moment) {
+  claim is_told(old self, self, helper_ids, now)
+
+  for at, id in helper_ids {
+    invariant is_told(old self, self, helper_ids[..at], now)
+
+    // The server's clock can be set back, but a time that's recorded mustn't go back with it.
+    @told[id] = max(now, @told.get(id) else now)
+    _ = @waiting.swap_remove(id)
+  }
+}
+
+// Whoever was told before a change stops knowing, and whoever may have been told after it doesn't.
+spec fn is_cleared(login: Login, helper_id: Str, day: time.Date, clock: WallClock) -> Bool {
+  told_at = login.told.get(helper_id) else return false
+  told_on = clock.date_of(told_at)
+  told_on < day or (told_on == day and day == clock.today)
+}
+
+// All that confirming a change does to who knows the password, and who is waiting for it.
+pub spec fn is_confirmed(
+  before: Login,
+  after: Login,
+  day: time.Date,
+  given_to: [Text],
+  clock: WallClock,
+) -> Bool {
+  after.changed_on == before.changed_on + [day] and every id: Text {
+    if given_to.has(id) {
+      after.told.get(id) is some(latest) and latest >= clock.now and not after.waiting.has(id)
+    } else if is_cleared(before, id, day, clock) {
+      not after.told.has(id) and after.waiting.has(id)
+    } else {
+      after.told.get(id) == before.told.get(id) and after.waiting.has(id) == before.waiting.has(id)
+    }
+  }
 }
 
 // `helper_ids` are those who have been given the new password.
 pub fn Login.confirm_change(edit self, day: time.Date, helper_ids: [Text], clock: WallClock) {
-  claim only_a_later_change_clears(old self, self, clock)
-  claim every id, _ in @told { (old @told).has(id) or helper_ids.has(id) }
-  claim @changed_on == old @changed_on + [day]
+  claim nobody_is_forgotten(old self, self, clock)
+  claim is_confirmed(old self, self, day, helper_ids, clock)
 
   @change_password(day, clock)
   @tell(helper_ids, clock.now)
 }
 
 fn Login.change_password(edit self, day: time.Date, clock: WallClock) {
-  // Whoever was told before the change stops knowing, and whoever may have been told after doesn't.
-  claim every id, told_at in old @told {
-    told_on = clock.date_of(told_at)
-    if told_on < day or (told_on == day and day == clock.today) {
-      not @told.has(id)
+  claim every id: Text {
+    if is_cleared(old self, id, day, clock) {
+      not @told.has(id) and @waiting.has(id)
     } else {
-      @told.get(id) == told_at
+      @told.get(id) == (old @told).get(id) and @waiting.has(id) == (old @waiting).has(id)
     }
   }
 
-  claim every id, _ in @told { (old @told).has(id) }
   claim @changed_on == old @changed_on + [day]
 
   for id, told_at in @told {
+    invariant every other: Text {
+      @waiting.has(other)
+        == ((old @waiting).has(other)
+          or not _rest.has(other) and is_cleared(old self, other, day, clock))
+    }
+
     if is_later_change(day, clock.date_of(told_at), clock.today) { _ = @waiting.add(id) }
   }
 
@@ -152,6 +193,23 @@ pub State is store.Tables
 pub spec fn State.saved_login(self, id: Str) -> Login? {
   row = try @logins.row(id)
   row.read(private_rows.read_as(row.owner))
+}
+
+// Whether all that has happened since `before` is an edit of this login, and entries about it.
+pub spec fn State.differs_only_in_login(self, before: State, id: Str) -> Bool {
+  identical(self, State { ..before, logins: @logins, history: @history })
+    and @logins.differs_only_at(before.logins, id)
+    and @logins.row(id)?.owner == before.logins.row(id)?.owner
+    and @only_adds_history(before, id)
+}
+
+pub spec fn State.only_adds_history(self, before: State, login_id: Str) -> Bool {
+  @history.has_same_origin(before.history) and every key: (Text, Text) {
+    identical(@history.row(key), before.history.row(key))
+      or (before.history.row(key) is none
+        and key.0 == login_id
+        and @history.row(key)?.owner == login_id)
+  }
 }
 
 pub fn State.has_logins_of(self, account_id: Str) -> Bool {
