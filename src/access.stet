@@ -100,7 +100,12 @@ pub fn login_to_hand_over(db: State, user: User, id: Str) -> VisibleLogin { logi
 
 // A reminder has no user, and reads just the logins of the owner that it's for.
 pub fn logins_to_remind_of(db: State, job: jobs.Job<Text>) -> List<VisibleLogin> {
-  claim every visible in result { visible.owner_id == job.value }
+  claim every visible in result { visible.owner_id == job.value and is_as_saved(db, visible) }
+  claim every id: Text {
+    if db.logins.row(id)?.owner == job.value {
+      any visible in result { visible.id == id }
+    }
+  }
 
   reader = private_rows.read_as(job.value)
   db.logins.all().to_list().filter_map(((id, stored)) => {

@@ -27,8 +27,25 @@ pub fn Knowledge.new(db: State, clock: WallClock, login_id: Str, login: Login) -
   Knowledge { login_id, holders: holders(db, clock, login), changed_on: login.changed_on }
 }
 
+// Everyone who is recorded as told is there, with their own name and dates, and nobody else is.
+pub spec fn are_the_holders(found: [Holder], db: State, clock: WallClock, login: Login) -> Bool {
+  found.size == login.told.size
+    and (every id, _ in login.told {
+      any holder in found { holder.id == id }
+    })
+    and every holder in found {
+      login.told.get(holder.id) == holder.told_at
+        and holder.told_on == clock.date_of(holder.told_at)
+        and db.helpers.row(holder.id) is some(helper)
+        and holder.name == helper.name
+        and holder.last_day == helper.last_day
+    }
+}
+
 // They're in the order that they leave, and those with no date come last.
 fn holders(db: State, clock: WallClock, login: Login) -> List<Holder> {
+  claim are_the_holders(result, db, clock, login)
+
   everyone = login.told.map((id, told_at) => {
     helper = db.helpers.get(id) else panic("a helper who knows a password isn't removed")
     Holder {
@@ -47,10 +64,23 @@ fn holders(db: State, clock: WallClock, login: Login) -> List<Holder> {
 
 pub data Waiter { key id: Text, name: Text }
 
+pub spec fn is_waiting(waiter: Waiter, db: State, login: Login, today: time.Date) -> Bool {
+  login.waiting.has(waiter.id)
+    and db.helpers.row(waiter.id) is some(helper)
+    and waiter.name == helper.name
+    and not (helper.last_day is some(last_day) and last_day < today)
+}
+
 // Those who are still here, and are locked out until they're told the new password.
 pub fn waiting(db: State, login: Login, today: time.Date) -> List<Waiter> {
+  claim every waiter: Waiter { result.has(waiter) == is_waiting(waiter, db, login, today) }
+
   var waiters = List<Waiter>()
   for id in login.waiting {
+    invariant every waiter: Waiter {
+      waiters.has(waiter) == (is_waiting(waiter, db, login, today) and not _rest.has(waiter.id))
+    }
+
     helper = db.helpers.get(id) else continue
     if not has_left(helper.last_day, today) { waiters.push(Waiter { id, name: helper.name }) }
   }

@@ -9,26 +9,26 @@ pub data Departure { last_day: Int, deadline: Int }
 
 // ## What a good plan is
 
-spec fn allows_change(calendar: Calendar, day: Int) -> Bool {
+pub spec fn allows_change(calendar: Calendar, day: Int) -> Bool {
   day >= calendar.today and not calendar.broadcast_days.has(day)
 }
 
-spec fn is_on_time(day: Int, departure: Departure) -> Bool {
+pub spec fn is_on_time(day: Int, departure: Departure) -> Bool {
   departure.last_day < day <= departure.deadline
 }
 
-spec fn can_be_met(calendar: Calendar, departure: Departure) -> Bool {
+pub spec fn can_be_met(calendar: Calendar, departure: Departure) -> Bool {
   any day: Int { allows_change(calendar, day) and is_on_time(day, departure) }
 }
 
 // Whether a change on this day shuts them out on time, or else as early as any could.
-spec fn serves(calendar: Calendar, day: Int, departure: Departure) -> Bool {
+pub spec fn serves(calendar: Calendar, day: Int, departure: Departure) -> Bool {
   is_earliest = day > departure.last_day
     and every earlier in departure.last_day + 1..day { not allows_change(calendar, earlier) }
   allows_change(calendar, day) and (is_on_time(day, departure) or is_earliest)
 }
 
-spec fn serves_all(calendar: Calendar, days: [Int], departures: [Departure]) -> Bool {
+pub spec fn serves_all(calendar: Calendar, days: [Int], departures: [Departure]) -> Bool {
   every departure in departures {
     any day in days { serves(calendar, day, departure) }
   }

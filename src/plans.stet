@@ -3,7 +3,7 @@ import time
 import ../share/timing { has_left }
 import ./passwords { Holder }
 import ./planner { Calendar, Departure }
-import ./state { State }
+import ./state { DaysAllowed, State }
 import ./windows { Window }
 
 // Why a deadline can't be met: it has passed, or every day that's left before it has a broadcast.
@@ -29,12 +29,116 @@ pub data Change {
 
 pub data Plan { changes: List<Change>, leavers: List<Leaver> }
 
+// ## What a right plan says
+
+// A deadline is counted from the leaving date, and someone who has none causes no change.
+spec fn departures(holders: [Holder], days_allowed: DaysAllowed) -> [Departure] {
+  holders.filter_map(holder => holder.last_day.map(day => leaving_on(day, days_allowed)))
+}
+
+spec fn leaving_on(last_day: time.Date, days_allowed: DaysAllowed) -> Departure {
+  Departure { last_day: last_day.day_number(), deadline: Int(last_day.day_number()) + days_allowed }
+}
+
+// Everyone who has a leaving date is listed with it, and nobody else is.
+spec fn lists_the_leavers(leavers: [Leaver], holders: [Holder]) -> Bool {
+  leavers.size == holders.count(holder => holder.last_day is not none)
+    and (every holder in holders {
+      holder.last_day is none or any leaver in leavers { is_about(leaver, holder) }
+    })
+    and every leaver in leavers {
+      any holder in holders { is_about(leaver, holder) }
+    }
+}
+
+spec fn is_about(leaver: Leaver, holder: Holder) -> Bool {
+  leaver.id == holder.id and leaver.name == holder.name and holder.last_day == leaver.last_day
+}
+
+spec fn has_right_deadline(leaver: Leaver, calendar: Calendar, days_allowed: DaysAllowed) -> Bool {
+  departure = leaving_on(leaver.last_day, days_allowed)
+  leaver.deadline.day_number() == departure.deadline and match leaver.problem {
+    none => planner.can_be_met(calendar, departure)
+    some(:overdue) => departure.deadline < calendar.today
+    some(:blocked) =>
+      departure.deadline >= calendar.today and not planner.can_be_met(calendar, departure)
+  }
+}
+
+// The first change after their last day is the one named, and it serves them even if it slips.
+spec fn is_shut_out(
+  leaver: Leaver,
+  changes: [Change],
+  calendar: Calendar,
+  days_allowed: DaysAllowed,
+) -> Bool {
+  departure = leaving_on(leaver.last_day, days_allowed)
+  (any change in changes {
+    change.day == leaver.shut_out_on
+      and planner.serves(calendar, change.day.day_number(), departure)
+      and planner.serves(calendar, change.latest_day.day_number(), departure)
+  })
+    and every change in changes {
+      change.day <= leaver.last_day or change.day >= leaver.shut_out_on
+    }
+}
+
+spec fn is_allowed(change: Change, calendar: Calendar) -> Bool {
+  change.day <= change.latest_day
+    and planner.allows_change(calendar, change.day.day_number())
+    and planner.allows_change(calendar, change.latest_day.day_number())
+}
+
+// A helper still needs the password on their last day.
+spec fn names_the_right_people(change: Change, leavers: [Leaver], holders: [Holder]) -> Bool {
+  (every name: Text {
+    change.shuts_out.has(name)
+      == any leaver in leavers { leaver.name == name and leaver.shut_out_on == change.day }
+  })
+    and (every name: Text {
+      change.needs_new.has(name) == any holder in holders {
+        holder.name == name and not (holder.last_day is some(last_day) and last_day < change.day)
+      }
+    })
+    and change.is_late == any leaver in leavers {
+      leaver.shut_out_on == change.day and leaver.problem is not none
+    }
+}
+
+// ## Making one
+
 pub fn calendar(db: State, today: time.Date) -> Calendar {
-  days = db.broadcasts.all().from(today).keys().map(day => Int(day.day_number()))
+  claim result.today == today.day_number()
+  claim every day: time.Date {
+    planner.allows_change(result, day.day_number()) == (day >= today and not db.broadcasts.has(day))
+  }
+
+  // A proof doesn't know the order of a table's dates, so it couldn't follow `from(today)`.
+  coming = db.broadcasts.all().keys().filter(day => day >= today)
+  days = coming.map(day => Int(day.day_number()))
   Calendar { today: today.day_number(), broadcast_days: Set.of(days) }
 }
 
-pub fn Plan.new(calendar: Calendar, days_allowed: Int, holders: [Holder]) -> Plan {
+pub fn Plan.new(calendar: Calendar, days_allowed: DaysAllowed, holders: [Holder]) -> Plan {
+  claim lists_the_leavers(result.leavers, holders)
+  claim every leaver in result.leavers { has_right_deadline(leaver, calendar, days_allowed) }
+  claim every leaver in result.leavers {
+    is_shut_out(leaver, result.changes, calendar, days_allowed)
+  }
+
+  claim every change in result.changes { is_allowed(change, calendar) }
+  claim every change in result.changes { names_the_right_people(change, result.leavers, holders) }
+  claim every i in 1..result.changes.size {
+    result.changes[i - 1].latest_day < result.changes[i].day
+  }
+
+  // No plan with fewer changes would do.
+  claim every days: List<Int> {
+    if planner.serves_all(calendar, days, departures(holders, days_allowed)) {
+      result.changes.size <= days.size
+    }
+  }
+
   windows = planner.plan(calendar, holders.filter_map(holder => departure_of(holder, days_allowed)))
   leavers = holders.filter_map(holder => {
     describe_leaver(calendar, windows, holder, try departure_of(holder, days_allowed))
@@ -43,7 +147,7 @@ pub fn Plan.new(calendar: Calendar, days_allowed: Int, holders: [Holder]) -> Pla
   Plan { changes: windows.map(window => describe_change(window, leavers, holders)), leavers }
 }
 
-fn departure_of(holder: Holder, days_allowed: Int) -> Departure? {
+fn departure_of(holder: Holder, days_allowed: DaysAllowed) -> Departure? {
   last_day = Int((try holder.last_day).day_number())
   Departure { last_day, deadline: last_day + days_allowed }
 }
@@ -54,6 +158,12 @@ fn describe_leaver(
   holder: Holder,
   departure: Departure,
 ) -> Leaver {
+  claim result.id == holder.id and result.name == holder.name
+  claim result.last_day.day_number() == departure.last_day
+  claim result.deadline.day_number() == departure.deadline
+  claim planner.change_for(windows, departure)?.first == Int(result.shut_out_on.day_number())
+  claim result.problem == problem_with(calendar, departure)
+
   change = planner.change_for(windows, departure) else panic("a plan shuts everyone out")
   Leaver {
     id: holder.id,
@@ -71,6 +181,9 @@ fn problem_with(calendar: Calendar, departure: Departure) -> Problem? {
 }
 
 fn describe_change(window: Window, leavers: [Leaver], holders: [Holder]) -> Change {
+  claim result.day.day_number() == window.first and result.latest_day.day_number() == window.last
+  claim names_the_right_people(result, leavers, holders)
+
   day = date(window.first)
   shut_out = leavers.filter(leaver => leaver.shut_out_on == day)
   staying = holders.filter(holder => not has_left(holder.last_day, day))
@@ -83,4 +196,8 @@ fn describe_change(window: Window, leavers: [Leaver], holders: [Holder]) -> Chan
   }
 }
 
-fn date(day_number: Int) -> time.Date { time.Date.from_day_number(day_number) }
+fn date(day_number: Int) -> time.Date {
+  claim result.day_number() == day_number
+
+  time.Date.from_day_number(day_number)
+}

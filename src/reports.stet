@@ -26,7 +26,31 @@ pub data Report {
   plan: Plan,
 }
 
+// Whether a report follows from what's saved. `Plan.new` and `plans.calendar` have their own
+// claims.
+spec fn is_right(shown: Report, db: State, clock: WallClock, calendar: Calendar) -> Bool {
+  opaque
+
+  db.saved_login(shown.id) is some(login)
+    and shown.today == clock.today
+    and shown.details.name == login.name
+    and shown.details.days_allowed == login.days_allowed
+    and shown.knowledge.login_id == shown.id
+    and passwords.are_the_holders(shown.knowledge.holders, db, clock, login)
+    and shown.plan == Plan(calendar, login.days_allowed, shown.knowledge.holders)
+    and every waiter: Waiter {
+      shown.waiting.has(waiter) == passwords.is_waiting(waiter, db, login, clock.today)
+    }
+}
+
 export query all(user: User, now: Now, db: State) -> List<Report> {
+  spec then = db.clock(now)
+  spec days = plans.calendar(db, then.today)
+  claim succeeds and every shown in result { is_right(shown, db, then, days) }
+  claim succeeds and every id: Text {
+    access.may_see(db, user, id) == any shown in result { shown.id == id }
+  }
+
   clock = db.clock(now)
   calendar = plans.calendar(db, clock.today)
   reports = access.logins(db, user).map(visible => report(db, user, visible, clock, calendar))
@@ -34,6 +58,12 @@ export query all(user: User, now: Now, db: State) -> List<Report> {
 }
 
 export query one(user: User, now: Now, db: State, id: Text) -> Report {
+  spec then = db.clock(now)
+  claim succeeds == access.may_see(db, user, id)
+  claim if succeeds {
+    result.id == id and is_right(result, db, then, plans.calendar(db, then.today))
+  }
+
   clock = db.clock(now)
   report(db, user, access.login(db, user, id), clock, plans.calendar(db, clock.today))
 }
@@ -45,6 +75,9 @@ fn report(
   clock: WallClock,
   calendar: Calendar,
 ) -> Report {
+  claim result.id == visible.id
+  claim if access.is_as_saved(db, visible) { is_right(result, db, clock, calendar) }
+
   today = clock.today
   knowledge = Knowledge(db, clock, visible.id, visible.login)
   Report {

@@ -49,12 +49,27 @@ view CalendarScreen() at "/" in Shell {
   <section><Agenda reports={@reports} today={@today}/></section>
 }
 
-fn leavers_of(reports: [Report]) -> List<Leaver> { reports.flat_map(report => report.plan.leavers) }
+fn leavers_of(reports: [Report]) -> List<Leaver> {
+  claim every leaver: Leaver {
+    result.has(leaver) == any report in reports { report.plan.leavers.has(leaver) }
+  }
+
+  reports.flat_map(report => report.plan.leavers)
+}
 
 fn changes_of(reports: [Report]) -> List<Change> { reports.flat_map(report => report.plan.changes) }
 
 // Each person who has left and still knows a password, once, with the first to leave first.
 fn still_in(reports: [Report], today: time.Date) -> List<Leaver> {
+  claim every person in result { person.last_day < today and leavers_of(reports).has(person) }
+  claim every leaver in leavers_of(reports) {
+    if leaver.last_day < today {
+      any person in result { person.id == leaver.id }
+    }
+  }
+
+  claim result.all_distinct(person => person.id)
+
   gone = leavers_of(reports).filter(leaver => has_left(leaver.last_day, today))
   Map.of(gone, leaver => (leaver.id, leaver)).values().sorted_by(leaver => leaver.last_day)
 }
