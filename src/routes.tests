@@ -1,0 +1,259 @@
+// Runs generated steps on the server and on a plain model, which is written from NOTES.md and calls
+// none of the server's code. This covers what the proofs take as given: the time zone's dates, the
+// mutations that set the plan's inputs, and the page.
+import calls { Edit, Seen }
+import test_tabs { css }
+import time
+import server/scenarios { TestClient, kill, start, wait }
+import ./account { joined, signed_in }
+import ./broadcasts { Broadcast, add_broadcast, set_zone }
+import ./helpers { add_helper, march, set_last_day }
+import ./logins { Details, add_login }
+import ./main { play }
+import ./owners { account_id, handing_over }
+import ./passwords { confirming }
+import ./plans { Problem }
+import ./reports { Report }
+import ./state { Name }
+
+table Who | title: Str {
+  hal     | "Hal"
+  ida     | "Ida"
+  jo      | "Jo"
+  kit     | "Kit"
+}
+
+// These are far enough apart to move today by one day or two, and have no summer time.
+table Place | zone: Str            | hours_ahead: Int {
+  utc       | "UTC"                | 0
+  east      | "Pacific/Kiritimati" | 14
+  west      | "Pacific/Pago_Pago"  | -11
+}
+
+type Near = Int where -3 <= it <= 4  // days from today
+type Recent = Int where -2 <= it <= 1
+type Within = Int where 1 <= it <= 4
+type Hours = Int where 1 <= it <= 30
+
+type Step =
+  | tell(Who)
+  | confirm(day: Recent, ticked: Who?)
+  | set_last_day(Who, Near?)
+  | allow(Within)
+  | toggle_broadcast(Near)
+  | move_to(Place)
+  | pass(Hours)
+  | hand_over
+  | crash
+
+// Days are those of March, counted on past its ends, and hours are from its start in UTC.
+data Model {
+  hour: Int = 9,
+  place: Place = :utc,
+  days_allowed: Int = 3,
+  last_days: Map<Who, Int> = Map(),
+  broadcasts: Set<Int> = Set(),
+  told_at: Map<Who, Int> = Map(),
+  waiting: Set<Who> = Set(),
+  changes: List<Int> = [],
+}
+
+fn Model.day_of(self, hour: Int) -> Int { (hour + @place.hours_ahead).floor_div(24) + 1 }
+fn Model.today(self) -> Int { @day_of(@hour) }
+fn Model.is_free(self, day: Int) -> Bool { day >= @today() and not @broadcasts.has(day) }
+
+fn Model.is_here(self, who: Who, day: Int) -> Bool { day <= (@last_days.get(who) else day) }
+
+fn Model.tell(edit self, who: Who) {
+  @told_at[who] = @hour
+  _ = @waiting.swap_remove(who)
+}
+
+// Returns whether the change is accepted.
+fn Model.confirm(edit self, day: Int, ticked: Who?) -> Bool {
+  if day > @today() or @broadcasts.has(day) { return false }
+  if day < @today() and @changes.any(earlier => earlier > day) { return false }
+  for who in Who.all {
+    if @told_at.get(who) is some(hour) and (day == @today() or @day_of(hour) < day) {
+      _ = (@told_at.swap_remove(who), @waiting.add(who))
+    }
+  }
+
+  @changes.push(day)
+  if ticked is some(who) { @tell(who) }
+  true
+}
+
+fn Model.leavers(self) -> List<Who> {
+  Who.all.filter(who => @told_at.has(who) and @last_days.has(who))
+}
+
+// The free days from their last to their deadline.
+fn Model.days_in_time(self, who: Who) -> List<Int> {
+  List.filled_by(@days_allowed, i => @last_days[who] + 1 + i).filter(day => @is_free(day))
+}
+
+fn Model.days_that_serve(self, who: Who) -> List<Int> {
+  if not @days_in_time(who).is_empty() { return @days_in_time(who) }
+  var day = @last_days[who] + 1
+  while not @is_free(day) { day += 1 }
+  [day]
+}
+
+// Tries every day for every leaver.
+fn Model.fewest_changes(self, leavers: [Who], chosen: List<Int> = []) -> Int {
+  who = leavers.first() else return Set.of(chosen).size
+  counts = @days_that_serve(who).map(day => @fewest_changes(leavers[1..], chosen + [day]))
+  counts.min() else panic("some day serves everyone")
+}
+
+fn Model.problem(self, who: Who) -> Problem? {
+  if not @days_in_time(who).is_empty() { return none }
+  if @last_days[who] + @days_allowed < @today() { :overdue } else { :blocked }
+}
+
+fn titles(people: [Who]) -> List<Text> { people.map(who => Text(who.title)) }
+fn in_march(date: time.Date) -> Int { time.days_between(march(1), date) + 1 }
+
+fn check_knowledge(report: Report, model: Model) {
+  expect in_march(report.today) == model.today()
+  expect report.knowledge.changed_on.map(day => in_march(day)) == model.changes
+  expect report.knowledge.holders.map(it => (it.name, in_march(it.told_on))).sorted()
+    == Who.all.filter_map(who => (Text(who.title), model.day_of(try model.told_at.get(who))))
+  expect report.waiting.map(waiter => waiter.name)
+    == titles(Who.all.filter(who => model.waiting.has(who) and model.is_here(who, model.today())))
+}
+
+fn check_plan(report: Report, model: Model) {
+  (changes, leavers) = (report.plan.changes, model.leavers())
+  expect changes.size == model.fewest_changes(leavers)
+  expect report.plan.leavers.map(leaver => leaver.name).sorted() == titles(leavers)
+
+  var remaining = copy leavers
+  for change in changes {
+    day = in_march(change.day)
+    gone = remaining.filter(who => not model.is_here(who, day))
+    remaining.retain(who => model.is_here(who, day))
+    expect change.shuts_out.sorted() == titles(gone) and not gone.is_empty()
+    expect change.needs_new.sorted()
+      == titles(Who.all.filter(who => model.told_at.has(who) and model.is_here(who, day)))
+    expect change.is_late == gone.any(who => model.problem(who) is not none)
+
+    // It's planned for the first day that serves them all, and can slip to the last.
+    shared = model.days_that_serve(gone[0])
+      .filter(it => gone.all(who => model.days_that_serve(who).has(it)))
+    expect shared.first() == day and shared.last() == in_march(change.latest_day)
+    for who in gone {
+      leaver = report.plan.leavers.first_where(it => it.name == who.title) else panic("not listed")
+      expect in_march(leaver.deadline) == model.last_days[who] + model.days_allowed
+      expect leaver.shut_out_on == change.day and leaver.problem == model.problem(who)
+    }
+  }
+
+  expect remaining.is_empty()
+}
+
+fn check_calendar_screen(user: TestClient, model: Model) {
+  tab = user.open_tab("/")
+  leavers = model.leavers()
+  still_in = leavers.filter(who => not model.is_here(who, model.today()))
+  impossible = leavers.count(who => model.problem(who) is not none)
+  figures = tab.texts(css(".stats dd"))
+  expect figures[1] == "{model.fewest_changes(leavers)}"
+  expect figures[3..] == ["{still_in.size}", "{impossible}"]
+  expect tab.count(css(".problems li")) == impossible
+  expect Who.all.filter(who => tab.texts(css(".still-in li")).any(it => it.contains(who.title)))
+    == still_in
+  tab.close()  // or it would poll for changes through every hour that passes
+}
+
+// `owners` has the login's owner first, and the other second.
+data Team { admin: TestClient, owners: List<TestClient>, login: Text, helpers: List<Text> }
+
+fn take_step(edit team: Team, edit model: Model, step: Step) {
+  (admin, owner, login) = (copy team.admin, copy team.owners[0], copy team.login)
+  match step {
+    :tell(who) => {
+      owner.send(Server.passwords.record_told(login, [team.helpers[Int(who)]]))
+      model.tell(who)
+    }
+    :confirm(offset, ticked) => {
+      day = model.today() + offset
+      ids = Who.all.filter(who => who == ticked).map(who => team.helpers[Int(who)])
+      status = owner.post_call(confirming(owner, login, march(day), ids)).status()
+      expect status == if model.confirm(day, ticked) { 200 } else { 400 }
+    }
+    :set_last_day(who, offset) => {
+      day = offset.map(it => model.today() + it)
+      set_last_day(admin, team.helpers[Int(who)], day.map(it => march(it)))
+      _ = model.last_days.swap_remove(who)
+      if day is some(it) { model.last_days[who] = it }
+    }
+    :allow(days) => {
+      was = owner.send(Server.reports.one(login)).details
+      _ = owner.send(Server.logins.update(login, Edit.of(was, Details {
+        ..was,
+        days_allowed: days,
+      })))
+
+      model.days_allowed = days
+    }
+    :toggle_broadcast(offset) => {
+      day = model.today() + offset.abs()
+      if model.broadcasts.add(day) { return add_broadcast(admin, march(day)) }
+      _ = model.broadcasts.swap_remove(day)
+      admin.send(Server.broadcasts.remove(Seen.of(Broadcast {
+        day: march(day),
+        title: "Live show",
+      })))
+    }
+    :move_to(place) => {
+      set_zone(admin, place.zone)
+      model.place = place
+    }
+    :pass(hours) => {
+      wait(1h * hours)
+      model.hour += hours
+    }
+    :hand_over => {
+      name = team.owners[1].send(Server.account.me()).name
+      owner.send(handing_over(owner, login, account_id(owner, name)))
+      team.owners.reverse()
+    }
+    :crash => {
+      kill()
+      start([])
+    }
+  }
+}
+
+test "the server and the calendar agree with a plain model" (
+  last_days: [Near; 4],
+  steps: [Step; 24],
+) with scenarios, test_tabs {
+  set_time_limit(5m)
+  play(() => {
+    (admin, ann) = (signed_in("admin"), joined("ann"))
+    var model = Model {}
+    var team = Team {
+      helpers: Who.all.map(who => add_helper(admin, Name.of(who.title) else panic("a name"), none)),
+      login: add_login(ann, "TikTok"),
+      owners: [ann, joined("bo")],
+      admin,
+    }
+
+    // Everyone begins with the password and a leaving date, so that most steps matter.
+    for who in Who.all {
+      take_step(edit team, edit model, :set_last_day(who, last_days[Int(who)]))
+      take_step(edit team, edit model, :tell(who))
+    }
+
+    for number, step in steps {
+      take_step(edit team, edit model, step)
+      report = team.owners[0].send(Server.reports.one(team.login))
+      check_knowledge(report, model)
+      check_plan(report, model)
+      if number % 12 == 3 { check_calendar_screen(team.owners[0], model) }
+    }
+  })
+}
