@@ -7,7 +7,7 @@ import ../share/joining { anyone_may_join }
 import ./account { joined, mailed_code, signed_in }
 import ./broadcasts { add_broadcast, set_zone }
 import ./helpers { add_helper, march, remove_helper }
-import ./logins { add_login, remove_login }
+import ./logins { Details, add_login, remove_login }
 import ./main { play }
 import ./owners { handing_over }
 import ./passwords { confirm, tell }
@@ -70,6 +70,21 @@ test "an owner can't tell who knows the password of someone else's login" with s
       () => ann.post_call(Server.passwords.record_told(tiktok, [ida])),
     )
     confirm(bo, justgiving, march(1), [hal, ida])
+    try_setting_zone([bo, anonymous()])
+  })
+}
+
+test "an owner can't tell that someone else has a login" with scenarios {
+  set_time_limit(5m)
+  two_worlds.run(play, worlds => {
+    (admin, ann, bo) = (signed_in("admin"), joined("ann"), joined("bo"))
+    (hal, justgiving) = (add_helper(admin, "Hal", march(5)), add_login(bo, "JustGiving"))
+    _ = worlds.secretly(
+      owner: ann,
+      outsiders: [bo, anonymous()],
+      () => ann.post_call(Server.logins.add(Details { name: "TikTok" })),
+    )
+    confirm(bo, justgiving, march(1), [hal])
     try_setting_zone([bo, anonymous()])
   })
 }
