@@ -21,6 +21,7 @@ test "an owner is reminded once a day until they confirm, even across a restart"
     wait(2h)
     expect (count_mail("bo", since), count_mail("ann", since)) == (1, 0)
     expect first_line("bo", since) == "JustGiving: change it today, as a deadline has been missed."
+    expect ["Gus", "Ida", "Max"].all(helper => since.places_reached(helper).is_empty())
 
     kill()
     start([])
