@@ -134,12 +134,12 @@ export mutation confirm_change(
 ) {
   spec login_id = seen.value.login_id
   spec then = (old db).clock(old tx.now)
-  claim if succeeds {
-    old db.logins.row(login_id)?.owner == user.id
-      and day <= then.today
-      and not db.broadcasts.has(day)
-      and every helper_id in helper_ids { db.helpers.has(helper_id) }
-  }
+  claim succeeds
+    == (old db.logins.row(login_id)?.owner == user.id
+      and (old db).saved_login(login_id) is some(login)
+      and seen.value == Knowledge(old db, then, login_id, login)
+      and is_change_day(old db, login, day, then.today)
+      and every helper_id in helper_ids { old db.helpers.has(helper_id) })
 
   claim if succeeds { db.differs_only_in_login(old db, login_id) }
   claim if succeeds {
@@ -161,9 +161,13 @@ export mutation confirm_change(
   if not names.is_empty() { history.record(edit db, edit tx, id, :told(names)) }
 }
 
+spec fn is_change_day(db: State, login: Login, day: time.Date, today: time.Date) -> Bool {
+  is_latest = day == today or every confirmed in login.changed_on { confirmed <= day }
+  day <= today and not db.broadcasts.has(day) and is_latest
+}
+
 fn check_change_day(db: State, login: Login, day: time.Date, today: time.Date) {
-  spec is_latest = day == today or every confirmed in login.changed_on { confirmed <= day }
-  claim succeeds == (day <= today and not db.broadcasts.has(day) and is_latest)
+  claim succeeds == is_change_day(db, login, day, today)
 
   if day > today {
     fail calls.invalid("Confirm a change once you've made it.", field: "day")
