@@ -15,33 +15,52 @@ Open http://127.0.0.1:8081 and sign in. Set the time zone under On air, and invi
 
 ## What's proved
 
-Of the planner (src/planner.stet), for any departures, broadcast days and today:
-- No change is planned on a broadcast day or in the past.
+Of each login's report, from the saved data to what the page is sent (src/reports.stet, plans.stet and planner.stet):
+- It lists just the helpers who are recorded as knowing the password, with their own names and dates. Each who has a leaving date gets a deadline, which is that date plus the login's days.
+- No change is planned on a listed broadcast day or in the past.
 - Every deadline that can be met is met, even if a change slips to the last day that the plan allows it.
-- A deadline is called impossible exactly when no allowed day meets it. That helper is then shut out on the first day that is allowed.
+- A deadline is reported exactly when no allowed day meets it: as overdue if it has passed, and otherwise as blocked. That helper is then shut out on the first day that is allowed.
 - No plan with fewer changes does all of that.
+- A change shuts out just those for whom it's the first after their last day. Everyone who knows the password and hasn't left by then needs the new one, and nobody else does.
+- Those who are shown as waiting are just the ones who are saved as waiting and are still here.
 
-The planner works on day numbers. Gathering its input, counting a deadline from a leaving date, and turning its answer into names and dates are only tested.
+On the page, the people under "Who could still get in" are just those in the reports whose last day has passed, each once.
+
+Of telling and confirming (src/passwords.stet):
+- "I told them" is accepted exactly when the owner names one or more helpers, who are all listed. Each is then saved as told.
+- A confirmation is accepted exactly when it's the owner's, nothing that it depends on has changed since they looked, its day is allowed and everyone who is ticked is listed. The change is then saved, and so is each ticked helper. Of the rest, it clears just those who were told before it, and they're saved as waiting.
 
 Of every change to the saved data (src/rules.stet), where these are also checked as it's made:
 - Someone who is recorded as told stays so until that login's owner confirms a later change.
 - No change is confirmed for a day that hasn't come, or that's listed then as a broadcast day.
 - Only its owner edits or removes a login. A coordinator can hand it to someone else, including themselves.
-- Only a coordinator sets leaving dates, broadcast days and the time zone.
+- Only a coordinator sets leaving dates, broadcast days and the time zone, or renames or flags as disabled someone else's account.
+- Everyone who knows a password is a listed helper, and every login has an owner on the team, who may be disabled. Adding a login checks that its owner is on the team, since it isn't proved that everyone who can sign in is.
+- An entry in a history is never edited, and only goes when its login does.
 
-Those say what can't happen. That each allowed action works, and working out today's date, are only tested.
+Of who sees what (src/access.stet and privacy.stet):
+- An owner gets the reports and histories of just their own logins, and a coordinator gets all of them.
+- Asking for the report or the history of someone else's login gets the same refusal as if there were none.
+- The compiler checks that no other code reads a saved login, apart from the rules and the owner's own reminder.
 
-The function that opens a login for a user is proved to do so for just its owner and the coordinators. The compiler checks that no other code reads a saved login, apart from the rules and the owner's own reminder.
+### Where the proofs stop
+
+- They take as given which date a moment falls on in the telethon's zone (src/wall_clock.stet), and so what today is.
+- They're about calls that return, and rely on Stet's libraries for the store and for who is signed in.
+- They don't cover rows that an earlier release saved. A new release checks those as it starts, for unlisted helpers and owners.
+- Apart from telling and confirming, they say what a change can't do, and not that it saves what was typed.
 
 ## What's only tested
 
-- Three rules are checked on every change, but aren't proved: everyone who knows a password is a listed helper, every login has an owner on the team, and a login's history isn't rewritten.
-- Everything on the screens and in the reminders, including who could still get in and who needs the new password.
-- That no reply gives away another owner's login, and what happens with stale screens, two people at once, lost replies and crashes.
+- That no shared password is asked for or stored. src/main.tests lists the fields of the signed-in screens and their dialogs, every call and every saved field, and fails if one of those gains another. It also sends a password anyway, and looks for it on the disk, in the log and in the mail. Nothing can stop someone from typing one as a name.
+- Dates in the time zone, a change of zone, and saving leaving dates, broadcast days and a login's days. src/routes.tests runs generated steps against a plain model.
+- How the screens draw a report, the order of its lists, which boxes a confirmation offers, what a history says, and the reminders.
+- That no other reply gives away another owner's login, and that an invitation can be withdrawn only until it's accepted.
+- What happens with stale screens, two people at once, lost replies and crashes, and the upgrade of logins that the first release saved.
 
 ## Finding your way
 
-src/ is the server. Start with state.stet for the data, rules.stet for what must hold, and access.stet for who sees what. windows.stet and planner.stet choose the days, plans.stet puts names to them, and reports.stet is what the screens read. The page starts in site/src/app.stet. Most tests are scenes that open the real page, and src/plans.tests describes the telethon that many of them use.
+src/ is the server. Start with state.stet for the data, rules.stet for what must hold, and access.stet for who sees what. windows.stet and planner.stet choose the days, plans.stet puts names to them, and reports.stet is what the screens read. wall_clock.stet turns moments into dates. The page starts in site/src/app.stet. Most tests are scenes that open the real page, and src/plans.tests describes the telethon that many of them use.
 
 The page uses Stet's look, data_table, dialog, toasts, menus, tooltips, combobox and icons. The grid of weeks and the timeline are drawn by hand, since no part draws a calendar or a chart. The team, the broadcast days and a login's helpers are plain lists and not data_tables, since each has one natural order and no columns to compare.
 
