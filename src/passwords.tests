@@ -160,6 +160,23 @@ test "a change today clears those told earlier today, but not those told afterwa
   })
 }
 
+test "someone who has left, and is told the new password before it's confirmed, still knows it"
+    with scenarios, test_tabs {
+  play(() => {
+    Office { ann, tiktok, hal, .. } = office()
+
+    // The next morning Ann changes it. Hal comes back to finish a post, so she gives him the new
+    // one.
+    wait(24h)
+    tell(ann, tiktok, [hal])
+    wait(1h)
+    tab = ann.open_tab("/logins/{tiktok}")
+    tab.click("Confirm a change")
+    tab.click("Confirm")
+    expect who_knows(ann, tiktok) == ["Hal", "Ida", "Jo"]
+  })
+}
+
 test "a change is refused on the wrong day, or from anyone but the owner"
     with scenarios, test_tabs {
   play(() => {
