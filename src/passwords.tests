@@ -7,6 +7,7 @@ import ./helpers { add_helper, listed, march }
 import ./logins { add_login, remove_login }
 import ./main { play }
 import ./reports
+import ./state { Name }
 
 pub fn tell(owner: TestClient, login_id: Str, helper_ids: List<Text>) {
   owner.send(Server.passwords.record_told(login_id, helper_ids))
@@ -174,6 +175,37 @@ test "someone who has left, and is told the new password before it's confirmed, 
     tab.click("Confirm a change")
     tab.click("Confirm")
     expect who_knows(ann, tiktok) == ["Hal", "Ida", "Jo"]
+  })
+}
+
+// There's a helper for each order in which being told, leaving, the change and today can come.
+test "unless a box is unticked, a confirmation forgets only those who can't have the new password"
+    with scenarios, test_tabs {
+  play(() => {
+    (admin, ann) = (signed_in("admin"), joined("ann"))
+    (tiktok, changed) = (add_login(ann, "TikTok"), each(1, 2, 3))
+    var kept = List<Text>(), shut_out = List<Text>()
+    for told in 1..=3 {
+      if told > 1 { wait(24h) }
+      for last in [some(0), some(1), some(2), some(3), none] {
+        name: Text = "Told {told} last {last else 9}"
+        helper = add_helper(admin, Name.of(name) else panic("a name"), last.map(it => march(it)))
+        tell(ann, tiktok, [helper])
+        if told < changed and (last else changed) < changed {
+          shut_out.push(name)
+        } else {
+          kept.push(name)
+        }
+      }
+    }
+
+    tab = ann.open_tab("/logins/{tiktok}")
+    tab.click("Confirm a change")
+    tab.type("Changed on", "{march(changed)}")
+    promise = tab.texts(css("dialog .success")).join("")
+    tab.click("Confirm")
+    expect who_knows(ann, tiktok).sorted() == kept
+    expect (kept + shut_out).filter(name => promise.contains(name)) == shut_out
   })
 }
 
