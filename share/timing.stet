@@ -2,8 +2,8 @@
 import time
 
 // Whether a change that was made on `changed_on`, and is confirmed today, came after someone was
-// told the password. A change that's dated today has just been made. On an earlier day that has
-// both, the order isn't known, so it's safer to say that the change came first.
+// told the password. If both were today, it's taken to have, and the owner ticks those who have the
+// new one. On an earlier day that has both, it's safer to say that the change came first.
 pub fn is_later_change(changed_on: time.Date, told_on: time.Date, today: time.Date) -> Bool {
   told_on < changed_on or told_on == changed_on == today
 }

@@ -1,4 +1,4 @@
-import test_tabs { BrowserTab, css }
+import test_tabs { BrowserTab, css, role }
 import server/scenarios { TestClient, wait }
 import ./account { joined, signed_in }
 import ./broadcasts { add_broadcast }
@@ -86,6 +86,10 @@ test "a deadline that has passed is reported until a change is confirmed"
     expect tab.texts(css(".holders .badge")) == ["Left, can still get in"]
 
     tab.click("Confirm a change")
+    expect tab.texts(css("dialog .alert")) == [
+      "Gus had left, but you recorded telling them today. If that was the old password, untick them to shut them out.",
+    ]
+    tab.click(role(:checkbox, "Gus"))
     tab.click("Confirm")
     expect not tab.is_visible(css(".problems")) and not tab.is_visible(css(".holders .badge"))
     expect tab.texts(css(".changes h3")) == ["Sat, Mar 6"]

@@ -14,8 +14,9 @@ pub view ConfirmChangeDialog(name: Str, knowledge: Knowledge, today: time.Date, 
   live day = @typed_day else today
   live cleared = knowledge.holders.filter(it => is_later_change(@day, it.told_on, today))
   live told_since = knowledge.holders.filter(it => not is_later_change(@day, it.told_on, today))
-  live shut_out = @cleared.filter(holder => has_left(holder.last_day, @day))
-  live staying = @cleared.filter(holder => not has_left(holder.last_day, @day))
+  live shut_out = @cleared.filter(holder => not may_have_new_password(holder, @day))
+  live offered = @cleared.filter(holder => may_have_new_password(holder, @day))
+  live in_doubt = @offered.filter(holder => has_left(holder.last_day, @day))
 
   <dialog.Dialog aria-label="Confirm a change" on.close={on.close()}>
     <h2>"Confirm a change to {name}"</h2>
@@ -37,7 +38,12 @@ pub view ConfirmChangeDialog(name: Str, knowledge: Knowledge, today: time.Date, 
           "{names(@told_since)} will still count as knowing it, having been told on or after that day."
         </p>
       }
-      if not @staying.is_empty() { <NewPasswordChoices staying={@staying}/> }
+      if not @in_doubt.is_empty() {
+        <p class="alert warning">
+          "{names(@in_doubt)} had left, but you recorded telling them today. If that was the old password, untick them to shut them out."
+        </p>
+      }
+      if not @offered.is_empty() { <NewPasswordChoices offered={@offered}/> }
       <footer>
         <button type="button" on.click={on.close()}>"Cancel"</button>
         <button class="primary">"Confirm"</button>
@@ -46,12 +52,17 @@ pub view ConfirmChangeDialog(name: Str, knowledge: Knowledge, today: time.Date, 
   </dialog.Dialog>
 }
 
+// On the day of a change, only the owner knows which password someone was told.
+fn may_have_new_password(holder: Holder, day: time.Date) -> Bool {
+  holder.told_on >= day or not has_left(holder.last_day, day)
+}
+
 // The boxes start ticked, since counting someone who doesn't know is safer than missing one who
 // does.
-view NewPasswordChoices(staying: [Holder]) {
+view NewPasswordChoices(offered: [Holder]) {
   <fieldset name="helper_ids">
     <legend>"Who have you given the new password?"</legend>
-    for holder in staying {
+    for holder in offered {
       <label>
         <input type="checkbox" name="helper_ids" value={holder.id} checked/>{holder.name}
       </label>
