@@ -138,6 +138,16 @@ test "someone who is given the new password and then leaves needs another change
   })
 }
 
+test "a weekend's two changes, both confirmed on Monday, leave no third to make" with scenarios {
+  play(() => {
+    team = telethon()
+    wait(24h * 7)
+    confirm(team.ann, team.id("Instagram"), march(6), [team.id("Jo"), team.id("Max")])
+    confirm(team.ann, team.id("Instagram"), march(7), [team.id("Max")])
+    expect planned_days(team, "Instagram") == []
+  })
+}
+
 // Reads a mark's place or width, on a timeline that covers this many days.
 fn half_days(tab: BrowserTab, row: Int, kind: Str, property: Str, days: Int) -> Int {
   style =
