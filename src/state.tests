@@ -146,6 +146,40 @@ test "an entry is private to its own login, and may go with it" {
   })
 }
 
+type Few = Int where 0 <= it <= 3
+type Hour = Int where 0 <= it <= 23
+
+// `wait` and `delay` are in days, and `hour` is the time of day at which it's confirmed.
+data LateChange { wait: Few, delay: Few, hour: Hour, given_to: List<Few> }
+
+// Summer time begins on March 14 in New York, and in Havana it skips that day's midnight.
+test "however late changes are confirmed, they leave the same people knowing" (
+  changes: [LateChange; 4],
+) {
+  zone_name = each("UTC", "America/New_York", "America/Havana", "Pacific/Kiritimati")
+  zone = tzdata.load(zone_name) else panic("that's a zone")
+  var prompt = tiktok(), late = tiktok(), day = 8, now = noon(8)
+  for change in changes {
+    day += 1 + change.wait
+    helper_ids = change.given_to.map(number => Text("helper {number}"))
+    prompt.confirm_change(
+      march(day),
+      helper_ids,
+      WallClock(zone_name, zone.start_of_day(march(day))),
+    )
+
+    now = max(now, zone.start_of_day(march(day + change.delay)) + 1h * change.hour)
+    clock = WallClock(zone_name, now)
+    late.confirm_change(march(day), helper_ids, clock)
+    expect dates_told(late, clock) == dates_told(prompt, clock) and late.waiting == prompt.waiting
+    expect late.told.all((_, told_at) => told_at <= now)
+  }
+}
+
+fn dates_told(login: Login, clock: WallClock) -> List<(Text, time.Date)> {
+  login.told.map((id, told_at) => (id, clock.date_of(told_at))).sorted()
+}
+
 test "an old login keeps everyone who was told, and dates nobody earlier" {
   var first = LoginV1 { name: "TikTok", kind: :other, days_allowed: 9, changed_on: [march(2)] }
   first.told["hal"] = march(4)
