@@ -64,8 +64,8 @@ fn Model.is_free(self, day: Int) -> Bool { day >= @today() and not @broadcasts.h
 
 fn Model.is_here(self, who: Who, day: Int) -> Bool { day <= (@last_days.get(who) else day) }
 
-fn Model.tell(edit self, who: Who) {
-  @told_at[who] = @hour
+fn Model.tell(edit self, who: Who, hour: Int) {
+  @told_at[who] = hour
   _ = @waiting.swap_remove(who)
 }
 
@@ -80,7 +80,11 @@ fn Model.confirm(edit self, day: Int, ticked: Who?) -> Bool {
   }
 
   @changes.push(day)
-  if ticked is some(who) { @tell(who) }
+  if ticked is some(who) {
+    last_hour = min(@hour, day * 24 - 1 - @place.hours_ahead)
+    @tell(who, max(last_hour, @told_at.get(who) else last_hour))
+  }
+
   true
 }
 
@@ -175,7 +179,7 @@ fn take_step(edit team: Team, edit model: Model, step: Step) {
   match step {
     :tell(who) => {
       owner.send(Server.passwords.record_told(login, [team.helpers[Int(who)]]))
-      model.tell(who)
+      model.tell(who, model.hour)
     }
     :confirm(offset, ticked) => {
       day = model.today() + offset

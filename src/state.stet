@@ -121,9 +121,11 @@ pub spec fn is_confirmed(
   given_to: [Text],
   clock: WallClock,
 ) -> Bool {
+  given_at = clock.latest_on(day)
   after.changed_on == before.changed_on + [day] and every id: Text {
     if given_to.has(id) {
-      after.told.get(id) is some(latest) and latest >= clock.now and not after.waiting.has(id)
+      kept = if is_cleared(before, id, day, clock) { none } else { before.told.get(id) }
+      after.told.get(id) == max(given_at, kept else given_at) and not after.waiting.has(id)
     } else if is_cleared(before, id, day, clock) {
       not after.told.has(id) and after.waiting.has(id)
     } else {
@@ -132,13 +134,14 @@ pub spec fn is_confirmed(
   }
 }
 
-// `helper_ids` are those who have been given the new password.
+// `helper_ids` are those who have been given the new password. They're dated with the change, even
+// if it's confirmed late, since the password that they have only works until the next one.
 pub fn Login.confirm_change(edit self, day: time.Date, helper_ids: [Text], clock: WallClock) {
   claim nobody_is_forgotten(old self, self, clock)
   claim is_confirmed(old self, self, day, helper_ids, clock)
 
   @change_password(day, clock)
-  @tell(helper_ids, clock.now)
+  @tell(helper_ids, clock.latest_on(day))
 }
 
 fn Login.change_password(edit self, day: time.Date, clock: WallClock) {
