@@ -253,6 +253,17 @@ test "nor does it clear someone who knew already, and was told again meanwhile" 
   })
 }
 
+test "a confirmation that arrives after midnight isn't accepted with another meaning"
+    with scenarios {
+  play(() => {
+    Office { ann, tiktok, .. } = office()
+    wait(14h + 59m)
+    late = confirming(ann, tiktok, march(1))
+    wait(2m)
+    expect ann.send(late) fails e and e.message.contains("changed since")
+  })
+}
+
 test "a change is confirmed once, whatever the network does" with scenarios, test_tabs {
   play(() => {
     Office { ann, tiktok, .. } = office()
@@ -336,5 +347,19 @@ test "a change can be confirmed today, even if the last one is now dated tomorro
     expect confirm(ann, tiktok, march(-1)) fails e and e.message.contains("A later change")
     confirm(ann, tiktok, march(0), [jo])
     expect who_knows(ann, tiktok) == ["Jo"]
+  })
+}
+
+test "a confirmation doesn't clear someone whom it was shown to keep" with scenarios {
+  play(() => {
+    Office { admin, ann, tiktok, .. } = office()
+
+    // It's 05:00 on the 2nd, so a change on the 1st clears nobody who was told that day. Before it
+    // arrives the zone is set to one where it's still the 1st, and where they were told on the 1st.
+    wait(20h)
+    late = confirming(ann, tiktok, march(1))
+    set_zone(admin, "America/Los_Angeles")
+    expect ann.send(late) fails e and e.message.contains("changed since")
+    expect who_knows(ann, tiktok) == ["Hal", "Ida", "Jo"]
   })
 }
