@@ -27,6 +27,25 @@ pub fn Knowledge.new(db: State, clock: WallClock, login_id: Str, login: Login) -
   Knowledge { login_id, holders: holders(db, clock, login), changed_on: login.changed_on }
 }
 
+// Whatever else has happened since the owner looked, a change clears the people that it would have
+// cleared then. Nothing calls this.
+pub fn knowledge_settles_who_is_cleared(
+  then: (State, WallClock, Login),
+  now: (State, WallClock, Login),
+  login_id: Text,
+  helper_id: Text,
+  day: time.Date,
+) -> ProofOnly<Bool> {
+  claim result
+
+  seen = Knowledge(then.0, then.1, login_id, then.2)
+  if seen != Knowledge(now.0, now.1, login_id, now.2) { return proof_only(true) }
+  proof_only(
+    state.is_cleared(then.2, helper_id, day, then.1)
+      == state.is_cleared(now.2, helper_id, day, now.1)
+  )
+}
+
 // Everyone who is recorded as told is there, with their own name and dates, and nobody else is.
 pub spec fn are_the_holders(found: [Holder], db: State, clock: WallClock, login: Login) -> Bool {
   found.size == login.told.size

@@ -107,7 +107,7 @@ pub fn Login.tell(edit self, helper_ids: [Text], now: Moment) {
 }
 
 // Whoever was told before a change stops knowing, and whoever may have been told after it doesn't.
-spec fn is_cleared(login: Login, helper_id: Str, day: time.Date, clock: WallClock) -> Bool {
+pub spec fn is_cleared(login: Login, helper_id: Str, day: time.Date, clock: WallClock) -> Bool {
   told_at = login.told.get(helper_id) else return false
   told_on = clock.date_of(told_at)
   told_on < day or (told_on == day and day == clock.today)
