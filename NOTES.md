@@ -40,7 +40,7 @@ The brief is silent on these. Each says what the program does today.
 - Being told is timed at the moment that it's recorded. Someone who is ticked in a confirmation for an earlier day counts as told at the end of that day, so the next change clears them. The date of telling follows the time zone if that's changed. Dates that people typed, and those in a history, stay as they are. Someone whom the first release recorded counts as told at noon UTC on that date. A helper who has left can still be recorded as told.
 - A change can be confirmed for an earlier day, but not for one before the last change. It doesn't clear anyone who was told on or after that day. One that's dated today clears everyone who has been recorded so far, unless the date that they were told is still to come, as after the server's clock is set back.
 - When confirming, everyone who is staying starts ticked as having the new password. For a change that's dated today, so does anyone who has left but was recorded as told today, since that may have been the new one. Anyone who is unticked no longer counts as knowing it, and is listed as waiting until they're told, leave or are marked as not needing it.
-- A confirmation is refused if who knows the password, when they were told or their leaving dates changed since the owner looked.
+- A confirmation is refused if today's date, who knows the password, when they were told or their leaving dates changed since the owner looked.
 - A login has from 1 to 365 days to change. Whoever adds it owns it. It can be removed, with its history, only once no helper knows its password.
 - A helper can be removed only if they know no password. No two helpers have the same name, whatever its case.
 - Broadcast days are added from today on, up to 31 at a time. Dates are in the years 2000 to 2099.

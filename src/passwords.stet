@@ -21,10 +21,20 @@ pub data Holder {
 
 // All that confirming a change depends on. If any of it has moved on since the owner looked,
 // they're asked to look again.
-pub data Knowledge { login_id: Text, holders: List<Holder>, changed_on: List<time.Date> }
+pub data Knowledge {
+  login_id: Text,
+  today: time.Date,
+  holders: List<Holder>,
+  changed_on: List<time.Date>,
+}
 
 pub fn Knowledge.new(db: State, clock: WallClock, login_id: Str, login: Login) -> Knowledge {
-  Knowledge { login_id, holders: holders(db, clock, login), changed_on: login.changed_on }
+  Knowledge {
+    login_id,
+    today: clock.today,
+    holders: holders(db, clock, login),
+    changed_on: login.changed_on,
+  }
 }
 
 // Whatever else has happened since the owner looked, a change clears the people that it would have

@@ -8,12 +8,13 @@ import ../../share/timing { has_left, is_later_change }
 import ../../src/passwords { Holder, Knowledge }
 import ./layout { Field }
 
-pub view ConfirmChangeDialog(name: Str, knowledge: Knowledge, today: time.Date, on.close) {
+pub view ConfirmChangeDialog(name: Str, knowledge: Knowledge, on.close) {
   live decision = calls.deciding_on(knowledge)
-  var typed_day: time.Date? = today
-  live day = @typed_day else today
-  live cleared = knowledge.holders.filter(it => is_later_change(@day, it.told_on, today))
-  live told_since = knowledge.holders.filter(it => not is_later_change(@day, it.told_on, today))
+  var typed_day: time.Date? = knowledge.today
+  live day = @typed_day else knowledge.today
+  live cleared = knowledge.holders.filter(it => is_later_change(@day, it.told_on, knowledge.today))
+  live told_since =
+    knowledge.holders.filter(it => not is_later_change(@day, it.told_on, knowledge.today))
   live shut_out = @cleared.filter(holder => not may_have_new_password(holder, @day))
   live offered = @cleared.filter(holder => may_have_new_password(holder, @day))
   live in_doubt = @offered.filter(holder => has_left(holder.last_day, @day))

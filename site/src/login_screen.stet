@@ -61,7 +61,6 @@ view LoginScreen(id: Text) at "/logins/{id}" in Shell {
     <ConfirmChangeDialog
       name={@details.name}
       knowledge={@report.knowledge}
-      today={@report.today}
       on.close={@is_confirming = false}
     />
   }
