@@ -134,6 +134,23 @@ test "those who are staying wait for the new password, until they're told or don
   })
 }
 
+test "someone who is still waiting at the next change needs its password, and can be given it"
+    with scenarios, test_tabs {
+  play(() => {
+    Office { ann, tiktok, ida, .. } = office()
+    wait(24h)
+    confirm(ann, tiktok, march(2), [ida])
+    wait(24h)
+    tab = ann.open_tab("/logins/{tiktok}")
+    expect tab.texts(css(".waiting .name")) == ["Jo"]
+    expect tab.texts(css(".changes dd")) == ["Ida", "Jo"]
+    tab.click("Confirm a change")
+    expect tab.texts(css("dialog fieldset label")) == ["Jo"]
+    tab.click("Confirm")
+    expect who_knows(ann, tiktok) == ["Jo"] and not tab.is_visible(css(".waiting"))
+  })
+}
+
 test "a change that's confirmed late doesn't clear anyone who was told since"
     with scenarios, test_tabs {
   play(() => {
