@@ -88,6 +88,11 @@ fn Model.confirm(edit self, day: Int, ticked: Who?) -> Bool {
   true
 }
 
+// Those who use the login, whether or not the latest password has reached them.
+fn Model.users_on(self, day: Int) -> List<Who> {
+  Who.all.filter(who => (@told_at.has(who) or @waiting.has(who)) and @is_here(who, day))
+}
+
 fn Model.leavers(self) -> List<Who> {
   Who.all.filter(who => @told_at.has(who) and @last_days.has(who))
 }
@@ -139,8 +144,7 @@ fn check_plan(report: Report, model: Model) {
     gone = remaining.filter(who => not model.is_here(who, day))
     remaining.retain(who => model.is_here(who, day))
     expect change.shuts_out.sorted() == titles(gone) and not gone.is_empty()
-    expect change.needs_new.sorted()
-      == titles(Who.all.filter(who => model.told_at.has(who) and model.is_here(who, day)))
+    expect change.needs_new.sorted() == titles(model.users_on(day))
     expect change.is_late == gone.any(who => model.problem(who) is not none)
 
     // It's planned for the first day that serves them all, and can slip to the last.
@@ -169,6 +173,20 @@ fn check_calendar_screen(user: TestClient, model: Model) {
   expect Who.all.filter(who => tab.texts(css(".still-in li")).any(it => it.contains(who.title)))
     == still_in
   tab.close()  // or it would poll for changes through every hour that passes
+}
+
+// There's a box for each helper who needs today's new password, or may have been told it.
+fn check_confirm_dialog(owner: TestClient, login_id: Str, model: Model) {
+  tab = owner.open_tab("/logins/{login_id}")
+  tab.click("Confirm a change")
+  today = model.today()
+  offered = Who.all.filter(
+    who => model.users_on(today).has(who)
+      or model.told_at.get(who).map(hour => model.day_of(hour)) == today
+  )
+
+  expect tab.texts(css("dialog fieldset label")).sorted() == titles(offered)
+  tab.close()
 }
 
 // `owners` has the login's owner first, and the other second.
@@ -258,6 +276,7 @@ test "the server and the calendar agree with a plain model" (
       check_knowledge(report, model)
       check_plan(report, model)
       if number % 12 == 3 { check_calendar_screen(team.owners[0], model) }
+      if number == 9 { check_confirm_dialog(team.owners[0], team.login, model) }
     }
   })
 }
