@@ -35,11 +35,11 @@ The brief is silent on these. Each says what the program does today.
 ## Other rules
 - A change is planned for the first day on which it shuts out its whole group. The plan also gives the last day to which it can slip at no cost.
 - Plans are made afresh from today, so a change that isn't confirmed moves on to the next day that's allowed.
-- A plan takes it that everyone who knows the password and is still here will be given each new one. Someone with no leaving date causes no change.
+- A plan takes it that everyone who knows the password and is still here will be given each new one. Those who are waiting need it too, but cause no change until they're told. Someone with no leaving date causes no change.
 - The whole telethon has one time zone, which is UTC until a coordinator sets it.
 - Being told is timed at the moment that it's recorded. Someone who is ticked in a confirmation for an earlier day counts as told at the end of that day, so the next change clears them. The date of telling follows the time zone if that's changed. Dates that people typed, and those in a history, stay as they are. Someone whom the first release recorded counts as told at noon UTC on that date. A helper who has left can still be recorded as told.
 - A change can be confirmed for an earlier day, but not for one before the last change. It doesn't clear anyone who was told on or after that day. One that's dated today clears everyone who has been recorded so far, unless the date that they were told is still to come, as after the server's clock is set back.
-- When confirming, everyone who is staying starts ticked as having the new password. For a change that's dated today, so does anyone who has left but was recorded as told today, since that may have been the new one. Anyone who is unticked no longer counts as knowing it, and is listed as waiting until they're told, leave or are marked as not needing it.
+- When confirming, everyone who is staying starts ticked as having the new password, including those who were waiting for the last one. For a change that's dated today, so does anyone who has left but was recorded as told today, since that may have been the new one. Anyone who is unticked no longer counts as knowing it, and is listed as waiting until they're told, leave or are marked as not needing it.
 - A confirmation is refused if today's date, who knows the password, when they were told or their leaving dates changed since the owner looked.
 - A login has from 1 to 365 days to change. Whoever adds it owns it. It can be removed, with its history, only once no helper knows its password.
 - A helper can be removed only if they know no password. No two helpers have the same name, whatever its case.

@@ -21,7 +21,7 @@ Of each login's report, from the saved data to what the page is sent (src/report
 - Every deadline that can be met is met, even if a change slips to the last day that the plan allows it.
 - A deadline is reported exactly when no allowed day meets it: as overdue if it has passed, and otherwise as blocked. That helper is then shut out on the first day that is allowed.
 - No plan with fewer changes does all of that.
-- A change shuts out just those for whom it's the first after their last day. Everyone who knows the password and hasn't left by then needs the new one, and nobody else does.
+- A change shuts out just those for whom it's the first after their last day. Everyone who knows the password or is waiting for it, and hasn't left by then, needs the new one, and nobody else does.
 - Those who are shown as waiting are just the ones who are saved as waiting and are still here.
 
 On the page, the people under "Who could still get in" are just those in the reports whose last day has passed, each once.

@@ -91,12 +91,13 @@ fn holders(db: State, clock: WallClock, login: Login) -> List<Holder> {
   )
 }
 
-pub data Waiter { key id: Text, name: Text }
+pub data Waiter { key id: Text, name: Text, last_day: time.Date? }
 
 pub spec fn is_waiting(waiter: Waiter, db: State, login: Login, today: time.Date) -> Bool {
   login.waiting.has(waiter.id)
     and db.helpers.row(waiter.id) is some(helper)
     and waiter.name == helper.name
+    and waiter.last_day == helper.last_day
     and not (helper.last_day is some(last_day) and last_day < today)
 }
 
@@ -111,7 +112,8 @@ pub fn waiting(db: State, login: Login, today: time.Date) -> List<Waiter> {
     }
 
     helper = db.helpers.get(id) else continue
-    if not has_left(helper.last_day, today) { waiters.push(Waiter { id, name: helper.name }) }
+    if has_left(helper.last_day, today) { continue }
+    waiters.push(Waiter { id, name: helper.name, last_day: helper.last_day })
   }
 
   waiters.sorted_by(waiter => waiter.name[..])

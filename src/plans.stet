@@ -1,7 +1,7 @@
 // A login's plan in names and dates. planner.stet chooses the days.
 import time
 import ../share/timing { has_left }
-import ./passwords { Holder }
+import ./passwords { Holder, Waiter }
 import ./planner { Calendar, Departure }
 import ./state { DaysAllowed, State }
 import ./windows { Window }
@@ -90,15 +90,24 @@ spec fn is_allowed(change: Change, calendar: Calendar) -> Bool {
 }
 
 // A helper still needs the password on their last day.
-spec fn names_the_right_people(change: Change, leavers: [Leaver], holders: [Holder]) -> Bool {
+spec fn is_here(last_day: time.Date?, day: time.Date) -> Bool {
+  not (last_day is some(last) and last < day)
+}
+
+spec fn names_the_right_people(
+  change: Change,
+  leavers: [Leaver],
+  holders: [Holder],
+  waiting: [Waiter],
+) -> Bool {
   (every name: Text {
     change.shuts_out.has(name)
       == any leaver in leavers { leaver.name == name and leaver.shut_out_on == change.day }
   })
     and (every name: Text {
-      change.needs_new.has(name) == any holder in holders {
-        holder.name == name and not (holder.last_day is some(last_day) and last_day < change.day)
-      }
+      change.needs_new.has(name)
+        == ((any holder in holders { holder.name == name and is_here(holder.last_day, change.day) })
+          or any waiter in waiting { waiter.name == name and is_here(waiter.last_day, change.day) })
     })
     and change.is_late == any leaver in leavers {
       leaver.shut_out_on == change.day and leaver.problem is not none
@@ -119,7 +128,13 @@ pub fn calendar(db: State, today: time.Date) -> Calendar {
   Calendar { today: today.day_number(), broadcast_days: Set.of(days) }
 }
 
-pub fn Plan.new(calendar: Calendar, days_allowed: DaysAllowed, holders: [Holder]) -> Plan {
+// Those who are waiting can't get in, so they cause no change, but they need each new password.
+pub fn Plan.new(
+  calendar: Calendar,
+  days_allowed: DaysAllowed,
+  holders: [Holder],
+  waiting: [Waiter],
+) -> Plan {
   claim lists_the_leavers(result.leavers, holders)
   claim every leaver in result.leavers { has_right_deadline(leaver, calendar, days_allowed) }
   claim every leaver in result.leavers {
@@ -127,7 +142,10 @@ pub fn Plan.new(calendar: Calendar, days_allowed: DaysAllowed, holders: [Holder]
   }
 
   claim every change in result.changes { is_allowed(change, calendar) }
-  claim every change in result.changes { names_the_right_people(change, result.leavers, holders) }
+  claim every change in result.changes {
+    names_the_right_people(change, result.leavers, holders, waiting)
+  }
+
   claim every i in 1..result.changes.size {
     result.changes[i - 1].latest_day < result.changes[i].day
   }
@@ -144,7 +162,23 @@ pub fn Plan.new(calendar: Calendar, days_allowed: DaysAllowed, holders: [Holder]
     describe_leaver(calendar, windows, holder, try departure_of(holder, days_allowed))
   })
 
-  Plan { changes: windows.map(window => describe_change(window, leavers, holders)), leavers }
+  changes = windows.map(window => describe_change(window, leavers, holders, waiting))
+  prove every window in windows {
+    any change in changes {
+      change.day.day_number() == window.first and change.latest_day.day_number() == window.last
+    }
+  }
+
+  prove every leaver in leavers {
+    departure = leaving_on(leaver.last_day, days_allowed)
+    any window in windows {
+      window.first == leaver.shut_out_on.day_number()
+        and planner.serves(calendar, window.first, departure)
+        and planner.serves(calendar, window.last, departure)
+    }
+  }
+
+  Plan { changes, leavers }
 }
 
 fn departure_of(holder: Holder, days_allowed: DaysAllowed) -> Departure? {
@@ -180,18 +214,24 @@ fn problem_with(calendar: Calendar, departure: Departure) -> Problem? {
   if departure.deadline < calendar.today { :overdue } else { :blocked }
 }
 
-fn describe_change(window: Window, leavers: [Leaver], holders: [Holder]) -> Change {
+fn describe_change(
+  window: Window,
+  leavers: [Leaver],
+  holders: [Holder],
+  waiting: [Waiter],
+) -> Change {
   claim result.day.day_number() == window.first and result.latest_day.day_number() == window.last
-  claim names_the_right_people(result, leavers, holders)
+  claim names_the_right_people(result, leavers, holders, waiting)
 
   day = date(window.first)
   shut_out = leavers.filter(leaver => leaver.shut_out_on == day)
   staying = holders.filter(holder => not has_left(holder.last_day, day))
+  still_waiting = waiting.filter(waiter => not has_left(waiter.last_day, day))
   Change {
     day,
     latest_day: date(window.last),
     shuts_out: shut_out.map(leaver => leaver.name),
-    needs_new: staying.map(holder => holder.name),
+    needs_new: staying.map(holder => holder.name) + still_waiting.map(waiter => waiter.name),
     is_late: shut_out.any(leaver => leaver.problem is not none),
   }
 }

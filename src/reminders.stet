@@ -69,7 +69,8 @@ fn remind(mailer: Mailer, site_url: Href, job: jobs.Job<Text>) {
 // Mail gets forwarded, so this doesn't say who could get in.
 fn line_for(db: State, clock: WallClock, calendar: Calendar, visible: VisibleLogin) -> Text? {
   login = visible.login
-  plan = Plan(calendar, login.days_allowed, Knowledge(db, clock, visible.id, login).holders)
+  holders = Knowledge(db, clock, visible.id, login).holders
+  plan = Plan(calendar, login.days_allowed, holders, passwords.waiting(db, login, clock.today))
   change = try plan.changes.first()
   if change.day.day_number() != calendar.today { return none }
   if change.is_late {

@@ -37,7 +37,7 @@ spec fn is_right(shown: Report, db: State, clock: WallClock, calendar: Calendar)
     and shown.details.days_allowed == login.days_allowed
     and shown.knowledge.login_id == shown.id
     and passwords.are_the_holders(shown.knowledge.holders, db, clock, login)
-    and shown.plan == Plan(calendar, login.days_allowed, shown.knowledge.holders)
+    and shown.plan == Plan(calendar, login.days_allowed, shown.knowledge.holders, shown.waiting)
     and every waiter: Waiter {
       shown.waiting.has(waiter) == passwords.is_waiting(waiter, db, login, clock.today)
     }
@@ -80,6 +80,7 @@ fn report(
 
   today = clock.today
   knowledge = Knowledge(db, clock, visible.id, visible.login)
+  waiting = passwords.waiting(db, visible.login, today)
   Report {
     id: visible.id,
     details: Details(visible.login),
@@ -88,8 +89,8 @@ fn report(
     is_owner_disabled: db.disabled.has(visible.owner_id),
     is_mine: access.owns(user, visible),
     today,
-    waiting: passwords.waiting(db, visible.login, today),
-    plan: Plan(calendar, visible.login.days_allowed, knowledge.holders),
+    plan: Plan(calendar, visible.login.days_allowed, knowledge.holders, waiting),
     knowledge,
+    waiting,
   }
 }

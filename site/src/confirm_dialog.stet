@@ -5,10 +5,10 @@ import time
 import widgets/dialog
 import widgets/toasts
 import ../../share/timing { has_left, is_later_change }
-import ../../src/passwords { Holder, Knowledge }
+import ../../src/passwords { Holder, Knowledge, Waiter }
 import ./layout { Field }
 
-pub view ConfirmChangeDialog(name: Str, knowledge: Knowledge, on.close) {
+pub view ConfirmChangeDialog(name: Str, knowledge: Knowledge, waiting: [Waiter], on.close) {
   live decision = calls.deciding_on(knowledge)
   var typed_day: time.Date? = knowledge.today
   live day = @typed_day else knowledge.today
@@ -44,7 +44,9 @@ pub view ConfirmChangeDialog(name: Str, knowledge: Knowledge, on.close) {
           "{names(@in_doubt)} had left, but you recorded telling them today. If that was the old password, untick them to shut them out."
         </p>
       }
-      if not @offered.is_empty() { <NewPasswordChoices offered={@offered}/> }
+      if not @offered.is_empty() or not waiting.is_empty() {
+        <NewPasswordChoices holders={@offered} waiting={waiting}/>
+      }
       <footer>
         <button type="button" on.click={on.close()}>"Cancel"</button>
         <button class="primary">"Confirm"</button>
@@ -58,17 +60,17 @@ fn may_have_new_password(holder: Holder, day: time.Date) -> Bool {
   holder.told_on >= day or not has_left(holder.last_day, day)
 }
 
-// The boxes start ticked, since counting someone who doesn't know is safer than missing one who
-// does.
-view NewPasswordChoices(offered: [Holder]) {
+view NewPasswordChoices(holders: [Holder], waiting: [Waiter]) {
   <fieldset name="helper_ids">
     <legend>"Who have you given the new password?"</legend>
-    for holder in offered {
-      <label>
-        <input type="checkbox" name="helper_ids" value={holder.id} checked/>{holder.name}
-      </label>
-    }
+    for holder in holders { <HelperBox id={holder.id} name={holder.name}/> }
+    for waiter in waiting { <HelperBox id={waiter.id} name={waiter.name}/> }
   </fieldset>
+}
+
+// A box starts ticked, since counting someone who doesn't know is safer than missing one who does.
+view HelperBox(id: Str, name: Str) {
+  <label><input type="checkbox" name="helper_ids" value={id} checked/>{name}</label>
 }
 
 fn names(holders: [Holder]) -> Text { locale.list(holders.map(holder => holder.name)) }

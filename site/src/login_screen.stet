@@ -61,6 +61,7 @@ view LoginScreen(id: Text) at "/logins/{id}" in Shell {
     <ConfirmChangeDialog
       name={@details.name}
       knowledge={@report.knowledge}
+      waiting={@report.waiting}
       on.close={@is_confirming = false}
     />
   }
