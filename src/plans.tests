@@ -175,3 +175,16 @@ test "the timeline draws each deadline and change where it falls" with scenarios
       == "Last day Sun, Mar 14. Deadline Wed, Mar 17. Change Mon, Mar 15."
   })
 }
+
+test "the keyboard can bring up a deadline's date" with scenarios, test_tabs {
+  play(() => {
+    team = telethon()
+    tab = team.ann.open_tab("/logins/{team.id("Instagram")}")
+    tab.focus("Confirm a change")
+    tab.press("tab")  // to the link in Kit's problem
+    tab.press("tab")
+    wait(1s)
+    expect tab.texts(role(:tooltip))
+      == ["Last day Wed, Mar 3. Deadline Sat, Mar 6. Change Sat, Mar 6."]
+  })
+}
