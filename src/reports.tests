@@ -143,3 +143,17 @@ test "a change that could slip still counts as planned for today" with scenarios
     expect tab.texts(css(".changes .badge")) == ["Sun, Mar 7 at the latest"]
   })
 }
+
+test "on every screen, whatever has a tooltip can be reached by Tab" with scenarios, test_tabs {
+  play(() => {
+    team = telethon()
+    tab = team.admin.open_tab("/logins/{team.id("Instagram")}")
+    tips = css("[data-tip], [title]")
+    reachable = css(":is([data-tip], [title]):is(a[href], button, input, select, [tabindex='0'])")
+    expect tab.count(tips) > 0 and tab.count(reachable) == tab.count(tips)
+    for address in ["/", "/logins", "/helpers", "/broadcasts", "/team", "/account"] {
+      tab.visit(address)
+      expect tab.count(reachable) == tab.count(tips)
+    }
+  })
+}
