@@ -51,7 +51,13 @@ view Track(leaver: Leaver, scale: Scale, broadcast_days: [time.Date]) {
   (change_starts, change_ends) =
     (scale.start_of(leaver.shut_out_on), scale.end_of(leaver.shut_out_on))
 
-  <div class="track" role="img" aria-label={summary(leaver)} data-tip={summary(leaver)}>
+  <div
+    class="track"
+    role="img"
+    tabindex="0"
+    aria-label={summary(leaver)}
+    data-tip={summary(leaver)}
+  >
     for day in broadcast_days key day {
       <Bar kind="stripe" from={scale.start_of(day)} to={scale.end_of(day)}/>
     }
