@@ -78,6 +78,8 @@ pub fn login(db: State, user: User, id: Str) -> VisibleLogin {
 
 // A login's entries and their ids, oldest first.
 pub fn history(db: State, visible: VisibleLogin) -> List<(Text, Entry)> {
+  claim every item in result { db.has_entry(visible.id, item.1) }
+
   reader = private_rows.read_as(visible.id)
   rows = db.history.all().under(visible.id).to_list()
   rows.filter_map((((_, id), stored)) => (id, copy (try stored.read(reader))))

@@ -20,6 +20,11 @@ pub fn record(edit db: State, edit tx: Tx, login_id: Str, take event: Event) {
 // The newest comes first.
 export query of_login(user: User, db: State, id: Text) -> List<ListedEntry> {
   claim succeeds == access.may_see(db, user, id)
+  claim if succeeds {
+    every shown in result {
+      db.has_entry(id, Entry { day: shown.day, by: shown.by, event: shown.event })
+    }
+  }
 
   access.history(db, access.login(db, user, id)).reversed().map(((entry_id, entry)) => {
     ListedEntry { id: entry_id, day: entry.day, by: entry.by, event: entry.event }

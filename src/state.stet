@@ -198,6 +198,15 @@ pub spec fn State.saved_login(self, id: Str) -> Login? {
   row.read(private_rows.read_as(row.owner))
 }
 
+// Whether this is saved in the history, and is private to this login.
+pub spec fn State.has_entry(self, login_id: Str, entry: Entry) -> Bool {
+  any key: (Text, Text) {
+    @history.row(key) is some(row)
+      and row.owner == login_id
+      and row.read(private_rows.read_as(login_id)) == entry
+  }
+}
+
 // Whether all that has happened since `before` is an edit of this login, and entries about it.
 pub spec fn State.differs_only_in_login(self, before: State, id: Str) -> Bool {
   identical(self, State { ..before, logins: @logins, history: @history })
