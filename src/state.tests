@@ -126,6 +126,16 @@ test "every login has an owner on the team" {
   expect is_allowed("cy", coordinator, db => db.names.remove("bo"))
 }
 
+// A release that's starting runs the invariants with nothing before, so that every row is new.
+test "a start finds an old login whose helper or owner is missing" {
+  var saved = sample_state()
+  missing = each("nobody", "hal", "jo", "ann", "bo")
+  saved.helpers.remove(missing)
+  saved.names.remove(missing)
+  expect told_helpers_exist(State {}, saved) == (missing != "hal")
+  expect owners_exist(State {}, saved) == (missing != "ann")
+}
+
 test "only a coordinator disables an account" {
   role = each(0, coordinator)
   expect is_allowed("cy", role, db => db.disabled.put("bo", Moment.epoch()))
