@@ -4,10 +4,16 @@
 The brief is silent on these. Each says what the program does today.
 
 - **Can a change on a helper's leaving date shut them out?** No. The date is their last day, on which they still need the password. "Within 3 days" means on one of the three days after it, so the least that an owner can set is 1.
-- **What is planned for a deadline that can't be met?** It's reported, and that helper is shut out on the first day that a change is allowed. The plan has the fewest changes that do that and meet every other deadline.
-- **What about an emergency change on a broadcast day?** It can't be confirmed with that date, since nothing may change then. A coordinator has to take the day off the list first.
+- **What is planned for a deadline that can't be met?** It's reported, and that helper is shut out on the first day that a change is allowed. The plan has the fewest changes that do that and meet every other deadline. That can be more than the other deadlines need, since the helper could instead wait for the next change that's planned anyway.
+- **What about an emergency change on a broadcast day?** It can't be confirmed with that date, since nothing may change then. A coordinator has to take the day off the list first, and can't put it back once it has passed.
 - **Can an owner take back "I told them" if it was a slip?** No. The brief lets only a confirmed change end it, and the slip costs at most one change.
-- **What if a login's owner leaves?** The login is handed to someone else. Owners aren't counted as knowing a password, so the new owner has to add the old one as a helper and record that they were told.
+- **What if a login's owner leaves?** The login is handed to someone else. Owners aren't counted as knowing a password, so the new owner has to add the old one as a helper and record that they were told. Until then, an owner who has been disabled isn't shown as able to get in.
+- **May a coordinator take a login for themselves?** Yes, so that none is stranded. They're then its owner, so they can confirm a change that wasn't made, and remove the login with the history that would show it. The alternatives are to allow that only when the owner is disabled, or to keep a removed login's history.
+- **May a login be handed to someone who hasn't accepted their invitation?** Yes. Until they do, nobody can confirm its changes, it isn't flagged, and its reminders go to an address that nobody has confirmed. The alternative is to refuse the handover, or to flag it.
+- **Must names be easy to tell apart?** Only helpers' have to differ, and a doubled space or an invisible character is enough. Two of the team can have the same name, and anyone can rename themselves "Admin", though a handover and a history show only names. The alternative is to refuse such names, or to show addresses to owners.
+- **Can an owner say when someone was told?** No, it's the moment that they record it. So if it's recorded late, a change that was made in between doesn't clear them, and another is planned. A date field would save that change, but a slip in it could clear someone who knows.
+- **Should an owner be mailed about a change that only becomes due after 07:00?** Not until the next morning, when a one-day deadline has passed. The calendar shows it at once.
+- **Should "by Tuesday at the latest" name the broadcast days before then?** Neither the plan's badge nor the mail does. On those days the page warns, and a change can't be confirmed.
 
 ## Rules that must always hold
 1. No shared password is ever asked for or stored.

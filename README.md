@@ -28,10 +28,11 @@ On the page, the people under "Who could still get in" are just those in the rep
 
 Of telling and confirming (src/passwords.stet):
 - "I told them" is accepted exactly when the owner names one or more helpers, who are all listed. Each is then saved as told.
-- A confirmation is accepted exactly when it's the owner's, nothing that it depends on has changed since they looked, its day is allowed and everyone who is ticked is listed. The change is then saved, and so is each ticked helper. Of the rest, it clears just those who were told before it, and they're saved as waiting.
+- A confirmation is accepted exactly when it's the owner's, nothing that it depends on has changed since they looked, its day is allowed and everyone who is ticked is listed. The change is then saved, and so is each ticked helper, as told with it. Of the rest, it clears just those who were told before its day, or on its day if that's today, and they're saved as waiting.
+- Those whom it clears are the ones that it would have cleared when the owner looked.
 
 Of every change to the saved data (src/rules.stet), where these are also checked as it's made:
-- Someone who is recorded as told stays so until that login's owner confirms a later change.
+- Someone who is recorded as told stays so until that login's owner confirms a later change. One that's dated today counts as later than whatever was recorded earlier today, so it's up to the owner's ticks to keep those who have the new password.
 - No change is confirmed for a day that hasn't come, or that's listed then as a broadcast day.
 - Only its owner edits or removes a login. A coordinator can hand it to someone else, including themselves.
 - Only a coordinator sets leaving dates, broadcast days and the time zone, or renames or flags as disabled someone else's account.
@@ -39,24 +40,25 @@ Of every change to the saved data (src/rules.stet), where these are also checked
 - An entry in a history is never edited, and only goes when its login does.
 
 Of who sees what (src/access.stet and privacy.stet):
-- An owner gets the reports and histories of just their own logins, and a coordinator gets all of them.
+- An owner gets the reports and histories of just their own logins, and a coordinator gets all of them. A history holds no other login's entries.
 - Asking for the report or the history of someone else's login gets the same refusal as if there were none.
 - The compiler checks that no other code reads a saved login, apart from the rules and the owner's own reminder.
 
 ### Where the proofs stop
 
-- They take as given which date a moment falls on in the telethon's zone (src/wall_clock.stet), and so what today is.
+- They take as given which date a moment falls on in the telethon's zone (src/wall_clock.stet), and so what today is and when a day ends.
 - They're about calls that return, and rely on Stet's libraries for the store and for who is signed in.
 - They don't cover rows that an earlier release saved. A new release checks those as it starts, for unlisted helpers and owners.
 - Apart from telling and confirming, they say what a change can't do, and not that it saves what was typed.
 
 ## What's only tested
 
-- That no shared password is asked for or stored. src/main.tests lists the fields of the signed-in screens and their dialogs, every call and every saved field, and fails if one of those gains another. It also sends a password anyway, and looks for it on the disk, in the log and in the mail. Nothing can stop someone from typing one as a name.
+- That no shared password is asked for or stored. src/main.tests lists the fields of the signed-in screens and their dialogs, every call and every saved field, and fails if one of those gains another. It also sends a password anyway, and looks for it on the disk, in the log and in the mail. Nothing can stop someone from typing one as a name, a job or a broadcast's title.
 - Dates in the time zone, a change of zone, and saving leaving dates, broadcast days and a login's days. src/routes.tests runs generated steps against a plain model.
-- How the screens draw a report, the order of its lists, which boxes a confirmation offers, what a history says, and the reminders.
+- That a confirmation's dialog offers a ticked box for everyone who needs the new password or may have been told it, and that changes which are confirmed late leave the same people knowing.
+- How the screens draw a report, the order of its lists, what a history says and that it's complete, and the reminders.
 - That no other reply gives away another owner's login, and that an invitation can be withdrawn only until it's accepted.
-- What happens with stale screens, two people at once, lost replies and crashes, and the upgrade of logins that the first release saved.
+- What happens with stale screens, two people at once, lost replies and crashes, the upgrade of logins that the first release saved, and the check of old rows at start-up.
 
 ## Finding your way
 
