@@ -121,6 +121,8 @@ pub spec fn is_confirmed(
   given_to: [Text],
   clock: WallClock,
 ) -> Bool {
+  opaque
+
   given_at = clock.latest_on(day)
   after.changed_on == before.changed_on + [day] and every id: Text {
     if given_to.has(id) {
