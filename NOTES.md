@@ -3,15 +3,8 @@
 ## Open questions
 The brief is silent on these. Each says what the program does today.
 
-- **Can a change on a helper's leaving date shut them out?** No. The date is their last day, on which they still need the password. "Within 3 days" means on one of the three days after it, so the least that an owner can set is 1.
-- **What is planned for a deadline that can't be met?** It's reported, and that helper is shut out on the first day that a change is allowed. The plan has the fewest changes that do that and meet every other deadline. That can be more than the other deadlines need, since the helper could instead wait for the next change that's planned anyway.
-- **What about an emergency change on a broadcast day?** It can't be confirmed with that date, since nothing may change then. A coordinator has to take the day off the list first, and can't put it back once it has passed.
-- **Can an owner take back "I told them" if it was a slip?** No. The brief lets only a confirmed change end it, and the slip costs at most one change.
-- **What if a login's owner leaves?** The login is handed to someone else. Owners aren't counted as knowing a password, so the new owner has to add the old one as a helper and record that they were told. Until then, an owner who has been disabled isn't shown as able to get in.
-- **May a coordinator take a login for themselves?** Yes, so that none is stranded. They're then its owner, so they can confirm a change that wasn't made, and remove the login with the history that would show it. The alternatives are to allow that only when the owner is disabled, or to keep a removed login's history.
 - **May a login be handed to someone who hasn't accepted their invitation?** Yes. Until they do, nobody can confirm its changes, it isn't flagged, and its reminders go to an address that nobody has confirmed. The alternative is to refuse the handover, or to flag it.
 - **Must names be easy to tell apart?** Only helpers' have to differ, and a doubled space or an invisible character is enough. Two of the team can have the same name, and anyone can rename themselves "Admin", though a handover and a history show only names. The alternative is to refuse such names, or to show addresses to owners.
-- **Can an owner say when someone was told?** No, it's the moment that they record it. So if it's recorded late, a change that was made in between doesn't clear them, and another is planned. A date field would save that change, but a slip in it could clear someone who knows.
 - **Should an owner be mailed about a change that only becomes due after 07:00?** Not until the next morning, when a one-day deadline has passed. The calendar shows it at once.
 - **Should "by Tuesday at the latest" name the broadcast days before then?** Neither the plan's badge nor the mail does. On those days the page warns, and a change can't be confirmed.
 
@@ -22,7 +15,7 @@ The brief is silent on these. Each says what the program does today.
 4. Every deadline that can be met is met by the plan.
 5. Every deadline that can't be met is reported, and no other is.
 6. No plan with fewer changes would do.
-7. No change is confirmed for a broadcast day, or for a day that hasn't come.
+7. No change is confirmed for a broadcast day, even in an emergency, or for a day that hasn't come.
 8. Only a login's owner records who was told, sets how soon it must change, confirms a change or removes it.
 9. Only a login's owner or a coordinator hands it over, and every login has an owner who is on the team.
 10. Only a coordinator sets leaving dates, broadcast days and the time zone.
@@ -39,15 +32,19 @@ The brief is silent on these. Each says what the program does today.
 | Admin | The same | Also gives roles |
 
 ## Other rules
+- A helper's last day is a working day, so a change on it doesn't shut them out. "Within 3 days" means on one of the three days after it.
+- A deadline that can't be met gets a change on the first day that's allowed, even if that adds one to the plan.
 - A change is planned for the first day on which it shuts out its whole group. The plan also gives the last day to which it can slip at no cost.
 - Plans are made afresh from today, so a change that isn't confirmed moves on to the next day that's allowed.
 - A plan takes it that everyone who knows the password and is still here will be given each new one. Those who are waiting need it too, but cause no change until they're told. Someone with no leaving date causes no change.
 - The whole telethon has one time zone, which is UTC until a coordinator sets it.
-- Being told is timed at the moment that it's recorded. Someone who is ticked in a confirmation for an earlier day counts as told at the end of that day, so the next change clears them. The date of telling follows the time zone if that's changed. Dates that people typed, and those in a history, stay as they are. Someone whom the first release recorded counts as told at noon UTC on that date. A helper who has left can still be recorded as told.
+- Being told is timed at the moment that it's recorded, and can't be taken back or backdated. Someone who is ticked in a confirmation for an earlier day counts as told at the end of that day, so the next change clears them. The date of telling follows the time zone if that's changed. Dates that people typed, and those in a history, stay as they are. Someone whom the first release recorded counts as told at noon UTC on that date. A helper who has left can still be recorded as told.
 - A change can be confirmed for an earlier day, but not for one before the last change. It doesn't clear anyone who was told on or after that day. One that's dated today clears everyone who has been recorded so far, unless the date that they were told is still to come, as after the server's clock is set back.
 - When confirming, everyone who is staying starts ticked as having the new password, including those who were waiting for the last one. For a change that's dated today, so does anyone who has left but was recorded as told today, since that may have been the new one. Anyone who is unticked no longer counts as knowing it, and is listed as waiting until they're told, leave or are marked as not needing it.
 - A confirmation is refused if today's date, who knows the password, when they were told or their leaving dates changed since the owner looked.
 - A login has from 1 to 365 days to change. Whoever adds it owns it. It can be removed, with its history, only once no helper knows its password.
+- Owners aren't counted as knowing a password. One who leaves is added as a helper, and the new owner records that they were told.
+- Coordinators are trusted to take over any login, and then have all of an owner's powers.
 - A helper can be removed only if they know no password. No two helpers have the same name, whatever its case.
 - Broadcast days are added from today on, up to 31 at a time. Dates are in the years 2000 to 2099.
 - A login whose owner is disabled keeps its plan, and is flagged until it's handed over. An invitation can't be withdrawn from someone who owns a login.

@@ -2,7 +2,12 @@
 
 A calendar for a telethon whose short-term helpers share logins. It plans the fewest password changes that shut each helper out on time, keeps clear of broadcast days, and shows who could still get in and who will need each new password. It has no field for those passwords. The only ones that it takes are for its own accounts, and it saves just their hashes.
 
-A coordinator enters leaving dates and broadcast days. Each login's owner records who was told its password, sets how soon it must change, and confirms each change. Owners are mailed on the mornings when they have one to make. NOTES.md has the rules, and the questions that the brief left open.
+A coordinator enters leaving dates and broadcast days. Each login's owner records who was told its password, sets how soon it must change, and confirms each change. Owners are mailed on the mornings when they have one to make. NOTES.md has the rules.
+
+## Its limits
+
+- **Owners aren't counted as knowing a password.** One who leaves or is disabled causes no change, and isn't shown as able to get in. Add them as a helper, and have the new owner record that they were told.
+- **Coordinators are trusted.** One can take over any login, and then has all of an owner's powers. So they could confirm a change that wasn't made, and remove the login with the history that would show it.
 
 ## Starting it
 
