@@ -1,9 +1,12 @@
-import server/scenarios { Checkpoint, checkpoint, kill, last_as_reply, start, wait }
-import ./broadcasts { set_zone }
-import ./helpers { march }
+import test_tabs { css }
+import server/scenarios { Checkpoint, TestClient, checkpoint, kill, last_as_reply, start, wait }
+import ./account { joined, signed_in }
+import ./broadcasts { add_broadcast, set_zone }
+import ./helpers { add_helper, march }
+import ./logins { add_login }
 import ./main { play }
 import ./owners { account_id }
-import ./passwords { confirm }
+import ./passwords { confirm, tell }
 import ./people
 import ./plans { telethon }
 
@@ -60,5 +63,49 @@ test "nobody is reminded on a broadcast day, or once they're disabled" with scen
     wait(24h * 3)
     expect count_mail("ann", from_the_start) == 6 and count_mail("ann", on_air) == 0
     expect count_mail("bo", from_the_start) == 0
+  })
+}
+
+// ## Days to avoid
+
+// What the calendar and the login's screen, in that order, say of each change's days.
+fn timing_on_screens(owner: TestClient, login_id: Str) -> List<List<Text>> {
+  tab = owner.open_tab("/")
+  on_calendar = tab.texts(css(".changes :is(.badge, .avoid)"))
+  tab.visit("/logins/{login_id}")
+  on_its_own = tab.texts(css(".changes :is(.badge, .avoid)"))
+  tab.close()
+  [on_calendar, on_its_own]
+}
+
+test "a change that can wait across a broadcast says so on both screens and in the mail"
+    with scenarios, test_tabs {
+  play(() => {
+    (admin, ann) = (signed_in("admin"), joined("ann"))
+    (instagram, since) = (add_login(ann, "Instagram", 5), checkpoint())
+    tell(ann, instagram, [add_helper(admin, "Hal", march(4))])
+    add_broadcast(admin, march(6), march(7))
+
+    warning = "Don't change it from Sat, Mar 6 to Sun, Mar 7, when the telethon is on air."
+    for shown in timing_on_screens(ann, instagram) {
+      expect shown == ["Tue, Mar 9 at the latest", warning]
+    }
+
+    wait(24h * 4)
+    expect first_line("ann", since)
+      == "Instagram: change it today, or by Tue, Mar 9 at the latest. {warning}"
+  })
+}
+
+test "broadcasts before a change or after its last day aren't named" with scenarios, test_tabs {
+  play(() => {
+    (admin, ann) = (signed_in("admin"), joined("ann"))
+    (instagram, since) = (add_login(ann, "Instagram", 5), checkpoint())
+    tell(ann, instagram, [add_helper(admin, "Hal", march(4))])
+    for day in [3, 9] { add_broadcast(admin, march(day)) }
+
+    for shown in timing_on_screens(ann, instagram) { expect shown == ["Mon, Mar 8 at the latest"] }
+    wait(24h * 4)
+    expect first_line("ann", since) == "Instagram: change it today, or by Mon, Mar 8 at the latest."
   })
 }
