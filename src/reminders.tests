@@ -1,5 +1,7 @@
 import test_tabs { css }
-import server/scenarios { Checkpoint, TestClient, checkpoint, kill, last_as_reply, start, wait }
+import server/scenarios {
+  Checkpoint, TestClient, checkpoint, kill, last_as_reply, move_clock, start, wait,
+}
 import ./account { joined, signed_in }
 import ./broadcasts { add_broadcast, set_zone }
 import ./helpers { add_helper, march }
@@ -9,6 +11,7 @@ import ./owners { account_id }
 import ./passwords { confirm, tell }
 import ./people
 import ./plans { telethon }
+import ./reports
 
 fn count_mail(name: Str, since: Checkpoint) -> Int {
   since.outgoing_calls("MAIL {name}@example.com").size
@@ -107,5 +110,54 @@ test "broadcasts before a change or after its last day aren't named" with scenar
     for shown in timing_on_screens(ann, instagram) { expect shown == ["Mon, Mar 8 at the latest"] }
     wait(24h * 4)
     expect first_line("ann", since) == "Instagram: change it today, or by Mon, Mar 8 at the latest."
+  })
+}
+
+type SoonDay = Int where 0 <= it <= 12
+type Fortnight = Int where 1 <= it <= 14
+
+fn written(day: Int) -> Text {
+  weekdays: List<Text> = ["Sun", "Mon", "Tue", "Wed", "Thu", "Fri", "Sat"]
+  "{weekdays[day % 7]}, Mar {day}"
+}
+
+// The sentence that has to go with a change's last day, if one does.
+fn warning_for(change: plans.Change, on_air: Set<Int>) -> Text? {
+  between = on_air.keys().filter(day => change.day < march(day) < change.latest_day).sorted()
+  firsts = between.filter(day => not between.has(day - 1))
+  lasts = between.filter(day => not between.has(day + 1))
+  if firsts.is_empty() { return none }
+  phrases = List.filled_by(firsts.size, i => {
+    (first, last) = (written(firsts[i]), written(lasts[i]))
+    if first == last { Text("on {first}") } else { Text("from {first} to {last}") }
+  })
+
+  "Don't change it {phrases.join(" or ")}, when the telethon is on air."
+}
+
+test "whatever is on air, no screen or mail lets a change wait across it unnamed" (
+  is_on_air: [Bool; 26],
+  last_days: [SoonDay; 2],
+  days_allowed: Fortnight,
+) with scenarios, test_tabs {
+  set_time_limit(2m)
+  play(() => {
+    (admin, ann) = (signed_in("admin"), joined("ann"))
+    (instagram, since) = (add_login(ann, "Instagram", days_allowed), checkpoint())
+    on_air = Set.of(List.filled_by(26, i => i + 1).filter(day => is_on_air[day - 1]))
+    for day in on_air { add_broadcast(admin, march(day)) }
+    (hal, ida) = (march(last_days[0]), march(last_days[1]))
+    tell(ann, instagram, [add_helper(admin, "Hal", hal), add_helper(admin, "Ida", ida)])
+
+    changes = ann.send(Server.reports.one(instagram)).plan.changes
+    for shown in timing_on_screens(ann, instagram) {
+      expect shown.filter(text => text.contains("on air"))
+        == changes.filter_map(change => warning_for(change, on_air))
+    }
+
+    move_clock(24h * time.days_between(march(1), changes[0].day))
+    wait(1h, jumps: 4)
+    expect first_line("ann", since).cut_text(". ").1.map(it => Text(it))
+      == warning_for(changes[0], on_air)
   })
 }
