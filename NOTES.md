@@ -6,7 +6,6 @@ The brief is silent on these. Each says what the program does today.
 - **May a login be handed to someone who hasn't accepted their invitation?** Yes. Until they do, nobody can confirm its changes, it isn't flagged, and its reminders go to an address that nobody has confirmed. The alternative is to refuse the handover, or to flag it.
 - **Must names be easy to tell apart?** Only helpers' have to differ, and a doubled space or an invisible character is enough. Two of the team can have the same name, and anyone can rename themselves "Admin", though a handover and a history show only names. The alternative is to refuse such names, or to show addresses to owners.
 - **Should an owner be mailed about a change that only becomes due after 07:00?** Not until the next morning, when a one-day deadline has passed. The calendar shows it at once.
-- **Should "by Tuesday at the latest" name the broadcast days before then?** Neither the plan's badge nor the mail does. On those days the page warns, and a change can't be confirmed.
 
 ## Rules that must always hold
 1. No shared password is ever asked for or stored.
@@ -21,6 +20,7 @@ The brief is silent on these. Each says what the program does today.
 10. Only a coordinator sets leaving dates, broadcast days and the time zone.
 11. A login, and who knows its password, is seen only by its owner and the coordinators.
 12. A login's history is never rewritten while the login exists.
+13. No screen or mail lets a change wait across a broadcast day without naming that day.
 
 ## Who may do what
 | Person | Sees | Does |
@@ -34,7 +34,7 @@ The brief is silent on these. Each says what the program does today.
 ## Other rules
 - A helper's last day is a working day, so a change on it doesn't shut them out. "Within 3 days" means on one of the three days after it.
 - A deadline that can't be met gets a change on the first day that's allowed, even if that adds one to the plan.
-- A change is planned for the first day on which it shuts out its whole group. The plan also gives the last day to which it can slip at no cost.
+- A change is planned for the first day on which it shuts out its whole group. The plan also gives the last day to which it can slip at no cost, and names the broadcast days between the two as days to avoid, with consecutive ones as one range.
 - Plans are made afresh from today, so a change that isn't confirmed moves on to the next day that's allowed.
 - A plan takes it that everyone who knows the password and is still here will be given each new one. Those who are waiting need it too, but cause no change until they're told. Someone with no leaving date causes no change.
 - The whole telethon has one time zone, which is UTC until a coordinator sets it.

@@ -24,6 +24,7 @@ Of each login's report, from the saved data to what the page is sent (src/report
 - It lists just the helpers who are recorded as knowing the password, with their own names and dates. Each who has a leaving date gets a deadline, which is that date plus the login's days.
 - No change is planned on a listed broadcast day or in the past.
 - Every deadline that can be met is met, even if a change slips to the last day that the plan allows it.
+- Each change lists just the broadcast days between its planned day and its last, with consecutive ones as one range. That the screens and the mail then name them is only tested.
 - A deadline is reported exactly when no allowed day meets it: as overdue if it has passed, and otherwise as blocked. That helper is then shut out on the first day that is allowed.
 - No plan with fewer changes does all of that.
 - A change shuts out just those for whom it's the first after their last day. Everyone who knows the password or is waiting for it, and hasn't left by then, needs the new one, and nobody else does.

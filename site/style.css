@@ -45,6 +45,7 @@
 .changes h4 small { font-weight: 400 }
 .changes .row { flex-wrap: nowrap; align-items: start }
 .changes .badge { flex: none }
+.changes .avoid { margin: 0 }
 .effects { display: grid; grid-template-columns: auto 1fr; gap: 0.125rem 0.75rem; align-items: baseline; margin: 0 }
 .effects dt { color: var(--muted-foreground); font-weight: 400 }
 .effects dd { margin: 0; overflow-wrap: anywhere }

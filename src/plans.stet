@@ -1,5 +1,6 @@
 // A login's plan in names and dates. planner.stet chooses the days.
 import time
+import ../share/on_air { Run }
 import ../share/timing { has_left }
 import ./passwords { Holder, Waiter }
 import ./planner { Calendar, Departure }
@@ -22,6 +23,7 @@ pub data Leaver {
 pub data Change {
   key day: time.Date,
   latest_day: time.Date,  // how far it can slip before a deadline suffers
+  avoid: List<Run>,       // the broadcast days that it would slip across
   shuts_out: List<Text>,
   needs_new: List<Text>,
   is_late: Bool,  // for someone that it shuts out
@@ -89,6 +91,17 @@ spec fn is_allowed(change: Change, calendar: Calendar) -> Bool {
     and planner.allows_change(calendar, change.latest_day.day_number())
 }
 
+// Each day on which it could wait but can't be made is named, and no other is. No two runs touch.
+spec fn names_the_days_to_avoid(change: Change, calendar: Calendar) -> Bool {
+  (every day: time.Date {
+    (any run in change.avoid { run.first <= day <= run.last })
+      == (change.day < day < change.latest_day and calendar.broadcast_days.has(day.day_number()))
+  })
+    and every i in 1..change.avoid.size {
+      change.avoid[i - 1].last.day_number() + 1 < change.avoid[i].first.day_number()
+    }
+}
+
 // A helper still needs the password on their last day.
 spec fn is_here(last_day: time.Date?, day: time.Date) -> Bool {
   not (last_day is some(last) and last < day)
@@ -142,6 +155,7 @@ pub fn Plan.new(
   }
 
   claim every change in result.changes { is_allowed(change, calendar) }
+  claim every change in result.changes { names_the_days_to_avoid(change, calendar) }
   claim every change in result.changes {
     names_the_right_people(change, result.leavers, holders, waiting)
   }
@@ -162,7 +176,7 @@ pub fn Plan.new(
     describe_leaver(calendar, windows, holder, try departure_of(holder, days_allowed))
   })
 
-  changes = windows.map(window => describe_change(window, leavers, holders, waiting))
+  changes = windows.map(window => describe_change(calendar, window, leavers, holders, waiting))
   prove every window in windows {
     any change in changes {
       change.day.day_number() == window.first and change.latest_day.day_number() == window.last
@@ -215,21 +229,25 @@ fn problem_with(calendar: Calendar, departure: Departure) -> Problem? {
 }
 
 fn describe_change(
+  calendar: Calendar,
   window: Window,
   leavers: [Leaver],
   holders: [Holder],
   waiting: [Waiter],
 ) -> Change {
   claim result.day.day_number() == window.first and result.latest_day.day_number() == window.last
+  claim names_the_days_to_avoid(result, calendar)
   claim names_the_right_people(result, leavers, holders, waiting)
 
   day = date(window.first)
+  on_air = planner.broadcasts_inside(calendar, window)
   shut_out = leavers.filter(leaver => leaver.shut_out_on == day)
   staying = holders.filter(holder => not has_left(holder.last_day, day))
   still_waiting = waiting.filter(waiter => not has_left(waiter.last_day, day))
   Change {
     day,
     latest_day: date(window.last),
+    avoid: on_air.map(run => Run { first: date(run.first), last: date(run.last) }),
     shuts_out: shut_out.map(leaver => leaver.name),
     needs_new: staying.map(holder => holder.name) + still_waiting.map(waiter => waiter.name),
     is_late: shut_out.any(leaver => leaver.problem is not none),

@@ -7,6 +7,7 @@ import server/backend
 import server/jobs
 import server/mail
 import server/saved_state { Tx }
+import ../share/on_air
 import ./access
 import ./access { VisibleLogin }
 import ./account_mail
@@ -78,7 +79,9 @@ fn line_for(db: State, clock: WallClock, calendar: Calendar, visible: VisibleLog
   }
 
   if change.latest_day == change.day { return "{login.name}: change it today." }
-  "{login.name}: change it today, or by {day_text(change.latest_day)} at the latest."
+  line: Text = "{login.name}: change it today, or by {day_text(change.latest_day)} at the latest."
+  warning = on_air.warning(change.avoid, day_text) else return line
+  "{line} {warning}"
 }
 
 fn day_text(day: time.Date) -> Text { zone.format("%a, %b %-d", day.start_of_day()) }

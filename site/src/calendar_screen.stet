@@ -9,7 +9,7 @@ import ../../src/helpers
 import ../../src/plans { Change, Leaver }
 import ../../src/reports { Report }
 import ./layout { Shell }
-import ./plan_parts { ChangeBadge, ChangeEffects, OnAirNotice, OwnerNotice, Problems }
+import ./plan_parts { ChangeItem, OnAirNotice, OwnerNotice, Problems }
 import ./weeks { Weeks }
 import ./words
 
@@ -161,14 +161,10 @@ view Agenda(reports: [Report], today: time.Date) {
 }
 
 view AgendaItem(report: Report, change: Change) {
-  <li class.late={change.is_late}>
-    <div class="row">
-      <h4>
-        <a href="/logins/{report.id}">{report.details.name}</a>
-        if not report.is_mine { <small class="muted">{report.owner}</small> }
-      </h4>
-      <ChangeBadge change={change} today={report.today}/>
-    </div>
-    <ChangeEffects change={change}/>
-  </li>
+  <ChangeItem change={change} today={report.today}>
+    <h4>
+      <a href="/logins/{report.id}">{report.details.name}</a>
+      if not report.is_mine { <small class="muted">{report.owner}</small> }
+    </h4>
+  </ChangeItem>
 }

@@ -8,7 +8,7 @@ import ./history_list { History }
 import ./holders { Holders, Waiting }
 import ./layout { Shell }
 import ./login_forms { EditLoginDialog }
-import ./plan_parts { ChangeBadge, ChangeEffects, OnAirNotice, OwnerNotice, Problems }
+import ./plan_parts { ChangeItem, OnAirNotice, OwnerNotice, Problems }
 import ./timeline { Timeline }
 import ./words
 
@@ -80,15 +80,11 @@ view PlannedChanges(report: Report) {
   }
   <ol class="changes">
     for change in report.plan.changes {
-      <li class.late={change.is_late}>
-        <div class="row">
-          <h3>
-            if change.day == report.today { "Today" } else { {words.day_text(change.day)} }
-          </h3>
-          <ChangeBadge change={change} today={report.today}/>
-        </div>
-        <ChangeEffects change={change}/>
-      </li>
+      <ChangeItem change={change} today={report.today}>
+        <h3>
+          if change.day == report.today { "Today" } else { {words.day_text(change.day)} }
+        </h3>
+      </ChangeItem>
     }
   </ol>
 }

@@ -2,6 +2,7 @@
 import icons { Icon }
 import locale
 import time
+import ../../share/on_air
 import ../../src/broadcasts { Schedule }
 import ../../src/plans { Change }
 import ../../src/reports { Report }
@@ -42,7 +43,21 @@ pub view Problems(report: Report) {
   }
 }
 
-pub view ChangeBadge(change: Change, today: time.Date) {
+// A change's last day is only shown through this, so the days to avoid always come with it.
+pub view ChangeItem(change: Change, today: time.Date, children: view()) {
+  <li class.late={change.is_late}>
+    <div class="row">
+      children()
+      <ChangeBadge change={change} today={today}/>
+    </div>
+    if on_air.warning(change.avoid, day => day_text(day)) is some(warning) {
+      <p class="alert warning avoid">{warning}</p>
+    }
+    <ChangeEffects change={change}/>
+  </li>
+}
+
+view ChangeBadge(change: Change, today: time.Date) {
   if change.is_late {
     <span class="badge danger">"Catching up"</span>
   } else if change.latest_day == change.day {
@@ -52,7 +67,7 @@ pub view ChangeBadge(change: Change, today: time.Date) {
   }
 }
 
-pub view ChangeEffects(change: Change) {
+view ChangeEffects(change: Change) {
   <dl class="effects">
     <dt>"Shuts out"</dt>
     <dd>{locale.list(change.shuts_out)}</dd>
