@@ -4,13 +4,13 @@ import server/scenarios {
 }
 import ./account { joined, signed_in }
 import ./broadcasts { add_broadcast, set_zone }
-import ./helpers { add_helper, march }
+import ./helpers { add_helper, march, set_last_day }
 import ./logins { add_login }
 import ./main { play }
-import ./owners { account_id }
+import ./owners { account_id, handing_over }
 import ./passwords { confirm, tell }
 import ./people
-import ./plans { telethon }
+import ./plans { Telethon, telethon }
 import ./reports
 
 fn count_mail(name: Str, since: Checkpoint) -> Int {
@@ -66,6 +66,89 @@ test "nobody is reminded on a broadcast day, or once they're disabled" with scen
     wait(24h * 3)
     expect count_mail("ann", from_the_start) == 6 and count_mail("ann", on_air) == 0
     expect count_mail("bo", from_the_start) == 0
+  })
+}
+
+// ## Changes that become due during the day
+
+// The lines about logins in each reminder that they've been sent.
+fn reminders_to(name: Str, since: Checkpoint) -> List<List<Text>> {
+  since.outgoing_calls("MAIL {name}@example.com")
+    .filter(sent => sent.header("subject").ends_with("to change today"))
+    .map(sent => sent.body.lines().filter(line => line.contains(": ")).map(line => Text(line)))
+}
+
+// Waits until this time in UTC, on this day of March.
+fn wait_until(day: Int, time_of_day: Duration) {
+  wait(Duration.from_ms((march(day).start_of_day() + time_of_day).ms() - checkpoint().at))
+}
+
+// Ann owns Instagram and TikTok, which allow a day. Hal and Ida know the one, and Jo the other.
+// Nobody has a leaving date.
+fn quiet_telethon() -> Telethon {
+  (admin, ann, bo) = (signed_in("admin"), joined("ann"), joined("bo"))
+  var ids = Map<Text, Text>()
+  for name in ["Hal", "Ida", "Jo"] { ids[name] = add_helper(admin, name, none) }
+  for name in ["Instagram", "TikTok"] { ids[name] = add_login(ann, name, 1) }
+  tell(ann, ids["Instagram"], [ids["Hal"], ids["Ida"]])
+  tell(ann, ids["TikTok"], [ids["Jo"]])
+  Telethon { admin, ann, bo, ids }
+}
+
+const instagram_is_due: Text = "Instagram: change it today."
+const tiktok_is_due: Text = "TikTok: change it today."
+
+test "a change that becomes due is mailed within the hour, and again only after a confirmation"
+    with scenarios {
+  play(() => {
+    (team, since) = (quiet_telethon(), checkpoint())
+    wait_until(2, 10h)
+    set_last_day(team.admin, team.id("Hal"), march(1))
+    wait_until(2, 11h)
+    expect reminders_to("ann", since) == [[instagram_is_due]]
+
+    wait_until(2, 11h + 30m)
+    kill()
+    start([])
+    wait_until(2, 12h)
+    confirm(team.ann, team.id("Instagram"), march(2), [team.id("Ida")])
+    wait_until(2, 14h)
+    expect reminders_to("ann", since) == [[instagram_is_due]]
+
+    set_last_day(team.admin, team.id("Ida"), march(1))
+    wait_until(2, 15h)
+    expect reminders_to("ann", since) == [[instagram_is_due], [instagram_is_due]]
+  })
+}
+
+test "a later mail names only what's new to its owner, such as a login that's handed to them"
+    with scenarios {
+  play(() => {
+    (team, since) = (quiet_telethon(), checkpoint())
+    set_last_day(team.admin, team.id("Jo"), march(1))
+    wait_until(2, 7h + 1m)
+    expect reminders_to("ann", since) == [[tiktok_is_due]]
+
+    wait_until(2, 10h)
+    set_last_day(team.admin, team.id("Hal"), march(1))
+    wait_until(2, 14h)
+    team.ann.send(handing_over(team.ann, team.id("TikTok"), account_id(team.ann, "bo")))
+    wait_until(2, 15h)
+    expect reminders_to("bo", since) == [[tiktok_is_due]]
+
+    team.bo.send(handing_over(team.bo, team.id("TikTok"), account_id(team.bo, "ann")))
+    wait_until(3, 6h)
+    expect reminders_to("ann", since) == [[tiktok_is_due], [instagram_is_due]]
+  })
+}
+
+test "a change that becomes due just before midnight is mailed that day" with scenarios {
+  play(() => {
+    (team, since) = (quiet_telethon(), checkpoint())
+    wait_until(2, 23h + each(0m, 29m, 31m, 59m))
+    set_last_day(team.admin, team.id("Hal"), march(1))
+    wait_until(3, 6h)
+    expect reminders_to("ann", since) == [[instagram_is_due]]
   })
 }
 
