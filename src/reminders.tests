@@ -1,9 +1,10 @@
+import calls { Seen }
 import test_tabs { css }
 import server/scenarios {
   Checkpoint, TestClient, checkpoint, kill, last_as_reply, move_clock, start, wait,
 }
 import ./account { joined, signed_in }
-import ./broadcasts { add_broadcast, set_zone }
+import ./broadcasts { Broadcast, add_broadcast, set_zone }
 import ./helpers { add_helper, march, set_last_day }
 import ./logins { add_login }
 import ./main { play }
@@ -242,5 +243,150 @@ test "whatever is on air, no screen or mail lets a change wait across it unnamed
     wait(1h, jumps: 4)
     expect first_line("ann", since).cut_text(". ").1.map(it => Text(it))
       == warning_for(changes[0], on_air)
+  })
+}
+
+// ## Whatever makes a change due
+// Each step is taken at ten to the hour, and is given an hour. The model takes what's due from a
+// coordinator's reports, and works out who has to be mailed what from NOTES.md.
+
+type Pair = Int where 0 <= it <= 1
+type Trio = Int where 0 <= it <= 2
+type Near = Int where -2 <= it <= 1  // days from today
+
+table Hour | number: Int {
+  dawn     | 6
+  noon     | 12
+  night    | 22
+  last     | 23
+}
+
+table Place | zone: Str            | hours_ahead: Int {
+  utc       | "UTC"                | 0
+  east      | "Pacific/Kiritimati" | 14
+  west      | "Pacific/Pago_Pago"  | -11
+}
+
+type Step =
+  | set_last_day(helper: Trio, day: Near)
+  | tell(login: Pair, helper: Trio)
+  | confirm(login: Pair, ticked: Trio?)
+  | hand_over(login: Pair, to: Pair)
+  | toggle_broadcast
+  | toggle_disabled(owner: Pair)
+  | move_to(Place)
+  | skip_to(Hour)
+  | crash
+
+const helper_names: List<Text> = ["Hal", "Ida", "Jo"]
+const login_names: List<Text> = ["Instagram", "TikTok"]
+const owner_names: List<Text> = ["ann", "bo"]
+
+data Model {
+  hour: Int = 9,  // since March began in UTC
+  place: Place = :utc,
+  broadcasts: Set<Int> = Set(),
+  disabled: Set<Text> = Set(),
+  heard: Set<(Text, Text, Int)> = Set(),  // by owner, login and day, since its last change
+}
+
+fn Model.today(self) -> Int { (@hour + @place.hours_ahead).floor_div(24) + 1 }
+fn Model.local_hour(self) -> Int { (@hour + @place.hours_ahead).floor_mod(24) }
+
+// Each owner and login that a mail is owed for.
+fn Model.take_news(edit self, admin: TestClient) -> List<(Text, Text)> {
+  var news = List<(Text, Text)>()
+  if @local_hour() < 7 { return news }
+  for report in admin.send(Server.reports.all()) {
+    (owner, login) = (report.owner, Text(report.details.name))
+    if report.plan.changes.first()?.day != march(@today()) or @disabled.has(owner) { continue }
+    if @heard.add((owner, login, @today())) { news.push((owner, login)) }
+  }
+
+  news
+}
+
+fn take_step(team: Telethon, edit model: Model, step: Step) {
+  (admin, today) = (team.admin, model.today())
+  match step {
+    :set_last_day(helper, day) =>
+      set_last_day(admin, team.id(helper_names[helper]), march(today + day))
+    :tell(login, helper) => {
+      id = team.id(login_names[login])
+      tell(owner_of(team, model, id) else return, id, [team.id(helper_names[helper])])
+    }
+    :confirm(login, ticked) => {
+      id = team.id(login_names[login])
+      if model.broadcasts.has(today) { return }
+      given_to: List<Text> = if ticked is some(it) { [team.id(helper_names[it])] } else { [] }
+      confirm(owner_of(team, model, id) else return, id, march(today), given_to)
+      model.heard.retain(heard => heard.1 != login_names[login])
+    }
+    :hand_over(login, to) => {
+      (id, name) = (team.id(login_names[login]), owner_names[to])
+      if model.disabled.has(name) or admin.send(Server.reports.one(id)).owner == name { return }
+      admin.send(handing_over(admin, id, team.id(name)))
+    }
+    :toggle_broadcast => {
+      if model.broadcasts.add(today) { return add_broadcast(admin, march(today)) }
+      _ = model.broadcasts.swap_remove(today)
+      broadcast = Broadcast { day: march(today), title: "Live show" }
+      admin.send(Server.broadcasts.remove(Seen.of(broadcast)))
+    }
+    :toggle_disabled(owner) => {
+      name = owner_names[owner]
+      if not model.disabled.add(name) { _ = model.disabled.swap_remove(name) }
+      admin.send(Server.people.set_disabled(team.id(name), model.disabled.has(name)))
+    }
+    :move_to(place) => {
+      set_zone(admin, place.zone)
+      model.place = place
+    }
+    :skip_to(hour) => {
+      hours = (hour.number - model.local_hour()).floor_mod(24)
+      move_clock(1h * hours)
+      model.hour += hours
+    }
+    :crash => {
+      kill()
+      start([])
+    }
+  }
+}
+
+// Returns none if they can't sign in.
+fn owner_of(team: Telethon, model: Model, login_id: Str) -> TestClient? {
+  name = team.admin.send(Server.reports.one(login_id)).owner
+  if model.disabled.has(name) { none } else { signed_in(name) }
+}
+
+fn mailed_since(since: Checkpoint) -> List<(Text, Text)> {
+  owner_names.flat_map(owner => {
+    lines = reminders_to(owner, since).flat_map(sent => sent)
+    lines.map(line => (owner, Text(line.cut(':').0)))
+  })
+}
+
+test "each owner hears of each change that's due within the hour, and only once" (
+  first_hour: Hour,
+  steps: [Step; 20],
+) with scenarios {
+  set_time_limit(5m)
+  play(() => {
+    var team = quiet_telethon(), model = Model {}
+    for name in owner_names { team.ids[name] = account_id(team.admin, name) }
+    wait_until(1, 9h + 50m)
+    from_the_start = checkpoint()
+    opening: List<Step> = [:skip_to(first_hour), :set_last_day(0, -1), :set_last_day(2, -1)]
+    for step in opening + steps {
+      since = checkpoint()
+      take_step(team, edit model, step)
+      at_once = model.take_news(team.admin)
+      wait(1h, jumps: 6)
+      model.hour += 1
+      expect mailed_since(since).sorted() == (at_once + model.take_news(team.admin)).sorted()
+    }
+
+    expect helper_names.all(name => from_the_start.places_reached(name).is_empty())
   })
 }
