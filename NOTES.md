@@ -5,7 +5,6 @@ The brief is silent on these. Each says what the program does today.
 
 - **May a login be handed to someone who hasn't accepted their invitation?** Yes. Until they do, nobody can confirm its changes, it isn't flagged, and its reminders go to an address that nobody has confirmed. The alternative is to refuse the handover, or to flag it.
 - **Must names be easy to tell apart?** Only helpers' have to differ, and a doubled space or an invisible character is enough. Two of the team can have the same name, and anyone can rename themselves "Admin", though a handover and a history show only names. The alternative is to refuse such names, or to show addresses to owners.
-- **Should an owner be mailed about a change that only becomes due after 07:00?** Not until the next morning, when a one-day deadline has passed. The calendar shows it at once.
 
 ## Rules that must always hold
 1. No shared password is ever asked for or stored.
@@ -48,4 +47,5 @@ The brief is silent on these. Each says what the program does today.
 - A helper can be removed only if they know no password. No two helpers have the same name, whatever its case.
 - Broadcast days are added from today on, up to 31 at a time. Dates are in the years 2000 to 2099.
 - A login whose owner is disabled keeps its plan, and is flagged until it's handed over. An invitation can't be withdrawn from someone who owns a login.
-- An owner with a change planned for today is mailed at about 07:00 in the telethon's zone. The mail names logins, and never helpers.
+- From 07:00 in the telethon's zone until the day ends, a login's owner is mailed within an hour of its having a change planned for today, whatever the reason, including a handover. A later mail names only the logins that are new to them that day, and a login is new again once a change to it has been confirmed.
+- A reminder that the mail relay doesn't take is tried again, and says what's true when it's sent, even at night. One can come twice if the server stops just as it's sent, or on the day of an upgrade from a release that didn't record what it had mailed.

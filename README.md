@@ -2,7 +2,7 @@
 
 A calendar for a telethon whose short-term helpers share logins. It plans the fewest password changes that shut each helper out on time, keeps clear of broadcast days, and shows who could still get in and who will need each new password. It has no field for those passwords. The only ones that it takes are for its own accounts, and it saves just their hashes.
 
-A coordinator enters leaving dates and broadcast days. Each login's owner records who was told its password, sets how soon it must change, and confirms each change. Owners are mailed on the mornings when they have one to make. NOTES.md has the rules.
+A coordinator enters leaving dates and broadcast days. Each login's owner records who was told its password, sets how soon it must change, and confirms each change. Owners are mailed on the days when they have one to make: at 07:00, or within an hour if it becomes due later. NOTES.md has the rules.
 
 ## Its limits
 
@@ -31,6 +31,9 @@ Of each login's report, from the saved data to what the page is sent (src/report
 - Those who are shown as waiting are just the ones who are saved as waiting and are still here.
 
 On the page, the people under "Who could still get in" are just those in the reports whose last day has passed, each once.
+
+Of reminders (src/reminders.stet):
+- What's found for an owner's mail is just their own logins that have a change planned for today, apart from those that are recorded as mailed to them today and since the last confirmation. When it's looked for, and recording it, are only tested.
 
 Of telling and confirming (src/passwords.stet):
 - "I told them" is accepted exactly when the owner names one or more helpers, who are all listed. Each is then saved as told.
@@ -62,7 +65,8 @@ Of who sees what (src/access.stet and privacy.stet):
 - That no shared password is asked for or stored. src/main.tests lists the fields of the signed-in screens and their dialogs, every call and every saved field, and fails if one of those gains another. It also sends a password anyway, and looks for it on the disk, in the log and in the mail. Nothing can stop someone from typing one as a name, a job or a broadcast's title.
 - Dates in the time zone, a change of zone, and saving leaving dates, broadcast days and a login's days. src/routes.tests runs generated steps against a plain model.
 - That a confirmation's dialog offers a ticked box for everyone who needs the new password or may have been told it, and that changes which are confirmed late leave the same people knowing.
-- How the screens draw a report, the order of its lists, what a history says and that it's complete, and the reminders.
+- How the screens draw a report, the order of its lists, and what a history says and that it's complete.
+- That a reminder comes within the hour and only once, what it says, and that it names no helper. src/reminders.tests runs generated steps against a model of who is owed one.
 - That no other reply gives away another owner's login, and that an invitation can be withdrawn only until it's accepted.
 - What happens with stale screens, two people at once, lost replies and crashes, the upgrade of logins that the first release saved, and the check of old rows at start-up.
 

@@ -105,6 +105,7 @@ fn saved_fields(table: Str) -> List<Text> {
 test "nothing else is saved" with scenarios {
   play(() => {
     team = telethon()
+    wait(1h)  // for a reminder
     confirm(team.bo, team.id("JustGiving"), march(1), [team.id("Max")])
     team.admin.send(Server.people.set_disabled(account_id(team.admin, "bo"), true))
     tables = Set.of(scenarios.stored_rows().map(row => row.table)).keys().sorted()
@@ -116,7 +117,7 @@ test "nothing else is saved" with scenarios {
       "history(by changed day event owner row told)",
       "logins(#0 changed_on days_allowed kind name owner row told waiting)",  // #0 is the version.
       "names()",
-      "reminded_on()",
+      "reminded()",
       "time_zone()",
     ]
   })

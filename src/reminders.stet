@@ -1,4 +1,4 @@
-// Each morning, an owner is mailed a list of the passwords that they should change that day.
+// From 07:00, an owner is mailed about each password that they should change that day.
 import error
 import smtp
 import time
@@ -7,18 +7,20 @@ import server/backend
 import server/jobs
 import server/mail
 import server/saved_state { Tx }
-import ../share/on_air
+import ../share/on_air { Run }
 import ./access
 import ./access { VisibleLogin }
 import ./account_mail
 import ./mail_settings { Mailer }
 import ./passwords { Knowledge }
-import ./planner { Calendar }
 import ./plans { Plan }
-import ./state { database, State }
+import ./state { database, Login, State }
 import ./wall_clock { WallClock }
 
 const first_hour = 7
+
+// How often it looks for changes that are due. That leaves half of the hour for the mail relay.
+const period = 30m
 
 // A job holds just an owner's id, so one that's tried again says what's true by then.
 data Reminders {}
@@ -26,61 +28,141 @@ data Reminders {}
 Reminders is jobs.Queue { name = "reminders" }
 
 pub fn add_jobs(edit router: backend.Router) {
-  // This looks every hour, since a coordinator can change the time zone while the server runs.
-  router.background(() => jobs.every(database, "queue reminders", 1h, queue_if_due))
+  router.background(() => jobs.every(database, "queue reminders", period, look))
   router.background(send_queued)
 }
 
-fn queue_if_due(edit db: State, edit tx: Tx) {
+// ## When to look
+
+fn look(edit db: State, edit tx: Tx) {
   clock = db.clock(tx.now)
-  if clock.hour() < first_hour or db.reminded_on == clock.today { return }
-  db.reminded_on = clock.today
-  for id in db.names.all().keys() {
-    Reminders {}.remove_for(edit tx, id)  // Yesterday's may still be waiting for the mail relay.
-    if db.has_logins_of(id) { Reminders {}.add(edit tx, id, id) }
+
+  // A new time zone can put the date back by two days.
+  _ = db.reminded.remove_range(:before(clock.date_of(tx.now - 72h)))
+  if clock.hour() >= first_hour { queue_for_every_owner(db, edit tx) }
+}
+
+// This runs in every change. One that's made just before midnight can't wait for the next look. A
+// job's has no user, so reminders don't set off more of themselves.
+pub fn look_if_day_is_ending(db: State, edit tx: Tx) {
+  clock = db.clock(tx.now)
+  is_ending = clock.date_of(tx.now + period) > clock.today
+  if is_ending and tx.user_id != "" { queue_for_every_owner(db, edit tx) }
+}
+
+// An owner's first job may already have read their logins, but their second hasn't begun.
+fn queue_for_every_owner(db: State, edit tx: Tx) {
+  for id in Set.of(db.logins.all().map(row => row.value().owner)) {
+    if Reminders {}.count_for(tx, id) < 2 { Reminders {}.add(edit tx, id, id) }
   }
 }
+
+// ## What's new
+
+// All that a mail is written from. Mail gets forwarded, so this has no helper's name.
+data Due {
+  login_id: Text,
+  name: Text,
+  changes_so_far: Int,
+  day: time.Date,
+  latest_day: time.Date,
+  avoid: List<Run>,
+  is_late: Bool,
+}
+
+spec fn is_news(db: State, clock: WallClock, owner_id: Str, login_id: Str) -> Bool {
+  db.logins.row(login_id)?.owner == owner_id
+    and db.saved_login(login_id) is some(login)
+    and plan_for(db, clock, login_id, login).changes.first()?.day == clock.today
+    and db.reminded.row((clock.today, owner_id, login_id)) != login.changed_on.size
+}
+
+fn news_for(db: State, clock: WallClock, job: jobs.Job<Text>) -> List<Due> {
+  claim every id: Text {
+    is_news(db, clock, job.value, id) == any due in result { due.login_id == id }
+  }
+
+  claim every due in result { db.saved_login(due.login_id)?.name == due.name }
+
+  access.logins_to_remind_of(db, job).filter_map(visible => news_of(db, clock, visible))
+}
+
+fn news_of(db: State, clock: WallClock, visible: VisibleLogin) -> Due? {
+  (login, today) = (visible.login, clock.today)
+  changes_so_far = login.changed_on.size
+  if db.reminded.get((today, visible.owner_id, visible.id)) == changes_so_far { return none }
+  change = try plan_for(db, clock, visible.id, login).changes.first()
+  if change.day != today { return none }
+  Due {
+    login_id: visible.id,
+    name: login.name,
+    changes_so_far,
+    day: today,
+    latest_day: change.latest_day,
+    avoid: change.avoid,
+    is_late: change.is_late,
+  }
+}
+
+fn plan_for(db: State, clock: WallClock, login_id: Str, login: Login) -> Plan {
+  holders = Knowledge(db, clock, login_id, login).holders
+  waiting = passwords.waiting(db, login, clock.today)
+  Plan(plans.calendar(db, clock.today), login.days_allowed, holders, waiting)
+}
+
+// ## Mailing it
 
 // `account_mail.send_links` logs what's wrong with the settings.
 fn send_queued() {
   (mailer, site_url) = account_mail.read_settings() catch _ { return }
-  Reminders {}.run_calls(database, :one_peer, job => remind(mailer, site_url, job))
+  options = jobs.Options {
+    max_concurrent_per_owner: 1,  // or two jobs could find the same news
+    keep_given_up_for: 24h,       // since each look adds another for an address that's refused
+  }
+
+  Reminders {}.run(
+    database,
+    :one_peer,
+    job => remind(mailer, site_url, job),
+    record,
+    options: options,
+  )
 }
 
-fn remind(mailer: Mailer, site_url: Href, job: jobs.Job<Text>) {
-  owner = database.members().get(job.value) else return
+// Returns what they were mailed about.
+fn remind(mailer: Mailer, site_url: Href, job: jobs.Job<Text>) -> List<Due> {
+  owner = database.members().get(job.value) else return []
   db = database.state()
-  clock = db.clock(Clock.now())
-  calendar = plans.calendar(db, clock.today)
-  lines = access.logins_to_remind_of(db, job).filter_map(it => line_for(db, clock, calendar, it))
-  if owner.disabled or lines.is_empty() { return }
+  news = news_for(db, db.clock(Clock.now()), job)
+  if owner.disabled or news.is_empty() { return [] }
 
   address = smtp.Address.parse_international(owner.name)
     else fail jobs.give_up(error.other("the owner's address can't be mailed"))
   message = smtp.Mail {
     sender: smtp.Mailbox { name: "Changeover", address: mailer.sender },
     to: [smtp.Mailbox { name: "", address }],
-    subject: "{lines.size.with_noun("password", "passwords")} to change today",
-    text: "{lines.join("\n")}\n\nOnce you've made a change, confirm it at {site_url}\n",
+    subject: "{news.size.with_noun("password", "passwords")} to change today",
+    text: "{news.map(line_for).join("\n")}\n\nOnce you've made a change, confirm it at {site_url}\n",
   }
 
   with mail.Transport = mailer.relay { jobs.require_sent(mail.try_send("", message)) }
+  news
 }
 
-// Mail gets forwarded, so this doesn't say who could get in.
-fn line_for(db: State, clock: WallClock, calendar: Calendar, visible: VisibleLogin) -> Text? {
-  login = visible.login
-  holders = Knowledge(db, clock, visible.id, login).holders
-  plan = Plan(calendar, login.days_allowed, holders, passwords.waiting(db, login, clock.today))
-  change = try plan.changes.first()
-  if change.day.day_number() != calendar.today { return none }
-  if change.is_late {
-    return "{login.name}: change it today, as a deadline has been missed."
+fn record(edit db: State, edit _tx: Tx, owner_id: Text, mailed: List<Due>) {
+  for due in mailed {
+    db.reminded.put((due.day, owner_id, due.login_id), due.changes_so_far)
+  }
+}
+
+fn line_for(due: Due) -> Text {
+  if due.is_late {
+    return "{due.name}: change it today, as a deadline has been missed."
   }
 
-  if change.latest_day == change.day { return "{login.name}: change it today." }
-  line: Text = "{login.name}: change it today, or by {day_text(change.latest_day)} at the latest."
-  warning = on_air.warning(change.avoid, day_text) else return line
+  if due.latest_day == due.day { return "{due.name}: change it today." }
+  line: Text = "{due.name}: change it today, or by {day_text(due.latest_day)} at the latest."
+  warning = on_air.warning(due.avoid, day_text) else return line
   "{line} {warning}"
 }
 

@@ -1,7 +1,9 @@
 import calls { Seen }
+import tasks
 import test_tabs { css }
 import server/scenarios {
-  Checkpoint, TestClient, checkpoint, kill, last_as_reply, move_clock, start, wait,
+  Checkpoint, TestClient, checkpoint, kill, last_as_reply, move_clock, set_disk_fault, set_peer,
+  start, wait,
 }
 import ./account { joined, signed_in }
 import ./broadcasts { Broadcast, add_broadcast, set_zone }
@@ -150,6 +152,62 @@ test "a change that becomes due just before midnight is mailed that day" with sc
     set_last_day(team.admin, team.id("Hal"), march(1))
     wait_until(3, 6h)
     expect reminders_to("ann", since) == [[instagram_is_due]]
+  })
+}
+
+test "changes that are made while a mail is on its way are each mailed once" with scenarios {
+  set_time_limit(2m)
+  play(() => {
+    (team, since) = (quiet_telethon(), checkpoint())
+    move_clock(24h + 14h + 50m)
+    wait(1m)
+    set_peer("smtp", :slow(5s))
+    set_disk_fault(each(:ok, :slow(1s)))
+    simulate(only: [], () => {
+      _ = tasks.map_index(3, i => {
+        wait(2s * i)
+        set_last_day(team.admin, team.id(["Hal", "Ida", "Jo"][i]), march(1))
+      })
+
+      wait(2m)
+      expect reminders_to("ann", since) == [[instagram_is_due], [tiktok_is_due]]
+    })
+  })
+}
+
+test "a reminder that the relay didn't take is sent once it's back" with scenarios {
+  play(() => {
+    (team, since) = (quiet_telethon(), checkpoint())
+    wait_until(2, 10h)
+    set_peer("smtp", :down)
+    set_last_day(team.admin, team.id("Hal"), march(1))
+    wait_until(2, 13h)
+    set_peer("smtp", :ok)
+    wait_until(2, 13h + 15m)
+    expect reminders_to("ann", since) == [[instagram_is_due]]
+    wait_until(3, 6h)
+    expect reminders_to("ann", since) == [[instagram_is_due]]
+  })
+}
+
+test "what was mailed is remembered while a time zone could bring its day back, and no longer"
+    with scenarios {
+  play(() => {
+    team = telethon()
+    wait_until(1, 12h)  // Bo has been mailed by now.
+    since = checkpoint()
+    set_zone(team.admin, "Pacific/Pago_Pago")
+    wait_until(2, 10h)  // That's 23:00 on the 1st, and midnight on the 3rd in Kiritimati.
+    set_zone(team.admin, "Pacific/Kiritimati")
+    wait(35m)
+    set_zone(team.admin, "Pacific/Pago_Pago")
+    wait(1h)
+    expect count_mail("bo", since) == 0
+
+    confirm(team.bo, team.id("JustGiving"), march(2))
+    expect scenarios.stored_rows("reminded").size == 1
+    wait_until(5, 12h)
+    expect scenarios.stored_rows("reminded").is_empty()
   })
 }
 

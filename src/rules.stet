@@ -7,6 +7,10 @@ pub State is saved_state.Stored {
   keeps_jobs = true
   staff_role = Role.coordinator.rank()  // The lowest rank for an export that takes `Staff`.
 
+  fn add_to_change(_before: State, edit after: State, edit tx: saved_state.Tx) {
+    reminders.look_if_day_is_ending(after, edit tx)
+  }
+
   fn rules(before: State, after: State, edit tx: saved_state.Tx) {
     // A new table won't compile until it's listed here.
     State {
@@ -15,7 +19,7 @@ pub State is saved_state.Stored {
       helpers: _,
       broadcasts: _,
       time_zone: _,
-      reminded_on: _,
+      reminded: _,
       logins: _,
       history: _,
     } = after

@@ -8,6 +8,7 @@ import server/private_rows { Private }
 import server/saved_state
 import server/store
 import ../share/timing { is_later_change }
+import ./reminders
 import ./roles
 import ./wall_clock { WallClock }
 import ./roles { Role }
@@ -182,7 +183,10 @@ pub type State {
   pub helpers: store.Table<Text, Helper, store.InMemory, HelperIndexes> = store.Table(),  // by id
   pub broadcasts: store.Table<time.Date, Name> = store.Table(),  // what's on air that day
   pub time_zone: Text = "UTC",
-  pub reminded_on: time.Date? = none,  // the last day whose reminders were queued
+
+  // What owners have been mailed about lately, by the day, the owner's id and the login's. Each row
+  // is how many of that login's changes had been confirmed by then.
+  pub reminded: store.Table<(time.Date, Text, Text), Int> = store.Table(),
 
   // By id. These say who could get in where, so each is private to its owner. access.stet also lets
   // coordinators look.
@@ -192,7 +196,7 @@ pub type State {
   pub history: store.Table<(Text, Text), Private<Entry>> = store.Table(),
 }
 
-pub State is store.Tables
+pub State is store.Tables { removed = ["reminded_on"] }
 
 // What's saved under this id, for claims to read.
 pub spec fn State.saved_login(self, id: Str) -> Login? {
