@@ -1,11 +1,11 @@
 import calls { ExportCall }
 import tasks
 import test_tabs { css }
-import server/scenarios { TestClient }
+import server/scenarios { TestClient, checkpoint, wait }
 import ./helpers { march }
 import ./main { play }
 import ./passwords { confirm, who_knows }
-import ./people
+import ./people { accept_invitation, send_invitation }
 import ./plans { telethon }
 import ./reports
 
@@ -63,6 +63,26 @@ test "a login whose owner is disabled is flagged until a coordinator hands it ov
     expect not tab.is_visible(css(".ownerless"))
     team.admin.send(Server.people.set_disabled(bo, false))
     expect account_id(team.admin, "bo") == bo
+  })
+}
+
+test "a login that's handed to an invitee is flagged until they accept" with scenarios, test_tabs {
+  play(() => {
+    (team, since) = (telethon(), checkpoint())
+    _ = send_invitation(team.admin, "cy")
+    instagram: Text = "/logins/{team.id("Instagram")}"
+    tab = team.ann.open_tab(instagram)
+    tab.click("Hand over")
+    expect tab.texts(css("dialog option")) == ["Choose someone", "Admin", "bo", "cy (invited)"]
+    tab.type("New owner", "cy (invited)")
+    tab.click("Give it to them")
+
+    office = team.admin.open_tab(each(Text("/"), instagram))
+    expect office.texts(css(".ownerless"))
+      == ["Instagram has nobody to confirm its changes, since cy hasn't accepted their invitation."]
+    accept_invitation("cy", since)
+    wait(5s)
+    expect not office.is_visible(css(".ownerless"))
   })
 }
 

@@ -1,5 +1,5 @@
 import test_tabs { css, open_tab }
-import server/scenarios { TestClient, anonymous, checkpoint }
+import server/scenarios { Checkpoint, TestClient, anonymous, checkpoint }
 import ./account { mailed_code, signed_in }
 import ./main { play }
 import ./owners
@@ -11,8 +11,13 @@ import ./roles { Role }
 pub fn invited(name: Str, role: Role = :owner) -> (TestClient, Text) {
   (admin, since) = (signed_in("admin"), checkpoint())
   id = send_invitation(admin, name, role)
-  anonymous().send(Server.reset.set_password(mailed_code(name, since), "a-password"))
+  accept_invitation(name, since)
   (signed_in(name), id)
+}
+
+// Follows the link in the newest mail to them.
+pub fn accept_invitation(name: Str, since: Checkpoint) {
+  anonymous().send(Server.reset.set_password(mailed_code(name, since), "a-password"))
 }
 
 // Returns the id of their account, which they haven't accepted yet.

@@ -12,7 +12,7 @@ import ./logins { add_login }
 import ./main { play }
 import ./owners { account_id, handing_over }
 import ./passwords { confirm, tell }
-import ./people
+import ./people { accept_invitation, send_invitation }
 import ./plans { Telethon, telethon }
 import ./reports
 
@@ -152,6 +152,20 @@ test "a change that becomes due just before midnight is mailed that day" with sc
     set_last_day(team.admin, team.id("Hal"), march(1))
     wait_until(3, 6h)
     expect reminders_to("ann", since) == [[instagram_is_due]]
+  })
+}
+
+test "an invitee isn't reminded until they accept, and then is within the hour" with scenarios {
+  play(() => {
+    (team, since) = (quiet_telethon(), checkpoint())
+    set_last_day(team.admin, team.id("Hal"), march(1))
+    team.ann.send(handing_over(team.ann, team.id("Instagram"), send_invitation(team.admin, "cy")))
+    wait_until(2, each(10h, 23h + 59m))
+    expect reminders_to("cy", since) == []
+
+    accept_invitation("cy", since)
+    wait(1h)
+    expect reminders_to("cy", since) == [[instagram_is_due]] and reminders_to("ann", since) == []
   })
 }
 
