@@ -1,11 +1,13 @@
 import calls { ExportCall }
 import tasks
 import test_tabs { css }
-import server/scenarios { TestClient, checkpoint, wait }
+import server/scenarios { TestClient, anonymous, checkpoint, kill, start, wait }
+import ./account { joined, signed_in }
 import ./helpers { march }
+import ./logins { add_login }
 import ./main { play }
 import ./passwords { confirm, who_knows }
-import ./people { accept_invitation, send_invitation }
+import ./people { Person, accept_invitation, send_invitation }
 import ./plans { telethon }
 import ./reports
 
@@ -107,5 +109,53 @@ test "of two handovers at once, only one is made" with scenarios {
       replies = tasks.map_index(2, i => [team.ann, team.admin][i].post_call(handovers[i]))
       expect replies.count(reply => reply.status() == 200) == 1
     })
+  })
+}
+
+type Step = accept | toggle_disabled | hand_over | crash
+
+// Ann and Cy hand TikTok back and forth, and each step is about whichever of them has it.
+fn take_step(admin: TestClient, login_id: Str, step: Step) {
+  (owner, other) = owner_and_other(admin, login_id)
+  match step {
+    :accept => {
+      if not owner.is_invited or owner.is_disabled { return }
+      since = checkpoint()
+      _ = send_invitation(admin, "cy")  // Being disabled may have ended her link.
+      accept_invitation("cy", since)
+    }
+    :toggle_disabled => admin.send(Server.people.set_disabled(owner.id, not owner.is_disabled))
+    :hand_over => if not other.is_disabled { admin.send(handing_over(admin, login_id, other.id)) }
+    :crash => {
+      kill()
+      start([])
+    }
+  }
+}
+
+fn owner_and_other(admin: TestClient, login_id: Str) -> (Person, Person) {
+  owner_id = admin.send(Server.reports.one(login_id)).ownership.owner_id
+  pair = admin.send(Server.people.list()).filter(person => person.role is :owner)
+  if pair[0].id == owner_id { (pair[0], pair[1]) } else { (pair[1], pair[0]) }
+}
+
+test "whatever happens to its owner's account, a login is flagged just while they can't sign in" (
+  steps: [Step; 8],
+) with scenarios, test_tabs {
+  set_time_limit(2m)
+  play(() => {
+    (admin, tiktok) = (signed_in("admin"), add_login(joined("ann"), "TikTok"))
+    _ = send_invitation(admin, "cy")
+    for step in steps {
+      take_step(admin, tiktok, step)
+      (owner, _) = owner_and_other(admin, tiktok)
+      signing_in = anonymous().post_call(Server.account.sign_in(owner.email, "a-password"))
+      flags = if signing_in.status() == 200 { 0 } else { 1 }
+      tab = admin.open_tab("/")
+      expect tab.count(css(".ownerless")) == flags
+      tab.visit("/logins/{tiktok}")
+      expect tab.count(css(".ownerless")) == flags
+      tab.close()
+    }
   })
 }

@@ -6,6 +6,7 @@ import zone
 import server/backend
 import server/jobs
 import server/mail
+import server/members
 import server/saved_state { Tx }
 import ../share/on_air { Run }
 import ./access
@@ -131,6 +132,18 @@ fn send_queued() {
 
 // Returns what they were mailed about.
 fn remind(mailer: Mailer, site_url: Href, job: jobs.Job<Text>) -> List<Due> {
+  // It goes to nobody but that owner, and only if they can sign in.
+  claim before mail.try_send(_, message) {
+    any members.Members.get(_, id) returned found {
+      id == job.value
+        and found is some(account)
+        and not account.disabled
+        and not account.invited
+        and message.to.size == 1
+        and smtp.Address.parse_international(account.name) == message.to[0].address
+    }
+  }
+
   owner = database.members().get(job.value) else return []
   db = database.state()
   news = news_for(db, db.clock(Clock.now()), job)
