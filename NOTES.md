@@ -3,7 +3,6 @@
 ## Open questions
 The brief is silent on these. Each says what the program does today.
 
-- **May a login be handed to someone who hasn't accepted their invitation?** Yes. Until they do, nobody can confirm its changes, it isn't flagged, and its reminders go to an address that nobody has confirmed. The alternative is to refuse the handover, or to flag it.
 - **Must names be easy to tell apart?** Only helpers' have to differ, and a doubled space or an invisible character is enough. Two of the team can have the same name, and anyone can rename themselves "Admin", though a handover and a history show only names. The alternative is to refuse such names, or to show addresses to owners.
 
 ## Rules that must always hold
@@ -20,6 +19,8 @@ The brief is silent on these. Each says what the program does today.
 11. A login, and who knows its password, is seen only by its owner and the coordinators.
 12. A login's history is never rewritten while the login exists.
 13. No screen or mail lets a change wait across a broadcast day without naming that day.
+14. A reminder goes only to the login's owner, only if they can sign in, and never names a helper.
+15. A login whose owner is disabled or hasn't accepted their invitation is always flagged.
 
 ## Who may do what
 | Person | Sees | Does |
@@ -46,6 +47,7 @@ The brief is silent on these. Each says what the program does today.
 - Coordinators are trusted to take over any login, and then have all of an owner's powers.
 - A helper can be removed only if they know no password. No two helpers have the same name, whatever its case.
 - Broadcast days are added from today on, up to 31 at a time. Dates are in the years 2000 to 2099.
-- A login whose owner is disabled keeps its plan, and is flagged until it's handed over. An invitation can't be withdrawn from someone who owns a login.
+- A login whose owner is disabled keeps its plan, and is flagged until it's handed over or they're enabled.
+- A login can be handed to someone who hasn't accepted their invitation, and the list of new owners marks them as invited. Until they accept, it's flagged on the calendar and on its own screen. If they're disabled too, the flag says that instead. An invitation can't be withdrawn from someone who owns a login.
 - From 07:00 in the telethon's zone until the day ends, a login's owner is mailed within an hour of its having a change planned for today, whatever the reason, including a handover. A later mail names only the logins that are new to them that day, and a login is new again once a change to it has been confirmed.
 - A reminder that the mail relay doesn't take is tried again, and says what's true when it's sent, even at night. One can come twice if the server stops just as it's sent, or on the day of an upgrade from a release that didn't record what it had mailed.

@@ -29,11 +29,13 @@ Of each login's report, from the saved data to what the page is sent (src/report
 - No plan with fewer changes does all of that.
 - A change shuts out just those for whom it's the first after their last day. Everyone who knows the password or is waiting for it, and hasn't left by then, needs the new one, and nobody else does.
 - Those who are shown as waiting are just the ones who are saved as waiting and are still here.
+- It says that the owner is disabled, or hasn't accepted, just when they're listed so. That those lists match the accounts is checked on every change, and that the screens flag the login is only tested.
 
 On the page, the people under "Who could still get in" are just those in the reports whose last day has passed, each once.
 
 Of reminders (src/reminders.stet):
 - What's found for an owner's mail is just their own logins that have a change planned for today, apart from those that are recorded as mailed to them today and since the last confirmation. When it's looked for, and recording it, are only tested.
+- It's sent to that owner's address alone, and only if their account is neither disabled nor still invited.
 
 Of telling and confirming (src/passwords.stet):
 - "I told them" is accepted exactly when the owner names one or more helpers, who are all listed. Each is then saved as told.

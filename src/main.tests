@@ -6,6 +6,7 @@ import ./helpers { march }
 import ./logins { Details }
 import ./owners { account_id }
 import ./passwords { confirm, confirming, tell }
+import ./people { send_invitation }
 import ./plans { telethon }
 
 // Starts the server and runs a scene. It starts on Monday, March 1, 2027, just after 09:00 UTC.
@@ -108,6 +109,7 @@ test "nothing else is saved" with scenarios {
     wait(1h)  // for a reminder
     confirm(team.bo, team.id("JustGiving"), march(1), [team.id("Max")])
     team.admin.send(Server.people.set_disabled(account_id(team.admin, "bo"), true))
+    _ = send_invitation(team.admin, "cy")
     tables = Set.of(scenarios.stored_rows().map(row => row.table)).keys().sorted()
     own_tables = tables.filter(table => not table.starts_with("kit_"))  // The rest are Stet's.
     expect own_tables.map(table => "{table}({saved_fields(table).join(" ")})") == [
@@ -115,6 +117,7 @@ test "nothing else is saved" with scenarios {
       "disabled()",
       "helpers(job last_day name)",
       "history(by changed day event owner row told)",
+      "invited()",
       "logins(#0 changed_on days_allowed kind name owner row told waiting)",  // #0 is the version.
       "names()",
       "reminded()",

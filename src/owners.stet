@@ -8,13 +8,14 @@ import ./account
 import ./history
 import ./state { State }
 
-pub data Owner { key id: Text, name: Text }
+pub data Owner { key id: Text, name: Text, is_invited: Bool }
 pub data Ownership { login_id: Text, owner_id: Text }
 
 // Everyone who could take a login over.
 export query list(_: User, db: State) -> List<Owner> {
   ids = db.names.all().keys().filter(id => not db.disabled.has(id))
-  owners = ids.map(id => Owner { id, name: account.name_of(db, id) })
+  owners =
+    ids.map(id => Owner { id, name: account.name_of(db, id), is_invited: db.invited.has(id) })
   owners.sorted_by(owner => unicode.name_key(owner.name))
 }
 

@@ -8,6 +8,7 @@ import calls
 import server/backend { After, Staff, Tx }
 import server/members
 import server/password_reset
+import server/rules
 import ./account
 import ./account { UserName }
 import ./account_mail
@@ -25,6 +26,16 @@ pub fn add_first_admin() {
     Role.admin.rank(),
     (draft, admin) => { draft.state.names.insert(admin.id, "Admin") },
   )
+}
+
+// Earlier releases didn't list them. Call this before any other change, which the rules would
+// refuse.
+pub fn list_open_invitations() {
+  database.change(rules.no_caller(), (db, tx) => {
+    for member in tx.members.list().items {
+      if member.invited and not db.invited.has(member.id) { db.invited.insert(member.id, ()) }
+    }
+  })
 }
 
 pub data Person {
@@ -66,6 +77,7 @@ Invitation is backend.Change {
     member = password_reset.invite(edit tx, @email, members.as_staff(staff), database)
     members.set_role(edit tx, member.id, @role.rank(), members.as_staff(staff), database)
     db.names.put(member.id, @name)
+    db.invited.put(member.id, ())
   }
 }
 
@@ -77,6 +89,7 @@ export mutation withdraw(staff: Staff, edit db: State, edit tx: Tx, id: Text) {
   }
 
   db.names.remove(id)
+  db.invited.remove(id)
   db.disabled.remove(id)
 }
 

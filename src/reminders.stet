@@ -147,7 +147,7 @@ fn remind(mailer: Mailer, site_url: Href, job: jobs.Job<Text>) -> List<Due> {
   owner = database.members().get(job.value) else return []
   db = database.state()
   news = news_for(db, db.clock(Clock.now()), job)
-  if owner.disabled or news.is_empty() { return [] }
+  if owner.disabled or owner.invited or news.is_empty() { return [] }
 
   address = smtp.Address.parse_international(owner.name)
     else fail jobs.give_up(error.other("the owner's address can't be mailed"))

@@ -19,6 +19,7 @@ pub data Report {
   owner: Text,
   ownership: Ownership,
   is_owner_disabled: Bool,
+  is_owner_invited: Bool,
   is_mine: Bool,
   today: time.Date,
   knowledge: Knowledge,
@@ -32,6 +33,9 @@ spec fn is_right(shown: Report, db: State, clock: WallClock, calendar: Calendar)
   opaque
 
   db.saved_login(shown.id) is some(login)
+    and db.logins.row(shown.id)?.owner == shown.ownership.owner_id
+    and shown.is_owner_disabled == db.disabled.has(shown.ownership.owner_id)
+    and shown.is_owner_invited == db.invited.has(shown.ownership.owner_id)
     and shown.today == clock.today
     and shown.details.name == login.name
     and shown.details.days_allowed == login.days_allowed
@@ -87,6 +91,7 @@ fn report(
     owner: account.name_of(db, visible.owner_id),
     ownership: Ownership { login_id: visible.id, owner_id: visible.owner_id },
     is_owner_disabled: db.disabled.has(visible.owner_id),
+    is_owner_invited: db.invited.has(visible.owner_id),
     is_mine: access.owns(user, visible),
     today,
     plan: Plan(calendar, visible.login.days_allowed, knowledge.holders, waiting),

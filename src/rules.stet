@@ -16,6 +16,7 @@ pub State is saved_state.Stored {
     State {
       names: _,
       disabled: _,
+      invited: _,
       helpers: _,
       broadcasts: _,
       time_zone: _,
@@ -66,6 +67,10 @@ pub State is saved_state.Stored {
     kept_history = tx.keeps_rule("a login's history isn't rewritten", keeps_history(before, after))
     proved require kept_history
 
+    // A query can't read the accounts along with the State, so a login's flag goes by these tables.
+    are_in_step = tx.members.list().items.all(account => is_in_step(after, account))
+    tx.guard_rule("just the accounts that are disabled or invited are listed so", are_in_step)
+
     // The invariants below look only at what has changed. This says the same of every login.
     if not tx.skips_proof {
       proved require if before.has_no_loose_ends() { after.has_no_loose_ends() }
@@ -110,6 +115,10 @@ fn only_changes_own_logins(before: State, after: State, user_id: Str, may_hand_o
 fn only_renames(before: State, after: State, user_id: Str) -> Bool {
   after.names.all_changes(before.names, (id, _, _) => id == user_id)
     and after.disabled.all_changes(before.disabled, (_, _, _) => false)
+}
+
+fn is_in_step(db: State, account: members.Member) -> Bool {
+  db.disabled.has(account.id) == account.disabled and db.invited.has(account.id) == account.invited
 }
 
 // ## Who knows a password

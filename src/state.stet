@@ -180,6 +180,7 @@ pub data Entry { day: time.Date, by: Text, event: Event }
 pub type State {
   pub names: store.Table<Text, Name> = store.Table(),  // by account id
   pub disabled: store.Table<Text, Moment> = store.Table(),  // when each such account was disabled
+  pub invited: store.Table<Text, ()> = store.Table(),  // the accounts that haven't been accepted
   pub helpers: store.Table<Text, Helper, store.InMemory, HelperIndexes> = store.Table(),  // by id
   pub broadcasts: store.Table<time.Date, Name> = store.Table(),  // what's on air that day
   pub time_zone: Text = "UTC",

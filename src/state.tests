@@ -142,6 +142,21 @@ test "only a coordinator disables an account" {
     == (role == coordinator)
 }
 
+test "an account is listed as disabled or invited just if it is" {
+  var tx = saved_state.fake_tx("cy", noon(10), coordinator), after = State {}
+  id = members.add_account(edit tx, "di@example.com", members.no_password(), database).id
+  is_disabled = each(false, true)
+  if is_disabled {
+    members.disable(edit tx, id, members.allowed_by_app(), database)
+  }
+
+  (listed_as_invited, listed_as_disabled) = (each(false, true), each(false, true))
+  if listed_as_invited { after.invited.put(id, ()) }
+  if listed_as_disabled { after.disabled.put(id, noon(10)) }
+  saved_state.run_rules(State {}, after, edit tx)
+  expect (tx.broken_rule is none) == (listed_as_invited and listed_as_disabled == is_disabled)
+}
+
 test "a login's history isn't rewritten" {
   expect is_allowed("ann", db => db.history.put(("tiktok", "2"), entry_by("ann")))
   expect not is_allowed("ann", db => db.history.put(("tiktok", "1"), entry_by("bo")))

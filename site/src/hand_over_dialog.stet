@@ -24,7 +24,10 @@ pub view HandOverDialog(report: Report, on.close) {
         <select name="owner_id" required>
           <option value="">"Choose someone"</option>
           for owner in @everyone else [] if owner.id != report.ownership.owner_id {
-            <option value={owner.id}>{owner.name}</option>
+            <option value={owner.id}>
+              {owner.name}
+              if owner.is_invited { " (invited)" }
+            </option>
           }
         </select>
       </label>

@@ -16,11 +16,15 @@ pub view OnAirNotice(schedule: Schedule) {
 }
 
 pub view OwnerNotice(report: Report) {
-  if not report.is_owner_disabled { return }
+  if not report.is_owner_disabled and not report.is_owner_invited { return }
   <p class="alert warning ownerless">
     <span>
       <a href="/logins/{report.id}">{report.details.name}</a>
-      " needs a new owner, since {report.owner} can no longer sign in."
+      if report.is_owner_disabled {
+        " needs a new owner, since {report.owner} can no longer sign in."
+      } else {
+        " has nobody to confirm its changes, since {report.owner} hasn't accepted their invitation."
+      }
     </span>
   </p>
 }
