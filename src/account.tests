@@ -89,3 +89,19 @@ test "the first admin gives themselves a name" with scenarios, test_tabs {
     expect tab.has_text(css("a.account"), "Priya Nair")
   })
 }
+
+pub fn rename_to(user: TestClient, name: UserName) {
+  _ = user.send(Server.account.rename(Edit.of(user.send(Server.account.me()).name, name)))
+}
+
+test "nobody takes the name of someone else on the team" with scenarios, test_tabs {
+  play(() => {
+    tab = joined("bo").open_tab("/account")
+    tab.type("Name", "admin")
+    tab.click("Save name")
+    expect tab.is_visible("Someone else on the team has that name. Add an initial or a nickname.")
+    tab.type("Name", "BO")
+    tab.click("Save name")
+    expect tab.has_text(css("a.account"), "BO")
+  })
+}

@@ -59,6 +59,26 @@ test "two helpers can't have the same name" with scenarios {
   })
 }
 
+test "a helper's name can't be another's with different spacing" with scenarios {
+  play(() => {
+    admin = signed_in("admin")
+    (_, hal) = (add_helper(admin, "Ann Lee", none), add_helper(admin, "Hal", none))
+    lookalikes: List<Name> = ["Ann  Lee", "Ann\tLee", "Ann\u{a0}Lee", "Ann L\u{200b}ee"]
+    for name in lookalikes {
+      expect add_helper(admin, name, none) fails e and e.message.contains("has that name")
+      expect rename_helper(admin, hal, name) fails e and e.message.contains("has that name")
+    }
+
+    _ = (add_helper(admin, "Annlee", none), add_helper(admin, "Admin", none))
+    rename_helper(admin, hal, "HAL")
+  })
+}
+
+pub fn rename_helper(coordinator: TestClient, id: Str, name: Name) {
+  seen = listed(coordinator, id).details
+  _ = coordinator.send(Server.helpers.update(id, Edit.of(seen, Details { ..seen, name })))
+}
+
 pub fn set_last_day(coordinator: TestClient, id: Str, last_day: Day?) {
   seen = listed(coordinator, id).details
   _ = coordinator.send(Server.helpers.update(id, Edit.of(seen, Details { ..seen, last_day })))

@@ -96,3 +96,22 @@ test "an invitation that has been accepted can't be withdrawn" with scenarios {
     expect ann.send(Server.account.me()).name == "ann"
   })
 }
+
+test "an invitee's name is taken, but they can be invited again" with scenarios, test_tabs {
+  play(() => {
+    admin = signed_in("admin")
+    cy = send_invitation(admin, "cy")
+    (tab, since) = (admin.open_tab("/team"), checkpoint())
+    tab.type("Their name", "Cy")
+    tab.type("Their email", "another@example.com")
+    tab.click("Invite")
+    expect tab.is_visible("Someone else on the team has that name. Add an initial or a nickname.")
+
+    tab.type("Their email", "cy@example.com")
+    tab.click("Invite")
+    accept_invitation("cy", since)
+    expect since.outgoing_calls("MAIL").size == 1
+    expect admin.send(Server.people.list()).map(it => it.name) == ["Admin", "Cy"]
+    expect id_of(admin, "cy") == cy
+  })
+}
