@@ -1,6 +1,9 @@
+import calls { CallError }
 import test_tabs { css, open_tab }
-import server/scenarios { Checkpoint, TestClient, anonymous, checkpoint }
-import ./account { mailed_code, signed_in }
+import unicode
+import server/scenarios { Checkpoint, TestClient, anonymous, checkpoint, kill, start }
+import ./account { mailed_code, rename_to, signed_in }
+import ./helpers { add_helper, rename_helper }
 import ./main { play }
 import ./owners
 import ./people
@@ -113,5 +116,108 @@ test "an invitee's name is taken, but they can be invited again" with scenarios,
     expect since.outgoing_calls("MAIL").size == 1
     expect admin.send(Server.people.list()).map(it => it.name) == ["Admin", "Cy"]
     expect id_of(admin, "cy") == cy
+  })
+}
+
+// ## Names that look alike
+// Each name is drawn as one of a few that really differ, in a disguise. So the model knows which
+// are the same without reading them.
+
+table Plain | first: Str | second: Str {
+  ann_lee   | "Ann"      | "Lee"
+  annlee    | "AnnLee"   | ""
+  admin     | "Admin"    | ""
+  zoe       | "Zoe"      | "Ng"
+  accented  | "Zoë"      | "Ng"
+}
+
+table Space   | chars: Str {
+  plain       | " "
+  doubled     | "  "
+  tab         | "\t"
+  no_break    | "\u{a0}"
+  ideographic | "\u{3000}"
+  split       | " \u{200b}\n"
+}
+
+table Unseen  | chars: Str {
+  nothing     | ""
+  space       | "\u{200b}"
+  joiner      | "\u{200d}"
+  word_joiner | "\u{2060}"
+  order_mark  | "\u{feff}"
+  soft_hyphen | "\u{ad}"
+  direction   | "\u{200e}"
+}
+
+data Disguised { plain: Plain, is_upper: Bool, gap: Space, padding: Space?, unseen: Unseen }
+
+fn Disguised.name(self) -> UserName {
+  (first, padding, unseen) = (@plain.first, @padding?.chars else "", @unseen.chars)
+  words: Text = "{first[..1]}{unseen}{first[1..]}{@gap.chars}{@plain.second}"
+  cased = if @is_upper { unicode.upper(words) } else { words }
+  UserName.of("{unseen}{padding}{cased}{padding}") else panic("that's a name")
+}
+
+type Naming =
+  | add_helper(Disguised)
+  | rename_hal(Disguised)
+  | invite(Disguised)
+  | invite_cy_again(Disguised)
+  | rename_bo(Disguised)
+  | rename_admin(Disguised)
+  | disable_newest
+  | start_with_new_admin
+
+// The helpers, or the team.
+data Group { names: Map<Text, (Plain, Text)> = Map() }
+
+// Gives the name to `who`, and expects that to be refused just if it's new to them and another's.
+fn Group.check(edit self, who: Str, wanted: Disguised, give: fn(UserName) fails CallError) {
+  name = wanted.name()
+  is_taken = @names.get(who)?.1 != name
+    and @names.any((other, held) => other != who and held.0 == wanted.plain)
+  if is_taken {
+    expect give(name) fails e and e.kind is :invalid and e.message.contains("has that name")
+    return
+  }
+
+  give(name)
+  @names[who] = (wanted.plain, name)
+}
+
+test "however a name is disguised, it's refused just if another of the same group has it" (
+  steps: [Naming; 16],
+) with scenarios {
+  set_time_limit(2m)
+  play(() => {
+    (admin, (bo, _)) = (signed_in("admin"), invited("bo"))
+    hal = add_helper(admin, "Hal", none)
+    var newest = send_invitation(admin, "cy"), helpers = Group {}, team = Group {}
+    cy = copy newest
+    team.names["admin"] = (Plain.admin, "Admin")
+    for number, step in steps {
+      who: Text = "new{number}"
+      match step {
+        :add_helper(it) => helpers.check(who, it, name => _ = add_helper(admin, name, none))
+        :rename_hal(it) => helpers.check("hal", it, name => rename_helper(admin, hal, name))
+        :invite(it) => team.check(who, it, name => {
+          admin.send(Server.people.invite(name, "{who}@example.com", :owner))
+          newest = id_of(admin, who)
+        })
+        :invite_cy_again(it) => team.check("cy", it, name => {
+          admin.send(Server.people.invite(name, "cy@example.com", :owner))
+        })
+        :rename_bo(it) => team.check("bo", it, name => rename_to(bo, name))
+        :rename_admin(it) => team.check("admin", it, name => rename_to(admin, name))
+        :disable_newest => if newest != cy { admin.send(Server.people.set_disabled(newest, true)) }
+        :start_with_new_admin => {
+          kill()
+          start(["ADMIN_EMAIL={who}@example.com"])
+          expect signed_in(who).send(Server.account.me()).name == "Admin"
+          team.names[who] = (Plain.admin, "Admin")
+        }
+      }
+    }
   })
 }
