@@ -1,9 +1,7 @@
 # Notes
 
 ## Open questions
-The brief is silent on these. Each says what the program does today.
-
-- **Must names be easy to tell apart?** Only helpers' have to differ, and a doubled space or an invisible character is enough. Two of the team can have the same name, and anyone can rename themselves "Admin", though a handover and a history show only names. The alternative is to refuse such names, or to show addresses to owners.
+None.
 
 ## Rules that must always hold
 1. No shared password is ever asked for or stored.
@@ -45,7 +43,10 @@ The brief is silent on these. Each says what the program does today.
 - A login has from 1 to 365 days to change. Whoever adds it owns it. It can be removed, with its history, only once no helper knows its password.
 - Owners aren't counted as knowing a password. One who leaves is added as a helper, and the new owner records that they were told.
 - Coordinators are trusted to take over any login, and then have all of an owner's powers.
-- A helper can be removed only if they know no password. No two helpers have the same name, whatever its case.
+- A helper can be removed only if they know no password.
+- Names are compared ignoring case and zero-width characters, with any run of white space as one space and none at the ends. Zero-width means all that Unicode calls ignorable by default, such as a soft hyphen. Accents count.
+- A helper can't be added or renamed with another helper's name. Nobody can be invited or renamed with the name of anyone else on the team, even if they're invited or disabled. A helper and a team member may share a name. An admin who is added at start-up is called "Admin", and is never refused.
+- Names that already clash block nothing else. Each can be kept just as it's written, but respelling it is a rename, so it's refused while the two still compare the same.
 - Broadcast days are added from today on, up to 31 at a time. Dates are in the years 2000 to 2099.
 - A login whose owner is disabled keeps its plan, and is flagged until it's handed over or they're enabled.
 - A login can be handed to someone who hasn't accepted their invitation, and the list of new owners marks them as invited. Until they accept, it's flagged on the calendar and on its own screen. If they're disabled too, the flag says that instead. An invitation can't be withdrawn from someone who owns a login.

@@ -48,6 +48,7 @@ Of every change to the saved data (src/rules.stet), where these are also checked
 - Only its owner edits or removes a login. A coordinator can hand it to someone else, including themselves.
 - Only a coordinator sets leaving dates, broadcast days and the time zone, or renames or flags as disabled someone else's account.
 - Everyone who knows a password is a listed helper, and every login has an owner on the team, who may be disabled. Adding a login checks that its owner is on the team, since it isn't proved that everyone who can sign in is.
+- No helper is given a name that compares the same as another helper's, and nobody on the team one that compares the same as another member's, apart from someone's own new account that's called "Admin", as at start-up. Which names compare the same (src/lookalikes.stet), and that every other is accepted, are only tested.
 - An entry in a history is never edited, and only goes when its login does.
 
 Of who sees what (src/access.stet and privacy.stet):

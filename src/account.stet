@@ -1,8 +1,10 @@
 // Joining, signing in, and a user's own account.
 import calls { Edit }
+import error
 import server/backend { Password, Session, User }
 import ../share/joining { anyone_may_join }
 import ./account_mail
+import ./lookalikes
 import ./roles
 import ./roles { Role }
 import ./state { database, State }
@@ -10,6 +12,17 @@ import ./state { database, State }
 pub type UserName = state.Name
 
 pub fn name_of(db: State, user_id: Str) -> Text { db.names.get(user_id) else "" }
+
+const name_is_taken = "Someone else on the team has that name. Add an initial or a nickname."
+
+// Someone may keep the name that they have, even if it clashes. A refusal undoes the whole change.
+pub fn set_name(edit db: State, user_id: Str, name: UserName) {
+  is_kept = db.names.get(user_id) == name
+  db.names.put(user_id, name)
+  if not is_kept and db.names.count_by(it => it.name, lookalikes.key(name)) > 1 {
+    fail calls.invalid(name_is_taken, field: "name")
+  }
+}
 
 pub data Profile { name: UserName, is_coordinator: Bool, is_admin: Bool }
 
@@ -23,7 +36,7 @@ export query me(user: User, db: State) -> Profile {
 
 export mutation rename(user: User, edit db: State, change: Edit<UserName>) -> UserName {
   name = change.over(me(user, db).name)
-  db.names.put(user.id, name)
+  set_name(edit db, user.id, name)
   name
 }
 
@@ -43,7 +56,7 @@ export mutation join(
   if not anyone_may_join { fail calls.forbidden("You need an invitation to join.") }
   account_mail.check_can_send()
   backend.sign_up_with_code(edit session, email, password, code, database, (draft, user) => {
-    draft.state.names.insert(user.id, name)
+    set_name(edit draft.state, user.id, name) catch _ { fail error.bad_request(name_is_taken) }
   })
 }
 

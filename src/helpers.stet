@@ -1,8 +1,8 @@
 // The telethon's helpers, and their leaving dates. Helpers have no accounts.
 import calls { Edit, Seen }
-import unicode
 import server/backend { Staff, Tx, User }
 import ./access
+import ./lookalikes
 import ./state { Day, Helper, Job, Name, State }
 
 pub data Details { name: Name, job: Job = "", last_day: Day? = none }
@@ -24,15 +24,18 @@ export mutation add(user: User, edit db: State, edit tx: Tx, details: Details) -
   helper = details.to_helper()
   access.check_may_add(user, helper)
   id = tx.new_id()
-  check_name_is_free(db, id, helper.name)
   db.helpers.insert(id, helper)
+  check_only_one_has(db, helper.name)
   id
 }
 
 export mutation update(_: Staff, edit db: State, id: Text, change: Edit<Details>) -> Details {
-  details = change.over(Details(find(db, id)))
-  check_name_is_free(db, id, details.name)
+  saved = find(db, id)
+  details = change.over(Details(saved))
   db.helpers.put(id, details.to_helper())
+
+  // They may keep the name that they have, even if it clashes.
+  if details.name != saved.name { check_only_one_has(db, details.name) }
   details
 }
 
@@ -73,9 +76,9 @@ fn find(db: State, id: Str) -> Helper {
   db.helpers.get(id) else fail calls.not_found("That helper has been removed.")
 }
 
-fn check_name_is_free(db: State, id: Str, name: Str) {
-  (other_id, _) = db.helpers.find(it => it.name, unicode.name_key(name)) else return
-  if other_id != id {
+// Call this once the name has been given. A refusal undoes the whole change.
+fn check_only_one_has(db: State, name: Str) {
+  if db.helpers.count_by(it => it.name, lookalikes.key(name)) > 1 {
     fail calls.invalid("Another helper has that name. Add an initial or a nickname.", field: "name")
   }
 }

@@ -1,4 +1,5 @@
-import calls { CallError }
+import calls { CallError, Edit }
+import tasks
 import test_tabs { css, open_tab }
 import unicode
 import server/scenarios { Checkpoint, TestClient, anonymous, checkpoint, kill, start }
@@ -116,6 +117,21 @@ test "an invitee's name is taken, but they can be invited again" with scenarios,
     expect since.outgoing_calls("MAIL").size == 1
     expect admin.send(Server.people.list()).map(it => it.name) == ["Admin", "Cy"]
     expect id_of(admin, "cy") == cy
+  })
+}
+
+test "of three people who want one name at once, only one gets it" with scenarios {
+  play(() => {
+    people = [signed_in("admin"), invited("ann").0, invited("bo").0]
+    simulate(only: [], () => {
+      replies = tasks.map_index(3, i => match i {
+        0 => people[0].post_call(Server.people.invite("Sam", "sam@example.com", :owner))
+        1 => people[1].post_call(Server.account.rename(Edit.of("ann", "sam")))
+        else => people[2].post_call(Server.account.rename(Edit.of("bo", "SAM")))
+      })
+
+      expect replies.map(reply => reply.status()).sorted() == [200, 400, 400]
+    })
   })
 }
 

@@ -67,6 +67,16 @@ pub State is saved_state.Stored {
     kept_history = tx.keeps_rule("a login's history isn't rewritten", keeps_history(before, after))
     proved require kept_history
 
+    kept_helpers_apart =
+      tx.keeps_rule("a helper isn't given another's name", gives_helpers_free_names(before, after))
+    proved require kept_helpers_apart
+
+    kept_team_apart = tx.keeps_rule(
+      "nobody on the team is given another's name, but an admin who is added at start-up",
+      gives_team_free_names(before, after, tx.user_id),
+    )
+    proved require kept_team_apart
+
     // A query can't read the accounts along with the State, so a login's flag goes by these tables.
     are_in_step = tx.members.list().items.all(account => is_in_step(after, account))
     tx.guard_rule("just the accounts that are disabled or invited are listed so", are_in_step)
@@ -119,6 +129,25 @@ fn only_renames(before: State, after: State, user_id: Str) -> Bool {
 
 fn is_in_step(db: State, account: members.Member) -> Bool {
   db.disabled.has(account.id) == account.disabled and db.invited.has(account.id) == account.invited
+}
+
+// ## Names
+
+fn gives_helpers_free_names(before: State, after: State) -> Bool {
+  after.helpers.all_new_values(
+    before.helpers,
+    helper => helper.name,
+    name => after.helpers.count_by(it => it.name, lookalikes.key(name)) <= 1,
+  )
+}
+
+// An admin who is added at start-up makes their own account, which is called "Admin".
+fn gives_team_free_names(before: State, after: State, user_id: Str) -> Bool {
+  after.names.all_changes(before.names, (id, old_name, new_name) => {
+    name = new_name else return true
+    if old_name is none and id == user_id and name == "Admin" { return true }
+    after.names.count_by(it => it.name, lookalikes.key(name)) <= 1
+  })
 }
 
 // ## Who knows a password

@@ -2,12 +2,12 @@
 part rules
 
 import time
-import unicode
 import server/members
 import server/private_rows { Private }
 import server/saved_state
 import server/store
 import ../share/timing { is_later_change }
+import ./lookalikes
 import ./reminders
 import ./roles
 import ./wall_clock { WallClock }
@@ -25,13 +25,17 @@ pub type Day = time.Date where 2000 <= it.year <= 2099, "Enter a date in this ce
 // `last_day` is their leaving date. They still need their passwords on that day.
 pub data Helper { name: Name, job: Job = "", last_day: Day? = none }
 
+// People are picked by name, so a rule refuses one that's taken. These aren't unique, since earlier
+// releases saved names that clash, and every admin who is added at start-up has the same one.
 pub data HelperIndexes { name: store.Index<Text> }
+pub data TeamIndexes { name: store.Index<Text> }
 
-// Owners pick helpers by name, so two with the same one could be mixed up.
 pub HelperIndexes is store.Indexes<Text, Helper> {
-  fn add_keys(edit self, _id: Text, helper: Helper) {
-    @name.add_unique(unicode.name_key(helper.name))
-  }
+  fn add_keys(edit self, _id: Text, helper: Helper) { @name.add(lookalikes.key(helper.name)) }
+}
+
+pub TeamIndexes is store.Indexes<Text, Name> {
+  fn add_keys(edit self, _id: Text, name: Name) { @name.add(lookalikes.key(name)) }
 }
 
 pub type Kind = social | donations | other
@@ -178,7 +182,7 @@ pub type Event = added | told(List<Text>) | changed(time.Date) | allowed(Int) | 
 pub data Entry { day: time.Date, by: Text, event: Event }
 
 pub type State {
-  pub names: store.Table<Text, Name> = store.Table(),  // by account id
+  pub names: store.Table<Text, Name, store.InMemory, TeamIndexes> = store.Table(),  // by account id
   pub disabled: store.Table<Text, Moment> = store.Table(),  // when each such account was disabled
   pub invited: store.Table<Text, ()> = store.Table(),  // the accounts that haven't been accepted
   pub helpers: store.Table<Text, Helper, store.InMemory, HelperIndexes> = store.Table(),  // by id

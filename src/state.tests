@@ -54,6 +54,29 @@ test "only a coordinator names someone else" {
   expect is_allowed("cy", coordinator, db => db.names.put("ann", "Ann"))
 }
 
+test "a helper isn't given another's name" {
+  lookalike = Helper { name: " H\u{200b}AL" }
+  expect not is_allowed("cy", coordinator, db => db.helpers.put(each("ida", "jo"), lookalike))
+  expect is_allowed("cy", coordinator, db => db.helpers.put("hal", lookalike))
+  expect is_allowed("cy", coordinator, db => db.helpers.put("ida", Helper { name: "Someone" }))
+}
+
+// Whether an admin may give this name to `id`, where Ann is called "ADMIN".
+fn may_name(user_id: Str, id: Str, name: Name) -> Bool {
+  var before = sample_state()
+  before.names.put("ann", "ADMIN")
+  var after = copy before, tx = saved_state.fake_tx(user_id, noon(10), Role.admin.rank())
+  after.names.put(id, name)
+  saved_state.run_rules(before, after, edit tx)
+  tx.broken_rule is none
+}
+
+test "nobody on the team is given another's name, but an admin who adds themselves" {
+  expect may_name("di", "di", "Admin") and may_name("cy", "bo", "Hal")
+  expect not may_name("di", "di", "someone")
+  expect not may_name("cy", each("di", "bo", "cy"), each("Admin", "someone"))
+}
+
 test "only a coordinator sets a leaving date, or changes a helper" {
   leaver = Helper { name: "Ida", last_day: march(9) }
   expect is_allowed("ann", db => db.helpers.put("ida", Helper { name: "Ida" }))

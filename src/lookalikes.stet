@@ -1,0 +1,13 @@
+// Telling people's names apart.
+import unicode
+
+// Two names have the same key if they differ only in case, in zero-width characters, or in the
+// white space around and between their words.
+pub fn key(name: Str) -> Text {
+  var visible = ""
+  for char in name.chars {
+    if not unicode.is_default_ignorable(char) { visible.push_char(char) }
+  }
+
+  unicode.name_key(unicode.words(visible).join(" "))
+}
