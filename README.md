@@ -71,7 +71,7 @@ Of who sees what (src/access.stet and privacy.stet):
 - How the screens draw a report, the order of its lists, and what a history says and that it's complete.
 - That a reminder comes within the hour and only once, what it says, and that it names no helper. src/reminders.tests runs generated steps against a model of who is owed one.
 - That no other reply gives away another owner's login, and that an invitation can be withdrawn only until it's accepted.
-- What happens with stale screens, two people at once, lost replies and crashes, the upgrade of logins that the first release saved, and the check of old rows at start-up.
+- What happens with stale screens, two people at once, lost replies and crashes, the upgrade of logins that the first release saved, opening data that has clashing names and open invitations (test/earlier_data), and the check of old rows at start-up.
 
 ## Finding your way
 

@@ -1,16 +1,19 @@
 // Scenes run the real main on a simulated network, disk and clock.
 import test_tabs { BrowserTab, css }
 import server/scenarios { Call, anonymous, checkpoint, wait }
-import ./account
-import ./helpers { march }
+import ./account { rename_to, signed_in }
+import ./helpers { listed, march, rename_helper }
 import ./logins { Details }
-import ./owners { account_id }
+import ./owners { account_id, handing_over }
 import ./passwords { confirm, confirming, tell }
-import ./people { send_invitation }
+import ./people { invited, send_invitation }
 import ./plans { telethon }
+import ./reports
 
 // Starts the server and runs a scene. It starts on Monday, March 1, 2027, just after 09:00 UTC.
-pub fn play(scene: fn()) {
+pub fn play(scene: fn()) { play_with_files([], scene) }
+
+fn play_with_files(files: [(Str, [u8])], scene: fn()) {
   settings: [Str] = [
     "ADMIN_EMAIL=admin@example.com",
     "ADMIN_PASSWORD=a-password",
@@ -19,7 +22,62 @@ pub fn play(scene: fn()) {
     "SITE_URL=https://app.example",
   ]
 
-  scenarios.run(main, settings: settings, scene)
+  scenarios.run(main, settings: settings, files: files, scene)
+}
+
+// ## Data that an earlier release saved
+// The release with saved/0002 wrote these files. They have the helpers "Ann Lee" and "Ann  Lee",
+// two admins who are called "Admin", and Instagram, which was handed to the invitee cy.
+
+const first_journal: [u8] = embed "../test/earlier_data/state.0"
+const second_journal: [u8] = embed "../test/earlier_data/state.1"
+const journal_end: [u8] = embed "../test/earlier_data/state.end"
+
+fn play_on_earlier_data(scene: fn()) {
+  files: [(Str, [u8])] = [
+    ("data/state.0", first_journal),
+    ("data/state.1", second_journal),
+    ("data/state.end", journal_end),
+  ]
+
+  play_with_files(files, scene)
+}
+
+test "names that already clash still open, and block nothing else" with scenarios, test_tabs {
+  play_on_earlier_data(() => {
+    admin = signed_in("admin")
+    twins = admin.send(Server.helpers.list())
+    expect twins.map(helper => helper.details.name) == ["Ann Lee", "Ann  Lee"]
+    tab = admin.open_tab("/helpers")
+    for row in [1, 2] {
+      tab.click(css("tbody tr:nth-child({row}) button"))
+      tab.type("Last day", "2027-03-0{row + 4}")
+      tab.click("Save")
+    }
+
+    expect twins.map(helper => listed(admin, helper.id).details.last_day)
+      == [some(march(5)), some(march(6))]
+    expect rename_helper(admin, twins[1].id, "Ann Lee") fails e and e.kind is :invalid
+    rename_helper(admin, twins[1].id, "Ann B. Lee")
+
+    admins = admin.send(Server.owners.list()).filter(owner => owner.name == "Admin")
+    expect admins.size == 3  // This start has added one.
+    instagram = admin.send(Server.reports.all())[0].id
+    for owner in admins { admin.send(handing_over(admin, instagram, owner.id)) }
+    rename_to(admin, "Admin")
+  })
+}
+
+test "a login that was handed to an invitee before the upgrade is flagged"
+    with scenarios, test_tabs {
+  play_on_earlier_data(() => {
+    tab = signed_in("admin").open_tab("/")
+    expect tab.texts(css(".ownerless"))
+      == ["Instagram has nobody to confirm its changes, since cy hasn't accepted their invitation."]
+    _ = invited("cy")
+    tab.reload()
+    expect not tab.is_visible(css(".ownerless"))
+  })
 }
 
 // ## No shared password is asked for or stored
