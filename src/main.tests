@@ -1,6 +1,6 @@
 // Scenes run the real main on a simulated network, disk and clock.
 import test_tabs { BrowserTab, css }
-import server/scenarios { Call, anonymous, checkpoint, wait }
+import server/scenarios { Call, anonymous, checkpoint, kill, set_disk_fault, start, wait }
 import ./account { rename_to, signed_in }
 import ./helpers { listed, march, rename_helper }
 import ./logins { Details }
@@ -23,6 +23,17 @@ fn play_with_files(files: [(Str, [u8])], scene: fn()) {
   ]
 
   scenarios.run(main, settings: settings, files: files, scene)
+}
+
+test "on a full disk, the server still starts and shows the plans" with scenarios {
+  play(() => {
+    team = telethon()
+    _ = send_invitation(team.admin, "cy")
+    kill()
+    set_disk_fault(:full)
+    start([])
+    expect team.admin.send(Server.reports.all()).size == 3
+  })
 }
 
 // ## Data that an earlier release saved

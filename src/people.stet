@@ -31,10 +31,11 @@ pub fn add_first_admin() {
 // Earlier releases didn't list them. Call this before any other change, which the rules would
 // refuse.
 pub fn list_open_invitations() {
-  database.change(rules.no_caller(), (db, tx) => {
-    for member in tx.members.list().items {
-      if member.invited and not db.invited.has(member.id) { db.invited.insert(member.id, ()) }
-    }
+  everyone = database.members().list().items
+  unlisted = everyone.filter(it => it.invited and not database.state().invited.has(it.id))
+  if unlisted.is_empty() { return }  // Even an empty change would stop a start on a full disk.
+  database.change(rules.no_caller(), (db, _) => {
+    for member in unlisted { db.invited.put(member.id, ()) }
   })
 }
 
