@@ -11,9 +11,7 @@ import ./plans { telethon }
 import ./reports
 
 // Starts the server and runs a scene. It starts on Monday, March 1, 2027, just after 09:00 UTC.
-pub fn play(scene: fn()) { play_with_files([], scene) }
-
-fn play_with_files(files: [(Str, [u8])], scene: fn()) {
+pub fn play(scene: fn()) {
   settings: [Str] = [
     "ADMIN_EMAIL=admin@example.com",
     "ADMIN_PASSWORD=a-password",
@@ -22,7 +20,7 @@ fn play_with_files(files: [(Str, [u8])], scene: fn()) {
     "SITE_URL=https://app.example",
   ]
 
-  scenarios.run(main, settings: settings, files: files, scene)
+  scenarios.run(main, settings: settings, scene)
 }
 
 test "on a full disk, the server still starts and shows the plans" with scenarios {
@@ -44,18 +42,17 @@ const first_journal: [u8] = embed "../test/earlier_data/state.0"
 const second_journal: [u8] = embed "../test/earlier_data/state.1"
 const journal_end: [u8] = embed "../test/earlier_data/state.end"
 
-fn play_on_earlier_data(scene: fn()) {
-  files: [(Str, [u8])] = [
-    ("data/state.0", first_journal),
-    ("data/state.1", second_journal),
-    ("data/state.end", journal_end),
-  ]
-
-  play_with_files(files, scene)
+fn restart_on_earlier_data() {
+  kill()
+  scenarios.write_file("data/state.0", first_journal)
+  scenarios.write_file("data/state.1", second_journal)
+  scenarios.write_file("data/state.end", journal_end)
+  start([])
 }
 
 test "names that already clash still open, and block nothing else" with scenarios, test_tabs {
-  play_on_earlier_data(() => {
+  play(() => {
+    restart_on_earlier_data()
     admin = signed_in("admin")
     twins = admin.send(Server.helpers.list())
     expect twins.map(helper => helper.details.name) == ["Ann Lee", "Ann  Lee"]
@@ -81,7 +78,8 @@ test "names that already clash still open, and block nothing else" with scenario
 
 test "a login that was handed to an invitee before the upgrade is flagged"
     with scenarios, test_tabs {
-  play_on_earlier_data(() => {
+  play(() => {
+    restart_on_earlier_data()
     tab = signed_in("admin").open_tab("/")
     expect tab.texts(css(".ownerless"))
       == ["Instagram has nobody to confirm its changes, since cy hasn't accepted their invitation."]
