@@ -34,7 +34,7 @@ Of each login's report, from the saved data to what the page is sent (src/report
 On the page, the people under "Who could still get in" are just those in the reports whose last day has passed, each once.
 
 Of reminders (src/reminders.stet):
-- What's found for an owner's mail is just their own logins that have a change planned for today, apart from those that are recorded as mailed to them today and since the last confirmation. When it's looked for, and recording it, are only tested.
+- What's found for an owner's mail is just their own logins that have a change planned for today, apart from those that are recorded as mailed to them today and since the last confirmation. That it goes by the same plan as the screens, when it's looked for, and recording it are only tested.
 - It's sent to that owner's address alone, and only if their account is neither disabled nor still invited.
 
 Of telling and confirming (src/passwords.stet):
@@ -75,7 +75,7 @@ Of who sees what (src/access.stet and privacy.stet):
 
 ## Finding your way
 
-src/ is the server. Start with state.stet for the data, rules.stet for what must hold, and access.stet for who sees what. windows.stet and planner.stet choose the days, plans.stet puts names to them, and reports.stet is what the screens read. wall_clock.stet turns moments into dates. The page starts in site/src/app.stet. Most tests are scenes that open the real page, and src/plans.tests describes the telethon that many of them use.
+src/ is the server. Start with state.stet for the data, rules.stet for what must hold, and access.stet for who sees what. windows.stet and planner.stet choose the days, plans.stet puts names to them, and reports.stet is what the screens read. wall_clock.stet turns moments into dates, reminders.stet mails the owners, and lookalikes.stet compares names. The page starts in site/src/app.stet. Most tests are scenes that open the real page, and src/plans.tests describes the telethon that many of them use.
 
 The page uses Stet's look, data_table, dialog, toasts, menus, tooltips, combobox and icons. The grid of weeks and the timeline are drawn by hand, since no part draws a calendar or a chart. The team, the broadcast days and a login's helpers are plain lists and not data_tables, since each has one natural order and no columns to compare.
 

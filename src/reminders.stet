@@ -139,7 +139,7 @@ fn remind(mailer: Mailer, site_url: Href, job: jobs.Job<Text>) -> List<Due> {
         and found is some(account)
         and not account.disabled
         and not account.invited
-        and message.to.size == 1
+        and (message.to.size, message.cc.size, message.bcc.size) == (1, 0, 0)
         and smtp.Address.parse_international(account.name) == message.to[0].address
     }
   }
