@@ -146,16 +146,19 @@ test "whatever happens to its owner's account, a login is flagged just while the
   play(() => {
     (admin, tiktok) = (signed_in("admin"), add_login(joined("ann"), "TikTok"))
     _ = send_invitation(admin, "cy")
+    var can_sign_in = true
     for step in steps {
       take_step(admin, tiktok, step)
       (owner, _) = owner_and_other(admin, tiktok)
-      signing_in = anonymous().post_call(Server.account.sign_in(owner.email, "a-password"))
-      flags = if signing_in.status() == 200 { 0 } else { 1 }
-      tab = admin.open_tab("/")
-      expect tab.count(css(".ownerless")) == flags
-      tab.visit("/logins/{tiktok}")
-      expect tab.count(css(".ownerless")) == flags
-      tab.close()
+      signing_in = Server.account.sign_in(owner.email, "a-password")
+      can_sign_in = anonymous().post_call(signing_in).status() == 200
+      report = admin.send(Server.reports.one(tiktok))
+      expect (report.is_owner_disabled or report.is_owner_invited) == not can_sign_in
     }
+
+    tab = admin.open_tab("/")
+    expect tab.is_visible(css(".ownerless")) == not can_sign_in
+    tab.visit("/logins/{tiktok}")
+    expect tab.is_visible(css(".ownerless")) == not can_sign_in
   })
 }
