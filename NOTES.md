@@ -9,7 +9,7 @@ None.
 3. No change is planned on a broadcast day or in the past.
 4. Every deadline that can be met is met by the plan.
 5. Every deadline that can't be met is reported, and no other is.
-6. No plan with fewer changes would do.
+6. No plan with fewer changes would do, among those that use the owner's day off only to serve someone whom no working day would.
 7. No change is confirmed for a broadcast day, even in an emergency, or for a day that hasn't come.
 8. Only a login's owner records who was told, sets how soon it must change, confirms a change or removes it.
 9. Only a login's owner or a coordinator hands it over, and every login has an owner who is on the team.
@@ -19,21 +19,31 @@ None.
 13. No screen or mail lets a change wait across a broadcast day without naming that day.
 14. A reminder goes only to the login's owner, only if they can sign in, and never names a helper.
 15. A login whose owner is disabled or hasn't accepted their invitation is always flagged.
+16. A change is planned on its owner's day off only if it shuts out someone whom no working day would serve, and it's then always shown as needing cover.
+17. Days off never change which deadlines are met or reported, delay a catch-up, or put a change on a broadcast day.
+18. Only the person or a coordinator changes or sees their days off. The one exception is that a login's list of new owners marks who is also off on the day of its first change that needs cover.
+19. A mail about cover goes only to a coordinator or an admin who can sign in, and never names a helper.
 
 ## Who may do what
 | Person | Sees | Does |
 |-|-|-|
 | Visitor | The sign-in form | Nothing. People join by invitation |
 | Helper | Nothing. Helpers have no account, so they can't find out what's still open to them | Nothing |
-| Login owner | Their own logins, the helpers, the broadcast days and the team's names | Adds logins and looks after them. Adds a helper who is missing, with no leaving date |
-| Coordinator | Every login too, and the team's email addresses | Also keeps the helpers, leaving dates, broadcast days and time zone, hands any login over, and invites and disables login owners |
+| Login owner | Their own logins, the helpers, the broadcast days, the team's names and their own days off | Adds logins and looks after them. Adds a helper who is missing, with no leaving date. Keeps their own days off |
+| Coordinator | Every login too, and the team's email addresses and days off | Also keeps the helpers, leaving dates, broadcast days, time zone and anyone's days off, hands any login over, and invites and disables login owners |
 | Admin | The same | Also gives roles |
 
 ## Other rules
 - A helper's last day is a working day, so a change on it doesn't shut them out. "Within 3 days" means on one of the three days after it.
 - A deadline that can't be met gets a change on the first day that's allowed, even if that adds one to the plan.
-- A change is planned for the first day on which it shuts out its whole group. The plan also gives the last day to which it can slip at no cost, and names the broadcast days between the two as days to avoid, with consecutive ones as one range.
-- Plans are made afresh from today, so a change that isn't confirmed moves on to the next day that's allowed.
+- The days that serve a leaver are those that meet their deadline, or else that one catch-up day. Where plans tie, the most urgent leaver's change takes in everyone that it can.
+- Of the days that serve a change's whole group, it's planned for the first on which the owner is in, and can slip to the last such day. If the owner is off on all of them, it's planned for the first, can slip to the last, and needs cover. The plan names the broadcast days between the two as days to avoid, with consecutive ones as one range.
+- Plans are made afresh from today, so a change that isn't confirmed moves on, and can come to need cover once its working days have gone by.
+- A login goes by its present owner's days off, even if they're invited or disabled. An owner may confirm a change on a day off.
+- Each team member has weekly days off, which are any of the seven weekdays, and absences. Everyone starts with none, and they go when an invitation is withdrawn.
+- An absence has a first and a last date, both included, and no reason. It starts today or later, lasts up to 92 days and may overlap another. It can be removed at any time, but not edited, and is kept after it ends.
+- A change that needs cover says so on every screen that gives its day, and in its owner's reminder. The calendar and the login's screen flag the login's first such change, however far off it is.
+- The grid of weeks marks the viewer's own days off, and a login's timeline marks its owner's. Past weeks go by the weekly days off as they are now. On a phone, tapping a day lists its entries.
 - A plan takes it that everyone who knows the password and is still here will be given each new one. Those who are waiting need it too, but cause no change until they're told. Someone with no leaving date causes no change.
 - The whole telethon has one time zone, which is UTC until a coordinator sets it.
 - Being told is timed at the moment that it's recorded, and can't be taken back or backdated. Someone who is ticked in a confirmation for an earlier day counts as told at the end of that day, so the next change clears them. The date of telling follows the time zone if that's changed. Dates that people typed, and those in a history, stay as they are. Someone whom the first release recorded counts as told at noon UTC on that date. A helper who has left can still be recorded as told.
@@ -51,4 +61,5 @@ None.
 - A login whose owner is disabled keeps its plan, and is flagged until it's handed over or they're enabled.
 - A login can be handed to someone who hasn't accepted their invitation, and the list of new owners marks them as invited. Until they accept, it's flagged on the calendar and on its own screen. If they're disabled too, the flag says that instead. An invitation can't be withdrawn from someone who owns a login.
 - From 07:00 in the telethon's zone until the day ends, a login's owner is mailed within an hour of its having a change planned for today, whatever the reason, including a handover. A later mail names only the logins that are new to them that day, and a login is new again once a change to it has been confirmed.
-- A reminder that the mail relay doesn't take is tried again, and says what's true when it's sent, even at night. One can come twice if the server stops just as it's sent, or on the day of an upgrade from a release that didn't record what it had mailed.
+- From 07:00 until the day ends, each coordinator and admin who can sign in is mailed within an hour of a login's having a change that needs cover today or on the next two days, even if the login is their own. The mail has the flag's sentence for each such login that they haven't heard of this way that day. A confirmation, a handover or a new day for the change doesn't make it new again.
+- A reminder or a mail about cover that the mail relay doesn't take is tried again, and says what's true when it's sent, even at night. One can come twice if the server stops just as it's sent, and a reminder can on the day of an upgrade from a release that didn't record what it had mailed.
