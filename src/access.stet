@@ -5,7 +5,7 @@ import server/backend { Staff, User }
 import server/jobs
 import server/private_rows { Private }
 import ./roles
-import ./state { Entry, Helper, Login, State }
+import ./state { DaysOff, Entry, Helper, Login, State }
 
 // An owner may add a helper who's missing, or they couldn't record having told them.
 pub fn check_may_add(user: User, helper: Helper) {
@@ -113,4 +113,27 @@ pub fn logins_to_remind_of(db: State, job: jobs.Job<Text>) -> List<VisibleLogin>
   db.logins.all().to_list().filter_map(((id, stored)) => {
     VisibleLogin { id, owner_id: stored.owner, login: try stored.read(reader) }
   })
+}
+
+// ## Days off
+
+// Whoever may see someone's days off may change them: that person, or a coordinator.
+pub fn days_off(db: State, user: User, person_id: Str) -> DaysOff {
+  claim succeeds == (db.names.has(person_id) and (person_id == user.id or user.role >= 1))
+  claim if succeeds { identical(result, db.saved_days_off(person_id)) }
+
+  if person_id != user.id and not roles.is_coordinator(user.role) {
+    fail calls.forbidden("Only a coordinator can see or change someone else's days off.")
+  }
+
+  if not db.names.has(person_id) { fail calls.not_found("They aren't on the team.") }
+  read_days_off(db, person_id)
+}
+
+// This tests nobody, so it has to stay private to this module.
+fn read_days_off(db: State, person_id: Str) -> DaysOff {
+  claim identical(result, db.saved_days_off(person_id))
+
+  stored = db.days_off.get(person_id) else return DaysOff {}
+  stored.read(private_rows.read_as(stored.owner)) else panic("its owner can read it")
 }

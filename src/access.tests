@@ -6,10 +6,11 @@ import server/two_worlds
 import ../share/joining { anyone_may_join }
 import ./account { joined, mailed_code, signed_in }
 import ./broadcasts { add_broadcast, set_zone }
+import ./days_off { enter_absence, set_weekly_off }
 import ./helpers { add_helper, march, remove_helper }
 import ./logins { Details, add_login, remove_login }
 import ./main { play }
-import ./owners { handing_over }
+import ./owners { account_id, handing_over }
 import ./passwords { confirm, tell }
 import ./people { invited, send_invitation }
 import ./reset
@@ -89,6 +90,23 @@ test "an owner can't tell that someone else has a login" with scenarios {
   })
 }
 
+test "an owner can't tell when someone else is off" with scenarios {
+  set_time_limit(5m)
+  two_worlds.run(play, worlds => {
+    (admin, ann, bo) = (signed_in("admin"), joined("ann"), joined("bo"))
+    (hal, justgiving) = (add_helper(admin, "Hal", march(5)), add_login(bo, "JustGiving"))
+    tell(bo, justgiving, [hal])
+    ann_id = account_id(ann, "ann")
+    _ = worlds.secretly(
+      owner: ann,
+      outsiders: [bo, anonymous()],
+      () => ann.post_call(Server.days_off.add_absence(ann_id, march(1), march(9))),
+    )
+    confirm(bo, justgiving, march(1), [hal])
+    try_setting_zone([bo, anonymous()])
+  })
+}
+
 // A route that lacks a refusal would break a rule, and the person would be told only of a fault.
 test "no request breaks a rule or panics" (seed: request_search.Seed) with scenarios {
   set_time_limit(10m)
@@ -118,6 +136,7 @@ fn set_up_users(name: Str) -> Customer {
   tell(user, login, helpers)
   confirm(user, login, march(1), helpers)
   user.send(handing_over(user, add_login(user, "A spare login"), leaver_id))
+  set_up_days_off(user, name)
   set_up_spares(admin, name)
   add_broadcast(admin, march(Int(name[0])))  // Each user needs a day of their own.
   Customer {
@@ -131,6 +150,13 @@ fn set_up_users(name: Str) -> Customer {
     refused: [(signed_out, "/_calls/account/me"), (clerk, only_for_admins)],
     leavers: [(leaver, admin.new_call(Server.people.set_disabled(leaver_id, true)))],
   }
+}
+
+fn set_up_days_off(user: TestClient, name: Str) {
+  set_weekly_off(user, name, [6, 7])
+  for first in [8, 9] { enter_absence(user, name, first, 12) }
+  mine = user.send(Server.days_off.mine())
+  user.send(Server.days_off.remove_absence(mine.person_id, mine.rota.absences[0].id))
 }
 
 // The search seldom gets these routes to save by chance. So each is sent once, and is left

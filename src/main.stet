@@ -18,11 +18,12 @@ import ./privacy
 import ./routes
 import ./state { database }
 
-// No other code can look inside a saved login or its history.
+// No other code can look inside a saved login, its history or someone's days off.
 claim never uses private_rows.read_as except [
   access.open,
   access.history,
   access.logins_to_remind_of,
+  access.read_days_off,
   state.State.rules,
   state.State.invariants,
 ]

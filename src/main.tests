@@ -2,6 +2,7 @@
 import test_tabs { BrowserTab, css }
 import server/scenarios { Call, anonymous, checkpoint, kill, set_disk_fault, start, wait }
 import ./account { rename_to, signed_in }
+import ./days_off { enter_absence }
 import ./helpers { listed, march, rename_helper }
 import ./logins { Details }
 import ./owners { account_id, handing_over }
@@ -42,11 +43,13 @@ const first_journal: [u8] = embed "../test/earlier_data/state.0"
 const second_journal: [u8] = embed "../test/earlier_data/state.1"
 const journal_end: [u8] = embed "../test/earlier_data/state.end"
 
-fn restart_on_earlier_data() {
+fn restart_on_earlier_data() { restart_on(first_journal, second_journal, journal_end) }
+
+fn restart_on(first: [u8], second: [u8], end: [u8]) {
   kill()
-  scenarios.write_file("data/state.0", first_journal)
-  scenarios.write_file("data/state.1", second_journal)
-  scenarios.write_file("data/state.end", journal_end)
+  scenarios.write_file("data/state.0", first)
+  scenarios.write_file("data/state.1", second)
+  scenarios.write_file("data/state.end", end)
   start([])
 }
 
@@ -86,6 +89,31 @@ test "a login that was handed to an invitee before the upgrade is flagged"
     _ = invited("cy")
     tab.reload()
     expect not tab.is_visible(css(".ownerless"))
+  })
+}
+
+// The release with saved/0005 wrote these. Ann owns Instagram, which allows 3 days, and which Hal,
+// Ida, Jo and Kit know. Their last days and the broadcasts are as in plans.tests.
+
+const later_first_journal: [u8] = embed "../test/data_before_days_off/state.0"
+const later_second_journal: [u8] = embed "../test/data_before_days_off/state.1"
+const later_journal_end: [u8] = embed "../test/data_before_days_off/state.end"
+
+test "data from before days off opens with none, and with the same plans" with scenarios {
+  play(() => {
+    restart_on(later_first_journal, later_second_journal, later_journal_end)
+    admin = signed_in("admin")
+    for person in admin.send(Server.people.list()) {
+      rota = admin.send(Server.days_off.of_person(person.id)).rota
+      expect rota.weekdays_off.is_empty() and rota.absences.is_empty()
+    }
+
+    changes = admin.send(Server.reports.all())[0].plan.changes
+    expect changes.map(it => (it.day, it.latest_day, it.shuts_out.join(" "))) == [
+      (march(6), march(6), "Hal Ida"),
+      (march(7), march(9), "Jo"),
+      (march(15), march(15), "Kit"),
+    ]
   })
 }
 
@@ -152,6 +180,7 @@ test "there are no other calls" with scenarios {
 const known_calls = """
   account/change_password account/join account/me account/rename account/sign_in
   broadcasts/add broadcasts/remove broadcasts/schedule broadcasts/set_time_zone broadcasts/time_zones
+  days_off/add_absence days_off/mine days_off/of_person days_off/remove_absence days_off/set_weekly
   helpers/add helpers/list helpers/remove helpers/update history/of_login live
   logins/add logins/remove logins/update owners/hand_over owners/list
   passwords/confirm_change passwords/record_told passwords/stop_waiting
@@ -177,10 +206,12 @@ test "nothing else is saved" with scenarios {
     confirm(team.bo, team.id("JustGiving"), march(1), [team.id("Max")])
     team.admin.send(Server.people.set_disabled(account_id(team.admin, "bo"), true))
     _ = send_invitation(team.admin, "cy")
+    enter_absence(team.ann, "ann", 8, 12)
     tables = Set.of(scenarios.stored_rows().map(row => row.table)).keys().sorted()
     own_tables = tables.filter(table => not table.starts_with("kit_"))  // The rest are Stet's.
     expect own_tables.map(table => "{table}({saved_fields(table).join(" ")})") == [
       "broadcasts()",
+      "days_off(absences first id last owner row weekdays)",
       "disabled()",
       "helpers(job last_day name)",
       "history(by changed day event owner row told)",

@@ -90,6 +90,7 @@ export mutation withdraw(staff: Staff, edit db: State, edit tx: Tx, id: Text) {
   }
 
   db.names.remove(id)
+  db.days_off.remove(id)
   db.invited.remove(id)
   db.disabled.remove(id)
 }

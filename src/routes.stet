@@ -4,6 +4,7 @@ import server/http
 import ./account
 import ./account_mail
 import ./broadcasts
+import ./days_off
 import ./helpers
 import ./history
 import ./logins
@@ -26,6 +27,7 @@ pub fn config() -> http.Config {
 pub fn add(edit router: backend.Router) {
   account.add_routes(edit router)
   broadcasts.add_routes(edit router)
+  days_off.add_routes(edit router)
   helpers.add_routes(edit router)
   history.add_routes(edit router)
   logins.add_routes(edit router)

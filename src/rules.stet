@@ -20,6 +20,7 @@ pub State is saved_state.Stored {
       helpers: _,
       broadcasts: _,
       time_zone: _,
+      days_off: _,
       reminded: _,
       logins: _,
       history: _,
@@ -63,6 +64,12 @@ pub State is saved_state.Stored {
       is_coordinator or only_renames(before, after, tx.user_id),
     )
     proved require kept_accounts
+
+    kept_days_off = tx.keeps_rule(
+      "only the person or a coordinator changes their days off",
+      only_changes_own_days_off(before, after, tx.user_id, is_coordinator),
+    )
+    proved require kept_days_off
 
     kept_history = tx.keeps_rule("a login's history isn't rewritten", keeps_history(before, after))
     proved require kept_history
@@ -125,6 +132,17 @@ fn only_changes_own_logins(before: State, after: State, user_id: Str, may_hand_o
 fn only_renames(before: State, after: State, user_id: Str) -> Bool {
   after.names.all_changes(before.names, (id, _, _) => id == user_id)
     and after.disabled.all_changes(before.disabled, (_, _, _) => false)
+}
+
+fn only_changes_own_days_off(
+  before: State,
+  after: State,
+  user_id: Str,
+  may_keep_all: Bool,
+) -> Bool {
+  after.days_off.all_changes(before.days_off, (id, _, new_row) => {
+    (id == user_id or may_keep_all) and (new_row is none or new_row?.owner == id)
+  })
 }
 
 fn is_in_step(db: State, account: members.Member) -> Bool {

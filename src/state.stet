@@ -6,6 +6,7 @@ import server/members
 import server/private_rows { Private }
 import server/saved_state
 import server/store
+import ../share/rota { Weekday }
 import ../share/timing { is_later_change }
 import ./lookalikes
 import ./reminders
@@ -181,6 +182,11 @@ pub type Event = added | told(List<Text>) | changed(time.Date) | allowed(Int) | 
 
 pub data Entry { day: time.Date, by: Text, event: Event }
 
+// An absence. Both ends are in it, and no reason is kept.
+pub data Away { id: Text, first: Day, last: Day }
+
+pub data DaysOff { weekdays: List<Weekday> = [], absences: List<Away> = [] }
+
 pub type State {
   pub names: store.Table<Text, Name, store.InMemory, TeamIndexes> = store.Table(),  // by account id
   pub disabled: store.Table<Text, Moment> = store.Table(),  // when each such account was disabled
@@ -188,6 +194,9 @@ pub type State {
   pub helpers: store.Table<Text, Helper, store.InMemory, HelperIndexes> = store.Table(),  // by id
   pub broadcasts: store.Table<time.Date, Name> = store.Table(),  // what's on air that day
   pub time_zone: Text = "UTC",
+
+  // By account id, and each is private to that person. access.stet also lets coordinators look.
+  pub days_off: store.Table<Text, Private<DaysOff>> = store.Table(),
 
   // What owners have been mailed about lately, by the day, the owner's id and the login's. Each row
   // is how many of that login's changes had been confirmed by then.
@@ -207,6 +216,11 @@ pub State is store.Tables { removed = ["reminded_on"] }
 pub spec fn State.saved_login(self, id: Str) -> Login? {
   row = try @logins.row(id)
   row.read(private_rows.read_as(row.owner))
+}
+
+pub spec fn State.saved_days_off(self, account_id: Str) -> DaysOff {
+  row = @days_off.row(account_id) else return DaysOff {}
+  row.read(private_rows.read_as(row.owner)) else DaysOff {}
 }
 
 // Whether this is saved in the history, and is private to this login.

@@ -94,6 +94,31 @@ test "only a coordinator sets the broadcast days and the time zone" {
   expect is_allowed("cy", role, db => { db.time_zone = "Asia/Tokyo" }) == may
 }
 
+test "only the person or a coordinator changes their days off" {
+  var before = sample_state()
+  before.days_off.put("ann", Private("ann", DaysOff { weekdays: [7] }))
+  (user, role) = (each("ann", "bo"), each(0, coordinator))
+  var after = copy before, tx = saved_state.fake_tx(user, noon(10), role)
+  if each(false, true) {
+    after.days_off.remove("ann")
+  } else {
+    after.days_off.put("ann", Private("ann", DaysOff { weekdays: [6, 7] }))
+  }
+
+  saved_state.run_rules(before, after, edit tx)
+  expect (tx.broken_rule is none) == (user == "ann" or role == coordinator)
+}
+
+test "days off are private to the person that they're filed under" {
+  days_off = DaysOff { weekdays: [7] }
+  expect is_allowed("bo", db => db.days_off.put("bo", Private("bo", days_off)))
+  expect not is_allowed(
+    "bo",
+    each(0, coordinator),
+    db => db.days_off.put("bo", Private("ann", days_off)),
+  )
+}
+
 test "only its owner changes a login" {
   user = each("ann", "cy")
   may = user == "ann"

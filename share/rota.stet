@@ -1,0 +1,13 @@
+// The days on which someone on the team isn't working.
+import time
+
+pub type Weekday = Int where 1 <= it <= 7  // from Monday, as `time.Date.weekday` gives it
+
+// Both ends are in it.
+pub data Absence { key id: Text, first: time.Date, last: time.Date }
+
+pub data Rota { weekdays_off: List<Weekday> = [], absences: List<Absence> = [] }
+
+pub fn Rota.is_off(self, day: time.Date) -> Bool {
+  @weekdays_off.has(day.weekday()) or @absences.any(absence => absence.first <= day <= absence.last)
+}

@@ -1,0 +1,113 @@
+import tasks
+import server/scenarios { TestClient, kill, start, wait }
+import ./account { joined, signed_in }
+import ./broadcasts { set_zone }
+import ./helpers { march }
+import ./main { play }
+import ./owners { account_id }
+import ./people { invited, send_invitation }
+
+fn rota_for(user: TestClient, name: Str) -> Rota {
+  user.send(Server.days_off.of_person(account_id(user, name))).rota
+}
+
+pub fn set_weekly_off(user: TestClient, name: Str, weekdays: List<Weekday>) {
+  change = Edit.of(rota_for(user, name).weekdays_off, weekdays)
+  _ = user.send(Server.days_off.set_weekly(account_id(user, name), change))
+}
+
+// `first` and `last` are days of March, as `march` counts them.
+pub fn enter_absence(user: TestClient, name: Str, first: Int, last: Int) {
+  user.send(Server.days_off.add_absence(account_id(user, name), march(first), march(last)))
+}
+
+fn absences(user: TestClient, name: Str) -> List<Text> {
+  rota_for(user, name).absences.map(absence => "{absence.first} {absence.last}")
+}
+
+test "everyone starts with no days off, and keeps their own across a restart" with scenarios {
+  play(() => {
+    ann = joined("ann")
+    expect ann.send(Server.days_off.mine()).rota == Rota {}
+    set_weekly_off(ann, "ann", [7, 6, 7])
+    for (first, last) in [(10, 12), (8, 11), (8, 11)] { enter_absence(ann, "ann", first, last) }
+
+    twin = rota_for(ann, "ann").absences[0].id
+    for _ in 0..2 {
+      ann.send(Server.days_off.remove_absence(account_id(ann, "ann"), twin))
+    }
+
+    kill()
+    start([])
+    expect ann.send(Server.days_off.mine()).rota.weekdays_off == [6, 7]
+    expect absences(ann, "ann") == ["2027-03-08 2027-03-11", "2027-03-10 2027-03-12"]
+  })
+}
+
+test "an absence starts today or later, and lasts up to 92 days" with scenarios {
+  play(() => {
+    ann = joined("ann")
+    enter_absence(ann, "ann", 1, 92)
+    enter_absence(ann, "ann", 1, 1)
+    expect enter_absence(ann, "ann", 1, 93) fails e
+      and e.message == "An absence can last up to 92 days."
+    expect enter_absence(ann, "ann", 0, 2) fails e and e.message == "That day has already passed."
+    expect enter_absence(ann, "ann", 9, 8) fails e
+      and e.message == "The last day can't be before the first."
+    expect absences(ann, "ann") == ["2027-03-01 2027-03-01", "2027-03-01 2027-05-31"]
+
+    set_zone(signed_in("admin"), "Pacific/Pago_Pago")  // It's still February 28 there.
+    enter_absence(ann, "ann", 0, 2)
+  })
+}
+
+test "an owner can neither read nor change someone else's days off" with scenarios {
+  play(() => {
+    (ann, bo) = (joined("ann"), joined("bo"))
+    enter_absence(ann, "ann", 8, 12)
+    (id, before) = (account_id(bo, "ann"), rota_for(ann, "ann"))
+    expect rota_for(bo, "ann") fails e and e.kind is :forbidden
+    expect bo.send(Server.days_off.set_weekly(id, Edit.of([], [1]))) fails e
+      and e.kind is :forbidden
+    expect enter_absence(bo, "ann", 2, 3) fails e and e.kind is :forbidden
+    expect bo.send(Server.days_off.remove_absence(id, before.absences[0].id)) fails e
+      and e.kind is :forbidden
+    bo.send(Server.days_off.remove_absence(account_id(bo, "bo"), before.absences[0].id))
+    expect rota_for(ann, "ann") == before
+  })
+}
+
+test "a coordinator keeps anyone's days off, and an invitee's go with the invitation"
+    with scenarios {
+  play(() => {
+    (cy, _) = invited("cy", :coordinator)
+    set_weekly_off(cy, "Admin", [3])
+    expect signed_in("admin").send(Server.days_off.mine()).rota.weekdays_off == [3]
+
+    di = send_invitation(cy, "di")
+    enter_absence(cy, "di", 8, 12)
+    expect absences(cy, "di") == ["2027-03-08 2027-03-12"]
+    cy.send(Server.people.withdraw(di))
+    expect cy.send(Server.days_off.add_absence(di, march(8), march(9))) fails e
+      and e.kind is :not_found
+    expect scenarios.stored_rows("days_off").size == 1
+  })
+}
+
+test "when two people keep the same days off at once, nothing that was accepted is lost"
+    with scenarios {
+  play(() => {
+    users = [signed_in("admin"), joined("ann")]
+    id = account_id(users[0], "ann")
+    simulate(only: [], () => {
+      are_saved = tasks.map_index(2, i => {
+        users[i].send(Server.days_off.add_absence(id, march(8 + i), march(12)))
+        users[i].post_call(Server.days_off.set_weekly(id, Edit.of([], [6 + i]))).status() == 200
+      })
+
+      rota = rota_for(users[1], "ann")
+      expect are_saved[0] != are_saved[1] and rota.absences.size == 2
+      expect rota.weekdays_off == [if are_saved[0] { 6 } else { 7 }]
+    })
+  })
+}
