@@ -1,4 +1,5 @@
 import tasks
+import test_tabs { css, role }
 import server/scenarios { TestClient, kill, start, wait }
 import ./account { joined, signed_in }
 import ./broadcasts { set_zone }
@@ -109,5 +110,60 @@ test "when two people keep the same days off at once, nothing that was accepted 
       expect are_saved[0] != are_saved[1] and rota.absences.size == 2
       expect rota.weekdays_off == [if are_saved[0] { 6 } else { 7 }]
     })
+  })
+}
+
+// ## The screen
+
+test "an owner ticks their weekly days off, and adds and removes absences"
+    with scenarios, test_tabs {
+  play(() => {
+    ann = joined("ann")
+    tab = ann.open_tab("/")
+    tab.click(role(:link, "Days off"))
+    expect tab.is_visible("Your days off") and tab.is_visible("No absences are coming up.")
+    for name in ["Sunday", "Monday", "Saturday", "Monday"] { tab.click(name) }
+    tab.click("Save weekly days off")
+    expect rota_for(ann, "ann").weekdays_off == [6, 7]
+
+    enter_absence(ann, "ann", 2, 2)
+    tab.type("First day", "2027-03-01")
+    tab.type("Last day", "2027-06-01")
+    tab.click("Add")
+    expect tab.is_visible("An absence can last up to 92 days.")
+    tab.type("Last day", "2027-05-31")
+    tab.click("Add")
+    expect tab.texts(css(".absences li > div")) == ["Mon, Mar 1 to Mon, May 31", "Tue, Mar 2"]
+
+    tab.close()
+    wait(48h)
+    later = ann.open_tab("/days-off")
+    expect later.is_checked("Saturday") and not later.is_checked("Monday")
+    later.click("Remove Mon, Mar 1 to Mon, May 31")
+    later.click(css("dialog button", text: "Remove"))
+    expect later.is_visible("No absences are coming up.")
+    later.click("Earlier absences")
+    expect later.texts(css(".absences li > div")) == ["Tue, Mar 2"]
+
+    for name in ["Saturday", "Sunday"] { later.click(name) }
+    later.click("Save weekly days off")
+    expect rota_for(ann, "ann").weekdays_off == []
+  })
+}
+
+test "a coordinator gets to anyone's days off from the team's list, and an owner is refused"
+    with scenarios, test_tabs {
+  play(() => {
+    (admin, ann, bo) = (signed_in("admin"), joined("ann"), joined("bo"))
+    office = admin.open_tab("/team")
+    office.click("Days off for ann@example.com")
+    expect office.texts(css("h1")) == ["ann's days off"]
+    office.type("First day", "2027-03-08")
+    office.type("Last day", "2027-03-12")
+    office.click("Add")
+    expect absences(ann, "ann") == ["2027-03-08 2027-03-12"] and absences(admin, "Admin") == []
+
+    expect bo.open_tab(office.address()).texts(css("h1"))
+      == ["Only a coordinator can see or change someone else's days off."]
   })
 }

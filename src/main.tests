@@ -164,6 +164,9 @@ test "the only passwords that the screens ask for are the app's own" with scenar
       == ["What's on", "First day", "Last day, if it runs on", "Time zone"]
     office.visit("/team")
     expect fields_in(office, "main") == ["Their name", "Their email", "Their role owner"]
+    office.visit("/days-off")
+    expect fields_in(office, "main").join(", ")
+      == "Monday, Tuesday, Wednesday, Thursday, Friday, Saturday, Sunday, First day, Last day"
     office.visit("/account")
     expect fields_in(office, "main") == ["Name", "Current password", "New password"]
   })

@@ -151,7 +151,7 @@ test "on every screen, whatever has a tooltip can be reached by Tab" with scenar
     tips = css("[data-tip], [title]")
     reachable = css(":is([data-tip], [title]):is(a[href], button, input, select, [tabindex='0'])")
     expect tab.count(tips) > 0 and tab.count(reachable) == tab.count(tips)
-    for address in ["/", "/logins", "/helpers", "/broadcasts", "/team", "/account"] {
+    for address in ["/", "/logins", "/helpers", "/broadcasts", "/days-off", "/team", "/account"] {
       tab.visit(address)
       expect tab.count(reachable) == tab.count(tips)
     }

@@ -6,6 +6,7 @@ import ./layout { Layout }
 import ./account_screen
 import ./broadcasts_screen
 import ./calendar_screen
+import ./days_off_screen
 import ./helpers_screen
 import ./login_screen
 import ./logins_screen

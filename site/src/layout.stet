@@ -43,6 +43,7 @@ pub view Shell(children: view()) in Layout {
         <NavLink section="logins" icon={icons.key_round} label="Logins"/>
         <NavLink section="helpers" icon={icons.users} label="Helpers"/>
         <NavLink section="broadcasts" icon={icons.radio_tower} label="On air"/>
+        <NavLink section="days-off" icon={icons.coffee} label="Days off"/>
         if @me.is_coordinator {
           <NavLink section="team" icon={icons.shield_user} label="Team"/>
         }
