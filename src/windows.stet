@@ -22,10 +22,16 @@ pub spec fn are_in_order(windows: [Window]) -> Bool {
   }
 }
 
+// Whether this is the first of the groups that the window reaches.
+pub spec fn is_member(window: Window, shared: Window, groups: [Window]) -> Bool {
+  is_inside(shared, window)
+    and every other in groups { other.last < window.first or other.first >= shared.first }
+}
+
 // Puts the windows in as few groups as there can be, and returns the days that each group shares.
 //
-// The window that closes first needs a day by then, so it starts a group, and every window that has
-// opened by then joins it. The windows that start groups don't overlap, so each needs its own day.
+// The window that closes first needs a day by then, and every window that has opened by then joins
+// its group. The windows that close the groups don't overlap, so each needs its own day.
 pub fn overlaps(windows: [Window]) -> List<Window> {
   claim every window in windows {
     any shared in result { is_inside(shared, window) }
@@ -37,48 +43,62 @@ pub fn overlaps(windows: [Window]) -> List<Window> {
 
   claim are_in_order(result)
   claim every shared in result {
-    any window in windows { window.first == shared.first }
+    any window in windows {
+      window.first == shared.first and is_member(window, shared, result)
+    }
   }
 
   claim every shared in result {
-    any window in windows { window.last == shared.last }
+    any window in windows {
+      window.last == shared.last and is_member(window, shared, result)
+    }
   }
 
-  by_closing = windows.sorted_by(window => window.last)
+  // A group takes in every window that it can.
+  claim every window in windows {
+    every shared in result { not (shared.first < window.first <= shared.last) }
+  }
+
+  by_opening = windows.sorted_by(window => window.first)
   var groups = List<Window>()
-  for at, window in by_closing {
-    invariant every done in by_closing[..at] {
+  for at, window in by_opening {
+    invariant every done in by_opening[..at] {
       any shared in groups { is_inside(shared, done) }
     }
 
     invariant are_in_order(groups)
     invariant every shared in groups {
-      any one in windows { one.first == shared.first }
+      any one in windows { one.first == shared.first and is_member(one, shared, groups) }
     }
 
     invariant every shared in groups {
-      any one in windows { one.last == shared.last }
+      any one in windows { one.last == shared.last and is_member(one, shared, groups) }
     }
 
-    invariant if groups.size > 0 {
-      at > 0 and groups[groups.size - 1].last <= by_closing[at - 1].last
+    invariant every done in by_opening[..at] {
+      every shared in groups { not (shared.first < done.first <= shared.last) }
     }
 
+    invariant (groups.size > 0) == (at > 0)
+    invariant if at > 0 { groups[groups.size - 1].first == by_opening[at - 1].first }
     invariant every days: List<Int> {
-      if touches_all(days, windows) and groups.size > 0 {
-        groups.size <= count_through(days, groups[groups.size - 1].last)
+      if touches_all(days, windows) and groups.last() is some(latest) {
+        groups.size - 1 <= count_through(days, latest.first - 1)
+          and groups.size <= count_through(days, latest.last)
       }
+    }
+
+    prove every days: List<Int> {
+      if touches_all(days, windows) {
+        count_through(days, window.first - 1) < count_through(days, window.last)
+      }
+    } by {
+      adds_a_day(days, window.first - 1, window)
     }
 
     if groups.last() is some(latest) and window.first <= latest.last {
-      groups[groups.size - 1] = Window { first: max(latest.first, window.first), last: latest.last }
+      groups[groups.size - 1] = Window { first: window.first, last: min(latest.last, window.last) }
     } else {
-      prove every days: List<Int> {
-        if touches_all(days, windows) { groups.size + 1 <= count_through(days, window.last) }
-      } by {
-        adds_a_day(days, groups.last()?.last else (window.first - 1), window)
-      }
-
       groups.push(window)
     }
   }

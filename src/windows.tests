@@ -9,3 +9,6 @@ expect overlaps([days(4, 6), days(1, 3)]) == [days(1, 3), days(4, 6)]
 
 // A long window doesn't join two short ones that are apart.
 expect overlaps([days(1, 9), days(7, 8), days(2, 3)]) == [days(2, 3), days(7, 8)]
+
+// A window joins the first group that it can, in whatever order they come.
+expect overlaps([days(4, 6), days(2, 6), days(1, 3)]) == [days(2, 3), days(4, 6)]
