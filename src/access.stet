@@ -130,6 +130,13 @@ pub fn days_off(db: State, user: User, person_id: Str) -> DaysOff {
   read_days_off(db, person_id)
 }
 
+// Only its owner and the coordinators see a login, and they may all see the owner's days off.
+pub fn owners_days_off(db: State, visible: VisibleLogin) -> DaysOff {
+  claim identical(result, db.saved_days_off(visible.owner_id))
+
+  read_days_off(db, visible.owner_id)
+}
+
 // This tests nobody, so it has to stay private to this module.
 fn read_days_off(db: State, person_id: Str) -> DaysOff {
   claim identical(result, db.saved_days_off(person_id))

@@ -2,11 +2,16 @@ import tasks
 import test_tabs { css, role }
 import server/scenarios { TestClient, kill, start, wait }
 import ./account { joined, signed_in }
-import ./broadcasts { set_zone }
-import ./helpers { march }
+import ./broadcasts { add_broadcast, set_zone }
+import ./helpers { add_helper, march }
+import ./logins { add_login }
 import ./main { play }
-import ./owners { account_id }
+import ./owners { account_id, handing_over }
+import ./passwords { tell }
 import ./people { invited, send_invitation }
+import ./plans { Plan, Telethon }
+import ./reports
+import ./state { DaysAllowed }
 
 fn rota_for(user: TestClient, name: Str) -> Rota {
   user.send(Server.days_off.of_person(account_id(user, name))).rota
@@ -165,5 +170,87 @@ test "a coordinator gets to anyone's days off from the team's list, and an owner
 
     expect bo.open_tab(office.address()).texts(css("h1"))
       == ["Only a coordinator can see or change someone else's days off."]
+  })
+}
+
+// ## Planning around them
+
+// Ann owns Instagram, and is off on Saturdays and Sundays. These helpers know its password, and
+// leave on these days of March.
+pub fn weekends_off(days_allowed: DaysAllowed, leavers: [(Str, Int)]) -> Telethon {
+  var team = Telethon {
+    admin: signed_in("admin"),
+    ann: joined("ann"),
+    bo: joined("bo"),
+    ids: Map(),
+  }
+
+  set_weekly_off(team.ann, "ann", [6, 7])
+  team.ids["Instagram"] = add_login(team.ann, "Instagram", days_allowed)
+  for (name, day) in leavers {
+    team.ids[name] = add_helper(team.admin, name, march(day))
+    tell(team.ann, team.id("Instagram"), [team.id(name)])
+  }
+
+  team
+}
+
+fn instagram_plan(team: Telethon) -> Plan {
+  team.admin.send(Server.reports.one(team.id("Instagram"))).plan
+}
+
+// Each change's day and last day in March, and whom it shuts out.
+pub fn planned(team: Telethon) -> List<Text> {
+  instagram_plan(team).changes.map(change => {
+    cover = if change.needs_cover { ", needs cover" } else { "" }
+    "{change.day.day} to {change.latest_day.day} for {change.shuts_out.join(" and ")}{cover}"
+  })
+}
+
+test "a change waits for Monday, until the owner clears their weekends" with scenarios {
+  play(() => {
+    team = weekends_off(5, [("Hal", 5)])
+    expect planned(team) == ["8 to 10 for Hal"]
+    set_weekly_off(team.ann, "ann", [])
+    expect planned(team) == ["6 to 10 for Hal"]
+  })
+}
+
+test "keeping off a weekend can take one more change" with scenarios {
+  play(() => {
+    team = weekends_off(3, [("Hal", 3), ("Ida", 5)])
+    expect planned(team) == ["4 to 5 for Hal", "8 to 8 for Ida"]
+    set_weekly_off(team.ann, "ann", [])
+    expect planned(team) == ["6 to 6 for Hal and Ida"]
+  })
+}
+
+test "a change that has to be on a day off needs cover, and shuts out others too" with scenarios {
+  play(() => {
+    team = weekends_off(2, [("Hal", 5), ("Ida", 6)])
+    expect planned(team) == ["7 to 7 for Hal and Ida, needs cover"]
+    expect instagram_plan(team).leavers.all(leaver => leaver.problem is none)
+    tell(team.ann, team.id("Instagram"), [add_helper(team.admin, "Gus", march(4))])
+    expect planned(team) == ["6 to 6 for Gus and Hal, needs cover", "8 to 8 for Ida"]
+  })
+}
+
+test "a blocked deadline is reported as before, and is caught up on a day off" with scenarios {
+  play(() => {
+    team = weekends_off(1, [("Kit", 11)])
+    add_broadcast(team.admin, march(12))
+    expect planned(team) == ["13 to 13 for Kit, needs cover"]
+    expect instagram_plan(team).leavers.map(leaver => leaver.problem) == [some(:blocked)]
+  })
+}
+
+test "an absence or a handover replans a login at once" with scenarios {
+  play(() => {
+    team = weekends_off(3, [("Hal", 8)])
+    enter_absence(team.admin, "ann", 8, 12)
+    expect planned(team) == ["9 to 11 for Hal, needs cover"]
+    set_weekly_off(team.bo, "bo", [2])
+    team.ann.send(handing_over(team.ann, team.id("Instagram"), account_id(team.ann, "bo")))
+    expect planned(team) == ["10 to 11 for Hal"]
   })
 }

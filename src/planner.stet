@@ -3,6 +3,14 @@ import ./windows { Window }
 
 pub data Calendar { today: Int, broadcast_days: Set<Int> }
 
+// When the login's owner is off. Weekdays go from 1 for Monday to 7 for Sunday.
+pub data Availability { weekdays_off: Set<Int> = Set(), absent_days: Set<Int> = Set() }
+
+// Day 0 was a Thursday.
+pub fn Availability.is_off(self, day: Int) -> Bool {
+  @weekdays_off.has((day.floor_mod(7) + 3) % 7 + 1) or @absent_days.has(day)
+}
+
 // Someone who knows the password, and is leaving. A change shuts them out if it's after their last
 // day, and is on time if it's no later than the deadline.
 pub data Departure { last_day: Int, deadline: Int }
@@ -34,11 +42,43 @@ pub spec fn serves_all(calendar: Calendar, days: [Int], departures: [Departure])
   }
 }
 
+pub spec fn has_no_working_day(
+  calendar: Calendar,
+  owner: Availability,
+  departure: Departure,
+) -> Bool {
+  every day: Int {
+    if serves(calendar, day, departure) { owner.is_off(day) }
+  }
+}
+
+// A day off may be used only to serve someone whom no working day would.
+pub spec fn may_use(
+  calendar: Calendar,
+  owner: Availability,
+  day: Int,
+  departures: [Departure],
+) -> Bool {
+  not owner.is_off(day) or any departure in departures {
+    serves(calendar, day, departure) and has_no_working_day(calendar, owner, departure)
+  }
+}
+
+pub spec fn would_do(
+  calendar: Calendar,
+  owner: Availability,
+  days: [Int],
+  departures: [Departure],
+) -> Bool {
+  serves_all(calendar, days, departures)
+    and every day in days { may_use(calendar, owner, day, departures) }
+}
+
 // ## Making one
 
 // Returns a window for each change, in order. A change is planned for its window's first day, which
 // leaves people able to get in for the least time. It can slip to the last day at no cost.
-pub fn plan(calendar: Calendar, departures: [Departure]) -> List<Window> {
+pub fn plan(calendar: Calendar, owner: Availability, departures: [Departure]) -> List<Window> {
   // No change is on a broadcast day, or in the past.
   claim every change in result {
     allows_change(calendar, change.first) and allows_change(calendar, change.last)
@@ -51,9 +91,31 @@ pub fn plan(calendar: Calendar, departures: [Departure]) -> List<Window> {
       and serves(calendar, change.last, departure)
   }
 
+  // A change is on a day off only if it shuts out someone whom no working day would serve.
+  claim every change in result {
+    if owner.is_off(change.first) or owner.is_off(change.last) {
+      any departure in departures {
+        change_for(result, departure) == change and has_no_working_day(calendar, owner, departure)
+      }
+    }
+  }
+
+  // It spans the working days that serve its whole group, or all such days if it's on a day off.
+  claim every change in result {
+    every day: Int {
+      serves_group = every departure in departures {
+        if change_for(result, departure) == change { serves(calendar, day, departure) }
+      }
+
+      if serves_group and (owner.is_off(change.first) or not owner.is_off(day)) {
+        change.first <= day <= change.last
+      }
+    }
+  }
+
   // No plan with fewer changes does that.
   claim every days: List<Int> {
-    if serves_all(calendar, days, departures) { result.size <= days.size }
+    if would_do(calendar, owner, days, departures) { result.size <= days.size }
   }
 
   // Nobody can get in past their deadline, if any plan could have prevented it.
@@ -67,7 +129,13 @@ pub fn plan(calendar: Calendar, departures: [Departure]) -> List<Window> {
 
   claim windows.are_in_order(result)
 
-  windows.overlaps(departures.map(departure => window_for(calendar, departure)))
+  serving = departures.map(departure => window_for(calendar, departure))
+  all_off = serving.filter(window => first_working_day(calendar, owner, window) is none)
+  usable = serving.map(window => up_to_last_usable_day(calendar, owner, all_off, window))
+  windows.overlaps(usable).map(shared => Window {
+    first: first_working_day(calendar, owner, shared) else shared.first,
+    last: shared.last,
+  })
 }
 
 // The change that shuts someone out is the first one after their last day.
@@ -129,6 +197,36 @@ fn window_for(calendar: Calendar, departure: Departure) -> Window {
   }
 
   Window { first, last }
+}
+
+fn first_working_day(calendar: Calendar, owner: Availability, window: Window) -> Int? {
+  for day in window.first..=window.last {
+    if is_working_day(calendar, owner, day) { return day }
+  }
+
+  none
+}
+
+fn is_working_day(calendar: Calendar, owner: Availability, day: Int) -> Bool {
+  not calendar.broadcast_days.has(day) and not owner.is_off(day)
+}
+
+// A group's day is found from where its windows close, so each has to close on one that may be
+// used. `all_off` has the windows that have no working day.
+fn up_to_last_usable_day(
+  calendar: Calendar,
+  owner: Availability,
+  all_off: [Window],
+  window: Window,
+) -> Window {
+  for day in reverse window.first..=window.last {
+    if calendar.broadcast_days.has(day) { continue }
+    if not owner.is_off(day) or all_off.any(other => other.first <= day <= other.last) {
+      return Window { first: window.first, last: day }
+    }
+  }
+
+  panic("a window has a working day, or else is one of those that have none")
 }
 
 fn first_chance(calendar: Calendar, departure: Departure) -> Int {

@@ -6,8 +6,14 @@ fn leaving(last_days: [Int], within: Int) -> List<Departure> {
   last_days.map(last_day => Departure { last_day, deadline: last_day + within })
 }
 
-fn spans(calendar: Calendar, departures: [Departure]) -> List<(Int, Int)> {
-  plan(calendar, departures).map(change => (change.first, change.last))
+fn absent_on(days: [Int]) -> Availability { Availability { absent_days: Set.of(days) } }
+
+fn spans(
+  calendar: Calendar,
+  departures: [Departure],
+  days_off: List<Int> = [],
+) -> List<(Int, Int)> {
+  plan(calendar, absent_on(days_off), departures).map(change => (change.first, change.last))
 }
 
 test "departures that are close together share a change, in whatever order they come" {
@@ -36,30 +42,49 @@ test "a deadline can be met on its own day, and not after" {
   expect spans(calendar_of(90, []), [departure]) == [(90, 90)]
 }
 
+test "a change slips across days off, but starts and ends on working days" {
+  expect spans(calendar_of(1, []), leaving([3], 7), days_off: [4, 6, 7, 10]) == [(5, 9)]
+}
+
+test "a day off that one change needs isn't used by the next" {
+  expect spans(calendar_of(1, []), leaving([7, 4, 5, 6], 2), days_off: [6, 7, 9])
+    == [(6, 6), (8, 8)]
+}
+
+test "days off don't delay a catch-up" {
+  expect spans(calendar_of(6, []), leaving([1, 5], 3), days_off: [6, 7]) == [(6, 6)]
+}
+
+test "a working day that's on air leaves only the days off" {
+  expect spans(calendar_of(1, [5]), leaving([3], 3), days_off: [4, 6]) == [(4, 6)]
+}
+
 type Early = Int where 0 <= it <= 6
 type Within = Int where 1 <= it <= 4
+type AnyDay = Int where 0 <= it < horizon
 
 // Every deadline above, and every first free day, is before this one.
 const horizon = 11
 
-// Tries every set of days, and goes only by the brief's words.
-fn fewest_by_search(calendar: Calendar, departures: [Departure]) -> Int {
+// Tries every set of days, and goes only by the brief's and the ticket's words.
+fn fewest_by_search(calendar: Calendar, days_off: [Int], departures: [Departure]) -> Int {
   free_days = List
     .filled_by(horizon, day => day)
     .filter(day => day >= calendar.today and not calendar.broadcast_days.has(day))
+  serving = departures.map(departure => {
+    afterward = free_days.filter(day => day > departure.last_day)
+    on_time = afterward.filter(day => day <= departure.deadline)
+    if on_time.is_empty() { afterward.filter(day => day == afterward[0]) } else { on_time }
+  })
+
+  usable = free_days.filter(day => {
+    not days_off.has(day) or serving.any(days => days.has(day) and days.all(it => days_off.has(it)))
+  })
+
   var fewest = horizon
   for choice in 0..(1 << horizon) {
-    chosen = free_days.filter(day => (choice >> day) & 1 == 1)
-    is_enough = departures.all(departure => {
-      afterward = free_days.filter(day => day > departure.last_day)
-      on_time = afterward.filter(day => day <= departure.deadline)
-      if on_time.is_empty() {
-        chosen.has(afterward[0])
-      } else {
-        on_time.any(day => chosen.has(day))
-      }
-    })
-
+    chosen = usable.filter(day => (choice >> day) & 1 == 1)
+    is_enough = serving.all(days => days.any(day => chosen.has(day)))
     if is_enough { fewest = min(fewest, chosen.size) }
   }
 
@@ -69,24 +94,29 @@ fn fewest_by_search(calendar: Calendar, departures: [Departure]) -> Int {
 test "a search of every plan finds none that's shorter" (
   today: Early,
   broadcast_days: [Early; 3],
+  days_off: List<AnyDay>,
   last_days: [Early; 4],
   within: Within,
 ) {
   (calendar, departures) = (calendar_of(today, broadcast_days), leaving(last_days, within))
-  expect plan(calendar, departures).size == fewest_by_search(calendar, departures)
+  expect spans(calendar, departures).size == fewest_by_search(calendar, [], departures)
+  expect spans(calendar, departures, days_off: days_off).size
+    == fewest_by_search(calendar, days_off, departures)
 }
 
 // The plan is made afresh each day, so this checks that an owner isn't led to extra changes.
 test "following the plan day by day takes as many changes as it first showed" (
   broadcast_days: List<Early>,
+  days_off: List<AnyDay>,
   last_days: List<Early>,
   within: Within,
   leaves_it_late: Bool,
 ) {
   var left = leaving(last_days, within), made = 0
-  promised = plan(calendar_of(0, broadcast_days), left).size
+  owner = each(Availability {}, absent_on(days_off))
+  promised = plan(calendar_of(0, broadcast_days), owner, left).size
   for today in 0..horizon {
-    next = plan(calendar_of(today, broadcast_days), left).first() else break
+    next = plan(calendar_of(today, broadcast_days), owner, left).first() else break
     if today == (if leaves_it_late { next.last } else { next.first }) {
       left.retain(departure => departure.last_day >= today)
       made += 1

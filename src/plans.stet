@@ -3,8 +3,8 @@ import time
 import ../share/on_air { Run }
 import ../share/timing { has_left }
 import ./passwords { Holder, Waiter }
-import ./planner { Calendar, Departure }
-import ./state { DaysAllowed, State }
+import ./planner { Availability, Calendar, Departure }
+import ./state { DaysAllowed, DaysOff, State }
 import ./windows { Window }
 
 // Why a deadline can't be met: it has passed, or every day that's left before it has a broadcast.
@@ -26,7 +26,8 @@ pub data Change {
   avoid: List<Run>,       // the broadcast days that it would slip across
   shuts_out: List<Text>,
   needs_new: List<Text>,
-  is_late: Bool,  // for someone that it shuts out
+  is_late: Bool,      // for someone that it shuts out
+  needs_cover: Bool,  // since the owner is off
 }
 
 pub data Plan { changes: List<Change>, leavers: List<Leaver> }
@@ -102,6 +103,25 @@ spec fn names_the_days_to_avoid(change: Change, calendar: Calendar) -> Bool {
     }
 }
 
+// It needs cover just if it's on a day off, and then it shuts out someone who left no choice. If it
+// doesn't need cover, it can't slip to a day off either.
+spec fn keeps_off_days_off(
+  change: Change,
+  leavers: [Leaver],
+  calendar: Calendar,
+  owner: Availability,
+  days_allowed: DaysAllowed,
+) -> Bool {
+  change.needs_cover == owner.is_off(change.day.day_number())
+    and change.needs_cover == owner.is_off(change.latest_day.day_number())
+    and if change.needs_cover {
+      any leaver in leavers {
+        leaver.shut_out_on == change.day
+          and planner.has_no_working_day(calendar, owner, leaving_on(leaver.last_day, days_allowed))
+      }
+    }
+}
+
 // A helper still needs the password on their last day.
 spec fn is_here(last_day: time.Date?, day: time.Date) -> Bool {
   not (last_day is some(last) and last < day)
@@ -141,9 +161,27 @@ pub fn calendar(db: State, today: time.Date) -> Calendar {
   Calendar { today: today.day_number(), broadcast_days: Set.of(days) }
 }
 
+pub fn availability(saved: DaysOff) -> Availability {
+  claim every day: time.Date {
+    result.is_off(day.day_number())
+      == (saved.weekdays.has(day.weekday())
+        or any away in saved.absences { away.first <= day <= away.last })
+  }
+
+  var absent_days = Set<Int>()
+  for away in saved.absences {
+    for day in Int(away.first.day_number())..=Int(away.last.day_number()) {
+      _ = absent_days.add(day)
+    }
+  }
+
+  Availability { weekdays_off: Set.of(saved.weekdays.map(weekday => Int(weekday))), absent_days }
+}
+
 // Those who are waiting can't get in, so they cause no change, but they need each new password.
 pub fn Plan.new(
   calendar: Calendar,
+  owner: Availability,
   days_allowed: DaysAllowed,
   holders: [Holder],
   waiting: [Waiter],
@@ -160,23 +198,29 @@ pub fn Plan.new(
     names_the_right_people(change, result.leavers, holders, waiting)
   }
 
+  claim every change in result.changes {
+    keeps_off_days_off(change, result.leavers, calendar, owner, days_allowed)
+  }
+
   claim every i in 1..result.changes.size {
     result.changes[i - 1].latest_day < result.changes[i].day
   }
 
   // No plan with fewer changes would do.
   claim every days: List<Int> {
-    if planner.serves_all(calendar, days, departures(holders, days_allowed)) {
+    if planner.would_do(calendar, owner, days, departures(holders, days_allowed)) {
       result.changes.size <= days.size
     }
   }
 
-  windows = planner.plan(calendar, holders.filter_map(holder => departure_of(holder, days_allowed)))
+  windows =
+    planner.plan(calendar, owner, holders.filter_map(holder => departure_of(holder, days_allowed)))
   leavers = holders.filter_map(holder => {
     describe_leaver(calendar, windows, holder, try departure_of(holder, days_allowed))
   })
 
-  changes = windows.map(window => describe_change(calendar, window, leavers, holders, waiting))
+  changes =
+    windows.map(window => describe_change(calendar, owner, window, leavers, holders, waiting))
   prove every window in windows {
     any change in changes {
       change.day.day_number() == window.first and change.latest_day.day_number() == window.last
@@ -230,12 +274,14 @@ fn problem_with(calendar: Calendar, departure: Departure) -> Problem? {
 
 fn describe_change(
   calendar: Calendar,
+  owner: Availability,
   window: Window,
   leavers: [Leaver],
   holders: [Holder],
   waiting: [Waiter],
 ) -> Change {
   claim result.day.day_number() == window.first and result.latest_day.day_number() == window.last
+  claim result.needs_cover == owner.is_off(window.first)
   claim names_the_days_to_avoid(result, calendar)
   claim names_the_right_people(result, leavers, holders, waiting)
 
@@ -251,6 +297,7 @@ fn describe_change(
     shuts_out: shut_out.map(leaver => leaver.name),
     needs_new: staying.map(holder => holder.name) + still_waiting.map(waiter => waiter.name),
     is_late: shut_out.any(leaver => leaver.problem is not none),
+    needs_cover: owner.is_off(window.first),
   }
 }
 

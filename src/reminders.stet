@@ -15,7 +15,7 @@ import ./account_mail
 import ./mail_settings { Mailer }
 import ./passwords { Knowledge }
 import ./plans { Plan }
-import ./state { database, Login, State }
+import ./state { database, DaysOff, Login, State }
 import ./wall_clock { WallClock }
 
 const first_hour = 7
@@ -74,7 +74,7 @@ data Due {
 spec fn is_news(db: State, clock: WallClock, owner_id: Str, login_id: Str) -> Bool {
   db.logins.row(login_id)?.owner == owner_id
     and db.saved_login(login_id) is some(login)
-    and plan_for(db, clock, login_id, login).changes.first()?.day == clock.today
+    and plan_for(db, clock, login_id, login, db.saved_days_off(owner_id)).changes.first()?.day == clock.today
     and db.reminded.row((clock.today, owner_id, login_id)) != login.changed_on.size
 }
 
@@ -92,7 +92,8 @@ fn news_of(db: State, clock: WallClock, visible: VisibleLogin) -> Due? {
   (login, today) = (visible.login, clock.today)
   changes_so_far = login.changed_on.size
   if db.reminded.get((today, visible.owner_id, visible.id)) == changes_so_far { return none }
-  change = try plan_for(db, clock, visible.id, login).changes.first()
+  days_off = access.owners_days_off(db, visible)
+  change = try plan_for(db, clock, visible.id, login, days_off).changes.first()
   if change.day != today { return none }
   Due {
     login_id: visible.id,
@@ -105,10 +106,11 @@ fn news_of(db: State, clock: WallClock, visible: VisibleLogin) -> Due? {
   }
 }
 
-fn plan_for(db: State, clock: WallClock, login_id: Str, login: Login) -> Plan {
+fn plan_for(db: State, clock: WallClock, login_id: Str, login: Login, days_off: DaysOff) -> Plan {
   holders = Knowledge(db, clock, login_id, login).holders
   waiting = passwords.waiting(db, login, clock.today)
-  Plan(plans.calendar(db, clock.today), login.days_allowed, holders, waiting)
+  owner = plans.availability(days_off)
+  Plan(plans.calendar(db, clock.today), owner, login.days_allowed, holders, waiting)
 }
 
 // ## Mailing it

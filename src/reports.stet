@@ -27,11 +27,12 @@ pub data Report {
   plan: Plan,
 }
 
-// Whether a report follows from what's saved. `Plan.new` and `plans.calendar` have their own
-// claims.
+// Whether a report follows from what's saved. `Plan.new`, `plans.calendar` and `plans.availability`
+// have their own claims.
 spec fn is_right(shown: Report, db: State, clock: WallClock, calendar: Calendar) -> Bool {
   opaque
 
+  owner = plans.availability(db.saved_days_off(shown.ownership.owner_id))
   db.saved_login(shown.id) is some(login)
     and db.logins.row(shown.id)?.owner == shown.ownership.owner_id
     and shown.is_owner_disabled == db.disabled.has(shown.ownership.owner_id)
@@ -41,7 +42,7 @@ spec fn is_right(shown: Report, db: State, clock: WallClock, calendar: Calendar)
     and shown.details.days_allowed == login.days_allowed
     and shown.knowledge.login_id == shown.id
     and passwords.are_the_holders(shown.knowledge.holders, db, clock, login)
-    and shown.plan == Plan(calendar, login.days_allowed, shown.knowledge.holders, shown.waiting)
+    and shown.plan == Plan(calendar, owner, login.days_allowed, shown.knowledge.holders, shown.waiting)
     and every waiter: Waiter {
       shown.waiting.has(waiter) == passwords.is_waiting(waiter, db, login, clock.today)
     }
@@ -85,6 +86,7 @@ fn report(
   today = clock.today
   knowledge = Knowledge(db, clock, visible.id, visible.login)
   waiting = passwords.waiting(db, visible.login, today)
+  owner = plans.availability(access.owners_days_off(db, visible))
   Report {
     id: visible.id,
     details: Details(visible.login),
@@ -94,7 +96,7 @@ fn report(
     is_owner_invited: db.invited.has(visible.owner_id),
     is_mine: access.owns(user, visible),
     today,
-    plan: Plan(calendar, visible.login.days_allowed, knowledge.holders, waiting),
+    plan: Plan(calendar, owner, visible.login.days_allowed, knowledge.holders, waiting),
     knowledge,
     waiting,
   }
