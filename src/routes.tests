@@ -5,8 +5,10 @@ import calls { Edit, Seen }
 import test_tabs { css }
 import time
 import server/scenarios { TestClient, kill, start, wait }
+import ../share/rota { Weekday }
 import ./account { joined, signed_in }
 import ./broadcasts { Broadcast, add_broadcast, set_zone }
+import ./days_off { enter_absence, set_weekly_off }
 import ./helpers { add_helper, march, set_last_day }
 import ./logins { Details, add_login }
 import ./main { play }
@@ -41,10 +43,15 @@ type Step =
   | set_last_day(Who, Near?)
   | allow(Within)
   | toggle_broadcast(Near)
+  | toggle_weekday(Weekday)
+  | be_absent(from: Near, days: Within)
+  | cancel_absence
   | move_to(Place)
   | pass(Hours)
   | hand_over
   | crash
+
+data Member { name: Text, weekdays_off: List<Weekday> = [], absences: List<(Int, Int)> = [] }
 
 // Days are those of March, counted on past its ends, and hours are from its start in UTC.
 data Model {
@@ -56,11 +63,18 @@ data Model {
   told_at: Map<Who, Int> = Map(),
   waiting: Set<Who> = Set(),
   changes: List<Int> = [],
+  members: List<Member> = [Member { name: "ann" }, Member { name: "bo" }],  // the owner first
 }
 
 fn Model.day_of(self, hour: Int) -> Int { (hour + @place.hours_ahead).floor_div(24) + 1 }
 fn Model.today(self) -> Int { @day_of(@hour) }
 fn Model.is_free(self, day: Int) -> Bool { day >= @today() and not @broadcasts.has(day) }
+
+// March begins on a Monday.
+fn Model.is_off(self, day: Int) -> Bool {
+  @members[0].weekdays_off.any(weekday => (day - weekday) % 7 == 0)
+    or @members[0].absences.any(((first, last)) => first <= day <= last)
+}
 
 fn Model.is_here(self, who: Who, day: Int) -> Bool { day <= (@last_days.get(who) else day) }
 
@@ -109,10 +123,20 @@ fn Model.days_that_serve(self, who: Who) -> List<Int> {
   [day]
 }
 
+fn Model.has_only_days_off(self, who: Who) -> Bool {
+  @days_that_serve(who).all(day => @is_off(day))
+}
+
+fn Model.usable_days(self, who: Who) -> List<Int> {
+  stuck = @leavers().filter(it => @has_only_days_off(it))
+  @days_that_serve(who)
+    .filter(day => not @is_off(day) or stuck.any(it => @days_that_serve(it).has(day)))
+}
+
 // Tries every day for every leaver.
 fn Model.fewest_changes(self, leavers: [Who], chosen: List<Int> = []) -> Int {
   who = leavers.first() else return Set.of(chosen).size
-  counts = @days_that_serve(who).map(day => @fewest_changes(leavers[1..], chosen + [day]))
+  counts = @usable_days(who).map(day => @fewest_changes(leavers[1..], chosen + [day]))
   counts.min() else panic("some day serves everyone")
 }
 
@@ -142,15 +166,26 @@ fn check_plan(report: Report, model: Model) {
   for change in changes {
     day = in_march(change.day)
     gone = remaining.filter(who => not model.is_here(who, day))
+
+    // The most urgent leaver's change takes in everyone that it can.
+    urgent = remaining.min_by(who => model.last_days[who]) else panic("a change is for someone")
+    for other_day in model.usable_days(urgent) {
+      expect remaining.all(who => gone.has(who) or not model.days_that_serve(who).has(other_day))
+    }
+
     remaining.retain(who => model.is_here(who, day))
     expect change.shuts_out.sorted() == titles(gone) and not gone.is_empty()
     expect change.needs_new.sorted() == titles(model.users_on(day))
     expect change.is_late == gone.any(who => model.problem(who) is not none)
 
-    // It's planned for the first day that serves them all, and can slip to the last.
+    // It's planned for the first working day that serves them all, and can slip to the last.
     shared = model.days_that_serve(gone[0])
       .filter(it => gone.all(who => model.days_that_serve(who).has(it)))
-    expect shared.first() == day and shared.last() == in_march(change.latest_day)
+    working = shared.filter(it => not model.is_off(it))
+    span = if working.is_empty() { shared } else { working }
+    expect span.first() == day and span.last() == in_march(change.latest_day)
+    expect change.needs_cover == working.is_empty()
+    expect model.is_off(day) == gone.any(who => model.has_only_days_off(who))
     for who in gone {
       leaver = report.plan.leavers.first_where(it => it.name == who.title) else panic("not listed")
       expect in_march(leaver.deadline) == model.last_days[who] + model.days_allowed
@@ -229,6 +264,28 @@ fn take_step(edit team: Team, edit model: Model, step: Step) {
         title: "Live show",
       })))
     }
+    :toggle_weekday(weekday) => {
+      edit member = model.members[0]
+      if member.weekdays_off.has(weekday) {
+        member.weekdays_off.retain(it => it != weekday)
+      } else {
+        member.weekdays_off.push(weekday)
+      }
+
+      set_weekly_off(owner, member.name, member.weekdays_off)
+    }
+    :be_absent(offset, days) => {
+      first = model.today() + offset.abs()
+      enter_absence(admin, model.members[0].name, first, first + days - 1)
+      model.members[0].absences.push((first, first + days - 1))
+      model.members[0].absences.sort()
+    }
+    :cancel_absence => {
+      _ = model.members[0].absences.pop() else return
+      mine = owner.send(Server.days_off.mine())
+      last = mine.rota.absences.last() else panic("not listed")
+      owner.send(Server.days_off.remove_absence(mine.person_id, last.id))
+    }
     :move_to(place) => {
       set_zone(admin, place.zone)
       model.place = place
@@ -241,6 +298,7 @@ fn take_step(edit team: Team, edit model: Model, step: Step) {
       name = team.owners[1].send(Server.account.me()).name
       owner.send(handing_over(owner, login, account_id(owner, name)))
       team.owners.reverse()
+      model.members.reverse()
     }
     :crash => {
       kill()
@@ -251,7 +309,8 @@ fn take_step(edit team: Team, edit model: Model, step: Step) {
 
 test "the server and the calendar agree with a plain model" (
   last_days: [Near; 4],
-  steps: [Step; 24],
+  weekdays_off: [Weekday?; 4],
+  steps: [Step; 30],
 ) with scenarios, test_tabs {
   set_time_limit(5m)
   play(() => {
@@ -268,6 +327,10 @@ test "the server and the calendar agree with a plain model" (
     for who in Who.all {
       take_step(edit team, edit model, :set_last_day(who, last_days[Int(who)]))
       take_step(edit team, edit model, :tell(who))
+    }
+
+    for weekday in weekdays_off.filter_map(it => it) {
+      take_step(edit team, edit model, :toggle_weekday(weekday))
     }
 
     for number, step in steps {
