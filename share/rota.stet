@@ -11,3 +11,8 @@ pub data Rota { weekdays_off: List<Weekday> = [], absences: List<Absence> = [] }
 pub fn Rota.is_off(self, day: time.Date) -> Bool {
   @weekdays_off.has(day.weekday()) or @absences.any(absence => absence.first <= day <= absence.last)
 }
+
+// What a screen or a mail says after the name of a login whose change needs cover.
+pub fn cover_warning(day_text: Str, owner: Str) -> Text {
+  "needs cover on {day_text}, when {owner} is off."
+}

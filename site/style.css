@@ -44,6 +44,7 @@
 .changes h4 a { color: inherit }
 .changes h4 small { font-weight: 400 }
 .changes .row { flex-wrap: nowrap; align-items: start }
+.changes .row:has(.cover) { flex-wrap: wrap }
 .changes .badge { flex: none }
 .changes .avoid { margin: 0 }
 .effects { display: grid; grid-template-columns: auto 1fr; gap: 0.125rem 0.75rem; align-items: baseline; margin: 0 }
@@ -118,6 +119,14 @@
 .entry .text { min-width: 0; overflow-wrap: anywhere }
 .entry.planned { background: var(--primary); color: var(--primary-foreground) }
 .entry.late { background: var(--late); color: white }
+.entry.cover {
+  padding: 1px 2px;
+  border: 1px dashed;
+  background: var(--background);
+  color: var(--primary-text);
+  font-weight: 600;
+}
+.entry.cover.behind { color: var(--destructive) }
 .entry.done { background: light-dark(#d9f2e1, #173d27); color: light-dark(#14582f, #9fe3b7) }
 .entry.leaving { color: var(--muted-foreground) }
 .entry.broadcast { color: light-dark(#7a4a00, #f5c877); font-weight: 600 }

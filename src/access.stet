@@ -1,6 +1,7 @@
 // Who may see and do what. Queries and mutations ask these functions, and don't test the user
 // themselves. An export that's only for coordinators takes `Staff`.
 import calls
+import time
 import server/backend { Staff, User }
 import server/jobs
 import server/private_rows { Private }
@@ -135,6 +136,14 @@ pub fn owners_days_off(db: State, visible: VisibleLogin) -> DaysOff {
   claim identical(result, db.saved_days_off(visible.owner_id))
 
   read_days_off(db, visible.owner_id)
+}
+
+// This is for a login's list of new owners, and is all that an owner learns of anyone else's days
+// off. So the day has to come from that login's plan, and never from the caller.
+pub fn is_off_on_cover_day(db: State, person_id: Str, cover_day: time.Date) -> Bool {
+  claim result == db.saved_days_off(person_id).has(cover_day)
+
+  read_days_off(db, person_id).has(cover_day)
 }
 
 // This tests nobody, so it has to stay private to this module.

@@ -90,17 +90,19 @@ test "an owner can't tell that someone else has a login" with scenarios {
   })
 }
 
-test "an owner can't tell when someone else is off" with scenarios {
+test "an owner can't tell when someone else is off, but on the day that needs cover"
+    with scenarios {
   set_time_limit(5m)
   two_worlds.run(play, worlds => {
     (admin, ann, bo) = (signed_in("admin"), joined("ann"), joined("bo"))
     (hal, justgiving) = (add_helper(admin, "Hal", march(5)), add_login(bo, "JustGiving"))
     tell(bo, justgiving, [hal])
+    set_weekly_off(bo, "bo", [1, 6, 7])  // so that it needs cover on March 6
     ann_id = account_id(ann, "ann")
     _ = worlds.secretly(
       owner: ann,
       outsiders: [bo, anonymous()],
-      () => ann.post_call(Server.days_off.add_absence(ann_id, march(1), march(9))),
+      () => ann.post_call(Server.days_off.add_absence(ann_id, march(7), march(20))),
     )
     confirm(bo, justgiving, march(1), [hal])
     try_setting_zone([bo, anonymous()])

@@ -1,16 +1,17 @@
 import tasks
 import test_tabs { css, role }
-import server/scenarios { TestClient, kill, start, wait }
+import server/scenarios { TestClient, checkpoint, kill, start, wait }
 import ./account { joined, signed_in }
 import ./broadcasts { add_broadcast, set_zone }
 import ./helpers { add_helper, march }
 import ./logins { add_login }
 import ./main { play }
 import ./owners { account_id, handing_over }
-import ./passwords { tell }
+import ./passwords { confirm, tell }
 import ./people { invited, send_invitation }
 import ./plans { Plan, Telethon }
-import ./reports
+import ./reminders { reminders_to, wait_until }
+import ./reports { entries_on }
 import ./state { DaysAllowed }
 
 fn rota_for(user: TestClient, name: Str) -> Rota {
@@ -252,5 +253,93 @@ test "an absence or a handover replans a login at once" with scenarios {
     set_weekly_off(team.bo, "bo", [2])
     team.ann.send(handing_over(team.ann, team.id("Instagram"), account_id(team.ann, "bo")))
     expect planned(team) == ["10 to 11 for Hal"]
+  })
+}
+
+// ## Showing cover
+
+test "a change that needs cover says so on every screen, and the first is flagged"
+    with scenarios, test_tabs {
+  play(() => {
+    team = weekends_off(2, [("Hal", 5), ("Ida", 9), ("Kit", 11)])
+    add_broadcast(team.admin, march(12), march(13))
+    tab = each(team.ann, team.admin).open_tab("/")
+    expect entries_on(tab, "March 6").has("Change, needs cover: Instagram")
+    expect entries_on(tab, "March 10") == ["Change: Instagram"]
+    expect entries_on(tab, "March 14").has("Catch up, needs cover: Instagram")
+    expect tab.count(css(".day .cover")) == 2 and tab.texts(css(".key .cover")) == ["Needs cover"]
+
+    for address in [Text("/"), Text("/logins/{team.id("Instagram")}")] {
+      tab.visit(address)
+      expect tab.texts(css(".cover-flag"))
+        == ["Instagram needs cover on Sat, Mar 6, when ann is off."]
+      expect tab.texts(css(".changes .badge")) == [
+        "Needs cover",
+        "Sun, Mar 7 at the latest",
+        "Thu, Mar 11 at the latest",
+        "Needs cover",
+        "Catching up",
+      ]
+      expect tab.has_text(css(".problems li"), "The first chance is Sun, Mar 14 (needs cover).")
+    }
+
+    expect tab.attribute(css(".track:last-child"), "aria-label")
+      == "Last day Thu, Mar 11. Deadline Sat, Mar 13. Change Sun, Mar 14 (needs cover)."
+    tab.visit("/logins")
+    expect tab.texts(css("tbody td:nth-child(7)")) == ["Sat, Mar 6 Needs cover"]
+    tab.visit("/helpers")
+    expect tab.texts(css("tbody td:nth-child(6)"))
+      == ["Sat, Mar 6 Needs cover", "Wed, Mar 10", "Sun, Mar 14 Needs cover"]
+  })
+}
+
+test "a change that's left until the weekend comes to need cover, and can still be confirmed"
+    with scenarios, test_tabs {
+  play(() => {
+    (team, since) = (weekends_off(3, [("Hal", 4)]), checkpoint())
+    wait_until(5, 8h)
+    expect reminders_to("ann", since) == [["Instagram: change it today."]]
+    expect planned(team) == ["5 to 5 for Hal"]
+
+    wait_until(6, 8h)
+    expect planned(team) == ["6 to 7 for Hal, needs cover"]
+    expect reminders_to("ann", since)[1..] == [
+      [
+        "Instagram: change it today, or by Sun, Mar 7 at the latest. It needs cover, as you're off.",
+      ],
+    ]
+    tab = team.admin.open_tab("/")
+    expect tab.texts(css(".still-in a")) == ["Instagram: change today (needs cover)"]
+    expect tab.is_visible(css(".cover-flag"))
+    confirm(team.ann, team.id("Instagram"), march(6))
+    wait(5s)
+    expect not tab.is_visible(css(".cover-flag"))
+  })
+}
+
+test "the list of new owners marks who is also off on the first day that needs cover"
+    with scenarios, test_tabs {
+  play(() => {
+    team = weekends_off(3, [("Hal", 8)])
+    (instagram, _) = (team.id("Instagram"), joined("cy"))
+    set_weekly_off(team.bo, "bo", [2])
+    enter_absence(team.admin, "Admin", 10, 11)
+    (_, di) = invited("di")
+    set_weekly_off(team.admin, "di", [2])
+    team.admin.send(Server.people.set_disabled(di, true))
+    expect team.ann.send(Server.owners.also_off(instagram)) == []
+
+    enter_absence(team.admin, "ann", 8, 12)
+    expect team.ann.send(Server.owners.also_off(instagram))
+      == ["ann", "bo"].map(name => account_id(team.ann, name))
+    expect team.bo.send(Server.owners.also_off(instagram)) fails e and e.kind is :not_found
+    tab = each(team.ann, team.admin).open_tab("/logins/{instagram}")
+    tab.click("Hand over")
+    expect tab.texts(css("dialog option"))
+      == ["Choose someone", "Admin", "bo (also off on Tue, Mar 9)", "cy"]
+    tab.type("New owner", "bo (also off on Tue, Mar 9)")
+    tab.click("Give it to them")
+    expect planned(team) == ["10 to 11 for Hal"]
+    expect not team.bo.open_tab("/").is_visible(css(".cover-flag, .badge.cover"))
   })
 }

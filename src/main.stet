@@ -13,6 +13,7 @@ import server/http
 import server/private_rows
 import server/saved_state
 import ./access
+import ./owners
 import ./people
 import ./privacy
 import ./routes
@@ -27,6 +28,9 @@ claim never uses private_rows.read_as except [
   state.State.rules,
   state.State.invariants,
 ]
+
+// Nothing but the list of new owners tells anyone a day off that they couldn't look up.
+claim never uses access.is_off_on_cover_day except [owners.also_off]
 
 fn main() {
   system.private_file_modes()  // so that this machine's other users can't read what it saves

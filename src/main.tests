@@ -185,7 +185,7 @@ const known_calls = """
   broadcasts/add broadcasts/remove broadcasts/schedule broadcasts/set_time_zone broadcasts/time_zones
   days_off/add_absence days_off/mine days_off/of_person days_off/remove_absence days_off/set_weekly
   helpers/add helpers/list helpers/remove helpers/update history/of_login live
-  logins/add logins/remove logins/update owners/hand_over owners/list
+  logins/add logins/remove logins/update owners/also_off owners/hand_over owners/list
   passwords/confirm_change passwords/record_told passwords/stop_waiting
   people/invite people/list people/set_disabled people/set_role people/withdraw
   reports/all reports/one reset/send_link reset/set_password session sign_out

@@ -1,11 +1,12 @@
 // Handing a login from one owner to another.
 import calls { Seen }
 import unicode
-import server/backend { Tx, User }
+import server/backend { Now, Tx, User }
 import server/private_rows { Private }
 import ./access
 import ./account
 import ./history
+import ./reports
 import ./state { State }
 
 pub data Owner { key id: Text, name: Text, is_invited: Bool }
@@ -17,6 +18,13 @@ export query list(_: User, db: State) -> List<Owner> {
   owners =
     ids.map(id => Owner { id, name: account.name_of(db, id), is_invited: db.invited.has(id) })
   owners.sorted_by(owner => unicode.name_key(owner.name))
+}
+
+// The ids of those in the list who are off on the day that this login first needs cover.
+export query also_off(user: User, now: Now, db: State, id: Text) -> List<Text> {
+  day = reports.one(user, now, db, id).plan.cover_day else return []
+  ids = list(user, db).map(owner => owner.id)
+  ids.filter(person_id => access.is_off_on_cover_day(db, person_id, day))
 }
 
 export mutation hand_over(

@@ -30,7 +30,11 @@ pub data Change {
   needs_cover: Bool,  // since the owner is off
 }
 
-pub data Plan { changes: List<Change>, leavers: List<Leaver> }
+pub data Plan {
+  changes: List<Change>,
+  leavers: List<Leaver>,
+  cover_day: time.Date?,  // that of the first change that needs cover
+}
 
 // ## What a right plan says
 
@@ -162,11 +166,7 @@ pub fn calendar(db: State, today: time.Date) -> Calendar {
 }
 
 pub fn availability(saved: DaysOff) -> Availability {
-  claim every day: time.Date {
-    result.is_off(day.day_number())
-      == (saved.weekdays.has(day.weekday())
-        or any away in saved.absences { away.first <= day <= away.last })
-  }
+  claim every day: time.Date { result.is_off(day.day_number()) == saved.has(day) }
 
   var absent_days = Set<Int>()
   for away in saved.absences {
@@ -202,6 +202,7 @@ pub fn Plan.new(
     keeps_off_days_off(change, result.leavers, calendar, owner, days_allowed)
   }
 
+  claim result.cover_day == result.changes.first_where(change => change.needs_cover)?.day
   claim every i in 1..result.changes.size {
     result.changes[i - 1].latest_day < result.changes[i].day
   }
@@ -236,7 +237,7 @@ pub fn Plan.new(
     }
   }
 
-  Plan { changes, leavers }
+  Plan { changes, leavers, cover_day: changes.first_where(change => change.needs_cover)?.day }
 }
 
 fn departure_of(holder: Holder, days_allowed: DaysAllowed) -> Departure? {

@@ -69,6 +69,7 @@ data Due {
   latest_day: time.Date,
   avoid: List<Run>,
   is_late: Bool,
+  needs_cover: Bool,
 }
 
 spec fn is_news(db: State, clock: WallClock, owner_id: Str, login_id: Str) -> Bool {
@@ -103,6 +104,7 @@ fn news_of(db: State, clock: WallClock, visible: VisibleLogin) -> Due? {
     latest_day: change.latest_day,
     avoid: change.avoid,
     is_late: change.is_late,
+    needs_cover: change.needs_cover,
   }
 }
 
@@ -171,6 +173,11 @@ fn record(edit db: State, edit _tx: Tx, owner_id: Text, mailed: List<Due>) {
 }
 
 fn line_for(due: Due) -> Text {
+  cover = if due.needs_cover { " It needs cover, as you're off." } else { "" }
+  "{timing_of(due)}{cover}"
+}
+
+fn timing_of(due: Due) -> Text {
   if due.is_late {
     return "{due.name}: change it today, as a deadline has been missed."
   }

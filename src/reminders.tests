@@ -75,14 +75,14 @@ test "nobody is reminded on a broadcast day, or once they're disabled" with scen
 // ## Changes that become due during the day
 
 // The lines about logins in each reminder that they've been sent.
-fn reminders_to(name: Str, since: Checkpoint) -> List<List<Text>> {
+pub fn reminders_to(name: Str, since: Checkpoint) -> List<List<Text>> {
   since.outgoing_calls("MAIL {name}@example.com")
     .filter(sent => sent.header("subject").ends_with("to change today"))
     .map(sent => sent.body.lines().filter(line => line.contains(": ")).map(line => Text(line)))
 }
 
 // Waits until this time in UTC, on this day of March.
-fn wait_until(day: Int, time_of_day: Duration) {
+pub fn wait_until(day: Int, time_of_day: Duration) {
   wait(Duration.from_ms((march(day).start_of_day() + time_of_day).ms() - checkpoint().at))
 }
 

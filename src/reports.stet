@@ -42,7 +42,8 @@ spec fn is_right(shown: Report, db: State, clock: WallClock, calendar: Calendar)
     and shown.details.days_allowed == login.days_allowed
     and shown.knowledge.login_id == shown.id
     and passwords.are_the_holders(shown.knowledge.holders, db, clock, login)
-    and shown.plan == Plan(calendar, owner, login.days_allowed, shown.knowledge.holders, shown.waiting)
+    and shown.plan
+      == Plan(calendar, owner, login.days_allowed, shown.knowledge.holders, shown.waiting)
     and every waiter: Waiter {
       shown.waiting.has(waiter) == passwords.is_waiting(waiter, db, login, clock.today)
     }

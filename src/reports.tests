@@ -75,7 +75,7 @@ test "a new telethon is told where to begin" with scenarios, test_tabs {
   })
 }
 
-fn entries_on(tab: BrowserTab, day: Str) -> List<Text> {
+pub fn entries_on(tab: BrowserTab, day: Str) -> List<Text> {
   tab.texts(css(".day[aria-label*='{day},'] .text"))
 }
 

@@ -187,6 +187,10 @@ pub data Away { id: Text, first: Day, last: Day }
 
 pub data DaysOff { weekdays: List<Weekday> = [], absences: List<Away> = [] }
 
+pub fn DaysOff.has(self, day: time.Date) -> Bool {
+  @weekdays.has(day.weekday()) or @absences.any(away => away.first <= day <= away.last)
+}
+
 pub type State {
   pub names: store.Table<Text, Name, store.InMemory, TeamIndexes> = store.Table(),  // by account id
   pub disabled: store.Table<Text, Moment> = store.Table(),  // when each such account was disabled

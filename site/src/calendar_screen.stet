@@ -9,7 +9,7 @@ import ../../src/helpers
 import ../../src/plans { Change, Leaver }
 import ../../src/reports { Report }
 import ./layout { Shell }
-import ./plan_parts { ChangeItem, OnAirNotice, OwnerNotice, Problems }
+import ./plan_parts { ChangeItem, CoverNotice, OnAirNotice, OwnerNotice, Problems }
 import ./weeks { Weeks }
 import ./words
 
@@ -32,6 +32,7 @@ view CalendarScreen() at "/" in Shell {
   </header>
   <OnAirNotice schedule={@schedule}/>
   for report in @reports { <OwnerNotice report={report}/> }
+  for report in @reports { <CoverNotice report={report}/> }
   if @reports.is_empty() {
     <FirstSteps is_coordinator={@me.is_coordinator}/>
   } else {
@@ -123,7 +124,7 @@ view StillIn(reports: [Report], today: time.Date) {
             leaver = report.plan.leavers.first_where(it => it.id == person.id) else continue
             <a href="/logins/{report.id}" class="badge" class.danger={leaver.problem is not none}>
               <Icon name={icons.lock_open}/>
-              "{report.details.name}: change {words.when(leaver.shut_out_on, today)}"
+              "{report.details.name}: change {words.when(leaver.shut_out_on, today)}{words.cover_note(report.plan, leaver)}"
             </a>
           }
         </span>

@@ -5,9 +5,11 @@ import widgets/dialog
 import widgets/toasts
 import ../../src/owners
 import ../../src/reports { Report }
+import ./words { day_text }
 
 pub view HandOverDialog(report: Report, on.close) {
   live everyone = Server.owners.list()
+  live also_off = Server.owners.also_off(report.id)
   live decision = calls.deciding_on(report.ownership)
 
   <dialog.Dialog aria-label="Hand over this login" on.close={on.close()}>
@@ -27,6 +29,9 @@ pub view HandOverDialog(report: Report, on.close) {
             <option value={owner.id}>
               {owner.name}
               if owner.is_invited { " (invited)" }
+              if report.plan.cover_day is some(day) and (@also_off else []).has(owner.id) {
+                " (also off on {day_text(day)})"
+              }
             </option>
           }
         </select>

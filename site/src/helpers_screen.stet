@@ -10,6 +10,8 @@ import ../../src/helpers { ListedHelper }
 import ../../src/reports { Report }
 import ./helper_forms { EditHelperDialog, NewHelperDialog }
 import ./layout { Shell }
+import ./plan_parts { CoverBadge }
+import ./words
 import ./words { day_text }
 
 data Row {
@@ -20,6 +22,7 @@ data Row {
   status: Text,
   logins: Text,
   shut_out_by: time.Date?,
+  needs_cover: Bool,  // of a change on that day that shuts them out
 }
 
 Row is fields.Fields
@@ -27,6 +30,7 @@ Row is fields.Fields
 fn Row.new(helper: ListedHelper, reports: [Report], today: time.Date) -> Row {
   known = reports.filter(report => report.knowledge.holders.any(holder => holder.id == helper.id))
   leavers = known.filter_map(report => report.plan.leavers.first_where(it => it.id == helper.id))
+  shut_out_by = leavers.map(leaver => leaver.shut_out_on).max()
   Row {
     id: helper.id,
     name: helper.details.name,
@@ -34,7 +38,11 @@ fn Row.new(helper: ListedHelper, reports: [Report], today: time.Date) -> Row {
     last_day: helper.details.last_day,
     status: status(has_left(helper.details.last_day, today), not known.is_empty()),
     logins: known.map(report => Text(report.details.name)).join(", "),
-    shut_out_by: leavers.map(leaver => leaver.shut_out_on).max(),
+    shut_out_by,
+    needs_cover: known.any(report => {
+      leaver = report.plan.leavers.first_where(it => it.id == helper.id) else return false
+      leaver.shut_out_on == shut_out_by and words.needs_cover(report.plan, leaver)
+    }),
   }
 }
 
@@ -85,7 +93,10 @@ view HelpersScreen() at "/helpers" in Shell {
       match field {
         "last_day" => if row.last_day is some(day) { {day_text(day)} }
         "status" => <span class="badge" class.danger={row.status == still_in}>{row.status}</span>
-        "shut_out_by" => if row.shut_out_by is some(day) { {day_text(day)} }
+        "shut_out_by" => if row.shut_out_by is some(day) {
+          {day_text(day)}
+          if row.needs_cover { " " <CoverBadge/> }
+        }
         "actions" => if @me.is_coordinator {
           <button class="ghost icon" aria-label="Edit {row.name}" on.click={@edited_id = row.id}>
             <Icon name={icons.pencil}/>

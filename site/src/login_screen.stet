@@ -8,7 +8,7 @@ import ./history_list { History }
 import ./holders { Holders, Waiting }
 import ./layout { Shell }
 import ./login_forms { EditLoginDialog }
-import ./plan_parts { ChangeItem, OnAirNotice, OwnerNotice, Problems }
+import ./plan_parts { ChangeItem, CoverNotice, OnAirNotice, OwnerNotice, Problems }
 import ./timeline { Timeline }
 import ./words
 
@@ -38,6 +38,7 @@ view LoginScreen(id: Text) at "/logins/{id}" in Shell {
   </header>
   <OnAirNotice schedule={@schedule}/>
   <OwnerNotice report={@report}/>
+  <CoverNotice report={@report}/>
   if @report.plan.leavers.any(leaver => leaver.problem is not none) {
     <ul class="problems"><Problems report={@report}/></ul>
   }

@@ -7,6 +7,7 @@ import ../../share/timing { has_left }
 import ../../src/reports { Report }
 import ./layout { Shell }
 import ./login_forms { NewLoginDialog }
+import ./plan_parts { CoverBadge }
 import ./words
 
 data Row {
@@ -18,6 +19,7 @@ data Row {
   holders: Int,
   still_in: Int,
   next_change: time.Date?,
+  needs_cover: Bool,  // of the next change
   problems: Int,
 }
 
@@ -33,6 +35,7 @@ fn Row.new(report: Report) -> Row {
     holders: report.knowledge.holders.size,
     still_in: report.plan.leavers.count(leaver => has_left(leaver.last_day, report.today)),
     next_change: report.plan.changes.first()?.day,
+    needs_cover: report.plan.changes.first()?.needs_cover == true,
     problems: report.plan.leavers.count(leaver => leaver.problem is not none),
   }
 }
@@ -67,7 +70,10 @@ view LoginsScreen() at "/logins" in Shell {
     view cell(row, field) {
       match field {
         "name" => <a class="row-link" href="/logins/{row.id}">{row.name}</a>
-        "next_change" => if row.next_change is some(day) { {words.day_text(day)} }
+        "next_change" => if row.next_change is some(day) {
+          {words.day_text(day)}
+          if row.needs_cover { " " <CoverBadge/> }
+        }
         "problems" => if row.problems > 0 {
           <span class="badge danger">"{row.problems} can't be met"</span>
         } else {

@@ -3,6 +3,7 @@ import icons { Icon }
 import locale
 import time
 import ../../share/on_air
+import ../../share/rota
 import ../../src/broadcasts { Schedule }
 import ../../src/plans { Change }
 import ../../src/reports { Report }
@@ -29,6 +30,19 @@ pub view OwnerNotice(report: Report) {
   </p>
 }
 
+pub view CoverNotice(report: Report) {
+  day = report.plan.cover_day else return
+
+  <p class="alert warning cover-flag">
+    <span>
+      <a href="/logins/{report.id}">{report.details.name}</a>
+      " {rota.cover_warning(day_text(day), report.owner)}"
+    </span>
+  </p>
+}
+
+pub view CoverBadge() { <span class="badge warning cover">"Needs cover"</span> }
+
 // Reports each of this login's deadlines that can't be met.
 pub view Problems(report: Report) {
   for leaver in report.plan.leavers {
@@ -41,7 +55,7 @@ pub view Problems(report: Report) {
           :overdue => " should have shut out {leaver.name} by {day_text(leaver.deadline)}."
           :blocked => " can't shut out {leaver.name} by {day_text(leaver.deadline)}, as broadcasts take every day that's left."
         }
-        " The first chance is {words.when(leaver.shut_out_on, report.today)}."
+        " The first chance is {words.when(leaver.shut_out_on, report.today)}{words.cover_note(report.plan, leaver)}."
       </p>
     </li>
   }
@@ -52,6 +66,7 @@ pub view ChangeItem(change: Change, today: time.Date, children: view()) {
   <li class.late={change.is_late}>
     <div class="row">
       children()
+      if change.needs_cover { <CoverBadge/> }
       <ChangeBadge change={change} today={today}/>
     </div>
     if on_air.warning(change.avoid, day => day_text(day)) is some(warning) {

@@ -2,6 +2,7 @@
 import locale
 import time
 import ../../src/plans { Leaver, Plan }
+import ./words
 import ./words { day_text }
 
 // The days that the chart covers. It starts today, since the past can't be planned.
@@ -34,7 +35,7 @@ pub view Timeline(plan: Plan, broadcast_days: [time.Date], today: time.Date) {
     </div>
     for leaver in plan.leavers {
       <span class="who">{leaver.name}</span>
-      <Track leaver={leaver} scale={scale} broadcast_days={broadcast_days}/>
+      <Track leaver={leaver} tip={summary(plan, leaver)} scale={scale} broadcast_days={broadcast_days}/>
     }
   </div>
   <p class="key timeline-key">
@@ -46,7 +47,7 @@ pub view Timeline(plan: Plan, broadcast_days: [time.Date], today: time.Date) {
   </p>
 }
 
-view Track(leaver: Leaver, scale: Scale, broadcast_days: [time.Date]) {
+view Track(leaver: Leaver, tip: Str, scale: Scale, broadcast_days: [time.Date]) {
   (leaves, due) = (scale.end_of(leaver.last_day), scale.end_of(leaver.deadline))
   (change_starts, change_ends) =
     (scale.start_of(leaver.shut_out_on), scale.end_of(leaver.shut_out_on))
@@ -55,8 +56,8 @@ view Track(leaver: Leaver, scale: Scale, broadcast_days: [time.Date]) {
     class="track"
     role="img"
     tabindex="0"
-    aria-label={summary(leaver)}
-    data-tip={summary(leaver)}
+    aria-label={tip}
+    data-tip={tip}
   >
     for day in broadcast_days key day {
       <Bar kind="stripe" from={scale.start_of(day)} to={scale.end_of(day)}/>
@@ -74,6 +75,6 @@ view Bar(kind: Literal, from: F64, to: F64) {
   }
 }
 
-fn summary(leaver: Leaver) -> Text {
-  "Last day {day_text(leaver.last_day)}. Deadline {day_text(leaver.deadline)}. Change {day_text(leaver.shut_out_on)}."
+fn summary(plan: Plan, leaver: Leaver) -> Text {
+  "Last day {day_text(leaver.last_day)}. Deadline {day_text(leaver.deadline)}. Change {day_text(leaver.shut_out_on)}{words.cover_note(plan, leaver)}."
 }

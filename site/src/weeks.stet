@@ -39,6 +39,7 @@ pub view Weeks(schedule: Schedule, reports: [Report], helpers: [ListedHelper]) {
   <p class="key">
     <span class="entry planned"><Icon name={icons.key_round}/>"Planned change"</span>
     <span class="entry late"><Icon name={icons.triangle_alert}/>"Catching up"</span>
+    <span class="entry cover"><Icon name={icons.life_buoy}/>"Needs cover"</span>
     <span class="entry done"><Icon name={icons.check}/>"Confirmed"</span>
     <span class="entry leaving"><Icon name={icons.log_out}/>"Last day"</span>
     <span class="entry broadcast"><Icon name={icons.radio_tower}/>"On air"</span>
@@ -85,7 +86,12 @@ view LoginEntries(day: time.Date, report: Report) {
 
   change = report.plan.changes.first_where(it => it.day == day) else return
 
-  if change.is_late {
+  if change.needs_cover {
+    kind = if change.is_late { "Catch up, needs cover" } else { "Change, needs cover" }
+    <a class="entry cover" class.behind={change.is_late} href="/logins/{report.id}">
+      <Label icon={icons.life_buoy} kind={kind} text={name}/>
+    </a>
+  } else if change.is_late {
     <a class="entry late" href="/logins/{report.id}">
       <Label icon={icons.triangle_alert} kind="Catch up" text={name}/>
     </a>

@@ -1,6 +1,7 @@
 // How days and other values are written.
 import locale
 import time
+import ../../src/plans { Leaver, Plan }
 import ../../src/state { Kind }
 
 var this_year = time.date(Clock.now()).year
@@ -24,4 +25,13 @@ pub fn when(day: time.Date, today: time.Date) -> Text {
     1 => "tomorrow"
     else => day_text(day)
   }
+}
+
+pub fn needs_cover(plan: Plan, leaver: Leaver) -> Bool {
+  plan.changes.any(change => change.day == leaver.shut_out_on and change.needs_cover)
+}
+
+// Follows the day of the change that shuts this leaver out.
+pub fn cover_note(plan: Plan, leaver: Leaver) -> Str {
+  if needs_cover(plan, leaver) { " (needs cover)" } else { "" }
 }
