@@ -62,4 +62,4 @@ None.
 - A login can be handed to someone who hasn't accepted their invitation, and the list of new owners marks them as invited. Until they accept, it's flagged on the calendar and on its own screen. If they're disabled too, the flag says that instead. An invitation can't be withdrawn from someone who owns a login.
 - From 07:00 in the telethon's zone until the day ends, a login's owner is mailed within an hour of its having a change planned for today, whatever the reason, including a handover. A later mail names only the logins that are new to them that day, and a login is new again once a change to it has been confirmed.
 - From 07:00 until the day ends, each coordinator and admin who can sign in is mailed within an hour of a login's having a change that needs cover today or on the next two days, even if the login is their own. The mail has the flag's sentence for each such login that they haven't heard of this way that day. A confirmation, a handover or a new day for the change doesn't make it new again.
-- A reminder or a mail about cover that the mail relay doesn't take is tried again, and says what's true when it's sent, even at night. One can come twice if the server stops just as it's sent, and a reminder can on the day of an upgrade from a release that didn't record what it had mailed.
+- A reminder or a mail about cover that the mail relay doesn't take is tried again, and says what's true when it's sent. A reminder may then come at night, but a mail about cover waits for 07:00. Either can come twice if the server stops just as it's sent, and a reminder can on the day of an upgrade from a release that didn't record what it had mailed.

@@ -4,6 +4,7 @@ import calls
 import time
 import server/backend { Staff, User }
 import server/jobs
+import server/members
 import server/private_rows { Private }
 import ./roles
 import ./state { DaysOff, Entry, Helper, Login, State }
@@ -113,6 +114,22 @@ pub fn logins_to_remind_of(db: State, job: jobs.Job<Text>) -> List<VisibleLogin>
   reader = private_rows.read_as(job.value)
   db.logins.all().to_list().filter_map(((id, stored)) => {
     VisibleLogin { id, owner_id: stored.owner, login: try stored.read(reader) }
+  })
+}
+
+// A mail about cover has no user either. It reads every login for a coordinator, and else none.
+pub fn logins_to_cover(db: State, reader: members.Member) -> List<VisibleLogin> {
+  claim every visible in result { reader.role >= 1 and is_as_saved(db, visible) }
+  claim every id: Text {
+    if reader.role >= 1 and db.logins.has(id) {
+      any visible in result { visible.id == id }
+    }
+  }
+
+  if not roles.is_coordinator(reader.role) { return [] }
+  db.logins.all().to_list().filter_map(((id, stored)) => {
+    login = try stored.read(private_rows.read_as(stored.owner))
+    VisibleLogin { id, owner_id: stored.owner, login }
   })
 }
 

@@ -13,6 +13,7 @@ import server/http
 import server/private_rows
 import server/saved_state
 import ./access
+import ./cover
 import ./owners
 import ./people
 import ./privacy
@@ -23,11 +24,15 @@ import ./state { database }
 claim never uses private_rows.read_as except [
   access.open,
   access.history,
+  access.logins_to_cover,
   access.logins_to_remind_of,
   access.read_days_off,
   state.State.rules,
   state.State.invariants,
 ]
+
+// Any code could make up a coordinator's Member, so only their mail may read logins with one.
+claim never uses access.logins_to_cover except [cover.send_queued]
 
 // Nothing but the list of new owners tells anyone a day off that they couldn't look up.
 claim never uses access.is_off_on_cover_day except [owners.also_off]

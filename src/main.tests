@@ -205,15 +205,16 @@ fn saved_fields(table: Str) -> List<Text> {
 test "nothing else is saved" with scenarios {
   play(() => {
     team = telethon()
-    wait(1h)  // for a reminder
+    enter_absence(team.bo, "bo", 1, 1)
+    wait(1h)  // for a reminder, and a mail about cover
     confirm(team.bo, team.id("JustGiving"), march(1), [team.id("Max")])
     team.admin.send(Server.people.set_disabled(account_id(team.admin, "bo"), true))
     _ = send_invitation(team.admin, "cy")
-    enter_absence(team.ann, "ann", 8, 12)
     tables = Set.of(scenarios.stored_rows().map(row => row.table)).keys().sorted()
     own_tables = tables.filter(table => not table.starts_with("kit_"))  // The rest are Stet's.
     expect own_tables.map(table => "{table}({saved_fields(table).join(" ")})") == [
       "broadcasts()",
+      "cover_mailed()",
       "days_off(absences first id last owner row weekdays)",
       "disabled()",
       "helpers(job last_day name)",

@@ -12,13 +12,14 @@ import ../share/on_air { Run }
 import ./access
 import ./access { VisibleLogin }
 import ./account_mail
+import ./cover
 import ./mail_settings { Mailer }
 import ./passwords { Knowledge }
 import ./plans { Plan }
 import ./state { database, DaysOff, Login, State }
 import ./wall_clock { WallClock }
 
-const first_hour = 7
+pub const first_hour = 7
 
 // How often it looks for changes that are due. That leaves half of the hour for the mail relay.
 const period = 30m
@@ -31,6 +32,7 @@ Reminders is jobs.Queue { name = "reminders" }
 pub fn add_jobs(edit router: backend.Router) {
   router.background(() => jobs.every(database, "queue reminders", period, look))
   router.background(send_queued)
+  router.background(cover.send_queued)
 }
 
 // ## When to look
@@ -39,8 +41,10 @@ fn look(edit db: State, edit tx: Tx) {
   clock = db.clock(tx.now)
 
   // A new time zone can put the date back by two days.
-  _ = db.reminded.remove_range(:before(clock.date_of(tx.now - 72h)))
-  if clock.hour() >= first_hour { queue_for_every_owner(db, edit tx) }
+  earliest = clock.date_of(tx.now - 72h)
+  _ = db.reminded.remove_range(:before(earliest))
+  _ = db.cover_mailed.remove_range(:before(earliest))
+  if clock.hour() >= first_hour { queue_for_everyone(db, edit tx) }
 }
 
 // This runs in every change. One that's made just before midnight can't wait for the next look. A
@@ -48,7 +52,12 @@ fn look(edit db: State, edit tx: Tx) {
 pub fn look_if_day_is_ending(db: State, edit tx: Tx) {
   clock = db.clock(tx.now)
   is_ending = clock.date_of(tx.now + period) > clock.today
-  if is_ending and tx.user_id != "" { queue_for_every_owner(db, edit tx) }
+  if is_ending and tx.user_id != "" { queue_for_everyone(db, edit tx) }
+}
+
+fn queue_for_everyone(db: State, edit tx: Tx) {
+  queue_for_every_owner(db, edit tx)
+  cover.queue_for_every_coordinator(edit tx)
 }
 
 // An owner's first job may already have read their logins, but their second hasn't begun.
@@ -75,7 +84,8 @@ data Due {
 spec fn is_news(db: State, clock: WallClock, owner_id: Str, login_id: Str) -> Bool {
   db.logins.row(login_id)?.owner == owner_id
     and db.saved_login(login_id) is some(login)
-    and plan_for(db, clock, login_id, login, db.saved_days_off(owner_id)).changes.first()?.day == clock.today
+    and plan_for(db, clock, login_id, login, db.saved_days_off(owner_id)).changes.first()?.day
+      == clock.today
     and db.reminded.row((clock.today, owner_id, login_id)) != login.changed_on.size
 }
 
@@ -108,7 +118,13 @@ fn news_of(db: State, clock: WallClock, visible: VisibleLogin) -> Due? {
   }
 }
 
-fn plan_for(db: State, clock: WallClock, login_id: Str, login: Login, days_off: DaysOff) -> Plan {
+pub fn plan_for(
+  db: State,
+  clock: WallClock,
+  login_id: Str,
+  login: Login,
+  days_off: DaysOff,
+) -> Plan {
   holders = Knowledge(db, clock, login_id, login).holders
   waiting = passwords.waiting(db, login, clock.today)
   owner = plans.availability(days_off)
@@ -120,18 +136,20 @@ fn plan_for(db: State, clock: WallClock, login_id: Str, login: Login, days_off: 
 // `account_mail.send_links` logs what's wrong with the settings.
 fn send_queued() {
   (mailer, site_url) = account_mail.read_settings() catch _ { return }
-  options = jobs.Options {
-    max_concurrent_per_owner: 1,  // or two jobs could find the same news
-    keep_given_up_for: 24h,       // since each look adds another for an address that's refused
-  }
-
   Reminders {}.run(
     database,
     :one_peer,
     job => remind(mailer, site_url, job),
     record,
-    options: options,
+    options: job_options(),
   )
+}
+
+pub fn job_options() -> jobs.Options {
+  jobs.Options {
+    max_concurrent_per_owner: 1,  // or two jobs could find the same news
+    keep_given_up_for: 24h,       // since each look adds another for an address that's refused
+  }
 }
 
 // Returns what they were mailed about.
@@ -153,17 +171,27 @@ fn remind(mailer: Mailer, site_url: Href, job: jobs.Job<Text>) -> List<Due> {
   news = news_for(db, db.clock(Clock.now()), job)
   if owner.disabled or owner.invited or news.is_empty() { return [] }
 
-  address = smtp.Address.parse_international(owner.name)
-    else fail jobs.give_up(error.other("the owner's address can't be mailed"))
+  send(
+    mailer,
+    owner,
+    "{news.size.with_noun("password", "passwords")} to change today",
+    "{news.map(line_for).join("\n")}\n\nOnce you've made a change, confirm it at {site_url}\n",
+  )
+
+  news
+}
+
+pub fn send(mailer: Mailer, member: members.Member, subject: Str, text: Str) {
+  address = smtp.Address.parse_international(member.name)
+    else fail jobs.give_up(error.other("that address can't be mailed"))
   message = smtp.Mail {
     sender: smtp.Mailbox { name: "Changeover", address: mailer.sender },
     to: [smtp.Mailbox { name: "", address }],
-    subject: "{news.size.with_noun("password", "passwords")} to change today",
-    text: "{news.map(line_for).join("\n")}\n\nOnce you've made a change, confirm it at {site_url}\n",
+    subject,
+    text,
   }
 
   with mail.Transport = mailer.relay { jobs.require_sent(mail.try_send("", message)) }
-  news
 }
 
 fn record(edit db: State, edit _tx: Tx, owner_id: Text, mailed: List<Due>) {
@@ -188,4 +216,4 @@ fn timing_of(due: Due) -> Text {
   "{line} {warning}"
 }
 
-fn day_text(day: time.Date) -> Text { zone.format("%a, %b %-d", day.start_of_day()) }
+pub fn day_text(day: time.Date) -> Text { zone.format("%a, %b %-d", day.start_of_day()) }

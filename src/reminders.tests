@@ -1,12 +1,15 @@
-import calls { Seen }
+import calls { Edit, Seen }
 import tasks
 import test_tabs { css }
 import server/scenarios {
   Checkpoint, TestClient, checkpoint, kill, last_as_reply, move_clock, set_disk_fault, set_peer,
   start, wait,
 }
+import ../share/rota { Weekday }
 import ./account { joined, signed_in }
 import ./broadcasts { Broadcast, add_broadcast, set_zone }
+import ./cover { cover_mails_to }
+import ./days_off
 import ./helpers { add_helper, march, set_last_day }
 import ./logins { add_login }
 import ./main { play }
@@ -15,6 +18,7 @@ import ./passwords { confirm, tell }
 import ./people { accept_invitation, send_invitation }
 import ./plans { Telethon, telethon }
 import ./reports
+import ./roles { Role }
 
 fn count_mail(name: Str, since: Checkpoint) -> Int {
   since.outgoing_calls("MAIL {name}@example.com").size
@@ -346,6 +350,8 @@ type Step =
   | hand_over(login: Pair, to: Pair)
   | toggle_broadcast
   | toggle_disabled(owner: Pair)
+  | set_days_off(owner: Pair, from: Trio, days: Trio)
+  | toggle_coordinator(owner: Pair)
   | move_to(Place)
   | skip_to(Hour)
   | crash
@@ -360,6 +366,8 @@ data Model {
   broadcasts: Set<Int> = Set(),
   disabled: Set<Text> = Set(),
   heard: Set<(Text, Text, Int)> = Set(),  // by owner, login and day, since its last change
+  coordinators: Set<Text> = Set.of(["admin"]),
+  warned: Set<(Text, Text, Int)> = Set(),  // of cover, by coordinator, login and day
 }
 
 fn Model.today(self) -> Int { (@hour + @place.hours_ahead).floor_div(24) + 1 }
@@ -376,6 +384,26 @@ fn Model.take_news(edit self, admin: TestClient) -> List<(Text, Text)> {
   }
 
   news
+}
+
+// Each coordinator and sentence that a mail about cover is owed for.
+fn Model.take_warnings(edit self, admin: TestClient) -> List<(Text, Text)> {
+  var owed = List<(Text, Text)>()
+  if @local_hour() < 7 { return owed }
+  for report in admin.send(Server.reports.all()) {
+    login = Text(report.details.name)
+    soon = [0, 1, 2].map(days => march(@today() + days))
+    change =
+      report.plan.changes.first_where(it => it.needs_cover and soon.has(it.day)) else continue
+    day = zone.format("%a, %b %-d", change.day.start_of_day())
+    for name in @coordinators.keys() {
+      if not @disabled.has(name) and @warned.add((name, login, @today())) {
+        owed.push((name, "{login} needs cover on {day}, when {report.owner} is off."))
+      }
+    }
+  }
+
+  owed
 }
 
 fn take_step(team: Telethon, edit model: Model, step: Step) {
@@ -410,6 +438,19 @@ fn take_step(team: Telethon, edit model: Model, step: Step) {
       if not model.disabled.add(name) { _ = model.disabled.swap_remove(name) }
       admin.send(Server.people.set_disabled(team.id(name), model.disabled.has(name)))
     }
+    :set_days_off(owner, from, days) => {
+      first = today + from - 1
+      weekdays = List.filled_by(days, i => Weekday((first + i).floor_mod(7) + 1))
+      id = team.id(owner_names[owner])  // They may be disabled.
+      was = admin.send(Server.days_off.of_person(id)).rota.weekdays_off
+      _ = admin.send(Server.days_off.set_weekly(id, Edit.of(was, weekdays)))
+    }
+    :toggle_coordinator(owner) => {
+      name = owner_names[owner]
+      if not model.coordinators.add(name) { _ = model.coordinators.swap_remove(name) }
+      role: Role = if model.coordinators.has(name) { :coordinator } else { :owner }
+      admin.send(Server.people.set_role(team.id(name), role))
+    }
     :move_to(place) => {
       set_zone(admin, place.zone)
       model.place = place
@@ -439,9 +480,16 @@ fn mailed_since(since: Checkpoint) -> List<(Text, Text)> {
   })
 }
 
-test "each owner hears of each change that's due within the hour, and only once" (
+fn warned_since(since: Checkpoint) -> List<(Text, Text)> {
+  (owner_names + ["admin"]).flat_map(name => {
+    cover_mails_to(name, since).flat_map(sent => sent).map(line => (name, line))
+  })
+}
+
+test "each person hears of each change that's due or needs cover within the hour, and only once" (
   first_hour: Hour,
-  steps: [Step; 20],
+  days_off: Trio,
+  steps: [Step; 24],
 ) with scenarios {
   set_time_limit(5m)
   play(() => {
@@ -449,14 +497,22 @@ test "each owner hears of each change that's due within the hour, and only once"
     for name in owner_names { team.ids[name] = account_id(team.admin, name) }
     wait_until(1, 9h + 50m)
     from_the_start = checkpoint()
-    opening: List<Step> = [:skip_to(first_hour), :set_last_day(0, -1), :set_last_day(2, -1)]
+    opening: List<Step> = [
+      :skip_to(first_hour),
+      :set_last_day(0, -1),
+      :set_last_day(2, -1),
+      :set_days_off(0, 0, days_off),
+    ]
     for step in opening + steps {
       since = checkpoint()
       take_step(team, edit model, step)
       at_once = model.take_news(team.admin)
+      warned_at_once = model.take_warnings(team.admin)
       wait(1h, jumps: 6)
       model.hour += 1
       expect mailed_since(since).sorted() == (at_once + model.take_news(team.admin)).sorted()
+      expect warned_since(since).sorted()
+        == (warned_at_once + model.take_warnings(team.admin)).sorted()
     }
 
     expect helper_names.all(name => from_the_start.places_reached(name).is_empty())

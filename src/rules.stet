@@ -22,6 +22,7 @@ pub State is saved_state.Stored {
       time_zone: _,
       days_off: _,
       reminded: _,
+      cover_mailed: _,
       logins: _,
       history: _,
     } = after

@@ -206,6 +206,9 @@ pub type State {
   // is how many of that login's changes had been confirmed by then.
   pub reminded: store.Table<(time.Date, Text, Text), Int> = store.Table(),
 
+  // What coordinators have been told lately needs cover, by the day, their id and the login's.
+  pub cover_mailed: store.Table<(time.Date, Text, Text), ()> = store.Table(),
+
   // By id. These say who could get in where, so each is private to its owner. access.stet also lets
   // coordinators look.
   pub logins: store.Table<Text, Private<Login>> = store.Table(),

@@ -1,0 +1,135 @@
+// days_off.tests describes the telethon that these use. reminders.tests has a model of who is owed
+// a mail.
+import tasks
+import server/scenarios { Checkpoint, checkpoint, kill, move_clock, set_peer, start, wait }
+import ./account { joined }
+import ./days_off { enter_absence, weekends_off }
+import ./helpers { march }
+import ./logins { add_login }
+import ./main { play }
+import ./owners { account_id, handing_over }
+import ./passwords { confirm, tell }
+import ./people { invited, send_invitation }
+import ./reminders { reminders_to, wait_until }
+
+// The lines about logins in each such mail that they've been sent.
+pub fn cover_mails_to(name: Str, since: Checkpoint) -> List<List<Text>> {
+  since.outgoing_calls("MAIL {name}@example.com")
+    .filter(sent => sent.header("subject").starts_with("Cover is needed"))
+    .map(sent => sent.body.lines().filter(line => line.ends_with("off.")).map(line => Text(line)))
+}
+
+const saturday: Text = "Instagram needs cover on Sat, Mar 6, when ann is off."
+
+test "each coordinator who can sign in is mailed daily from two days before, until it's handed over"
+    with scenarios {
+  play(() => {
+    team = weekends_off(2, [("Hal", 5)])
+    _ = (joined("cy"), invited("di", :coordinator), send_invitation(team.admin, "ed", :coordinator))
+    team.admin.send(Server.people.set_disabled(invited("flo", :coordinator).1, true))
+    since = checkpoint()
+    wait_until(4, 6h + 59m)
+    expect since.places_reached("needs cover") == []
+
+    wait_until(4, 8h)
+    for name in ["admin", "di"] { expect cover_mails_to(name, since) == [[saturday]] }
+    wait_until(4, 12h)
+    kill()
+    start([])
+    wait_until(5, 6h + 59m)
+    for name in ["admin", "di"] { expect cover_mails_to(name, since) == [[saturday]] }
+
+    wait_until(5, 8h)
+    for name in ["admin", "di"] {
+      expect cover_mails_to(name, since) == [[saturday], [saturday]]
+    }
+
+    expect since.places_reached("needs cover").size == 2 and since.places_reached("Hal") == []
+
+    wait_until(5, 15h)
+    team.ann.send(handing_over(team.ann, team.id("Instagram"), account_id(team.ann, "cy")))
+    handed = checkpoint()
+    wait_until(6, 23h)
+    expect reminders_to("cy", handed)
+      == [["Instagram: change it today, or by Sun, Mar 7 at the latest."]]
+    expect handed.places_reached("needs cover") == []
+
+    expect scenarios.stored_rows("cover_mailed").size == 4
+    wait_until(9, 1h)
+    expect scenarios.stored_rows("cover_mailed").is_empty()
+  })
+}
+
+test "a change that's left until the weekend is first mailed about on Saturday" with scenarios {
+  play(() => {
+    (team, since) = (weekends_off(3, [("Hal", 4)]), checkpoint())
+    wait_until(6, 6h + 59m)
+    expect cover_mails_to("admin", since) == []
+    wait_until(6, 8h)
+    expect cover_mails_to("admin", since) == [[saturday]]
+
+    // It needs cover again at once, but they've heard of this login today.
+    confirm(team.ann, team.id("Instagram"), march(6), [team.id("Hal")])
+    wait_until(7, 6h)
+    expect cover_mails_to("admin", since) == [[saturday]]
+  })
+}
+
+test "a later mail names only the logins that are new, even just before midnight" with scenarios {
+  play(() => {
+    (team, since) = (weekends_off(2, [("Hal", 5)]), checkpoint())
+    for name in ["TikTok", "JustGiving"] {
+      tell(team.bo, add_login(team.bo, name, 1), [team.id("Hal")])
+    }
+
+    wait_until(4, each(10h, 23h + 31m, 23h + 59m))
+    enter_absence(team.bo, "bo", 6, 6)
+    wait(1h)
+    expect cover_mails_to("admin", since) == [
+      [saturday],
+      [
+        "TikTok needs cover on Sat, Mar 6, when bo is off.",
+        "JustGiving needs cover on Sat, Mar 6, when bo is off.",
+      ],
+    ]
+  })
+}
+
+test "a mail that the relay didn't take is sent later, but not at night or to someone who was demoted"
+    with scenarios {
+  play(() => {
+    (team, (_, di)) = (weekends_off(2, [("Hal", 5)]), invited("di", :coordinator))
+    since = checkpoint()
+    wait_until(4, 6h)
+    set_peer("smtp", :down)
+    wait_until(4, 9h)
+    team.admin.send(Server.people.set_role(di, :owner))
+    is_overnight = each(false, true)
+    if is_overnight { wait_until(5, 1h) }
+    set_peer("smtp", :ok)
+    wait(1h)
+    expect cover_mails_to("admin", since).size == if is_overnight { 0 } else { 1 }
+    if is_overnight { wait_until(5, 8h) }
+    expect cover_mails_to("admin", since) == [[saturday]] and cover_mails_to("di", since) == []
+  })
+}
+
+test "edits that are made while a mail is on its way don't repeat it" with scenarios {
+  set_time_limit(2m)
+  play(() => {
+    (team, since) = (weekends_off(1, [("Hal", 2)]), checkpoint())
+    move_clock(14h + 50m)
+    wait(1m)
+    set_peer("smtp", :slow(5s))
+    simulate(only: [], () => {
+      _ = tasks.map_index(3, i => {
+        wait(2s * i)
+        enter_absence([team.ann, team.admin][i % 2], "ann", 3, 3 + i)
+      })
+
+      wait(2m)
+      expect cover_mails_to("admin", since)
+        == [["Instagram needs cover on Wed, Mar 3, when ann is off."]]
+    })
+  })
+}
