@@ -9,6 +9,7 @@
     light-dark(#fff3d6, #382a0c) 0 6px,
     light-dark(#ffe9b8, #45330e) 6px 12px
   );
+  --day-off: light-dark(rgb(14 150 205 / 16%), rgb(70 175 230 / 24%));
 }
 
 .account { color: inherit; text-decoration: none }
@@ -53,7 +54,7 @@
 
 /* A login's timeline */
 
-.timeline { display: grid; grid-template-columns: fit-content(25%) minmax(0, 1fr); column-gap: 1rem; align-items: center }
+.timeline { position: relative; display: grid; grid-template-columns: fit-content(25%) minmax(0, 1fr); column-gap: 1rem; align-items: center }
 .who { overflow: hidden; text-overflow: ellipsis; white-space: nowrap }
 .axis, .track { position: relative; height: 1.875rem }
 .axis { border-bottom: 1px solid var(--border); color: var(--muted-foreground); font-size: 0.75rem }
@@ -61,11 +62,16 @@
 .track i { position: absolute; top: 50%; translate: 0 -50% }
 .track .stripe { height: 100% }
 .track .marker { translate: -50% -50% }
+/* This lies over the broadcasts' stripes, so that a day which is both shows as both. */
+.days-off { position: absolute; z-index: 1; grid-column: 2; inset: 1.875rem 0 0; pointer-events: none }
+.days-off .band { position: absolute; height: 100% }
+.track i:not(.stripe) { z-index: 2 }
 .here { height: 3px; background: color-mix(in oklab, var(--muted-foreground) 45%, transparent) }
 .in-time, .too-late { height: 0.875rem; border-radius: 3px }
 .in-time { background: color-mix(in oklab, var(--primary) 35%, transparent) }
 .too-late { background: color-mix(in oklab, var(--late) 55%, transparent) }
 .stripe { height: 0.875rem; background: var(--on-air) }
+.band { height: 0.875rem; background: var(--day-off) }
 .marker { width: 0.875rem; height: 0.875rem; border-radius: 50%; background: var(--primary); box-shadow: 0 0 0 2px var(--background) }
 .key.timeline-key { max-width: none; gap: 0.25rem 1.25rem; color: var(--muted-foreground); font-size: 0.75rem }
 .timeline-key span { display: flex; gap: 0.375rem; align-items: center }
@@ -101,6 +107,7 @@
 }
 .day.past { border-color: transparent; background: var(--muted) }
 .day.on-air { border-color: transparent; background: var(--on-air) }
+.day.day-off:not(.past, .on-air) { background: var(--day-off) }
 .day[aria-current] { border-color: var(--primary); box-shadow: 0 0 0 1px var(--primary) }
 .date { padding-inline: 0.125rem; color: var(--muted-foreground); font-size: 0.75rem }
 .day[aria-current] .date { color: var(--primary-text); font-weight: 700 }
@@ -130,6 +137,8 @@
 .entry.done { background: light-dark(#d9f2e1, #173d27); color: light-dark(#14582f, #9fe3b7) }
 .entry.leaving { color: var(--muted-foreground) }
 .entry.broadcast { color: light-dark(#7a4a00, #f5c877); font-weight: 600 }
+.entry.off { color: light-dark(#1d5869, #9ad3e4) }
+:is(.key, .past, .on-air) .entry.off { background: var(--day-off) }
 .key { display: flex; flex-wrap: wrap; gap: 0.5rem }
 
 /* A phone has room only for the icons. The list below the grid has the words. */

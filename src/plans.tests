@@ -2,6 +2,7 @@ import test_tabs { BrowserTab, css, role }
 import server/scenarios { TestClient, wait }
 import ./account { joined, signed_in }
 import ./broadcasts { add_broadcast }
+import ./days_off { enter_absence, set_weekly_off }
 import ./helpers { add_helper, march, set_last_day }
 import ./logins { add_login }
 import ./main { play }
@@ -173,6 +174,30 @@ test "the timeline draws each deadline and change where it falls" with scenarios
       == (28, 2)
     expect tab.attribute(css(".track:last-child"), "aria-label")
       == "Last day Sun, Mar 14. Deadline Wed, Mar 17. Change Mon, Mar 15."
+  })
+}
+
+test "the timeline marks its owner's days off, whoever is looking" with scenarios, test_tabs {
+  play(() => {
+    team = telethon()
+    set_weekly_off(team.ann, "ann", [6, 7])
+    enter_absence(team.ann, "ann", 8, 9)
+    enter_absence(team.ann, "ann", 18, 30)
+    set_weekly_off(team.admin, "Admin", [3])
+    tab = team.admin.open_tab("/logins/{team.id("Instagram")}")
+    expect tab.texts(css(".timeline-key span")).has("ann is off")
+
+    // It covers March 1 to 18. Each mark gives its first day and its length.
+    track = tab.bounding_box(css(".track:last-child"))
+    in_days = tab.bounding_boxes(css(".days-off .band")).map(box => {
+      expect box.overlaps(track)
+      (
+        ((box.x - track.x) * 18.0 / track.width).round() + 1.0,
+        (box.width * 18.0 / track.width).round(),
+      )
+    })
+
+    expect in_days == [(6.0, 4.0), (13.0, 2.0), (18.0, 1.0)]
   })
 }
 

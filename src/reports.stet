@@ -2,9 +2,11 @@
 import time
 import unicode
 import server/backend { Now, User }
+import ../share/rota { Rota }
 import ./access
 import ./access { VisibleLogin }
 import ./account
+import ./days_off
 import ./logins { Details }
 import ./owners { Ownership }
 import ./passwords { Knowledge, Waiter }
@@ -18,6 +20,7 @@ pub data Report {
   details: Details,
   owner: Text,
   ownership: Ownership,
+  owner_rota: Rota,
   is_owner_disabled: Bool,
   is_owner_invited: Bool,
   is_mine: Bool,
@@ -87,12 +90,14 @@ fn report(
   today = clock.today
   knowledge = Knowledge(db, clock, visible.id, visible.login)
   waiting = passwords.waiting(db, visible.login, today)
-  owner = plans.availability(access.owners_days_off(db, visible))
+  saved_days_off = access.owners_days_off(db, visible)
+  owner = plans.availability(saved_days_off)
   Report {
     id: visible.id,
     details: Details(visible.login),
     owner: account.name_of(db, visible.owner_id),
     ownership: Ownership { login_id: visible.id, owner_id: visible.owner_id },
+    owner_rota: days_off.rota_of(saved_days_off),
     is_owner_disabled: db.disabled.has(visible.owner_id),
     is_owner_invited: db.invited.has(visible.owner_id),
     is_mine: access.owns(user, visible),

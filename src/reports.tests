@@ -3,6 +3,7 @@
 import test_tabs { BrowserTab, css }
 import server/scenarios { wait }
 import ./account { signed_in }
+import ./days_off { enter_absence, set_weekly_off }
 import ./helpers { march }
 import ./main { play }
 import ./passwords { confirm, tell }
@@ -97,6 +98,19 @@ test "the grid has each broadcast, last day and change on its own day" with scen
     expect entries_on(tab, "February 20") == ["Last day: Gus"]
     tab.click("Back to today")
     expect tab.is_visible("Mar 1 to Apr 4, 2027")
+  })
+}
+
+test "the grid marks the viewer's own days off, and nobody else's" with scenarios, test_tabs {
+  play(() => {
+    team = telethon()
+    set_weekly_off(team.ann, "ann", [7])
+    enter_absence(team.ann, "ann", 2, 3)
+    tab = team.ann.open_tab("/")
+    expect tab.texts(css(".day-off .date")) == ["2", "3", "7", "14", "21", "28", "4"]
+    expect entries_on(tab, "March 14") == ["On air: Live show", "You're off", "Last day: Lee"]
+    expect tab.texts(css(".key .off")) == ["Your day off"]
+    expect team.admin.open_tab("/").count(css(".day-off, .day .off")) == 0
   })
 }
 

@@ -5,6 +5,7 @@ import time
 import ../../share/timing { has_left }
 import ../../src/account
 import ../../src/broadcasts
+import ../../src/days_off
 import ../../src/helpers
 import ../../src/plans { Change, Leaver }
 import ../../src/reports { Report }
@@ -18,6 +19,7 @@ view CalendarScreen() at "/" in Shell {
   live schedule = await Server.broadcasts.schedule()
   live reports = await Server.reports.all()
   live helpers = await Server.helpers.list()
+  live days_off = await Server.days_off.mine()
   live today = @schedule.today
 
   <title>"Calendar"</title>
@@ -44,7 +46,7 @@ view CalendarScreen() at "/" in Shell {
     </ul>
   }
   <div class="overview">
-    <section><Weeks schedule={@schedule} reports={@reports} helpers={@helpers}/></section>
+    <section><Weeks schedule={@schedule} reports={@reports} helpers={@helpers} rota={@days_off.rota}/></section>
     <section><StillIn reports={@reports} today={@today}/></section>
   </div>
   <section><Agenda reports={@reports} today={@today}/></section>

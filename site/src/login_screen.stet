@@ -49,6 +49,8 @@ view LoginScreen(id: Text) at "/logins/{id}" in Shell {
       <Timeline
         plan={@report.plan}
         broadcast_days={@schedule.broadcasts.map(broadcast => broadcast.day)}
+        owner={@report.owner}
+        owner_rota={@report.owner_rota}
         today={@report.today}
       />
     </section>

@@ -1,6 +1,7 @@
 // A chart of one login's deadlines, which shows why its departures are grouped as they are.
 import locale
 import time
+import ../../share/rota { Rota }
 import ../../src/plans { Leaver, Plan }
 import ./words
 import ./words { day_text }
@@ -23,10 +24,31 @@ fn Scale.labeled_days(self) -> List<time.Date> {
   List.filled_by(@days / step, i => @first.plus_days(i * step) else @first)
 }
 
-pub view Timeline(plan: Plan, broadcast_days: [time.Date], today: time.Date) {
+// The first and last of each run of days off. A chart can cover years, so it draws each run once.
+fn Scale.runs_off(self, rota: Rota) -> List<(time.Date, time.Date)> {
+  var runs = List<(time.Date, time.Date)>()
+  for offset in 0..@days {
+    day = @first.plus_days(offset) else panic("a deadline is long before the last date")
+    if not rota.is_off(day) { continue }
+    if runs.last() is some((first, last)) and time.days_between(last, day) == 1 {
+      runs[runs.size - 1] = (first, day)
+    } else {
+      runs.push((day, day))
+    }
+  }
+
+  runs
+}
+
+pub view Timeline(plan: Plan, broadcast_days: [time.Date], owner: Str, owner_rota: Rota, today: time.Date) {
   scale = Scale(plan, today)
 
   <div class="timeline">
+    <span class="days-off" aria-hidden="true">
+      for (first, last) in scale.runs_off(owner_rota) key first {
+        <Bar kind="band" from={scale.start_of(first)} to={scale.end_of(last)}/>
+      }
+    </span>
     <span></span>
     <div class="axis" aria-hidden="true">
       for day in scale.labeled_days() key day {
@@ -43,6 +65,7 @@ pub view Timeline(plan: Plan, broadcast_days: [time.Date], today: time.Date) {
     <span><i class="in-time"></i>"Time allowed"</span>
     <span><i class="too-late"></i>"Past the deadline"</span>
     <span><i class="stripe"></i>"On air"</span>
+    <span><i class="band"></i>"{owner} is off"</span>
     <span><i class="marker"></i>"Planned change"</span>
   </p>
 }

@@ -1,14 +1,15 @@
-// Five weeks as a grid, with their broadcasts, last days and changes.
+// Five weeks as a grid, with their broadcasts, last days and changes, and the viewer's days off.
 import icons { Icon }
 import locale
 import time
+import ../../share/rota { Rota }
 import ../../src/broadcasts { Schedule }
 import ../../src/helpers { ListedHelper }
 import ../../src/reports { Report }
 
 const days_shown = 35
 
-pub view Weeks(schedule: Schedule, reports: [Report], helpers: [ListedHelper]) {
+pub view Weeks(schedule: Schedule, reports: [Report], helpers: [ListedHelper], rota: Rota) {
   var page = 0  // counted from the one that starts with this week
   live first = schedule.today.monday().plus_days(@page * days_shown) else schedule.today
   live last = @first.plus_days(days_shown - 1) else @first
@@ -33,7 +34,7 @@ pub view Weeks(schedule: Schedule, reports: [Report], helpers: [ListedHelper]) {
       <span class="weekday" aria-hidden="true">{locale.date(day, :short_weekday)}</span>
     }
     for day in @days key day {
-      <DayCell day={day} schedule={schedule} reports={reports} helpers={helpers}/>
+      <DayCell day={day} is_off={rota.is_off(day)} schedule={schedule} reports={reports} helpers={helpers}/>
     }
   </div>
   <p class="key">
@@ -43,16 +44,18 @@ pub view Weeks(schedule: Schedule, reports: [Report], helpers: [ListedHelper]) {
     <span class="entry done"><Icon name={icons.check}/>"Confirmed"</span>
     <span class="entry leaving"><Icon name={icons.log_out}/>"Last day"</span>
     <span class="entry broadcast"><Icon name={icons.radio_tower}/>"On air"</span>
+    <span class="entry off"><Icon name={icons.coffee}/>"Your day off"</span>
   </p>
 }
 
-view DayCell(day: time.Date, schedule: Schedule, reports: [Report], helpers: [ListedHelper]) {
+view DayCell(day: time.Date, is_off: Bool, schedule: Schedule, reports: [Report], helpers: [ListedHelper]) {
   on_air = schedule.broadcasts.first_where(broadcast => broadcast.day == day)
   leaving = helpers.filter(it => it.details.last_day == day).map(it => Text(it.details.name))
 
   <div
     class="day"
     class.past={day < schedule.today}
+    class.day-off={is_off}
     class.on-air={on_air is not none}
     role="group"
     aria-label={locale.date(day, :full)}
@@ -65,6 +68,9 @@ view DayCell(day: time.Date, schedule: Schedule, reports: [Report], helpers: [Li
       <span class="entry broadcast">
         <Label icon={icons.radio_tower} kind="On air" text={broadcast.title}/>
       </span>
+    }
+    if is_off {
+      <span class="entry off"><Icon name={icons.coffee}/><span class="text">"You're off"</span></span>
     }
     for report in reports { <LoginEntries day={day} report={report}/> }
     if not leaving.is_empty() {
