@@ -67,10 +67,10 @@ view PersonRow(person: Person, is_admin: Bool) {
         if person.is_invited { " · invited" }
         if person.is_disabled { " · disabled" }
       </small>
+      <small>
+        <a href="/days-off/{person.id}" aria-label="Days off for {person.email}">"Days off"</a>
+      </small>
     </div>
-    <a class="button ghost small" href="/days-off/{person.id}" aria-label="Days off for {person.email}">
-      "Days off"
-    </a>
     if person.may_change { <PersonMenu person={person} is_admin={is_admin}/> }
   </li>
 }
