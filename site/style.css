@@ -97,6 +97,7 @@
 .weeks { display: grid; grid-template-columns: repeat(7, minmax(0, 1fr)); gap: 3px }
 .weekday { padding: 0.25rem 0.375rem; color: var(--muted-foreground); font-size: 0.75rem }
 .day {
+  position: relative;
   display: flex;
   flex-direction: column;
   gap: 2px;
@@ -140,12 +141,19 @@
 .entry.off { color: light-dark(#1d5869, #9ad3e4) }
 :is(.key, .past, .on-air) .entry.off { background: var(--day-off) }
 .key { display: flex; flex-wrap: wrap; gap: 0.5rem }
+.day .kind { position: absolute; width: 1px; height: 1px; overflow: hidden; clip-path: inset(50%) }
+.day .read-day, .tap-hint { display: none }
+.day-entries .entry { gap: 0.5rem; padding: 0.625rem; font-size: 1rem }
+.day-entries .entry svg { width: 1.125rem; height: 1.125rem }
+.day-entries .entry ~ .empty { display: none }
 
-/* A phone has room only for the icons. The list below the grid has the words. */
+/* A phone has room only for the icons, so a tap on a day brings up the words. */
 @media (max-width: 40rem) {
   .day { flex-flow: row wrap; align-content: start; min-height: 3.5rem; padding: 2px }
   .day .date { width: 100% }
+  .tap-hint { display: block }
   .day .entry { gap: 0 }
+  .day .read-day { display: block; position: absolute; inset: 0; width: 100%; height: 100%; background: none }
   .day .text { position: absolute; width: 1px; height: 1px; overflow: hidden; clip-path: inset(50%) }
 }
 

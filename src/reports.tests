@@ -114,6 +114,37 @@ test "the grid marks the viewer's own days off, and nobody else's" with scenario
   })
 }
 
+test "on a phone, tapping a day lists its entries by name" with scenarios, test_tabs {
+  play(() => {
+    team = telethon()
+    set_weekly_off(team.admin, "Admin", [6])
+    set_weekly_off(team.bo, "bo", [6, 7])
+    tab = team.admin.open_tab("/")
+    expect not tab.is_visible("Read Sat, Mar 6")
+    tab.resize(390, 800)
+
+    // The finger lands on a login's icon, which mustn't be followed as a link.
+    tab.focus("Read Sat, Mar 6")
+    (day, icon) = (tab.bounding_box("Read Sat, Mar 6"), tab.bounding_box(css(".day .cover")))
+    tab.point_at("Read Sat, Mar 6", icon.x - day.x + 5.0, icon.y - day.y + 5.0)
+    tab.pointer_down()
+    tab.pointer_up()
+    expect tab.texts(css("dialog h2")) == ["Saturday, March 6, 2027"]
+    expect tab.texts(css("dialog .entry"))
+      == ["You're off", "Change: Instagram", "Change, needs cover: JustGiving", "Last day: Jo"]
+    expect tab.bounding_boxes(css("dialog .text")).all(box => box.width > 50.0)
+    expect not tab.is_visible("There's nothing on this day.")
+
+    tab.click("Close")
+    tab.tap("Read Tue, Mar 2")
+    expect tab.is_visible("There's nothing on this day.")
+    tab.click("Close")
+    tab.tap("Read Sat, Mar 6")
+    tab.tap(css("dialog .cover"))
+    expect tab.address() == "/logins/{team.id("JustGiving")}"
+  })
+}
+
 fn column(tab: BrowserTab, number: Int) -> List<Text> {
   tab.texts(css("tbody td:nth-child({number})"))
 }

@@ -2,15 +2,18 @@
 import icons { Icon }
 import locale
 import time
+import widgets/dialog
 import ../../share/rota { Rota }
 import ../../src/broadcasts { Schedule }
 import ../../src/helpers { ListedHelper }
 import ../../src/reports { Report }
+import ./words { day_text }
 
 const days_shown = 35
 
 pub view Weeks(schedule: Schedule, reports: [Report], helpers: [ListedHelper], rota: Rota) {
   var page = 0  // counted from the one that starts with this week
+  var tapped: time.Date? = none
   live first = schedule.today.monday().plus_days(@page * days_shown) else schedule.today
   live last = @first.plus_days(days_shown - 1) else @first
   live days = @first.through(@last)
@@ -34,9 +37,17 @@ pub view Weeks(schedule: Schedule, reports: [Report], helpers: [ListedHelper], r
       <span class="weekday" aria-hidden="true">{locale.date(day, :short_weekday)}</span>
     }
     for day in @days key day {
-      <DayCell day={day} is_off={rota.is_off(day)} schedule={schedule} reports={reports} helpers={helpers}/>
+      <DayCell day={day} schedule={schedule} rota={rota} on.tap={@tapped = day}>
+        <DayEntries day={day} schedule={schedule} reports={reports} helpers={helpers} rota={rota}/>
+      </DayCell>
     }
   </div>
+  if @tapped is some(day) {
+    <DaySheet day={day} on.close={@tapped = none}>
+      <DayEntries day={day} schedule={schedule} reports={reports} helpers={helpers} rota={rota}/>
+    </DaySheet>
+  }
+  <p class="muted tap-hint">"Tap a day to read its entries."</p>
   <p class="key">
     <span class="entry planned"><Icon name={icons.key_round}/>"Planned change"</span>
     <span class="entry late"><Icon name={icons.triangle_alert}/>"Catching up"</span>
@@ -48,15 +59,12 @@ pub view Weeks(schedule: Schedule, reports: [Report], helpers: [ListedHelper], r
   </p>
 }
 
-view DayCell(day: time.Date, is_off: Bool, schedule: Schedule, reports: [Report], helpers: [ListedHelper]) {
-  on_air = schedule.broadcasts.first_where(broadcast => broadcast.day == day)
-  leaving = helpers.filter(it => it.details.last_day == day).map(it => Text(it.details.name))
-
+view DayCell(day: time.Date, schedule: Schedule, rota: Rota, on.tap, children: view()) {
   <div
     class="day"
     class.past={day < schedule.today}
-    class.day-off={is_off}
-    class.on-air={on_air is not none}
+    class.day-off={rota.is_off(day)}
+    class.on-air={schedule.broadcasts.any(broadcast => broadcast.day == day)}
     role="group"
     aria-label={locale.date(day, :full)}
     aria-current={if day == schedule.today { "date" }}
@@ -64,21 +72,41 @@ view DayCell(day: time.Date, is_off: Bool, schedule: Schedule, reports: [Report]
     <span class="date">
       if day.day == 1 { {locale.date(day, :month_and_day)} } else { "{day.day}" }
     </span>
-    if on_air is some(broadcast) {
-      <span class="entry broadcast">
-        <Label icon={icons.radio_tower} kind="On air" text={broadcast.title}/>
-      </span>
-    }
-    if is_off {
-      <span class="entry off"><Icon name={icons.coffee}/><span class="text">"You're off"</span></span>
-    }
-    for report in reports { <LoginEntries day={day} report={report}/> }
-    if not leaving.is_empty() {
-      <span class="entry leaving">
-        <Label icon={icons.log_out} kind="Last day" text={leaving.join(", ")}/>
-      </span>
-    }
+    children()
+
+    // On a phone, where the entries are only icons, this covers the whole day.
+    <button class="plain read-day" aria-label="Read {day_text(day)}" on.click={on.tap()}></button>
   </div>
+}
+
+view DaySheet(day: time.Date, on.close, children: view()) {
+  <dialog.Sheet side={:bottom} aria-label={locale.date(day, :full)} on.close={on.close()}>
+    <h2>{locale.date(day, :full)}</h2>
+    <div class="stack tight day-entries">
+      children()
+      <p class="empty">"There's nothing on this day."</p>
+    </div>
+    <footer><button type="button" on.click={on.close()}>"Close"</button></footer>
+  </dialog.Sheet>
+}
+
+view DayEntries(day: time.Date, schedule: Schedule, reports: [Report], helpers: [ListedHelper], rota: Rota) {
+  leaving = helpers.filter(it => it.details.last_day == day).map(it => Text(it.details.name))
+
+  if schedule.broadcasts.first_where(it => it.day == day) is some(broadcast) {
+    <span class="entry broadcast">
+      <Label icon={icons.radio_tower} kind="On air" text={broadcast.title}/>
+    </span>
+  }
+  if rota.is_off(day) {
+    <span class="entry off"><Icon name={icons.coffee}/><span class="text">"You're off"</span></span>
+  }
+  for report in reports { <LoginEntries day={day} report={report}/> }
+  if not leaving.is_empty() {
+    <span class="entry leaving">
+      <Label icon={icons.log_out} kind="Last day" text={leaving.join(", ")}/>
+    </span>
+  }
 }
 
 view LoginEntries(day: time.Date, report: Report) {
@@ -110,5 +138,5 @@ view LoginEntries(day: time.Date, report: Report) {
 
 view Label(icon: icons.Drawing, kind: Str, text: Str) {
   <Icon name={icon}/>
-  <span class="text"><span class="sr-only">"{kind}: "</span>{text}</span>
+  <span class="text"><span class="kind">"{kind}: "</span>{text}</span>
 }
