@@ -17,6 +17,9 @@
 .team > li { flex-wrap: nowrap; gap: 0.75rem }
 .tight { --gap: 0.375rem }
 
+/* A tablet's bar has room for a coordinator's six links only without their icons. */
+@media (48rem < width < 64rem) { .shell > header nav svg { display: none } }
+
 /* Plans */
 
 .problems, .changes { display: grid; gap: 0.5rem; margin-inline: 0; padding: 0; list-style: none }

@@ -174,6 +174,18 @@ test "a coordinator gets to anyone's days off from the team's list, and an owner
   })
 }
 
+test "a coordinator's links fit in the bar on a tablet" with scenarios, test_tabs {
+  play(() => {
+    tab = signed_in("admin").open_tab("/days-off")
+    for width in [769, 900, 1024] {
+      tab.resize(width, 800)
+      expect not tab.bounding_box(css("nav a:last-child"))
+        .overlaps(tab.bounding_box("Your account"))
+      expect not tab.overflows_horizontally(css(".shell > header"))
+    }
+  })
+}
+
 // ## Planning around them
 
 // Ann owns Instagram, and is off on Saturdays and Sundays. These helpers know its password, and
