@@ -22,6 +22,13 @@ export query list(_: User, db: State) -> List<Owner> {
 
 // The ids of those in the list who are off on the day that this login first needs cover.
 export query also_off(user: User, now: Now, db: State, id: Text) -> List<Text> {
+  claim if succeeds {
+    access.may_see(db, user, id) and every person_id in result {
+      reports.one(user, now, db, id).plan.cover_day is some(cover_day)
+        and db.saved_days_off(person_id).has(cover_day)
+    }
+  }
+
   day = reports.one(user, now, db, id).plan.cover_day else return []
   ids = list(user, db).map(owner => owner.id)
   ids.filter(person_id => access.is_off_on_cover_day(db, person_id, day))

@@ -93,12 +93,14 @@ pub fn plan(calendar: Calendar, owner: Availability, departures: [Departure]) ->
 
   // A change is on a day off only if it shuts out someone whom no working day would serve.
   claim every change in result {
-    if owner.is_off(change.first) or owner.is_off(change.last) {
+    if owner.is_off(change.first) {
       any departure in departures {
         change_for(result, departure) == change and has_no_working_day(calendar, owner, departure)
       }
     }
   }
+
+  claim every change in result { owner.is_off(change.first) == owner.is_off(change.last) }
 
   // It spans the working days that serve its whole group, or all such days if it's on a day off.
   claim every change in result {
@@ -129,13 +131,32 @@ pub fn plan(calendar: Calendar, owner: Availability, departures: [Departure]) ->
 
   claim windows.are_in_order(result)
 
-  serving = departures.map(departure => window_for(calendar, departure))
-  all_off = serving.filter(window => first_working_day(calendar, owner, window) is none)
-  usable = serving.map(window => up_to_last_usable_day(calendar, owner, all_off, window))
-  windows.overlaps(usable).map(shared => Window {
+  usable = usable_windows(calendar, owner, departures)
+  groups = windows.overlaps(usable)
+  changes = groups.map(shared => Window {
     first: first_working_day(calendar, owner, shared) else shared.first,
     last: shared.last,
   })
+
+  // A leaver is shut out by the change that's made from their own group.
+  prove every k in 0..groups.size {
+    every i in 0..departures.size {
+      if windows.is_member(usable[i], groups[k], groups) {
+        change_for(changes, departures[i]) == changes[k]
+      }
+    }
+  }
+
+  prove every k in 0..groups.size {
+    if owner.is_off(groups[k].last) {
+      any i in 0..departures.size {
+        windows.is_member(usable[i], groups[k], groups)
+          and has_no_working_day(calendar, owner, departures[i])
+      }
+    }
+  }
+
+  changes
 }
 
 // The change that shuts someone out is the first one after their last day.
@@ -199,8 +220,47 @@ fn window_for(calendar: Calendar, departure: Departure) -> Window {
   Window { first, last }
 }
 
+// For each departure, from the first day that serves it to the last that may be used.
+fn usable_windows(
+  calendar: Calendar,
+  owner: Availability,
+  departures: [Departure],
+) -> List<Window> {
+  claim result.size == departures.size and every i in 0..departures.size {
+    serves(calendar, result[i].first, departures[i])
+      and serves(calendar, result[i].last, departures[i])
+      and may_use(calendar, owner, result[i].last, departures)
+      and every day: Int {
+        if serves(calendar, day, departures[i]) {
+          result[i].first <= day
+            and if may_use(calendar, owner, day, departures) { day <= result[i].last }
+        }
+      }
+  }
+
+  serving = departures.map(departure => window_for(calendar, departure))
+  all_off = serving.filter(window => first_working_day(calendar, owner, window) is none)
+  prove every day: Int {
+    if allows_change(calendar, day) {
+      is_usable(calendar, owner, all_off, day) == may_use(calendar, owner, day, departures)
+    }
+  }
+
+  serving.map(window => up_to_last_usable_day(calendar, owner, all_off, window))
+}
+
 fn first_working_day(calendar: Calendar, owner: Availability, window: Window) -> Int? {
+  claim if result is some(day) {
+    window.first <= day <= window.last and is_working_day(calendar, owner, day)
+  }
+
+  claim every day in window.first..(result else (window.last + 1)) {
+    not is_working_day(calendar, owner, day)
+  }
+
   for day in window.first..=window.last {
+    invariant every earlier in window.first..day { not is_working_day(calendar, owner, earlier) }
+
     if is_working_day(calendar, owner, day) { return day }
   }
 
@@ -211,22 +271,32 @@ fn is_working_day(calendar: Calendar, owner: Availability, day: Int) -> Bool {
   not calendar.broadcast_days.has(day) and not owner.is_off(day)
 }
 
-// A group's day is found from where its windows close, so each has to close on one that may be
-// used. `all_off` has the windows that have no working day.
+// A group closes when one of its windows does, so each has to close on a day that may be used.
 fn up_to_last_usable_day(
   calendar: Calendar,
   owner: Availability,
   all_off: [Window],
   window: Window,
 ) -> Window {
+  claim result.first == window.first and result.last <= window.last
+  claim is_usable(calendar, owner, all_off, result.last)
+  claim every day in result.last + 1..=window.last { not is_usable(calendar, owner, all_off, day) }
+
   for day in reverse window.first..=window.last {
-    if calendar.broadcast_days.has(day) { continue }
-    if not owner.is_off(day) or all_off.any(other => other.first <= day <= other.last) {
-      return Window { first: window.first, last: day }
+    invariant every later in day + 1..=window.last {
+      not is_usable(calendar, owner, all_off, later)
     }
+
+    if is_usable(calendar, owner, all_off, day) { return Window { first: window.first, last: day } }
   }
 
   panic("a window has a working day, or else is one of those that have none")
+}
+
+// `all_off` has the windows that have no working day.
+fn is_usable(calendar: Calendar, owner: Availability, all_off: [Window], day: Int) -> Bool {
+  not calendar.broadcast_days.has(day)
+    and (not owner.is_off(day) or all_off.any(window => window.first <= day <= window.last))
 }
 
 fn first_chance(calendar: Calendar, departure: Departure) -> Int {

@@ -4,7 +4,7 @@ import ../share/on_air { Run }
 import ../share/timing { has_left }
 import ./passwords { Holder, Waiter }
 import ./planner { Availability, Calendar, Departure }
-import ./state { DaysAllowed, DaysOff, State }
+import ./state { Away, DaysAllowed, DaysOff, State }
 import ./windows { Window }
 
 // Why a deadline can't be met: it has passed, or every day that's left before it has a broadcast.
@@ -169,13 +169,24 @@ pub fn availability(saved: DaysOff) -> Availability {
   claim every day: time.Date { result.is_off(day.day_number()) == saved.has(day) }
 
   var absent_days = Set<Int>()
-  for away in saved.absences {
-    for day in Int(away.first.day_number())..=Int(away.last.day_number()) {
-      _ = absent_days.add(day)
+  for at, away in saved.absences {
+    invariant every day: Int { absent_days.has(day) == is_absent(saved.absences[..at], day) }
+
+    (first, last) = (Int(away.first.day_number()), Int(away.last.day_number()))
+    for next in first..=last {
+      invariant every day: Int {
+        absent_days.has(day) == (is_absent(saved.absences[..at], day) or first <= day < next)
+      }
+
+      _ = absent_days.add(next)
     }
   }
 
   Availability { weekdays_off: Set.of(saved.weekdays.map(weekday => Int(weekday))), absent_days }
+}
+
+spec fn is_absent(absences: [Away], day: Int) -> Bool {
+  any away in absences { away.first.day_number() <= day <= away.last.day_number() }
 }
 
 // Those who are waiting can't get in, so they cause no change, but they need each new password.
@@ -214,12 +225,10 @@ pub fn Plan.new(
     }
   }
 
-  windows =
-    planner.plan(calendar, owner, holders.filter_map(holder => departure_of(holder, days_allowed)))
-  leavers = holders.filter_map(holder => {
-    describe_leaver(calendar, windows, holder, try departure_of(holder, days_allowed))
-  })
-
+  leaving = holders.filter_map(holder => departure_of(holder, days_allowed))
+  prove leaving == departures(holders, days_allowed)
+  windows = planner.plan(calendar, owner, leaving)
+  leavers = describe_leavers(calendar, windows, holders, days_allowed)
   changes =
     windows.map(window => describe_change(calendar, owner, window, leavers, holders, waiting))
   prove every window in windows {
@@ -237,12 +246,44 @@ pub fn Plan.new(
     }
   }
 
+  prove every window in windows {
+    if owner.is_off(window.first) {
+      any leaver in leavers {
+        window.first == leaver.shut_out_on.day_number()
+          and planner.has_no_working_day(calendar, owner, leaving_on(leaver.last_day, days_allowed))
+      }
+    }
+  }
+
   Plan { changes, leavers, cover_day: changes.first_where(change => change.needs_cover)?.day }
 }
 
 fn departure_of(holder: Holder, days_allowed: DaysAllowed) -> Departure? {
   last_day = Int((try holder.last_day).day_number())
   Departure { last_day, deadline: last_day + days_allowed }
+}
+
+fn describe_leavers(
+  calendar: Calendar,
+  windows: [Window],
+  holders: [Holder],
+  days_allowed: DaysAllowed,
+) -> List<Leaver> {
+  claim lists_the_leavers(result, holders)
+  claim every leaver in result { has_right_deadline(leaver, calendar, days_allowed) }
+  claim every leaver in result {
+    departure = leaving_on(leaver.last_day, days_allowed)
+    departures(holders, days_allowed).has(departure)
+      and planner.change_for(windows, departure)?.first == Int(leaver.shut_out_on.day_number())
+  }
+
+  claim every departure in departures(holders, days_allowed) {
+    any leaver in result { leaving_on(leaver.last_day, days_allowed) == departure }
+  }
+
+  holders.filter_map(holder => {
+    describe_leaver(calendar, windows, holder, try departure_of(holder, days_allowed))
+  })
 }
 
 fn describe_leaver(

@@ -46,7 +46,9 @@ view CalendarScreen() at "/" in Shell {
     </ul>
   }
   <div class="overview">
-    <section><Weeks schedule={@schedule} reports={@reports} helpers={@helpers} rota={@days_off.rota}/></section>
+    <section>
+      <Weeks schedule={@schedule} reports={@reports} helpers={@helpers} rota={@days_off.rota}/>
+    </section>
     <section><StillIn reports={@reports} today={@today}/></section>
   </div>
   <section><Agenda reports={@reports} today={@today}/></section>

@@ -40,7 +40,13 @@ fn Scale.runs_off(self, rota: Rota) -> List<(time.Date, time.Date)> {
   runs
 }
 
-pub view Timeline(plan: Plan, broadcast_days: [time.Date], owner: Str, owner_rota: Rota, today: time.Date) {
+pub view Timeline(
+  plan: Plan,
+  broadcast_days: [time.Date],
+  owner: Str,
+  owner_rota: Rota,
+  today: time.Date,
+) {
   scale = Scale(plan, today)
 
   <div class="timeline">
@@ -57,7 +63,12 @@ pub view Timeline(plan: Plan, broadcast_days: [time.Date], owner: Str, owner_rot
     </div>
     for leaver in plan.leavers {
       <span class="who">{leaver.name}</span>
-      <Track leaver={leaver} tip={summary(plan, leaver)} scale={scale} broadcast_days={broadcast_days}/>
+      <Track
+        leaver={leaver}
+        tip={summary(plan, leaver)}
+        scale={scale}
+        broadcast_days={broadcast_days}
+      />
     }
   </div>
   <p class="key timeline-key">
@@ -75,13 +86,7 @@ view Track(leaver: Leaver, tip: Str, scale: Scale, broadcast_days: [time.Date]) 
   (change_starts, change_ends) =
     (scale.start_of(leaver.shut_out_on), scale.end_of(leaver.shut_out_on))
 
-  <div
-    class="track"
-    role="img"
-    tabindex="0"
-    aria-label={tip}
-    data-tip={tip}
-  >
+  <div class="track" role="img" tabindex="0" aria-label={tip} data-tip={tip}>
     for day in broadcast_days key day {
       <Bar kind="stripe" from={scale.start_of(day)} to={scale.end_of(day)}/>
     }

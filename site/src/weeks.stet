@@ -90,7 +90,13 @@ view DaySheet(day: time.Date, on.close, children: view()) {
   </dialog.Sheet>
 }
 
-view DayEntries(day: time.Date, schedule: Schedule, reports: [Report], helpers: [ListedHelper], rota: Rota) {
+view DayEntries(
+  day: time.Date,
+  schedule: Schedule,
+  reports: [Report],
+  helpers: [ListedHelper],
+  rota: Rota,
+) {
   leaving = helpers.filter(it => it.details.last_day == day).map(it => Text(it.details.name))
 
   if schedule.broadcasts.first_where(it => it.day == day) is some(broadcast) {
