@@ -41,6 +41,21 @@ export mutation hand_over(
   seen: Seen<Ownership>,
   owner_id: Text,
 ) {
+  spec id = seen.value.login_id
+  claim if succeeds {
+    access.may_see(old db, user, id)
+      and db.names.has(owner_id)
+      and db.logins.row(id)?.owner == owner_id
+      and identical(db.saved_login(id), (old db).saved_login(id))
+  }
+
+  // It edits nothing else. The rules' proofs go by these claims.
+  claim if succeeds {
+    identical(db, State { ..old db, logins: db.logins, history: db.history })
+      and db.logins.differs_only_at((old db).logins, id)
+      and db.only_adds_history(old db, id)
+  }
+
   login_id = seen.value.login_id
   visible = access.login_to_hand_over(db, user, login_id)
   seen.check_unchanged(Ownership { login_id, owner_id: visible.owner_id })
