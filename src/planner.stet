@@ -259,8 +259,6 @@ fn first_working_day(calendar: Calendar, owner: Availability, window: Window) ->
   }
 
   for day in window.first..=window.last {
-    invariant every earlier in window.first..day { not is_working_day(calendar, owner, earlier) }
-
     if is_working_day(calendar, owner, day) { return day }
   }
 
@@ -283,10 +281,6 @@ fn up_to_last_usable_day(
   claim every day in result.last + 1..=window.last { not is_usable(calendar, owner, all_off, day) }
 
   for day in reverse window.first..=window.last {
-    invariant every later in day + 1..=window.last {
-      not is_usable(calendar, owner, all_off, later)
-    }
-
     if is_usable(calendar, owner, all_off, day) { return Window { first: window.first, last: day } }
   }
 

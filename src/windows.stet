@@ -79,7 +79,6 @@ pub fn overlaps(windows: [Window]) -> List<Window> {
       every shared in groups { not (shared.first < done.first <= shared.last) }
     }
 
-    invariant (groups.size > 0) == (at > 0)
     invariant if at > 0 { groups[groups.size - 1].first == by_opening[at - 1].first }
     invariant every days: List<Int> {
       if touches_all(days, windows) and groups.last() is some(latest) {
