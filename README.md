@@ -1,19 +1,20 @@
 # Changeover
 
-A calendar for a telethon whose short-term helpers share logins. It plans the fewest password changes that shut each helper out on time, keeps clear of broadcast days, and shows who could still get in and who will need each new password. It has no field for those passwords. The only ones that it takes are for its own accounts, and it saves just their hashes.
+A calendar for a telethon whose short-term helpers share logins. It plans the fewest password changes that shut each helper out on time, keeps clear of broadcast days, keeps off owners' days off where it can, and shows who could still get in and who will need each new password. It has no field for those passwords. The only ones that it takes are for its own accounts, and it saves just their hashes.
 
-A coordinator enters leaving dates and broadcast days. Each login's owner records who was told its password, sets how soon it must change, and confirms each change. Owners are mailed on the days when they have one to make: at 07:00, or within an hour if it becomes due later. NOTES.md has the rules.
+A coordinator enters leaving dates and broadcast days. Each login's owner records who was told its password, sets how soon it must change, and confirms each change. Owners are mailed on the days when they have one to make: at 07:00, or within an hour if it becomes due later. Everyone keeps their weekly days off and absences under Days off, and a coordinator gets to anyone's from Team. A change that has to fall on its owner's day off needs cover, and the coordinators are mailed about it from two days before. NOTES.md has the rules.
 
 ## Its limits
 
 - **Owners aren't counted as knowing a password.** One who leaves or is disabled causes no change, and isn't shown as able to get in. Add them as a helper, and have the new owner record that they were told.
 - **Coordinators are trusted.** One can take over any login, and then has all of an owner's powers. So they could confirm a change that wasn't made, and remove the login with the history that would show it.
+- **The list of new owners gives away one day at a time.** It marks who is also off when a login first needs cover. An owner who keeps editing their own days off and logins can move that day, and so learn of others.
 
 ## Starting it
 
     ADMIN_EMAIL=you@example.com ADMIN_PASSWORD=choose-one stet run --watch
 
-Open http://127.0.0.1:8081 and sign in. Set the time zone under On air, and invite the others under Team. `stet run` prints each invitation in the terminal, and a built server does that with SMTP=log. The server also starts with no settings, but then nobody can sign in. `stet run --watch` and the tests need Node 22.15 or later, and the timeline's test needs Chromium.
+Open http://127.0.0.1:8081 and sign in. Set the time zone under On air, and invite the others under Team. `stet run` prints each invitation in the terminal, and a built server does that with SMTP=log. The server also starts with no settings, but then nobody can sign in. `stet run --watch` and the tests need Node 22.15 or later, and the tests of layout, such as the timeline's, need Chromium.
 
     stet prove --thorough && stet test --thorough --scripts    # what a change has to pass
     stet accept                                                # after changing a saved type
@@ -26,7 +27,9 @@ Of each login's report, from the saved data to what the page is sent (src/report
 - Every deadline that can be met is met, even if a change slips to the last day that the plan allows it.
 - Each change lists just the broadcast days between its planned day and its last, with consecutive ones as one range. That the screens and the mail then name them is only tested.
 - A deadline is reported exactly when no allowed day meets it: as overdue if it has passed, and otherwise as blocked. That helper is then shut out on the first day that is allowed.
+- It goes by the saved days off of the login's present owner. A change needs cover exactly when it's planned for one of them, and then it shuts out someone whom no working day would serve. One that needs no cover doesn't have a day off as its last day either. The day that's flagged is that of the first change that needs cover. That the screens and the mails then say so is only tested.
 - No plan with fewer changes does all of that.
+- In the planner, a change spans all the working days that serve its whole group, or all the days that do if it needs cover. Which of two equally short plans is chosen is only tested.
 - A change shuts out just those for whom it's the first after their last day. Everyone who knows the password or is waiting for it, and hasn't left by then, needs the new one, and nobody else does.
 - Those who are shown as waiting are just the ones who are saved as waiting and are still here.
 - It says that the owner is disabled, or hasn't accepted, just when they're listed so. That those lists match the accounts is checked on every change, and that the screens flag the login is only tested.
@@ -36,6 +39,10 @@ On the page, the people under "Who could still get in" are just those in the rep
 Of reminders (src/reminders.stet):
 - What's found for an owner's mail is just their own logins that have a change planned for today, apart from those that are recorded as mailed to them today and since the last confirmation. That it goes by the same plan as the screens, when it's looked for, and recording it are only tested.
 - It's sent to that owner's address alone, and only if their account is neither disabled nor still invited.
+
+Of mails about cover (src/cover.stet):
+- What's found for a coordinator's mail is just the logins whose first change that needs cover is today or on the next two days, apart from those that are recorded as mailed to them today. That it goes by the same plan as the screens, when it's looked for, and recording it are only tested.
+- It's sent to that person's address alone, and only if they're a coordinator or an admin whose account is neither disabled nor still invited.
 
 Of telling and confirming (src/passwords.stet):
 - "I told them" is accepted exactly when the owner names one or more helpers, who are all listed. Each is then saved as told.
@@ -47,6 +54,7 @@ Of every change to the saved data (src/rules.stet), where these are also checked
 - No change is confirmed for a day that hasn't come, or that's listed then as a broadcast day.
 - Only its owner edits or removes a login. A coordinator can hand it to someone else, including themselves.
 - Only a coordinator sets leaving dates, broadcast days and the time zone, or renames or flags as disabled someone else's account.
+- Only the person or a coordinator changes their days off.
 - Everyone who knows a password is a listed helper, and every login has an owner on the team, who may be disabled. Adding a login checks that its owner is on the team, since it isn't proved that everyone who can sign in is.
 - No helper is given a name that compares the same as another helper's, and nobody on the team one that compares the same as another member's, apart from someone's own new account that's called "Admin", as at start-up. Which names compare the same (src/lookalikes.stet), and that every other is accepted, are only tested.
 - An entry in a history is never edited, and only goes when its login does.
@@ -54,30 +62,32 @@ Of every change to the saved data (src/rules.stet), where these are also checked
 Of who sees what (src/access.stet and privacy.stet):
 - An owner gets the reports and histories of just their own logins, and a coordinator gets all of them. A history holds no other login's entries.
 - Asking for the report or the history of someone else's login gets the same refusal as if there were none.
-- The compiler checks that no other code reads a saved login, apart from the rules and the owner's own reminder.
+- The function that the days-off screen reads through refuses anyone but that person or a coordinator. The list of new owners marks someone only for a user who may see the login, and only if they're off on its first day that needs cover. That it marks everyone who is off then is only tested.
+- The compiler checks that no other code reads a saved login, apart from the rules, the owner's own reminder and the coordinators' mail about cover, and that days off are read only through access.stet.
 
 ### Where the proofs stop
 
 - They take as given which date a moment falls on in the telethon's zone (src/wall_clock.stet), and so what today is and when a day ends.
 - They're about calls that return, and rely on Stet's libraries for the store and for who is signed in.
 - They don't cover rows that an earlier release saved. A new release checks those as it starts, for unlisted helpers and owners.
-- Apart from telling and confirming, they say what a change can't do, and not that it saves what was typed.
+- Apart from telling, confirming and handing over, they say what a change can't do, and not that it saves what was typed.
 
 ## What's only tested
 
 - That no shared password is asked for or stored. src/main.tests lists the fields of the signed-in screens and their dialogs, every call and every saved field, and fails if one of those gains another. It also sends a password anyway, and looks for it on the disk, in the log and in the mail. Nothing can stop someone from typing one as a name, a job or a broadcast's title.
-- Dates in the time zone, a change of zone, and saving leaving dates, broadcast days and a login's days. src/routes.tests runs generated steps against a plain model.
+- Dates in the time zone, a change of zone, and saving leaving dates, broadcast days, days off and a login's days. src/routes.tests runs generated steps against a plain model.
 - That a confirmation's dialog offers a ticked box for everyone who needs the new password or may have been told it, and that changes which are confirmed late leave the same people knowing.
+- The limits on an absence, and which days the grid and the timeline mark as days off.
 - How the screens draw a report, the order of its lists, and what a history says and that it's complete.
-- That a reminder comes within the hour and only once, what it says, and that it names no helper. src/reminders.tests runs generated steps against a model of who is owed one.
-- That no other reply gives away another owner's login, and that an invitation can be withdrawn only until it's accepted.
-- What happens with stale screens, two people at once, lost replies and crashes, the upgrade of logins that the first release saved, opening data that has clashing names and open invitations (test/earlier_data), and the check of old rows at start-up.
+- That a reminder or a mail about cover comes within the hour and only once, what it says, and that it names no helper. src/reminders.tests runs generated steps against a model of who is owed one.
+- That no other reply gives away another owner's login or days off, and that an invitation can be withdrawn only until it's accepted.
+- What happens with stale screens, two people at once, lost replies and crashes, the upgrade of logins that the first release saved, opening data that has clashing names and open invitations (test/earlier_data) or is from before days off (test/data_before_days_off), and the check of old rows at start-up.
 
 ## Finding your way
 
-src/ is the server. Start with state.stet for the data, rules.stet for what must hold, and access.stet for who sees what. windows.stet and planner.stet choose the days, plans.stet puts names to them, and reports.stet is what the screens read. wall_clock.stet turns moments into dates, reminders.stet mails the owners, and lookalikes.stet compares names. The page starts in site/src/app.stet. Most tests are scenes that open the real page, and src/plans.tests describes the telethon that many of them use.
+src/ is the server. Start with state.stet for the data, rules.stet for what must hold, and access.stet for who sees what. windows.stet and planner.stet choose the days, plans.stet puts names to them, and reports.stet is what the screens read. wall_clock.stet turns moments into dates, days_off.stet keeps the days off, reminders.stet mails the owners, cover.stet mails the coordinators, and lookalikes.stet compares names. The page starts in site/src/app.stet. Most tests are scenes that open the real page, and src/plans.tests describes the telethon that many of them use.
 
-The page uses Stet's look, data_table, dialog, toasts, menus, tooltips, combobox and icons. The grid of weeks and the timeline are drawn by hand, since no part draws a calendar or a chart. The team, the broadcast days and a login's helpers are plain lists and not data_tables, since each has one natural order and no columns to compare.
+The page uses Stet's look, data_table, dialog, toasts, menus, tooltips, combobox and icons. The grid of weeks and the timeline are drawn by hand, since no part draws a calendar or a chart. The team, the broadcast days, someone's absences and a login's helpers are plain lists and not data_tables, since each has one natural order and no columns to compare.
 
 ## Putting it online
 Stet's pages are experimental.
