@@ -1,7 +1,7 @@
 # Notes
 
 ## Open questions
-None.
+- Should a login's name be refused when it repeats one that the person can't see? The ticket says "the list of logins", which is taken to be that person's own list: an owner's own logins, or all of them for a coordinator. Refusing Bo because of Ann's Instagram would tell him that it exists and who owns it, against rule 11. So two owners can still each add an Instagram, and only the coordinators' table marks the two. Refusing across owners needs an exception to rule 11.
 
 ## Rules that must always hold
 1. No shared password is ever asked for or stored.
@@ -23,6 +23,8 @@ None.
 17. Days off never change which deadlines are met or reported, delay a catch-up, or put a change on a broadcast day.
 18. Only the person or a coordinator changes or sees their days off. The one exception is that a login's list of new owners marks who is also off on the day of its first change that needs cover.
 19. A mail about cover goes only to a coordinator or an admin who can sign in, and never names a helper.
+20. A refused name saves nothing, not even the rest of that edit.
+21. Nothing but adding or renaming is refused because of a login's name. Logins that share one are planned, reminded of, confirmed and handed over like any others.
 
 ## Who may do what
 | Person | Sees | Does |
@@ -56,6 +58,8 @@ None.
 - A helper can be removed only if they know no password.
 - Names are compared ignoring case and zero-width characters, with any run of white space as one space and none at the ends. Zero-width means all that Unicode calls ignorable by default, such as a soft hyphen. Accents count.
 - A helper can't be added or renamed with another helper's name. Nobody can be invited or renamed with the name of anyone else on the team, even if they're invited or disabled. A helper and a team member may share a name. An admin who is added at start-up is called "Admin", and is never refused.
+- A login can't be added or renamed with the name of another login that the person may see, whatever its kind. The refusal is at the name field, keeps what was typed, and gives the other's name as it's saved and its owner. A login never repeats itself, and a name is free once its login is removed or renamed.
+- The Logins table marks a login "Repeated name" if another in that person's list has the same name, even one that a search or a filter hides. Repeats come from earlier releases, from a handover, or from two owners who can't see each other's logins.
 - Names that already clash block nothing else. Each can be kept just as it's written, but respelling it is a rename, so it's refused while the two still compare the same.
 - Broadcast days are added from today on, up to 31 at a time. Dates are in the years 2000 to 2099.
 - A login whose owner is disabled keeps its plan, and is flagged until it's handed over or they're enabled.
