@@ -14,6 +14,7 @@ import ./owners { account_id, handing_over }
 import ./passwords { confirm, tell }
 import ./people { invited, send_invitation }
 import ./reset
+import ./reports
 
 // This fails if a user can see or change what's another's, or use what's only for staff. It finds
 // each export by itself, so only what the whole team is meant to share is listed here.
@@ -135,6 +136,7 @@ fn set_up_users(name: Str) -> Customer {
   helpers = [1, 2].map(number => add_helper(admin, "Helper {name[0]}-{number}", march(5)))
   set_zone(admin, "Europe/London")
   login = add_login(user, "{name}'s login")
+  set_up_edit(user, login)
   tell(user, login, helpers)
   confirm(user, login, march(1), helpers)
   user.send(handing_over(user, add_login(user, "A spare login"), leaver_id))
@@ -152,6 +154,13 @@ fn set_up_users(name: Str) -> Customer {
     refused: [(signed_out, "/_calls/account/me"), (clerk, only_for_admins)],
     leavers: [(leaver, admin.new_call(Server.people.set_disabled(leaver_id, true)))],
   }
+}
+
+// The edits that the test makes up often repeat a name, and are refused.
+fn set_up_edit(user: TestClient, login_id: Str) {
+  was = user.send(Server.reports.one(login_id)).details
+  edited = Details { ..was, kind: :other, days_allowed: 5 }
+  _ = user.send(Server.logins.update(login_id, Edit.of(was, edited)))
 }
 
 fn set_up_days_off(user: TestClient, name: Str) {

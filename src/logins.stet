@@ -3,7 +3,9 @@ import calls { Edit, Seen }
 import server/backend { Tx, User }
 import server/private_rows { Private }
 import ./access
+import ./account
 import ./history
+import ./lookalikes
 import ./state { DaysAllowed, Kind, Login, Name, State }
 
 // There's no field for notes, where someone might be tempted to put the password.
@@ -17,6 +19,7 @@ pub fn Details.new(login: Login) -> Details {
 export mutation add(user: User, edit db: State, edit tx: Tx, details: Details) -> Text {
   access.check_is_on_team(db, user)
   Details { name, kind, days_allowed } = details
+  check_name_is_free(db, user, name)
   id = tx.new_id()
   db.logins.insert(id, Private(user.id, Login { name, kind, days_allowed }))
   history.record(edit db, edit tx, id, :added)
@@ -33,6 +36,9 @@ export mutation update(
   saved = access.own_login(db, user, id)
   details = change.over(Details(saved))
   Details { name, kind, days_allowed } = details
+
+  // It may keep the name that it has, even if that's repeated.
+  if name != saved.name { check_name_is_free(db, user, name, own_id: id) }
   db.logins.put(id, Private(user.id, Login { ..saved, name, kind, days_allowed }))
   if days_allowed != saved.days_allowed {
     history.record(edit db, edit tx, id, :allowed(days_allowed))
@@ -52,4 +58,18 @@ export mutation remove(user: User, edit db: State, id: Text, seen: Seen<Details>
 
   db.logins.remove(id)
   _ = db.history.remove_range(:under(id))
+}
+
+// This looks only at the logins that the user may see, or a refusal would give away someone else's.
+fn check_name_is_free(db: State, user: User, name: Str, own_id: Text? = none) {
+  name_key = lookalikes.key(name)
+  for other in access.logins(db, user) {
+    if other.id != own_id and lookalikes.key(other.login.name) == name_key {
+      owner = account.name_of(db, other.owner_id)
+      fail calls.invalid(
+        "There's already a login called {other.login.name}, which {owner} owns.",
+        field: "name",
+      )
+    }
+  }
 }

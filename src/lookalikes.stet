@@ -1,4 +1,4 @@
-// Telling people's names apart.
+// Telling apart the names of people, and of logins.
 import unicode
 
 // Two names have the same key if they differ only in case, in zero-width characters, or in the
