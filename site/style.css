@@ -17,6 +17,9 @@
 .team > li { flex-wrap: nowrap; gap: 0.75rem }
 .tight { --gap: 0.375rem }
 
+/* Beside a long name, the mark would push the table's last column out of sight. */
+td:has(.repeated) { white-space: normal }
+
 /* A tablet's bar has room for a coordinator's six links only without their icons. */
 @media (48rem < width < 64rem) { .shell > header nav svg { display: none } }
 

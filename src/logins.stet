@@ -60,6 +60,14 @@ export mutation remove(user: User, edit db: State, id: Text, seen: Seen<Details>
   _ = db.history.remove_range(:under(id))
 }
 
+// The ids of the logins whose names are repeated in this user's list.
+export query repeated(user: User, db: State) -> List<Text> {
+  name_keys = access.logins(db, user).map(it => (it.id, lookalikes.key(it.login.name)))
+  var counts = Map<Text, Int>()
+  for (_, name_key) in name_keys { counts.get_or_insert(name_key, 0) += 1 }
+  name_keys.filter(((_, name_key)) => counts[name_key] > 1).map(((id, _)) => id)
+}
+
 // This looks only at the logins that the user may see, or a refusal would give away someone else's.
 fn check_name_is_free(db: State, user: User, name: Str, own_id: Text? = none) {
   name_key = lookalikes.key(name)

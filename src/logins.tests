@@ -3,6 +3,7 @@ import test_tabs { BrowserTab, css }
 import server/scenarios { TestClient, anonymous }
 import ./account { joined, rename_to, signed_in }
 import ./main { play }
+import ./owners { account_id, handing_over }
 import ./people { invited }
 import ./reports
 
@@ -85,6 +86,14 @@ fn names_seen_by(user: TestClient) -> List<Text> {
   user.send(Server.reports.all()).map(report => Text(report.details.name))
 }
 
+// The first cell of each row in their Logins table.
+pub fn listed_for(user: TestClient) -> List<Text> {
+  tab = user.open_tab("/logins")
+  cells = tab.texts(css("tbody td:first-child"))
+  tab.close()
+  cells
+}
+
 // Whether the name field is marked as refused, with this reason under it.
 fn is_name_refused(tab: BrowserTab, reason: Str) -> Bool {
   tab.attribute("Name", "aria-invalid") == "true"
@@ -132,11 +141,11 @@ test "a refused rename saves nothing of its edit" with scenarios, test_tabs {
   })
 }
 
-test "an owner can respell a login" with scenarios {
+test "an owner can respell a login, and it isn't marked" with scenarios, test_tabs {
   play(() => {
     (ann, _, tiktok) = ann_and_her_logins()
     rename_login(ann, tiktok, "Tiktok")
-    expect names_seen_by(ann) == ["Instagram", "Tiktok"]
+    expect listed_for(ann) == ["Instagram", "Tiktok"]
   })
 }
 
@@ -201,5 +210,36 @@ test "an owner isn't refused because of a login that they may not see" with scen
     expect names_seen_by(bo) == ["instagram", "TikTok"]
     expect add_login(bo, "Instagram") fails e
       and e.message == "There's already a login called instagram, which bo owns."
+  })
+}
+
+test "a repeat is marked for whoever sees both logins, and can be handed over"
+    with scenarios, test_tabs {
+  play(() => {
+    ((ann, _, _), bo, admin) = (ann_and_her_logins(), joined("bo"), signed_in("admin"))
+    repeat = add_login(bo, "Insta\u{ad}gram")
+    marked: List<Text> = ["Instagram Repeated name", "Insta\u{ad}gram Repeated name", "TikTok"]
+    expect listed_for(admin).sorted() == marked
+    expect listed_for(ann) == ["Instagram", "TikTok"] and listed_for(bo) == ["Insta\u{ad}gram"]
+
+    bo.send(handing_over(bo, repeat, account_id(bo, "Ann")))
+    expect listed_for(ann).sorted() == marked
+    remove_login(ann, repeat)
+    expect listed_for(ann) == ["Instagram", "TikTok"]
+  })
+}
+
+test "a repeat with spaces around it keeps them while it's edited" with scenarios, test_tabs {
+  play(() => {
+    ((ann, _, _), bo) = (ann_and_her_logins(), joined("bo"))
+    repeat = add_login(bo, " Instagram ")
+    bo.send(handing_over(bo, repeat, account_id(bo, "Ann")))
+    tab = ann.open_tab("/logins/{repeat}")
+    tab.click("Edit")
+    tab.type("Kind", "other")
+    tab.click("Save")
+    expect ann.send(Server.reports.one(repeat)).details
+      == Details { name: " Instagram ", kind: :other }
+    expect rename_login(ann, repeat, "Instagram") fails e and e.kind is :invalid
   })
 }

@@ -1,15 +1,19 @@
 // Scenes run the real main on a simulated network, disk and clock.
 import test_tabs { BrowserTab, css }
-import server/scenarios { Call, anonymous, checkpoint, kill, set_disk_fault, start, wait }
+import server/scenarios {
+  Call, TestClient, anonymous, checkpoint, kill, set_disk_fault, start, wait,
+}
 import ./account { rename_to, signed_in }
 import ./days_off { enter_absence }
 import ./helpers { listed, march, rename_helper }
-import ./logins { Details }
+import ./logins { Details, listed_for, rename_login }
 import ./owners { account_id, handing_over }
-import ./passwords { confirm, confirming, tell }
-import ./people { invited, send_invitation }
+import ./passwords { confirm, confirming, tell, who_knows }
+import ./people { accept_invitation, invited, send_invitation }
 import ./plans { telethon }
+import ./reminders { reminders_to, wait_until }
 import ./reports
+import ./reset
 
 // Starts the server and runs a scene. It starts on Monday, March 1, 2027, just after 09:00 UTC.
 pub fn play(scene: fn()) {
@@ -117,6 +121,87 @@ test "data from before days off opens with none, and with the same plans" with s
   })
 }
 
+// The last release that took any name for a login wrote these. Ann owns Instagram, which Hal knows,
+// instagram, which Ida knows, and TikTok. Each allows 3 days. Hal's last day is March 3, Ida's is
+// the 5th and Jo's is the 9th.
+
+const repeats_first_journal: [u8] = embed "../test/data_with_repeated_names/state.0"
+const repeats_second_journal: [u8] = embed "../test/data_with_repeated_names/state.1"
+const repeats_journal_end: [u8] = embed "../test/data_with_repeated_names/state.end"
+
+// Returns Ann, and the ids of Instagram and instagram.
+fn restart_on_repeated_names() -> (TestClient, Text, Text) {
+  restart_on(repeats_first_journal, repeats_second_journal, repeats_journal_end)
+
+  // A scene's quick hashes don't match the real ones in those files.
+  for name in ["ann", "admin"] {
+    since = checkpoint()
+    anonymous().send(Server.reset.send_link("{name}@example.com"))
+    accept_invitation(name, since)
+  }
+
+  ann = signed_in("ann")
+  ids = Map.of(ann.send(Server.reports.all()), it => (Text(it.details.name), it.id))
+  (ann, ids["Instagram"], ids["instagram"])
+}
+
+test "logins that already share a name are marked until one is renamed" with scenarios, test_tabs {
+  play(() => {
+    (ann, _, repeat) = restart_on_repeated_names()
+    users = [copy ann, signed_in("admin")]
+    for user in users {
+      expect listed_for(user).sorted()
+        == ["Instagram Repeated name", "TikTok", "instagram Repeated name"]
+    }
+
+    tab = ann.open_tab("/logins/{repeat}")
+    tab.click("Edit")
+    tab.type("Days to change it after someone leaves", "5")
+    tab.click("Save")
+    expect ann.send(Server.reports.one(repeat)).details
+      == Details { name: "instagram", days_allowed: 5 }
+    expect rename_login(ann, repeat, "INSTAGRAM") fails e
+      and e.message == "There's already a login called Instagram, which Ann owns."
+
+    rename_login(ann, repeat, "Instagram Kids")
+    for user in users {
+      expect listed_for(user) == ["Instagram", "Instagram Kids", "TikTok"]
+    }
+  })
+}
+
+test "logins that already share a name are planned, reminded of, confirmed and handed over"
+    with scenarios {
+  play(() => {
+    ((ann, first, repeat), admin) = (restart_on_repeated_names(), signed_in("admin"))
+    changes = [first, repeat].map(id => ann.send(Server.reports.one(id)).plan.changes)
+    expect changes.map(plan => plan.map(it => (it.day, it.latest_day, it.shuts_out.join(" "))))
+      == [[(march(4), march(6), "Hal")], [(march(6), march(8), "Ida")]]
+
+    wait_until(6, 6h)
+    since = checkpoint()
+    wait(2h)
+    expect reminders_to("ann", since).map(lines => lines.sorted()) == [
+      [
+        "Instagram: change it today.",
+        "instagram: change it today, or by Mon, Mar 8 at the latest.",
+      ],
+    ]
+
+    jo = ann.send(Server.helpers.list())[2].id
+    tell(ann, repeat, [jo])
+    expect who_knows(ann, repeat) == ["Ida", "Jo"]
+    confirm(ann, repeat, march(6), [jo])
+    expect who_knows(ann, repeat) == ["Jo"] and who_knows(ann, first) == ["Hal"]
+
+    for id in [first, repeat] {
+      admin.send(handing_over(admin, id, account_id(admin, "Admin")))
+    }
+
+    expect ann.send(Server.reports.all()).map(it => Text(it.details.name)) == ["TikTok"]
+  })
+}
+
 // ## No shared password is asked for or stored
 // Nothing can tell a password from a name. So these list each way for text to get in and stay, and
 // fail when there's another. Before you add to a list, ask whether someone might put a password
@@ -185,7 +270,8 @@ const known_calls = """
   broadcasts/add broadcasts/remove broadcasts/schedule broadcasts/set_time_zone broadcasts/time_zones
   days_off/add_absence days_off/mine days_off/of_person days_off/remove_absence days_off/set_weekly
   helpers/add helpers/list helpers/remove helpers/update history/of_login live
-  logins/add logins/remove logins/update owners/also_off owners/hand_over owners/list
+  logins/add logins/remove logins/repeated logins/update
+  owners/also_off owners/hand_over owners/list
   passwords/confirm_change passwords/record_told passwords/stop_waiting
   people/invite people/list people/set_disabled people/set_role people/withdraw
   reports/all reports/one reset/send_link reset/set_password session sign_out

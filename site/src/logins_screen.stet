@@ -4,6 +4,7 @@ import icons { Icon }
 import time
 import extra/data_table { DataTable }
 import ../../share/timing { has_left }
+import ../../src/logins
 import ../../src/reports { Report }
 import ./layout { Shell }
 import ./login_forms { NewLoginDialog }
@@ -42,6 +43,7 @@ fn Row.new(report: Report) -> Row {
 
 view LoginsScreen() at "/logins" in Shell {
   live reports = await Server.reports.all()
+  live repeated_ids = await Server.logins.repeated()
   live columns = [
     data_table.column("name", "Login"),
     data_table.column("kind", "Kind", filter: true),
@@ -69,7 +71,10 @@ view LoginsScreen() at "/logins" in Shell {
   <DataTable table={@table} label="Logins" empty="Add the first login that you look after.">
     view cell(row, field) {
       match field {
-        "name" => <a class="row-link" href="/logins/{row.id}">{row.name}</a>
+        "name" => {
+          <a class="row-link" href="/logins/{row.id}">{row.name}</a>
+          if @repeated_ids.has(row.id) { " " <span class="badge warning repeated">"Repeated name"</span> }
+        }
         "next_change" => if row.next_change is some(day) {
           {words.day_text(day)}
           if row.needs_cover { " " <CoverBadge/> }

@@ -1,0 +1,2 @@
+
+888209372 13639 21 2 5534
