@@ -25,6 +25,10 @@ td:has(.repeated) { white-space: normal }
 
 /* Plans */
 
+/* The yellow flags at the top of a screen are as wide as the deadline notices. */
+main > .alert.warning { max-width: none }
+.alert.warning + .stats { margin-top: 2rem }
+
 .problems, .changes { display: grid; gap: 0.5rem; margin-inline: 0; padding: 0; list-style: none }
 .problems {
   padding: 0.875rem 1rem;

@@ -3,11 +3,14 @@
 import test_tabs { BrowserTab, css }
 import server/scenarios { wait }
 import ./account { signed_in }
-import ./days_off { enter_absence, set_weekly_off }
+import ./broadcasts { add_broadcast }
+import ./days_off { enter_absence, set_weekly_off, weekends_off }
 import ./helpers { march }
 import ./main { play }
+import ./owners { account_id }
 import ./passwords { confirm, tell }
 import ./plans { telethon }
+import ./people
 
 test "a coordinator's calendar has every login's changes and problems" with scenarios, test_tabs {
   play(() => {
@@ -200,5 +203,25 @@ test "on every screen, whatever has a tooltip can be reached by Tab" with scenar
       tab.visit(address)
       expect tab.count(reachable) == tab.count(tips)
     }
+  })
+}
+
+test "the yellow flags are as wide as the deadline notices, and clear of the figures"
+    with scenarios, test_tabs {
+  play(() => {
+    team = weekends_off(2, [("Gus", -8), ("Hal", 5)])
+    add_broadcast(team.admin, march(1))
+    team.admin.send(Server.people.set_disabled(account_id(team.admin, "ann"), true))
+    tab = team.admin.open_tab("/")
+    tab.resize(1280, 800)
+    for address in ["/logins/{team.id("Instagram")}", "/"] {
+      tab.visit(address)
+      notice = tab.bounding_box(css(".problems"))
+      flags = tab.bounding_boxes(css(".alert.warning"))  // on air, no owner and needing cover
+      expect flags.map(flag => (flag.x, flag.width)) == List.filled(3, (notice.x, notice.width))
+    }
+
+    last_flag = tab.bounding_box(css(".cover-flag"))
+    expect tab.bounding_box(css(".stats")).y - (last_flag.y + last_flag.height) >= 24.0
   })
 }
