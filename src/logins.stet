@@ -17,6 +17,9 @@ pub fn Details.new(login: Login) -> Details {
 
 // Whoever adds a login owns it. Returns its id.
 export mutation add(user: User, edit db: State, edit tx: Tx, details: Details) -> Text {
+  claim succeeds == (db.names.has(user.id) and not is_taken(old db, user, details.name, none))
+  claim if fails { identical(db, old db) }
+
   access.check_is_on_team(db, user)
   Details { name, kind, days_allowed } = details
   check_name_is_free(db, user, name)
@@ -33,6 +36,14 @@ export mutation update(
   id: Text,
   change: Edit<Details>,
 ) -> Details {
+  claim if succeeds {
+    db.saved_login(id) is some(login)
+      and ((old db).saved_login(id)?.name == login.name
+        or not is_taken(old db, user, login.name, id))
+  }
+
+  claim if fails { identical(db, old db) }
+
   saved = access.own_login(db, user, id)
   details = change.over(Details(saved))
   Details { name, kind, days_allowed } = details
@@ -60,16 +71,22 @@ export mutation remove(user: User, edit db: State, id: Text, seen: Seen<Details>
   _ = db.history.remove_range(:under(id))
 }
 
-// The ids of the logins whose names are repeated in this user's list.
-export query repeated(user: User, db: State) -> List<Text> {
-  name_keys = access.logins(db, user).map(it => (it.id, lookalikes.key(it.login.name)))
-  var counts = Map<Text, Int>()
-  for (_, name_key) in name_keys { counts.get_or_insert(name_key, 0) += 1 }
-  name_keys.filter(((_, name_key)) => counts[name_key] > 1).map(((id, _)) => id)
+// ## Repeated names
+
+// Whether a login that this user may see, other than `own_id`, has a name that compares the same.
+spec fn is_taken(db: State, user: User, name: Str, own_id: Text?) -> Bool {
+  any id: Text {
+    id != own_id
+      and access.may_see(db, user, id)
+      and db.saved_login(id) is some(other)
+      and lookalikes.key(other.name) == lookalikes.key(name)
+  }
 }
 
 // This looks only at the logins that the user may see, or a refusal would give away someone else's.
 fn check_name_is_free(db: State, user: User, name: Str, own_id: Text? = none) {
+  claim fails == is_taken(db, user, name, own_id)
+
   name_key = lookalikes.key(name)
   for other in access.logins(db, user) {
     if other.id != own_id and lookalikes.key(other.login.name) == name_key {
@@ -80,4 +97,39 @@ fn check_name_is_free(db: State, user: User, name: Str, own_id: Text? = none) {
       )
     }
   }
+}
+
+// The ids of the logins whose names are repeated in this user's list.
+export query repeated(user: User, db: State) -> List<Text> {
+  claim succeeds and every id: Text {
+    result.has(id)
+      == (access.may_see(db, user, id)
+        and db.saved_login(id) is some(login)
+        and is_taken(db, user, login.name, id))
+  }
+
+  ids_with_repeats(access.logins(db, user)
+    .map(it => Named { id: it.id, name_key: lookalikes.key(it.login.name) }))
+}
+
+data Named { id: Text, name_key: Text }
+
+fn ids_with_repeats(named: [Named]) -> List<Text> {
+  claim every id in result {
+    any one in named {
+      one.id == id and any other in named { other.id != id and other.name_key == one.name_key }
+    }
+  }
+
+  claim every one in named {
+    every other in named {
+      if other.id != one.id and other.name_key == one.name_key { result.has(one.id) }
+    }
+  }
+
+  // This keeps one login for each name, so a name is repeated if any other login has it.
+  one_for_each = Map.of(named, it => (it.name_key, it.id))
+  others = named.filter(it => one_for_each.get(it.name_key) != it.id)
+  repeats = Set.of(others.map(it => it.name_key))
+  named.filter(it => repeats.has(it.name_key)).map(it => it.id)
 }

@@ -73,7 +73,9 @@ view LoginsScreen() at "/logins" in Shell {
       match field {
         "name" => {
           <a class="row-link" href="/logins/{row.id}">{row.name}</a>
-          if @repeated_ids.has(row.id) { " " <span class="badge warning repeated">"Repeated name"</span> }
+          if @repeated_ids.has(row.id) {
+            " " <span class="badge warning repeated">"Repeated name"</span>
+          }
         }
         "next_change" => if row.next_change is some(day) {
           {words.day_text(day)}
