@@ -8,6 +8,7 @@ A coordinator enters leaving dates and broadcast days. Each login's owner record
 
 - **Owners aren't counted as knowing a password.** One who leaves or is disabled causes no change, and isn't shown as able to get in. Add them as a helper, and have the new owner record that they were told.
 - **Coordinators are trusted.** One can take over any login, and then has all of an owner's powers. So they could confirm a change that wasn't made, and remove the login with the history that would show it.
+- **Two owners can each add a login with the same name.** A name is compared only with the logins that the person may see, so that a refusal gives away nobody else's. The coordinators' Logins table marks both as "Repeated name".
 - **The list of new owners gives away one day at a time.** It marks who is also off when a login first needs cover. An owner who keeps editing their own days off and logins can move that day, and so learn of others.
 
 ## Starting it
@@ -49,6 +50,12 @@ Of telling and confirming (src/passwords.stet):
 - A confirmation is accepted exactly when it's the owner's, nothing that it depends on has changed since they looked, its day is allowed and everyone who is ticked is listed. The change is then saved, and so is each ticked helper, as told with it. Of the rest, it clears just those who were told before its day, or on its day if that's today, and they're saved as waiting.
 - Those whom it clears are the ones that it would have cleared when the owner looked.
 
+Of logins' names (src/logins.stet), where which names compare the same is only tested:
+- Someone on the team can add a login exactly when no login that they may see has the same name.
+- An edit is accepted only if it keeps the name just as it's written, or no other login that they may see has the new one. That such edits are accepted, and what a refusal says, are only tested.
+- An addition or an edit that's refused changes nothing.
+- The page is told that a login's name is repeated exactly when the user may see both it and another with the same name. That the table then marks it is only tested.
+
 Of every change to the saved data (src/rules.stet), where these are also checked as it's made:
 - Someone who is recorded as told stays so until that login's owner confirms a later change. One that's dated today counts as later than whatever was recorded earlier today, so it's up to the owner's ticks to keep those who have the new password.
 - No change is confirmed for a day that hasn't come, or that's listed then as a broadcast day.
@@ -77,11 +84,12 @@ Of who sees what (src/access.stet and privacy.stet):
 - That no shared password is asked for or stored. src/main.tests lists the fields of the signed-in screens and their dialogs, every call and every saved field, and fails if one of those gains another. It also sends a password anyway, and looks for it on the disk, in the log and in the mail. Nothing can stop someone from typing one as a name, a job or a broadcast's title.
 - Dates in the time zone, a change of zone, and saving leaving dates, broadcast days, days off and a login's days. src/routes.tests runs generated steps against a plain model.
 - That a confirmation's dialog offers a ticked box for everyone who needs the new password or may have been told it, and that changes which are confirmed late leave the same people knowing.
+- That logins which share a name are still planned, reminded of, confirmed and handed over.
 - The limits on an absence, and which days the grid and the timeline mark as days off.
 - How the screens draw a report, the order of its lists, and what a history says and that it's complete.
 - That a reminder or a mail about cover comes within the hour and only once, what it says, and that it names no helper. src/reminders.tests runs generated steps against a model of who is owed one.
 - That no other reply gives away another owner's login or days off, and that an invitation can be withdrawn only until it's accepted.
-- What happens with stale screens, two people at once, lost replies and crashes, the upgrade of logins that the first release saved, opening data that has clashing names and open invitations (test/earlier_data) or is from before days off (test/data_before_days_off), and the check of old rows at start-up.
+- What happens with stale screens, two people at once, lost replies and crashes, the upgrade of logins that the first release saved, opening data that has clashing names and open invitations (test/earlier_data), is from before days off (test/data_before_days_off) or has two logins with one name (test/data_with_repeated_names), and the check of old rows at start-up.
 
 ## Finding your way
 
