@@ -140,6 +140,7 @@ fn set_up_users(name: Str) -> Customer {
   tell(user, login, helpers)
   confirm(user, login, march(1), helpers)
   user.send(handing_over(user, add_login(user, "A spare login"), leaver_id))
+  set_up_repeat(user, admin, name)
   set_up_days_off(user, name)
   set_up_spares(admin, name)
   add_broadcast(admin, march(Int(name[0])))  // Each user needs a day of their own.
@@ -161,6 +162,13 @@ fn set_up_edit(user: TestClient, login_id: Str) {
   was = user.send(Server.reports.one(login_id)).details
   edited = Details { ..was, kind: :other, days_allowed: 5 }
   _ = user.send(Server.logins.update(login_id, Edit.of(was, edited)))
+}
+
+// Only a handover can leave one owner with two logins of the same name.
+fn set_up_repeat(user: TestClient, admin: TestClient, name: Str) {
+  hidden = add_login(admin, "{name}'s repeat")
+  _ = add_login(user, "{name}'s repeat")
+  admin.send(handing_over(admin, hidden, account_id(admin, name)))
 }
 
 fn set_up_days_off(user: TestClient, name: Str) {
