@@ -22,68 +22,74 @@ Open http://127.0.0.1:8081 and sign in. Set the time zone under On air, and invi
 
 ## What's proved
 
-Of each login's report, from the saved data to what the page is sent (src/reports.stet, plans.stet and planner.stet):
-- It lists just the helpers who are recorded as knowing the password, with their own names and dates. Each who has a leaving date gets a deadline, which is that date plus the login's days.
+All of this goes by what has been recorded, and "coordinator" includes admins. Apart from one list, the proofs end at what the server sends. What the screens and the mails then say is only tested.
+
+Of each login's plan (src/reports.stet, plans.stet and planner.stet):
+- It lists just the helpers who are recorded as knowing the password, with their own names and dates. Each who has a leaving date gets a deadline, which is that date plus the login's days. Someone who is waiting for the password gets none until they're recorded as told.
 - No change is planned on a listed broadcast day or in the past.
 - Every deadline that can be met is met, even if a change slips to the last day that the plan allows it.
-- Each change lists just the broadcast days between its planned day and its last, with consecutive ones as one range. That the screens and the mail then name them is only tested.
-- A deadline is reported exactly when no allowed day meets it: as overdue if it has passed, and otherwise as blocked. That helper is then shut out on the first day that is allowed.
-- It goes by the saved days off of the login's present owner. A change needs cover exactly when it's planned for one of them, and then it shuts out someone whom no working day would serve. One that needs no cover doesn't have a day off as its last day either. The day that's flagged is that of the first change that needs cover. That the screens and the mails then say so is only tested.
-- No plan with fewer changes does all of that.
-- In the planner, a change spans all the working days that serve its whole group, or all the days that do if it needs cover. Which of two equally short plans is chosen is only tested.
-- A change shuts out just those for whom it's the first after their last day. Everyone who knows the password or is waiting for it, and hasn't left by then, needs the new one, and nobody else does.
-- Those who are shown as waiting are just the ones who are saved as waiting and are still here.
-- It says that the owner is disabled, or hasn't accepted, just when they're listed so. That those lists match the accounts is checked on every change, and that the screens flag the login is only tested.
+- A deadline is reported exactly when no allowed day meets it: as overdue if it has passed, and otherwise as blocked. A change is then planned for the first allowed day after that helper's last.
+- A change needs cover exactly when it's planned for a day off of the login's present owner. That happens only if it shuts out someone for whom no working day would do. Any other change doesn't have a day off as its last day either. The day that's flagged is that of the first change that needs cover.
+- No plan with fewer changes does all of that. Which of two equally short plans is chosen is only tested.
+- The planner puts each change on the first working day that suits everyone whom it shuts out, and lets it slip to the last. For a change that needs cover, days off count too. That the page is sent those same two days is only tested.
+- Each change lists just the broadcast days between its planned day and its last, with consecutive ones as one range.
+- Each leaver is shut out by the first change after their last day, and by no other. Everyone who knows the password or is waiting for it, and hasn't left by then, needs the new one, and nobody else does.
+- Those who are listed as waiting are just the ones who are saved as waiting and are still here today.
+- It says that the owner is disabled, or hasn't accepted their invitation, just when the app has them listed so. That those lists match the accounts is checked at every save.
 
-On the page, the people under "Who could still get in" are just those in the reports whose last day has passed, each once.
+On the page, the people under "Who could still get in" are just those in the plans whose last day has passed, each once.
 
-Of reminders (src/reminders.stet):
-- What's found for an owner's mail is just their own logins that have a change planned for today, apart from those that are recorded as mailed to them today and since the last confirmation. That it goes by the same plan as the screens, when it's looked for, and recording it are only tested.
-- It's sent to that owner's address alone, and only if their account is neither disabled nor still invited.
-
-Of mails about cover (src/cover.stet):
-- What's found for a coordinator's mail is just the logins whose first change that needs cover is today or on the next two days, apart from those that are recorded as mailed to them today. That it goes by the same plan as the screens, when it's looked for, and recording it are only tested.
-- It's sent to that person's address alone, and only if they're a coordinator or an admin whose account is neither disabled nor still invited.
+Of mail (src/reminders.stet and cover.stet):
+- An owner's reminder covers just their own logins that have a change planned for today. It leaves out one that they've been mailed about today, unless a change has been confirmed since.
+- A mail about cover has just the logins that first need cover today or on the next two days. It leaves out those that this coordinator has been mailed about today.
+- A reminder goes to that owner's address alone, and a mail about cover to a coordinator's alone. Neither goes to someone who is disabled or hasn't accepted their invitation.
+- For both, it's only tested that the mail is sent at all, that it goes by the same plan as the screens, and that it's recorded as sent.
 
 Of telling and confirming (src/passwords.stet):
-- "I told them" is accepted exactly when the owner names one or more helpers, who are all listed. Each is then saved as told.
-- A confirmation is accepted exactly when it's the owner's, nothing that it depends on has changed since they looked, its day is allowed and everyone who is ticked is listed. The change is then saved, and so is each ticked helper, as told with it. Of the rest, it clears just those who were told before its day, or on its day if that's today, and they're saved as waiting.
-- Those whom it clears are the ones that it would have cleared when the owner looked.
+- Recording who was told is accepted exactly when the owner names one or more helpers, who are all listed. Each is then saved as told.
+- A confirmation is accepted exactly when all of these hold:
+  - It's the owner's, and everyone who is ticked is a listed helper.
+  - Its day has come and has no broadcast. If it's before today, no later change has been confirmed.
+  - Today's date, the confirmed changes, and who knows the password, with their names and dates, are as the owner saw them.
+- The change is then saved, and each ticked helper is saved as told. Of the rest, it clears just those who were told before its day, or on its day if that's today. They're saved as waiting. It clears the same people that it would have when the owner looked.
+- Who is offered a box to tick isn't proved, and REVIEWS.md has a bug there.
 
-Of logins' names (src/logins.stet), where which names compare the same is only tested:
+Of logins' names (src/logins.stet):
 - Someone on the team can add a login exactly when no login that they may see has the same name.
 - An edit is accepted only if it keeps the name just as it's written, or no other login that they may see has the new one. That such edits are accepted, and what a refusal says, are only tested.
 - An addition or an edit that's refused changes nothing.
-- The page is told that a login's name is repeated exactly when the user may see both it and another with the same name. That the table then marks it is only tested.
+- The page is told that a login's name is repeated exactly when the user may see both it and another with the same name.
 
-Of every change to the saved data (src/rules.stet), where these are also checked as it's made:
+Of everything that's saved (src/rules.stet), which is also checked at every save:
 - Someone who is recorded as told stays so until that login's owner confirms a later change. One that's dated today counts as later than whatever was recorded earlier today, so it's up to the owner's ticks to keep those who have the new password.
 - No change is confirmed for a day that hasn't come, or that's listed then as a broadcast day.
 - Only its owner edits or removes a login. A coordinator can hand it to someone else, including themselves.
-- Only a coordinator sets leaving dates, broadcast days and the time zone, or renames or flags as disabled someone else's account.
+- Only a coordinator sets leaving dates, broadcast days and the time zone, renames someone else, or lists them as disabled.
 - Only the person or a coordinator changes their days off.
-- Everyone who knows a password is a listed helper, and every login has an owner on the team, who may be disabled. Adding a login checks that its owner is on the team, since it isn't proved that everyone who can sign in is.
-- No helper is given a name that compares the same as another helper's, and nobody on the team one that compares the same as another member's, apart from someone's own new account that's called "Admin", as at start-up. Which names compare the same (src/lookalikes.stet), and that every other is accepted, are only tested.
+- Everyone who knows a password is a listed helper, and every login has an owner on the team, who may be disabled. It isn't proved that everyone who can sign in is on the team, so adding a login checks that.
+- No helper is given another helper's name, and nobody on the team another member's. The exception is an admin who is added at start-up, who is always called "Admin". That every other name is accepted is only tested.
 - An entry in a history is never edited, and only goes when its login does.
 
 Of who sees what (src/access.stet and privacy.stet):
-- An owner gets the reports and histories of just their own logins, and a coordinator gets all of them. A history holds no other login's entries.
-- Asking for the report or the history of someone else's login gets the same refusal as if there were none.
-- The function that the days-off screen reads through refuses anyone but that person or a coordinator. The list of new owners marks someone only for a user who may see the login, and only if they're off on its first day that needs cover. That it marks everyone who is off then is only tested.
-- The compiler checks that no other code reads a saved login, apart from the rules, the owner's own reminder and the coordinators' mail about cover, and that days off are read only through access.stet.
+- An owner gets the plans and histories of just their own logins, and a coordinator gets all of them. A history holds no other login's entries.
+- An owner who asks for the plan or the history of someone else's login gets the same refusal as if there were none.
+- Looking up someone's days off is refused for anyone but that person or a coordinator. That the Days off screen uses that lookup is only tested.
+- The list of new owners marks someone only for a user who may see the login, and only if they're off on its first day that needs cover. That it marks everyone who is off then is only tested.
+- The compiler checks that only src/access.stet and the rules can open another person's login, history or days off.
 
 ### Where the proofs stop
 
 - They take as given which date a moment falls on in the telethon's zone (src/wall_clock.stet), and so what today is and when a day ends.
-- They're about calls that return, and rely on Stet's libraries for the store and for who is signed in.
-- They don't cover rows that an earlier release saved. A new release checks those as it starts, for unlisted helpers and owners.
-- Apart from telling, confirming and handing over, they say what a change can't do, and not that it saves what was typed.
+- They take as given which names count as the same (src/lookalikes.stet), and that a helper or a team member is found under their name.
+- They don't say that a request always finishes. They rely on Stet's libraries for saving data and for who is signed in.
+- They don't cover data that an earlier release saved. A new release checks that as it starts, for unlisted helpers and owners.
+- Apart from telling, confirming and handing over, they say what an edit can't do, and not that it saves what was typed.
 
 ## What's only tested
 
 - That no shared password is asked for or stored. src/main.tests lists the fields of the signed-in screens and their dialogs, every call and every saved field, and fails if one of those gains another. It also sends a password anyway, and looks for it on the disk, in the log and in the mail. Nothing can stop someone from typing one as a name, a job or a broadcast's title.
 - Dates in the time zone, a change of zone, and saving leaving dates, broadcast days, days off and a login's days. src/routes.tests runs generated steps against a plain model.
-- That a confirmation's dialog offers a ticked box for everyone who needs the new password or may have been told it, and that changes which are confirmed late leave the same people knowing.
+- That a confirmation's dialog offers a ticked box for everyone who needs the new password or may have been told it, and that changes which are confirmed late leave the same people knowing. Both fail for a helper who was waiting for the password, and left between the change and its confirmation (REVIEWS.md). They get no box, so record them under "Who have you told?".
 - That logins which share a name are still planned, reminded of, confirmed and handed over.
 - The limits on an absence, and which days the grid and the timeline mark as days off.
 - How the screens draw a report, the order of its lists, and what a history says and that it's complete.
