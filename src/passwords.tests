@@ -1,5 +1,5 @@
 import tasks
-import test_tabs { css, role }
+import test_tabs { BrowserTab, css, role }
 import server/scenarios { TestClient, kill, start, wait }
 import ./account { joined, signed_in }
 import ./broadcasts { add_broadcast, set_zone }
@@ -378,5 +378,48 @@ test "a confirmation doesn't clear someone whom it was shown to keep" with scena
     set_zone(admin, "America/Los_Angeles")
     expect ann.send(late) fails e and e.message.contains("changed since")
     expect who_knows(ann, tiktok) == ["Hal", "Ida", "Jo"]
+  })
+}
+
+// ## Confirming late
+
+// It's Monday, March 8. Ida has been waiting since the 2nd, and her last day was the 6th. Returns
+// Ann's tab, with the dialog open.
+fn monday_after_ida_left() -> BrowserTab {
+  (admin, ann) = (signed_in("admin"), joined("ann"))
+  instagram = add_login(ann, "Instagram", 1)
+  (hal, kit) = (add_helper(admin, "Hal", march(1)), add_helper(admin, "Kit", march(4)))
+  tell(ann, instagram, [hal, kit, add_helper(admin, "Ida", march(6))])
+  wait(24h)
+  confirm(ann, instagram, march(2), [kit])
+  wait(24h * 6)
+  tab = ann.open_tab("/logins/{instagram}")
+  tab.click("Confirm a change")
+  tab
+}
+
+test "someone who was waiting at a change has a ticked box, even if they've left since"
+    with scenarios, test_tabs {
+  play(() => {
+    tab = monday_after_ida_left()
+    expect not tab.is_visible(css(".waiting")) and not tab.is_visible(css("dialog fieldset"))
+    for (day, has_box) in [(7, false), (6, true), (5, true)] {
+      tab.type("Changed on", "{march(day)}")
+      expect tab.texts(css("dialog .alert")) == ["This shuts out Kit."]
+      expect tab.texts(css("dialog fieldset label")).join("") == if has_box { "Ida" } else { "" }
+      expect not has_box or tab.is_checked(role(:checkbox, "Ida"))
+    }
+
+    is_unticked = each(false, true)
+    if is_unticked { tab.click(role(:checkbox, "Ida")) }
+    tab.click("Confirm")
+    tab.visit("/")
+    if is_unticked {
+      expect tab.is_visible("Nobody who has left knows any of these passwords.")
+    } else {
+      expect tab.texts(css(".still-in div")) == ["Ida Left Sat, Mar 6"]
+      expect tab.texts(css(".problems li"))
+        == ["Instagram should have shut out Ida by Sun, Mar 7. The first chance is today."]
+    }
   })
 }
