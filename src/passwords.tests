@@ -423,3 +423,50 @@ test "someone who was waiting at a change has a ticked box, even if they've left
     }
   })
 }
+
+fn confirm_as_offered(owner: TestClient, login_id: Str, day: Int) {
+  tab = owner.open_tab("/logins/{login_id}")
+  tab.click("Confirm a change")
+  tab.type("Changed on", "{march(day)}")
+  tab.click("Confirm")
+  expect not tab.is_visible(css("dialog"))
+  tab.close()
+}
+
+type Standing = knows | waiting | told_again | not_needed
+type Gap = Int where 0 <= it <= 2
+
+// Two logins have the same past, and the same changes. One's are confirmed on the day, and the
+// other's all at the end. There's a helper for each standing with each last day.
+test "with the boxes as they start, confirming late leaves the same people knowing as on the day" (
+  gaps: [Gap; 2],
+  delay: Gap,
+) with scenarios, test_tabs {
+  set_time_limit(2m)
+  play(() => {
+    (admin, ann) = (signed_in("admin"), joined("ann"))
+    (prompt, late) = (add_login(ann, "Prompt"), add_login(ann, "Late"))
+    ids = Standing.all.map(standing => List.filled_by(8, last => {
+      name = Name.of("{standing.name} {last}") else panic("a name")
+      add_helper(admin, name, if last > 0 { march(last) } else { none })
+    }))
+
+    for login in [prompt, late] {
+      tell(ann, login, ids.flat_map(it => it))
+      confirm(ann, login, march(1), ids[Int(Standing.knows)])
+      for id in ids[Int(Standing.not_needed)] { ann.send(Server.passwords.stop_waiting(login, id)) }
+    }
+
+    days = [2 + gaps[0], 2 + gaps[0] + gaps[1]]
+    wait(24h * (days[0] - 1))
+    for login in [prompt, late] { tell(ann, login, ids[Int(Standing.told_again)]) }
+    confirm_as_offered(ann, prompt, days[0])
+    wait(24h * gaps[1])
+    confirm_as_offered(ann, prompt, days[1])
+
+    wait(24h * (delay + 1))
+    for day in days { confirm_as_offered(ann, late, day) }
+    expect who_knows(ann, late) == who_knows(ann, prompt)
+    expect who_knows(ann, late).has("waiting {days[1]}")
+  })
+}
