@@ -25,6 +25,7 @@
 19. A mail about cover goes only to a coordinator or an admin who can sign in, and never names a helper.
 20. A refused name saves nothing, not even the rest of that edit.
 21. Nothing but adding or renaming is refused because of a login's name. Logins that share one are planned, reminded of, confirmed and handed over like any others.
+22. Confirming a change late, with the boxes as they start, leaves the same people knowing as confirming it on the day, if nothing else was entered between.
 
 ## Who may do what
 | Person | Sees | Does |
@@ -50,7 +51,7 @@
 - The whole telethon has one time zone, which is UTC until a coordinator sets it.
 - Being told is timed at the moment that it's recorded, and can't be taken back or backdated. Someone who is ticked in a confirmation for an earlier day counts as told at the end of that day, so the next change clears them. The date of telling follows the time zone if that's changed. Dates that people typed, and those in a history, stay as they are. Someone whom the first release recorded counts as told at noon UTC on that date. A helper who has left can still be recorded as told.
 - A change can be confirmed for an earlier day, but not for one before the last change. It doesn't clear anyone who was told on or after that day. One that's dated today clears everyone who has been recorded so far, unless the date that they were told is still to come, as after the server's clock is set back.
-- When confirming, everyone who is staying starts ticked as having the new password, including those who were waiting for the last one. For a change that's dated today, so does anyone who has left but was recorded as told today, since that may have been the new one. Anyone who is unticked no longer counts as knowing it, and is listed as waiting until they're told, leave or are marked as not needing it.
+- When confirming, everyone who hadn't left by the day of the change starts ticked as having the new password, including those who were waiting for the last one, however late it's confirmed. For a change that's dated today, so does anyone who has left but was recorded as told today, since that may have been the new one. Anyone who is unticked no longer counts as knowing it, and is listed as waiting until they're told, leave or are marked as not needing it.
 - A confirmation is refused if today's date, who knows the password, when they were told or their leaving dates changed since the owner looked.
 - A login has from 1 to 365 days to change. Whoever adds it owns it. It can be removed, with its history, only once no helper knows its password.
 - Owners aren't counted as knowing a password. One who leaves is added as a helper, and the new owner records that they were told.

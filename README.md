@@ -8,6 +8,7 @@ A coordinator enters leaving dates and broadcast days. Each login's owner record
 
 - **Owners aren't counted as knowing a password.** One who leaves or is disabled causes no change, and isn't shown as able to get in. Add them as a helper, and have the new owner record that they were told.
 - **Coordinators are trusted.** One can take over any login, and then has all of an owner's powers. So they could confirm a change that wasn't made, and remove the login with the history that would show it.
+- **A last day that's backdated between a change and its confirmation hides who has the new password.** The app can't know which one that helper has, so the dialog names them as shut out. An owner who gave them the new one has to record that under "Who have you told?".
 - **Two owners can each add a login with the same name.** A name is compared only with the logins that the person may see, so that a refusal gives away nobody else's. The coordinators' Logins table marks both as "Repeated name".
 - **The list of new owners gives away one day at a time.** It marks who is also off when a login first needs cover. An owner who keeps editing their own days off and logins can move that day, and so learn of others.
 
@@ -52,7 +53,7 @@ Of telling and confirming (src/passwords.stet):
   - Its day has come and has no broadcast. If it's before today, no later change has been confirmed.
   - Today's date, the confirmed changes, and who knows the password, with their names and dates, are as the owner saw them.
 - The change is then saved, and each ticked helper is saved as told. Of the rest, it clears just those who were told before its day, or on its day if that's today. They're saved as waiting. It clears the same people that it would have when the owner looked.
-- Who is offered a box to tick isn't proved, and REVIEWS.md has a bug there.
+- The page is sent everyone who is saved as waiting, unless they had left by both today and the last confirmed change. Which of them it offers a box to tick is only tested.
 
 Of logins' names (src/logins.stet):
 - Someone on the team can add a login exactly when no login that they may see has the same name.
@@ -89,7 +90,7 @@ Of who sees what (src/access.stet and privacy.stet):
 
 - That no shared password is asked for or stored. src/main.tests lists the fields of the signed-in screens and their dialogs, every call and every saved field, and fails if one of those gains another. It also sends a password anyway, and looks for it on the disk, in the log and in the mail. Nothing can stop someone from typing one as a name, a job or a broadcast's title.
 - Dates in the time zone, a change of zone, and saving leaving dates, broadcast days, days off and a login's days. src/routes.tests runs generated steps against a plain model.
-- That a confirmation's dialog offers a ticked box for everyone who needs the new password or may have been told it, and that changes which are confirmed late leave the same people knowing. Both fail for a helper who was waiting for the password, and left between the change and its confirmation (REVIEWS.md). They get no box, so record them under "Who have you told?".
+- That a confirmation's dialog offers a ticked box for everyone who knew the password or was waiting for it, and hadn't left by the day of the change. Also that changes which are confirmed late, with the boxes as they start, leave the same people knowing as if they'd been confirmed on the day, so long as nothing else was entered between.
 - That logins which share a name are still planned, reminded of, confirmed and handed over.
 - The limits on an absence, and which days the grid and the timeline mark as days off.
 - How the screens draw a report, the order of its lists, and what a history says and that it's complete.

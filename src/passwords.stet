@@ -93,26 +93,26 @@ fn holders(db: State, clock: WallClock, login: Login) -> List<Holder> {
 
 pub data Waiter { key id: Text, name: Text, last_day: time.Date? }
 
-pub spec fn is_waiting(waiter: Waiter, db: State, login: Login, today: time.Date) -> Bool {
+pub spec fn is_waiting(waiter: Waiter, db: State, login: Login, day: time.Date) -> Bool {
   login.waiting.has(waiter.id)
     and db.helpers.row(waiter.id) is some(helper)
     and waiter.name == helper.name
     and waiter.last_day == helper.last_day
-    and not (helper.last_day is some(last_day) and last_day < today)
+    and not (helper.last_day is some(last_day) and last_day < day)
 }
 
-// Those who are still here, and are locked out until they're told the new password.
-pub fn waiting(db: State, login: Login, today: time.Date) -> List<Waiter> {
-  claim every waiter: Waiter { result.has(waiter) == is_waiting(waiter, db, login, today) }
+// Those who are locked out until they're told the new password, and hadn't left by this day.
+pub fn waiting(db: State, login: Login, day: time.Date) -> List<Waiter> {
+  claim every waiter: Waiter { result.has(waiter) == is_waiting(waiter, db, login, day) }
 
   var waiters = List<Waiter>()
   for id in login.waiting {
     invariant every waiter: Waiter {
-      waiters.has(waiter) == (is_waiting(waiter, db, login, today) and not _rest.has(waiter.id))
+      waiters.has(waiter) == (is_waiting(waiter, db, login, day) and not _rest.has(waiter.id))
     }
 
     helper = db.helpers.get(id) else continue
-    if has_left(helper.last_day, today) { continue }
+    if has_left(helper.last_day, day) { continue }
     waiters.push(Waiter { id, name: helper.name, last_day: helper.last_day })
   }
 

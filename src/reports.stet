@@ -27,6 +27,9 @@ pub data Report {
   today: time.Date,
   knowledge: Knowledge,
   waiting: List<Waiter>,
+
+  // This also has those who have left since, who may have had a change that isn't confirmed yet.
+  waiting_since_last_change: List<Waiter>,
   plan: Plan,
 }
 
@@ -47,8 +50,13 @@ spec fn is_right(shown: Report, db: State, clock: WallClock, calendar: Calendar)
     and passwords.are_the_holders(shown.knowledge.holders, db, clock, login)
     and shown.plan
       == Plan(calendar, owner, login.days_allowed, shown.knowledge.holders, shown.waiting)
-    and every waiter: Waiter {
+    and (every waiter: Waiter {
       shown.waiting.has(waiter) == passwords.is_waiting(waiter, db, login, clock.today)
+    })
+    and every waiter: Waiter {
+      shown.waiting_since_last_change.has(waiter)
+        == (passwords.is_waiting(waiter, db, login, clock.today)
+          or login.changed_on.max() is some(day) and passwords.is_waiting(waiter, db, login, day))
     }
 }
 
@@ -90,6 +98,9 @@ fn report(
   today = clock.today
   knowledge = Knowledge(db, clock, visible.id, visible.login)
   waiting = passwords.waiting(db, visible.login, today)
+
+  // A new time zone can put the last change after today.
+  last_change = min(visible.login.changed_on.max() else today, today)
   saved_days_off = access.owners_days_off(db, visible)
   owner = plans.availability(saved_days_off)
   Report {
@@ -105,5 +116,6 @@ fn report(
     plan: Plan(calendar, owner, visible.login.days_allowed, knowledge.holders, waiting),
     knowledge,
     waiting,
+    waiting_since_last_change: passwords.waiting(db, visible.login, last_change),
   }
 }

@@ -18,6 +18,7 @@ pub view ConfirmChangeDialog(name: Str, knowledge: Knowledge, waiting: [Waiter],
   live shut_out = @cleared.filter(holder => not may_have_new_password(holder, @day))
   live offered = @cleared.filter(holder => may_have_new_password(holder, @day))
   live in_doubt = @offered.filter(holder => has_left(holder.last_day, @day))
+  live waiting_then = waiting.filter(waiter => not has_left(waiter.last_day, @day))
 
   <dialog.Dialog aria-label="Confirm a change" on.close={on.close()}>
     <h2>"Confirm a change to {name}"</h2>
@@ -44,8 +45,8 @@ pub view ConfirmChangeDialog(name: Str, knowledge: Knowledge, waiting: [Waiter],
           "{names(@in_doubt)} had left, but you recorded telling them today. If that was the old password, untick them to shut them out."
         </p>
       }
-      if not @offered.is_empty() or not waiting.is_empty() {
-        <NewPasswordChoices holders={@offered} waiting={waiting}/>
+      if not @offered.is_empty() or not @waiting_then.is_empty() {
+        <NewPasswordChoices holders={@offered} waiting={@waiting_then}/>
       }
       <footer>
         <button type="button" on.click={on.close()}>"Cancel"</button>

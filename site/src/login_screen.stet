@@ -64,7 +64,7 @@ view LoginScreen(id: Text) at "/logins/{id}" in Shell {
     <ConfirmChangeDialog
       name={@details.name}
       knowledge={@report.knowledge}
-      waiting={@report.waiting}
+      waiting={@report.waiting_since_last_change}
       on.close={@is_confirming = false}
     />
   }
