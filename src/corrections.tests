@@ -1,12 +1,19 @@
-import server/scenarios { Checkpoint, checkpoint, kill, start, wait }
+import calls { Edit, Seen }
+import time
+import server/scenarios { Checkpoint, checkpoint, kill, move_clock, start, wait }
+import ../share/rota { Weekday }
 import ./account { joined, signed_in }
-import ./broadcasts { add_broadcast }
+import ./broadcasts { Broadcast, add_broadcast }
+import ./days_off
 import ./helpers { add_helper, march, set_last_day }
-import ./logins { add_login }
+import ./logins { Details, add_login }
 import ./main { play }
+import ./owners { account_id, handing_over }
 import ./passwords { confirm, tell }
 import ./plans { Telethon }
 import ./reminders { wait_until }
+import ./people
+import ./reports
 import ./state { DaysAllowed }
 
 // Ann owns Instagram. Hal knows it and leaves on Thursday, March 4, and Gus knows it and is
@@ -105,5 +112,186 @@ test "a reminder is corrected when its last day moves earlier, and only then" wi
     corrections: List<Text> = if last_day == 2 { ["Instagram: change it today."] } else { [] }
     expect lines_to("ann", since) == [by_sunday] + corrections
     expect since.places_reached("Hal") == [] and since.places_reached("Gus") == []
+  })
+}
+
+// ## Whatever makes a reminder untrue
+// The model reads each mail as its owner would, and knows nothing of what the server saves of it.
+// Days are those of March, counted on past its end.
+
+// The days that a text names, in order.
+fn days_in(text: Str) -> List<Int> {
+  words = text.replace(",", "").replace(".", "").words().list().map(word => Text(word))
+  List.filled_by(words.size, i => i).filter_map(i => {
+    day = try words[i].to_int()
+    if words[i - 1] == "Apr" { day + 31 } else { day }
+  })
+}
+
+fn days_from(first: Int, last: Int) -> List<Int> {
+  List.filled_by(last - first + 1, i => first + i)
+}
+
+// `span` goes from the change's day to its last, and is empty if none is planned.
+data Reading { span: List<Int>, on_air: List<Int> }
+
+fn read_line(line: Str, today: Int) -> Reading {
+  (timing, warning) = line.cut_text("Don't change it ")
+  on_air = (warning else "").split_text(" or ").list().flat_map(phrase => span_of(days_in(phrase)))
+  start: List<Int> = if timing.contains("change it today") { [today] } else { [] }
+  Reading { span: span_of(start + days_in(timing)), on_air }
+}
+
+fn span_of(ends: [Int]) -> List<Int> {
+  first = ends.first() else return []
+  days_from(first, ends[ends.size - 1])
+}
+
+type Pair = Int where 0 <= it <= 1
+type Ahead = Int where 0 <= it <= 4
+type Within = Int where 1 <= it <= 6
+
+table Hour | number: Int {
+  dawn     | 6
+  noon     | 12
+  last     | 23
+}
+
+type Step =
+  | toggle_broadcast(Ahead)
+  | add_broadcasts(from: Ahead, more: Ahead)
+  | set_last_day(helper: Pair, ago: Ahead?)
+  | allow(Within)
+  | set_day_off(Ahead)
+  | confirm
+  | hand_over
+  | toggle_disabled
+  | skip_to(Hour)
+  | crash
+
+data Model {
+  hour: Int = 9,                       // since March began
+  owners: List<Text> = ["ann", "bo"],  // the login's owner first
+  disabled: Set<Text> = Set(),
+  broadcasts: Set<Int> = Set(),
+
+  // Since the last change: the days on which each owner was told to change it today, and the days
+  // that their latest mail allows.
+  heard: Set<(Text, Int)> = Set(),
+  allowed: Map<Text, List<Int>> = Map(),
+}
+
+fn Model.today(self) -> Int { @hour / 24 + 1 }
+
+fn take_step(team: Telethon, edit model: Model, step: Step) {
+  (admin, login, today, owner) = (team.admin, team.id("Instagram"), model.today(), model.owners[0])
+  can_sign_in = not model.disabled.has(owner)
+  match step {
+    :toggle_broadcast(ahead) => {
+      day = today + ahead
+      if model.broadcasts.add(day) { return add_broadcast(admin, march(day)) }
+      _ = model.broadcasts.swap_remove(day)
+      admin.send(Server.broadcasts.remove(Seen.of(Broadcast {
+        day: march(day),
+        title: "Live show",
+      })))
+    }
+    :add_broadcasts(from, more) => for day in today + from..=today + from + more / 2 {
+      if model.broadcasts.add(day) { add_broadcast(admin, march(day)) }
+    }
+    :set_last_day(helper, ago) =>
+      set_last_day(admin, team.id(["Hal", "Gus"][helper]), ago.map(it => march(today + 1 - it)))
+    :allow(days_allowed) => if can_sign_in {
+      was = admin.send(Server.reports.one(login)).details
+      change = Edit.of(was, Details { ..was, days_allowed })
+      _ = signed_in(owner).send(Server.logins.update(login, change))
+    }
+    :set_day_off(ahead) => {
+      id = team.id(owner)
+      was = admin.send(Server.days_off.of_person(id)).rota.weekdays_off
+      weekday = Weekday(march(today + ahead).weekday())
+      _ = admin.send(Server.days_off.set_weekly(id, Edit.of(was, [weekday])))
+    }
+    :confirm => if can_sign_in and not model.broadcasts.has(today) {
+      confirm(signed_in(owner), login, march(today), [team.id("Hal"), team.id("Gus")])
+      model.heard = Set()
+      model.allowed = Map()
+    }
+    :hand_over => if not model.disabled.has(model.owners[1]) {
+      model.owners.reverse()
+      admin.send(handing_over(admin, login, team.id(model.owners[0])))
+    }
+    :toggle_disabled => {
+      admin.send(Server.people.set_disabled(team.id(owner), can_sign_in))
+      if not model.disabled.add(owner) { _ = model.disabled.swap_remove(owner) }
+    }
+    :skip_to(hour) => {
+      hours = (hour.number - model.hour).floor_mod(24)
+      move_clock(1h * hours)
+      model.hour += hours
+    }
+    :crash => {
+      kill()
+      start([])
+    }
+  }
+}
+
+// Expects just the mail that's owed now, and that it's true.
+fn Model.check_mail(edit self, team: Telethon, since: Checkpoint) {
+  (owner, today) = (copy @owners[0], @today())
+  change = team.admin.send(Server.reports.one(team.id("Instagram"))).plan.changes.first()
+  span = change.map(it => span_of([it.day, it.latest_day].map(day => day_of_march(day)))) else []
+  allowed = @allowed.get(owner) else []
+  gone_on_air = allowed.filter(day => day >= today and @broadcasts.has(day))
+  is_due = span.first() == today and not @heard.has((owner, today))
+  is_sooner = span.last() is some(last) and allowed.any(day => day > last)
+  is_owed = (is_due or is_sooner or not gone_on_air.is_empty())
+    and @hour % 24 >= 7
+    and not @disabled.has(owner)
+
+  lines = lines_to(owner, since)
+  expect lines.size == (if is_owed { 1 } else { 0 }) and lines_to(@owners[1], since) == []
+  reading = read_line(lines.first() else return, today)
+  expect reading.span == span and reading.on_air.all(day => @broadcasts.has(day))
+  expect gone_on_air.all(day => reading.on_air.has(day))
+  if span.last() is some(last) {
+    expect days_from(today, last).all(day => reading.on_air.has(day) == @broadcasts.has(day))
+  }
+
+  @allowed[owner] = span.filter(day => not reading.on_air.has(day))
+  if span.first() == today { _ = @heard.add((owner, today)) }
+  if span.is_empty() { _ = @heard.swap_remove((owner, today)) }
+}
+
+fn day_of_march(date: time.Date) -> Int { time.days_between(march(1), date) + 1 }
+
+// Each step is taken at ten to the hour.
+test "no owner is left with a reminder that allows a broadcast day, or a day that's too late" (
+  days_allowed: Within,
+  steps: [Step; 24],
+) with scenarios {
+  set_time_limit(5m)
+  play(() => {
+    var team = hal_leaves_on_thursday(days_allowed), model = Model {}
+    for name in model.owners { team.ids[name] = account_id(team.admin, name) }
+    wait_until(1, 9h + 50m)
+    from_the_start = checkpoint()
+    opening: List<Step> = [:set_last_day(0, 2)]
+    for step in opening + steps {
+      var since = checkpoint()
+      take_step(team, edit model, step)
+      wait(9m, jumps: 2)
+      if model.hour % 24 == 23 {
+        model.check_mail(team, since)
+        since = checkpoint()
+      }
+
+      wait(51m, jumps: 6)
+      model.hour += 1
+      model.check_mail(team, since)
+    }
+
+    expect ["Hal", "Gus"].all(name => from_the_start.places_reached(name).is_empty())
   })
 }
