@@ -1,7 +1,7 @@
 # Notes
 
 ## Open questions
-- Should a login's name be refused when it repeats one that the person can't see? The ticket says "the list of logins", which is taken to be that person's own list: an owner's own logins, or all of them for a coordinator. Refusing Bo because of Ann's Instagram would tell him that it exists and who owns it, against rule 11. So two owners can still each add an Instagram, and only the coordinators' table marks the two. Refusing across owners needs an exception to rule 11.
+- Should a reminder be corrected when its change's first day moves later? If Hal's last day is put off after Ann was told to change it today, her change won't shut him out. The ticket asks for a correction only for a broadcast day or an earlier last day, so none is sent. The confirmation's dialog shows that he's staying, and she's reminded again on the new day.
 
 ## Rules that must always hold
 1. No shared password is ever asked for or stored.
@@ -17,7 +17,7 @@
 11. A login, and who knows its password, is seen only by its owner and the coordinators.
 12. A login's history is never rewritten while the login exists.
 13. No screen or mail lets a change wait across a broadcast day without naming that day.
-14. A reminder goes only to the login's owner, only if they can sign in, and never names a helper.
+14. A reminder or a correction goes only to the login's owner, only if they can sign in, and never names a helper.
 15. A login whose owner is disabled or hasn't accepted their invitation is always flagged.
 16. A change is planned on its owner's day off only if it shuts out someone whom no working day would serve, and it's then always shown as needing cover.
 17. Days off never change which deadlines are met or reported, delay a catch-up, or put a change on a broadcast day.
@@ -26,6 +26,7 @@
 20. A refused name saves nothing, not even the rest of that edit.
 21. Nothing but adding or renaming is refused because of a login's name. Logins that share one are planned, reminded of, confirmed and handed over like any others.
 22. Confirming a change late, with the boxes as they start, leaves the same people knowing as confirming it on the day, if nothing else was entered between.
+23. An owner is told of every broadcast day on which their latest reminder would let them change a password.
 
 ## Who may do what
 | Person | Sees | Does |
@@ -66,5 +67,8 @@
 - A login whose owner is disabled keeps its plan, and is flagged until it's handed over or they're enabled.
 - A login can be handed to someone who hasn't accepted their invitation, and the list of new owners marks them as invited. Until they accept, it's flagged on the calendar and on its own screen. If they're disabled too, the flag says that instead. An invitation can't be withdrawn from someone who owns a login.
 - From 07:00 in the telethon's zone until the day ends, a login's owner is mailed within an hour of its having a change planned for today, whatever the reason, including a handover. A later mail names only the logins that are new to them that day, and a login is new again once a change to it has been confirmed.
+- A reminder allows the days from its change's day to its last day, apart from the broadcast days that it names. Its owner is mailed a correction if one of those, today or later, becomes a broadcast day, or if the next change's last day is now earlier than the reminder's. That comes within an hour, from 07:00 until the day ends, even on a broadcast day or a day off, and is then the latest reminder. A reminder that's going out anyway serves as the correction, and its subject says so.
+- A correction gives the next change's day and last day. It names every broadcast day from today to that last day, or to the last one that was allowed if that's later. If no change is planned, it says so, and the login is then new again that day.
+- No correction is sent once another change has been confirmed, or for mail from a release that had no corrections. A former or disabled owner gets none, unless they have the login back and can sign in while it still matters.
 - From 07:00 until the day ends, each coordinator and admin who can sign in is mailed within an hour of a login's having a change that needs cover today or on the next two days, even if the login is their own. The mail has the flag's sentence for each such login that they haven't heard of this way that day. A confirmation, a handover or a new day for the change doesn't make it new again.
-- A reminder or a mail about cover that the mail relay doesn't take is tried again, and says what's true when it's sent. A reminder may then come at night, but a mail about cover waits for 07:00. Either can come twice if the server stops just as it's sent, and a reminder can on the day of an upgrade from a release that didn't record what it had mailed.
+- A reminder, a correction or a mail about cover that the mail relay doesn't take is tried again, and says what's true when it's sent. A reminder may then come at night, but the others wait for 07:00. Each can come twice if the server stops just as it's sent, and a reminder can on the day of an upgrade from a release that didn't record what it had mailed. If it isn't known whether a reminder went, both it and the one before are corrected.

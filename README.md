@@ -2,7 +2,7 @@
 
 A calendar for a telethon whose short-term helpers share logins. It plans the fewest password changes that shut each helper out on time, keeps clear of broadcast days, keeps off owners' days off where it can, and shows who could still get in and who will need each new password. It has no field for those passwords. The only ones that it takes are for its own accounts, and it saves just their hashes.
 
-A coordinator enters leaving dates and broadcast days. Each login's owner records who was told its password, sets how soon it must change, and confirms each change. Owners are mailed on the days when they have one to make: at 07:00, or within an hour if it becomes due later. Everyone keeps their weekly days off and absences under Days off, and a coordinator gets to anyone's from Team. A change that has to fall on its owner's day off needs cover, and the coordinators are mailed about it from two days before. NOTES.md has the rules.
+A coordinator enters leaving dates and broadcast days. Each login's owner records who was told its password, sets how soon it must change, and confirms each change. Owners are mailed on the days when they have one to make: at 07:00, or within an hour if it becomes due later. They get a correction if a day that a reminder allowed goes on air, or its last day moves earlier. Everyone keeps their weekly days off and absences under Days off, and a coordinator gets to anyone's from Team. A change that has to fall on its owner's day off needs cover, and the coordinators are mailed about it from two days before. NOTES.md has the rules.
 
 ## Its limits
 
@@ -41,10 +41,13 @@ Of each login's plan (src/reports.stet, plans.stet and planner.stet):
 On the page, the people under "Who could still get in" are just those in the plans whose last day has passed, each once.
 
 Of mail (src/reminders.stet and cover.stet):
-- An owner's reminder covers just their own logins that have a change planned for today. It leaves out one that they've been mailed about today, unless a change has been confirmed since.
+- An owner's mail covers just their own logins, and of those, just the ones that are due or need a correction:
+  - One is due if it has a change planned for today, unless it's recorded that they've been told so today, with no change confirmed since.
+  - From 07:00, one needs a correction if a day that's recorded as allowed by their latest reminder is today or later and on air, or is after the next change's last day. A confirmation ends that.
+- For each login, the mail is written from the next change's day and last day. Its days to avoid are all broadcast days, and include each one from today to that last day, and each one to come that the latest reminder allowed.
 - A mail about cover has just the logins that first need cover today or on the next two days. It leaves out those that this coordinator has been mailed about today.
-- A reminder goes to that owner's address alone, and a mail about cover to a coordinator's alone. Neither goes to someone who is disabled or hasn't accepted their invitation.
-- For both, it's only tested that the mail is sent at all, that it goes by the same plan as the screens, and that it's recorded as sent.
+- A reminder or a correction goes to that owner's address alone, and a mail about cover to a coordinator's alone. Neither goes to someone who is disabled or hasn't accepted their invitation.
+- For both, it's only tested that the mail is sent at all, that it goes by the same plan as the screens, and that it's recorded as sent, along with the days that it allows.
 
 Of telling and confirming (src/passwords.stet):
 - Recording who was told is accepted exactly when the owner names one or more helpers, who are all listed. Each is then saved as told.
@@ -69,6 +72,7 @@ Of everything that's saved (src/rules.stet), which is also checked at every save
 - Only the person or a coordinator changes their days off.
 - Everyone who knows a password is a listed helper, and every login has an owner on the team, who may be disabled. It isn't proved that everyone who can sign in is on the team, so adding a login checks that.
 - No helper is given another helper's name, and nobody on the team another member's. The exception is an admin who is added at start-up, who is always called "Admin". That every other name is accepted is only tested.
+- No signed-in user's request changes the record of what a reminder allowed.
 - An entry in a history is never edited, and only goes when its login does.
 
 Of who sees what (src/access.stet and privacy.stet):
@@ -94,9 +98,9 @@ Of who sees what (src/access.stet and privacy.stet):
 - That logins which share a name are still planned, reminded of, confirmed and handed over.
 - The limits on an absence, and which days the grid and the timeline mark as days off.
 - How the screens draw a report, the order of its lists, and what a history says and that it's complete.
-- That a reminder or a mail about cover comes within the hour and only once, what it says, and that it names no helper. src/reminders.tests runs generated steps against a model of who is owed one.
+- That a reminder, a correction or a mail about cover comes within the hour and only once, what it says, and that it names no helper. src/reminders.tests runs generated steps against a model of who is owed one, and src/corrections.tests against one that reads each mail as its owner would.
 - That no other reply gives away another owner's login or days off, and that an invitation can be withdrawn only until it's accepted.
-- What happens with stale screens, two people at once, lost replies and crashes, the upgrade of logins that the first release saved, opening data that has clashing names and open invitations (test/earlier_data), is from before days off (test/data_before_days_off) or has two logins with one name (test/data_with_repeated_names), and the check of old rows at start-up.
+- What happens with stale screens, two people at once, lost replies and crashes, the upgrade of logins that the first release saved, opening data that has clashing names and open invitations (test/earlier_data), is from before days off (test/data_before_days_off) or corrections (test/data_before_corrections) or has two logins with one name (test/data_with_repeated_names), and the check of old rows at start-up.
 
 ## Finding your way
 

@@ -1,12 +1,13 @@
 import calls { Edit, Seen }
+import tasks
 import time
-import server/scenarios { Checkpoint, checkpoint, kill, move_clock, start, wait }
+import server/scenarios { Checkpoint, checkpoint, kill, move_clock, set_peer, start, wait }
 import ../share/rota { Weekday }
 import ./account { joined, signed_in }
 import ./broadcasts { Broadcast, add_broadcast }
-import ./days_off
+import ./days_off { set_weekly_off }
 import ./helpers { add_helper, march, set_last_day }
-import ./logins { Details, add_login }
+import ./logins { Details, add_login, remove_login }
 import ./main { play }
 import ./owners { account_id, handing_over }
 import ./passwords { confirm, tell }
@@ -90,8 +91,10 @@ test "a correction comes on a broadcast day, from 07:00, and doesn't say to chan
     wait_until(6, 1h * hour)
     since = checkpoint()
     add_broadcast(team.admin, march(6), march(7))
-    if hour < 7 { wait_until(6, 6h + 59m) }
-    expect since.outgoing_calls("MAIL") == []
+    if hour < 7 {
+      wait_until(6, 6h + 59m)
+      expect since.outgoing_calls("MAIL") == []
+    }
 
     for (day, time_of_day) in [(6, 1h * (max(hour, 7) + 1)), (8, 6h)] {
       wait_until(day, time_of_day)
@@ -112,6 +115,173 @@ test "a reminder is corrected when its last day moves earlier, and only then" wi
     corrections: List<Text> = if last_day == 2 { ["Instagram: change it today."] } else { [] }
     expect lines_to("ann", since) == [by_sunday] + corrections
     expect since.places_reached("Hal") == [] and since.places_reached("Gus") == []
+  })
+}
+
+test "the morning's reminder serves as a correction, and names a broadcast after its last day"
+    with scenarios {
+  play(() => {
+    team = hal_leaves_on_thursday(5)
+    wait_until(6, 2h)
+    since = checkpoint()
+    add_broadcast(team.admin, march(9), march(10))
+    wait_until(7, 8h)
+    by_monday: Text = "Instagram: change it today, or by Mon, Mar 8 at the latest."
+    expect lines_to("ann", since)
+      == ["{by_monday} Don't change it on Tue, Mar 9, when the telethon is on air.", by_monday]
+  })
+}
+
+test "a correction says if a deadline can't be met, and that the change needs cover"
+    with scenarios {
+  play(() => {
+    team = hal_leaves_on_thursday(1)
+    wait_until(5, 23h + 59m)
+    set_weekly_off(team.ann, "ann", [6])
+    since = checkpoint()
+    add_broadcast(team.admin, march(5))
+    wait_until(6, 6h)
+    expect lines_to("ann", since) == [
+      "Instagram: change it on Sat, Mar 6, as a deadline can't be met. Don't change it on Fri, Mar 5, when the telethon is on air. It needs cover, as you're off.",
+    ]
+  })
+}
+
+test "a correction says if no change is planned, and the owner hears if one is due after all"
+    with scenarios {
+  play(() => {
+    team = hal_leaves_on_thursday(5)
+    wait_until(5, 9h)
+    since = checkpoint()
+    set_last_day(team.admin, team.id("Hal"), none)
+    wait(1h)
+    expect lines_to("ann", since) == []
+
+    add_broadcast(team.admin, march(6), march(7))
+    wait(1h)
+    set_last_day(team.admin, team.id("Hal"), march(0))
+    wait(1h)
+    expect lines_to("ann", since) == [
+      "Instagram: no change is planned now. {not_at_the_weekend}",
+      "Instagram: change it today.",
+    ]
+  })
+}
+
+test "a correction waits for someone who is disabled, or has handed the login over" with scenarios {
+  play(() => {
+    team = hal_leaves_on_thursday(5)
+    (instagram, ann) = (team.id("Instagram"), account_id(team.admin, "ann"))
+    wait_until(6, 9h + 10m)
+    (since, is_handed_over) = (checkpoint(), each(false, true))
+    if is_handed_over {
+      team.admin.send(handing_over(team.admin, instagram, account_id(team.admin, "bo")))
+    } else {
+      team.admin.send(Server.people.set_disabled(ann, true))
+    }
+
+    add_broadcast(team.admin, march(6), march(7))
+    wait(2h)
+    expect since.outgoing_calls("MAIL") == []
+
+    if is_handed_over {
+      team.admin.send(handing_over(team.admin, instagram, ann))
+    } else {
+      team.admin.send(Server.people.set_disabled(ann, false))
+    }
+
+    wait(1h)
+    expect lines_to("ann", since) == ["{from_monday} {not_at_the_weekend}"]
+  })
+}
+
+test "what a reminder allowed is kept only while it could matter" with scenarios {
+  play(() => {
+    team = hal_leaves_on_thursday(2)
+    wait_until(5, 9h)
+    confirm(team.ann, team.id("Instagram"), march(5))
+    expect scenarios.stored_rows("advised").size == 1
+    if each(false, true) {
+      remove_login(team.ann, team.id("Instagram"))
+    } else {
+      wait_until(10, 0h)
+    }
+
+    wait(1h)
+    expect scenarios.stored_rows("advised").is_empty()
+  })
+}
+
+// ## When mail is slow or lost
+
+const friday_is_on_air: Text = "Instagram: change it on Sat, Mar 6, or by Tue, Mar 9 at the latest. Don't change it on Fri, Mar 5, when the telethon is on air."
+
+test "a correction that the relay didn't take is sent later, but not at night" with scenarios {
+  play(() => {
+    team = hal_leaves_on_thursday(5)
+    wait_until(5, 22h)
+    since = checkpoint()
+    set_peer("smtp", :down)
+    add_broadcast(team.admin, march(6), march(7))
+    wait_until(6, 1h)
+    set_peer("smtp", :ok)
+    wait_until(6, 6h + 59m)
+    expect lines_to("ann", since) == []
+    wait_until(6, 8h)
+    expect lines_to("ann", since) == ["{from_monday} {not_at_the_weekend}"]
+  })
+}
+
+test "a reminder that never went isn't corrected" with scenarios {
+  play(() => {
+    (team, since) = (hal_leaves_on_thursday(5), checkpoint())
+    wait_until(5, 6h)
+    set_peer("smtp", :down)
+    wait_until(5, 9h)
+    add_broadcast(team.admin, march(5))
+    set_peer("smtp", :ok)
+    wait_until(6, 6h)
+    expect lines_to("ann", since) == []
+  })
+}
+
+test "a reminder is corrected if its day goes on air while it's on its way, even after a crash"
+    with scenarios {
+  play(() => {
+    (team, since) = (hal_leaves_on_thursday(5), checkpoint())
+    wait_until(5, 6h + 59m + 50s)
+    set_peer("smtp", :slow(5s))
+    expect scenarios.becomes_true(1m, () => lines_to("ann", since) == [by_tuesday])
+    add_broadcast(team.admin, march(5))
+    if each(false, true) {
+      kill()
+      start([])
+    }
+
+    wait(1h)
+    expect lines_to("ann", since) == [by_tuesday, friday_is_on_air]
+  })
+}
+
+test "broadcasts that are added at the same time are all named" with scenarios {
+  set_time_limit(2m)
+  play(() => {
+    team = hal_leaves_on_thursday(5)
+    wait_until(5, 23h + 50m)
+    since = checkpoint()
+    set_peer("smtp", :slow(5s))
+    simulate(only: [], () => {
+      _ = tasks.map_index(3, i => {
+        wait(2s * i)
+        add_broadcast(team.admin, march(5 + i))
+      })
+
+      wait(2m)
+      expect lines_to("ann", since) == [
+        friday_is_on_air,
+        "{from_monday} Don't change it from Fri, Mar 5 to Sun, Mar 7, when the telethon is on air.",
+      ]
+    })
   })
 }
 

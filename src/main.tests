@@ -4,6 +4,7 @@ import server/scenarios {
   Call, TestClient, anonymous, checkpoint, kill, set_disk_fault, start, wait,
 }
 import ./account { rename_to, signed_in }
+import ./broadcasts { add_broadcast }
 import ./days_off { enter_absence }
 import ./helpers { listed, march, rename_helper }
 import ./logins { Details, listed_for, rename_login }
@@ -202,6 +203,36 @@ test "logins that already share a name are planned, reminded of, confirmed and h
   })
 }
 
+// The release with saved/0007 wrote these in a scene. Ann owns Instagram, which allows 5 days, and
+// was mailed on March 1 to change it by the 5th for Hal.
+
+const mailed_first_journal: [u8] = embed "../test/data_before_corrections/state.0"
+const mailed_second_journal: [u8] = embed "../test/data_before_corrections/state.1"
+const mailed_journal_end: [u8] = embed "../test/data_before_corrections/state.end"
+
+fn restart_on_mailed_data() {
+  wait_until(1, 10h)  // They were written by then.
+  restart_on(mailed_first_journal, mailed_second_journal, mailed_journal_end)
+}
+
+test "a reminder from before corrections is neither corrected nor sent again" with scenarios {
+  play(() => {
+    restart_on_mailed_data()
+    since = checkpoint()
+
+    // Each scene's clients use the same keys, and those files have some of them.
+    add_broadcast(signed_in("admin").with_header("idempotency-key", "after-upgrade"), march(3))
+    wait_until(2, 6h)
+    expect since.outgoing_calls("MAIL") == []
+    wait_until(2, 8h)
+    expect reminders_to("ann", since) == [
+      [
+        "Instagram: change it today, or by Fri, Mar 5 at the latest. Don't change it on Wed, Mar 3, when the telethon is on air.",
+      ],
+    ]
+  })
+}
+
 // ## No shared password is asked for or stored
 // Nothing can tell a password from a name. So these list each way for text to get in and stay, and
 // fail when there's another. Before you add to a list, ask whether someone might put a password
@@ -299,6 +330,7 @@ test "nothing else is saved" with scenarios {
     tables = Set.of(scenarios.stored_rows().map(row => row.table)).keys().sorted()
     own_tables = tables.filter(table => not table.starts_with("kit_"))  // The rest are Stet's.
     expect own_tables.map(table => "{table}({saved_fields(table).join(" ")})") == [
+      "advised(changes_so_far days)",
       "broadcasts()",
       "cover_mailed()",
       "days_off(absences first id last owner row weekdays)",

@@ -328,19 +328,45 @@ fn describe_change(
   claim names_the_right_people(result, leavers, holders, waiting)
 
   day = date(window.first)
-  on_air = planner.broadcasts_inside(calendar, window)
   shut_out = leavers.filter(leaver => leaver.shut_out_on == day)
   staying = holders.filter(holder => not has_left(holder.last_day, day))
   still_waiting = waiting.filter(waiter => not has_left(waiter.last_day, day))
   Change {
     day,
     latest_day: date(window.last),
-    avoid: on_air.map(run => Run { first: date(run.first), last: date(run.last) }),
+    avoid: broadcasts_inside(calendar, window),
     shuts_out: shut_out.map(leaver => leaver.name),
     needs_new: staying.map(holder => holder.name) + still_waiting.map(waiter => waiter.name),
     is_late: shut_out.any(leaver => leaver.problem is not none),
     needs_cover: owner.is_off(window.first),
   }
+}
+
+// The broadcast days from today to `last`, with consecutive ones as one run.
+pub fn broadcasts_through(db: State, today: time.Date, last: time.Date) -> List<Run> {
+  require today <= last
+  claim every day: time.Date {
+    (any run in result { run.first <= day <= run.last })
+      == (today <= day <= last and db.broadcasts.has(day))
+  }
+
+  around = Window { first: Int(today.day_number()) - 1, last: Int(last.day_number()) + 1 }
+  broadcasts_inside(calendar(db, today), around)
+}
+
+fn broadcasts_inside(calendar: Calendar, window: Window) -> List<Run> {
+  claim every day: time.Date {
+    (any run in result { run.first <= day <= run.last })
+      == (window.first < day.day_number() < window.last
+        and calendar.broadcast_days.has(day.day_number()))
+  }
+
+  claim every i in 1..result.size {
+    result[i - 1].last.day_number() + 1 < result[i].first.day_number()
+  }
+
+  on_air = planner.broadcasts_inside(calendar, window)
+  on_air.map(run => Run { first: date(run.first), last: date(run.last) })
 }
 
 fn date(day_number: Int) -> time.Date {

@@ -1,4 +1,5 @@
-// From 07:00, an owner is mailed about each password that they should change that day.
+// From 07:00, an owner is mailed about each password that they should change that day, and
+// about each whose latest reminder has stopped being true.
 import error
 import smtp
 import time
@@ -7,6 +8,7 @@ import server/backend
 import server/jobs
 import server/mail
 import server/members
+import server/rules
 import server/saved_state { Tx }
 import ../share/on_air { Run }
 import ./access
@@ -15,8 +17,8 @@ import ./account_mail
 import ./cover
 import ./mail_settings { Mailer }
 import ./passwords { Knowledge }
-import ./plans { Plan }
-import ./state { database, DaysOff, Login, State }
+import ./plans { Change, Plan }
+import ./state { Advice, database, DaysOff, Login, State }
 import ./wall_clock { WallClock }
 
 pub const first_hour = 7
@@ -44,6 +46,10 @@ fn look(edit db: State, edit tx: Tx) {
   earliest = clock.date_of(tx.now - 72h)
   _ = db.reminded.remove_range(:before(earliest))
   _ = db.cover_mailed.remove_range(:before(earliest))
+  for (key, advice) in db.advised.all().to_list() {
+    if advice.days.all(day => day < earliest) or not db.logins.has(key.1) { db.advised.remove(key) }
+  }
+
   if clock.hour() >= first_hour { queue_for_everyone(db, edit tx) }
 }
 
@@ -74,19 +80,65 @@ data Due {
   login_id: Text,
   name: Text,
   changes_so_far: Int,
-  day: time.Date,
-  latest_day: time.Date,
+  today: time.Date,
+  timing: Timing?,  // none if no change is planned any more
   avoid: List<Run>,
-  is_late: Bool,
-  needs_cover: Bool,
+  allowed_before: List<time.Date>,  // by the reminder that this one replaces
+  is_correction: Bool,
+}
+
+data Timing { day: time.Date, latest_day: time.Date, is_late: Bool, needs_cover: Bool }
+
+fn Due.says_to_avoid(self, day: time.Date) -> Bool {
+  @avoid.any(run => run.first <= day <= run.last)
+}
+
+fn Due.days_allowed(self) -> List<time.Date> {
+  timing = @timing else return []
+  timing.day.through(timing.latest_day).filter(day => not @says_to_avoid(day))
+}
+
+spec fn next_change(db: State, clock: WallClock, login_id: Str) -> Change? {
+  days_off = db.saved_days_off((try db.logins.row(login_id)).owner)
+  plan_for(db, clock, login_id, try db.saved_login(login_id), days_off).changes.first()
+}
+
+// Whether the latest reminder to its present owner allows this day, with no change confirmed since.
+spec fn was_allowed(db: State, login_id: Str, day: time.Date) -> Bool {
+  db.logins.row(login_id) is some(row)
+    and db.advised.row((row.owner, login_id)) is some(advice)
+    and db.saved_login(login_id)?.changed_on.size == advice.changes_so_far
+    and advice.days.has(day)
+}
+
+spec fn needs_correction(db: State, clock: WallClock, login_id: Str) -> Bool {
+  any day: time.Date {
+    was_allowed(db, login_id, day)
+      and ((day >= clock.today and db.broadcasts.has(day))
+        or (next_change(db, clock, login_id) is some(change) and change.latest_day < day))
+  }
 }
 
 spec fn is_news(db: State, clock: WallClock, owner_id: Str, login_id: Str) -> Bool {
   db.logins.row(login_id)?.owner == owner_id
     and db.saved_login(login_id) is some(login)
-    and plan_for(db, clock, login_id, login, db.saved_days_off(owner_id)).changes.first()?.day
-      == clock.today
-    and db.reminded.row((clock.today, owner_id, login_id)) != login.changed_on.size
+    and ((next_change(db, clock, login_id)?.day == clock.today
+        and db.reminded.row((clock.today, owner_id, login_id)) != login.changed_on.size)
+      or (clock.hour() >= 7 and needs_correction(db, clock, login_id)))
+}
+
+// It gives the plan's days, and leaves the owner believing that they may use no broadcast day.
+spec fn is_true(due: Due, db: State, clock: WallClock) -> Bool {
+  change = next_change(db, clock, due.login_id)
+  db.saved_login(due.login_id)?.name == due.name
+    and due.timing?.day == change?.day
+    and due.timing?.latest_day == change?.latest_day
+    and every day: time.Date {
+      is_on_air = day >= clock.today and db.broadcasts.has(day)
+      is_at_stake =
+        was_allowed(db, due.login_id, day) or (change is some(it) and day <= it.latest_day)
+      if due.says_to_avoid(day) { is_on_air } else { not (is_on_air and is_at_stake) }
+    }
 }
 
 fn news_for(db: State, clock: WallClock, job: jobs.Job<Text>) -> List<Due> {
@@ -94,28 +146,63 @@ fn news_for(db: State, clock: WallClock, job: jobs.Job<Text>) -> List<Due> {
     is_news(db, clock, job.value, id) == any due in result { due.login_id == id }
   }
 
-  claim every due in result { db.saved_login(due.login_id)?.name == due.name }
+  claim every due in result { is_true(due, db, clock) }
 
   access.logins_to_remind_of(db, job).filter_map(visible => news_of(db, clock, visible))
 }
 
 fn news_of(db: State, clock: WallClock, visible: VisibleLogin) -> Due? {
+  claim if access.is_as_saved(db, visible) {
+    (result is not none) == is_news(db, clock, visible.owner_id, visible.id)
+  }
+
+  claim if result is some(due) {
+    due.login_id == visible.id and if access.is_as_saved(db, visible) { is_true(due, db, clock) }
+  }
+
   (login, today) = (visible.login, clock.today)
   changes_so_far = login.changed_on.size
-  if db.reminded.get((today, visible.owner_id, visible.id)) == changes_so_far { return none }
-  days_off = access.owners_days_off(db, visible)
-  change = try plan_for(db, clock, visible.id, login, days_off).changes.first()
-  if change.day != today { return none }
+  plan = plan_for(db, clock, visible.id, login, access.owners_days_off(db, visible))
+  change = plan.changes.first()
+  is_due = change?.day == today
+    and db.reminded.get((today, visible.owner_id, visible.id)) != changes_so_far
+
+  allowed_before = days_still_allowed(db, visible, today)
+  now_on_air = allowed_before.filter(day => db.broadcasts.has(day))
+  is_sooner = change is some(it) and allowed_before.any(day => day > it.latest_day)
+  is_correction = is_sooner or not now_on_air.is_empty()
+
+  // A job that's tried again after midnight leaves a correction to the morning's look.
+  if not is_due and not (is_correction and clock.hour() >= first_hour) { return none }
+  last_to_name = max(change?.latest_day else today, now_on_air.max() else today)
   Due {
     login_id: visible.id,
     name: login.name,
     changes_so_far,
-    day: today,
-    latest_day: change.latest_day,
-    avoid: change.avoid,
-    is_late: change.is_late,
-    needs_cover: change.needs_cover,
+    today,
+    timing: change.map(it => Timing {
+      day: it.day,
+      latest_day: it.latest_day,
+      is_late: it.is_late,
+      needs_cover: it.needs_cover,
+    }),
+    avoid: plans.broadcasts_through(db, today, last_to_name),
+    allowed_before,
+    is_correction,
   }
+}
+
+// What's left of the days that its owner's latest reminder allows. A confirmation ends them all.
+fn days_still_allowed(db: State, visible: VisibleLogin, today: time.Date) -> List<time.Date> {
+  claim if access.is_as_saved(db, visible) {
+    every day: time.Date {
+      result.has(day) == (day >= today and was_allowed(db, visible.id, day))
+    }
+  }
+
+  advice = db.advised.get((visible.owner_id, visible.id)) else return []
+  if advice.changes_so_far != visible.login.changed_on.size { return [] }
+  advice.days.filter(day => day >= today)
 }
 
 pub fn plan_for(
@@ -125,6 +212,8 @@ pub fn plan_for(
   login: Login,
   days_off: DaysOff,
 ) -> Plan {
+  claim every change in result.changes { clock.today <= change.day <= change.latest_day }
+
   holders = Knowledge(db, clock, login_id, login).holders
   waiting = passwords.waiting(db, login, clock.today)
   owner = plans.availability(days_off)
@@ -171,14 +260,26 @@ fn remind(mailer: Mailer, site_url: Href, job: jobs.Job<Text>) -> List<Due> {
   news = news_for(db, db.clock(Clock.now()), job)
   if owner.disabled or owner.invited or news.is_empty() { return [] }
 
-  send(
-    mailer,
-    owner,
-    "{news.size.with_noun("password", "passwords")} to change today",
-    "{news.map(line_for).join("\n")}\n\nOnce you've made a change, confirm it at {site_url}\n",
-  )
+  // A crash or a lost reply could hide that this has gone, so until it's recorded they may be going
+  // by either reminder.
+  note_allowed(job.value, news, due => Set.of(due.allowed_before + due.days_allowed()).keys())
+  lines = news.map(line_for).join("\n")
+  text: Text = "{lines}\n\nOnce you've made a change, confirm it at {site_url}\n"
+  send(mailer, owner, subject_for(news), text) catch e {
+    if e.had_no_effect() { note_allowed(job.value, news, due => due.allowed_before) }
+    fail e
+  }
 
   news
+}
+
+fn note_allowed(owner_id: Str, news: [Due], days_of: fn(Due) -> List<time.Date>) {
+  rows = news.map(
+    due => (due.login_id, Advice { changes_so_far: due.changes_so_far, days: days_of(due) })
+  )
+  database.change(rules.no_caller(), (db, _) => {
+    for (login_id, advice) in rows { db.advised.put((owner_id, login_id), advice) }
+  })
 }
 
 pub fn send(mailer: Mailer, member: members.Member, subject: Str, text: Str) {
@@ -196,24 +297,40 @@ pub fn send(mailer: Mailer, member: members.Member, subject: Str, text: Str) {
 
 fn record(edit db: State, edit _tx: Tx, owner_id: Text, mailed: List<Due>) {
   for due in mailed {
-    db.reminded.put((due.day, owner_id, due.login_id), due.changes_so_far)
+    advice = Advice { changes_so_far: due.changes_so_far, days: due.days_allowed() }
+    db.advised.put((owner_id, due.login_id), advice)
+
+    // Someone who is told that no change is planned has to hear if one becomes due after all.
+    key = (due.today, owner_id, due.login_id)
+    if due.timing is none { db.reminded.remove(key) }
+    if due.timing?.day == due.today { db.reminded.put(key, due.changes_so_far) }
   }
+}
+
+fn subject_for(news: [Due]) -> Text {
+  count = news.count(due => due.timing?.day == due.today)
+  if count == 0 { return "Correction to your reminder" }
+  prefix = if news.any(due => due.is_correction) { "Correction: " } else { "" }
+  "{prefix}{count.with_noun("password", "passwords")} to change today"
 }
 
 fn line_for(due: Due) -> Text {
-  cover = if due.needs_cover { " It needs cover, as you're off." } else { "" }
-  "{timing_of(due)}{cover}"
+  var line: Text = "{due.name}: {timing_of(due)}"
+  if on_air.warning(due.avoid, day_text) is some(warning) { line.add(" {warning}") }
+  if due.timing?.needs_cover == true { line.add(" It needs cover, as you're off.") }
+  line
 }
 
 fn timing_of(due: Due) -> Text {
-  if due.is_late {
-    return "{due.name}: change it today, as a deadline has been missed."
+  timing = due.timing else return "no change is planned now."
+  is_today = timing.day == due.today
+  day: Text = if is_today { "today" } else { "on {day_text(timing.day)}" }
+  if timing.is_late {
+    return "change it {day}, as a deadline {if is_today { "has been missed" } else { "can't be met" }}."
   }
 
-  if due.latest_day == due.day { return "{due.name}: change it today." }
-  line: Text = "{due.name}: change it today, or by {day_text(due.latest_day)} at the latest."
-  warning = on_air.warning(due.avoid, day_text) else return line
-  "{line} {warning}"
+  if timing.latest_day == timing.day { return "change it {day}." }
+  "change it {day}, or by {day_text(timing.latest_day)} at the latest."
 }
 
 pub fn day_text(day: time.Date) -> Text { zone.format("%a, %b %-d", day.start_of_day()) }

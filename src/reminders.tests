@@ -78,10 +78,13 @@ test "nobody is reminded on a broadcast day, or once they're disabled" with scen
 
 // ## Changes that become due during the day
 
-// The lines about logins in each reminder that they've been sent.
+// The lines about logins in each reminder or correction that they've been sent.
 pub fn reminders_to(name: Str, since: Checkpoint) -> List<List<Text>> {
   since.outgoing_calls("MAIL {name}@example.com")
-    .filter(sent => sent.header("subject").ends_with("to change today"))
+    .filter(sent => {
+      subject = sent.header("subject")
+      subject.ends_with("to change today") or subject.starts_with("Correction")
+    })
     .map(sent => sent.body.lines().filter(line => line.contains(": ")).map(line => Text(line)))
 }
 
@@ -365,7 +368,8 @@ data Model {
   place: Place = :utc,
   broadcasts: Set<Int> = Set(),
   disabled: Set<Text> = Set(),
-  heard: Set<(Text, Text, Int)> = Set(),  // by owner, login and day, since its last change
+  heard: Set<(Text, Text, Int)> = Set(),          // by owner, login and day, since its last change
+  advised: Map<(Text, Text), time.Date> = Map(),  // the one day that their latest mail allows
   coordinators: Set<Text> = Set.of(["admin"]),
   warned: Set<(Text, Text, Int)> = Set(),  // of cover, by coordinator, login and day
 }
@@ -379,8 +383,20 @@ fn Model.take_news(edit self, admin: TestClient) -> List<(Text, Text)> {
   if @local_hour() < 7 { return news }
   for report in admin.send(Server.reports.all()) {
     (owner, login) = (report.owner, Text(report.details.name))
-    if report.plan.changes.first()?.day != march(@today()) or @disabled.has(owner) { continue }
-    if @heard.add((owner, login, @today())) { news.push((owner, login)) }
+    if @disabled.has(owner) { continue }
+    planned = report.plan.changes.first()?.day  // With one day allowed, it's the last day too.
+    is_new = planned == march(@today()) and @heard.add((owner, login, @today()))
+    is_untrue = @advised.get((owner, login)) is some(day)
+      and ((planned else day) < day
+        or @broadcasts.keys().any(it => it >= @today() and march(it) == day))
+    if not is_new and not is_untrue { continue }
+
+    news.push((owner, login))
+    if planned is some(day) {
+      @advised[(owner, login)] = day
+    } else {
+      _ = (@advised.swap_remove((owner, login)), @heard.swap_remove((owner, login, @today())))
+    }
   }
 
   news
@@ -421,6 +437,7 @@ fn take_step(team: Telethon, edit model: Model, step: Step) {
       given_to: List<Text> = if ticked is some(it) { [team.id(helper_names[it])] } else { [] }
       confirm(owner_of(team, model, id) else return, id, march(today), given_to)
       model.heard.retain(heard => heard.1 != login_names[login])
+      model.advised.retain((key, _) => key.1 != login_names[login])
     }
     :hand_over(login, to) => {
       (id, name) = (team.id(login_names[login]), owner_names[to])

@@ -22,6 +22,7 @@ pub State is saved_state.Stored {
       time_zone: _,
       days_off: _,
       reminded: _,
+      advised: _,
       cover_mailed: _,
       logins: _,
       history: _,
@@ -74,6 +75,12 @@ pub State is saved_state.Stored {
 
     kept_history = tx.keeps_rule("a login's history isn't rewritten", keeps_history(before, after))
     proved require kept_history
+
+    kept_advice = tx.keeps_rule(
+      "no user changes the record of what a reminder allowed",
+      tx.user_id == "" or after.advised.all_changes(before.advised, (_, _, _) => false),
+    )
+    proved require kept_advice
 
     kept_helpers_apart =
       tx.keeps_rule("a helper isn't given another's name", gives_helpers_free_names(before, after))

@@ -191,6 +191,10 @@ pub fn DaysOff.has(self, day: time.Date) -> Bool {
   @weekdays.has(day.weekday()) or @absences.any(away => away.first <= day <= away.last)
 }
 
+// The days on which a reminder lets an owner change a login's password, and how many of its changes
+// had been confirmed by then.
+pub data Advice { changes_so_far: Int, days: List<time.Date> }
+
 pub type State {
   pub names: store.Table<Text, Name, store.InMemory, TeamIndexes> = store.Table(),  // by account id
   pub disabled: store.Table<Text, Moment> = store.Table(),  // when each such account was disabled
@@ -205,6 +209,9 @@ pub type State {
   // What owners have been mailed about lately, by the day, the owner's id and the login's. Each row
   // is how many of that login's changes had been confirmed by then.
   pub reminded: store.Table<(time.Date, Text, Text), Int> = store.Table(),
+
+  // What each owner's latest reminder about each login allows, by their id and the login's.
+  pub advised: store.Table<(Text, Text), Advice> = store.Table(),
 
   // What coordinators have been told lately needs cover, by the day, their id and the login's.
   pub cover_mailed: store.Table<(time.Date, Text, Text), ()> = store.Table(),

@@ -205,6 +205,12 @@ test "an account is listed as disabled or invited just if it is" {
   expect (tx.broken_rule is none) == (listed_as_invited and listed_as_disabled == is_disabled)
 }
 
+test "no user changes the record of what a reminder allowed" {
+  (user, advice) = (each("", "ann", "cy"), Advice { changes_so_far: 0, days: [march(10)] })
+  expect is_allowed(user, coordinator, db => db.advised.put(("ann", "tiktok"), advice))
+    == (user == "")
+}
+
 test "a login's history isn't rewritten" {
   expect is_allowed("ann", db => db.history.put(("tiktok", "2"), entry_by("ann")))
   expect not is_allowed("ann", db => db.history.put(("tiktok", "1"), entry_by("bo")))

@@ -1,0 +1,2 @@
+
+3342541271 12725 7 3 11595
