@@ -26,6 +26,36 @@ test "the Calendar link opens the calendar from every screen" with scenarios, te
   })
 }
 
+// A link whose address can't be built is drawn without one, and nothing says so.
+test "every link has an address, and each in the bar opens its own screen by mouse or keyboard"
+    with scenarios, test_tabs {
+  set_time_limit(2m)
+  play(() => {
+    team = telethon()
+    (tab, addresses) = (team.admin.open_tab("/"), screens(team.id("Instagram")))
+    is_by_keyboard = each(false, true)
+    for start in addresses {
+      tab.visit(start)
+      expect tab.texts(css("a:not([href])")) == []
+      for at in 0..tab.count(css("nav a")) {
+        tab.visit(start)
+        link = css("nav a:nth-child({at + 1})")
+        if is_by_keyboard {
+          tab.focus("Changeover")
+          for _ in 0..=at { tab.press("tab") }
+          tab.press("enter")
+        } else {
+          tab.click(link)
+        }
+
+        expect tab.address() == addresses[at]
+          and tab.texts(css("nav [aria-current]")) == tab.texts(link)
+      }
+    }
+  })
+}
+
+// The bar's come first, in its order.
 fn screens(login_id: Str) -> List<Text> {
   [
     "/",
