@@ -37,9 +37,9 @@ test "every link has an address, and each in the bar opens its own screen by mou
     for start in addresses {
       tab.visit(start)
       expect tab.texts(css("a:not([href])")) == []
-      for at in 0..tab.count(css("nav a")) {
+      for at in 0..tab.count(css("header nav a")) {
         tab.visit(start)
-        link = css("nav a:nth-child({at + 1})")
+        link = css("header nav a:nth-child({at + 1})")
         if is_by_keyboard {
           tab.focus("Changeover")
           for _ in 0..=at { tab.press("tab") }
@@ -49,7 +49,7 @@ test "every link has an address, and each in the bar opens its own screen by mou
         }
 
         expect tab.address() == addresses[at]
-          and tab.texts(css("nav [aria-current]")) == tab.texts(link)
+          and tab.texts(css("header nav [aria-current]")) == tab.texts(link)
       }
     }
   })

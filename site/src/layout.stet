@@ -39,13 +39,13 @@ pub view Shell(children: view()) in Layout {
     <header>
       <a class="brand" href="/"><Icon name={icons.rotate_ccw_key}/>"Changeover"</a>
       <nav>
-        <NavLink section="" icon={icons.calendar_days} label="Calendar"/>
-        <NavLink section="logins" icon={icons.key_round} label="Logins"/>
-        <NavLink section="helpers" icon={icons.users} label="Helpers"/>
-        <NavLink section="broadcasts" icon={icons.radio_tower} label="On air"/>
-        <NavLink section="days-off" icon={icons.coffee} label="Days off"/>
+        <NavLink address="/" icon={icons.calendar_days} label="Calendar"/>
+        <NavLink address="/logins" icon={icons.key_round} label="Logins"/>
+        <NavLink address="/helpers" icon={icons.users} label="Helpers"/>
+        <NavLink address="/broadcasts" icon={icons.radio_tower} label="On air"/>
+        <NavLink address="/days-off" icon={icons.coffee} label="Days off"/>
         if @me.is_coordinator {
-          <NavLink section="team" icon={icons.shield_user} label="Team"/>
+          <NavLink address="/team" icon={icons.shield_user} label="Team"/>
         }
       </nav>
       <div class="row">
@@ -60,10 +60,10 @@ pub view Shell(children: view()) in Layout {
   </div>
 }
 
-view NavLink(section: Str, icon: icons.Drawing, label: Str) {
-  is_current = (router.segments().first() else "") == section
+view NavLink(address: Href, icon: icons.Drawing, label: Str) {
+  is_current = "/{router.segments().first() else ""}" == "{address}"
 
-  <a href="/{section}" aria-current={if is_current { "page" }}>
+  <a href={address} aria-current={if is_current { "page" }}>
     <Icon name={icon}/>{label}
   </a>
 }
