@@ -1,8 +1,14 @@
 // What has to hold on every screen: its links work, and its text fits.
 import test_tabs { BrowserTab, css, role }
-import server/scenarios
+import server/scenarios { TestClient, wait }
+import ./account { joined, signed_in }
+import ./days_off { set_weekly_off }
+import ./helpers { add_helper, march }
+import ./logins { add_login }
 import ./main { play }
+import ./passwords { tell }
 import ./plans { telethon }
+import ./state { Name }
 
 // ## Links
 
@@ -67,4 +73,31 @@ fn screens(login_id: Str) -> List<Text> {
     "/account",
     "/logins/{login_id}",
   ]
+}
+
+// ## Fitting
+
+// Ann is off on Tuesdays, and owns this login, which allows a day. Hal knows it.
+fn ann_with_login(name: Str, hals_last_day: Int) -> TestClient {
+  ann = joined("ann")
+  set_weekly_off(ann, "ann", [2])
+  login = add_login(ann, Name.of(name) else panic("a name"), 1)
+  tell(ann, login, [add_helper(signed_in("admin"), "Hal", march(hals_last_day))])
+  ann
+}
+
+test "a line under \"Who could still get in\" stays in its column" with scenarios, test_tabs {
+  play(() => {
+    name = each(Text("JustGiving donation page"), "m".repeat(100))
+    ann = ann_with_login(name, 1)
+    wait(24h)
+    tab = ann.open_tab("/")
+    expect tab.texts(css(".still-in a")) == ["{name}: change today (needs cover)"]
+    for width in [375, 1024, 1280] {
+      tab.resize(width, 800)
+      (column, line) = (tab.bounding_box(css(".still-in")), tab.bounding_box(css(".still-in a")))
+      expect column.x <= line.x and line.x + line.width <= column.x + column.width
+      expect not tab.overflows_horizontally(css("html, .still-in, .still-in a"))
+    }
+  })
 }
