@@ -1,12 +1,15 @@
 // What has to hold on every screen: its links work, and its text fits.
 import test_tabs { BrowserTab, css, role }
 import server/scenarios { TestClient, wait }
-import ./account { joined, signed_in }
+import ./account { joined, rename_to, signed_in }
+import ./broadcasts
 import ./days_off { set_weekly_off }
 import ./helpers { add_helper, march }
 import ./logins { add_login }
 import ./main { play }
-import ./passwords { tell }
+import ./owners { account_id, handing_over }
+import ./passwords { confirm, tell }
+import ./people
 import ./plans { telethon }
 import ./state { Name }
 
@@ -99,5 +102,46 @@ test "a line under \"Who could still get in\" stays in its column" with scenario
       expect column.x <= line.x and line.x + line.width <= column.x + column.width
       expect not tab.overflows_horizontally(css("html, .still-in, .still-in a"))
     }
+  })
+}
+
+// Every name is this word, told apart by its first letter, and each kind of notice is showing.
+fn telethon_with_names_like(word: Str) -> (TestClient, Text) {
+  (admin, ann) = (signed_in("admin"), joined("ann"))
+  names = ["A", "B", "H", "I", "J", "L", "S"].map(
+    letter => Name.of("{letter}{word[1..]}") else panic("a name")
+  )
+  [ann_name, bo_name, hal, ida, jo, login_name, show] = names else panic("there are seven")
+  rename_to(ann, ann_name)
+  set_weekly_off(ann, ann_name, [1, 2, 3, 4, 5, 6, 7])
+  login = add_login(ann, login_name, 1)
+  ids = [(hal, -5), (ida, 3), (jo, 9)].map(((name, day)) => add_helper(admin, name, march(day)))
+  tell(ann, login, ids)
+  confirm(ann, login, march(1), ids[..2])
+  admin.send(Server.broadcasts.add(show, march(1), none))
+
+  admin.send(Server.people.invite(bo_name, "bo@example.com", :owner))
+  ann.send(handing_over(ann, add_login(ann, show), account_id(ann, bo_name)))
+  (admin, login)
+}
+
+test "however long the names are, no screen scrolls sideways" with scenarios, test_tabs {
+  set_time_limit(2m)
+  play(() => {
+    (admin, login) =
+      telethon_with_names_like(each("W".repeat(100), "JustGiving donation page ".repeat(4)))
+    tab = admin.open_tab("/")
+    var too_wide = List<Text>()
+    for address in screens(login) {
+      tab.visit(address)
+      for width in [375, 769, 1024, 1280] {
+        tab.resize(width, 800)
+        if tab.overflows_horizontally(css("html, .badge, .alert, .list > li")) {
+          too_wide.push("{address} at {width}")
+        }
+      }
+    }
+
+    expect too_wide == []
   })
 }
