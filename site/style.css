@@ -17,6 +17,9 @@
 .team > li { flex-wrap: nowrap; gap: 0.75rem }
 .tight { --gap: 0.375rem }
 
+/* A name can be 100 letters with no space. */
+.alert, .problems, .timeline-key, hgroup { overflow-wrap: anywhere }
+
 /* Beside a long name, the mark would push the table's last column out of sight. */
 td:has(.repeated) { white-space: normal }
 
@@ -94,7 +97,7 @@ main > .alert.warning { max-width: none }
 @media (min-width: 64rem) { .overview { grid-template-columns: minmax(0, 1fr) 19rem } }
 .still-in > li { display: grid; gap: 0.375rem; grid-template-columns: minmax(0, 1fr) }
 .still-in .row { flex-wrap: wrap; gap: 0.25rem }
-.still-in a { height: auto; white-space: normal; text-decoration: none }
+.still-in a { height: auto; max-width: 100%; white-space: normal; overflow-wrap: anywhere; text-decoration: none }
 
 .agenda { display: grid; gap: 0.5rem 1rem; margin-top: 1.25rem }
 .agenda .changes { margin: 0; grid-template-columns: repeat(auto-fill, minmax(min(24rem, 100%), 1fr)) }
