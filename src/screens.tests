@@ -145,3 +145,19 @@ test "however long the names are, no screen scrolls sideways" with scenarios, te
     expect too_wide == []
   })
 }
+
+test "\"Needs cover\" stands clear of the date in the Logins and Helpers tables"
+    with scenarios, test_tabs {
+  play(() => {
+    // The date may be bare text, so a login with that name gives its width.
+    tab = ann_with_login("Tue, Mar 9", 8).open_tab("/logins")
+    tab.resize(1280, 800)
+    width = tab.bounding_box(css(".row-link")).width
+    for (address, heading) in [("/logins", "Next change"), ("/helpers", "To be shut out by")] {
+      tab.visit(address)
+      expect tab.texts(css("td:has(.cover)")) == ["Tue, Mar 9 Needs cover"]
+      start = tab.bounding_box(css("th span", text: heading)).x
+      expect tab.bounding_box(css("td .cover")).x - (start + width) >= 3.0
+    }
+  })
+}
