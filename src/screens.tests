@@ -1,5 +1,5 @@
 // What has to hold on every screen: its links work, and its text fits.
-import test_tabs { BrowserTab, css, role }
+import test_tabs { BoundingBox, css, role }
 import server/scenarios { TestClient, wait }
 import ./account { joined, rename_to, signed_in }
 import ./broadcasts
@@ -158,6 +158,24 @@ test "\"Needs cover\" stands clear of the date in the Logins and Helpers tables"
       expect tab.texts(css("td:has(.cover)")) == ["Tue, Mar 9 Needs cover"]
       start = tab.bounding_box(css("th span", text: heading)).x
       expect tab.bounding_box(css("td .cover")).x - (start + width) >= 3.0
+    }
+  })
+}
+
+// Stet's look pulls a badge to the left if it's a cell's first element, even after bare text.
+test "no badge in a table touches what comes before it" with scenarios, test_tabs {
+  play(() => {
+    (_, admin) = (ann_with_login("Instagram", 8), signed_in("admin"))
+    _ = add_login(joined("bo"), "Instagram")  // so that the name is marked as repeated
+    tab = admin.open_tab(each("/logins", "/helpers"))
+    for width in [375, 1024, 1280] {
+      tab.resize(width, 800)
+      expect tab.texts(css("td:has(.badge:first-child)")) == tab.texts(css("td .badge:first-child"))
+      badges = tab.bounding_boxes(css("td * + .badge"))
+      expect not badges.is_empty()
+      for at, box in tab.bounding_boxes(css("td :has(+ .badge)")) {
+        expect not BoundingBox { ..box, width: box.width + 3.0 }.overlaps(badges[at])
+      }
     }
   })
 }
