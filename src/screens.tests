@@ -149,7 +149,7 @@ test "however long the names are, no screen scrolls sideways" with scenarios, te
 test "\"Needs cover\" stands clear of the date in the Logins and Helpers tables"
     with scenarios, test_tabs {
   play(() => {
-    // The date may be bare text, so a login with that name gives its width.
+    // A login with this name gives the width of the date, however that is marked up.
     tab = ann_with_login("Tue, Mar 9", 8).open_tab("/logins")
     tab.resize(1280, 800)
     width = tab.bounding_box(css(".row-link")).width

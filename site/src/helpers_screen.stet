@@ -10,7 +10,7 @@ import ../../src/helpers { ListedHelper }
 import ../../src/reports { Report }
 import ./helper_forms { EditHelperDialog, NewHelperDialog }
 import ./layout { Shell }
-import ./plan_parts { CoverBadge }
+import ./plan_parts { ChangeDay }
 import ./words
 import ./words { day_text }
 
@@ -94,8 +94,7 @@ view HelpersScreen() at "/helpers" in Shell {
         "last_day" => if row.last_day is some(day) { {day_text(day)} }
         "status" => <span class="badge" class.danger={row.status == still_in}>{row.status}</span>
         "shut_out_by" => if row.shut_out_by is some(day) {
-          {day_text(day)}
-          if row.needs_cover { " " <CoverBadge/> }
+          <ChangeDay day={day} needs_cover={row.needs_cover}/>
         }
         "actions" => if @me.is_coordinator {
           <button class="ghost icon" aria-label="Edit {row.name}" on.click={@edited_id = row.id}>

@@ -8,7 +8,7 @@ import ../../src/logins
 import ../../src/reports { Report }
 import ./layout { Shell }
 import ./login_forms { NewLoginDialog }
-import ./plan_parts { CoverBadge }
+import ./plan_parts { ChangeDay }
 import ./words
 
 data Row {
@@ -78,8 +78,7 @@ view LoginsScreen() at "/logins" in Shell {
           }
         }
         "next_change" => if row.next_change is some(day) {
-          {words.day_text(day)}
-          if row.needs_cover { " " <CoverBadge/> }
+          <ChangeDay day={day} needs_cover={row.needs_cover}/>
         }
         "problems" => if row.problems > 0 {
           <span class="badge danger">"{row.problems} can't be met"</span>

@@ -41,7 +41,14 @@ pub view CoverNotice(report: Report) {
   </p>
 }
 
-pub view CoverBadge() { <span class="badge warning cover">"Needs cover"</span> }
+view CoverBadge() { <span class="badge warning cover">"Needs cover"</span> }
+
+// A change's day, for a table. Without the span, Stet's look would take the badge to begin the
+// cell, and pull it over the date.
+pub view ChangeDay(day: time.Date, needs_cover: Bool) {
+  <span>{day_text(day)}</span>
+  if needs_cover { " " <CoverBadge/> }
+}
 
 // Reports each of this login's deadlines that can't be met.
 pub view Problems(report: Report) {
