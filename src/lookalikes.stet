@@ -11,3 +11,15 @@ pub fn key(name: Str) -> Text {
 
   unicode.name_key(unicode.words(visible).join(" "))
 }
+
+const braille_blank = '\u{2800}'
+
+// Whether it has anything but white space, zero-width characters and Braille blanks.
+pub fn can_be_seen(name: Str) -> Bool {
+  for char in name.chars {
+    is_blank = char.is_space() or unicode.is_default_ignorable(char) or char == braille_blank
+    if not is_blank { return true }
+  }
+
+  false
+}

@@ -62,3 +62,17 @@ test "a name that can't be seen is refused at its field, as a blank one is"
     expect saved_rows().any(row => row.contains("Insta\u{ad}gram Kids"))
   })
 }
+
+const blanks = " \t\n\u{b}\u{a0}\u{3000}\u{ad}\u{34f}\u{115f}\u{180e}\u{200b}\u{200e}\u{2060}\u{2800}\u{3164}\u{fe0f}\u{feff}\u{ffa0}\u{e0020}"
+
+test "no mix of blanks can be seen, until anything else is put among them" (
+  before: List<u8>,
+  after: List<u8>,
+) {
+  chars = blanks.chars.list()
+  [start, end] = [before, after].map(
+    picks => picks.map(pick => Text("{chars[pick % chars.size]}")).join("")
+  ) else panic("two")
+  expect not can_be_seen(start + end)
+  expect can_be_seen(start + each("a", ".", "李", "\u{2801}", "🎉") + end)
+}

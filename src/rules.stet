@@ -92,6 +92,12 @@ pub State is saved_state.Stored {
     )
     proved require kept_team_apart
 
+    kept_names_visible = tx.keeps_rule(
+      "no login, helper or team member is given a name that can't be seen",
+      gives_visible_names(before, after),
+    )
+    proved require kept_names_visible
+
     // A query can't read the accounts along with the State, so a login's flag goes by these tables.
     are_in_step = tx.members.list().items.all(account => is_in_step(after, account))
     tx.guard_rule("just the accounts that are disabled or invited are listed so", are_in_step)
@@ -174,6 +180,21 @@ fn gives_team_free_names(before: State, after: State, user_id: Str) -> Bool {
     if old_name is none and id == user_id and name == "Admin" { return true }
     after.names.count_by(it => it.name, lookalikes.key(name)) <= 1
   })
+}
+
+// Earlier releases saved some that can't be seen, and those may be kept.
+fn gives_visible_names(before: State, after: State) -> Bool {
+  after.logins.all_new_values(
+    before.logins,
+    row => inside(row).name,
+    name => lookalikes.can_be_seen(name),
+  )
+    and after.helpers.all_new_values(
+      before.helpers,
+      helper => helper.name,
+      name => lookalikes.can_be_seen(name),
+    )
+    and after.names.all_new_values(before.names, name => name, name => lookalikes.can_be_seen(name))
 }
 
 // ## Who knows a password

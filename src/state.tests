@@ -77,6 +77,15 @@ test "nobody on the team is given another's name, but an admin who adds themselv
   expect not may_name("cy", each("di", "bo", "cy"), each("Admin", "someone"))
 }
 
+test "nothing is given a name that can't be seen" {
+  name: Name = each("\u{ad}", "\u{2800} ", "\u{ad}I")
+  (may, login) = (name.has('I'), Private("ann", Login { ..tiktok(), name }))
+  expect is_allowed("ann", db => db.logins.put(each("tiktok", "another"), login)) == may
+  expect is_allowed("cy", coordinator, db => db.helpers.put(each("jo", "ida"), Helper { name }))
+    == may
+  expect is_allowed("cy", coordinator, db => db.names.put(each("ann", "di"), name)) == may
+}
+
 test "only a coordinator sets a leaving date, or changes a helper" {
   leaver = Helper { name: "Ida", last_day: march(9) }
   expect is_allowed("ann", db => db.helpers.put("ida", Helper { name: "Ida" }))
