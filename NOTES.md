@@ -62,6 +62,7 @@
 - A helper can't be added or renamed with another helper's name. Nobody can be invited or renamed with the name of anyone else on the team, even if they're invited or disabled. A helper and a team member may share a name. An admin who is added at start-up is called "Admin", and is never refused.
 - A login can't be added or renamed with the name of another login that the person may see, whatever its kind. The refusal is at the name field, keeps what was typed, and gives the other's name as it's saved and its owner. A login never repeats itself, and a name is free once its login is removed or renamed.
 - The Logins table marks a login "Repeated name" if another in that person's list has the same name, even one that a search or a filter hides. Repeats come from earlier releases, from a handover, or from two owners who can't see each other's logins.
+- A name that has only white space, zero-width characters and Braille blanks is refused at the name field, in the words for an empty one, for a login, a helper or a team member. One that's saved already blocks nothing, and can be kept just as it's written or renamed. A broadcast's title isn't tested for this.
 - Names that already clash block nothing else. Each can be kept just as it's written, but respelling it is a rename, so it's refused while the two still compare the same.
 - Broadcast days are added from today on, up to 31 at a time. Dates are in the years 2000 to 2099.
 - A login whose owner is disabled keeps its plan, and is flagged until it's handed over or they're enabled.

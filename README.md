@@ -44,7 +44,7 @@ Of mail (src/reminders.stet and cover.stet):
 - An owner's mail covers just their own logins, and of those, just the ones that are due or need a correction:
   - One is due if it has a change planned for today, unless it's recorded that they've been told so today, with no change confirmed since.
   - From 07:00, one needs a correction if a day that's recorded as allowed by their latest reminder is today or later and on air, or is after the next change's last day. A confirmation ends that.
-- For each login, the mail is written from the next change's day and last day. Its days to avoid are all broadcast days, and include each one from today to that last day, and each one to come that the latest reminder allowed.
+- For each login, the mail is written from the next change's day and last day. It has only broadcast days as days to avoid. They include every one from today to that last day, and every one from today on that's recorded as allowed by the latest reminder.
 - A mail about cover has just the logins that first need cover today or on the next two days. It leaves out those that this coordinator has been mailed about today.
 - A reminder or a correction goes to that owner's address alone, and a mail about cover to a coordinator's alone. Neither goes to someone who is disabled or hasn't accepted their invitation.
 - For both, it's only tested that the mail is sent at all, that it goes by the same plan as the screens, and that it's recorded as sent, along with the days that it allows.
@@ -59,7 +59,7 @@ Of telling and confirming (src/passwords.stet):
 - The page is sent everyone who is saved as waiting, unless they had left by both today and the last confirmed change. Which of them it offers a box to tick is only tested.
 
 Of logins' names (src/logins.stet):
-- Someone on the team can add a login exactly when no login that they may see has the same name.
+- Someone on the team can add a login exactly when its name can be seen, and no login that they may see has the same name.
 - An edit is accepted only if it keeps the name just as it's written, or no other login that they may see has the new one. That such edits are accepted, and what a refusal says, are only tested.
 - An addition or an edit that's refused changes nothing.
 - The page is told that a login's name is repeated exactly when the user may see both it and another with the same name.
@@ -72,6 +72,7 @@ Of everything that's saved (src/rules.stet), which is also checked at every save
 - Only the person or a coordinator changes their days off.
 - Everyone who knows a password is a listed helper, and every login has an owner on the team, who may be disabled. It isn't proved that everyone who can sign in is on the team, so adding a login checks that.
 - No helper is given another helper's name, and nobody on the team another member's. The exception is an admin who is added at start-up, who is always called "Admin". That every other name is accepted is only tested.
+- No login, helper or team member is given a name that can't be seen. One that an earlier release saved may stay.
 - No signed-in user's request changes the record of what a reminder allowed.
 - An entry in a history is never edited, and only goes when its login does.
 
@@ -85,7 +86,7 @@ Of who sees what (src/access.stet and privacy.stet):
 ### Where the proofs stop
 
 - They take as given which date a moment falls on in the telethon's zone (src/wall_clock.stet), and so what today is and when a day ends.
-- They take as given which names count as the same (src/lookalikes.stet), and that a helper or a team member is found under their name.
+- They take as given which names count as the same and which can be seen (src/lookalikes.stet), and that a helper or a team member is found under their name.
 - They don't say that a request always finishes. They rely on Stet's libraries for saving data and for who is signed in.
 - They don't cover data that an earlier release saved. A new release checks that as it starts, for unlisted helpers and owners.
 - Apart from telling, confirming and handing over, they say what an edit can't do, and not that it saves what was typed.
@@ -97,14 +98,15 @@ Of who sees what (src/access.stet and privacy.stet):
 - That a confirmation's dialog offers a ticked box for everyone who knew the password or was waiting for it, and hadn't left by the day of the change. Also that changes which are confirmed late, with the boxes as they start, leave the same people knowing as if they'd been confirmed on the day, so long as nothing else was entered between.
 - That logins which share a name are still planned, reminded of, confirmed and handed over.
 - The limits on an absence, and which days the grid and the timeline mark as days off.
+- That the bar's links work, that long names don't make a screen scroll sideways, and that a table's badges cover nothing (src/screens.tests).
 - How the screens draw a report, the order of its lists, and what a history says and that it's complete.
 - That a reminder, a correction or a mail about cover comes within the hour and only once, what it says, and that it names no helper. src/reminders.tests runs generated steps against a model of who is owed one, and src/corrections.tests against one that reads each mail as its owner would.
 - That no other reply gives away another owner's login or days off, and that an invitation can be withdrawn only until it's accepted.
-- What happens with stale screens, two people at once, lost replies and crashes, the upgrade of logins that the first release saved, opening data that has clashing names and open invitations (test/earlier_data), is from before days off (test/data_before_days_off) or corrections (test/data_before_corrections) or has two logins with one name (test/data_with_repeated_names), and the check of old rows at start-up.
+- What happens with stale screens, two people at once, lost replies and crashes, the upgrade of logins that the first release saved, opening data that has clashing names and open invitations (test/earlier_data), is from before days off (test/data_before_days_off), has an earlier reminder and names that can't be seen (test/data_before_corrections) or has two logins with one name (test/data_with_repeated_names), and the check of old rows at start-up.
 
 ## Finding your way
 
-src/ is the server. Start with state.stet for the data, rules.stet for what must hold, and access.stet for who sees what. windows.stet and planner.stet choose the days, plans.stet puts names to them, and reports.stet is what the screens read. wall_clock.stet turns moments into dates, days_off.stet keeps the days off, reminders.stet mails the owners, cover.stet mails the coordinators, and lookalikes.stet compares names. The page starts in site/src/app.stet. Most tests are scenes that open the real page, and src/plans.tests describes the telethon that many of them use.
+src/ is the server. Start with state.stet for the data, rules.stet for what must hold, and access.stet for who sees what. windows.stet and planner.stet choose the days, plans.stet puts names to them, and reports.stet is what the screens read. wall_clock.stet turns moments into dates, days_off.stet keeps the days off, reminders.stet mails the owners, cover.stet mails the coordinators, and lookalikes.stet compares names and refuses those that can't be seen. The page starts in site/src/app.stet. Most tests are scenes that open the real page, and src/plans.tests describes the telethon that many of them use.
 
 The page uses Stet's look, data_table, dialog, toasts, menus, tooltips, combobox and icons. The grid of weeks and the timeline are drawn by hand, since no part draws a calendar or a chart. The team, the broadcast days, someone's absences and a login's helpers are plain lists and not data_tables, since each has one natural order and no columns to compare.
 

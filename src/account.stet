@@ -15,9 +15,11 @@ pub fn name_of(db: State, user_id: Str) -> Text { db.names.get(user_id) else "" 
 
 const name_is_taken = "Someone else on the team has that name. Add an initial or a nickname."
 
-// Someone may keep the name that they have, even if it clashes. A refusal undoes the whole change.
+// Someone may keep the name that they have, even if it clashes or can't be seen. A refusal undoes
+// the whole change.
 pub fn set_name(edit db: State, user_id: Str, name: UserName) {
   is_kept = db.names.get(user_id) == name
+  if not is_kept { lookalikes.check_can_be_seen(name) }
   db.names.put(user_id, name)
   if not is_kept and db.names.count_by(it => it.name, lookalikes.key(name)) > 1 {
     fail calls.invalid(name_is_taken, field: "name")
@@ -54,6 +56,7 @@ export mutation join(
   safe to repeat
 
   if not anyone_may_join { fail calls.forbidden("You need an invitation to join.") }
+  lookalikes.check_can_be_seen(name)  // or it would be refused below as taken
   account_mail.check_can_send()
   backend.sign_up_with_code(edit session, email, password, code, database, (draft, user) => {
     set_name(edit draft.state, user.id, name) catch _ { fail error.bad_request(name_is_taken) }

@@ -99,9 +99,8 @@ test "nobody takes the name of someone else on the team" with scenarios, test_ta
     tab = joined("bo").open_tab("/account")
     tab.type("Name", "admin")
     tab.click("Save name")
-    expect tab.is_visible(
-      "Name: Someone else on the team has that name. Add an initial or a nickname."
-    )
+    expect tab.texts(css("fieldset .field-error"))
+      == ["Someone else on the team has that name. Add an initial or a nickname."]
     tab.type("Name", "BO")
     tab.click("Save name")
     expect tab.has_text(css("a.account"), "BO")

@@ -25,7 +25,7 @@ export mutation add(user: User, edit db: State, edit tx: Tx, details: Details) -
   access.check_may_add(user, helper)
   id = tx.new_id()
   db.helpers.insert(id, helper)
-  check_only_one_has(db, helper.name)
+  check_new_name(db, helper.name)
   id
 }
 
@@ -34,8 +34,8 @@ export mutation update(_: Staff, edit db: State, id: Text, change: Edit<Details>
   details = change.over(Details(saved))
   db.helpers.put(id, details.to_helper())
 
-  // They may keep the name that they have, even if it clashes.
-  if details.name != saved.name { check_only_one_has(db, details.name) }
+  // They may keep the name that they have, even if it clashes or can't be seen.
+  if details.name != saved.name { check_new_name(db, details.name) }
   details
 }
 
@@ -77,7 +77,8 @@ fn find(db: State, id: Str) -> Helper {
 }
 
 // Call this once the name has been given. A refusal undoes the whole change.
-fn check_only_one_has(db: State, name: Str) {
+fn check_new_name(db: State, name: Str) {
+  lookalikes.check_can_be_seen(name)
   if db.helpers.count_by(it => it.name, lookalikes.key(name)) > 1 {
     fail calls.invalid("Another helper has that name. Add an initial or a nickname.", field: "name")
   }

@@ -17,11 +17,15 @@ pub fn Details.new(login: Login) -> Details {
 
 // Whoever adds a login owns it. Returns its id.
 export mutation add(user: User, edit db: State, edit tx: Tx, details: Details) -> Text {
-  claim succeeds == (db.names.has(user.id) and not is_taken(old db, user, details.name, none))
+  claim succeeds
+    == (db.names.has(user.id)
+      and lookalikes.can_be_seen(details.name)
+      and not is_taken(old db, user, details.name, none))
   claim if fails { identical(db, old db) }
 
   access.check_is_on_team(db, user)
   Details { name, kind, days_allowed } = details
+  lookalikes.check_can_be_seen(name)
   check_name_is_free(db, user, name)
   id = tx.new_id()
   db.logins.insert(id, Private(user.id, Login { name, kind, days_allowed }))
@@ -42,14 +46,33 @@ export mutation update(
         or not is_taken(old db, user, login.name, id))
   }
 
+  // It edits nothing else. The rules' proofs go by these claims.
+  claim if succeeds { db.differs_only_in_login(old db, id) }
+  claim if succeeds {
+    (old db).logins.row(id)?.owner == user.id
+      and (old db).saved_login(id) is some(before)
+      and db.saved_login(id) is some(after)
+      and identical(after, Login {
+        ..before,
+        name: result.name,
+        kind: result.kind,
+        days_allowed: result.days_allowed,
+      })
+      and (after.name == before.name or lookalikes.can_be_seen(after.name))
+  }
+
   claim if fails { identical(db, old db) }
 
   saved = access.own_login(db, user, id)
   details = change.over(Details(saved))
   Details { name, kind, days_allowed } = details
 
-  // It may keep the name that it has, even if that's repeated.
-  if name != saved.name { check_name_is_free(db, user, name, own_id: id) }
+  // It may keep the name that it has, even if that's repeated or can't be seen.
+  if name != saved.name {
+    lookalikes.check_can_be_seen(name)
+    check_name_is_free(db, user, name, own_id: id)
+  }
+
   db.logins.put(id, Private(user.id, Login { ..saved, name, kind, days_allowed }))
   if days_allowed != saved.days_allowed {
     history.record(edit db, edit tx, id, :allowed(days_allowed))

@@ -1,4 +1,5 @@
 // Telling apart the names of people, and of logins.
+import calls
 import unicode
 
 // Two names have the same key if they differ only in case, in zero-width characters, or in the
@@ -16,10 +17,16 @@ const braille_blank = '\u{2800}'
 
 // Whether it has anything but white space, zero-width characters and Braille blanks.
 pub fn can_be_seen(name: Str) -> Bool {
-  for char in name.chars {
-    is_blank = char.is_space() or unicode.is_default_ignorable(char) or char == braille_blank
-    if not is_blank { return true }
-  }
+  not name.chars.all(
+    char => char.is_space() or unicode.is_default_ignorable(char) or char == braille_blank
+  )
+}
 
-  false
+// The type Name can't refuse these, since earlier releases saved some.
+pub fn check_can_be_seen(name: Str) {
+  claim succeeds == can_be_seen(name)
+
+  if not can_be_seen(name) {
+    fail calls.invalid("Enter a name of up to 100 characters.", field: "name")
+  }
 }

@@ -6,13 +6,11 @@ import ./helpers { add_helper }
 import ./logins { add_login }
 import ./main { play }
 
-// Whether this field is marked as refused, with the reason that a blank name gets under it.
+// Whether this field or its group is marked as refused, with a blank name's reason under it.
 pub fn is_refused_as_blank(tab: BrowserTab, field: Str) -> Bool {
-  tab.attribute(field, "aria-invalid") == "true"
-    and tab.has_text(
-      css("div:has(> label > [aria-invalid=true])"),
-      "Enter a name of up to 100 characters.",
-    )
+  marked = ":is(div:has(> label > [aria-invalid=true]), fieldset[aria-invalid=true])"
+  tab.texts(css("{marked} label")) == [field]
+    and tab.texts(css("{marked} .field-error")) == ["Enter a name of up to 100 characters."]
 }
 
 // Each is an address, the button that opens the form if one does, its name field and its last

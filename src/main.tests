@@ -8,6 +8,7 @@ import ./broadcasts { add_broadcast }
 import ./days_off { enter_absence }
 import ./helpers { listed, march, rename_helper }
 import ./logins { Details, listed_for, rename_login }
+import ./lookalikes { is_refused_as_blank }
 import ./owners { account_id, handing_over }
 import ./passwords { confirm, confirming, tell, who_knows }
 import ./people { accept_invitation, invited, send_invitation }
@@ -204,7 +205,8 @@ test "logins that already share a name are planned, reminded of, confirmed and h
 }
 
 // The release with saved/0007 wrote these in a scene. Ann owns Instagram, which allows 5 days, and
-// was mailed on March 1 to change it by the 5th for Hal.
+// was mailed on March 1 to change it by the 5th for Hal. Three names can't be seen: her other
+// login's, that of the helper who knows it and leaves on the 3rd, and Bo's.
 
 const mailed_first_journal: [u8] = embed "../test/data_before_corrections/state.0"
 const mailed_second_journal: [u8] = embed "../test/data_before_corrections/state.1"
@@ -215,13 +217,14 @@ fn restart_on_mailed_data() {
   restart_on(mailed_first_journal, mailed_second_journal, mailed_journal_end)
 }
 
+// Each scene's clients give their calls the same keys, and those files remember some of them.
+fn with_key(user: TestClient, key: Str) -> TestClient { user.with_header("idempotency-key", key) }
+
 test "a reminder from before corrections is neither corrected nor sent again" with scenarios {
   play(() => {
     restart_on_mailed_data()
     since = checkpoint()
-
-    // Each scene's clients use the same keys, and those files have some of them.
-    add_broadcast(signed_in("admin").with_header("idempotency-key", "after-upgrade"), march(3))
+    add_broadcast(with_key(signed_in("admin"), "broadcast"), march(3))
     wait_until(2, 6h)
     expect since.outgoing_calls("MAIL") == []
     wait_until(2, 8h)
@@ -230,6 +233,46 @@ test "a reminder from before corrections is neither corrected nor sent again" wi
         "Instagram: change it today, or by Fri, Mar 5 at the latest. Don't change it on Wed, Mar 3, when the telethon is on air.",
       ],
     ]
+  })
+}
+
+test "names that can't be seen still open, and can be kept or renamed" with scenarios, test_tabs {
+  play(() => {
+    restart_on_mailed_data()
+    (admin, ann, bo) = (signed_in("admin"), signed_in("ann"), signed_in("bo"))
+    unseen = ann.send(Server.reports.all())[1]
+    expect unseen.details.name == "\u{ad}"
+    expect unseen.plan.changes.map(it => (it.day, it.latest_day, it.shuts_out.join(" ")))
+      == [(march(4), march(6), "\u{2800}")]
+
+    office = admin.open_tab("/helpers")
+    office.click(css("tbody tr:last-child button"))
+    office.type("Last day", "2027-03-09")
+    office.click("Save")
+    expect listed(admin, unseen.knowledge.holders[0].id).details.last_day == march(9)
+
+    tab = ann.open_tab("/logins/{unseen.id}")
+    tab.click("Edit")
+    tab.type("Days to change it after someone leaves", "5")
+    tab.click("Save")
+    tab.click("Confirm a change")
+    tab.click("Confirm")
+    edited = ann.send(Server.reports.one(unseen.id))
+    expect edited.details == Details { name: "\u{ad}", days_allowed: 5 }
+    expect edited.knowledge.changed_on == [march(1)]
+
+    tab.click("Edit")
+    tab.type("Name", "\u{ad}\u{ad}")
+    tab.click("Save")
+    expect is_refused_as_blank(tab, "Name")
+    tab.type("Name", "Facebook")
+    tab.click("Save")
+    expect tab.texts(css("h1")) == ["Facebook"]
+
+    rename_to(with_key(bo, "keep"), "\u{3164}")
+    with_key(ann, "hand-over").send(handing_over(ann, unseen.id, account_id(ann, "\u{3164}")))
+    rename_to(with_key(bo, "rename"), "Bo")
+    expect admin.send(Server.reports.one(unseen.id)).owner == "Bo"
   })
 }
 

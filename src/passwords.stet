@@ -139,6 +139,7 @@ export mutation record_told(
   claim succeeds == (is_owner and helper_ids.size > 0 and are_listed)
 
   claim if succeeds { db.differs_only_in_login(old db, id) }
+  claim if succeeds { db.saved_login(id)?.name == (old db).saved_login(id)?.name }
   claim if succeeds {
     (old db).saved_login(id) is some(before)
       and db.saved_login(id) is some(after)
@@ -174,6 +175,10 @@ export mutation confirm_change(
 
   claim if succeeds { db.differs_only_in_login(old db, login_id) }
   claim if succeeds {
+    db.saved_login(login_id)?.name == (old db).saved_login(login_id)?.name
+  }
+
+  claim if succeeds {
     (old db).saved_login(login_id) is some(before)
       and db.saved_login(login_id) is some(after)
       and state.is_confirmed(before, after, day, helper_ids, then)
@@ -187,9 +192,11 @@ export mutation confirm_change(
   check_change_day(db, login, day, clock.today)
   names = helpers.names(db, helper_ids)
   login.confirm_change(day, helper_ids, clock)
+  spec confirmed = login
   db.logins.put(id, Private(user.id, login))
   history.record(edit db, edit tx, id, :changed(day))
   if not names.is_empty() { history.record(edit db, edit tx, id, :told(names)) }
+  prove identical(db.saved_login(id), some(confirmed))
 }
 
 spec fn is_change_day(db: State, login: Login, day: time.Date, today: time.Date) -> Bool {

@@ -147,6 +147,7 @@ pub spec fn is_confirmed(
 pub fn Login.confirm_change(edit self, day: time.Date, helper_ids: [Text], clock: WallClock) {
   claim nobody_is_forgotten(old self, self, clock)
   claim is_confirmed(old self, self, day, helper_ids, clock)
+  claim @name == old @name
 
   @change_password(day, clock)
   @tell(helper_ids, clock.latest_on(day))

@@ -18,7 +18,10 @@ view NameForm(saved: account.UserName) {
   var draft = Draft.of(saved)
 
   <form edits={edit @draft} key={1} on.submit={await Server.account.rename(form)}>
-    <Field label="Name" value={edit @draft} required autocomplete="name"/>
+    // A draft of one text has no field called "name", so this gives the server's refusals a place.
+    <fieldset name="name">
+      <Field label="Name" value={edit @draft} required autocomplete="name"/>
+    </fieldset>
     <button>"Save name"</button>
   </form>
 }
