@@ -366,8 +366,11 @@ fn take_step(team: Telethon, edit model: Model, step: Step) {
         title: "Live show",
       })))
     }
-    :add_broadcasts(from, more) => for day in today + from..=today + from + more / 2 {
-      if model.broadcasts.add(day) { add_broadcast(admin, march(day)) }
+    :add_broadcasts(from, more) => {
+      (first, last) = (today + from, today + from + more / 2)
+      if days_from(first, last).all(day => model.broadcasts.has(day)) { return }
+      add_broadcast(admin, march(first), march(last))
+      for day in first..=last { _ = model.broadcasts.add(day) }
     }
     :set_last_day(helper, ago) =>
       set_last_day(admin, team.id(["Hal", "Gus"][helper]), ago.map(it => march(today + 1 - it)))
