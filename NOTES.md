@@ -62,14 +62,14 @@
 - A helper can't be added or renamed with another helper's name. Nobody can be invited or renamed with the name of anyone else on the team, even if they're invited or disabled. A helper and a team member may share a name. An admin who is added at start-up is called "Admin", and is never refused.
 - A login can't be added or renamed with the name of another login that the person may see, whatever its kind. The refusal is at the name field, keeps what was typed, and gives the other's name as it's saved and its owner. A login never repeats itself, and a name is free once its login is removed or renamed.
 - The Logins table marks a login "Repeated name" if another in that person's list has the same name, even one that a search or a filter hides. Repeats come from earlier releases, from a handover, or from two owners who can't see each other's logins.
-- A name that has only white space, zero-width characters and Braille blanks is refused at the name field, in the words for an empty one, for a login, a helper or a team member. One that's saved already blocks nothing, and can be kept just as it's written or renamed. A broadcast's title isn't tested for this.
+- A name that has only white space, zero-width characters and Braille blanks is refused at the name field, in the words for an empty one, for a login, a helper or a team member. One that's saved already blocks nothing, and can be kept just as it's written or renamed. A broadcast's title isn't refused for this.
 - Names that already clash block nothing else. Each can be kept just as it's written, but respelling it is a rename, so it's refused while the two still compare the same.
 - Broadcast days are added from today on, up to 31 at a time. Dates are in the years 2000 to 2099.
 - A login whose owner is disabled keeps its plan, and is flagged until it's handed over or they're enabled.
 - A login can be handed to someone who hasn't accepted their invitation, and the list of new owners marks them as invited. Until they accept, it's flagged on the calendar and on its own screen. If they're disabled too, the flag says that instead. An invitation can't be withdrawn from someone who owns a login.
 - From 07:00 in the telethon's zone until the day ends, a login's owner is mailed within an hour of its having a change planned for today, whatever the reason, including a handover. A later mail names only the logins that are new to them that day, and a login is new again once a change to it has been confirmed.
 - A reminder allows the days from its change's day to its last day, apart from the broadcast days that it names. Its owner is mailed a correction if one of those, today or later, becomes a broadcast day, or if the next change's last day is now earlier than the reminder's. That comes within an hour, from 07:00 until the day ends, even on a broadcast day or a day off, and is then the latest reminder. A reminder that's going out anyway serves as the correction, and its subject says so.
-- A correction gives the next change's day and last day. It names every broadcast day from today to that last day, or to the last one that was allowed if that's later. If no change is planned, it says so, and the login is then new again that day.
+- A correction gives the next change's day and last day. It names every broadcast day from today to that last day, and goes on as far as any broadcast day that the reminder allowed. If no change is planned, it says so, and the login is then new again that day.
 - No correction is sent once another change has been confirmed, or for mail from a release that had no corrections. A former or disabled owner gets none, unless they have the login back and can sign in while it still matters.
 - From 07:00 until the day ends, each coordinator and admin who can sign in is mailed within an hour of a login's having a change that needs cover today or on the next two days, even if the login is their own. The mail has the flag's sentence for each such login that they haven't heard of this way that day. A confirmation, a handover or a new day for the change doesn't make it new again.
 - A reminder, a correction or a mail about cover that the mail relay doesn't take is tried again, and says what's true when it's sent. A reminder may then come at night, but the others wait for 07:00. Each can come twice if the server stops just as it's sent, and a reminder can on the day of an upgrade from a release that didn't record what it had mailed. If it isn't known whether a reminder went, both it and the one before are corrected.

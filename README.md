@@ -46,8 +46,8 @@ Of mail (src/reminders.stet and cover.stet):
   - From 07:00, one needs a correction if a day that's recorded as allowed by their latest reminder is today or later and on air, or is after the next change's last day. A confirmation ends that.
 - For each login, the mail is written from the next change's day and last day. It has only broadcast days as days to avoid. They include every one from today to that last day, and every one from today on that's recorded as allowed by the latest reminder.
 - A mail about cover has just the logins that first need cover today or on the next two days. It leaves out those that this coordinator has been mailed about today.
-- A reminder or a correction goes to that owner's address alone, and a mail about cover to a coordinator's alone. Neither goes to someone who is disabled or hasn't accepted their invitation.
-- For both, it's only tested that the mail is sent at all, that it goes by the same plan as the screens, and that it's recorded as sent, along with the days that it allows.
+- A reminder or a correction goes to that owner's address alone, and a mail about cover to a coordinator's alone. None goes to someone who is disabled or hasn't accepted their invitation.
+- For each, it's only tested that the mail is sent at all, that it goes by the same plan as the screens, and that it's recorded as sent, along with the days that it allows.
 
 Of telling and confirming (src/passwords.stet):
 - Recording who was told is accepted exactly when the owner names one or more helpers, who are all listed. Each is then saved as told.
