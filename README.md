@@ -4,6 +4,15 @@ A calendar for a telethon whose short-term helpers share logins. It plans the fe
 
 A coordinator enters leaving dates and broadcast days. Each login's owner records who was told its password, sets how soon it must change, and confirms each change. Owners are mailed on the days when they have one to make: at 07:00, or within an hour if it becomes due later. They get a correction if a day that a reminder allowed goes on air, or its last day moves earlier. Everyone keeps their weekly days off and absences under Days off, and a coordinator gets to anyone's from Team. A change that has to fall on its owner's day off needs cover, and the coordinators are mailed about it from two days before. NOTES.md has the rules.
 
+## Who may do what
+| Person | Sees | Does |
+|-|-|-|
+| Visitor | The sign-in form | Nothing. People join by invitation |
+| Helper | Nothing. Helpers have no account, so they can't find out what's still open to them | Nothing |
+| Login owner | Their own logins, the helpers, the broadcast days, the team's names and their own days off | Adds logins, which they then own, and looks after them. Adds a helper who is missing, with no leaving date. Keeps their own days off |
+| Coordinator | Every login too, and the team's email addresses and days off | Also keeps the helpers, leaving dates, broadcast days, time zone and anyone's days off, hands any login over, and invites and disables login owners |
+| Admin | The same | Also gives roles |
+
 ## Its limits
 
 - **Owners aren't counted as knowing a password.** One who leaves or is disabled causes no change, and isn't shown as able to get in. Add them as a helper, and have the new owner record that they were told.
