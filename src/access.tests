@@ -4,17 +4,19 @@ import server/request_search
 import server/scenarios { TestClient, anonymous, checkpoint }
 import server/two_worlds
 import ../share/joining { anyone_may_join }
-import ./account { joined, mailed_code, signed_in }
+import ./account { joined, signed_in }
 import ./broadcasts { add_broadcast, set_zone }
+import ./dates { march }
 import ./days_off { enter_absence, set_weekly_off }
-import ./helpers { add_helper, march, remove_helper }
+import ./helpers { add_helper, remove_helper }
 import ./logins { Details, add_login, remove_login }
+import ./mailbox { mailed_code }
 import ./main { play }
 import ./owners { account_id, handing_over }
 import ./passwords { confirm, tell }
 import ./people { invited, send_invitation }
-import ./reset
 import ./reports
+import ./reset
 
 // This fails if a user can see or change what's another's, or use what's only for staff. It finds
 // each export by itself, so only what the whole team is meant to share is listed here.

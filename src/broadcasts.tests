@@ -1,7 +1,7 @@
 import test_tabs { css, role }
 import server/scenarios { TestClient, wait }
 import ./account { joined, signed_in }
-import ./helpers { march }
+import ./dates { march }
 import ./main { play }
 
 pub fn add_broadcast(coordinator: TestClient, first: Day, last: Day? = none) {

@@ -1,19 +1,19 @@
 import calls { Edit, Seen }
 import tasks
-import time
 import server/scenarios { Checkpoint, checkpoint, kill, move_clock, set_peer, start, wait }
 import ../share/rota { Weekday }
 import ./account { joined, signed_in }
 import ./broadcasts { Broadcast, add_broadcast }
+import ./dates { day_of_march, march, wait_until }
 import ./days_off { set_weekly_off }
-import ./helpers { add_helper, march, set_last_day }
+import ./helpers { add_helper, set_last_day }
 import ./logins { Details, add_login, remove_login }
+import ./mailbox { lines_to, mail_to }
 import ./main { play }
 import ./owners { account_id, handing_over }
 import ./passwords { confirm, tell }
-import ./plans { Telethon }
-import ./reminders { wait_until }
 import ./people
+import ./plans { Telethon }
 import ./reports
 import ./state { DaysAllowed }
 
@@ -27,16 +27,6 @@ fn hal_leaves_on_thursday(days_allowed: DaysAllowed) -> Telethon {
   ids["Gus"] = add_helper(admin, "Gus", none)
   tell(ann, ids["Instagram"], [ids["Hal"], ids["Gus"]])
   Telethon { admin, ann, bo, ids }
-}
-
-// The lines about logins in all the mail that they've been sent.
-fn lines_to(name: Str, since: Checkpoint) -> List<Text> {
-  since.outgoing_calls("MAIL {name}@example.com")
-    .flat_map(sent => sent.body.lines().filter(line => line.contains(": ")).map(line => Text(line)))
-}
-
-fn subjects_to(name: Str, since: Checkpoint) -> List<Text> {
-  since.outgoing_calls("MAIL {name}@example.com").map(sent => sent.header("subject"))
 }
 
 const by_tuesday: Text = "Instagram: change it today, or by Tue, Mar 9 at the latest."
@@ -54,7 +44,7 @@ test "a reminder is corrected once when a day that it allowed goes on air" with 
     add_broadcast(team.admin, march(6), march(7))
     wait_until(5, 10h)
     expect lines_to("ann", since) == [by_tuesday, "{by_tuesday} {not_at_the_weekend}"]
-    expect subjects_to("ann", since)
+    expect mail_to("ann", since).map(mail => mail.subject)
       == ["1 password to change today", "Correction: 1 password to change today"]
 
     corrected = checkpoint()
@@ -99,7 +89,7 @@ test "a correction comes on a broadcast day, from 07:00, and doesn't say to chan
     for (day, time_of_day) in [(6, 1h * (max(hour, 7) + 1)), (8, 6h)] {
       wait_until(day, time_of_day)
       expect lines_to("ann", since) == ["{from_monday} {not_at_the_weekend}"]
-      expect subjects_to("ann", since) == ["Correction to your reminder"]
+      expect mail_to("ann", since).map(mail => mail.subject) == ["Correction to your reminder"]
     }
   })
 }
@@ -436,8 +426,6 @@ fn Model.check_mail(edit self, team: Telethon, since: Checkpoint) {
   if span.first() == today { _ = @heard.add((owner, today)) }
   if span.is_empty() { _ = @heard.swap_remove((owner, today)) }
 }
-
-fn day_of_march(date: time.Date) -> Int { time.days_between(march(1), date) + 1 }
 
 // Each step is taken at ten to the hour.
 test "no owner is left with a reminder that allows a broadcast day, or a day that's too late" (

@@ -1,23 +1,16 @@
 // days_off.tests describes the telethon that these use. reminders.tests has a model of who is owed
 // a mail.
 import tasks
-import server/scenarios { Checkpoint, checkpoint, kill, move_clock, set_peer, start, wait }
+import server/scenarios { checkpoint, kill, move_clock, set_peer, start, wait }
 import ./account { joined }
+import ./dates { march, wait_until }
 import ./days_off { enter_absence, weekends_off }
-import ./helpers { march }
 import ./logins { add_login }
+import ./mailbox { mail_about }
 import ./main { play }
 import ./owners { account_id, handing_over }
 import ./passwords { confirm, tell }
 import ./people { invited, send_invitation }
-import ./reminders { reminders_to, wait_until }
-
-// The lines about logins in each such mail that they've been sent.
-pub fn cover_mails_to(name: Str, since: Checkpoint) -> List<List<Text>> {
-  since.outgoing_calls("MAIL {name}@example.com")
-    .filter(sent => sent.header("subject").starts_with("Cover is needed"))
-    .map(sent => sent.body.lines().filter(line => line.ends_with("off.")).map(line => Text(line)))
-}
 
 const saturday: Text = "Instagram needs cover on Sat, Mar 6, when ann is off."
 
@@ -32,16 +25,16 @@ test "each coordinator who can sign in is mailed daily from two days before, unt
     expect since.places_reached("needs cover") == []
 
     wait_until(4, 8h)
-    for name in ["admin", "di"] { expect cover_mails_to(name, since) == [[saturday]] }
+    for name in ["admin", "di"] { expect mail_about(:cover, name, since) == [[saturday]] }
     wait_until(4, 12h)
     kill()
     start([])
     wait_until(5, 6h + 59m)
-    for name in ["admin", "di"] { expect cover_mails_to(name, since) == [[saturday]] }
+    for name in ["admin", "di"] { expect mail_about(:cover, name, since) == [[saturday]] }
 
     wait_until(5, 8h)
     for name in ["admin", "di"] {
-      expect cover_mails_to(name, since) == [[saturday], [saturday]]
+      expect mail_about(:cover, name, since) == [[saturday], [saturday]]
     }
 
     expect since.places_reached("needs cover").size == 2 and since.places_reached("Hal") == []
@@ -50,7 +43,7 @@ test "each coordinator who can sign in is mailed daily from two days before, unt
     team.ann.send(handing_over(team.ann, team.id("Instagram"), account_id(team.ann, "cy")))
     handed = checkpoint()
     wait_until(6, 23h)
-    expect reminders_to("cy", handed)
+    expect mail_about(:changes, "cy", handed)
       == [["Instagram: change it today, or by Sun, Mar 7 at the latest."]]
     expect handed.places_reached("needs cover") == []
 
@@ -64,14 +57,14 @@ test "a change that's left until the weekend is first mailed about on Saturday" 
   play(() => {
     (team, since) = (weekends_off(3, [("Hal", 4)]), checkpoint())
     wait_until(6, 6h + 59m)
-    expect cover_mails_to("admin", since) == []
+    expect mail_about(:cover, "admin", since) == []
     wait_until(6, 8h)
-    expect cover_mails_to("admin", since) == [[saturday]]
+    expect mail_about(:cover, "admin", since) == [[saturday]]
 
     // It needs cover again at once, but they've heard of this login today.
     confirm(team.ann, team.id("Instagram"), march(6), [team.id("Hal")])
     wait_until(7, 6h)
-    expect cover_mails_to("admin", since) == [[saturday]]
+    expect mail_about(:cover, "admin", since) == [[saturday]]
   })
 }
 
@@ -85,7 +78,7 @@ test "a later mail names only the logins that are new, even just before midnight
     wait_until(4, each(10h, 23h + 31m, 23h + 59m))
     enter_absence(team.bo, "bo", 6, 6)
     wait(1h)
-    expect cover_mails_to("admin", since) == [
+    expect mail_about(:cover, "admin", since) == [
       [saturday],
       [
         "TikTok needs cover on Sat, Mar 6, when bo is off.",
@@ -108,9 +101,10 @@ test "a mail that the relay didn't take is sent later, but not at night or to so
     if is_overnight { wait_until(5, 1h) }
     set_peer("smtp", :ok)
     wait(1h)
-    expect cover_mails_to("admin", since).size == if is_overnight { 0 } else { 1 }
+    expect mail_about(:cover, "admin", since).size == if is_overnight { 0 } else { 1 }
     if is_overnight { wait_until(5, 8h) }
-    expect cover_mails_to("admin", since) == [[saturday]] and cover_mails_to("di", since) == []
+    expect mail_about(:cover, "admin", since) == [[saturday]]
+      and mail_about(:cover, "di", since) == []
   })
 }
 
@@ -128,7 +122,7 @@ test "edits that are made while a mail is on its way don't repeat it" with scena
       })
 
       wait(2m)
-      expect cover_mails_to("admin", since)
+      expect mail_about(:cover, "admin", since)
         == [["Instagram needs cover on Wed, Mar 3, when ann is off."]]
     })
   })

@@ -3,14 +3,15 @@ import test_tabs { css, role }
 import server/scenarios { TestClient, checkpoint, kill, start, wait }
 import ./account { joined, signed_in }
 import ./broadcasts { add_broadcast, set_zone }
-import ./helpers { add_helper, march }
+import ./dates { march, wait_until }
+import ./helpers { add_helper }
 import ./logins { add_login }
+import ./mailbox { mail_about }
 import ./main { play }
 import ./owners { account_id, handing_over }
 import ./passwords { confirm, tell }
 import ./people { invited, send_invitation }
 import ./plans { Plan, Telethon }
-import ./reminders { reminders_to, wait_until }
 import ./reports { entries_on }
 import ./state { DaysAllowed }
 
@@ -310,12 +311,12 @@ test "a change that's left until the weekend comes to need cover, and can still 
   play(() => {
     (team, since) = (weekends_off(3, [("Hal", 4)]), checkpoint())
     wait_until(5, 8h)
-    expect reminders_to("ann", since) == [["Instagram: change it today."]]
+    expect mail_about(:changes, "ann", since) == [["Instagram: change it today."]]
     expect planned(team) == ["5 to 5 for Hal"]
 
     wait_until(6, 8h)
     expect planned(team) == ["6 to 7 for Hal, needs cover"]
-    expect reminders_to("ann", since)[1..] == [
+    expect mail_about(:changes, "ann", since)[1..] == [
       [
         "Instagram: change it today, or by Sun, Mar 7 at the latest. It needs cover, as you're off.",
       ],

@@ -1,13 +1,8 @@
 import test_tabs { css }
-import time
 import server/scenarios { TestClient, anonymous }
 import ./account { joined, signed_in }
+import ./dates { march }
 import ./main { play }
-
-// Scenes start on March 1. A day past the month's end, or before its start, is counted on from it.
-pub fn march(day: Int) -> Day {
-  time.Date.of(2027, 3, 1)?.plus_days(day - 1) else panic("that's in this century")
-}
 
 // Returns the new helper's id.
 pub fn add_helper(coordinator: TestClient, name: Name, last_day: Day?) -> Text {

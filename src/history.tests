@@ -1,7 +1,7 @@
 import calls { Edit }
 import test_tabs { css }
 import server/scenarios { wait }
-import ./helpers { march }
+import ./dates { march }
 import ./logins { Details }
 import ./main { play }
 import ./owners { account_id, handing_over }

@@ -5,15 +5,16 @@ import server/scenarios {
 }
 import ./account { rename_to, signed_in }
 import ./broadcasts { add_broadcast }
+import ./dates { march, wait_until }
 import ./days_off { enter_absence }
-import ./helpers { listed, march, rename_helper }
+import ./helpers { listed, rename_helper }
 import ./logins { Details, listed_for, rename_login }
 import ./lookalikes { is_refused_as_blank }
+import ./mailbox { mail_about }
 import ./owners { account_id, handing_over }
 import ./passwords { confirm, confirming, tell, who_knows }
 import ./people { accept_invitation, invited, send_invitation }
 import ./plans { telethon }
-import ./reminders { reminders_to, wait_until }
 import ./reports
 import ./reset
 
@@ -183,7 +184,7 @@ test "logins that already share a name are planned, reminded of, confirmed and h
     wait_until(6, 6h)
     since = checkpoint()
     wait(2h)
-    expect reminders_to("ann", since).map(lines => lines.sorted()) == [
+    expect mail_about(:changes, "ann", since).map(lines => lines.sorted()) == [
       [
         "Instagram: change it today.",
         "instagram: change it today, or by Mon, Mar 8 at the latest.",
@@ -228,7 +229,7 @@ test "a reminder from before corrections is neither corrected nor sent again" wi
     wait_until(2, 6h)
     expect since.outgoing_calls("MAIL") == []
     wait_until(2, 8h)
-    expect reminders_to("ann", since) == [
+    expect mail_about(:changes, "ann", since) == [
       [
         "Instagram: change it today, or by Fri, Mar 5 at the latest. Don't change it on Wed, Mar 3, when the telethon is on air.",
       ],

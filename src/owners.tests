@@ -3,7 +3,7 @@ import tasks
 import test_tabs { css }
 import server/scenarios { TestClient, anonymous, checkpoint, kill, start, wait }
 import ./account { joined, signed_in }
-import ./helpers { march }
+import ./dates { march }
 import ./logins { add_login }
 import ./main { play }
 import ./passwords { confirm, who_knows }

@@ -3,7 +3,8 @@ import test_tabs { BrowserTab, css, role }
 import server/scenarios { TestClient, kill, start, wait }
 import ./account { joined, signed_in }
 import ./broadcasts { add_broadcast, set_zone }
-import ./helpers { add_helper, listed, march }
+import ./dates { march }
+import ./helpers { add_helper, listed }
 import ./logins { add_login, remove_login }
 import ./main { play }
 import ./reports

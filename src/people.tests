@@ -1,10 +1,11 @@
 import calls { CallError, Edit }
 import tasks
-import test_tabs { css, open_tab }
+import test_tabs { css }
 import unicode
 import server/scenarios { Checkpoint, TestClient, anonymous, checkpoint, kill, start }
-import ./account { mailed_code, rename_to, signed_in }
+import ./account { rename_to, signed_in }
 import ./helpers { add_helper, rename_helper }
+import ./mailbox { mailed_code }
 import ./main { play }
 import ./owners
 import ./people

@@ -2,8 +2,9 @@ import test_tabs { BrowserTab, css, role }
 import server/scenarios { TestClient, wait }
 import ./account { joined, signed_in }
 import ./broadcasts { add_broadcast }
+import ./dates { march }
 import ./days_off { enter_absence, set_weekly_off }
-import ./helpers { add_helper, march, set_last_day }
+import ./helpers { add_helper, set_last_day }
 import ./logins { add_login }
 import ./main { play }
 import ./passwords { confirm, tell }

@@ -2,16 +2,16 @@ import calls { Edit, Seen }
 import tasks
 import test_tabs { css }
 import server/scenarios {
-  Checkpoint, TestClient, checkpoint, kill, last_as_reply, move_clock, set_disk_fault, set_peer,
-  start, wait,
+  Checkpoint, TestClient, checkpoint, kill, move_clock, set_disk_fault, set_peer, start, wait,
 }
 import ../share/rota { Weekday }
 import ./account { joined, signed_in }
 import ./broadcasts { Broadcast, add_broadcast, set_zone }
-import ./cover { cover_mails_to }
+import ./dates { march, wait_until }
 import ./days_off
-import ./helpers { add_helper, march, set_last_day }
+import ./helpers { add_helper, set_last_day }
 import ./logins { add_login }
+import ./mailbox { lines_to, mail_about, mail_to }
 import ./main { play }
 import ./owners { account_id, handing_over }
 import ./passwords { confirm, tell }
@@ -20,35 +20,29 @@ import ./plans { Telethon, telethon }
 import ./reports
 import ./roles { Role }
 
-fn count_mail(name: Str, since: Checkpoint) -> Int {
-  since.outgoing_calls("MAIL {name}@example.com").size
-}
-
-fn first_line(name: Str, since: Checkpoint) -> Text {
-  copy last_as_reply(since.outgoing_calls("MAIL {name}@example.com")).body.lines()[0]
-}
-
 test "an owner is reminded once a day until they confirm, even across a restart" with scenarios {
   play(() => {
     (team, since) = (telethon(), checkpoint())
     wait(2h)
-    expect (count_mail("bo", since), count_mail("ann", since)) == (1, 0)
-    expect first_line("bo", since) == "JustGiving: change it today, as a deadline has been missed."
+    expect (mail_to("bo", since).size, mail_to("ann", since).size) == (1, 0)
+    expect mail_to("bo", since).last()?.lines
+      == ["JustGiving: change it today, as a deadline has been missed."]
     expect ["Gus", "Ida", "Max"].all(helper => since.places_reached(helper).is_empty())
 
     kill()
     start([])
     wait(19h)
-    expect count_mail("bo", since) == 1
+    expect mail_to("bo", since).size == 1
     wait(2h)
-    expect count_mail("bo", since) == 2
+    expect mail_to("bo", since).size == 2
 
     confirm(team.bo, team.id("JustGiving"), march(2), [team.id("Ida")])
     wait(24h * 3)
-    expect count_mail("bo", since) == 2
+    expect mail_to("bo", since).size == 2
     wait(24h)
-    expect first_line("bo", since) == "JustGiving: change it today, or by Sun, Mar 7 at the latest."
-    expect first_line("ann", since) == "Instagram: change it today."
+    expect mail_to("bo", since).last()?.lines
+      == ["JustGiving: change it today, or by Sun, Mar 7 at the latest."]
+    expect mail_to("ann", since).last()?.lines == ["Instagram: change it today."]
   })
 }
 
@@ -57,9 +51,9 @@ test "reminders wait for the telethon's own morning" with scenarios {
     (team, since) = (telethon(), checkpoint())
     set_zone(team.admin, "America/Los_Angeles")  // It's just after 01:00 there.
     wait(5h + 30m)
-    expect count_mail("bo", since) == 0
+    expect mail_to("bo", since).size == 0
     wait(1h)
-    expect count_mail("bo", since) == 1
+    expect mail_to("bo", since).size == 1
   })
 }
 
@@ -71,27 +65,12 @@ test "nobody is reminded on a broadcast day, or once they're disabled" with scen
     wait(24h * 10 + 15h)
     on_air = checkpoint()
     wait(24h * 3)
-    expect count_mail("ann", from_the_start) == 6 and count_mail("ann", on_air) == 0
-    expect count_mail("bo", from_the_start) == 0
+    expect mail_to("ann", from_the_start).size == 6 and mail_to("ann", on_air).size == 0
+    expect mail_to("bo", from_the_start).size == 0
   })
 }
 
 // ## Changes that become due during the day
-
-// The lines about logins in each reminder or correction that they've been sent.
-pub fn reminders_to(name: Str, since: Checkpoint) -> List<List<Text>> {
-  since.outgoing_calls("MAIL {name}@example.com")
-    .filter(sent => {
-      subject = sent.header("subject")
-      subject.ends_with("to change today") or subject.starts_with("Correction")
-    })
-    .map(sent => sent.body.lines().filter(line => line.contains(": ")).map(line => Text(line)))
-}
-
-// Waits until this time in UTC, on this day of March.
-pub fn wait_until(day: Int, time_of_day: Duration) {
-  wait(Duration.from_ms((march(day).start_of_day() + time_of_day).ms() - checkpoint().at))
-}
 
 // Ann owns Instagram and TikTok, which allow a day. Hal and Ida know the one, and Jo the other.
 // Nobody has a leaving date.
@@ -115,7 +94,7 @@ test "a change that becomes due is mailed within the hour, and again only after 
     wait_until(2, 10h)
     set_last_day(team.admin, team.id("Hal"), march(1))
     wait_until(2, 11h)
-    expect reminders_to("ann", since) == [[instagram_is_due]]
+    expect mail_about(:changes, "ann", since) == [[instagram_is_due]]
 
     wait_until(2, 11h + 30m)
     kill()
@@ -123,11 +102,11 @@ test "a change that becomes due is mailed within the hour, and again only after 
     wait_until(2, 12h)
     confirm(team.ann, team.id("Instagram"), march(2), [team.id("Ida")])
     wait_until(2, 14h)
-    expect reminders_to("ann", since) == [[instagram_is_due]]
+    expect mail_about(:changes, "ann", since) == [[instagram_is_due]]
 
     set_last_day(team.admin, team.id("Ida"), march(1))
     wait_until(2, 15h)
-    expect reminders_to("ann", since) == [[instagram_is_due], [instagram_is_due]]
+    expect mail_about(:changes, "ann", since) == [[instagram_is_due], [instagram_is_due]]
   })
 }
 
@@ -137,18 +116,18 @@ test "a later mail names only what's new to its owner, such as a login that's ha
     (team, since) = (quiet_telethon(), checkpoint())
     set_last_day(team.admin, team.id("Jo"), march(1))
     wait_until(2, 7h + 1m)
-    expect reminders_to("ann", since) == [[tiktok_is_due]]
+    expect mail_about(:changes, "ann", since) == [[tiktok_is_due]]
 
     wait_until(2, 10h)
     set_last_day(team.admin, team.id("Hal"), march(1))
     wait_until(2, 14h)
     team.ann.send(handing_over(team.ann, team.id("TikTok"), account_id(team.ann, "bo")))
     wait_until(2, 15h)
-    expect reminders_to("bo", since) == [[tiktok_is_due]]
+    expect mail_about(:changes, "bo", since) == [[tiktok_is_due]]
 
     team.bo.send(handing_over(team.bo, team.id("TikTok"), account_id(team.bo, "ann")))
     wait_until(3, 6h)
-    expect reminders_to("ann", since) == [[tiktok_is_due], [instagram_is_due]]
+    expect mail_about(:changes, "ann", since) == [[tiktok_is_due], [instagram_is_due]]
   })
 }
 
@@ -158,7 +137,7 @@ test "a change that becomes due just before midnight is mailed that day" with sc
     wait_until(2, 23h + each(0m, 29m, 31m, 59m))
     set_last_day(team.admin, team.id("Hal"), march(1))
     wait_until(3, 6h)
-    expect reminders_to("ann", since) == [[instagram_is_due]]
+    expect mail_about(:changes, "ann", since) == [[instagram_is_due]]
   })
 }
 
@@ -168,11 +147,12 @@ test "an invitee isn't reminded until they accept, and then is within the hour" 
     set_last_day(team.admin, team.id("Hal"), march(1))
     team.ann.send(handing_over(team.ann, team.id("Instagram"), send_invitation(team.admin, "cy")))
     wait_until(2, each(10h, 23h + 59m))
-    expect reminders_to("cy", since) == []
+    expect mail_about(:changes, "cy", since) == []
 
     accept_invitation("cy", since)
     wait(1h)
-    expect reminders_to("cy", since) == [[instagram_is_due]] and reminders_to("ann", since) == []
+    expect mail_about(:changes, "cy", since) == [[instagram_is_due]]
+      and mail_about(:changes, "ann", since) == []
   })
 }
 
@@ -191,7 +171,7 @@ test "changes that are made while a mail is on its way are each mailed once" wit
       })
 
       wait(2m)
-      expect reminders_to("ann", since) == [[instagram_is_due], [tiktok_is_due]]
+      expect mail_about(:changes, "ann", since) == [[instagram_is_due], [tiktok_is_due]]
     })
   })
 }
@@ -205,9 +185,9 @@ test "a reminder that the relay didn't take is sent once it's back" with scenari
     wait_until(2, 13h)
     set_peer("smtp", :ok)
     wait_until(2, 13h + 15m)
-    expect reminders_to("ann", since) == [[instagram_is_due]]
+    expect mail_about(:changes, "ann", since) == [[instagram_is_due]]
     wait_until(3, 6h)
-    expect reminders_to("ann", since) == [[instagram_is_due]]
+    expect mail_about(:changes, "ann", since) == [[instagram_is_due]]
   })
 }
 
@@ -223,7 +203,7 @@ test "what was mailed is remembered while a time zone could bring its day back, 
     wait(35m)
     set_zone(team.admin, "Pacific/Pago_Pago")
     wait(1h)
-    expect count_mail("bo", since) == 0
+    expect mail_to("bo", since).size == 0
 
     confirm(team.bo, team.id("JustGiving"), march(2))
     expect scenarios.stored_rows("reminded").size == 1
@@ -258,8 +238,8 @@ test "a change that can wait across a broadcast says so on both screens and in t
     }
 
     wait(24h * 4)
-    expect first_line("ann", since)
-      == "Instagram: change it today, or by Tue, Mar 9 at the latest. {warning}"
+    expect mail_to("ann", since).last()?.lines
+      == ["Instagram: change it today, or by Tue, Mar 9 at the latest. {warning}"]
   })
 }
 
@@ -272,7 +252,8 @@ test "broadcasts before a change or after its last day aren't named" with scenar
 
     for shown in timing_on_screens(ann, instagram) { expect shown == ["Mon, Mar 8 at the latest"] }
     wait(24h * 4)
-    expect first_line("ann", since) == "Instagram: change it today, or by Mon, Mar 8 at the latest."
+    expect mail_to("ann", since).last()?.lines
+      == ["Instagram: change it today, or by Mon, Mar 8 at the latest."]
   })
 }
 
@@ -320,8 +301,8 @@ test "whatever is on air, no screen or mail lets a change wait across it unnamed
 
     move_clock(24h * time.days_between(march(1), changes[0].day))
     wait(1h, jumps: 4)
-    expect first_line("ann", since).cut_text(". ").1.map(it => Text(it))
-      == warning_for(changes[0], on_air)
+    line = lines_to("ann", since).last() else panic("no mail has come")
+    expect line.cut_text(". ").1.map(it => Text(it)) == warning_for(changes[0], on_air)
   })
 }
 
@@ -492,14 +473,14 @@ fn owner_of(team: Telethon, model: Model, login_id: Str) -> TestClient? {
 
 fn mailed_since(since: Checkpoint) -> List<(Text, Text)> {
   owner_names.flat_map(owner => {
-    lines = reminders_to(owner, since).flat_map(sent => sent)
+    lines = mail_about(:changes, owner, since).flat_map(sent => sent)
     lines.map(line => (owner, Text(line.cut(':').0)))
   })
 }
 
 fn warned_since(since: Checkpoint) -> List<(Text, Text)> {
   (owner_names + ["admin"]).flat_map(name => {
-    cover_mails_to(name, since).flat_map(sent => sent).map(line => (name, line))
+    mail_about(:cover, name, since).flat_map(sent => sent).map(line => (name, line))
   })
 }
 

@@ -4,13 +4,13 @@ import test_tabs { BrowserTab, css }
 import server/scenarios { wait }
 import ./account { signed_in }
 import ./broadcasts { add_broadcast }
+import ./dates { march }
 import ./days_off { enter_absence, set_weekly_off, weekends_off }
-import ./helpers { march }
 import ./main { play }
 import ./owners { account_id }
 import ./passwords { confirm, tell }
-import ./plans { telethon }
 import ./people
+import ./plans { telethon }
 
 test "a coordinator's calendar has every login's changes and problems" with scenarios, test_tabs {
   play(() => {

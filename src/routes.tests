@@ -3,13 +3,13 @@
 // mutations that set the plan's inputs, and the page.
 import calls { Edit, Seen }
 import test_tabs { css }
-import time
 import server/scenarios { TestClient, kill, start, wait }
 import ../share/rota { Weekday }
 import ./account { joined, signed_in }
 import ./broadcasts { Broadcast, add_broadcast, set_zone }
+import ./dates { day_of_march, march }
 import ./days_off { enter_absence, set_weekly_off }
-import ./helpers { add_helper, march, set_last_day }
+import ./helpers { add_helper, set_last_day }
 import ./logins { Details, add_login }
 import ./main { play }
 import ./owners { account_id, handing_over }
@@ -146,12 +146,11 @@ fn Model.problem(self, who: Who) -> Problem? {
 }
 
 fn titles(people: [Who]) -> List<Text> { people.map(who => Text(who.title)) }
-fn in_march(date: time.Date) -> Int { time.days_between(march(1), date) + 1 }
 
 fn check_knowledge(report: Report, model: Model) {
-  expect in_march(report.today) == model.today()
-  expect report.knowledge.changed_on.map(day => in_march(day)) == model.changes
-  expect report.knowledge.holders.map(it => (it.name, in_march(it.told_on))).sorted()
+  expect day_of_march(report.today) == model.today()
+  expect report.knowledge.changed_on.map(day => day_of_march(day)) == model.changes
+  expect report.knowledge.holders.map(it => (it.name, day_of_march(it.told_on))).sorted()
     == Who.all.filter_map(who => (Text(who.title), model.day_of(try model.told_at.get(who))))
   expect report.waiting.map(waiter => waiter.name)
     == titles(Who.all.filter(who => model.waiting.has(who) and model.is_here(who, model.today())))
@@ -164,7 +163,7 @@ fn check_plan(report: Report, model: Model) {
 
   var remaining = copy leavers
   for change in changes {
-    day = in_march(change.day)
+    day = day_of_march(change.day)
     gone = remaining.filter(who => not model.is_here(who, day))
 
     // The most urgent leaver's change takes in everyone that it can.
@@ -183,12 +182,12 @@ fn check_plan(report: Report, model: Model) {
       .filter(it => gone.all(who => model.days_that_serve(who).has(it)))
     working = shared.filter(it => not model.is_off(it))
     span = if working.is_empty() { shared } else { working }
-    expect span.first() == day and span.last() == in_march(change.latest_day)
+    expect span.first() == day and span.last() == day_of_march(change.latest_day)
     expect change.needs_cover == working.is_empty()
     expect model.is_off(day) == gone.any(who => model.has_only_days_off(who))
     for who in gone {
       leaver = report.plan.leavers.first_where(it => it.name == who.title) else panic("not listed")
-      expect in_march(leaver.deadline) == model.last_days[who] + model.days_allowed
+      expect day_of_march(leaver.deadline) == model.last_days[who] + model.days_allowed
       expect leaver.shut_out_on == change.day and leaver.problem == model.problem(who)
     }
   }

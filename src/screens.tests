@@ -3,8 +3,9 @@ import test_tabs { BoundingBox, css, role }
 import server/scenarios { TestClient, wait }
 import ./account { joined, rename_to, signed_in }
 import ./broadcasts
+import ./dates { march }
 import ./days_off { set_weekly_off }
-import ./helpers { add_helper, march }
+import ./helpers { add_helper }
 import ./logins { add_login }
 import ./main { play }
 import ./owners { account_id, handing_over }

@@ -2,10 +2,9 @@
 // one were weakened.
 
 import tzdata
+import ./dates { march }
 
 const coordinator = Role.coordinator.rank()
-
-fn march(day: Int) -> Day { time.Date.of(2027, 3, day) else panic("March has that day") }
 
 fn noon(day: Int) -> Moment { march(day).start_of_day() + 12h }
 
