@@ -8,6 +8,17 @@ pub fn add_broadcast(coordinator: TestClient, first: Day, last: Day? = none) {
   coordinator.send(Server.broadcasts.add("Live show", first, last))
 }
 
+pub fn remove_broadcast(coordinator: TestClient, day: Day) {
+  coordinator.send(Server.broadcasts.remove(Seen.of(Broadcast { day, title: "Live show" })))
+}
+
+// These are far enough apart to move today by one day or two, and have no summer time.
+pub table Place | zone: Str            | hours_ahead: Int {
+  utc           | "UTC"                | 0
+  east          | "Pacific/Kiritimati" | 14
+  west          | "Pacific/Pago_Pago"  | -11
+}
+
 pub fn set_zone(coordinator: TestClient, name: Str) {
   seen = coordinator.send(Server.broadcasts.schedule()).time_zone
   _ = coordinator.send(Server.broadcasts.set_time_zone(Edit.of(some(seen), some(Text(name)))))
@@ -54,8 +65,7 @@ test "an owner sees the broadcast days, but can't change them" with scenarios, t
     expect tab.is_visible("On air today")
     expect not tab.is_visible("Add") and not tab.is_visible("Remove Mon, Mar 1")
 
-    seen = Seen.of(Broadcast { day: march(1), title: "Live show" })
-    expect ann.send(Server.broadcasts.remove(seen)) fails e and e.kind is :forbidden
+    expect remove_broadcast(ann, march(1)) fails e and e.kind is :forbidden
     expect add_broadcast(ann, march(2)) fails e and e.kind is :forbidden
     expect set_zone(ann, "Asia/Tokyo") fails e and e.kind is :forbidden
   })

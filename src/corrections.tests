@@ -1,33 +1,24 @@
-import calls { Edit, Seen }
+import calls { Edit }
 import tasks
 import server/scenarios { Checkpoint, checkpoint, kill, move_clock, set_peer, start, wait }
 import ../share/rota { Weekday }
-import ./account { joined, signed_in }
-import ./broadcasts { Broadcast, add_broadcast }
+import ./account { signed_in }
+import ./broadcasts { add_broadcast, remove_broadcast }
 import ./dates { day_of_march, march, wait_until }
 import ./days_off { set_weekly_off }
-import ./helpers { add_helper, set_last_day }
-import ./logins { Details, add_login, remove_login }
+import ./helpers { set_last_day }
+import ./logins { remove_login, set_days_allowed }
 import ./mailbox { lines_to, mail_to }
 import ./main { play }
 import ./owners { account_id, handing_over }
-import ./passwords { confirm, tell }
+import ./passwords { confirm }
 import ./people
-import ./plans { Telethon }
 import ./reports
-import ./state { DaysAllowed }
+import ./state { Name }
+import ./telethons { Telethon, instagram_only }
 
-// Ann owns Instagram. Hal knows it and leaves on Thursday, March 4, and Gus knows it and is
-// staying.
-fn hal_leaves_on_thursday(days_allowed: DaysAllowed) -> Telethon {
-  (admin, ann, bo) = (signed_in("admin"), joined("ann"), joined("bo"))
-  var ids = Map<Text, Text>()
-  ids["Instagram"] = add_login(ann, "Instagram", days_allowed)
-  ids["Hal"] = add_helper(admin, "Hal", march(4))
-  ids["Gus"] = add_helper(admin, "Gus", none)
-  tell(ann, ids["Instagram"], [ids["Hal"], ids["Gus"]])
-  Telethon { admin, ann, bo, ids }
-}
+// Hal leaves on Thursday, March 4, and Gus is staying.
+const hal_and_gus: List<(Name, Int?)> = [("Hal", 4), ("Gus", none)]
 
 const by_tuesday: Text = "Instagram: change it today, or by Tue, Mar 9 at the latest."
 const from_monday: Text = "Instagram: change it on Mon, Mar 8, or by Tue, Mar 9 at the latest."
@@ -37,7 +28,7 @@ const not_at_the_weekend: Text =
 
 test "a reminder is corrected once when a day that it allowed goes on air" with scenarios {
   play(() => {
-    (team, since) = (hal_leaves_on_thursday(5), checkpoint())
+    (team, since) = (instagram_only(5, hal_and_gus), checkpoint())
     wait_until(5, 9h)
     expect lines_to("ann", since) == [by_tuesday]
 
@@ -59,7 +50,7 @@ test "a reminder is corrected once when a day that it allowed goes on air" with 
 
 test "there's no correction after a confirmation, or for a day that wasn't allowed" with scenarios {
   play(() => {
-    team = hal_leaves_on_thursday(5)
+    team = instagram_only(5, hal_and_gus)
     wait_until(5, 9h)
     since = checkpoint()
     if each(false, true) {
@@ -77,7 +68,7 @@ test "there's no correction after a confirmation, or for a day that wasn't allow
 test "a correction comes on a broadcast day, from 07:00, and doesn't say to change it today"
     with scenarios {
   play(() => {
-    (team, hour) = (hal_leaves_on_thursday(5), each(2, 9))
+    (team, hour) = (instagram_only(5, hal_and_gus), each(2, 9))
     wait_until(6, 1h * hour)
     since = checkpoint()
     add_broadcast(team.admin, march(6), march(7))
@@ -96,7 +87,7 @@ test "a correction comes on a broadcast day, from 07:00, and doesn't say to chan
 
 test "a reminder is corrected when its last day moves earlier, and only then" with scenarios {
   play(() => {
-    (team, since) = (hal_leaves_on_thursday(3), checkpoint())
+    (team, since) = (instagram_only(3, hal_and_gus), checkpoint())
     wait_until(5, 9h)
     by_sunday: Text = "Instagram: change it today, or by Sun, Mar 7 at the latest."
     last_day = each(2, 20)
@@ -111,7 +102,7 @@ test "a reminder is corrected when its last day moves earlier, and only then" wi
 test "the morning's reminder serves as a correction, and names a broadcast after its last day"
     with scenarios {
   play(() => {
-    team = hal_leaves_on_thursday(5)
+    team = instagram_only(5, hal_and_gus)
     wait_until(6, 2h)
     since = checkpoint()
     add_broadcast(team.admin, march(9), march(10))
@@ -125,7 +116,7 @@ test "the morning's reminder serves as a correction, and names a broadcast after
 test "a correction says if a deadline can't be met, and that the change needs cover"
     with scenarios {
   play(() => {
-    team = hal_leaves_on_thursday(1)
+    team = instagram_only(1, hal_and_gus)
     wait_until(5, 23h + 59m)
     set_weekly_off(team.ann, "ann", [6])
     since = checkpoint()
@@ -140,7 +131,7 @@ test "a correction says if a deadline can't be met, and that the change needs co
 test "a correction says if no change is planned, and the owner hears if one is due after all"
     with scenarios {
   play(() => {
-    team = hal_leaves_on_thursday(5)
+    team = instagram_only(5, hal_and_gus)
     wait_until(5, 9h)
     since = checkpoint()
     set_last_day(team.admin, team.id("Hal"), none)
@@ -160,7 +151,7 @@ test "a correction says if no change is planned, and the owner hears if one is d
 
 test "a correction waits for someone who is disabled, or has handed the login over" with scenarios {
   play(() => {
-    team = hal_leaves_on_thursday(5)
+    team = instagram_only(5, hal_and_gus)
     (instagram, ann) = (team.id("Instagram"), account_id(team.admin, "ann"))
     wait_until(6, 9h + 10m)
     (since, is_handed_over) = (checkpoint(), each(false, true))
@@ -187,7 +178,7 @@ test "a correction waits for someone who is disabled, or has handed the login ov
 
 test "what a reminder allowed is kept only while it could matter" with scenarios {
   play(() => {
-    team = hal_leaves_on_thursday(2)
+    team = instagram_only(2, hal_and_gus)
     wait_until(5, 9h)
     confirm(team.ann, team.id("Instagram"), march(5))
     expect scenarios.stored_rows("advised").size == 1
@@ -208,7 +199,7 @@ const friday_is_on_air: Text = "Instagram: change it on Sat, Mar 6, or by Tue, M
 
 test "a correction that the relay didn't take is sent later, but not at night" with scenarios {
   play(() => {
-    team = hal_leaves_on_thursday(5)
+    team = instagram_only(5, hal_and_gus)
     wait_until(5, 22h)
     since = checkpoint()
     set_peer("smtp", :down)
@@ -224,7 +215,7 @@ test "a correction that the relay didn't take is sent later, but not at night" w
 
 test "a reminder that never went isn't corrected" with scenarios {
   play(() => {
-    (team, since) = (hal_leaves_on_thursday(5), checkpoint())
+    (team, since) = (instagram_only(5, hal_and_gus), checkpoint())
     wait_until(5, 6h)
     set_peer("smtp", :down)
     wait_until(5, 9h)
@@ -238,7 +229,7 @@ test "a reminder that never went isn't corrected" with scenarios {
 test "a reminder is corrected if its day goes on air while it's on its way, even after a crash"
     with scenarios {
   play(() => {
-    (team, since) = (hal_leaves_on_thursday(5), checkpoint())
+    (team, since) = (instagram_only(5, hal_and_gus), checkpoint())
     wait_until(5, 6h + 59m + 50s)
     set_peer("smtp", :slow(5s))
     expect scenarios.becomes_true(1m, () => lines_to("ann", since) == [by_tuesday])
@@ -256,7 +247,7 @@ test "a reminder is corrected if its day goes on air while it's on its way, even
 test "broadcasts that are added at the same time are all named" with scenarios {
   set_time_limit(2m)
   play(() => {
-    team = hal_leaves_on_thursday(5)
+    team = instagram_only(5, hal_and_gus)
     wait_until(5, 23h + 50m)
     since = checkpoint()
     set_peer("smtp", :slow(5s))
@@ -351,10 +342,7 @@ fn take_step(team: Telethon, edit model: Model, step: Step) {
       day = today + ahead
       if model.broadcasts.add(day) { return add_broadcast(admin, march(day)) }
       _ = model.broadcasts.swap_remove(day)
-      admin.send(Server.broadcasts.remove(Seen.of(Broadcast {
-        day: march(day),
-        title: "Live show",
-      })))
+      remove_broadcast(admin, march(day))
     }
     :add_broadcasts(from, more) => {
       (first, last) = (today + from, today + from + more / 2)
@@ -364,11 +352,7 @@ fn take_step(team: Telethon, edit model: Model, step: Step) {
     }
     :set_last_day(helper, ago) =>
       set_last_day(admin, team.id(["Hal", "Gus"][helper]), ago.map(it => march(today + 1 - it)))
-    :allow(days_allowed) => if can_sign_in {
-      was = admin.send(Server.reports.one(login)).details
-      change = Edit.of(was, Details { ..was, days_allowed })
-      _ = signed_in(owner).send(Server.logins.update(login, change))
-    }
+    :allow(days) => if can_sign_in { set_days_allowed(signed_in(owner), login, days) }
     :set_day_off(ahead) => {
       id = team.id(owner)
       was = admin.send(Server.days_off.of_person(id)).rota.weekdays_off
@@ -434,7 +418,7 @@ test "no owner is left with a reminder that allows a broadcast day, or a day tha
 ) with scenarios {
   set_time_limit(5m)
   play(() => {
-    var team = hal_leaves_on_thursday(days_allowed), model = Model {}
+    var team = instagram_only(days_allowed, hal_and_gus), model = Model {}
     for name in model.owners { team.ids[name] = account_id(team.admin, name) }
     wait_until(1, 9h + 50m)
     from_the_start = checkpoint()

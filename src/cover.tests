@@ -1,16 +1,16 @@
-// days_off.tests describes the telethon that these use. reminders.tests has a model of who is owed
-// a mail.
+// reminders.tests has a model of who is owed a mail about cover.
 import tasks
 import server/scenarios { checkpoint, kill, move_clock, set_peer, start, wait }
 import ./account { joined }
 import ./dates { march, wait_until }
-import ./days_off { enter_absence, weekends_off }
+import ./days_off { enter_absence }
 import ./logins { add_login }
 import ./mailbox { mail_about }
 import ./main { play }
 import ./owners { account_id, handing_over }
 import ./passwords { confirm, tell }
 import ./people { invited, send_invitation }
+import ./telethons { weekends_off }
 
 const saturday: Text = "Instagram needs cover on Sat, Mar 6, when ann is off."
 

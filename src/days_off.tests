@@ -5,15 +5,14 @@ import ./account { joined, signed_in }
 import ./broadcasts { add_broadcast, set_zone }
 import ./dates { march, wait_until }
 import ./helpers { add_helper }
-import ./logins { add_login }
 import ./mailbox { mail_about }
 import ./main { play }
 import ./owners { account_id, handing_over }
 import ./passwords { confirm, tell }
 import ./people { invited, send_invitation }
-import ./plans { Plan, Telethon }
+import ./plans { Plan }
 import ./reports { entries_on }
-import ./state { DaysAllowed }
+import ./telethons { Telethon, weekends_off }
 
 fn rota_for(user: TestClient, name: Str) -> Rota {
   user.send(Server.days_off.of_person(account_id(user, name))).rota
@@ -189,32 +188,12 @@ test "a coordinator's links fit in the bar on a tablet" with scenarios, test_tab
 
 // ## Planning around them
 
-// Ann owns Instagram, and is off on Saturdays and Sundays. These helpers know its password, and
-// leave on these days of March.
-pub fn weekends_off(days_allowed: DaysAllowed, leavers: [(Str, Int)]) -> Telethon {
-  var team = Telethon {
-    admin: signed_in("admin"),
-    ann: joined("ann"),
-    bo: joined("bo"),
-    ids: Map(),
-  }
-
-  set_weekly_off(team.ann, "ann", [6, 7])
-  team.ids["Instagram"] = add_login(team.ann, "Instagram", days_allowed)
-  for (name, day) in leavers {
-    team.ids[name] = add_helper(team.admin, name, march(day))
-    tell(team.ann, team.id("Instagram"), [team.id(name)])
-  }
-
-  team
-}
-
 fn instagram_plan(team: Telethon) -> Plan {
   team.admin.send(Server.reports.one(team.id("Instagram"))).plan
 }
 
 // Each change's day and last day in March, and whom it shuts out.
-pub fn planned(team: Telethon) -> List<Text> {
+fn planned(team: Telethon) -> List<Text> {
   instagram_plan(team).changes.map(change => {
     cover = if change.needs_cover { ", needs cover" } else { "" }
     "{change.day.day} to {change.latest_day.day} for {change.shuts_out.join(" and ")}{cover}"

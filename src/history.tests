@@ -1,12 +1,11 @@
-import calls { Edit }
 import test_tabs { css }
 import server/scenarios { wait }
 import ./dates { march }
-import ./logins { Details }
+import ./logins { set_days_allowed }
 import ./main { play }
 import ./owners { account_id, handing_over }
 import ./passwords { confirm }
-import ./plans { telethon }
+import ./telethons { telethon }
 
 test "a login's history says who did what, and goes with it to a new owner"
     with scenarios, test_tabs {
@@ -15,8 +14,7 @@ test "a login's history says who did what, and goes with it to a new owner"
     login = team.id("JustGiving")
     wait(48h)
     confirm(team.bo, login, march(2), [team.id("Max"), team.id("Max")])
-    was = Details { name: "JustGiving", days_allowed: 2 }
-    _ = team.bo.send(Server.logins.update(login, Edit.of(was, Details { ..was, days_allowed: 9 })))
+    set_days_allowed(team.bo, login, 9)
     team.admin.send(handing_over(team.admin, login, account_id(team.admin, "ann")))
 
     tab = team.ann.open_tab("/logins/{login}")

@@ -21,6 +21,11 @@ pub fn rename_login(owner: TestClient, id: Str, name: Name) {
   _ = owner.send(Server.logins.update(id, Edit.of(seen, Details { ..seen, name })))
 }
 
+pub fn set_days_allowed(owner: TestClient, id: Str, days_allowed: DaysAllowed) {
+  seen = owner.send(Server.reports.one(id)).details
+  _ = owner.send(Server.logins.update(id, Edit.of(seen, Details { ..seen, days_allowed })))
+}
+
 test "an owner adds a login, edits it and removes it" with scenarios, test_tabs {
   play(() => {
     tab = joined("ann").open_tab("/logins")

@@ -14,9 +14,9 @@ import ./mailbox { mail_about }
 import ./owners { account_id, handing_over }
 import ./passwords { confirm, confirming, tell, who_knows }
 import ./people { accept_invitation, invited, send_invitation }
-import ./plans { telethon }
 import ./reports
 import ./reset
+import ./telethons { telethon }
 
 // Starts the server and runs a scene. It starts on Monday, March 1, 2027, just after 09:00 UTC.
 pub fn play(scene: fn()) {
@@ -100,7 +100,7 @@ test "a login that was handed to an invitee before the upgrade is flagged"
 }
 
 // The release with saved/0005 wrote these. Ann owns Instagram, which allows 3 days, and which Hal,
-// Ida, Jo and Kit know. Their last days and the broadcasts are as in plans.tests.
+// Ida, Jo and Kit know. Their last days and the broadcasts are as in `telethon`.
 
 const later_first_journal: [u8] = embed "../test/data_before_days_off/state.0"
 const later_second_journal: [u8] = embed "../test/data_before_days_off/state.1"

@@ -8,8 +8,8 @@ import ./logins { add_login }
 import ./main { play }
 import ./passwords { confirm, who_knows }
 import ./people { Person, accept_invitation, send_invitation }
-import ./plans { telethon }
 import ./reports
+import ./telethons { telethon }
 
 pub fn account_id(user: TestClient, name: Str) -> Text {
   copy (user.send(Server.owners.list()).first_where(it => it.name == name)

@@ -1,57 +1,13 @@
 import test_tabs { BrowserTab, css, role }
-import server/scenarios { TestClient, wait }
-import ./account { joined, signed_in }
+import server/scenarios { wait }
 import ./broadcasts { add_broadcast }
 import ./dates { march }
 import ./days_off { enter_absence, set_weekly_off }
-import ./helpers { add_helper, set_last_day }
-import ./logins { add_login }
+import ./helpers { set_last_day }
 import ./main { play }
-import ./passwords { confirm, tell }
+import ./passwords { confirm }
 import ./reports
-
-// A telethon on Monday, March 1, which is on air from the 12th to the 14th.
-//
-// | Login | Owner | Days | Known to, with their last days |
-// |-|-|-|-|
-// | Instagram | ann | 3 | Hal (3rd), Ida (5th), Jo (6th), Kit (11th), Lee (14th), Max (none) |
-// | JustGiving | bo | 2 | Gus (Feb 20), Ida (5th), Max (none) |
-// | TikTok | ann | 7 | Max (none) |
-pub data Telethon {
-  admin: TestClient,
-  ann: TestClient,
-  bo: TestClient,
-  ids: Map<Text, Text>,  // of the helpers and the logins, by name
-}
-
-pub fn Telethon.id(self, name: Str) -> Text { @ids.get(name) else panic("there's no such name") }
-
-pub fn telethon() -> Telethon {
-  var team = Telethon {
-    admin: signed_in("admin"),
-    ann: joined("ann"),
-    bo: joined("bo"),
-    ids: Map(),
-  }
-
-  add_broadcast(team.admin, march(12), march(14))
-  for (name, day) in [("Gus", -8), ("Hal", 3), ("Ida", 5), ("Jo", 6), ("Kit", 11), ("Lee", 14)] {
-    team.ids[name] = add_helper(team.admin, name, march(day))
-  }
-
-  team.ids["Max"] = add_helper(team.admin, "Max", none)
-  team.ids["Instagram"] = add_login(team.ann, "Instagram", 3)
-  team.ids["JustGiving"] = add_login(team.bo, "JustGiving", 2)
-  team.ids["TikTok"] = add_login(team.ann, "TikTok", 7)
-  tell(
-    team.ann,
-    team.id("Instagram"),
-    ["Max", "Lee", "Kit", "Jo", "Ida", "Hal"].map(it => team.id(it)),
-  )
-  tell(team.bo, team.id("JustGiving"), ["Gus", "Ida", "Max"].map(it => team.id(it)))
-  tell(team.ann, team.id("TikTok"), [team.id("Max")])
-  team
-}
+import ./telethons { Telethon, telethon }
 
 fn planned_days(team: Telethon, login: Str) -> List<time.Date> {
   team.admin.send(Server.reports.one(team.id(login))).plan.changes.map(change => change.day)

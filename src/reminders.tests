@@ -1,4 +1,4 @@
-import calls { Edit, Seen }
+import calls { Edit }
 import tasks
 import test_tabs { css }
 import server/scenarios {
@@ -6,7 +6,7 @@ import server/scenarios {
 }
 import ../share/rota { Weekday }
 import ./account { joined, signed_in }
-import ./broadcasts { Broadcast, add_broadcast, set_zone }
+import ./broadcasts { Place, add_broadcast, remove_broadcast, set_zone }
 import ./dates { march, wait_until }
 import ./days_off
 import ./helpers { add_helper, set_last_day }
@@ -16,9 +16,9 @@ import ./main { play }
 import ./owners { account_id, handing_over }
 import ./passwords { confirm, tell }
 import ./people { accept_invitation, send_invitation }
-import ./plans { Telethon, telethon }
 import ./reports
 import ./roles { Role }
+import ./telethons { Telethon, instagram_only, telethon }
 
 test "an owner is reminded once a day until they confirm, even across a restart" with scenarios {
   play(() => {
@@ -75,13 +75,10 @@ test "nobody is reminded on a broadcast day, or once they're disabled" with scen
 // Ann owns Instagram and TikTok, which allow a day. Hal and Ida know the one, and Jo the other.
 // Nobody has a leaving date.
 fn quiet_telethon() -> Telethon {
-  (admin, ann, bo) = (signed_in("admin"), joined("ann"), joined("bo"))
-  var ids = Map<Text, Text>()
-  for name in ["Hal", "Ida", "Jo"] { ids[name] = add_helper(admin, name, none) }
-  for name in ["Instagram", "TikTok"] { ids[name] = add_login(ann, name, 1) }
-  tell(ann, ids["Instagram"], [ids["Hal"], ids["Ida"]])
-  tell(ann, ids["TikTok"], [ids["Jo"]])
-  Telethon { admin, ann, bo, ids }
+  var team = Telethon([("Hal", none), ("Ida", none), ("Jo", none)])
+  team.share_login(team.ann, "Instagram", 1, ["Hal", "Ida"])
+  team.share_login(team.ann, "TikTok", 1, ["Jo"])
+  team
 }
 
 const instagram_is_due: Text = "Instagram: change it today."
@@ -227,13 +224,11 @@ fn timing_on_screens(owner: TestClient, login_id: Str) -> List<List<Text>> {
 test "a change that can wait across a broadcast says so on both screens and in the mail"
     with scenarios, test_tabs {
   play(() => {
-    (admin, ann) = (signed_in("admin"), joined("ann"))
-    (instagram, since) = (add_login(ann, "Instagram", 5), checkpoint())
-    tell(ann, instagram, [add_helper(admin, "Hal", march(4))])
-    add_broadcast(admin, march(6), march(7))
+    (team, since) = (instagram_only(5, [("Hal", 4)]), checkpoint())
+    add_broadcast(team.admin, march(6), march(7))
 
     warning = "Don't change it from Sat, Mar 6 to Sun, Mar 7, when the telethon is on air."
-    for shown in timing_on_screens(ann, instagram) {
+    for shown in timing_on_screens(team.ann, team.id("Instagram")) {
       expect shown == ["Tue, Mar 9 at the latest", warning]
     }
 
@@ -245,12 +240,13 @@ test "a change that can wait across a broadcast says so on both screens and in t
 
 test "broadcasts before a change or after its last day aren't named" with scenarios, test_tabs {
   play(() => {
-    (admin, ann) = (signed_in("admin"), joined("ann"))
-    (instagram, since) = (add_login(ann, "Instagram", 5), checkpoint())
-    tell(ann, instagram, [add_helper(admin, "Hal", march(4))])
-    for day in [3, 9] { add_broadcast(admin, march(day)) }
+    (team, since) = (instagram_only(5, [("Hal", 4)]), checkpoint())
+    for day in [3, 9] { add_broadcast(team.admin, march(day)) }
 
-    for shown in timing_on_screens(ann, instagram) { expect shown == ["Mon, Mar 8 at the latest"] }
+    for shown in timing_on_screens(team.ann, team.id("Instagram")) {
+      expect shown == ["Mon, Mar 8 at the latest"]
+    }
+
     wait(24h * 4)
     expect mail_to("ann", since).last()?.lines
       == ["Instagram: change it today, or by Mon, Mar 8 at the latest."]
@@ -319,12 +315,6 @@ table Hour | number: Int {
   noon     | 12
   night    | 22
   last     | 23
-}
-
-table Place | zone: Str            | hours_ahead: Int {
-  utc       | "UTC"                | 0
-  east      | "Pacific/Kiritimati" | 14
-  west      | "Pacific/Pago_Pago"  | -11
 }
 
 type Step =
@@ -428,8 +418,7 @@ fn take_step(team: Telethon, edit model: Model, step: Step) {
     :toggle_broadcast => {
       if model.broadcasts.add(today) { return add_broadcast(admin, march(today)) }
       _ = model.broadcasts.swap_remove(today)
-      broadcast = Broadcast { day: march(today), title: "Live show" }
-      admin.send(Server.broadcasts.remove(Seen.of(broadcast)))
+      remove_broadcast(admin, march(today))
     }
     :toggle_disabled(owner) => {
       name = owner_names[owner]

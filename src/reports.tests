@@ -1,16 +1,15 @@
-// The screens that bring several logins together. plans.tests describes the telethon that they
-// show.
+// The screens that bring several logins together.
 import test_tabs { BrowserTab, css }
 import server/scenarios { wait }
 import ./account { signed_in }
 import ./broadcasts { add_broadcast }
 import ./dates { march }
-import ./days_off { enter_absence, set_weekly_off, weekends_off }
+import ./days_off { enter_absence, set_weekly_off }
 import ./main { play }
 import ./owners { account_id }
 import ./passwords { confirm, tell }
 import ./people
-import ./plans { telethon }
+import ./telethons { telethon, weekends_off }
 
 test "a coordinator's calendar has every login's changes and problems" with scenarios, test_tabs {
   play(() => {

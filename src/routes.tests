@@ -1,16 +1,15 @@
 // Runs generated steps on the server and on a plain model, which is written from NOTES.md and calls
 // none of the server's code. This covers what the proofs take as given: the time zone's dates, the
 // mutations that set the plan's inputs, and the page.
-import calls { Edit, Seen }
 import test_tabs { css }
 import server/scenarios { TestClient, kill, start, wait }
 import ../share/rota { Weekday }
 import ./account { joined, signed_in }
-import ./broadcasts { Broadcast, add_broadcast, set_zone }
+import ./broadcasts { Place, add_broadcast, remove_broadcast, set_zone }
 import ./dates { day_of_march, march }
 import ./days_off { enter_absence, set_weekly_off }
 import ./helpers { add_helper, set_last_day }
-import ./logins { Details, add_login }
+import ./logins { add_login, set_days_allowed }
 import ./main { play }
 import ./owners { account_id, handing_over }
 import ./passwords { confirming }
@@ -23,13 +22,6 @@ table Who | title: Str {
   ida     | "Ida"
   jo      | "Jo"
   kit     | "Kit"
-}
-
-// These are far enough apart to move today by one day or two, and have no summer time.
-table Place | zone: Str            | hours_ahead: Int {
-  utc       | "UTC"                | 0
-  east      | "Pacific/Kiritimati" | 14
-  west      | "Pacific/Pago_Pago"  | -11
 }
 
 type Near = Int where -3 <= it <= 4  // days from today
@@ -246,22 +238,14 @@ fn take_step(edit team: Team, edit model: Model, step: Step) {
       if day is some(it) { model.last_days[who] = it }
     }
     :allow(days) => {
-      was = owner.send(Server.reports.one(login)).details
-      _ = owner.send(Server.logins.update(login, Edit.of(was, Details {
-        ..was,
-        days_allowed: days,
-      })))
-
+      set_days_allowed(owner, login, days)
       model.days_allowed = days
     }
     :toggle_broadcast(offset) => {
       day = model.today() + offset.abs()
       if model.broadcasts.add(day) { return add_broadcast(admin, march(day)) }
       _ = model.broadcasts.swap_remove(day)
-      admin.send(Server.broadcasts.remove(Seen.of(Broadcast {
-        day: march(day),
-        title: "Live show",
-      })))
+      remove_broadcast(admin, march(day))
     }
     :toggle_weekday(weekday) => {
       edit member = model.members[0]

@@ -11,8 +11,8 @@ import ./main { play }
 import ./owners { account_id, handing_over }
 import ./passwords { confirm, tell }
 import ./people
-import ./plans { telethon }
 import ./state { Name }
+import ./telethons { telethon }
 
 // ## Links
 
