@@ -102,7 +102,7 @@ Of who sees what (src/access.stet and privacy.stet):
 
 ## What's only tested
 
-- That no shared password is asked for or stored. src/main.tests lists the fields of the signed-in screens and their dialogs, every call and every saved field, and fails if one of those gains another. It also sends a password anyway, and looks for it on the disk, in the log and in the mail. Nothing can stop someone from typing one as a name, a job or a broadcast's title.
+- That no shared password is asked for or stored. src/no_passwords.tests lists the fields of the signed-in screens and their dialogs, every call and every saved field, and fails if one of those gains another. It also sends a password anyway, and looks for it on the disk, in the log and in the mail. Nothing can stop someone from typing one as a name, a job or a broadcast's title.
 - Dates in the time zone, a change of zone, and saving leaving dates, broadcast days, days off and a login's days. src/routes.tests runs generated steps against a plain model.
 - That a confirmation's dialog offers a ticked box for everyone who knew the password or was waiting for it, and hadn't left by the day of the change. Also that changes which are confirmed late, with the boxes as they start, leave the same people knowing as if they'd been confirmed on the day, so long as nothing else was entered between.
 - That logins which share a name are still planned, reminded of, confirmed and handed over.
@@ -111,11 +111,11 @@ Of who sees what (src/access.stet and privacy.stet):
 - How the screens draw a report, the order of its lists, and what a history says and that it's complete.
 - That a reminder, a correction or a mail about cover comes within the hour and only once, what it says, and that it names no helper. src/reminders.tests runs generated steps against a model of who is owed one, and src/corrections.tests against one that reads each mail as its owner would.
 - That no other reply gives away another owner's login or days off, and that an invitation can be withdrawn only until it's accepted.
-- What happens with stale screens, two people at once, lost replies and crashes, the upgrade of logins that the first release saved, opening data that has clashing names and open invitations (test/earlier_data), is from before days off (test/data_before_days_off), has an earlier reminder and names that can't be seen (test/data_before_corrections) or has two logins with one name (test/data_with_repeated_names), and the check of old rows at start-up.
+- What happens with stale screens, two people at once, lost replies and crashes, the upgrade of logins that the first release saved, opening data that has clashing names and open invitations (test/old_data/0002-clashing-names), is from before days off (test/old_data/0005-before-days-off), has an earlier reminder and names that can't be seen (test/old_data/0007-before-corrections) or has two logins with one name (test/old_data/0007-repeated-logins), and the check of old rows at start-up.
 
 ## Finding your way
 
-src/ is the server. Start with state.stet for the data, rules.stet for what must hold, and access.stet for who sees what. windows.stet and planner.stet choose the days, plans.stet puts names to them, and reports.stet is what the screens read. wall_clock.stet turns moments into dates, days_off.stet keeps the days off, reminders.stet mails the owners, cover.stet mails the coordinators, and lookalikes.stet compares names and refuses those that can't be seen. The page starts in site/src/app.stet. Most tests are scenes that open the real page, and src/plans.tests describes the telethon that many of them use.
+src/ is the server. Start with state.stet for the data, rules.stet for what must hold, and access.stet for who sees what. windows.stet and planner.stet choose the days, plans.stet puts names to them, and reports.stet is what the screens read. wall_clock.stet turns moments into dates, days_off.stet keeps the days off, reminders.stet mails the owners, cover.stet mails the coordinators, and lookalikes.stet compares names and refuses those that can't be seen. The page starts in site/src/app.stet. Most tests are scenes that open the real page, and src/telethons.tests has the telethons that many of them use.
 
 The page uses Stet's look, data_table, dialog, toasts, menus, tooltips, combobox and icons. The grid of weeks and the timeline are drawn by hand, since no part draws a calendar or a chart. The team, the broadcast days, someone's absences and a login's helpers are plain lists and not data_tables, since each has one natural order and no columns to compare.
 
