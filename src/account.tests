@@ -1,6 +1,6 @@
 // Scenes get their users from `joined`, `signed_in` and `join_by_form`, and from people.tests.
 import test_tabs { BrowserTab, css, open_tab }
-import server/scenarios { Reply, TestClient, anonymous, as_user, checkpoint }
+import server/scenarios { Reply, TestClient, anonymous, as_user, checkpoint, wait }
 import ./mailbox { mailed_code }
 import ./main { play }
 import ./people { invited }
@@ -60,14 +60,18 @@ test "signing in takes the right password, which its owner can change" with scen
   })
 }
 
-test "nobody joins without the code that was mailed to their address" with scenarios {
+test "a request to join is refused, and the sign-in form offers none" with scenarios, test_tabs {
   play(() => {
     since = checkpoint()
-    _ = post_join("ann", none)
-    code = if anyone_may_join { mailed_code("ann", since) } else { "" }
-    refusal = if anyone_may_join { "That code is wrong" } else { "You need an invitation" }
-    expect post_join("bo", code).contains(refusal)
+    joining = Server.account.join("bo", "bo@example.com", "a-password", each(none, some("123456")))
+    reply = anonymous().post_call(joining)
+    expect reply.status() == 403 and reply.contains("You need an invitation to join.")
+
+    wait(1m)
+    expect since.outgoing_calls("MAIL") == []
+    expect signed_in("admin").send(Server.people.list()).map(person => person.name) == ["Admin"]
     expect anonymous().send(Server.account.sign_in("bo@example.com", "a-password")) fails _
+    expect open_tab("/").texts(css("button")) == ["Sign in"]
   })
 }
 

@@ -8,7 +8,7 @@ import ./dates { day_of_march, march, wait_until }
 import ./days_off { set_weekly_off }
 import ./helpers { set_last_day }
 import ./logins { remove_login, set_days_allowed }
-import ./mailbox { lines_to, mail_to }
+import ./mailbox { Mail, lines_to, mail_to }
 import ./main { play }
 import ./owners { account_id, handing_over }
 import ./passwords { confirm }
@@ -110,6 +110,66 @@ test "the morning's reminder serves as a correction, and names a broadcast after
     by_monday: Text = "Instagram: change it today, or by Mon, Mar 8 at the latest."
     expect lines_to("ann", since)
       == ["{by_monday} Don't change it on Tue, Mar 9, when the telethon is on air.", by_monday]
+  })
+}
+
+test "one mail has both a correction and a reminder, and counts only what's for today"
+    with scenarios {
+  play(() => {
+    var team = Telethon([("Hal", 4), ("Jo", 5)])
+    team.share_login(team.ann, "Instagram", 5, ["Hal"])
+    team.share_login(team.ann, "TikTok", 1, ["Jo"])
+    set_weekly_off(team.ann, "ann", [6, 7])
+    wait_until(6, 2h)
+    since = checkpoint()
+    add_broadcast(team.admin, march(9))
+    wait_until(6, 8h)
+    expect mail_to("ann", since) == [
+      Mail {
+        subject: "Correction: 1 password to change today",
+        lines: [
+          "Instagram: change it on Mon, Mar 8. Don't change it on Tue, Mar 9, when the telethon is on air.",
+          "TikTok: change it today. It needs cover, as you're off.",
+        ],
+        closing: "Once you've made a change, confirm it at https://app.example",
+      },
+    ]
+  })
+}
+
+test "there's no correction just because a change's first day moves later" with scenarios {
+  play(() => {
+    team = instagram_only(3, [("Hal", 4)])
+    wait_until(5, 9h)
+    since = checkpoint()
+    set_last_day(team.admin, team.id("Hal"), march(10))
+    wait_until(11, 6h + 59m)
+    expect mail_to("ann", since) == []
+    wait_until(11, 8h)
+    expect lines_to("ann", since)
+      == ["Instagram: change it today, or by Sat, Mar 13 at the latest."]
+  })
+}
+
+test "a day that a correction has ruled out can come off the air and go back on with no mail"
+    with scenarios {
+  play(() => {
+    team = instagram_only(5, [("Hal", 4)])
+    wait_until(5, 9h)
+    since = checkpoint()
+    add_broadcast(team.admin, march(6))
+    wait_until(5, 11h)
+    expect mail_to("ann", since).map(mail => mail.subject)
+      == ["Correction: 1 password to change today"]
+
+    corrected = checkpoint()
+    remove_broadcast(team.admin, march(6))
+    wait_until(5, 13h)
+    add_broadcast(team.admin, march(6))
+    wait_until(7, 6h + 59m)
+    expect mail_to("ann", corrected) == []
+    wait_until(7, 8h)
+    expect lines_to("ann", corrected) == [by_tuesday]
   })
 }
 

@@ -3,14 +3,14 @@ import tasks
 import server/scenarios { checkpoint, kill, move_clock, set_peer, start, wait }
 import ./account { joined }
 import ./dates { march, wait_until }
-import ./days_off { enter_absence }
+import ./days_off { enter_absence, set_weekly_off }
 import ./logins { add_login }
-import ./mailbox { mail_about }
+import ./mailbox { Mail, mail_about, mail_to }
 import ./main { play }
 import ./owners { account_id, handing_over }
 import ./passwords { confirm, tell }
 import ./people { invited, send_invitation }
-import ./telethons { weekends_off }
+import ./telethons { Telethon, weekends_off }
 
 const saturday: Text = "Instagram needs cover on Sat, Mar 6, when ann is off."
 
@@ -65,6 +65,30 @@ test "a change that's left until the weekend is first mailed about on Saturday" 
     confirm(team.ann, team.id("Instagram"), march(6), [team.id("Hal")])
     wait_until(7, 6h)
     expect mail_about(:cover, "admin", since) == [[saturday]]
+  })
+}
+
+test "an admin who is off gets both a reminder and a mail about cover for their own login"
+    with scenarios {
+  play(() => {
+    var team = Telethon([("Hal", 1)])
+    team.share_login(team.admin, "Instagram", 1, ["Hal"])
+    set_weekly_off(team.admin, "Admin", [2])
+    wait_until(2, 6h)
+    since = checkpoint()
+    wait_until(2, 8h)
+    expect mail_to("admin", since).sorted_by(mail => mail.subject[..]) == [
+      Mail {
+        subject: "1 password to change today",
+        lines: ["Instagram: change it today. It needs cover, as you're off."],
+        closing: "Once you've made a change, confirm it at https://app.example",
+      },
+      Mail {
+        subject: "Cover is needed for 1 login",
+        lines: ["Instagram needs cover on Tue, Mar 2, when Admin is off."],
+        closing: "To hand a login to someone who is in, go to https://app.example",
+      },
+    ]
   })
 }
 

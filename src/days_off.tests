@@ -12,7 +12,7 @@ import ./passwords { confirm, tell }
 import ./people { invited, send_invitation }
 import ./plans { Plan }
 import ./reports { entries_on }
-import ./telethons { Telethon, weekends_off }
+import ./telethons { Telethon, instagram_only, weekends_off }
 
 fn rota_for(user: TestClient, name: Str) -> Rota {
   user.send(Server.days_off.of_person(account_id(user, name))).rota
@@ -245,6 +245,23 @@ test "an absence or a handover replans a login at once" with scenarios {
     set_weekly_off(team.bo, "bo", [2])
     team.ann.send(handing_over(team.ann, team.id("Instagram"), account_id(team.ann, "bo")))
     expect planned(team) == ["10 to 11 for Hal"]
+  })
+}
+
+test "absences that overlap are listed as they start, and each is removed by itself"
+    with scenarios, test_tabs {
+  play(() => {
+    team = instagram_only(5, [("Hal", 8)])
+    enter_absence(team.ann, "ann", 10, 12)
+    enter_absence(team.ann, "ann", 9, 10)
+    tab = team.ann.open_tab("/days-off")
+    expect tab.texts(css(".absences li > div"))
+      == ["Tue, Mar 9 to Wed, Mar 10", "Wed, Mar 10 to Fri, Mar 12"]
+    expect planned(team) == ["13 to 13 for Hal"]
+
+    tab.click("Remove Wed, Mar 10 to Fri, Mar 12")
+    tab.click(css("dialog button", text: "Remove"))
+    expect planned(team) == ["11 to 13 for Hal"]
   })
 }
 

@@ -4,11 +4,12 @@ import server/scenarios { TestClient, kill, start, wait }
 import ./account { joined, signed_in }
 import ./broadcasts { add_broadcast, set_zone }
 import ./dates { march }
-import ./helpers { add_helper, listed }
+import ./helpers { add_helper, listed, remove_helper, rename_helper }
 import ./logins { add_login, remove_login }
 import ./main { play }
 import ./reports
 import ./state { Name }
+import ./telethons { instagram_only }
 
 pub fn tell(owner: TestClient, login_id: Str, helper_ids: List<Text>) {
   owner.send(Server.passwords.record_told(login_id, helper_ids))
@@ -149,6 +150,25 @@ test "someone who is still waiting at the next change needs its password, and ca
     expect tab.texts(css("dialog fieldset label")) == ["Jo"]
     tab.click("Confirm")
     expect who_knows(ann, tiktok) == ["Jo"] and not tab.is_visible(css(".waiting"))
+  })
+}
+
+test "those who are waiting go by the list of helpers as it is now, but the history doesn't"
+    with scenarios, test_tabs {
+  play(() => {
+    team = instagram_only(3, [("Ida", none), ("Jo", none)])
+    tab = team.ann.open_tab("/logins/{team.id("Instagram")}")
+    tab.click("Confirm a change")
+    for name in ["Ida", "Jo"] { tab.click(role(:checkbox, name)) }
+    tab.click("Confirm")
+    remove_helper(team.admin, team.id("Ida"))
+    rename_helper(team.admin, team.id("Jo"), "Joanna")
+
+    tab.reload()
+    expect tab.texts(css(".waiting .name")) == ["Joanna"]
+    expect tab.texts(css(".history .what")).has("ann gave the password to Ida and Jo.")
+    tab.click("Confirm a change")
+    expect tab.texts(css("dialog fieldset label")) == ["Joanna"]
   })
 }
 
