@@ -16,8 +16,8 @@ pub fn check_may_add(user: User, helper: Helper) {
   }
 }
 
-// Every account is given a name as it's made, so this refuses nobody who can sign in today. It
-// keeps a later way of joining from leaving a login with no owner.
+// Every account is given a name as it's made, so this refuses nobody who can sign in. The
+// proof that every login has an owner on the team needs it.
 pub fn check_is_on_team(db: State, user: User) {
   if not db.names.has(user.id) { fail calls.forbidden("You aren't on the team.") }
 }

@@ -3,8 +3,7 @@ import server/access_test { Customer }
 import server/request_search
 import server/scenarios { TestClient, anonymous, checkpoint }
 import server/two_worlds
-import ../share/joining { anyone_may_join }
-import ./account { joined, signed_in }
+import ./account { signed_in }
 import ./broadcasts { add_broadcast, set_zone }
 import ./dates { march }
 import ./days_off { enter_absence, set_weekly_off }
@@ -14,7 +13,7 @@ import ./mailbox { mailed_code }
 import ./main { play }
 import ./owners { account_id, handing_over }
 import ./passwords { confirm, tell }
-import ./people { invited, send_invitation }
+import ./people { invited, new_owner, send_invitation }
 import ./reports
 import ./reset
 
@@ -62,7 +61,7 @@ fn try_setting_zone(outsiders: [TestClient]) {
 test "an owner can't tell who knows the password of someone else's login" with scenarios {
   set_time_limit(5m)
   two_worlds.run(play, worlds => {
-    (admin, ann, bo) = (signed_in("admin"), joined("ann"), joined("bo"))
+    (admin, ann, bo) = (signed_in("admin"), new_owner("ann"), new_owner("bo"))
     (hal, ida) = (add_helper(admin, "Hal", march(5)), add_helper(admin, "Ida", march(9)))
     justgiving = add_login(bo, "JustGiving")
     tell(bo, justgiving, [hal])
@@ -81,7 +80,7 @@ test "an owner can't tell who knows the password of someone else's login" with s
 test "an owner can't tell that someone else has a login" with scenarios {
   set_time_limit(5m)
   two_worlds.run(play, worlds => {
-    (admin, ann, bo) = (signed_in("admin"), joined("ann"), joined("bo"))
+    (admin, ann, bo) = (signed_in("admin"), new_owner("ann"), new_owner("bo"))
     (hal, justgiving) = (add_helper(admin, "Hal", march(5)), add_login(bo, "JustGiving"))
     _ = worlds.secretly(
       owner: ann,
@@ -97,7 +96,7 @@ test "an owner can't tell when someone else is off, but on the day that needs co
     with scenarios {
   set_time_limit(5m)
   two_worlds.run(play, worlds => {
-    (admin, ann, bo) = (signed_in("admin"), joined("ann"), joined("bo"))
+    (admin, ann, bo) = (signed_in("admin"), new_owner("ann"), new_owner("bo"))
     (hal, justgiving) = (add_helper(admin, "Hal", march(5)), add_login(bo, "JustGiving"))
     tell(bo, justgiving, [hal])
     set_weekly_off(bo, "bo", [1, 6, 7])  // so that it needs cover on March 6
@@ -116,9 +115,8 @@ test "an owner can't tell when someone else is off, but on the day that needs co
 test "no request breaks a rule or panics" (seed: request_search.Seed) with scenarios {
   set_time_limit(10m)
 
-  // Joining can't save while people need an invitation. account.tests has the refusal.
-  closed: List<Str> = if anyone_may_join { [] } else { ["POST /_calls/account/join"] }
-  request_search.run(play, seed, set_up_users, except: closed)
+  // A request to join is always refused, so it never saves. account.tests has the refusal.
+  request_search.run(play, seed, set_up_users, except: ["POST /_calls/account/join"])
 }
 
 // List what a lower role may use after `except`, so that a route that's added later is refused too.
@@ -130,7 +128,7 @@ const only_for_admins = """
 // This is called for each of two users, on one server. If the test can't make an export work, it
 // prints a line to add here, and a release waits for that.
 fn set_up_users(name: Str) -> Customer {
-  (user, signed_out, admin) = (joined(name), joined("old-{name}"), signed_in("admin"))
+  (user, signed_out, admin) = (new_owner(name), new_owner("old-{name}"), signed_in("admin"))
   expect signed_out.post("/_calls/sign_out", "").status() == 204
   ((clerk, _), (leaver, leaver_id)) =
     (invited("clerk-{name}", :coordinator), invited("left-{name}", :coordinator))

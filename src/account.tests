@@ -1,43 +1,16 @@
-// Scenes get their users from `joined`, `signed_in` and `join_by_form`, and from people.tests.
+// Scenes get their users from `signed_in` here, and from `new_owner` and `invited` in people.tests.
 import test_tabs { BrowserTab, css, open_tab }
-import server/scenarios { Reply, TestClient, anonymous, as_user, checkpoint, wait }
-import ./mailbox { mailed_code }
+import server/scenarios { TestClient, anonymous, as_user, checkpoint, wait }
 import ./main { play }
-import ./people { invited }
-
-// `Server.FILE.NAME(…)` makes the call that the page would. A client's `send` sends it and returns
-// the result, or fails as it would on the page. `post_call` returns the whole reply.
-pub fn joined(name: Str) -> TestClient {
-  if not anyone_may_join { return invited(name).0 }
-  since = checkpoint()
-  _ = post_join(name, none)
-  as_user(name).with_login(post_join(name, mailed_code(name, since)))
-}
-
-fn post_join(name: Str, code: Text?) -> Reply {
-  anonymous().post_call(Server.account.join(name, "{name}@example.com", "a-password", code))
-}
+import ./people { new_owner }
 
 // The settings in `play` add an admin, who is `signed_in("admin")`.
+//
+// `Server.FILE.NAME(…)` makes the call that the page would. A client's `send` sends it and returns
+// the result, or fails as it would on the page. `post_call` returns the whole reply.
 pub fn signed_in(name: Str) -> TestClient {
   signing_in = Server.account.sign_in("{name}@example.com", "a-password")
   as_user(name).with_login(anonymous().post_call(signing_in))
-}
-
-pub fn join_by_form(tab: BrowserTab, name: Str) {
-  if not anyone_may_join {
-    _ = invited(name)
-    return sign_in_by_form(tab, name, "a-password")
-  }
-
-  tab.click("Create an account")
-  tab.type("Email", "{name}@example.com")
-  tab.type("Name", name)
-  tab.type("Password", "a-password")
-  since = checkpoint()
-  tab.click("Join")
-  tab.type("Code", mailed_code(name, since))
-  tab.click("Join")
 }
 
 pub fn sign_in_by_form(tab: BrowserTab, name: Str, password: Str) {
@@ -48,7 +21,7 @@ pub fn sign_in_by_form(tab: BrowserTab, name: Str, password: Str) {
 
 test "signing in takes the right password, which its owner can change" with scenarios, test_tabs {
   play(() => {
-    (_, tab) = (joined("ann"), open_tab("/"))
+    (_, tab) = (new_owner("ann"), open_tab("/"))
     sign_in_by_form(tab, "ann", "a-wrong-one")
     expect tab.is_visible("Those details don't match an account.")
     sign_in_by_form(tab, "ann", "a-password")
@@ -63,8 +36,9 @@ test "signing in takes the right password, which its owner can change" with scen
 test "a request to join is refused, and the sign-in form offers none" with scenarios, test_tabs {
   play(() => {
     since = checkpoint()
-    joining = Server.account.join("bo", "bo@example.com", "a-password", each(none, some("123456")))
-    reply = anonymous().post_call(joining)
+    code = each("", `,"code":"123456"`)
+    body = `{"name":"bo","email":"bo@example.com","password":"a-password"` + code + "}"
+    reply = anonymous().post("/_calls/account/join", body)
     expect reply.status() == 403 and reply.contains("You need an invitation to join.")
 
     wait(1m)
@@ -90,7 +64,7 @@ pub fn rename_to(user: TestClient, name: UserName) {
 
 test "nobody takes the name of someone else on the team" with scenarios, test_tabs {
   play(() => {
-    tab = joined("bo").open_tab("/account")
+    tab = new_owner("bo").open_tab("/account")
     tab.type("Name", "admin")
     tab.click("Save name")
     expect tab.texts(css("fieldset .field-error"))

@@ -1,8 +1,9 @@
 import test_tabs { css, role }
 import server/scenarios { TestClient, wait }
-import ./account { joined, signed_in }
+import ./account { signed_in }
 import ./dates { march }
 import ./main { play }
+import ./people { new_owner }
 
 pub fn add_broadcast(coordinator: TestClient, first: Day, last: Day? = none) {
   coordinator.send(Server.broadcasts.add("Live show", first, last))
@@ -60,7 +61,7 @@ test "mistaken broadcast days are refused, with the reason" with scenarios {
 test "an owner sees the broadcast days, but can't change them" with scenarios, test_tabs {
   play(() => {
     add_broadcast(signed_in("admin"), march(1))
-    ann = joined("ann")
+    ann = new_owner("ann")
     tab = ann.open_tab("/broadcasts")
     expect tab.is_visible("On air today")
     expect not tab.is_visible("Add") and not tab.is_visible("Remove Mon, Mar 1")

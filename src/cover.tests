@@ -1,7 +1,6 @@
 // reminders.tests has a model of who is owed a mail about cover.
 import tasks
 import server/scenarios { checkpoint, kill, move_clock, set_peer, start, wait }
-import ./account { joined }
 import ./dates { march, wait_until }
 import ./days_off { enter_absence, set_weekly_off }
 import ./logins { add_login }
@@ -9,7 +8,7 @@ import ./mailbox { Mail, mail_about, mail_to }
 import ./main { play }
 import ./owners { account_id, handing_over }
 import ./passwords { confirm, tell }
-import ./people { invited, send_invitation }
+import ./people { invited, new_owner, send_invitation }
 import ./telethons { Telethon, weekends_off }
 
 const saturday: Text = "Instagram needs cover on Sat, Mar 6, when ann is off."
@@ -18,7 +17,11 @@ test "each coordinator who can sign in is mailed daily from two days before, unt
     with scenarios {
   play(() => {
     team = weekends_off(2, [("Hal", 5)])
-    _ = (joined("cy"), invited("di", :coordinator), send_invitation(team.admin, "ed", :coordinator))
+    _ = (
+      new_owner("cy"),
+      invited("di", :coordinator),
+      send_invitation(team.admin, "ed", :coordinator),
+    )
     team.admin.send(Server.people.set_disabled(invited("flo", :coordinator).1, true))
     since = checkpoint()
     wait_until(4, 6h + 59m)

@@ -1,7 +1,7 @@
 import tasks
 import test_tabs { css, role }
 import server/scenarios { TestClient, checkpoint, kill, start, wait }
-import ./account { joined, signed_in }
+import ./account { signed_in }
 import ./broadcasts { add_broadcast, set_zone }
 import ./dates { march, wait_until }
 import ./helpers { add_helper }
@@ -9,7 +9,7 @@ import ./mailbox { mail_about }
 import ./main { play }
 import ./owners { account_id, handing_over }
 import ./passwords { confirm, tell }
-import ./people { invited, send_invitation }
+import ./people { invited, new_owner, send_invitation }
 import ./plans { Plan }
 import ./reports { entries_on }
 import ./telethons { Telethon, instagram_only, weekends_off }
@@ -34,7 +34,7 @@ fn absences(user: TestClient, name: Str) -> List<Text> {
 
 test "everyone starts with no days off, and keeps their own across a restart" with scenarios {
   play(() => {
-    ann = joined("ann")
+    ann = new_owner("ann")
     expect ann.send(Server.days_off.mine()).rota == Rota {}
     set_weekly_off(ann, "ann", [7, 6, 7])
     for (first, last) in [(10, 12), (8, 11), (8, 11)] { enter_absence(ann, "ann", first, last) }
@@ -53,7 +53,7 @@ test "everyone starts with no days off, and keeps their own across a restart" wi
 
 test "an absence starts today or later, and lasts up to 92 days" with scenarios {
   play(() => {
-    ann = joined("ann")
+    ann = new_owner("ann")
     enter_absence(ann, "ann", 1, 92)
     enter_absence(ann, "ann", 1, 1)
     expect enter_absence(ann, "ann", 1, 93) fails e
@@ -70,7 +70,7 @@ test "an absence starts today or later, and lasts up to 92 days" with scenarios 
 
 test "an owner can neither read nor change someone else's days off" with scenarios {
   play(() => {
-    (ann, bo) = (joined("ann"), joined("bo"))
+    (ann, bo) = (new_owner("ann"), new_owner("bo"))
     enter_absence(ann, "ann", 8, 12)
     (id, before) = (account_id(bo, "ann"), rota_for(ann, "ann"))
     expect rota_for(bo, "ann") fails e and e.kind is :forbidden
@@ -104,7 +104,7 @@ test "a coordinator keeps anyone's days off, and an invitee's go with the invita
 test "when two people keep the same days off at once, nothing that was accepted is lost"
     with scenarios {
   play(() => {
-    users = [signed_in("admin"), joined("ann")]
+    users = [signed_in("admin"), new_owner("ann")]
     id = account_id(users[0], "ann")
     simulate(only: [], () => {
       are_saved = tasks.map_index(2, i => {
@@ -124,7 +124,7 @@ test "when two people keep the same days off at once, nothing that was accepted 
 test "an owner ticks their weekly days off, and adds and removes absences"
     with scenarios, test_tabs {
   play(() => {
-    ann = joined("ann")
+    ann = new_owner("ann")
     tab = ann.open_tab("/")
     tab.click(role(:link, "Days off"))
     expect tab.is_visible("Your days off") and tab.is_visible("No absences are coming up.")
@@ -160,7 +160,7 @@ test "an owner ticks their weekly days off, and adds and removes absences"
 test "a coordinator gets to anyone's days off from the team's list, and an owner is refused"
     with scenarios, test_tabs {
   play(() => {
-    (admin, ann, bo) = (signed_in("admin"), joined("ann"), joined("bo"))
+    (admin, ann, bo) = (signed_in("admin"), new_owner("ann"), new_owner("bo"))
     office = admin.open_tab("/team")
     office.click("Days off for ann@example.com")
     expect office.texts(css("h1")) == ["ann's days off"]
@@ -330,7 +330,7 @@ test "the list of new owners marks who is also off on the first day that needs c
     with scenarios, test_tabs {
   play(() => {
     team = weekends_off(3, [("Hal", 8)])
-    (instagram, _) = (team.id("Instagram"), joined("cy"))
+    (instagram, _) = (team.id("Instagram"), new_owner("cy"))
     set_weekly_off(team.bo, "bo", [2])
     enter_absence(team.admin, "Admin", 10, 11)
     (_, di) = invited("di")

@@ -1,8 +1,9 @@
 import test_tabs { css }
 import server/scenarios { TestClient, anonymous }
-import ./account { joined, signed_in }
+import ./account { signed_in }
 import ./dates { march }
 import ./main { play }
+import ./people { new_owner }
 
 // Returns the new helper's id.
 pub fn add_helper(coordinator: TestClient, name: Name, last_day: Day?) -> Text {
@@ -33,7 +34,7 @@ test "a coordinator adds helpers, and the first to leave is listed first"
 
 test "an owner can add a helper, but not a leaving date" with scenarios, test_tabs {
   play(() => {
-    ann = joined("ann")
+    ann = new_owner("ann")
     tab = ann.open_tab("/helpers")
     tab.click("Add a helper")
     expect not tab.is_visible(css("input[type=date]"))
@@ -107,7 +108,7 @@ test "a coordinator moves a leaving date, and removes a helper" with scenarios, 
 
 test "an owner can't edit or remove a helper" with scenarios, test_tabs {
   play(() => {
-    (ann, hal) = (joined("ann"), add_helper(signed_in("admin"), "Hal", march(5)))
+    (ann, hal) = (new_owner("ann"), add_helper(signed_in("admin"), "Hal", march(5)))
     expect not ann.open_tab("/helpers").is_visible("Edit Hal")
     expect set_last_day(ann, hal, none) fails e and e.kind is :forbidden
     expect ann.send(Server.helpers.remove(Seen.of(listed(ann, hal)))) fails e

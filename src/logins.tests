@@ -1,10 +1,10 @@
 import tasks
 import test_tabs { BrowserTab, css }
 import server/scenarios { TestClient, anonymous }
-import ./account { joined, rename_to, signed_in }
+import ./account { rename_to, signed_in }
 import ./main { play }
 import ./owners { account_id, handing_over }
-import ./people { invited }
+import ./people { invited, new_owner }
 import ./reports
 
 // Returns the new login's id.
@@ -28,7 +28,7 @@ pub fn set_days_allowed(owner: TestClient, id: Str, days_allowed: DaysAllowed) {
 
 test "an owner adds a login, edits it and removes it" with scenarios, test_tabs {
   play(() => {
-    tab = joined("ann").open_tab("/logins")
+    tab = new_owner("ann").open_tab("/logins")
     tab.click("Add a login")
     tab.type("Name", "JustGiving")
     tab.type("Kind", "donations")
@@ -54,7 +54,7 @@ test "an owner adds a login, edits it and removes it" with scenarios, test_tabs 
 
 test "an owner sees their own logins, and a coordinator sees them all" with scenarios, test_tabs {
   play(() => {
-    (ann, bo) = (joined("ann"), joined("bo"))
+    (ann, bo) = (new_owner("ann"), new_owner("bo"))
     (tiktok, _) = (add_login(ann, "TikTok"), add_login(bo, "Instagram"))
     names = css("tbody td:first-child")
     expect bo.open_tab("/logins").texts(names) == ["Instagram"]
@@ -66,7 +66,7 @@ test "an owner sees their own logins, and a coordinator sees them all" with scen
 
 test "even a coordinator can't edit or remove someone else's login" with scenarios, test_tabs {
   play(() => {
-    (tiktok, admin) = (add_login(joined("ann"), "TikTok"), signed_in("admin"))
+    (tiktok, admin) = (add_login(new_owner("ann"), "TikTok"), signed_in("admin"))
     expect not admin.open_tab("/logins/{tiktok}").is_visible("Edit")
 
     change = Edit.of(Details { name: "TikTok" }, Details { name: "TikTok", days_allowed: 99 })
@@ -82,7 +82,7 @@ const days_field = "Days to change it after someone leaves"
 
 // Returns Ann, and the ids of her Instagram and TikTok.
 fn ann_and_her_logins() -> (TestClient, Text, Text) {
-  ann = joined("ann")
+  ann = new_owner("ann")
   rename_to(ann, "Ann")
   (copy ann, add_login(ann, "Instagram"), add_login(ann, "TikTok"))
 }
@@ -196,7 +196,7 @@ test "of two tabs that want one name at once, only one gets it" with scenarios {
 test "a login isn't refused as a repeat of itself when its reply is lost"
     with scenarios, test_tabs {
   play(() => {
-    ann = joined("ann")
+    ann = new_owner("ann")
     tab = ann.open_tab("/logins")
     tab.click("Add a login")
     tab.type("Name", "Facebook")
@@ -209,7 +209,7 @@ test "a login isn't refused as a repeat of itself when its reply is lost"
 
 test "an owner isn't refused because of a login that they may not see" with scenarios {
   play(() => {
-    (_, bo) = (ann_and_her_logins(), joined("bo"))
+    (_, bo) = (ann_and_her_logins(), new_owner("bo"))
     _ = add_login(bo, "instagram")
     rename_login(bo, add_login(bo, "YouTube"), "TikTok")
     expect names_seen_by(bo) == ["instagram", "TikTok"]
@@ -221,7 +221,7 @@ test "an owner isn't refused because of a login that they may not see" with scen
 test "a repeat is marked for whoever sees both logins, and can be handed over"
     with scenarios, test_tabs {
   play(() => {
-    ((ann, _, _), bo, admin) = (ann_and_her_logins(), joined("bo"), signed_in("admin"))
+    ((ann, _, _), bo, admin) = (ann_and_her_logins(), new_owner("bo"), signed_in("admin"))
     repeat = add_login(bo, "Insta\u{ad}gram")
     marked: List<Text> = ["Instagram Repeated name", "Insta\u{ad}gram Repeated name", "TikTok"]
     expect listed_for(admin).sorted() == marked
@@ -236,7 +236,7 @@ test "a repeat is marked for whoever sees both logins, and can be handed over"
 
 test "a repeat with spaces around it keeps them while it's edited" with scenarios, test_tabs {
   play(() => {
-    ((ann, _, _), bo) = (ann_and_her_logins(), joined("bo"))
+    ((ann, _, _), bo) = (ann_and_her_logins(), new_owner("bo"))
     repeat = add_login(bo, " Instagram ")
     bo.send(handing_over(bo, repeat, account_id(bo, "Ann")))
     tab = ann.open_tab("/logins/{repeat}")

@@ -2,12 +2,12 @@ import calls { ExportCall }
 import tasks
 import test_tabs { css }
 import server/scenarios { TestClient, anonymous, checkpoint, kill, start, wait }
-import ./account { joined, signed_in }
+import ./account { signed_in }
 import ./dates { march }
 import ./logins { add_login }
 import ./main { play }
 import ./passwords { confirm, who_knows }
-import ./people { Person, accept_invitation, send_invitation }
+import ./people { Person, accept_invitation, new_owner, send_invitation }
 import ./reports
 import ./telethons { telethon }
 
@@ -144,7 +144,7 @@ test "whatever happens to its owner's account, a login is flagged just while the
 ) with scenarios, test_tabs {
   set_time_limit(2m)
   play(() => {
-    (admin, tiktok) = (signed_in("admin"), add_login(joined("ann"), "TikTok"))
+    (admin, tiktok) = (signed_in("admin"), add_login(new_owner("ann"), "TikTok"))
     _ = send_invitation(admin, "cy")
     var can_sign_in = true
     for step in steps {

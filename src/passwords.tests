@@ -1,12 +1,13 @@
 import tasks
 import test_tabs { BrowserTab, css, role }
 import server/scenarios { TestClient, kill, start, wait }
-import ./account { joined, signed_in }
+import ./account { signed_in }
 import ./broadcasts { add_broadcast, set_zone }
 import ./dates { march }
 import ./helpers { add_helper, listed, remove_helper, rename_helper }
 import ./logins { add_login, remove_login }
 import ./main { play }
+import ./people { new_owner }
 import ./reports
 import ./state { Name }
 import ./telethons { instagram_only }
@@ -21,7 +22,7 @@ pub fn who_knows(user: TestClient, login_id: Str) -> List<Text> {
 
 test "an owner records who was told" with scenarios, test_tabs {
   play(() => {
-    (admin, ann) = (signed_in("admin"), joined("ann"))
+    (admin, ann) = (signed_in("admin"), new_owner("ann"))
     _ = (
       add_helper(admin, "Abe", none),
       add_helper(admin, "Hal", march(5)),
@@ -46,7 +47,7 @@ test "an owner records who was told" with scenarios, test_tabs {
 
 test "only the owner records who was told, and only a helper who exists" with scenarios, test_tabs {
   play(() => {
-    (admin, ann, bo) = (signed_in("admin"), joined("ann"), joined("bo"))
+    (admin, ann, bo) = (signed_in("admin"), new_owner("ann"), new_owner("bo"))
     (hal, tiktok) = (add_helper(admin, "Hal", none), add_login(ann, "TikTok"))
     expect not admin.open_tab("/logins/{tiktok}").is_visible("Record")
     expect tell(admin, tiktok, [hal]) fails e and e.kind is :forbidden
@@ -59,7 +60,7 @@ test "only the owner records who was told, and only a helper who exists" with sc
 test "someone who was told still knows after leaving, a restart and attempts at removal"
     with scenarios {
   play(() => {
-    (admin, ann) = (signed_in("admin"), joined("ann"))
+    (admin, ann) = (signed_in("admin"), new_owner("ann"))
     (hal, tiktok) = (add_helper(admin, "Hal", march(1)), add_login(ann, "TikTok", 1))
     tell(ann, tiktok, [hal, hal])
     wait(72h)
@@ -93,7 +94,7 @@ pub fn confirm(user: TestClient, login_id: Str, day: Day, helper_ids: List<Text>
 data Office { admin: TestClient, ann: TestClient, tiktok: Text, hal: Text, ida: Text, jo: Text }
 
 fn office() -> Office {
-  (admin, ann) = (signed_in("admin"), joined("ann"))
+  (admin, ann) = (signed_in("admin"), new_owner("ann"))
   hal = add_helper(admin, "Hal", march(1))
   (ida, jo) = (add_helper(admin, "Ida", march(2)), add_helper(admin, "Jo", none))
   tiktok = add_login(ann, "TikTok")
@@ -220,7 +221,7 @@ test "someone who has left, and is told the new password before it's confirmed, 
 test "unless a box is unticked, a confirmation forgets only those who can't have the new password"
     with scenarios, test_tabs {
   play(() => {
-    (admin, ann) = (signed_in("admin"), joined("ann"))
+    (admin, ann) = (signed_in("admin"), new_owner("ann"))
     (tiktok, changed) = (add_login(ann, "TikTok"), each(1, 2, 3))
     var kept = List<Text>(), shut_out = List<Text>()
     for told in 1..=3 {
@@ -255,7 +256,7 @@ test "a change is refused on the wrong day, or from anyone but the owner"
     expect confirm(ann, tiktok, march(1)) fails e and e.message.contains("broadcast day")
     expect confirm(ann, tiktok, march(2)) fails e and e.message.contains("once you've made it")
     expect confirm(admin, tiktok, march(0)) fails e and e.kind is :forbidden
-    expect joined("bo").send(confirming(ann, tiktok, march(0))) fails e and e.kind is :not_found
+    expect new_owner("bo").send(confirming(ann, tiktok, march(0))) fails e and e.kind is :not_found
     expect not admin.open_tab("/logins/{tiktok}").is_visible("Confirm a change")
     expect who_knows(ann, tiktok).size == 3
 
@@ -407,7 +408,7 @@ test "a confirmation doesn't clear someone whom it was shown to keep" with scena
 // It's Monday, March 8. Ida has been waiting since the 2nd, and her last day was the 6th. Returns
 // Ann's tab, with the dialog open.
 fn monday_after_ida_left() -> BrowserTab {
-  (admin, ann) = (signed_in("admin"), joined("ann"))
+  (admin, ann) = (signed_in("admin"), new_owner("ann"))
   instagram = add_login(ann, "Instagram", 1)
   (hal, kit) = (add_helper(admin, "Hal", march(1)), add_helper(admin, "Kit", march(4)))
   tell(ann, instagram, [hal, kit, add_helper(admin, "Ida", march(6))])
@@ -465,7 +466,7 @@ test "with the boxes as they start, confirming late leaves the same people knowi
 ) with scenarios, test_tabs {
   set_time_limit(2m)
   play(() => {
-    (admin, ann) = (signed_in("admin"), joined("ann"))
+    (admin, ann) = (signed_in("admin"), new_owner("ann"))
     (prompt, late) = (add_login(ann, "Prompt"), add_login(ann, "Late"))
     ids = Standing.all.map(standing => List.filled_by(8, last => {
       name = Name.of("{standing.name} {last}") else panic("a name")

@@ -20,6 +20,9 @@ pub fn invited(name: Str, role: Role = :owner) -> (TestClient, Text) {
   (signed_in(name), id)
 }
 
+// Returns a login owner whom the admin has invited.
+pub fn new_owner(name: Str) -> TestClient { invited(name).0 }
+
 // Follows the link in the newest mail to them.
 pub fn accept_invitation(name: Str, since: Checkpoint) {
   anonymous().send(Server.reset.set_password(mailed_code(name, since), "a-password"))
@@ -90,7 +93,7 @@ test "withdrawing an invitation ends its link, and frees its address" with scena
     expect not tab.has_text(css(".team"), "ann@example.com")
     expect cy.send(Server.owners.list()).map(owner => owner.name) == ["Admin", "cy"]
     expect anonymous().send(accepting) fails e and e.kind is :invalid
-    expect invited("ann").0.send(Server.account.me()).name == "ann"
+    expect new_owner("ann").send(Server.account.me()).name == "ann"
   })
 }
 
@@ -123,7 +126,7 @@ test "an invitee's name is taken, but they can be invited again" with scenarios,
 
 test "of three people who want one name at once, only one gets it" with scenarios {
   play(() => {
-    people = [signed_in("admin"), invited("ann").0, invited("bo").0]
+    people = [signed_in("admin"), new_owner("ann"), new_owner("bo")]
     simulate(only: [], () => {
       replies = tasks.map_index(3, i => match i {
         0 => people[0].post_call(Server.people.invite("Sam", "sam@example.com", :owner))

@@ -5,7 +5,7 @@ import server/scenarios {
   Checkpoint, TestClient, checkpoint, kill, move_clock, set_disk_fault, set_peer, start, wait,
 }
 import ../share/rota { Weekday }
-import ./account { joined, signed_in }
+import ./account { signed_in }
 import ./broadcasts { Place, add_broadcast, remove_broadcast, set_zone }
 import ./dates { march, wait_until }
 import ./days_off
@@ -15,7 +15,7 @@ import ./mailbox { lines_to, mail_about, mail_to }
 import ./main { play }
 import ./owners { account_id, handing_over }
 import ./passwords { confirm, tell }
-import ./people { accept_invitation, send_invitation }
+import ./people { accept_invitation, new_owner, send_invitation }
 import ./reports
 import ./roles { Role }
 import ./telethons { Telethon, instagram_only, telethon }
@@ -282,7 +282,7 @@ test "whatever is on air, no screen or mail lets a change wait across it unnamed
 ) with scenarios, test_tabs {
   set_time_limit(2m)
   play(() => {
-    (admin, ann) = (signed_in("admin"), joined("ann"))
+    (admin, ann) = (signed_in("admin"), new_owner("ann"))
     (instagram, since) = (add_login(ann, "Instagram", days_allowed), checkpoint())
     on_air = Set.of(List.filled_by(26, i => i + 1).filter(day => is_on_air[day - 1]))
     for day in on_air { add_broadcast(admin, march(day)) }

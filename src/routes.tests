@@ -4,7 +4,7 @@
 import test_tabs { css }
 import server/scenarios { TestClient, kill, start, wait }
 import ../share/rota { Weekday }
-import ./account { joined, signed_in }
+import ./account { signed_in }
 import ./broadcasts { Place, add_broadcast, remove_broadcast, set_zone }
 import ./dates { day_of_march, march }
 import ./days_off { enter_absence, set_weekly_off }
@@ -13,6 +13,7 @@ import ./logins { add_login, set_days_allowed }
 import ./main { play }
 import ./owners { account_id, handing_over }
 import ./passwords { confirming }
+import ./people { new_owner }
 import ./plans { Problem }
 import ./reports { Report }
 import ./state { Name }
@@ -297,12 +298,12 @@ test "the server and the calendar agree with a plain model" (
 ) with scenarios, test_tabs {
   set_time_limit(5m)
   play(() => {
-    (admin, ann) = (signed_in("admin"), joined("ann"))
+    (admin, ann) = (signed_in("admin"), new_owner("ann"))
     var model = Model {}
     var team = Team {
       helpers: Who.all.map(who => add_helper(admin, Name.of(who.title) else panic("a name"), none)),
       login: add_login(ann, "TikTok"),
-      owners: [ann, joined("bo")],
+      owners: [ann, new_owner("bo")],
       admin,
     }
 

@@ -1,7 +1,7 @@
 // What has to hold on every screen: its links work, and its text fits.
 import test_tabs { BoundingBox, css, role }
 import server/scenarios { TestClient, wait }
-import ./account { joined, rename_to, signed_in }
+import ./account { rename_to, signed_in }
 import ./broadcasts
 import ./dates { march }
 import ./days_off { set_weekly_off }
@@ -10,7 +10,7 @@ import ./logins { add_login }
 import ./main { play }
 import ./owners { account_id, handing_over }
 import ./passwords { confirm, tell }
-import ./people
+import ./people { new_owner }
 import ./state { Name }
 import ./telethons { telethon }
 
@@ -83,7 +83,7 @@ fn screens(login_id: Str) -> List<Text> {
 
 // Ann is off on Tuesdays, and owns this login, which allows a day. Hal knows it.
 fn ann_with_login(name: Str, hals_last_day: Int) -> TestClient {
-  ann = joined("ann")
+  ann = new_owner("ann")
   set_weekly_off(ann, "ann", [2])
   login = add_login(ann, Name.of(name) else panic("a name"), 1)
   tell(ann, login, [add_helper(signed_in("admin"), "Hal", march(hals_last_day))])
@@ -108,7 +108,7 @@ test "a line under \"Who could still get in\" stays in its column" with scenario
 
 // Every name is this word, told apart by its first letter, and each kind of notice is showing.
 fn telethon_with_names_like(word: Str) -> (TestClient, Text) {
-  (admin, ann) = (signed_in("admin"), joined("ann"))
+  (admin, ann) = (signed_in("admin"), new_owner("ann"))
   names = ["A", "B", "H", "I", "J", "L", "S"].map(
     letter => Name.of("{letter}{word[1..]}") else panic("a name")
   )
@@ -167,7 +167,7 @@ test "\"Needs cover\" stands clear of the date in the Logins and Helpers tables"
 test "no badge in a table touches what comes before it" with scenarios, test_tabs {
   play(() => {
     (_, admin) = (ann_with_login("Instagram", 8), signed_in("admin"))
-    _ = add_login(joined("bo"), "Instagram")  // so that the name is marked as repeated
+    _ = add_login(new_owner("bo"), "Instagram")  // so that the name is marked as repeated
     tab = admin.open_tab(each("/logins", "/helpers"))
     for width in [375, 1024, 1280] {
       tab.resize(width, 800)

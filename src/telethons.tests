@@ -1,12 +1,13 @@
 // The telethons that scenes start from.
 import server/scenarios { TestClient }
-import ./account { joined, signed_in }
+import ./account { signed_in }
 import ./broadcasts { add_broadcast }
 import ./dates { march }
 import ./days_off { set_weekly_off }
 import ./helpers { add_helper }
 import ./logins { add_login }
 import ./passwords { tell }
+import ./people { new_owner }
 import ./state { DaysAllowed, Name }
 
 // The admin, and two login owners.
@@ -19,7 +20,7 @@ pub data Telethon {
 
 // Each helper has a name, and perhaps a last day in March.
 pub fn Telethon.new(helpers: [(Name, Int?)]) -> Telethon {
-  var team = Telethon { admin: signed_in("admin"), ann: joined("ann"), bo: joined("bo") }
+  var team = Telethon { admin: signed_in("admin"), ann: new_owner("ann"), bo: new_owner("bo") }
   for (name, last_day) in helpers {
     team.ids[name] = add_helper(team.admin, name, last_day.map(day => march(day)))
   }
