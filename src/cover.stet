@@ -1,5 +1,5 @@
 // From 07:00, the coordinators are mailed about each login that will soon need cover.
-// reminders.stet says when to look.
+// mail_schedule.stet says when to look.
 import smtp
 import time
 import server/jobs
@@ -15,6 +15,7 @@ import ./mail_settings { Mailer }
 import ./reminders
 import ./roles
 import ./state { database, State }
+import ./team_mail
 import ./wall_clock { WallClock }
 
 const days_ahead = 2
@@ -31,6 +32,10 @@ pub fn queue_for_every_coordinator(edit tx: Tx) {
       CoverMails {}.add(edit tx, member.id, member.id)
     }
   }
+}
+
+pub fn forget_before(edit db: State, earliest: time.Date) {
+  _ = db.cover_mailed.remove_range(:before(earliest))
 }
 
 // ## What's new
@@ -85,7 +90,7 @@ pub fn send_queued() {
     :one_peer,
     job => warn(mailer, site_url, job),
     record,
-    options: reminders.job_options(),
+    options: team_mail.job_options(),
   )
 }
 
@@ -110,11 +115,11 @@ fn warn(mailer: Mailer, site_url: Href, job: jobs.Job<Text>) -> List<Need> {
   clock = db.clock(Clock.now())
 
   // A job that's tried again after midnight leaves the new day to the morning's look.
-  if clock.hour() < reminders.first_hour { return [] }
+  if clock.hour() < team_mail.first_hour { return [] }
   news = news_for(db, clock, reader)
   if news.is_empty() { return [] }
 
-  reminders.send(
+  team_mail.send(
     mailer,
     reader,
     "Cover is needed for {news.size.with_noun("login", "logins")}",
@@ -131,5 +136,5 @@ fn record(edit db: State, edit _tx: Tx, reader_id: Text, mailed: List<Need>) {
 }
 
 fn line_for(need: Need) -> Text {
-  "{need.name} {rota.cover_warning(reminders.day_text(need.day), need.owner)}"
+  "{need.name} {rota.cover_warning(team_mail.day_text(need.day), need.owner)}"
 }

@@ -1,10 +1,7 @@
 // From 07:00, an owner is mailed about each password that they should change that day, and
-// about each whose latest reminder has stopped being true.
-import error
+// about each whose latest reminder has stopped being true. mail_schedule.stet says when to look.
 import smtp
 import time
-import zone
-import server/backend
 import server/jobs
 import server/mail
 import server/members
@@ -14,62 +11,29 @@ import ../share/on_air { Run }
 import ./access
 import ./access { VisibleLogin }
 import ./account_mail
-import ./cover
 import ./mail_settings { Mailer }
 import ./passwords { Knowledge }
 import ./plans { Change, Plan }
 import ./state { Advice, database, DaysOff, Login, State }
+import ./team_mail { day_text }
 import ./wall_clock { WallClock }
-
-pub const first_hour = 7
-
-// How often it looks for changes that are due. That leaves half of the hour for the mail relay.
-const period = 30m
 
 // A job holds just an owner's id, so one that's tried again says what's true by then.
 data Reminders {}
 
 Reminders is jobs.Queue { name = "reminders" }
 
-pub fn add_jobs(edit router: backend.Router) {
-  router.background(() => jobs.every(database, "queue reminders", period, look))
-  router.background(send_queued)
-  router.background(cover.send_queued)
-}
-
-// ## When to look
-
-fn look(edit db: State, edit tx: Tx) {
-  clock = db.clock(tx.now)
-
-  // A new time zone can put the date back by two days.
-  earliest = clock.date_of(tx.now - 72h)
-  _ = db.reminded.remove_range(:before(earliest))
-  _ = db.cover_mailed.remove_range(:before(earliest))
-  for (key, advice) in db.advised.all().to_list() {
-    if advice.days.all(day => day < earliest) or not db.logins.has(key.1) { db.advised.remove(key) }
-  }
-
-  if clock.hour() >= first_hour { queue_for_everyone(db, edit tx) }
-}
-
-// This runs in every change. One that's made just before midnight can't wait for the next look. A
-// job's has no user, so reminders don't set off more of themselves.
-pub fn look_if_day_is_ending(db: State, edit tx: Tx) {
-  clock = db.clock(tx.now)
-  is_ending = clock.date_of(tx.now + period) > clock.today
-  if is_ending and tx.user_id != "" { queue_for_everyone(db, edit tx) }
-}
-
-fn queue_for_everyone(db: State, edit tx: Tx) {
-  queue_for_every_owner(db, edit tx)
-  cover.queue_for_every_coordinator(edit tx)
-}
-
 // An owner's first job may already have read their logins, but their second hasn't begun.
-fn queue_for_every_owner(db: State, edit tx: Tx) {
+pub fn queue_for_every_owner(db: State, edit tx: Tx) {
   for id in Set.of(db.logins.all().map(row => row.value().owner)) {
     if Reminders {}.count_for(tx, id) < 2 { Reminders {}.add(edit tx, id, id) }
+  }
+}
+
+pub fn forget_before(edit db: State, earliest: time.Date) {
+  _ = db.reminded.remove_range(:before(earliest))
+  for (key, advice) in db.advised.all().to_list() {
+    if advice.days.all(day => day < earliest) or not db.logins.has(key.1) { db.advised.remove(key) }
   }
 }
 
@@ -173,7 +137,7 @@ fn news_of(db: State, clock: WallClock, visible: VisibleLogin) -> Due? {
   is_correction = is_sooner or not now_on_air.is_empty()
 
   // A job that's tried again after midnight leaves a correction to the morning's look.
-  if not is_due and not (is_correction and clock.hour() >= first_hour) { return none }
+  if not is_due and not (is_correction and clock.hour() >= team_mail.first_hour) { return none }
   last_to_name = max(change?.latest_day else today, now_on_air.max() else today)
   Due {
     login_id: visible.id,
@@ -223,22 +187,15 @@ pub fn plan_for(
 // ## Mailing it
 
 // `account_mail.send_links` logs what's wrong with the settings.
-fn send_queued() {
+pub fn send_queued() {
   (mailer, site_url) = account_mail.read_settings() catch _ { return }
   Reminders {}.run(
     database,
     :one_peer,
     job => remind(mailer, site_url, job),
     record,
-    options: job_options(),
+    options: team_mail.job_options(),
   )
-}
-
-pub fn job_options() -> jobs.Options {
-  jobs.Options {
-    max_concurrent_per_owner: 1,  // or two jobs could find the same news
-    keep_given_up_for: 24h,       // since each look adds another for an address that's refused
-  }
 }
 
 // Returns what they were mailed about.
@@ -265,7 +222,7 @@ fn remind(mailer: Mailer, site_url: Href, job: jobs.Job<Text>) -> List<Due> {
   note_allowed(job.value, news, due => Set.of(due.allowed_before + due.days_allowed()).keys())
   lines = news.map(line_for).join("\n")
   text: Text = "{lines}\n\nOnce you've made a change, confirm it at {site_url}\n"
-  send(mailer, owner, subject_for(news), text) catch e {
+  team_mail.send(mailer, owner, subject_for(news), text) catch e {
     if e.had_no_effect() { note_allowed(job.value, news, due => due.allowed_before) }
     fail e
   }
@@ -280,19 +237,6 @@ fn note_allowed(owner_id: Str, news: [Due], days_of: fn(Due) -> List<time.Date>)
   database.change(rules.no_caller(), (db, _) => {
     for (login_id, advice) in rows { db.advised.put((owner_id, login_id), advice) }
   })
-}
-
-pub fn send(mailer: Mailer, member: members.Member, subject: Str, text: Str) {
-  address = smtp.Address.parse_international(member.name)
-    else fail jobs.give_up(error.other("that address can't be mailed"))
-  message = smtp.Mail {
-    sender: smtp.Mailbox { name: "Changeover", address: mailer.sender },
-    to: [smtp.Mailbox { name: "", address }],
-    subject,
-    text,
-  }
-
-  with mail.Transport = mailer.relay { jobs.require_sent(mail.try_send("", message)) }
 }
 
 fn record(edit db: State, edit _tx: Tx, owner_id: Text, mailed: List<Due>) {
@@ -332,5 +276,3 @@ fn timing_of(due: Due) -> Text {
   if timing.latest_day == timing.day { return "change it {day}." }
   "change it {day}, or by {day_text(timing.latest_day)} at the latest."
 }
-
-pub fn day_text(day: time.Date) -> Text { zone.format("%a, %b %-d", day.start_of_day()) }

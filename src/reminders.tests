@@ -1,6 +1,7 @@
 import calls { Edit }
 import tasks
 import test_tabs { css }
+import zone
 import server/scenarios {
   Checkpoint, TestClient, checkpoint, kill, move_clock, set_disk_fault, set_peer, start, wait,
 }

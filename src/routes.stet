@@ -8,10 +8,10 @@ import ./days_off
 import ./helpers
 import ./history
 import ./logins
+import ./mail_schedule
 import ./owners
 import ./passwords
 import ./people
-import ./reminders
 import ./reports
 import ./reset
 import ./state { database }
@@ -37,7 +37,7 @@ pub fn add(edit router: backend.Router) {
   reports.add_routes(edit router)
   reset.add_routes(edit router)
   backend.add_sign_out(edit router, database)
-  reminders.add_jobs(edit router)
+  mail_schedule.add_jobs(edit router)
   router.background(() => account_mail.send_links(database))
 }
 

@@ -8,7 +8,7 @@ pub State is saved_state.Stored {
   staff_role = Role.coordinator.rank()  // The lowest rank for an export that takes `Staff`.
 
   fn add_to_change(_before: State, edit after: State, edit tx: saved_state.Tx) {
-    reminders.look_if_day_is_ending(after, edit tx)
+    mail_schedule.look_if_day_is_ending(after, edit tx)
   }
 
   fn rules(before: State, after: State, edit tx: saved_state.Tx) {

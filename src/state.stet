@@ -9,7 +9,7 @@ import server/store
 import ../share/rota { Weekday }
 import ../share/timing { is_later_change }
 import ./lookalikes
-import ./reminders
+import ./mail_schedule
 import ./roles
 import ./wall_clock { WallClock }
 import ./roles { Role }
