@@ -12,7 +12,7 @@ import ./access { VisibleLogin }
 import ./account
 import ./account_mail
 import ./mail_settings { Mailer }
-import ./reminders
+import ./outlook
 import ./roles
 import ./state { database, State }
 import ./team_mail
@@ -45,9 +45,7 @@ data Need { login_id: Text, name: Text, owner: Text, day: time.Date, found_on: t
 
 // The day of this login's first change that needs cover, if they're owed a mail about it.
 spec fn day_owed(db: State, clock: WallClock, reader_id: Str, login_id: Str) -> time.Date? {
-  login = try db.saved_login(login_id)
-  days_off = db.saved_days_off((try db.logins.row(login_id)).owner)
-  day = try reminders.plan_for(db, clock, login_id, login, days_off).cover_day
+  day = try outlook.saved_plan(db, clock, login_id)?.cover_day
   is_soon = day.day_number() <= clock.today.day_number() + 2
   if is_soon and not db.cover_mailed.has((clock.today, reader_id, login_id)) { day } else { none }
 }
@@ -68,8 +66,7 @@ fn news_for(db: State, clock: WallClock, reader: members.Member) -> List<Need> {
 
 fn news_of(db: State, clock: WallClock, reader_id: Str, visible: VisibleLogin) -> Need? {
   if db.cover_mailed.has((clock.today, reader_id, visible.id)) { return none }
-  days_off = access.owners_days_off(db, visible)
-  day = try reminders.plan_for(db, clock, visible.id, visible.login, days_off).cover_day
+  day = try outlook.plan_of(db, clock, visible).cover_day
   if time.days_between(clock.today, day) > days_ahead { return none }
   Need {
     login_id: visible.id,

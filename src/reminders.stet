@@ -12,9 +12,9 @@ import ./access
 import ./access { VisibleLogin }
 import ./account_mail
 import ./mail_settings { Mailer }
-import ./passwords { Knowledge }
-import ./plans { Change, Plan }
-import ./state { Advice, database, DaysOff, Login, State }
+import ./outlook
+import ./plans { Change }
+import ./state { Advice, database, State }
 import ./team_mail { day_text }
 import ./wall_clock { WallClock }
 
@@ -63,8 +63,7 @@ fn Due.days_allowed(self) -> List<time.Date> {
 }
 
 spec fn next_change(db: State, clock: WallClock, login_id: Str) -> Change? {
-  days_off = db.saved_days_off((try db.logins.row(login_id)).owner)
-  plan_for(db, clock, login_id, try db.saved_login(login_id), days_off).changes.first()
+  (try outlook.saved_plan(db, clock, login_id)).changes.first()
 }
 
 // Whether the latest reminder to its present owner allows this day, with no change confirmed since.
@@ -126,7 +125,7 @@ fn news_of(db: State, clock: WallClock, visible: VisibleLogin) -> Due? {
 
   (login, today) = (visible.login, clock.today)
   changes_so_far = login.changed_on.size
-  plan = plan_for(db, clock, visible.id, login, access.owners_days_off(db, visible))
+  plan = outlook.plan_of(db, clock, visible)
   change = plan.changes.first()
   is_due = change?.day == today
     and db.reminded.get((today, visible.owner_id, visible.id)) != changes_so_far
@@ -167,21 +166,6 @@ fn days_still_allowed(db: State, visible: VisibleLogin, today: time.Date) -> Lis
   advice = db.advised.get((visible.owner_id, visible.id)) else return []
   if advice.changes_so_far != visible.login.changed_on.size { return [] }
   advice.days.filter(day => day >= today)
-}
-
-pub fn plan_for(
-  db: State,
-  clock: WallClock,
-  login_id: Str,
-  login: Login,
-  days_off: DaysOff,
-) -> Plan {
-  claim every change in result.changes { clock.today <= change.day <= change.latest_day }
-
-  holders = Knowledge(db, clock, login_id, login).holders
-  waiting = passwords.waiting(db, login, clock.today)
-  owner = plans.availability(days_off)
-  Plan(plans.calendar(db, clock.today), owner, login.days_allowed, holders, waiting)
 }
 
 // ## Mailing it

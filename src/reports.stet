@@ -8,6 +8,7 @@ import ./access { VisibleLogin }
 import ./account
 import ./days_off
 import ./logins { Details }
+import ./outlook { Outlook }
 import ./owners { Ownership }
 import ./passwords { Knowledge, Waiter }
 import ./planner { Calendar }
@@ -96,13 +97,12 @@ fn report(
   claim if access.is_as_saved(db, visible) { is_right(result, db, clock, calendar) }
 
   today = clock.today
-  knowledge = Knowledge(db, clock, visible.id, visible.login)
-  waiting = passwords.waiting(db, visible.login, today)
+  saved_days_off = access.owners_days_off(db, visible)
+  Outlook { knowledge, waiting, plan } =
+    take Outlook(db, clock, calendar, visible.id, visible.login, saved_days_off)
 
   // A new time zone can put the last change after today.
   last_change = min(visible.login.changed_on.max() else today, today)
-  saved_days_off = access.owners_days_off(db, visible)
-  owner = plans.availability(saved_days_off)
   Report {
     id: visible.id,
     details: Details(visible.login),
@@ -113,7 +113,7 @@ fn report(
     is_owner_invited: db.invited.has(visible.owner_id),
     is_mine: access.owns(user, visible),
     today,
-    plan: Plan(calendar, owner, visible.login.days_allowed, knowledge.holders, waiting),
+    plan,
     knowledge,
     waiting,
     waiting_since_last_change: passwords.waiting(db, visible.login, last_change),

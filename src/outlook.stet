@@ -1,0 +1,42 @@
+// Puts a login's plan together from what's saved. The screens and the mail both get it from here.
+import ./access
+import ./access { VisibleLogin }
+import ./passwords { Knowledge, Waiter }
+import ./planner { Calendar }
+import ./plans { Plan }
+import ./state { DaysOff, Login, State }
+import ./wall_clock { WallClock }
+
+// A plan, and the people that it was made for.
+pub data Outlook { knowledge: Knowledge, waiting: List<Waiter>, plan: Plan }
+
+// `days_off` are those of the login's owner.
+pub fn Outlook.new(
+  db: State,
+  clock: WallClock,
+  calendar: Calendar,
+  login_id: Str,
+  login: Login,
+  days_off: DaysOff,
+) -> Outlook {
+  knowledge = Knowledge(db, clock, login_id, login)
+  waiting = passwords.waiting(db, login, clock.today)
+  owner = plans.availability(days_off)
+  plan = Plan(calendar, owner, login.days_allowed, knowledge.holders, waiting)
+  Outlook { knowledge, waiting, plan }
+}
+
+// The plan of the login that's saved under this id, for claims to read.
+pub spec fn saved_plan(db: State, clock: WallClock, login_id: Str) -> Plan? {
+  days_off = db.saved_days_off((try db.logins.row(login_id)).owner)
+  login = try db.saved_login(login_id)
+  Outlook(db, clock, plans.calendar(db, clock.today), login_id, login, days_off).plan
+}
+
+pub fn plan_of(db: State, clock: WallClock, visible: VisibleLogin) -> Plan {
+  claim if access.is_as_saved(db, visible) { saved_plan(db, clock, visible.id) == result }
+  claim every change in result.changes { clock.today <= change.day <= change.latest_day }
+
+  days_off = access.owners_days_off(db, visible)
+  Outlook(db, clock, plans.calendar(db, clock.today), visible.id, visible.login, days_off).plan
+}
