@@ -3,6 +3,7 @@
 import server/backend
 import server/jobs
 import server/saved_state { Tx }
+import ./corrections
 import ./cover
 import ./reminders
 import ./state { database, State }
@@ -23,6 +24,7 @@ fn look(edit db: State, edit tx: Tx) {
   // A new time zone can put the date back by two days.
   earliest = clock.date_of(tx.now - 72h)
   reminders.forget_before(edit db, earliest)
+  corrections.forget_before(edit db, earliest)
   cover.forget_before(edit db, earliest)
 
   if clock.hour() >= team_mail.first_hour { queue_for_everyone(db, edit tx) }

@@ -3,7 +3,7 @@ import ./access
 import ./access { VisibleLogin }
 import ./passwords { Knowledge, Waiter }
 import ./planner { Calendar }
-import ./plans { Plan }
+import ./plans { Change, Plan }
 import ./state { DaysOff, Login, State }
 import ./wall_clock { WallClock }
 
@@ -31,6 +31,10 @@ pub spec fn saved_plan(db: State, clock: WallClock, login_id: Str) -> Plan? {
   days_off = db.saved_days_off((try db.logins.row(login_id)).owner)
   login = try db.saved_login(login_id)
   Outlook(db, clock, plans.calendar(db, clock.today), login_id, login, days_off).plan
+}
+
+pub spec fn next_change(db: State, clock: WallClock, login_id: Str) -> Change? {
+  (try saved_plan(db, clock, login_id)).changes.first()
 }
 
 pub fn plan_of(db: State, clock: WallClock, visible: VisibleLogin) -> Plan {
