@@ -1,29 +1,19 @@
 // Signing in, and a user's own account.
 import calls { Edit }
 import server/backend { Password, Session, User }
-import ./lookalikes
+import ./naming
 import ./roles
 import ./roles { Role }
-import ./state { database, State }
-
-pub type UserName = state.Name
+import ./state { database, Name, State }
 
 pub fn name_of(db: State, user_id: Str) -> Text { db.names.get(user_id) else "" }
 
-const name_is_taken = "Someone else on the team has that name. Add an initial or a nickname."
-
-// Someone may keep the name that they have, even if it clashes or can't be seen. A refusal undoes
-// the whole change.
-pub fn set_name(edit db: State, user_id: Str, name: UserName) {
-  is_kept = db.names.get(user_id) == name
-  if not is_kept { lookalikes.check_can_be_seen(name) }
+pub fn set_name(edit db: State, user_id: Str, name: Name) {
+  naming.check_team_member(db, user_id, name)
   db.names.put(user_id, name)
-  if not is_kept and db.names.count_by(it => it.name, lookalikes.key(name)) > 1 {
-    fail calls.invalid(name_is_taken, field: "name")
-  }
 }
 
-pub data Profile { name: UserName, is_coordinator: Bool, is_admin: Bool }
+pub data Profile { name: Name, is_coordinator: Bool, is_admin: Bool }
 
 export query me(user: User, db: State) -> Profile {
   Profile {
@@ -33,7 +23,7 @@ export query me(user: User, db: State) -> Profile {
   }
 }
 
-export mutation rename(user: User, edit db: State, change: Edit<UserName>) -> UserName {
+export mutation rename(user: User, edit db: State, change: Edit<Name>) -> Name {
   name = change.over(me(user, db).name)
   set_name(edit db, user.id, name)
   name
@@ -43,7 +33,7 @@ export mutation rename(user: User, edit db: State, change: Edit<UserName>) -> Us
 // page never calls this, but whoever does is told why not.
 export mutation join(
   edit _session: Session,
-  name: UserName,
+  name: Name,
   email: Text,
   password: Password,
   code: Text?,

@@ -58,7 +58,7 @@ test "the first admin gives themselves a name" with scenarios, test_tabs {
   })
 }
 
-pub fn rename_to(user: TestClient, name: UserName) {
+pub fn rename_to(user: TestClient, name: Name) {
   _ = user.send(Server.account.rename(Edit.of(user.send(Server.account.me()).name, name)))
 }
 

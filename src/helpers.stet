@@ -2,7 +2,7 @@
 import calls { Edit, Seen }
 import server/backend { Staff, Tx, User }
 import ./access
-import ./lookalikes
+import ./naming
 import ./state { Day, Helper, Job, Name, State }
 
 pub data Details { name: Name, job: Job = "", last_day: Day? = none }
@@ -24,18 +24,15 @@ export mutation add(user: User, edit db: State, edit tx: Tx, details: Details) -
   helper = details.to_helper()
   access.check_may_add(user, helper)
   id = tx.new_id()
+  naming.check_helper(db, id, helper.name)
   db.helpers.insert(id, helper)
-  check_new_name(db, helper.name)
   id
 }
 
 export mutation update(_: Staff, edit db: State, id: Text, change: Edit<Details>) -> Details {
-  saved = find(db, id)
-  details = change.over(Details(saved))
+  details = change.over(Details(find(db, id)))
+  naming.check_helper(db, id, details.name)
   db.helpers.put(id, details.to_helper())
-
-  // They may keep the name that they have, even if it clashes or can't be seen.
-  if details.name != saved.name { check_new_name(db, details.name) }
   details
 }
 
@@ -74,12 +71,4 @@ pub fn names(db: State, ids: [Text]) -> List<Text> {
 
 fn find(db: State, id: Str) -> Helper {
   db.helpers.get(id) else fail calls.not_found("That helper has been removed.")
-}
-
-// Call this once the name has been given. A refusal undoes the whole change.
-fn check_new_name(db: State, name: Str) {
-  lookalikes.check_can_be_seen(name)
-  if db.helpers.count_by(it => it.name, lookalikes.key(name)) > 1 {
-    fail calls.invalid("Another helper has that name. Add an initial or a nickname.", field: "name")
-  }
 }

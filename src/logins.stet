@@ -3,9 +3,9 @@ import calls { Edit, Seen }
 import server/backend { Tx, User }
 import server/private_rows { Private }
 import ./access
-import ./account
 import ./history
 import ./lookalikes
+import ./naming
 import ./state { DaysAllowed, Kind, Login, Name, State }
 
 // There's no field for notes, where someone might be tempted to put the password.
@@ -20,13 +20,12 @@ export mutation add(user: User, edit db: State, edit tx: Tx, details: Details) -
   claim succeeds
     == (db.names.has(user.id)
       and lookalikes.can_be_seen(details.name)
-      and not is_taken(old db, user, details.name, none))
+      and not naming.is_login_taken(old db, user, details.name, none))
   claim if fails { identical(db, old db) }
 
   access.check_is_on_team(db, user)
   Details { name, kind, days_allowed } = details
-  lookalikes.check_can_be_seen(name)
-  check_name_is_free(db, user, name)
+  naming.check_login(db, user, none, name, none)
   id = tx.new_id()
   db.logins.insert(id, Private(user.id, Login { name, kind, days_allowed }))
   history.record(edit db, edit tx, id, :added)
@@ -43,7 +42,7 @@ export mutation update(
   claim if succeeds {
     db.saved_login(id) is some(login)
       and ((old db).saved_login(id)?.name == login.name
-        or not is_taken(old db, user, login.name, id))
+        or not naming.is_login_taken(old db, user, login.name, id))
   }
 
   // It edits nothing else. The rules' proofs go by these claims.
@@ -66,13 +65,7 @@ export mutation update(
   saved = access.own_login(db, user, id)
   details = change.over(Details(saved))
   Details { name, kind, days_allowed } = details
-
-  // It may keep the name that it has, even if that's repeated or can't be seen.
-  if name != saved.name {
-    lookalikes.check_can_be_seen(name)
-    check_name_is_free(db, user, name, own_id: id)
-  }
-
+  naming.check_login(db, user, id, name, saved.name)
   db.logins.put(id, Private(user.id, Login { ..saved, name, kind, days_allowed }))
   if days_allowed != saved.days_allowed {
     history.record(edit db, edit tx, id, :allowed(days_allowed))
@@ -96,39 +89,13 @@ export mutation remove(user: User, edit db: State, id: Text, seen: Seen<Details>
 
 // ## Repeated names
 
-// Whether a login that this user may see, other than `own_id`, has a name that compares the same.
-spec fn is_taken(db: State, user: User, name: Str, own_id: Text?) -> Bool {
-  any id: Text {
-    id != own_id
-      and access.may_see(db, user, id)
-      and db.saved_login(id) is some(other)
-      and lookalikes.key(other.name) == lookalikes.key(name)
-  }
-}
-
-// This looks only at the logins that the user may see, or a refusal would give away someone else's.
-fn check_name_is_free(db: State, user: User, name: Str, own_id: Text? = none) {
-  claim fails == is_taken(db, user, name, own_id)
-
-  name_key = lookalikes.key(name)
-  for other in access.logins(db, user) {
-    if other.id != own_id and lookalikes.key(other.login.name) == name_key {
-      owner = account.name_of(db, other.owner_id)
-      fail calls.invalid(
-        "There's already a login called {other.login.name}, which {owner} owns.",
-        field: "name",
-      )
-    }
-  }
-}
-
 // The ids of the logins whose names are repeated in this user's list.
 export query repeated(user: User, db: State) -> List<Text> {
   claim succeeds and every id: Text {
     result.has(id)
       == (access.may_see(db, user, id)
         and db.saved_login(id) is some(login)
-        and is_taken(db, user, login.name, id))
+        and naming.is_login_taken(db, user, login.name, id))
   }
 
   ids_with_repeats(access.logins(db, user)

@@ -1,5 +1,4 @@
 // Telling apart the names of people, and of logins.
-import calls
 import unicode
 
 // Two names have the same key if they differ only in case, in zero-width characters, or in the
@@ -20,13 +19,4 @@ pub fn can_be_seen(name: Str) -> Bool {
   not name.chars.all(
     char => char.is_space() or unicode.is_default_ignorable(char) or char == braille_blank
   )
-}
-
-// The type Name can't refuse these, since earlier releases saved some.
-pub fn check_can_be_seen(name: Str) {
-  claim succeeds == can_be_seen(name)
-
-  if not can_be_seen(name) {
-    fail calls.invalid("Enter a name of up to 100 characters.", field: "name")
-  }
 }

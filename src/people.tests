@@ -172,11 +172,11 @@ table Unseen  | chars: Str {
 
 data Disguised { plain: Plain, is_upper: Bool, gap: Space, padding: Space?, unseen: Unseen }
 
-fn Disguised.name(self) -> UserName {
+fn Disguised.name(self) -> Name {
   (first, padding, unseen) = (@plain.first, @padding?.chars else "", @unseen.chars)
   words: Text = "{first[..1]}{unseen}{first[1..]}{@gap.chars}{@plain.second}"
   cased = if @is_upper { unicode.upper(words) } else { words }
-  UserName.of("{unseen}{padding}{cased}{padding}") else panic("that's a name")
+  Name.of("{unseen}{padding}{cased}{padding}") else panic("that's a name")
 }
 
 type Naming =
@@ -193,7 +193,7 @@ type Naming =
 data Group { names: Map<Text, (Plain, Text)> = Map() }
 
 // Gives the name to `who`, and expects that to be refused just if it's new to them and another's.
-fn Group.check(edit self, who: Str, wanted: Disguised, give: fn(UserName) fails CallError) {
+fn Group.check(edit self, who: Str, wanted: Disguised, give: fn(Name) fails CallError) {
   name = wanted.name()
   is_taken = @names.get(who)?.1 != name
     and @names.any((other, held) => other != who and held.0 == wanted.plain)

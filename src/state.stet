@@ -18,6 +18,10 @@ import ./roles { Role }
 pub type Name = Text
   where not it.is_blank() and it.char_count() <= 100, "Enter a name of up to 100 characters."
 
+// A `where` can't take its message from a constant, so this repeats it, for a name that can't be
+// seen.
+pub const name_is_needed = "Enter a name of up to 100 characters."
+
 pub type Job = Text where it.char_count() <= 60, "Keep the job to 60 characters."
 
 // The limits catch a year that's mistyped, which would otherwise put a change off for good.

@@ -1,6 +1,7 @@
 // A user's own account.
 import editing { Draft }
 import ../../src/account
+import ../../src/state { Name }
 import ./layout { Field, Shell }
 
 view AccountScreen() at "/account" in Shell {
@@ -14,7 +15,7 @@ view AccountScreen() at "/account" in Shell {
   </div>
 }
 
-view NameForm(saved: account.UserName) {
+view NameForm(saved: Name) {
   var draft = Draft.of(saved)
 
   <form edits={edit @draft} key={1} on.submit={await Server.account.rename(form)}>
