@@ -241,3 +241,27 @@ test "names that can't be seen still open, and can be kept or renamed" with scen
     expect admin.send(Server.reports.one(unseen.id)).owner == "Bo"
   })
 }
+
+// ## Days off
+// The one admin is off on Saturdays and Sundays, and entered an absence for March 10 to 12 and then
+// one for March 9 to 10.
+
+const days_off_0008 = embed "../test/old_data/0008-days-off/"
+
+test "saved days off still open, and can be edited" with scenarios {
+  play(() => {
+    restart_on(days_off_0008)
+    admin = signed_in("admin")
+    id = admin.send(Server.people.list())[0].id
+    saved = admin.send(Server.days_off.of_person(id)).rota
+    expect saved.weekdays_off == [6, 7]
+    expect saved.absences.map(it => (it.first, it.last))
+      == [(march(9), march(10)), (march(10), march(12))]
+
+    admin.send(Server.days_off.remove_absence(id, saved.absences[0].id))
+    kill()
+    start([])
+    edited = admin.send(Server.days_off.of_person(id)).rota
+    expect edited.weekdays_off == [6, 7] and edited.absences == saved.absences[1..]
+  })
+}

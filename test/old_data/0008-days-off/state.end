@@ -1,0 +1,2 @@
+
+1282167772 8316 11 2 5688
