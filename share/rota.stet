@@ -1,12 +1,19 @@
 // The days on which someone on the team isn't working.
+import bytes { Bytes }
+import json { Json }
 import time
+import ./timing { Day }
 
 pub type Weekday = Int where 1 <= it <= 7  // from Monday, as `time.Date.weekday` gives it
 
-// Both ends are in it.
-pub data Absence { key id: Text, first: time.Date, last: time.Date }
+// Both ends are in it, and no reason is kept.
+pub data Absence { key id: Text, first: Day, last: Day }
 
 pub data Rota { weekdays_off: List<Weekday> = [], absences: List<Absence> = [] }
+
+// The server saves it, and sends the whole of it to whoever may see those days off.
+pub Rota is Bytes { weekdays_off as "weekdays" }
+pub Rota is Json
 
 pub fn Rota.is_off(self, day: time.Date) -> Bool {
   @weekdays_off.has(day.weekday()) or @absences.any(absence => absence.first <= day <= absence.last)

@@ -1,5 +1,8 @@
-// What the server and the page both need to know about the order of events.
+// What the server and the page both need to know about dates and the order of events.
 import time
+
+// The limits catch a year that's mistyped, which would otherwise put a change off for good.
+pub type Day = time.Date where 2000 <= it.year <= 2099, "Enter a date in this century."
 
 // Whether a change that was made on `changed_on`, and is confirmed today, came after someone was
 // told the password. If both were today, it's taken to have, and the owner ticks those who have the

@@ -6,8 +6,9 @@ import server/backend { Staff, User }
 import server/jobs
 import server/members
 import server/private_rows { Private }
+import ../share/rota { Rota }
 import ./roles
-import ./state { DaysOff, Entry, Helper, Login, State }
+import ./state { Entry, Helper, Login, State }
 
 // An owner may add a helper who's missing, or they couldn't record having told them.
 pub fn check_may_add(user: User, helper: Helper) {
@@ -136,7 +137,7 @@ pub fn logins_to_cover(db: State, reader: members.Member) -> List<VisibleLogin> 
 // ## Days off
 
 // Whoever may see someone's days off may change them: that person, or a coordinator.
-pub fn days_off(db: State, user: User, person_id: Str) -> DaysOff {
+pub fn days_off(db: State, user: User, person_id: Str) -> Rota {
   claim succeeds == (db.names.has(person_id) and (person_id == user.id or user.role >= 1))
   claim if succeeds { identical(result, db.saved_days_off(person_id)) }
 
@@ -149,7 +150,7 @@ pub fn days_off(db: State, user: User, person_id: Str) -> DaysOff {
 }
 
 // Only its owner and the coordinators see a login, and they may all see the owner's days off.
-pub fn owners_days_off(db: State, visible: VisibleLogin) -> DaysOff {
+pub fn owners_days_off(db: State, visible: VisibleLogin) -> Rota {
   claim identical(result, db.saved_days_off(visible.owner_id))
 
   read_days_off(db, visible.owner_id)
@@ -158,15 +159,15 @@ pub fn owners_days_off(db: State, visible: VisibleLogin) -> DaysOff {
 // This is for a login's list of new owners, and is all that an owner learns of anyone else's days
 // off. So the day has to come from that login's plan, and never from the caller.
 pub fn is_off_on_cover_day(db: State, person_id: Str, cover_day: time.Date) -> Bool {
-  claim result == db.saved_days_off(person_id).has(cover_day)
+  claim result == db.saved_days_off(person_id).is_off(cover_day)
 
-  read_days_off(db, person_id).has(cover_day)
+  read_days_off(db, person_id).is_off(cover_day)
 }
 
 // This tests nobody, so it has to stay private to this module.
-fn read_days_off(db: State, person_id: Str) -> DaysOff {
+fn read_days_off(db: State, person_id: Str) -> Rota {
   claim identical(result, db.saved_days_off(person_id))
 
-  stored = db.days_off.get(person_id) else return DaysOff {}
+  stored = db.days_off.get(person_id) else return Rota {}
   stored.read(private_rows.read_as(stored.owner)) else panic("its owner can read it")
 }

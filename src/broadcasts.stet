@@ -3,7 +3,8 @@ import calls { Edit, Seen }
 import time
 import tzdata
 import server/backend { Now, Staff, User }
-import ./state { Day, Name, State }
+import ../share/timing { Day }
+import ./state { Name, State }
 
 pub data Broadcast { key day: time.Date, title: Text }
 pub data Schedule { today: time.Date, time_zone: Text, broadcasts: List<Broadcast> }

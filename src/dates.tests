@@ -1,7 +1,7 @@
 // Tests give their dates as days of March 2027, since a scene starts on Monday, March 1.
 import time
 import server/scenarios { checkpoint, wait }
-import ./state { Day }
+import ../share/timing { Day }
 
 // A day past the month's end, or before its start, is counted on from it.
 pub fn march(day: Int) -> Day {

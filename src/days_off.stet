@@ -4,18 +4,18 @@ import time
 import server/backend { Now, Tx, User }
 import server/private_rows { Private }
 import ../share/rota { Absence, Rota, Weekday }
+import ../share/timing { Day }
 import ./access
 import ./account
-import ./state { Away, Day, DaysOff, State }
+import ./state { State }
 
 pub data PersonRota { person_id: Text, name: Text, today: time.Date, rota: Rota }
 
 const max_days_absent = 92
 
-// The absences are in the order that they start.
-pub fn rota_of(saved: DaysOff) -> Rota {
-  absences = saved.absences.map(away => Absence { id: away.id, first: away.first, last: away.last })
-  Rota { weekdays_off: saved.weekdays, absences: absences.sorted_by(it => (it.first, it.last)) }
+// Absences are saved in the order that they were entered, and shown in the order that they start.
+pub fn in_order(saved: Rota) -> Rota {
+  Rota { ..saved, absences: saved.absences.sorted_by(it => (it.first, it.last)) }
 }
 
 export query mine(user: User, now: Now, db: State) -> PersonRota {
@@ -23,7 +23,7 @@ export query mine(user: User, now: Now, db: State) -> PersonRota {
 }
 
 export query of_person(user: User, now: Now, db: State, id: Text) -> PersonRota {
-  rota = rota_of(access.days_off(db, user, id))
+  rota = in_order(access.days_off(db, user, id))
   PersonRota { person_id: id, name: account.name_of(db, id), today: db.today(now), rota }
 }
 
@@ -34,8 +34,8 @@ export mutation set_weekly(
   change: Edit<List<Weekday>>,
 ) -> List<Weekday> {
   saved = access.days_off(db, user, id)
-  weekdays = Set.of(change.over(saved.weekdays)).keys().sorted()
-  db.days_off.put(id, Private(id, DaysOff { ..saved, weekdays }))
+  weekdays = Set.of(change.over(saved.weekdays_off)).keys().sorted()
+  db.days_off.put(id, Private(id, Rota { ..saved, weekdays_off: weekdays }))
   weekdays
 }
 
@@ -60,13 +60,13 @@ export mutation add_absence(
     fail calls.invalid("An absence can last up to {max_days_absent} days.", field: "last")
   }
 
-  saved.absences.push(Away { id: tx.new_id(), first, last })
+  saved.absences.push(Absence { id: tx.new_id(), first, last })
   db.days_off.put(id, Private(id, saved))
 }
 
 // An absence is never edited, so its id says all that the person saw.
 export mutation remove_absence(user: User, edit db: State, id: Text, absence_id: Text) {
   var saved = access.days_off(db, user, id)
-  saved.absences.retain(away => away.id != absence_id)
+  saved.absences.retain(absence => absence.id != absence_id)
   db.days_off.put(id, Private(id, saved))
 }

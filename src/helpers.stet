@@ -1,9 +1,10 @@
 // The telethon's helpers, and their leaving dates. Helpers have no accounts.
 import calls { Edit, Seen }
 import server/backend { Staff, Tx, User }
+import ../share/timing { Day }
 import ./access
 import ./naming
-import ./state { Day, Helper, Job, Name, State }
+import ./state { Helper, Job, Name, State }
 
 pub data Details { name: Name, job: Job = "", last_day: Day? = none }
 pub data ListedHelper { key id: Text, details: Details }

@@ -1,10 +1,11 @@
 // Puts a login's plan together from what's saved. The screens and the mail both get it from here.
+import ../share/rota { Rota }
 import ./access
 import ./access { VisibleLogin }
 import ./passwords { Knowledge, Waiter }
 import ./planner { Calendar }
 import ./plans { Change, Plan }
-import ./state { DaysOff, Login, State }
+import ./state { Login, State }
 import ./wall_clock { WallClock }
 
 // A plan, and the people that it was made for.
@@ -17,7 +18,7 @@ pub fn Outlook.new(
   calendar: Calendar,
   login_id: Str,
   login: Login,
-  days_off: DaysOff,
+  days_off: Rota,
 ) -> Outlook {
   knowledge = Knowledge(db, clock, login_id, login)
   waiting = passwords.waiting(db, login, clock.today)

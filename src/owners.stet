@@ -25,7 +25,7 @@ export query also_off(user: User, now: Now, db: State, id: Text) -> List<Text> {
   claim if succeeds {
     access.may_see(db, user, id) and every person_id in result {
       reports.one(user, now, db, id).plan.cover_day is some(cover_day)
-        and db.saved_days_off(person_id).has(cover_day)
+        and db.saved_days_off(person_id).is_off(cover_day)
     }
   }
 

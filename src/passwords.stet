@@ -3,11 +3,11 @@ import calls { Seen }
 import time
 import server/backend { Tx, User }
 import server/private_rows { Private }
-import ../share/timing { has_left }
+import ../share/timing { Day, has_left }
 import ./access
 import ./helpers
 import ./history
-import ./state { Day, Login, State }
+import ./state { Login, State }
 import ./wall_clock { WallClock }
 
 // A helper who counts as knowing the password.

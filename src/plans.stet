@@ -1,10 +1,11 @@
 // A login's plan in names and dates. planner.stet chooses the days.
 import time
 import ../share/on_air { Run }
+import ../share/rota { Absence, Rota }
 import ../share/timing { has_left }
 import ./passwords { Holder, Waiter }
 import ./planner { Availability, Calendar, Departure }
-import ./state { Away, DaysAllowed, DaysOff, State }
+import ./state { DaysAllowed, State }
 import ./windows { Window }
 
 // Why a deadline can't be met: it has passed, or every day that's left before it has a broadcast.
@@ -165,14 +166,14 @@ pub fn calendar(db: State, today: time.Date) -> Calendar {
   Calendar { today: today.day_number(), broadcast_days: Set.of(days) }
 }
 
-pub fn availability(saved: DaysOff) -> Availability {
-  claim every day: time.Date { result.is_off(day.day_number()) == saved.has(day) }
+pub fn availability(saved: Rota) -> Availability {
+  claim every day: time.Date { result.is_off(day.day_number()) == saved.is_off(day) }
 
   var absent_days = Set<Int>()
-  for at, away in saved.absences {
+  for at, absence in saved.absences {
     invariant every day: Int { absent_days.has(day) == is_absent(saved.absences[..at], day) }
 
-    (first, last) = (Int(away.first.day_number()), Int(away.last.day_number()))
+    (first, last) = (Int(absence.first.day_number()), Int(absence.last.day_number()))
     for next in first..=last {
       invariant every day: Int {
         absent_days.has(day) == (is_absent(saved.absences[..at], day) or first <= day < next)
@@ -182,11 +183,16 @@ pub fn availability(saved: DaysOff) -> Availability {
     }
   }
 
-  Availability { weekdays_off: Set.of(saved.weekdays.map(weekday => Int(weekday))), absent_days }
+  Availability {
+    weekdays_off: Set.of(saved.weekdays_off.map(weekday => Int(weekday))),
+    absent_days,
+  }
 }
 
-spec fn is_absent(absences: [Away], day: Int) -> Bool {
-  any away in absences { away.first.day_number() <= day <= away.last.day_number() }
+spec fn is_absent(absences: [Absence], day: Int) -> Bool {
+  any absence in absences {
+    absence.first.day_number() <= day <= absence.last.day_number()
+  }
 }
 
 // Those who are waiting can't get in, so they cause no change, but they need each new password.

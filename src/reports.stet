@@ -108,7 +108,7 @@ fn report(
     details: Details(visible.login),
     owner: account.name_of(db, visible.owner_id),
     ownership: Ownership { login_id: visible.id, owner_id: visible.owner_id },
-    owner_rota: days_off.rota_of(saved_days_off),
+    owner_rota: days_off.in_order(saved_days_off),
     is_owner_disabled: db.disabled.has(visible.owner_id),
     is_owner_invited: db.invited.has(visible.owner_id),
     is_mine: access.owns(user, visible),

@@ -6,8 +6,8 @@ import server/members
 import server/private_rows { Private }
 import server/saved_state
 import server/store
-import ../share/rota { Weekday }
-import ../share/timing { is_later_change }
+import ../share/rota { Rota }
+import ../share/timing { Day, is_later_change }
 import ./lookalikes
 import ./mail_schedule
 import ./roles
@@ -23,9 +23,6 @@ pub type Name = Text
 pub const name_is_needed = "Enter a name of up to 100 characters."
 
 pub type Job = Text where it.char_count() <= 60, "Keep the job to 60 characters."
-
-// The limits catch a year that's mistyped, which would otherwise put a change off for good.
-pub type Day = time.Date where 2000 <= it.year <= 2099, "Enter a date in this century."
 
 // `last_day` is their leaving date. They still need their passwords on that day.
 pub data Helper { name: Name, job: Job = "", last_day: Day? = none }
@@ -187,15 +184,6 @@ pub type Event = added | told(List<Text>) | changed(time.Date) | allowed(Int) | 
 
 pub data Entry { day: time.Date, by: Text, event: Event }
 
-// An absence. Both ends are in it, and no reason is kept.
-pub data Away { id: Text, first: Day, last: Day }
-
-pub data DaysOff { weekdays: List<Weekday> = [], absences: List<Away> = [] }
-
-pub fn DaysOff.has(self, day: time.Date) -> Bool {
-  @weekdays.has(day.weekday()) or @absences.any(away => away.first <= day <= away.last)
-}
-
 // The days on which a reminder lets an owner change a login's password, and how many of its changes
 // had been confirmed by then.
 pub data Advice { changes_so_far: Int, days: List<time.Date> }
@@ -209,7 +197,7 @@ pub type State {
   pub time_zone: Text = "UTC",
 
   // By account id, and each is private to that person. access.stet also lets coordinators look.
-  pub days_off: store.Table<Text, Private<DaysOff>> = store.Table(),
+  pub days_off: store.Table<Text, Private<Rota>> = store.Table(),
 
   // What owners have been mailed about lately, by the day, the owner's id and the login's. Each row
   // is how many of that login's changes had been confirmed by then.
@@ -237,9 +225,9 @@ pub spec fn State.saved_login(self, id: Str) -> Login? {
   row.read(private_rows.read_as(row.owner))
 }
 
-pub spec fn State.saved_days_off(self, account_id: Str) -> DaysOff {
-  row = @days_off.row(account_id) else return DaysOff {}
-  row.read(private_rows.read_as(row.owner)) else DaysOff {}
+pub spec fn State.saved_days_off(self, account_id: Str) -> Rota {
+  row = @days_off.row(account_id) else return Rota {}
+  row.read(private_rows.read_as(row.owner)) else Rota {}
 }
 
 // Whether this is saved in the history, and is private to this login.

@@ -104,13 +104,13 @@ test "only a coordinator sets the broadcast days and the time zone" {
 
 test "only the person or a coordinator changes their days off" {
   var before = sample_state()
-  before.days_off.put("ann", Private("ann", DaysOff { weekdays: [7] }))
+  before.days_off.put("ann", Private("ann", Rota { weekdays_off: [7] }))
   (user, role) = (each("ann", "bo"), each(0, coordinator))
   var after = copy before, tx = saved_state.fake_tx(user, noon(10), role)
   if each(false, true) {
     after.days_off.remove("ann")
   } else {
-    after.days_off.put("ann", Private("ann", DaysOff { weekdays: [6, 7] }))
+    after.days_off.put("ann", Private("ann", Rota { weekdays_off: [6, 7] }))
   }
 
   saved_state.run_rules(before, after, edit tx)
@@ -118,7 +118,7 @@ test "only the person or a coordinator changes their days off" {
 }
 
 test "days off are private to the person that they're filed under" {
-  days_off = DaysOff { weekdays: [7] }
+  days_off = Rota { weekdays_off: [7] }
   expect is_allowed("bo", db => db.days_off.put("bo", Private("bo", days_off)))
   expect not is_allowed(
     "bo",
