@@ -164,36 +164,6 @@ pub fn change_for(changes: [Window], departure: Departure) -> Window? {
   changes.first_where(change => change.first > departure.last_day)
 }
 
-// The broadcast days between a change's first day and its last, in as few runs as there can be.
-pub fn broadcasts_inside(calendar: Calendar, change: Window) -> List<Window> {
-  claim every day: Int {
-    (any run in result { run.first <= day <= run.last })
-      == (change.first < day < change.last and calendar.broadcast_days.has(day))
-  }
-
-  claim every i in 1..result.size { result[i - 1].last + 1 < result[i].first }
-
-  var runs = List<Window>()
-  for day in change.first + 1..change.last {
-    invariant every earlier: Int {
-      (any run in runs { run.first <= earlier <= run.last })
-        == (change.first < earlier < day and calendar.broadcast_days.has(earlier))
-    }
-
-    invariant every i in 1..runs.size { runs[i - 1].last + 1 < runs[i].first }
-    invariant every run in runs { run.last < day }
-
-    if not calendar.broadcast_days.has(day) { continue }
-    if runs.last() is some(latest) and latest.last == day - 1 {
-      runs[runs.size - 1] = Window { first: latest.first, last: day }
-    } else {
-      runs.push(Window { first: day, last: day })
-    }
-  }
-
-  runs
-}
-
 pub fn is_impossible(calendar: Calendar, departure: Departure) -> Bool {
   claim result == not can_be_met(calendar, departure)
 

@@ -340,7 +340,7 @@ fn describe_change(
   Change {
     day,
     latest_day: date(window.last),
-    avoid: broadcasts_inside(calendar, window),
+    avoid: broadcast_runs(calendar, window.first + 1, window.last - 1),
     shuts_out: shut_out.map(leaver => leaver.name),
     needs_new: staying.map(holder => holder.name) + still_waiting.map(waiter => waiter.name),
     is_late: shut_out.any(leaver => leaver.problem is not none),
@@ -350,29 +350,47 @@ fn describe_change(
 
 // The broadcast days from today to `last`, with consecutive ones as one run.
 pub fn broadcasts_through(db: State, today: time.Date, last: time.Date) -> List<Run> {
-  require today <= last
   claim every day: time.Date {
     (any run in result { run.first <= day <= run.last })
       == (today <= day <= last and db.broadcasts.has(day))
   }
 
-  around = Window { first: Int(today.day_number()) - 1, last: Int(last.day_number()) + 1 }
-  broadcasts_inside(calendar(db, today), around)
+  broadcast_runs(calendar(db, today), today.day_number(), last.day_number())
 }
 
-fn broadcasts_inside(calendar: Calendar, window: Window) -> List<Run> {
+// The broadcast days from `first` to `last`, both included, in as few runs as there can be.
+fn broadcast_runs(calendar: Calendar, first: Int, last: Int) -> List<Run> {
   claim every day: time.Date {
     (any run in result { run.first <= day <= run.last })
-      == (window.first < day.day_number() < window.last
-        and calendar.broadcast_days.has(day.day_number()))
+      == (first <= day.day_number() <= last and calendar.broadcast_days.has(day.day_number()))
   }
 
   claim every i in 1..result.size {
     result[i - 1].last.day_number() + 1 < result[i].first.day_number()
   }
 
-  on_air = planner.broadcasts_inside(calendar, window)
-  on_air.map(run => Run { first: date(run.first), last: date(run.last) })
+  var runs = List<Run>()
+  for next in first..=last {
+    invariant every day: time.Date {
+      (any run in runs { run.first <= day <= run.last })
+        == (first <= day.day_number() < next and calendar.broadcast_days.has(day.day_number()))
+    }
+
+    invariant every i in 1..runs.size {
+      runs[i - 1].last.day_number() + 1 < runs[i].first.day_number()
+    }
+
+    invariant every run in runs { run.first <= run.last and run.last.day_number() < next }
+
+    if not calendar.broadcast_days.has(next) { continue }
+    if runs.last() is some(latest) and latest.last.day_number() == next - 1 {
+      runs[runs.size - 1] = Run { first: latest.first, last: date(next) }
+    } else {
+      runs.push(Run { first: date(next), last: date(next) })
+    }
+  }
+
+  runs
 }
 
 fn date(day_number: Int) -> time.Date {
