@@ -302,6 +302,19 @@ test "a change that needs cover says so on every screen, and the first is flagge
   })
 }
 
+test "a helper's row has the last day that shuts them out, and needs cover if any change on it does"
+    with scenarios, test_tabs {
+  play(() => {
+    var team = weekends_off(1, [("Hal", 5)])
+    (name, days_allowed) = (each("Facebook", "TikTok"), each(1, 3))
+    team.share_login(if days_allowed == 1 { team.bo } else { team.ann }, name, days_allowed, [
+      "Hal",
+    ])
+    expect team.admin.open_tab("/helpers").texts(css("tbody td:nth-child(6)"))
+      == [if days_allowed == 1 { "Sat, Mar 6 Needs cover" } else { "Mon, Mar 8" }]
+  })
+}
+
 test "a change that's left until the weekend comes to need cover, and can still be confirmed"
     with scenarios, test_tabs {
   play(() => {

@@ -9,7 +9,7 @@ import ./state { Login, State }
 import ./wall_clock { WallClock }
 
 // A plan, and the people that it was made for.
-pub data Outlook { knowledge: Knowledge, waiting: List<Waiter>, plan: Plan }
+pub data Outlook { knowledge: Knowledge, waiters: List<Waiter>, plan: Plan }
 
 // `days_off` are those of the login's owner.
 pub fn Outlook.new(
@@ -21,10 +21,13 @@ pub fn Outlook.new(
   days_off: Rota,
 ) -> Outlook {
   knowledge = Knowledge(db, clock, login_id, login)
-  waiting = passwords.waiting(db, login, clock.today)
+
+  // A new time zone can put the last change after today.
+  last_change = min(login.changed_on.max() else clock.today, clock.today)
+  waiters = passwords.waiting(db, login, last_change)
   owner = plans.availability(days_off)
-  plan = Plan(calendar, owner, login.days_allowed, knowledge.holders, waiting)
-  Outlook { knowledge, waiting, plan }
+  plan = Plan(calendar, owner, login.days_allowed, knowledge.holders, waiters)
+  Outlook { knowledge, waiters, plan }
 }
 
 // The plan of the login that's saved under this id, for claims to read.

@@ -138,6 +138,8 @@ export mutation record_told(
   spec are_listed = every helper_id in helper_ids { old db.helpers.has(helper_id) }
   claim succeeds == (is_owner and helper_ids.size > 0 and are_listed)
 
+  // The rules' proofs go by these claims, and not by the code. Without the one about the name, they
+  // couldn't tell that the login isn't given a name that can't be seen.
   claim if succeeds { db.differs_only_in_login(old db, id) }
   claim if succeeds { db.saved_login(id)?.name == (old db).saved_login(id)?.name }
   claim if succeeds {
@@ -173,6 +175,7 @@ export mutation confirm_change(
       and is_change_day(old db, login, day, then.today)
       and every helper_id in helper_ids { old db.helpers.has(helper_id) })
 
+  // As in `record_told`, the rules' proofs go by these claims, including the one about the name.
   claim if succeeds { db.differs_only_in_login(old db, login_id) }
   claim if succeeds {
     db.saved_login(login_id)?.name == (old db).saved_login(login_id)?.name
@@ -196,6 +199,9 @@ export mutation confirm_change(
   db.logins.put(id, Private(user.id, login))
   history.record(edit db, edit tx, id, :changed(day))
   if not names.is_empty() { history.record(edit db, edit tx, id, :told(names)) }
+
+  // Adding to the history leaves the login as it was put. Without this step, the prover takes a
+  // minute longer to carry `is_confirmed` over to what's saved.
   prove identical(db.saved_login(id), some(confirmed))
 }
 

@@ -27,10 +27,10 @@ pub data Report {
   is_mine: Bool,
   today: time.Date,
   knowledge: Knowledge,
-  waiting: List<Waiter>,
 
-  // This also has those who have left since, who may have had a change that isn't confirmed yet.
-  waiting_since_last_change: List<Waiter>,
+  // Everyone who is waiting for the password, and hadn't left by the last confirmed change. One who
+  // has left since may have been given it at a change that isn't confirmed yet.
+  waiters: List<Waiter>,
   plan: Plan,
 }
 
@@ -50,12 +50,9 @@ spec fn is_right(shown: Report, db: State, clock: WallClock, calendar: Calendar)
     and shown.knowledge.login_id == shown.id
     and passwords.are_the_holders(shown.knowledge.holders, db, clock, login)
     and shown.plan
-      == Plan(calendar, owner, login.days_allowed, shown.knowledge.holders, shown.waiting)
-    and (every waiter: Waiter {
-      shown.waiting.has(waiter) == passwords.is_waiting(waiter, db, login, clock.today)
-    })
+      == Plan(calendar, owner, login.days_allowed, shown.knowledge.holders, shown.waiters)
     and every waiter: Waiter {
-      shown.waiting_since_last_change.has(waiter)
+      shown.waiters.has(waiter)
         == (passwords.is_waiting(waiter, db, login, clock.today)
           or login.changed_on.max() is some(day) and passwords.is_waiting(waiter, db, login, day))
     }
@@ -96,13 +93,9 @@ fn report(
   claim result.id == visible.id
   claim if access.is_as_saved(db, visible) { is_right(result, db, clock, calendar) }
 
-  today = clock.today
   saved_days_off = access.owners_days_off(db, visible)
-  Outlook { knowledge, waiting, plan } =
+  Outlook { knowledge, waiters, plan } =
     take Outlook(db, clock, calendar, visible.id, visible.login, saved_days_off)
-
-  // A new time zone can put the last change after today.
-  last_change = min(visible.login.changed_on.max() else today, today)
   Report {
     id: visible.id,
     details: Details(visible.login),
@@ -112,10 +105,9 @@ fn report(
     is_owner_disabled: db.disabled.has(visible.owner_id),
     is_owner_invited: db.invited.has(visible.owner_id),
     is_mine: access.owns(user, visible),
-    today,
-    plan,
+    today: clock.today,
     knowledge,
-    waiting,
-    waiting_since_last_change: passwords.waiting(db, visible.login, last_change),
+    waiters,
+    plan,
   }
 }

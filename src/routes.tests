@@ -100,6 +100,10 @@ fn Model.users_on(self, day: Int) -> List<Who> {
   Who.all.filter(who => (@told_at.has(who) or @waiting.has(who)) and @is_here(who, day))
 }
 
+fn Model.waiting_on(self, day: Int) -> List<Who> {
+  Who.all.filter(who => @waiting.has(who) and @is_here(who, day))
+}
+
 fn Model.leavers(self) -> List<Who> {
   Who.all.filter(who => @told_at.has(who) and @last_days.has(who))
 }
@@ -145,8 +149,8 @@ fn check_knowledge(report: Report, model: Model) {
   expect report.knowledge.changed_on.map(day => day_of_march(day)) == model.changes
   expect report.knowledge.holders.map(it => (it.name, day_of_march(it.told_on))).sorted()
     == Who.all.filter_map(who => (Text(who.title), model.day_of(try model.told_at.get(who))))
-  expect report.waiting.map(waiter => waiter.name)
-    == titles(Who.all.filter(who => model.waiting.has(who) and model.is_here(who, model.today())))
+  since = min(model.changes.max() else model.today(), model.today())
+  expect report.waiters.map(waiter => waiter.name) == titles(model.waiting_on(since))
 }
 
 fn check_plan(report: Report, model: Model) {
@@ -199,14 +203,17 @@ fn check_calendar_screen(user: TestClient, model: Model) {
   expect tab.count(css(".problems li")) == impossible
   expect Who.all.filter(who => tab.texts(css(".still-in li")).any(it => it.contains(who.title)))
     == still_in
+  expect Who.all.filter(who => tab.texts(css(".to-tell")).any(it => it.contains(who.title)))
+    == model.waiting_on(model.today())
   tab.close()  // or it would poll for changes through every hour that passes
 }
 
 // There's a box for each helper who needs today's new password, or may have been told it.
 fn check_confirm_dialog(owner: TestClient, login_id: Str, model: Model) {
   tab = owner.open_tab("/logins/{login_id}")
-  tab.click("Confirm a change")
   today = model.today()
+  expect tab.texts(css(".waiting .name")) == titles(model.waiting_on(today))
+  tab.click("Confirm a change")
   offered = Who.all.filter(
     who => model.users_on(today).has(who)
       or model.told_at.get(who).map(hour => model.day_of(hour)) == today

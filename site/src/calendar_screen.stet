@@ -10,6 +10,7 @@ import ../../src/helpers
 import ../../src/plans { Change, Leaver }
 import ../../src/reports { Report }
 import ./layout { Shell }
+import ./lookups { still_waiting }
 import ./plan_parts { ChangeItem, CoverNotice, OnAirNotice, OwnerNotice, Problems }
 import ./weeks { Weeks }
 import ./words
@@ -141,11 +142,13 @@ view Agenda(reports: [Report], today: time.Date) {
   days = Map.of(changes_of(reports), change => (change.day, true)).keys().sorted()
 
   <h2>"Coming up"</h2>
-  for report in reports if not report.waiting.is_empty() {
+  for report in reports {
+    waiting = still_waiting(report)
+    if waiting.is_empty() { continue }
     <p class="alert to-tell">
       <span>
         <a href="/logins/{report.id}">{report.details.name}</a>
-        " has a new password, which hasn't reached {locale.list(report.waiting.map(it => it.name))}."
+        " has a new password, which hasn't reached {locale.list(waiting.map(it => it.name))}."
       </span>
     </p>
   }

@@ -7,8 +7,9 @@ import widgets/toasts
 import ../../share/timing { has_left, is_later_change }
 import ../../src/passwords { Holder, Knowledge, Waiter }
 import ./layout { Field }
+import ./lookups { waiting_on }
 
-pub view ConfirmChangeDialog(name: Str, knowledge: Knowledge, waiting: [Waiter], on.close) {
+pub view ConfirmChangeDialog(name: Str, knowledge: Knowledge, waiters: [Waiter], on.close) {
   live decision = calls.deciding_on(knowledge)
   var typed_day: time.Date? = knowledge.today
   live day = @typed_day else knowledge.today
@@ -18,7 +19,7 @@ pub view ConfirmChangeDialog(name: Str, knowledge: Knowledge, waiting: [Waiter],
   live shut_out = @cleared.filter(holder => not may_have_new_password(holder, @day))
   live offered = @cleared.filter(holder => may_have_new_password(holder, @day))
   live in_doubt = @offered.filter(holder => has_left(holder.last_day, @day))
-  live waiting_then = waiting.filter(waiter => not has_left(waiter.last_day, @day))
+  live waiting = waiting_on(waiters, @day)
 
   <dialog.Dialog aria-label="Confirm a change" on.close={on.close()}>
     <h2>"Confirm a change to {name}"</h2>
@@ -45,8 +46,8 @@ pub view ConfirmChangeDialog(name: Str, knowledge: Knowledge, waiting: [Waiter],
           "{names(@in_doubt)} had left, but you recorded telling them today. If that was the old password, untick them to shut them out."
         </p>
       }
-      if not @offered.is_empty() or not @waiting_then.is_empty() {
-        <NewPasswordChoices holders={@offered} waiting={@waiting_then}/>
+      if not @offered.is_empty() or not @waiting.is_empty() {
+        <NewPasswordChoices holders={@offered} waiting={@waiting}/>
       }
       <footer>
         <button type="button" on.click={on.close()}>"Cancel"</button>

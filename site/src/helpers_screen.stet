@@ -10,8 +10,8 @@ import ../../src/helpers { ListedHelper }
 import ../../src/reports { Report }
 import ./helper_forms { EditHelperDialog, NewHelperDialog }
 import ./layout { Shell }
+import ./lookups
 import ./plan_parts { ChangeDay }
-import ./words
 import ./words { day_text }
 
 data Row {
@@ -29,8 +29,13 @@ Row is fields.Fields
 
 fn Row.new(helper: ListedHelper, reports: [Report], today: time.Date) -> Row {
   known = reports.filter(report => report.knowledge.holders.any(holder => holder.id == helper.id))
-  leavers = known.filter_map(report => report.plan.leavers.first_where(it => it.id == helper.id))
-  shut_out_by = leavers.map(leaver => leaver.shut_out_on).max()
+  changes = known.filter_map(report => {
+    leaver = try report.plan.leavers.first_where(it => it.id == helper.id)
+    (leaver.shut_out_on, lookups.needs_cover(report.plan, leaver))
+  })
+
+  // Of those on the last day, this is one that needs cover if any does.
+  last_change = changes.max()
   Row {
     id: helper.id,
     name: helper.details.name,
@@ -38,11 +43,8 @@ fn Row.new(helper: ListedHelper, reports: [Report], today: time.Date) -> Row {
     last_day: helper.details.last_day,
     status: status(has_left(helper.details.last_day, today), not known.is_empty()),
     logins: known.map(report => Text(report.details.name)).join(", "),
-    shut_out_by,
-    needs_cover: known.any(report => {
-      leaver = report.plan.leavers.first_where(it => it.id == helper.id) else return false
-      leaver.shut_out_on == shut_out_by and words.needs_cover(report.plan, leaver)
-    }),
+    shut_out_by: last_change?.0,
+    needs_cover: last_change?.1 == true,
   }
 }
 

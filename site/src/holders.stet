@@ -7,6 +7,7 @@ import ../../share/timing { has_left }
 import ../../src/helpers
 import ../../src/passwords { Holder }
 import ../../src/reports { Report }
+import ./lookups { still_waiting }
 import ./words { day_text }
 
 pub view Holders(report: Report) {
@@ -21,7 +22,7 @@ pub view Holders(report: Report) {
 pub view Waiting(report: Report) {
   <h2>"Still need the new password"</h2>
   <ul class="list waiting">
-    for waiter in report.waiting {
+    for waiter in still_waiting(report) {
       <li>
         <Avatar name={waiter.name}/>
         <div class="name">{waiter.name}</div>

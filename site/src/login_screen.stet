@@ -8,6 +8,7 @@ import ./history_list { History }
 import ./holders { Holders, Waiting }
 import ./layout { Shell }
 import ./login_forms { EditLoginDialog }
+import ./lookups { still_waiting }
 import ./plan_parts { ChangeItem, CoverNotice, OnAirNotice, OwnerNotice, Problems }
 import ./timeline { Timeline }
 import ./words
@@ -42,7 +43,7 @@ view LoginScreen(id: Text) at "/logins/{id}" in Shell {
   if @report.plan.leavers.any(leaver => leaver.problem is not none) {
     <ul class="problems"><Problems report={@report}/></ul>
   }
-  if not @report.waiting.is_empty() { <section><Waiting report={@report}/></section> }
+  if not still_waiting(@report).is_empty() { <section><Waiting report={@report}/></section> }
   if not @report.plan.leavers.is_empty() {
     <section>
       <h2>"Deadlines"</h2>
@@ -64,7 +65,7 @@ view LoginScreen(id: Text) at "/logins/{id}" in Shell {
     <ConfirmChangeDialog
       name={@details.name}
       knowledge={@report.knowledge}
-      waiting={@report.waiting_since_last_change}
+      waiters={@report.waiters}
       on.close={@is_confirming = false}
     />
   }

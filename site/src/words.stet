@@ -3,6 +3,7 @@ import locale
 import time
 import ../../src/plans { Leaver, Plan }
 import ../../src/state { Kind }
+import ./lookups { needs_cover }
 
 var this_year = time.date(Clock.now()).year
 
@@ -25,10 +26,6 @@ pub fn when(day: time.Date, today: time.Date) -> Text {
     1 => "tomorrow"
     else => day_text(day)
   }
-}
-
-pub fn needs_cover(plan: Plan, leaver: Leaver) -> Bool {
-  plan.changes.any(change => change.day == leaver.shut_out_on and change.needs_cover)
 }
 
 // Follows the day of the change that shuts this leaver out.
