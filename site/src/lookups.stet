@@ -9,7 +9,8 @@ import ../../src/reports { Report }
 pub fn still_waiting(report: Report) -> List<Waiter> {
   claim every waiter: Waiter {
     result.has(waiter)
-      == (report.waiters.has(waiter) and not (waiter.last_day is some(last) and last < report.today))
+      == (report.waiters.has(waiter)
+        and not (waiter.last_day is some(last) and last < report.today))
   }
 
   waiting_on(report.waiters, report.today)
